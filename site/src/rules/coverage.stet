@@ -1,0 +1,69 @@
+// Decides whether a report is evidence for a model. policy.stet says what the answer has to be.
+import time { Date }
+import ./family { Build, ComponentId, Family, Report, Test }
+import ./policy
+
+// How one component of a tested sample compares with a model's.
+pub type Link = identical | different | unknown
+
+pub fn link(tested: Build, build: Build, component: ComponentId) -> Link {
+  claim (result == :identical) == policy.is_same_part(tested, build, component)
+  claim (result == :different) == policy.is_other_part(tested, build, component)
+
+  before = tested.part(component) else return :unknown
+  now = build.part(component) else return :unknown
+  if before == now { :identical } else { :different }
+}
+
+// Whether a result of this test on one build can stand for the other.
+pub fn are_alike(test: Test, tested: Build, build: Build) -> Bool {
+  claim result == policy.stands_for(test, tested, build)
+
+  not test.relevant.is_empty() and test.relevant.all(id => link(tested, build, id) == :identical)
+}
+
+// Why a report isn't current.
+pub type Lapse = withdrawn | other_standard | not_yet_issued | expired(last_day: Date)
+
+pub fn lapse(report: Report, test: Test, day: Date) -> Lapse? {
+  claim (result is none) == policy.is_current(report, test, day)
+
+  if report.is_withdrawn { return :withdrawn }
+  if report.standard != test.standard { return :other_standard }
+  if day < report.issued { return :not_yet_issued }
+  if report.valid_until is some(last_day) and last_day < day { return :expired(last_day) }
+  none
+}
+
+// Whether the report is a failure that this build may share.
+pub fn counts_against(report: Report, test: Test, build: Build) -> Bool {
+  claim result == policy.is_failure_of(report, test, build)
+
+  if report.outcome != :failed or report.is_withdrawn or report.test != test.id { return false }
+  test.relevant.all(id => link(report.build, build, id) != :different)
+}
+
+pub fn overturns(failure: Report, pass: Report, test: Test, build: Build) -> Bool {
+  counts_against(failure, test, build) and pass.issued <= failure.issued
+}
+
+pub fn supports(family: Family, report: Report, test: Test, build: Build, day: Date) -> Bool {
+  claim result == policy.is_evidence(family, report, test, build, day)
+
+  if report.test != test.id or report.outcome != :passed { return false }
+  if lapse(report, test, day) is not none { return false }
+  if not are_alike(test, report.build, build) { return false }
+  not family.reports.any(other => overturns(other, report, test, build))
+}
+
+// Returns the newest report that supports the build in this test.
+pub fn evidence(family: Family, test: Test, build: Build, day: Date) -> Report? {
+  claim (result is not none) == policy.is_covered(family, test, build, day)
+  claim if result is some(report) {
+    family.reports.has(report) and policy.is_evidence(family, report, test, build, day)
+  }
+
+  family.reports
+    .filter(report => supports(family, report, test, build, day))
+    .max_by(report => report.issued.day_number())
+}

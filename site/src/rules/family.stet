@@ -1,0 +1,54 @@
+// What the engineer enters: a product family, the tests that it needs, and the reports on hand.
+import time { Date }
+
+pub type ComponentId = distinct Text
+pub type ModelId = distinct Text
+pub type TestId = distinct Text
+pub type ReportId = distinct Text
+
+// A place in the product, such as "Power supply", which each model fills with a part.
+pub data Component { key id: ComponentId, name: Text }
+
+// The part that fills each component, such as "PS-18 rev A".
+pub data Build { parts: Map<ComponentId, Text> = Map() }
+
+pub data Model { key id: ModelId, name: Text, description: Text = "", build: Build = Build {} }
+
+// A test that every model needs. `standard` includes the edition.
+pub data Test { key id: TestId, name: Text, standard: Text, relevant: List<ComponentId> = [] }
+
+pub type Outcome = passed | failed
+
+// A report keeps its own record of the sample, since the model may have changed or gone since.
+pub data Report {
+  key id: ReportId,
+  number: Text,
+  lab: Text = "",
+  test: TestId,
+  standard: Text,
+  sample: Text,
+  build: Build,
+  outcome: Outcome,
+  issued: Date,
+  valid_until: Date? = none,
+  is_withdrawn: Bool = false,
+}
+
+pub data Family {
+  components: List<Component>,
+  models: List<Model>,
+  tests: List<Test>,
+  reports: List<Report>,
+}
+
+pub fn Family.empty() -> Family {
+  Family { components: [], models: [], tests: [], reports: [] }
+}
+
+// Returns none if nobody has said which part this is.
+pub fn Build.part(self, component: ComponentId) -> Text? {
+  claim result == if @parts.get(component) == "" { none } else { @parts.get(component) }
+
+  part = try @parts.get(component)
+  if part == "" { none } else { part }
+}

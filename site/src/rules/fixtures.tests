@@ -1,0 +1,56 @@
+// Small families for the rules' tests.
+import time { Date }
+import ./family {
+  Build, Component, ComponentId, Family, Model, ModelId, Report, ReportId, Test, TestId,
+}
+
+pub const supply = ComponentId("supply")
+pub const led = ComponentId("led")
+
+pub const safety = Test {
+  id: TestId("safety"),
+  name: "Safety",
+  standard: "S:2020",
+  relevant: [supply],
+}
+
+pub const glare = Test { id: TestId("glare"), name: "Glare", standard: "G:2020", relevant: [led] }
+
+// A day in January 2027.
+pub fn january(day: Int) -> Date { Date.of(2027, 1, day) else panic("January has 31 days") }
+
+pub fn lamp(name: Str, supply_part: Str, led_part: Str) -> Model {
+  var build = Build {}
+  build.parts[supply] = supply_part
+  build.parts[led] = led_part
+  Model { id: ModelId(name), name, build }
+}
+
+pub fn pass(number: Str, test: Test, model: Model, issued: Int = 10) -> Report {
+  Report {
+    id: ReportId(number),
+    number,
+    test: test.id,
+    standard: test.standard,
+    sample: model.name,
+    build: model.build,
+    outcome: :passed,
+    issued: january(issued),
+  }
+}
+
+pub fn failure(number: Str, test: Test, model: Model, issued: Int = 10) -> Report {
+  Report { ..pass(number, test, model, issued), outcome: :failed }
+}
+
+pub fn family_of(models: [Model], reports: [Report]) -> Family {
+  Family {
+    components: [
+      Component { id: supply, name: "Power supply" },
+      Component { id: led, name: "LED" },
+    ],
+    models,
+    tests: [safety, glare],
+    reports,
+  }
+}

@@ -1,0 +1,57 @@
+// The rules of evidence, as definitions for the claims to use. None of this runs, and it's kept
+// apart from the code that it judges, so that one slip can't change both.
+import time { Date }
+import ./family { Build, ComponentId, Family, Report, Test }
+
+// A part that nobody has entered is neither the same as another nor different from it.
+pub spec fn is_same_part(a: Build, b: Build, component: ComponentId) -> Bool {
+  a.part(component) is not none and a.part(component) == b.part(component)
+}
+
+pub spec fn is_other_part(a: Build, b: Build, component: ComponentId) -> Bool {
+  a.part(component) is not none
+    and b.part(component) is not none
+    and a.part(component) != b.part(component)
+}
+
+// Every relevant component is identical. A test with none hasn't been assessed yet, and would
+// otherwise let any report cover the whole family.
+pub spec fn stands_for(test: Test, tested: Build, build: Build) -> Bool {
+  test.relevant.size > 0 and every id in test.relevant { is_same_part(tested, build, id) }
+}
+
+pub spec fn is_current(report: Report, test: Test, day: Date) -> Bool {
+  not report.is_withdrawn
+    and report.standard == test.standard
+    and report.issued <= day
+    and day <= (report.valid_until else day)
+}
+
+// A failure never expires, and holds for a build until a relevant part is known to differ.
+pub spec fn is_failure_of(report: Report, test: Test, build: Build) -> Bool {
+  report.test == test.id
+    and report.outcome == :failed
+    and not report.is_withdrawn
+    and every id in test.relevant { not is_other_part(report.build, build, id) }
+}
+
+// A current pass on a sample that stands for the build, and later than any failure of that build.
+pub spec fn is_evidence(
+  family: Family,
+  report: Report,
+  test: Test,
+  build: Build,
+  day: Date,
+) -> Bool {
+  report.test == test.id
+    and report.outcome == :passed
+    and is_current(report, test, day)
+    and stands_for(test, report.build, build)
+    and every other in family.reports {
+      if is_failure_of(other, test, build) { other.issued < report.issued }
+    }
+}
+
+pub spec fn is_covered(family: Family, test: Test, build: Build, day: Date) -> Bool {
+  any report in family.reports { is_evidence(family, report, test, build, day) }
+}

@@ -1,7 +1,7 @@
 // The rules of evidence, as definitions for the claims to use. None of this runs, and it's kept
 // apart from the code that it judges, so that one slip can't change both.
 import time { Date }
-import ./family { Build, ComponentId, Family, Report, Test }
+import ./family { Build, ComponentId, Family, Model, Report, Test }
 
 // A part that nobody has entered is neither the same as another nor different from it.
 pub spec fn is_same_part(a: Build, b: Build, component: ComponentId) -> Bool {
@@ -54,4 +54,9 @@ pub spec fn is_evidence(
 
 pub spec fn is_covered(family: Family, test: Test, build: Build, day: Date) -> Bool {
   any report in family.reports { is_evidence(family, report, test, build, day) }
+}
+
+pub spec fn is_supported(family: Family, model: Model, day: Date) -> Bool {
+  family.tests.size > 0
+    and every test in family.tests { is_covered(family, test, model.build, day) }
 }

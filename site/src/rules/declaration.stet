@@ -1,0 +1,112 @@
+// Sorts the family's models into those that can be declared and those that are left out.
+import time { Date }
+import ./coverage
+import ./family { Family, Model, Report, Test }
+import ./policy
+
+// One required test of one model, with the report that covers it, if there is one.
+pub data Finding { test: Test, report: Report? }
+
+// A model, with a finding for each required test.
+pub data Assessment { model: Model, findings: List<Finding> }
+
+pub fn assess(family: Family, model: Model, day: Date) -> Assessment {
+  claim identical(result.model, model)
+  claim result.findings.size == family.tests.size
+  claim every i, finding in result.findings {
+    finding.test == family.tests[i]
+      and (finding.report is not none) == policy.is_covered(family, finding.test, model.build, day)
+  }
+
+  claim every finding in result.findings {
+    if finding.report is some(report) {
+      family.reports.has(report)
+        and policy.is_evidence(family, report, finding.test, model.build, day)
+    }
+  }
+
+  findings = family.tests.map(test => {
+    Finding { test, report: coverage.evidence(family, test, model.build, day) }
+  })
+
+  Assessment { model, findings }
+}
+
+pub fn lacking_tests(family: Family, model: Model, day: Date) -> List<Test> {
+  claim result == family.tests.filter(test => not policy.is_covered(family, test, model.build, day))
+
+  family.tests.filter(test => coverage.evidence(family, test, model.build, day) is none)
+}
+
+// With no required tests there's no evidence at all, so nothing can be declared.
+pub fn is_supported(family: Family, model: Model, day: Date) -> Bool {
+  claim result == policy.is_supported(family, model, day)
+
+  not family.tests.is_empty()
+    and family.tests.all(test => coverage.evidence(family, test, model.build, day) is not none)
+}
+
+pub data LeftOut { model: Model, lacks: List<Test> }
+pub data Declaration { declared: List<Assessment>, left_out: List<LeftOut> }
+
+pub fn draft(family: Family, day: Date) -> Declaration {
+  claim result.declared.map(it => it.model)
+    == family.models.filter(model => policy.is_supported(family, model, day))
+  claim result.left_out.map(it => it.model)
+    == family.models.filter(model => not policy.is_supported(family, model, day))
+  claim every entry in result.left_out {
+    entry.lacks
+      == family.tests.filter(test => not policy.is_covered(family, test, entry.model.build, day))
+  }
+
+  claim every entry in result.declared { survives_audit(family, entry, day) }
+
+  var declared = List<Assessment>(), left_out = List<LeftOut>()
+  for model in family.models {
+    if is_supported(family, model, day) {
+      declared.push(assess(family, model, day))
+    } else {
+      left_out.push(LeftOut { model, lacks: lacking_tests(family, model, day) })
+    }
+  }
+
+  Declaration { declared, left_out }
+}
+
+// The harm to rule out is that an auditor opens the file and finds that the signature was false.
+// This is written from the auditor's side, and uses nothing from policy.stet.
+spec fn survives_audit(family: Family, entry: Assessment, day: Date) -> Bool {
+  entry.findings.size == family.tests.size
+    and entry.findings.size > 0
+    and every i, test in family.tests {
+      entry.findings[i].report is some(report)
+        and family.reports.has(report)
+        and not is_objectionable(family, report, test, entry.model, day)
+    }
+}
+
+spec fn is_objectionable(
+  family: Family,
+  cited: Report,
+  test: Test,
+  model: Model,
+  day: Date,
+) -> Bool {
+  cited.test != test.id
+    or cited.standard != test.standard
+    or cited.outcome == :failed
+    or cited.is_withdrawn
+    or cited.issued > day
+    or (cited.valid_until is some(last_day) and last_day < day)
+    or (any id in test.relevant {
+      (model.build.parts.get(id) else "") == ""
+        or cited.build.parts.get(id) != model.build.parts.get(id)
+    })
+    or (any other in family.reports {
+      other.test == test.id
+        and other.outcome == :failed
+        and not other.is_withdrawn
+        and other.issued >= cited.issued
+        and every id in test.relevant { other.build.parts.get(id) == model.build.parts.get(id) }
+    })
+}

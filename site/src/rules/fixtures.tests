@@ -54,3 +54,32 @@ pub fn family_of(models: [Model], reports: [Report]) -> Family {
     reports,
   }
 }
+
+// Generated families draw on few parts and days, so that builds match and dates tie.
+pub table Part | text: Str {
+  first        | "P1"
+  second       | "P2"
+  blank        | ""
+}
+
+pub type Day = Int where 13 <= it <= 16
+pub type Kind = good | failed | withdrawn | expiring | superseded
+pub data ReportSketch { is_safety: Bool, parts: (Part, Part), issued: Day, kind: Kind }
+
+pub fn sketched(builds: [(Part, Part)], sketches: [ReportSketch]) -> Family {
+  var family = family_of([], [])
+  for i, parts in builds { family.models.push(lamp("M{i}", parts.0.text, parts.1.text)) }
+  for i, sketch in sketches {
+    sample = lamp("M0", sketch.parts.0.text, sketch.parts.1.text)
+    report = pass("R{i}", if sketch.is_safety { safety } else { glare }, sample, sketch.issued)
+    family.reports.push(match sketch.kind {
+      :good => report
+      :failed => Report { ..report, outcome: :failed }
+      :withdrawn => Report { ..report, is_withdrawn: true }
+      :expiring => Report { ..report, valid_until: report.issued }
+      :superseded => Report { ..report, standard: "Old" }
+    })
+  }
+
+  family
+}

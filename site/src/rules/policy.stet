@@ -20,6 +20,10 @@ pub spec fn stands_for(test: Test, tested: Build, build: Build) -> Bool {
   test.relevant.size > 0 and every id in test.relevant { is_same_part(tested, build, id) }
 }
 
+pub spec fn is_testable(test: Test, model: Model) -> Bool {
+  test.relevant.size > 0 and every id in test.relevant { model.build.part(id) is not none }
+}
+
 pub spec fn is_current(report: Report, test: Test, day: Date) -> Bool {
   not report.is_withdrawn
     and report.standard == test.standard

@@ -1,0 +1,114 @@
+// Proposes the fewest retests that would close the gaps.
+import time { Date }
+import ./coverage { are_alike }
+import ./declaration
+import ./family { Family, Model, Test }
+import ./policy
+
+// `covers` is the models that lack the test now, and for which the sample can stand.
+pub data Retest { test: Test, sample: Model, covers: List<Model> }
+
+spec fn needs_retest(family: Family, test: Test, model: Model, day: Date) -> Bool {
+  policy.is_testable(test, model) and not policy.is_covered(family, test, model.build, day)
+}
+
+spec fn has_retest(retests: [Retest], test: Test, model: Model) -> Bool {
+  any retest in retests {
+    retest.test == test and policy.stands_for(test, retest.sample.build, model.build)
+  }
+}
+
+// No report can cover a model until the test's components and the model's parts have been entered.
+pub fn can_be_tested(test: Test, model: Model) -> Bool { are_alike(test, model.build, model.build) }
+
+// Picks the first model of each distinct build. No report can stand for two of those, so there's no
+// shorter list.
+fn samples_among(models: [Model], test: Test) -> List<Model> {
+  claim every sample in result { models.has(sample) and policy.is_testable(test, sample) }
+  claim every model in models {
+    if policy.is_testable(test, model) {
+      any sample in result { policy.stands_for(test, sample.build, model.build) }
+    }
+  }
+
+  claim every later in 0..result.size {
+    every earlier in 0..later {
+      not policy.stands_for(test, result[earlier].build, result[later].build)
+    }
+  }
+
+  var samples = List<Model>()
+  for model in models {
+    if not can_be_tested(test, model) { continue }
+    if not samples.any(sample => are_alike(test, sample.build, model.build)) { samples.push(model) }
+  }
+
+  samples
+}
+
+// Where several models could be the sample, the one that comes first in `models` is chosen.
+fn retests_of(family: Family, test: Test, models: [Model], day: Date) -> List<Retest> {
+  claim every model in models {
+    if needs_retest(family, test, model, day) { has_retest(result, test, model) }
+  }
+
+  claim every retest in result { needs_retest(family, retest.test, retest.sample, day) }
+
+  lacking = models.filter(model => coverage.evidence(family, test, model.build, day) is none)
+  prove every model in lacking { not policy.is_covered(family, test, model.build, day) }
+  samples_among(lacking, test).map(sample => {
+    Retest {
+      test,
+      sample,
+      covers: lacking.filter(model => are_alike(test, sample.build, model.build)),
+    }
+  })
+}
+
+pub fn propose(family: Family, day: Date) -> List<Retest> {
+  // Each gap that a report could close has a retest.
+  claim every test in family.tests {
+    every model in family.models {
+      if needs_retest(family, test, model, day) { has_retest(result, test, model) }
+    }
+  }
+
+  // Nobody pays to test a model that's covered already.
+  claim every retest in result { needs_retest(family, retest.test, retest.sample, day) }
+
+  // Choosing the models with the most gaps as samples tends to mean fewer to send to the lab.
+  gaps =
+    Map.of(family.models, model => (model.id, declaration.lacking_tests(family, model, day).size))
+  neediest_first = family.models.sorted_by(model => -Int(gaps.get(model.id) else 0))
+  var retests = List<Retest>()
+  for at, test in family.tests {
+    invariant every done in family.tests[..at] {
+      every model in family.models {
+        if needs_retest(family, done, model, day) { has_retest(retests, done, model) }
+      }
+    }
+
+    retests += retests_of(family, test, neediest_first, day)
+  }
+
+  // The samples that are nearest to being declared go first, each with its retests together.
+  retests.sorted_by(retest => (gaps.get(retest.sample.id) else 0, retest.sample.name[..]))
+}
+
+// A retest, with the models that could be declared once it and those before it have passed.
+pub data Step { retest: Retest, completes: List<Model>, supported_after: Int }
+
+pub fn steps(family: Family, day: Date) -> List<Step> {
+  var gaps = Map.of(
+    family.models,
+    model => (model.id, Int(declaration.lacking_tests(family, model, day).size)),
+  )
+  var plan = List<Step>()
+  for retest in propose(family, day) {
+    for model in retest.covers { gaps.get_or_insert(model.id, 0) -= 1 }
+    completes = retest.covers.filter(model => gaps.get(model.id) == 0)
+    plan.push(Step { retest, completes, supported_after: gaps.count((_, left) => left == 0) })
+  }
+
+  plan
+}

@@ -52,3 +52,7 @@ pub fn Build.part(self, component: ComponentId) -> Text? {
   part = try @parts.get(component)
   if part == "" { none } else { part }
 }
+
+pub fn Family.component_name(self, id: ComponentId) -> Text {
+  @components.first_where(component => component.id == id)?.name else "Unknown component"
+}

@@ -1,0 +1,59 @@
+import ./family { Build }
+import ./fixtures { failure, family_of, january, lamp, led, pass, safety, supply }
+
+const model = lamp("A", "12 W", "warm")
+const report = pass("R1", safety, model)
+
+fn gap(reports: [Report], test: Test = safety) -> Gap {
+  describe(family_of([model], reports), test, model, january(15))
+}
+
+fn said(reports: [Report], test: Test = safety) -> Text {
+  found = gap(reports, test)
+  "{found.headline}: {found.reason}"
+}
+
+test "a gap names the standard and each relevant part" {
+  expect gap([], test: Test { ..safety, relevant: [supply, led] }).needed
+    == "A current pass to S:2020 on a sample with Power supply “12 W” and LED “warm”."
+  expect said([]) == "No report: There is no report for this test."
+}
+
+test "a part that changed since the test is told from one that differs between models" {
+  own = pass("R1", safety, lamp("A", "9 W", "warm"))
+  siblings = pass("R2", safety, lamp("B", "18 W", "warm"), issued: 12)
+  expect said([siblings, own])
+    == "Power supply changed: R1 on A was tested with Power supply “9 W” (not “12 W”)."
+  expect gap([siblings]).headline == "Power supply differs"
+}
+
+test "each way of not being current has its own reason" {
+  expect said([Report { ..report, valid_until: january(14) }])
+    == "Expired: R1 on A was valid only until 2027-01-14."
+  expect said([Report { ..report, issued: january(16) }])
+    == "Not yet issued: R1 on A isn't issued until 2027-01-16."
+  expect said([Report { ..report, standard: "S:2009" }])
+    == "Other edition: R1 on A was tested to S:2009."
+  expect said([Report { ..report, is_withdrawn: true }]) == "Withdrawn: R1 on A has been withdrawn."
+}
+
+test "a failure is the reason only while it's the latest word on this build" {
+  failed = failure("F", safety, model)
+  expect said([report, failed]) == "Failed: F on A failed on 2027-01-10."
+    and gap([report, failed]).is_failure
+
+  mended = Report { ..report, issued: january(11), valid_until: january(12) }
+  expect gap([failed, mended]).headline == "Expired"
+  expect not gap([Report { ..failed, is_withdrawn: true }]).is_failure
+  expect not gap([failure("F", safety, lamp("B", "18 W", "warm"))]).is_failure
+}
+
+test "what hasn't been entered is asked for" {
+  expect gap([report], test: Test { ..safety, relevant: [] }).headline == "Not assessed"
+  expect said([Report { ..report, build: Build {} }])
+    == "Part not recorded: R1 on A can't be compared on Power supply, which is blank."
+
+  blank = lamp("B", "", "warm")
+  expect describe(family_of([blank], [report]), safety, blank, january(15)).reason
+    == "B has no part entered for Power supply."
+}

@@ -1,0 +1,67 @@
+// Works out exactly what keeps a report from covering a model.
+import time { Date }
+import ./coverage { Lapse }
+import ./family { ComponentId, Family, Model, Report, Test }
+import ./policy
+
+pub type Objection =
+  | differs(List<ComponentId>)
+  | failed
+  | unknown(List<ComponentId>)
+  | lapsed(Lapse)
+  | overturned(by: Text)
+  | unassessed
+
+// Lists them with the most telling first.
+fn objections(
+  family: Family,
+  report: Report,
+  test: Test,
+  model: Model,
+  day: Date,
+) -> List<Objection> {
+  claim if report.test == test.id {
+    result.is_empty() == policy.is_evidence(family, report, test, model.build, day)
+  }
+
+  different = test.relevant.filter(id => coverage.link(report.build, model.build, id) == :different)
+  unknown = test.relevant.filter(id => coverage.link(report.build, model.build, id) == :unknown)
+  failure = family.reports.first_where(
+    other => coverage.overturns(other, report, test, model.build)
+  )?.number
+
+  var found = List<Objection>()
+  if not different.is_empty() { found.push(:differs(different)) }
+  if report.outcome == :failed { found.push(:failed) }
+  if report.outcome == :passed and failure is some(number) { found.push(:overturned(number)) }
+  if not unknown.is_empty() { found.push(:unknown(unknown)) }
+  if coverage.lapse(report, test, day) is some(lapse) { found.push(:lapsed(lapse)) }
+  if test.relevant.is_empty() { found.push(:unassessed) }
+  found
+}
+
+pub data Review { report: Report, objections: List<Objection> }
+
+// Holds each report of the test against the model. Those that say most about it come first: the
+// ones that cover it, and then the latest word on the nearest build.
+pub fn reviews(family: Family, test: Test, model: Model, day: Date) -> List<Review> {
+  family.reports
+    .filter(report => report.test == test.id)
+    .map(report => Review { report, objections: objections(family, report, test, model, day) })
+    .sorted_by(
+      it => (
+        not it.objections.is_empty(),
+        distance(it.report, test, model),
+        -Int(it.report.issued.day_number()),
+        it.report.outcome == :passed,
+      )
+    )
+}
+
+fn distance(report: Report, test: Test, model: Model) -> (Bool, Int, Bool, Bool) {
+  differences =
+    test.relevant.count(id => coverage.link(report.build, model.build, id) == :different)
+  is_others_failure = differences > 0 and report.outcome == :failed
+  is_of_other_model = differences > 0 and report.sample != model.name
+  (is_others_failure, differences, report.is_withdrawn, is_of_other_model)
+}

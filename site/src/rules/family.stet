@@ -34,7 +34,19 @@ pub data Report {
   is_withdrawn: Bool = false,
 }
 
+// The declaration's own wording.
+pub data Details {
+  product: Text = "",
+  number: Text = "",
+  manufacturer: Text = "",
+  address: Text = "",
+  legislation: Text = "",
+  signatory: Text = "",
+  place: Text = "",
+}
+
 pub data Family {
+  details: Details = Details {},
   components: List<Component>,
   models: List<Model>,
   tests: List<Test>,

@@ -8,15 +8,15 @@
   --banner: #12352e;
   --covered: light-dark(#17604a, #8fdcbc);
   --covered-fill: light-dark(#dcf0e4, #173a2f);
-  --gap: light-dark(#844a00, #f5c372);
-  --gap-fill: light-dark(#fdeccb, #41300f);
+  --lacking: light-dark(#844a00, #f5c372);
+  --lacking-fill: light-dark(#fdeccb, #41300f);
   --failed: light-dark(#a3231b, #ffaaa1);
   --failed-fill: light-dark(#fde1dd, #4a1d19);
 }
 
 /* These three set the colors of whatever shows a verdict. */
 .is-covered { --ink: var(--covered); --fill: var(--covered-fill) }
-.is-gap { --ink: var(--gap); --fill: var(--gap-fill) }
+.is-gap { --ink: var(--lacking); --fill: var(--lacking-fill) }
 .is-failed { --ink: var(--failed); --fill: var(--failed-fill) }
 
 .page-width {
@@ -25,3 +25,14 @@
   margin-inline: auto;
   padding-inline: clamp(1rem, 2.5vw, 2rem);
 }
+
+.screen-header {
+  display: flex;
+  flex-wrap: wrap;
+  align-items: center;
+  justify-content: space-between;
+  gap: 0.75rem 2rem;
+  margin-block: 0.5rem 1rem;
+}
+
+.screen-header h2 { font-size: 1.35rem }

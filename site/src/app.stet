@@ -1,9 +1,9 @@
 import ./views/banner { Banner }
-import ./views/matrix { Matrix }
+import ./views/coverage_screen { CoverageScreen }
 
 view Page() {
   <div>
     <Banner/>
-    <main class="page-width"><Matrix/></main>
+    <main class="page-width"><CoverageScreen/></main>
   </div>
 }

@@ -68,3 +68,6 @@ pub fn Build.part(self, component: ComponentId) -> Text? {
 pub fn Family.component_name(self, id: ComponentId) -> Text {
   @components.first_where(component => component.id == id)?.name else "Unknown component"
 }
+
+pub fn Family.model(self, id: ModelId) -> Model? { @models.first_where(model => model.id == id) }
+pub fn Family.test(self, id: TestId) -> Test? { @tests.first_where(test => test.id == id) }

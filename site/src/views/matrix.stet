@@ -3,29 +3,38 @@ import fields
 import icons { Icon }
 import extra/data_table
 import ../rules/declaration { Finding }
-import ../rules/family { Model }
+import ../rules/family { Model, ModelId, Test, TestId }
 import ../rules/gaps
 import ../workspace
 
 data Line { name: Text, position: Int }
 Line is fields.Fields
 
-pub view Matrix() {
+pub data Spot { model: ModelId, test: TestId }
+
+fn field_of(test: Test) -> Text { "test-{Text(test.id)}" }
+
+pub view Matrix(chosen: Spot, on.choose: Spot) {
   live assessments =
     workspace.family.models.map(model => declaration.assess(workspace.family, model, workspace.day))
   live lines =
     List.filled_by(@assessments.size, i => Line { name: @assessments[i].model.name, position: i })
   live columns = [data_table.column("name", "Model", sortable: false)] + workspace.family.tests.map(
-    test => data_table.column("test-{Text(test.id)}", test.name, has_data: false)
+    test => data_table.column(field_of(test), test.name, has_data: false)
   )
   live table = data_table.table(@lines, line => line.name, @columns, is_paged: false)
 
   <data_table.Table table={@table} label="Coverage" cards={false} class="matrix pin-first">
     view cell(line, field) {
       assessment = @assessments.get(line.position) else return
-      if assessment.findings.first_where(it => field == "test-{Text(it.test.id)}")
-          is some(finding) {
-        <Cell model={assessment.model} finding={finding}/>
+      if assessment.findings.first_where(it => field == field_of(it.test)) is some(finding) {
+        spot = Spot { model: assessment.model.id, test: finding.test.id }
+        <Cell
+          model={assessment.model}
+          finding={finding}
+          aria-pressed={spot == chosen}
+          on.click={on.choose(spot)}
+        />
       } else {
         <strong>{assessment.model.name}</strong>
         <small>{assessment.model.description}</small>
@@ -34,18 +43,51 @@ pub view Matrix() {
   </data_table.Table>
 }
 
-view Cell(model: Model, finding: Finding) {
+view Cell(model: Model, finding: Finding, ...button) {
+  live verdict = verdict_on(model, finding)
+
+  <button
+    class="plain cell {@verdict.look.class}"
+    aria-label="{model.name}, {finding.test.name}: {@verdict.words}"
+    ...
+  >
+    <LookIcon look={@verdict.look}/>
+    {@verdict.words}
+  </button>
+}
+
+table Look | class: Literal   | meaning: Str {
+  tested   | "is-covered own" | "Tested on this model"
+  carried  | "is-covered"     | "Carried over from another"
+  lacking  | "is-gap"         | "Evidence lacking"
+  failed   | "is-failed"      | "Failed"
+}
+
+data Verdict { look: Look, words: Text }
+
+fn verdict_on(model: Model, finding: Finding) -> Verdict {
   if finding.report is some(report) {
-    is_own = report.sample == model.name
-    <span class="cell is-covered" class.own={is_own}>
-      <Icon name={if is_own { icons.check } else { icons.link_2 }}/>
-      if is_own { "Tested" } else { "via {report.sample}" }
-    </span>
-  } else {
-    gap = gaps.describe(workspace.family, finding.test, model, workspace.day)
-    <span class="cell" class.is-gap={not gap.is_failure} class.is-failed={gap.is_failure}>
-      <Icon name={if gap.is_failure { icons.x } else { icons.unlink }}/>
-      {gap.headline}
-    </span>
+    if report.sample == model.name { return Verdict { look: :tested, words: "Tested" } }
+    return Verdict { look: :carried, words: "via {report.sample}" }
   }
+
+  gap = gaps.describe(workspace.family, finding.test, model, workspace.day)
+  Verdict { look: if gap.is_failure { :failed } else { :lacking }, words: gap.headline }
+}
+
+view LookIcon(look: Look) {
+  match look {
+    :tested => <Icon name={icons.check}/>
+    :carried => <Icon name={icons.link_2}/>
+    :lacking => <Icon name={icons.unlink}/>
+    :failed => <Icon name={icons.x}/>
+  }
+}
+
+pub view Legend() {
+  <ul class="legend row" aria-label="Legend">
+    for look in Look.all {
+      <li><span class="swatch {look.class}"><LookIcon look={look}/></span>{look.meaning}</li>
+    }
+  </ul>
 }

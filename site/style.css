@@ -32,7 +32,10 @@
   align-items: center;
   justify-content: space-between;
   gap: 0.75rem 2rem;
-  margin-block: 0.5rem 1rem;
+  margin-block: 1.25rem 1rem;
 }
 
 .screen-header h2 { font-size: 1.35rem }
+
+.note { display: flex; gap: 0.6rem; padding: 0.75rem 1rem; border-radius: var(--radius); background: var(--fill); color: var(--ink) }
+.note > svg { flex: none; margin-top: 0.2rem }

@@ -1,0 +1,9 @@
+// The screens, in the order in which someone works through them.
+pub table Screen | title: Str {
+  coverage       | "Coverage"
+  retests        | "Retests"
+}
+
+pub var current = Screen.coverage
+
+pub fn show(screen: Screen) { @current = screen }

@@ -1,0 +1,94 @@
+// Every way in which a family can be edited.
+import time { Date }
+import ./declaration
+import ./family {
+  Component, ComponentId, Details, Family, Model, ModelId, Report, ReportId, Test, TestId,
+}
+import ./validity
+
+pub type Change =
+  | save_details(Details)
+  | save_component(Component)
+  | save_model(Model)
+  | save_test(Test)
+  | save_report(Report)
+  | remove_component(ComponentId)
+  | remove_model(ModelId)
+  | remove_test(TestId)
+  | remove_report(ReportId)
+  | set_relevance(test: TestId, component: ComponentId, is_relevant: Bool)
+  | replace_part(component: ComponentId, before: Text, after: Text)
+
+pub fn applied(take family: Family, change: Change) -> Family {
+  // If a report followed its model, a new part would pass for one that had been tested.
+  claim if succeeds and change is :save_model(_) | :remove_model(_) | :replace_part(_, _, _) {
+    identical(result.reports, old family.reports)
+  }
+
+  match change {
+    :save_details(details) => family.details = details
+    :save_component(component) =>
+      save(edit family.components, component, it => it.id == component.id)
+    :save_model(model) => save(edit family.models, model, it => it.id == model.id)
+    :save_test(test) => save(edit family.tests, test, it => it.id == test.id)
+    :save_report(report) => save(edit family.reports, report, it => it.id == report.id)
+    :remove_component(id) => remove_component(edit family, id)
+    :remove_model(id) => family.models.retain(model => model.id != id)
+    :remove_test(id) => remove_test(edit family, id)
+    :remove_report(id) => family.reports.retain(report => report.id != id)
+    :set_relevance(test, component, is_relevant) =>
+      set_relevance(edit family.tests, test, component, is_relevant)
+    :replace_part(component, before, after) =>
+      replace_part(edit family.models, component, before, after)
+  }
+
+  validity.validate(family)
+  family
+}
+
+// Replaces the item's earlier version, or adds it if it's new.
+fn save<T: Copy + Owned>(edit items: List<T>, item: T, is_it: fn(T) -> Bool) {
+  if items.find_where(is_it) is some(at) { items[at] = copy item } else { items.push(copy item) }
+}
+
+fn remove_component(edit family: Family, id: ComponentId) {
+  family.components.retain(component => component.id != id)
+  for edit test in family.tests { test.relevant.retain(other => other != id) }
+  for edit model in family.models { model.build.parts.retain((other, _) => other != id) }
+  for edit report in family.reports { report.build.parts.retain((other, _) => other != id) }
+}
+
+fn remove_test(edit family: Family, id: TestId) {
+  family.tests.retain(test => test.id != id)
+  family.reports.retain(report => report.test != id)
+}
+
+fn set_relevance(edit tests: List<Test>, id: TestId, component: ComponentId, is_relevant: Bool) {
+  for edit test in tests {
+    if test.id != id { continue }
+    test.relevant.retain(other => other != component)
+    if is_relevant { test.relevant.push(component) }
+  }
+}
+
+fn replace_part(edit models: List<Model>, component: ComponentId, before: Str, after: Str) {
+  for edit model in models {
+    if model.build.part(component) == before { model.build.parts[component] = after }
+  }
+}
+
+// The names of the models that a change takes off the declaration, and of those that it adds.
+pub data Impact { lost: List<Text>, gained: List<Text> }
+
+pub fn impact(before: Family, after: Family, day: Date) -> Impact {
+  var found = Impact { lost: [], gained: [] }
+  for model in after.models {
+    was_supported =
+      before.model(model.id) is some(earlier) and declaration.is_supported(before, earlier, day)
+    is_supported = declaration.is_supported(after, model, day)
+    if was_supported and not is_supported { found.lost.push(model.name) }
+    if is_supported and not was_supported { found.gained.push(model.name) }
+  }
+
+  found
+}

@@ -1,0 +1,57 @@
+import ./fixtures { family_of, glare, january, lamp, led, pass, safety, supply }
+
+const a = lamp("A", "12 W", "warm")
+const b = lamp("B", "18 W", "warm")
+const report = pass("R1", safety, a)
+const lamps = family_of([a, b], [report, pass("R2", glare, a)])
+
+fn refusal(change: Change) -> Text? {
+  _ = applied(lamps, change) catch problem { return problem.message }
+  none
+}
+
+test "saving replaces an entry in its place, and saving twice adds just one" {
+  renamed = applied(lamps, :save_model(Model { ..a, name: "Z" }))
+  expect renamed.models.map(model => model.name) == ["Z", "B"]
+
+  add = Change.save_model(lamp("C", "12 W", "cool"))
+  expect applied(applied(lamps, add), add).models.size == 3
+}
+
+test "replacing a part changes just the models that have it" {
+  after = applied(lamps, :replace_part(supply, "12 W", "15 W"))
+  expect after.models == [lamp("A", "15 W", "warm"), b]
+  expect impact(lamps, after, january(15)) == Impact { lost: ["A"], gained: [] }
+  expect impact(after, lamps, january(15)) == Impact { lost: [], gained: ["A"] }
+}
+
+test "removing a test takes its reports, and removing a component leaves no trace of it" {
+  expect applied(lamps, :remove_test(glare.id)).reports == [report]
+
+  after = applied(lamps, :remove_component(led))
+  expect after.tests == [safety, Test { ..glare, relevant: [] }]
+  expect after.models[0].build.parts.size == 1 and after.reports[0].build.parts.size == 1
+}
+
+test "a component is relevant to a test once, however often it's marked" {
+  expect applied(lamps, :set_relevance(safety.id, supply, true)) == lamps
+  expect applied(lamps, :set_relevance(safety.id, led, true)).tests
+    == [Test { ..safety, relevant: [supply, led] }, glare]
+}
+
+test "a mistake is refused with its reason" {
+  expect refusal(:save_model(lamp("a", "", ""))) == "There is already a model named a."
+  expect refusal(:save_model(lamp(" ", "", ""))) == "Give the model a name."
+  expect refusal(:save_test(Test { ..safety, standard: "" })) == "Give the standard for Safety."
+  expect refusal(:save_report(Report { ..report, valid_until: january(9) }))
+    == "R1 can't expire before it's issued."
+  expect refusal(:save_report(Report { ..report, test: TestId("gone") }))
+    == "R1 is for a test that no longer exists."
+}
+
+test "a report's number may be repeated only for another test or sample" {
+  again = Report { ..report, id: ReportId("again") }
+  expect refusal(:save_report(again)) == "R1 is already entered for this test and sample."
+  expect refusal(:save_report(Report { ..again, test: glare.id })) is none
+  expect refusal(:save_report(Report { ..again, sample: "B" })) is none
+}

@@ -1,0 +1,74 @@
+// What makes a family fit to keep. Every change is held to this, and so is every file that's read.
+import unicode
+import ./family { Family, Report }
+
+// A sentence for the person who made the mistake.
+pub data Problem { message: Text }
+
+pub fn validate(family: Family) {
+  validate_names(family.components.map(it => it.name), "component")
+  validate_names(family.models.map(it => it.name), "model")
+  validate_names(family.tests.map(it => it.name), "test")
+  validate_ids(family)
+
+  for test in family.tests {
+    if is_blank(test.standard) {
+      fail Problem { message: "Give the standard for {test.name}." }
+    }
+
+    if not test.relevant.all(id => family.components.any(it => it.id == id)) {
+      fail Problem { message: "{test.name} depends on a component that no longer exists." }
+    }
+  }
+
+  // One lab report often has results for several tests or samples, so a number may be repeated.
+  var results = Set<(Text, Text, Text)>()
+  for report in family.reports {
+    validate_report(family, report)
+    if not results.add(
+      (unicode.name_key(report.number), Text(report.test), unicode.name_key(report.sample))
+    ) {
+      fail Problem { message: "{report.number} is already entered for this test and sample." }
+    }
+  }
+}
+
+fn validate_names(names: [Text], kind: Str) {
+  var seen = Set<Text>()
+  for name in names {
+    if is_blank(name) { fail Problem { message: "Give the {kind} a name." } }
+    if not seen.add(unicode.name_key(name)) {
+      fail Problem { message: "There is already a {kind} named {name}." }
+    }
+  }
+}
+
+fn validate_ids(family: Family) {
+  lists = [
+    family.components.map(it => Text(it.id)),
+    family.models.map(it => Text(it.id)),
+    family.tests.map(it => Text(it.id)),
+    family.reports.map(it => Text(it.id)),
+  ]
+  if lists.any(ids => Set.of(ids).size < ids.size) {
+    fail Problem { message: "Two entries have the same id." }
+  }
+}
+
+fn validate_report(family: Family, report: Report) {
+  if is_blank(report.number) { fail Problem { message: "Give the report's number." } }
+  if is_blank(report.sample) { fail Problem { message: "Say which model was tested." } }
+  if is_blank(report.standard) {
+    fail Problem { message: "Give the standard that it was tested to." }
+  }
+
+  if family.test(report.test) is none {
+    fail Problem { message: "{report.number} is for a test that no longer exists." }
+  }
+
+  if report.valid_until is some(last_day) and last_day < report.issued {
+    fail Problem { message: "{report.number} can't expire before it's issued." }
+  }
+}
+
+fn is_blank(text: Str) -> Bool { unicode.trim(text).is_empty() }

@@ -1,13 +1,40 @@
+import widgets/shortcuts
 import widgets/tabs
+import widgets/toasts
+import widgets/tooltips
+import ./workspace
+import ./views/tests_screen { TestsScreen }
 import ./views/banner { Banner }
 import ./views/coverage_screen { CoverageScreen }
 import ./views/retests_screen { RetestsScreen }
 import ./views/screens { Screen }
 
+type Shortcut = undo | redo
+
+const commands = [
+  shortcuts.Command { id: Shortcut.undo, label: "Undo", keys: "mod+z" },
+  shortcuts.Command { id: Shortcut.redo, label: "Redo", keys: "mod+shift+z" },
+]
+
 view Page() {
-  <div>
+  var listener = shortcuts.Listener()
+
+  fn press(key: KeyEvent) {
+    shortcut = @listener.press(key, commands) else return
+    match shortcut {
+      :undo => workspace.step_back()
+      :redo => workspace.step_forward()
+    }
+  }
+
+  <div on.keydown={press(event)}>
     <Banner/>
     <main class="page-width">
+      if workspace.is_unreadable {
+        <p class="note is-failed" role="alert">
+          "The work saved in this browser couldn't be read, so this is the example. Open your last saved file to go on."
+        </p>
+      }
       <tabs.Tabs
         id="screens"
         class="steps"
@@ -20,10 +47,13 @@ view Page() {
       </tabs.Tabs>
       <tabs.Panel id="screens">
         match screens.current {
+          :tests => <TestsScreen/>
           :coverage => <CoverageScreen/>
           :retests => <RetestsScreen/>
         }
       </tabs.Panel>
     </main>
+    <toasts.ToastList/>
+    <tooltips.Tooltips/>
   </div>
 }

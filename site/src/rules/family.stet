@@ -1,4 +1,5 @@
 // What the engineer enters: a product family, the tests that it needs, and the reports on hand.
+import json { Json }
 import time { Date }
 
 pub type ComponentId = distinct Text
@@ -52,6 +53,8 @@ pub data Family {
   tests: List<Test>,
   reports: List<Report>,
 }
+
+pub Family is Json
 
 pub fn Family.empty() -> Family {
   Family { components: [], models: [], tests: [], reports: [] }

@@ -1,6 +1,7 @@
 // The top of every screen, which says how much of the family can be declared.
 import icons { Icon }
 import ../workspace
+import ./toolbar { Toolbar }
 
 pub view Banner() {
   live models = workspace.family.models
@@ -11,6 +12,7 @@ pub view Banner() {
     <div class="page-width">
       <div class="top row">
         <span class="title"><Icon name={icons.badge_check}/>"Conformity Declaration"</span>
+        <Toolbar/>
       </div>
       <div class="verdict">
         <hgroup>

@@ -1,4 +1,4 @@
-import test_tabs { BrowserTab, css }
+import test_tabs { BrowserTab, css, open_tab, role }
 
 // The table on the screen, with a line for each row and "|" between its cells.
 pub fn rows(tab: BrowserTab) -> List<Text> {
@@ -7,3 +7,11 @@ pub fn rows(tab: BrowserTab) -> List<Text> {
 }
 
 pub fn supported(tab: BrowserTab) -> Text { tab.texts(css(".lamps .lit")).join(" ") }
+
+pub const first_seven = "A-100 A-101 A-110 A-111 A-200 A-201 A-210"
+
+pub fn open_screen(title: Str) -> BrowserTab {
+  tab = open_tab("/")
+  tab.click(role(:tab, title))
+  tab
+}

@@ -1,0 +1,18 @@
+// A family as text, for the browser's storage and for a file.
+import json
+import ./family { Family }
+import ./validity { Problem }
+
+pub fn read(text: Str) -> Family {
+  family = json.decode<Family>(text) catch _ {
+    fail Problem { message: "It isn't a product family saved from this page." }
+  }
+
+  validity.validate(family)
+  family
+}
+
+pub fn try_read(text: Str) -> Family? {
+  family = read(text) catch _ { return none }
+  family
+}

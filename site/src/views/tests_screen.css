@@ -1,0 +1,1 @@
+input { width: 1.35rem; height: 1.35rem; margin-block: 0.3rem; cursor: pointer }

@@ -1,0 +1,50 @@
+import test_tabs { css, open_tab, role, wait }
+import ./views/helpers { first_seven, open_screen, supported }
+
+with test_tabs
+
+const finish_box = "Finish affects Electrical safety"
+
+test "a change can be undone and redone, and outlasts a reload" {
+  tab = open_screen("Tests")
+  expect tab.is_disabled("Undo")
+  tab.click(finish_box)
+  tab.press("ctrl+z")
+  expect supported(tab) == first_seven and not tab.is_checked(finish_box)
+  tab.click("Redo")
+  tab.reload()
+  expect supported(tab) == "A-100 A-110 A-200 A-210"
+}
+
+test "two tabs keep each other's changes, and Undo can't erase the other's" {
+  (first, second) = (open_screen("Tests"), open_screen("Tests"))
+  first.click(finish_box)
+  second.click("Housing affects Flicker")
+  expect first.is_checked("Housing affects Flicker") and second.is_checked(finish_box)
+  expect first.is_disabled("Undo")
+}
+
+test "another day can be tried, and is forgotten at a reload" {
+  tab = open_tab("/")
+  for (typed, count) in [("2027-04-15", 7), ("2027-04-16", 4)] {
+    tab.type("As of", typed)
+    tab.press("enter")
+    expect tab.count(css(".lit")) == count
+  }
+
+  if each(true, false) { tab.reload() } else { tab.click("Back to today") }
+  expect supported(tab) == first_seven and tab.value("As of") == "2027-03-01"
+}
+
+test "a page that's left open moves on to the next day" {
+  tab = open_tab("/")
+  wait(16h)
+  expect tab.value("As of") == "2027-03-02"
+}
+
+test "saved work that can't be read is reported" {
+  tab = open_tab("/")
+  tab.store(:unsent, "family", `{"models": 3}`)
+  tab.reload()
+  expect tab.has_text(role(:alert), "couldn't be read")
+}

@@ -39,3 +39,6 @@
 
 .note { display: flex; gap: 0.6rem; padding: 0.75rem 1rem; border-radius: var(--radius); background: var(--fill); color: var(--ink) }
 .note > svg { flex: none; margin-top: 0.2rem }
+
+.field { display: grid; gap: 0.375rem }
+.fields { display: grid; grid-template-columns: repeat(auto-fit, minmax(10rem, 1fr)); gap: 0.75rem 1rem; align-items: start }

@@ -1,7 +1,9 @@
+import widgets/dialog
 import widgets/shortcuts
 import widgets/tabs
 import widgets/toasts
 import widgets/tooltips
+import ./views/editors { OpenEditor }
 import ./workspace
 import ./views/tests_screen { TestsScreen }
 import ./views/banner { Banner }
@@ -53,6 +55,8 @@ view Page() {
         }
       </tabs.Panel>
     </main>
+    <OpenEditor/>
+    <dialog.ConfirmDialog/>
     <toasts.ToastList/>
     <tooltips.Tooltips/>
   </div>

@@ -1,8 +1,11 @@
 // The required tests, and the components that affect each.
 import fields
+import icons { Icon }
 import extra/data_table
 import ../rules/family { Component, Test, TestId }
 import ../workspace
+import ./editors
+import ./test_form { new_test }
 
 data Line { id: Text, name: Text, standard: Text }
 Line is fields.Fields
@@ -15,6 +18,9 @@ pub view TestsScreen() {
       <h2>"Required tests"</h2>
       <p>"Tick each component that could change a test's result. If in doubt, tick it."</p>
     </hgroup>
+    <button class="primary" on.click={editors.open(:required_test(new_test()))}>
+      <Icon name={icons.plus}/>"Add test"
+    </button>
   </header>
   <TestsTable/>
 }
@@ -39,7 +45,13 @@ view TestsTable() {
       if @components.first_where(it => field_of(it) == field) is some(component) {
         <RelevanceBox test={test} component={component}/>
       } else if field == "name" {
-        <b>{test.name}</b>
+        <button
+          class="link"
+          aria-label="Edit {test.name}"
+          on.click={editors.open(:required_test(test))}
+        >
+          {test.name}
+        </button>
         if test.relevant.is_empty() { " " <span class="badge warning">"Tick at least one"</span> }
       } else {
         {test.standard}

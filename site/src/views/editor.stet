@@ -1,0 +1,65 @@
+// The dialog around every form. It shows what saving would do to the declaration, and saves.
+import widgets/dialog
+import ../rules/changes { Change, Impact }
+import ../workspace
+import ./editors
+
+// `consequence` is put to the person before anything is removed.
+pub data Removal { change: Change, name: Text, consequence: Text }
+
+// A change that would be refused has no impact.
+fn impact_of(change: Change) -> Impact {
+  after = changes.applied(workspace.family, change) catch _ {
+    return Impact { lost: [], gained: [] }
+  }
+
+  changes.impact(workspace.family, after, workspace.day)
+}
+
+pub view Editor(title: Str, change: Change, removal: Removal? = none, children: view()) {
+  var problem: Text? = none
+  live impact = impact_of(change)
+
+  fn submit(chosen: Change) {
+    @problem = workspace.try_change(chosen)
+    if @problem is none { editors.close() }
+  }
+
+  action remove(asked: Removal) {
+    skip if running
+
+    if await dialog.confirm(
+      "Remove {asked.name}?",
+      detail: asked.consequence,
+      accept: "Yes, remove it",
+      decline: "Keep it",
+      is_destructive: true,
+    ) {
+      submit(asked.change)
+    }
+  }
+
+  // A stray click outside this kind of dialog doesn't throw away a half-filled form.
+  <dialog.AlertDialog class="editor" aria-label={title} on.close={editors.close()}>
+    <form on.submit={submit(change)} on.input={@problem = none}>
+      <h2>{title}</h2>
+      children()
+      <div class="outcome" role="status">
+        if not @impact.lost.is_empty() {
+          <p class="note is-gap">"This takes off the declaration: {@impact.lost.join(", ")}"</p>
+        }
+        if not @impact.gained.is_empty() {
+          <p class="note is-covered">"This adds to the declaration: {@impact.gained.join(", ")}"</p>
+        }
+      </div>
+      if @problem is some(message) { <p class="note is-failed" role="alert">{message}</p> }
+      <footer>
+        if removal is some(offered) {
+          <button type="button" class="ghost remove" on.click={remove(offered)}>"Remove"</button>
+        }
+        <button type="button" on.click={editors.close()}>"Cancel"</button>
+        <button class="primary">"Save"</button>
+      </footer>
+    </form>
+  </dialog.AlertDialog>
+}

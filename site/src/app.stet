@@ -5,6 +5,7 @@ import widgets/toasts
 import widgets/tooltips
 import ./views/editors { OpenEditor }
 import ./workspace
+import ./views/models_screen { ModelsScreen }
 import ./views/tests_screen { TestsScreen }
 import ./views/banner { Banner }
 import ./views/coverage_screen { CoverageScreen }
@@ -49,6 +50,7 @@ view Page() {
       </tabs.Tabs>
       <tabs.Panel id="screens">
         match screens.current {
+          :models => <ModelsScreen/>
           :tests => <TestsScreen/>
           :coverage => <CoverageScreen/>
           :retests => <RetestsScreen/>

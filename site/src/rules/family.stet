@@ -1,6 +1,7 @@
 // What the engineer enters: a product family, the tests that it needs, and the reports on hand.
 import json { Json }
 import time { Date }
+import unicode
 
 pub type ComponentId = distinct Text
 pub type ModelId = distinct Text
@@ -74,3 +75,31 @@ pub fn Family.component_name(self, id: ComponentId) -> Text {
 
 pub fn Family.model(self, id: ModelId) -> Model? { @models.first_where(model => model.id == id) }
 pub fn Family.test(self, id: TestId) -> Test? { @tests.first_where(test => test.id == id) }
+
+// The different parts that the models have for a component, in the order that they first come.
+pub fn Family.parts_in_use(self, component: ComponentId) -> List<Text> {
+  without_repeats(@models.filter_map(model => model.build.part(component)))
+}
+
+// The same, followed by those that are only in reports.
+pub fn Family.known_parts(self, component: ComponentId) -> List<Text> {
+  without_repeats(
+    @parts_in_use(component) + @reports.filter_map(report => report.build.part(component))
+  )
+}
+
+fn without_repeats(parts: [Text]) -> List<Text> {
+  var kept = List<Text>()
+  for part in Set.of(parts) { kept.push(part) }
+  kept
+}
+
+// Spaces around a part can't be seen, so they mustn't make it a different one.
+pub fn Build.trimmed(self) -> Build {
+  var build = Build {}
+  for component, part in @parts {
+    if unicode.trim(part) != "" { build.parts[component] = unicode.trim(part) }
+  }
+
+  build
+}

@@ -1,8 +1,13 @@
 // Which form is open. Any screen can open any of them.
-import ../rules/family { Test }
+import ../rules/family { Component, ComponentId, Model, Test }
+import ./component_form { ComponentForm }
+import ./model_form { ModelForm }
 import ./test_form { TestForm }
 
-pub type Subject = | required_test(Test)
+pub type Subject =
+  | component(Component)
+  | model(model: Model, focused: ComponentId?)
+  | required_test(Test)
 
 var subject: Subject? = none
 
@@ -13,6 +18,8 @@ pub view OpenEditor() {
   current = @subject else return
 
   match current {
+    :component(component) => <ComponentForm key={component.id} start={component}/>
+    :model(model, focused) => <ModelForm key={model.id} start={model} focused={focused}/>
     :required_test(test) => <TestForm key={test.id} start={test}/>
   }
 }

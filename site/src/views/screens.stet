@@ -1,5 +1,6 @@
 // The screens, in the order in which someone works through them.
 pub table Screen | title: Str {
+  models         | "Models"
   tests          | "Tests"
   coverage       | "Coverage"
   retests        | "Retests"

@@ -31,8 +31,10 @@ view TestsTable() {
     workspace.family.tests.map(it => Line { id: Text(it.id), name: it.name, standard: it.standard })
   live component_columns =
     @components.map(it => data_table.column(field_of(it), it.name, has_data: false))
-  live columns = [data_table.column("name", "Test"), data_table.column("standard", "Standard")]
-    + @component_columns
+  live columns = [
+    data_table.column("name", "Test", width: 240, cell_class: "wrap"),
+    data_table.column("standard", "Standard", width: 220, cell_class: "wrap"),
+  ] + @component_columns
   live table = data_table.table(@lines, line => line.id, @columns, is_paged: false)
 
   <data_table.Table

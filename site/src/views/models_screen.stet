@@ -1,0 +1,111 @@
+// The models, and the part that each has for every component.
+import fields
+import icons { Icon }
+import extra/data_table
+import ../rules/family { Component, Model, ModelId }
+import ../workspace
+import ./component_form { new_component }
+import ./editors
+import ./model_form { new_model }
+
+data Line { id: Text, name: Text }
+Line is fields.Fields
+
+fn field_of(component: Component) -> Text { "component-{Text(component.id)}" }
+
+pub view ModelsScreen() {
+  <header class="screen-header">
+    <hgroup>
+      <h2>"Models, as they're built now"</h2>
+      <p>"Choose a part to change it. Reports keep their own record of what was tested."</p>
+    </hgroup>
+    <div class="row">
+      <button class="primary" on.click={editors.open(:model(new_model(), none))}>
+        <Icon name={icons.plus}/>"Add model"
+      </button>
+    </div>
+  </header>
+  <div class="components row">
+    <span class="muted">"Components"</span>
+    for component in workspace.family.components {
+      <button
+        class="small"
+        aria-label="Edit {component.name}"
+        on.click={editors.open(:component(component))}
+      >
+        {component.name}
+      </button>
+    }
+    <button class="small ghost" on.click={editors.open(:component(new_component()))}>
+      <Icon name={icons.plus}/>"Add component"
+    </button>
+  </div>
+  <ModelsTable/>
+}
+
+view ModelsTable() {
+  live components = workspace.family.components
+  live lines = workspace.family.models.map(it => Line { id: Text(it.id), name: it.name })
+  live part_columns =
+    @components.map(it => data_table.column(field_of(it), it.name, has_data: false))
+  live columns = [data_table.column("name", "Model", width: 230, cell_class: "wrap")]
+    + @part_columns
+    + [data_table.actions_column("Actions")]
+  live table = data_table.table(@lines, line => line.id, @columns, is_paged: false)
+
+  <data_table.Table
+    table={@table}
+    label="Models"
+    class="pin-first"
+    empty="No models yet. Add the product's components, such as its power supply, and then each model."
+  >
+    view cell(line, field) {
+      model = workspace.family.model(ModelId(line.id)) else return
+      if @components.first_where(it => field_of(it) == field) is some(component) {
+        <Part model={model} component={component}/>
+      } else if field == "name" {
+        <button
+          class="link"
+          aria-label="Edit {model.name}"
+          on.click={editors.open(:model(model, none))}
+        >
+          {model.name}
+        </button>
+        " " <small class="muted">{model.description}</small>
+      } else {
+        <VariantButton model={model}/>
+      }
+    }
+  </data_table.Table>
+}
+
+const hue_count = 6
+
+// Identical parts have the same color, so that the family's groups can be seen down a column.
+view Part(model: Model, component: Component) {
+  live part = model.build.part(component.id)
+
+  <button
+    class="plain part"
+    aria-label="{component.name} of {model.name}: {@part else "not entered"}"
+    on.click={editors.open(:model(model, component.id))}
+  >
+    if @part is some(part)
+        and workspace.family.parts_in_use(component.id).find(part) is some(rank) {
+      <span class="badge hue-{rank % hue_count + 1}">{part}</span>
+    } else {
+      <span class="badge blank">"Not entered"</span>
+    }
+  </button>
+}
+
+view VariantButton(model: Model) {
+  <button
+    class="ghost icon small"
+    aria-label="Add a variant of {model.name}"
+    data-tip="Add a variant"
+    on.click={editors.open(:model(Model { ..new_model(), build: model.build }, none))}
+  >
+    <Icon name={icons.copy_plus}/>
+  </button>
+}

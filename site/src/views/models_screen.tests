@@ -1,0 +1,67 @@
+import test_tabs { css, role }
+import ./helpers { first_seven, open_screen, rows, supported }
+
+with test_tabs
+
+test "changing the tested model's supply breaks its own link, but not its siblings'" {
+  tab = open_screen("Models")
+  tab.click("Power supply of A-100: PS-12")
+  expect tab.is_focused(role(:field, "Power supply"))
+  tab.type("Power supply", "PS-12 rev B")
+  tab.press("enter")
+  expect rows(tab)[0]
+    == "A-100 Basic, warm, white | PS-12 rev B | 3000 K | Switch S1 | Opal | ABS | White | "
+  expect supported(tab) == "A-101 A-110 A-111 A-200 A-201 A-210"
+}
+
+test "going back to the part that was tested mends the link" {
+  tab = open_screen("Models")
+  tab.click("Edit A-301")
+  tab.type("Power supply", "rev a")
+  tab.click(role(:option, "PS-30 rev A"))
+  expect tab.texts(css(".outcome p")) == ["This adds to the declaration: A-301"]
+  tab.click("Save")
+  expect supported(tab) == "{first_seven} A-301"
+}
+
+test "a variant in a new color is supported at once, but needs a name of its own" {
+  tab = open_screen("Models")
+  tab.click("Add a variant of A-100")
+  tab.type("Finish", "Red")
+  tab.type("Housing", " ABS ")
+  tab.type("Name", "a-101 ")
+  tab.click("Save")
+  expect tab.is_visible("There is already a model named a-101.")
+  tab.type("Name", "A-102")
+  tab.click("Save")
+  expect supported(tab) == "{first_seven} A-102"
+}
+
+test "a removed model's reports go on covering the others" {
+  tab = open_screen("Models")
+  tab.click("Edit A-100")
+  tab.click("Remove")
+  tab.click("Yes, remove it")
+  expect tab.texts(css("h1")) == ["6 of 11 models can be declared"]
+}
+
+test "a new component blocks a test that it affects until its parts are entered" {
+  tab = open_screen("Models")
+  tab.click("Add component")
+  tab.type("Name", "Cord")
+  tab.click("Save")
+  expect tab.count(css(".blank")) == 12 and supported(tab) == first_seven
+  tab.click("Tests")
+  tab.click("Cord affects Electrical safety")
+  tab.click("Coverage")
+  expect supported(tab) == "" and tab.is_visible("A-100, Electrical safety: Part not entered")
+}
+
+test "removing a component warns of the tests that it affects" {
+  tab = open_screen("Models")
+  tab.click("Edit LED module")
+  tab.click("Remove")
+  expect tab.has_text(css("dialog.confirm"), "It affects Eye safety and Flicker")
+  tab.click("Yes, remove it")
+  expect rows(tab)[0] == "A-100 Basic, warm, white | PS-12 | Switch S1 | Opal | ABS | White | "
+}

@@ -1,0 +1,48 @@
+// Fields that offer the spellings already in use, since parts are compared letter for letter.
+import page
+import text_search
+import widgets/combobox { Combobox }
+import ../rules/family { Build, ComponentId }
+import ../workspace
+
+pub view SuggestingField(
+  label: Str,
+  text: Str,
+  known: [Text],
+  on.input: Text,
+  on.pick: Text,
+  autofocus: Bool = false,
+) {
+  var id = page.uuid()
+  live offered = known.filter(it => known.has(text) or text_search.contains(it, text))
+
+  <div class="field">
+    <label for="field-{@id}">{label}</label>
+    <Combobox
+      id="field-{@id}"
+      text={text}
+      options={@offered}
+      no_options=""
+      autofocus={autofocus}
+      on.input={on.input(value)}
+      on.pick={on.pick(value)}
+    >
+      view row(option) { {option} }
+    </Combobox>
+  </div>
+}
+
+pub view PartFields(edit build: Build, focused: ComponentId? = none) {
+  <div class="fields">
+    for component in workspace.family.components {
+      <SuggestingField
+        label={component.name}
+        text={@build.part(component.id) else ""}
+        known={workspace.family.known_parts(component.id)}
+        autofocus={focused == component.id}
+        on.input={@build.parts[component.id] = value}
+        on.pick={@build.parts[component.id] = value}
+      />
+    }
+  </div>
+}

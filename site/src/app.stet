@@ -5,6 +5,7 @@ import widgets/toasts
 import widgets/tooltips
 import ./views/editors { OpenEditor }
 import ./workspace
+import ./views/reports_screen { ReportsScreen }
 import ./views/models_screen { ModelsScreen }
 import ./views/tests_screen { TestsScreen }
 import ./views/banner { Banner }
@@ -52,6 +53,7 @@ view Page() {
         match screens.current {
           :models => <ModelsScreen/>
           :tests => <TestsScreen/>
+          :reports => <ReportsScreen/>
           :coverage => <CoverageScreen/>
           :retests => <RetestsScreen/>
         }

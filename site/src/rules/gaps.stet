@@ -1,5 +1,6 @@
 // Puts into words the evidence that a model lacks.
 import time { Date }
+import ./coverage { Lapse }
 import ./family { ComponentId, Family, Model, Report, Test }
 import ./review { Objection, Review }
 
@@ -64,12 +65,16 @@ fn headline(family: Family, objection: Objection, report: Report, model: Model) 
     :differs(ids) => "{ids.size} parts {if is_own { "changed" } else { "differ" }}"
     :failed | :overturned(_) => "Failed"
     :unknown(_) => "Part not recorded"
-    :lapsed(:withdrawn) => "Withdrawn"
-    :lapsed(:other_standard) => "Other edition"
-    :lapsed(:not_yet_issued) => "Not yet issued"
-    :lapsed(:expired(_)) => "Expired"
+    :lapsed(lapse) => lapse_words(lapse)
     :unassessed => "Not assessed"
   }
+}
+
+pub table lapse_words(lapse: Lapse) -> Str {
+  :withdrawn      => "Withdrawn"
+  :other_standard => "Other edition"
+  :not_yet_issued => "Not yet issued"
+  :expired(_)     => "Expired"
 }
 
 // One sentence with every objection to a report.

@@ -1,5 +1,6 @@
 // Which form is open. Any screen can open any of them.
-import ../rules/family { Component, ComponentId, Model, Test }
+import ../rules/family { Component, ComponentId, Model, Report, Test }
+import ./report_form { ReportForm }
 import ./component_form { ComponentForm }
 import ./model_form { ModelForm }
 import ./test_form { TestForm }
@@ -8,6 +9,7 @@ pub type Subject =
   | component(Component)
   | model(model: Model, focused: ComponentId?)
   | required_test(Test)
+  | report(Report)
 
 var subject: Subject? = none
 
@@ -21,5 +23,6 @@ pub view OpenEditor() {
     :component(component) => <ComponentForm key={component.id} start={component}/>
     :model(model, focused) => <ModelForm key={model.id} start={model} focused={focused}/>
     :required_test(test) => <TestForm key={test.id} start={test}/>
+    :report(report) => <ReportForm key={report.id} start={report}/>
   }
 }

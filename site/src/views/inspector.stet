@@ -5,6 +5,8 @@ import ../rules/family { ComponentId, Model, Report, Test }
 import ../rules/gaps
 import ../rules/review { Review }
 import ../workspace
+import ./editors
+import ./report_form { new_report }
 
 pub view Inspector(model: Model, test: Test) {
   live reviews = review.reviews(workspace.family, test, model, workspace.day)
@@ -31,6 +33,19 @@ pub view Inspector(model: Model, test: Test) {
       <p class="needed"><b>"Needs: "</b>{gap.needed}</p>
     }
     if @nearest is some(report) { <Chain report={report} model={model} test={test}/> }
+    <div class="row">
+      <button
+        class.primary={@cited is none}
+        on.click={editors.open(:report(new_report(test, model)))}
+      >
+        "Record a result"
+      </button>
+      if @nearest is some(report) {
+        <button class="ghost" on.click={editors.open(:report(report))}>
+          "Open {report.number}"
+        </button>
+      }
+    </div>
     if not @others.is_empty() { <OtherReports reviews={@others} model={model}/> }
   </div>
 }

@@ -5,6 +5,8 @@ import ../rules/gaps
 import ../rules/outlook
 import ../rules/retests { Step }
 import ../workspace
+import ./editors
+import ./report_form { new_report }
 
 fn names(models: [Model]) -> Text { gaps.join_with_and(models.map(model => model.name)) }
 
@@ -58,6 +60,12 @@ view PlanStep(number: Int, step: Step) {
       }
     </div>
     <Progress step={step}/>
+    <button
+      aria-label="Record result of {@test.name} on {@sample.name}"
+      on.click={editors.open(:report(new_report(@test, @sample)))}
+    >
+      "Record result"
+    </button>
   </li>
 }
 

@@ -2,6 +2,7 @@
 pub table Screen | title: Str {
   models         | "Models"
   tests          | "Tests"
+  reports        | "Reports"
   coverage       | "Coverage"
   retests        | "Retests"
 }

@@ -1,0 +1,32 @@
+// What each report is worth to the family as a whole.
+import time { Date }
+import ./coverage
+import ./family { Component, Family, Model, Report }
+import ./gaps
+
+pub data Standing { status: Text, covers: List<Model> }
+
+pub fn of(family: Family, report: Report, day: Date) -> Standing {
+  test = family.test(report.test) else panic("a valid family has each report's test")
+  covers = family.models.filter(model => coverage.supports(family, report, test, model.build, day))
+  status = if report.outcome == :failed and not report.is_withdrawn {
+    "Failed"
+  } else if coverage.lapse(report, test, day) is some(lapse) {
+    gaps.lapse_words(lapse)
+  } else if covers.is_empty() {
+    "Covers no model"
+  } else {
+    "Current"
+  }
+
+  Standing { status, covers }
+}
+
+// The components that affect the report's test, and have changed in its model since.
+pub fn changed_since(family: Family, report: Report) -> List<Component> {
+  test = family.test(report.test) else panic("a valid family has each report's test")
+  model = family.models.first_where(it => it.name == report.sample) else return []
+  family.components.filter(
+    it => test.relevant.has(it.id) and coverage.link(report.build, model.build, it.id) == :different
+  )
+}

@@ -1,0 +1,79 @@
+import test_tabs { css, open_tab, role }
+import ./helpers { first_seven, open_screen, rows, supported }
+
+with test_tabs
+
+test "each report shows its status, what has changed since, and the models that it covers" {
+  listed = rows(open_screen("Reports"))
+  expect listed.size == 20
+  expect listed[0] == "EYE-403 | Eye safety | A-220 | 2027-02-08 |  | Failed |  | "
+  expect listed[1]
+    == "IMM-303 | Immunity | A-300 | 2026-05-11 |  | Covers no model | Power supply | "
+  expect listed[4]
+    == "FLK-504 | Flicker | A-210 | 2026-04-05 | 2028-04-04 | Current |  | A-210, A-220, A-310"
+  expect listed[16] == "FLK-505 | Flicker | A-400 | 2024-12-31 | 2026-12-31 | Expired |  | "
+  expect listed[17] == "IMM-304 | Immunity | A-400 | 2024-12-17 |  | Other edition |  | "
+}
+
+test "passing the six retests supports the whole family, as the plan promised" {
+  set_time_limit(120s)
+  tab = open_screen("Retests")
+  for i, promised in [8, 8, 9, 9, 9, 12] {
+    tab.click(css(".plan li:first-child button"))
+    tab.type("Report number", "N{i}")
+    tab.click("Save")
+    expect tab.count(css(".lit")) == promised
+  }
+
+  expect tab.is_visible("No retests to propose")
+}
+
+test "a new failure takes off every model with those parts, until it's withdrawn" {
+  tab = open_screen("Reports")
+  tab.click("Add report")
+  tab.type("Report number", "F1")
+  tab.type("Required test", "Flicker")
+  expect tab.value("Standard it was tested to") == "IEC TR 61547-1:2020"
+  tab.type("Result", "Failed")
+  tab.type("Model tested", "111")
+  tab.click(role(:option, "A-111"))
+  tab.click("Save")
+  expect supported(tab) == "A-100 A-101 A-200 A-201 A-210"
+
+  tab.click("Edit F1")
+  tab.click("This report has been withdrawn")
+  tab.click("Save")
+  expect supported(tab) == first_seven
+}
+
+test "picking a model never overwrites parts that were typed or saved" {
+  tab = open_screen("Reports")
+  if each(true, false) {
+    tab.click("Edit SAF-103")
+  } else {
+    tab.click("Add report")
+    tab.type(role(:field, "Power supply"), "PS-30 rev A")
+  }
+
+  tab.type("Model tested", "301")
+  tab.click(role(:option, "A-301"))
+  expect tab.value(role(:field, "Power supply")) == "PS-30 rev A"
+  tab.click("Use the parts that A-301 has now")
+  expect tab.value(role(:field, "Power supply")) == "PS-30 rev B"
+}
+
+test "a report with a mistake stays in its form, and one that's abandoned leaves nothing" {
+  tab = open_tab("/")
+  tab.click("Record a result")
+  tab.click("Save")
+  expect tab.is_visible("Give the report's number.")
+  tab.type("Report number", "N1")
+  tab.type("Valid until (optional)", "2027-02-28")
+  tab.click("Save")
+  expect tab.is_visible("N1 can't expire before it's issued.")
+
+  tab.press("escape")
+  expect tab.is_disabled("Undo")
+  tab.click("Record a result")
+  expect tab.value("Report number") == "" and tab.value("Model tested") == "A-300"
+}

@@ -5,6 +5,7 @@ import widgets/toasts
 import widgets/tooltips
 import ./views/editors { OpenEditor }
 import ./workspace
+import ./views/declaration_screen { DeclarationScreen }
 import ./views/reports_screen { ReportsScreen }
 import ./views/models_screen { ModelsScreen }
 import ./views/tests_screen { TestsScreen }
@@ -56,6 +57,7 @@ view Page() {
           :reports => <ReportsScreen/>
           :coverage => <CoverageScreen/>
           :retests => <RetestsScreen/>
+          :declaration => <DeclarationScreen/>
         }
       </tabs.Panel>
     </main>

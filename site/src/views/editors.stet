@@ -1,5 +1,6 @@
 // Which form is open. Any screen can open any of them.
-import ../rules/family { Component, ComponentId, Model, Report, Test }
+import ../rules/family { Component, ComponentId, Details, Model, Report, Test }
+import ./details_form { DetailsForm }
 import ./report_form { ReportForm }
 import ./component_form { ComponentForm }
 import ./model_form { ModelForm }
@@ -10,6 +11,7 @@ pub type Subject =
   | model(model: Model, focused: ComponentId?)
   | required_test(Test)
   | report(Report)
+  | details(Details)
 
 var subject: Subject? = none
 
@@ -24,5 +26,6 @@ pub view OpenEditor() {
     :model(model, focused) => <ModelForm key={model.id} start={model} focused={focused}/>
     :required_test(test) => <TestForm key={test.id} start={test}/>
     :report(report) => <ReportForm key={report.id} start={report}/>
+    :details(details) => <DetailsForm key="details" start={details}/>
   }
 }

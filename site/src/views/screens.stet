@@ -5,6 +5,7 @@ pub table Screen | title: Str {
   reports        | "Reports"
   coverage       | "Coverage"
   retests        | "Retests"
+  declaration    | "Declaration"
 }
 
 pub var current = Screen.coverage

@@ -1,0 +1,58 @@
+import test_tabs { css }
+import ./helpers { first_seven, open_screen, rows }
+
+with test_tabs
+
+test "the draft names the supported models and no others, and cites their reports" {
+  tab = open_screen("Declaration")
+  expect tab.texts(css(".models b")).join(" ") == first_seven
+  expect tab.texts(css(".standards div"))[2] == "EN IEC 61547:2023 Immunity"
+  (sund, lumetric) = ("Sund Test House", "Lumetric Optics")
+  (basic, dimmable) = ("A-100 | A-100, A-101, A-110, A-111", "A-200 | A-200, A-201, A-210")
+  expect rows(tab) == [
+    "Electrical safety | SAF-101 {sund} | 2025-03-31 | {basic}",
+    "Electrical safety | SAF-102 {sund} | 2025-09-27 | {dimmable}",
+    "Radio emissions | EMI-201 {sund} | 2025-04-06 | {basic}",
+    "Radio emissions | EMI-202 {sund} | 2025-10-02 valid until 2027-04-15 | {dimmable}",
+    "Immunity | IMM-301 {sund} | 2025-04-07 | {basic}",
+    "Immunity | IMM-302 {sund} | 2025-10-03 | {dimmable}",
+    "Eye safety | EYE-401 {lumetric} | 2025-04-20 | A-100 | A-100, A-101, A-200, A-201",
+    "Eye safety | EYE-402 {lumetric} | 2025-06-29 | A-110 | A-110, A-111, A-210",
+    "Flicker | FLK-501 {lumetric} | 2025-04-21 | A-100 | A-100, A-101",
+    "Flicker | FLK-502 {lumetric} | 2025-06-30 | A-110 | A-110, A-111",
+    "Flicker | FLK-503 {lumetric} | 2025-10-17 | A-200 | A-200, A-201",
+    "Flicker | FLK-504 {lumetric} | 2026-04-05 valid until 2028-04-04 | A-210 | A-210",
+  ]
+}
+
+test "each model that's left out is listed with the exact evidence that it lacks" {
+  tab = open_screen("Declaration")
+  expect tab.texts(css("aside h4")) == ["A-220", "A-300", "A-301", "A-310", "A-400"]
+  expect tab.count(css(".lack")) == 12
+  expect tab.texts(css("aside .card:last-child .lack > *")) == [
+    "Immunity",
+    "Needs: A current pass to EN IEC 61547:2023 on a sample with Power supply “PS-12” and Control board “Sensor M1”.",
+    "IMM-304 on A-400 was tested to EN 61547:2009.",
+    "Flicker",
+    "Needs: A current pass to IEC TR 61547-1:2020 on a sample with LED module “3000 K” and Control board “Sensor M1”.",
+    "FLK-505 on A-400 was valid only until 2026-12-31.",
+  ]
+}
+
+test "the details appear on the draft, and a blank one is marked" {
+  tab = open_screen("Declaration")
+  tab.click("Edit details")
+  tab.type("Manufacturer", "Lux Ltd")
+  tab.type("Place of issue", "")
+  tab.click("Save")
+  expect tab.has_text(css(".paper"), "Lux Ltd") and tab.texts(css("mark")) == ["[place]"]
+}
+
+test "with no supported model there's nothing to sign or print" {
+  tab = open_screen("Declaration")
+  tab.type("As of", "2020-01-01")
+  tab.press("enter")
+  expect tab.count(css(".paper")) == 0 and tab.is_disabled("Print or save as PDF")
+  expect tab.is_visible("12 models are left out")
+  expect tab.is_visible("This draft is as of 2020-01-01, and may not hold today.")
+}

@@ -1,0 +1,29 @@
+.paper { color: #1d1c19; font: 1rem/1.5 var(--font-heading); overflow-wrap: break-word }
+
+header { padding-bottom: 1.25rem; border-bottom: 3px double; text-align: center }
+h2 { font: 500 clamp(1.5rem, 4vw, 2.1rem) var(--font-heading) }
+h3 { margin-bottom: 0.5rem; font: 500 1.4rem var(--font-heading) }
+time { white-space: nowrap }
+small { display: block; font: 0.75rem var(--font-sans); color: #625e55 }
+
+dl { display: grid; grid-template-columns: 9rem minmax(0, 1fr); gap: 0.9rem 1rem; align-items: baseline; margin-block: 1.75rem }
+dt { font: 600 0.7rem var(--font-sans); letter-spacing: 0.08em; text-transform: uppercase; color: #625e55 }
+dd { margin: 0; white-space: pre-line }
+dd b { margin-inline-end: 0.35rem }
+
+.signing { display: grid; grid-template-columns: 1fr 1fr; gap: 2rem; margin-top: 4.5rem; break-inside: avoid }
+.signing p { margin: 0; padding-top: 0.3rem; border-top: 1px solid }
+
+table { width: 100%; margin-top: 1rem; font: 0.82rem var(--font-sans) }
+td { padding-block: 0.4rem; white-space: normal }
+
+@media screen {
+  .paper { padding: clamp(1rem, 4vw, 3.5rem); background: #fff; box-shadow: 0 1px 3px #0003, 0 12px 32px #00000014; overflow-x: auto }
+}
+
+@media screen and (width < 36rem) {
+  dl { grid-template-columns: minmax(0, 1fr); gap: 0.2rem }
+  dd { margin-bottom: 0.7rem }
+}
+
+@media print { .annex { break-before: page } }

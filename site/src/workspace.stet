@@ -42,6 +42,8 @@ live saved = storage.slot(
 
 pub live family = @saved.value
 pub live drafted = declaration.draft(@family, @day)
+pub live is_example = @saved.found is none or @family == example.desk_lamps(@today)
+pub live has_own_work = not @is_example and @family != Family.empty()
 pub live is_unreadable = @saved.is_unreadable
 pub live can_undo = @history.can_undo()
 pub live can_redo = @history.can_redo()
@@ -60,6 +62,11 @@ pub fn try_change(change: Change) -> Text? {
 
 pub fn apply(change: Change) {
   if try_change(change) is some(reason) { toasts.show(reason, kind: :error) }
+}
+
+pub fn replace_family(next: Family) {
+  @history.record(@family)
+  @saved.set(next)
 }
 
 fn announce_impact(before: Family) {

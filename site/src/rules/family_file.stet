@@ -3,6 +3,8 @@ import json
 import ./family { Family }
 import ./validity { Problem }
 
+pub fn write(family: Family) -> Text { json.encode(family) }
+
 pub fn read(text: Str) -> Family {
   family = json.decode<Family>(text) catch _ {
     fail Problem { message: "It isn't a product family saved from this page." }

@@ -1,6 +1,7 @@
 // The top of every screen, which says how much of the family can be declared.
 import icons { Icon }
 import ../workspace
+import ./file_controls { FileControls }
 import ./toolbar { Toolbar }
 
 pub view Banner() {
@@ -13,11 +14,13 @@ pub view Banner() {
       <div class="top row">
         <span class="title"><Icon name={icons.badge_check}/>"Conformity Declaration"</span>
         <Toolbar/>
+        <FileControls/>
       </div>
       <div class="verdict">
         <hgroup>
           <p>
             if @product.is_blank() { "New product family" } else { {@product} }
+            if workspace.is_example { " · An invented example. Choose New to start your own." }
           </p>
           <h1>
             if @models.is_empty() {

@@ -1,0 +1,80 @@
+import test_tabs { BrowserTab, css, open_tab, role }
+import ../rules/fixtures { family_of, lamp }
+import ./helpers { first_seven, open_screen, supported }
+
+with test_tabs
+
+fn start_empty(tab: BrowserTab) {
+  tab.click("New")
+  tab.click("Empty family")
+}
+
+fn open_text(tab: BrowserTab, text: Str) {
+  tab.add_file("family.json", "application/json", text.bytes)
+  tab.type(css("input[type=file]"), "family.json")
+}
+
+test "a family is built from nothing, up to its declaration" {
+  set_time_limit(120s)
+  tab = open_tab("/")
+  start_empty(tab)
+  tab.click("Add component")
+  tab.type("Name", "Motor")
+  tab.click("Save")
+  tab.click("Add model")
+  tab.type("Name", "F1")
+  tab.type(role(:field, "Motor"), "M1")
+  tab.click("Save")
+  expect tab.texts(css("h1")) == ["0 of 1 model can be declared"]
+
+  tab.click("Tests")
+  tab.click("Add test")
+  tab.type("Name", "Noise")
+  tab.type("Standard and edition", "N:1")
+  tab.click("Save")
+  tab.click("Motor affects Noise")
+  tab.click("Coverage")
+  tab.click("Record a result")
+  tab.type("Report number", "R1")
+  tab.click("Save")
+  tab.click("Declaration")
+  expect tab.texts(css(".models b")) == ["F1"]
+}
+
+test "each screen of an empty family says what to do" {
+  tab = open_tab("/")
+  start_empty(tab)
+  for (screen, words) in [
+    ("Models", "No models yet"),
+    ("Tests", "No tests yet"),
+    ("Reports", "Add a required test first"),
+    ("Coverage", "Add at least one model"),
+    ("Retests", "No retests"),
+    ("Declaration", "nothing to sign"),
+  ] {
+    tab.click(role(:tab, screen))
+    expect tab.has_text(css("main"), words)
+  }
+}
+
+test "work is replaced only after a question, and comes back by Undo or from its file" {
+  tab = open_screen("Tests")
+  tab.click("Finish affects Electrical safety")
+  tab.click("Save to file")
+  start_empty(tab)
+  tab.click("Keep it")
+  expect supported(tab) == "A-100 A-110 A-200 A-210"
+  start_empty(tab)
+  tab.click("Replace it")
+  expect tab.texts(css("h1")) == ["Start with your models"]
+
+  if each(true, false) { tab.click("Undo") } else { open_text(tab, tab.downloads()[0].text()) }
+  expect supported(tab) == "A-100 A-110 A-200 A-210"
+}
+
+test "a file that isn't a valid family changes nothing" {
+  tab = open_tab("/")
+  twins = family_of([lamp("A", "", ""), lamp("A", "", "")], [])
+  open_text(tab, each("\{}", "%PDF", family_file.write(twins)))
+  expect tab.has_text(css(".toast"), "That file wasn't opened.") and supported(tab) == first_seven
+}

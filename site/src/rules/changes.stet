@@ -4,7 +4,7 @@ import ./declaration
 import ./family {
   Component, ComponentId, Details, Family, Model, ModelId, Report, ReportId, Test, TestId,
 }
-import ./validity
+import ./validity { Problem }
 
 pub type Change =
   | save_details(Details)
@@ -72,6 +72,7 @@ fn set_relevance(edit tests: List<Test>, id: TestId, component: ComponentId, is_
 }
 
 fn replace_part(edit models: List<Model>, component: ComponentId, before: Str, after: Str) {
+  if after.is_blank() { fail Problem { message: "Name the new part." } }
   for edit model in models {
     if model.build.part(component) == before { model.build.parts[component] = after }
   }

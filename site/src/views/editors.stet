@@ -1,6 +1,7 @@
 // Which form is open. Any screen can open any of them.
 import ../rules/family { Component, ComponentId, Details, Model, Report, Test }
 import ./details_form { DetailsForm }
+import ./replacement_form { ReplacementForm }
 import ./report_form { ReportForm }
 import ./component_form { ComponentForm }
 import ./model_form { ModelForm }
@@ -10,6 +11,7 @@ pub type Subject =
   | component(Component)
   | model(model: Model, focused: ComponentId?)
   | required_test(Test)
+  | replacement(ComponentId)
   | report(Report)
   | details(Details)
 
@@ -25,6 +27,7 @@ pub view OpenEditor() {
     :component(component) => <ComponentForm key={component.id} start={component}/>
     :model(model, focused) => <ModelForm key={model.id} start={model} focused={focused}/>
     :required_test(test) => <TestForm key={test.id} start={test}/>
+    :replacement(component) => <ReplacementForm key={component} start={component}/>
     :report(report) => <ReportForm key={report.id} start={report}/>
     :details(details) => <DetailsForm key="details" start={details}/>
   }

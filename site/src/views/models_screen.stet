@@ -14,12 +14,17 @@ Line is fields.Fields
 fn field_of(component: Component) -> Text { "component-{Text(component.id)}" }
 
 pub view ModelsScreen() {
+  live filled = workspace.family.components.filter(it => not workspace.family.parts_in_use(it.id).is_empty())
+
   <header class="screen-header">
     <hgroup>
       <h2>"Models, as they're built now"</h2>
       <p>"Choose a part to change it. Reports keep their own record of what was tested."</p>
     </hgroup>
     <div class="row">
+      if @filled.first() is some(component) {
+        <button on.click={editors.open(:replacement(component.id))}><Icon name={icons.arrow_left_right}/>"Replace a part"</button>
+      }
       <button class="primary" on.click={editors.open(:model(new_model(), none))}>
         <Icon name={icons.plus}/>"Add model"
       </button>

@@ -1,0 +1,67 @@
+// Replaces a part in every model that has it, and shows the cost in retests beforehand.
+import unicode
+import ../rules/changes { Change }
+import ../rules/family { ComponentId }
+import ../rules/retests
+import ../workspace
+import ./editor { Editor }
+import ./part_fields { SuggestingField }
+
+fn first_part(component: ComponentId) -> Text {
+  workspace.family.parts_in_use(component).first() else ""
+}
+
+pub view ReplacementForm(start: ComponentId) {
+  var component = start
+  var before = first_part(start)
+  var after = ""
+  live change = Change.replace_part(@component, @before, unicode.trim(@after))
+  live users = workspace.family.models.filter(model => model.build.part(@component) == @before)
+
+  fn choose_component(id: ComponentId) { (@component, @before, @after) = (id, first_part(id), "") }
+
+  <Editor title="Replace a part everywhere" change={@change}>
+    <div class="fields">
+      <label>
+        "Component"
+        <select value={Text(@component)} on.change={choose_component(ComponentId(value))}>
+          for choice in workspace.family.components if first_part(choice.id) != "" {
+            <option value={Text(choice.id)}>{choice.name}</option>
+          }
+        </select>
+      </label>
+      <label>
+        "Old part"
+        <select value={edit @before}>
+          for part in workspace.family.parts_in_use(@component) {
+            <option value={part}>{part}</option>
+          }
+        </select>
+      </label>
+      <SuggestingField
+        label="New part"
+        text={@after}
+        known={workspace.family.known_parts(@component)}
+        on.input={@after = value}
+        on.pick={@after = value}
+      />
+    </div>
+    <p class="muted">"It's in {@users.map(model => model.name).join(", ")}."</p>
+    <RetestCount change={@change}/>
+  </Editor>
+}
+
+fn retests_after(change: Change) -> Int? {
+  changed = changes.applied(workspace.family, change) catch _ { return none }
+  retests.propose(changed, workspace.day).size
+}
+
+view RetestCount(change: Change) {
+  live now = retests.propose(workspace.family, workspace.day).size
+
+  if retests_after(change) is some(count) {
+    <p class="cost">
+      <b>"{count.with_noun("retest", "retests")} would be needed"</b>", against {@now} now."
+    </p>
+  }
+}

@@ -4,6 +4,7 @@ import ./declaration
 import ./family {
   Component, ComponentId, Details, Family, Model, ModelId, Report, ReportId, Test, TestId,
 }
+import ./spreadsheet
 import ./validity { Problem }
 
 pub type Change =
@@ -18,10 +19,15 @@ pub type Change =
   | remove_report(ReportId)
   | set_relevance(test: TestId, component: ComponentId, is_relevant: Bool)
   | replace_part(component: ComponentId, before: Text, after: Text)
+  | paste_models(cells: Text, id_prefix: Text)
 
 pub fn applied(take family: Family, change: Change) -> Family {
   // If a report followed its model, a new part would pass for one that had been tested.
-  claim if succeeds and change is :save_model(_) | :remove_model(_) | :replace_part(_, _, _) {
+  claim if succeeds
+      and change is :save_model(_)
+        | :remove_model(_)
+        | :replace_part(_, _, _)
+        | :paste_models(_, _) {
     identical(result.reports, old family.reports)
   }
 
@@ -40,6 +46,7 @@ pub fn applied(take family: Family, change: Change) -> Family {
       set_relevance(edit family.tests, test, component, is_relevant)
     :replace_part(component, before, after) =>
       replace_part(edit family.models, component, before, after)
+    :paste_models(cells, id_prefix) => spreadsheet.merge(edit family, cells, id_prefix)
   }
 
   validity.validate(family)

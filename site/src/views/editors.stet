@@ -2,6 +2,7 @@
 import ../rules/family { Component, ComponentId, Details, Model, Report, Test }
 import ./details_form { DetailsForm }
 import ./replacement_form { ReplacementForm }
+import ./paste_form { PasteForm }
 import ./report_form { ReportForm }
 import ./component_form { ComponentForm }
 import ./model_form { ModelForm }
@@ -12,6 +13,7 @@ pub type Subject =
   | model(model: Model, focused: ComponentId?)
   | required_test(Test)
   | replacement(ComponentId)
+  | pasted_models
   | report(Report)
   | details(Details)
 
@@ -28,6 +30,7 @@ pub view OpenEditor() {
     :model(model, focused) => <ModelForm key={model.id} start={model} focused={focused}/>
     :required_test(test) => <TestForm key={test.id} start={test}/>
     :replacement(component) => <ReplacementForm key={component} start={component}/>
+    :pasted_models => <PasteForm/>
     :report(report) => <ReportForm key={report.id} start={report}/>
     :details(details) => <DetailsForm key="details" start={details}/>
   }

@@ -14,7 +14,8 @@ Line is fields.Fields
 fn field_of(component: Component) -> Text { "component-{Text(component.id)}" }
 
 pub view ModelsScreen() {
-  live filled = workspace.family.components.filter(it => not workspace.family.parts_in_use(it.id).is_empty())
+  live filled =
+    workspace.family.components.filter(it => not workspace.family.parts_in_use(it.id).is_empty())
 
   <header class="screen-header">
     <hgroup>
@@ -22,8 +23,13 @@ pub view ModelsScreen() {
       <p>"Choose a part to change it. Reports keep their own record of what was tested."</p>
     </hgroup>
     <div class="row">
+      <button on.click={editors.open(:pasted_models)}>
+        <Icon name={icons.clipboard_paste}/>"Paste from a spreadsheet"
+      </button>
       if @filled.first() is some(component) {
-        <button on.click={editors.open(:replacement(component.id))}><Icon name={icons.arrow_left_right}/>"Replace a part"</button>
+        <button on.click={editors.open(:replacement(component.id))}>
+          <Icon name={icons.arrow_left_right}/>"Replace a part"
+        </button>
       }
       <button class="primary" on.click={editors.open(:model(new_model(), none))}>
         <Icon name={icons.plus}/>"Add model"

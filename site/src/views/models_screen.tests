@@ -65,3 +65,11 @@ test "removing a component warns of the tests that it affects" {
   tab.click("Yes, remove it")
   expect rows(tab)[0] == "A-100 Basic, warm, white | PS-12 | Switch S1 | Opal | ABS | White | "
 }
+
+test "models can be pasted from a spreadsheet" {
+  tab = open_screen("Models")
+  tab.click("Paste from a spreadsheet")
+  tab.paste("Cells", "Model\tDiffuser\nA-220\tOpal\nA-500\tOpal\n")
+  tab.click("Save")
+  expect tab.texts(css("h1")) == ["8 of 13 models can be declared"]
+}

@@ -1,0 +1,86 @@
+// Reads models from a spreadsheet's cells. The first column has their names, and each of the others
+// is a component or the description.
+import csv
+import unicode { name_key }
+import ./family { Component, ComponentId, Family, Model, ModelId }
+import ./validity { Problem }
+
+type Column = description | component(ComponentId)
+
+// Models and components are matched by name, and new ones get ids that begin with `id_prefix`.
+pub fn merge(edit family: Family, text: Str, id_prefix: Str) {
+  rows = read_rows(text)
+  var columns = List<Column>()
+  for i, heading in rows[0][1..] {
+    columns.push(column_for(edit family.components, heading, "{id_prefix}-{i}"))
+  }
+
+  for i, row in rows[1..] {
+    at = family.models.find_where(it => name_key(it.name) == name_key(row[0]))
+      else family.models.size
+    if at == family.models.size {
+      family.models.push(Model { id: ModelId("{id_prefix}-{i}"), name: row[0] })
+    }
+
+    fill(edit family.models[at], columns, row[1..])
+  }
+}
+
+fn column_for(edit components: List<Component>, heading: Str, new_id: Str) -> Column {
+  if components.first_where(it => name_key(it.name) == name_key(heading)) is some(known) {
+    return :component(known.id)
+  }
+
+  if name_key(heading) == "description" { return :description }
+  components.push(Component { id: ComponentId(new_id), name: heading })
+  :component(ComponentId(new_id))
+}
+
+fn fill(edit model: Model, columns: [Column], cells: [Text]) {
+  for i, column in columns {
+    match column {
+      :description => model.description = cells[i]
+      :component(id) => model.build.parts[id] = cells[i]
+    }
+  }
+
+  model.build = model.build.trimmed()
+}
+
+// Returns the headings and at least one more row, all of the same length.
+fn read_rows(text: Str) -> List<List<Text>> {
+  rows = split_cells(text).filter(row => row.any(cell => cell != ""))
+  if rows.size < 2 {
+    fail Problem { message: "Paste a row of headings and at least one model." }
+  }
+
+  for row in rows {
+    if row.size != rows[0].size {
+      fail Problem { message: "The row for {row[0]} doesn't have one cell for each heading." }
+    }
+  }
+
+  refuse_repeats(rows[0])
+  refuse_repeats(rows[1..].map(row => row[0]))
+  rows
+}
+
+// A bare quote is allowed, since parts are often measured in inches.
+fn split_cells(text: Str) -> List<List<Text>> {
+  separator = csv.guess_separator(text)
+  rows = csv.rows(
+    csv.repair(text, separator, csv.Leniency { quotes: :allow_bare }),
+    separator,
+  ) catch error {
+    fail Problem { message: "Line {error.line} can't be split into cells." }
+  }
+
+  rows.map(row => row.map(cell => Text(unicode.trim(cell))))
+}
+
+fn refuse_repeats(names: [Text]) {
+  var seen = Set<Text>()
+  for name in names {
+    if not seen.add(name_key(name)) { fail Problem { message: "“{name}” comes twice." } }
+  }
+}

@@ -1,0 +1,45 @@
+import ./fixtures { family_of, lamp }
+
+const lamps = family_of([lamp("A", "12 W", "warm")], [])
+
+fn merged(text: Str) -> Family {
+  var family = lamps
+  merge(edit family, text, "new")
+  family
+}
+
+test "a known model is updated, and keeps the parts that have no column" {
+  expect merged("Model\tpower SUPPLY\r\n a \t18 W, EU\r\n\t\r\n")
+    == family_of([lamp("A", "18 W, EU", "warm")], [])
+}
+
+test "new models and components are added" {
+  family = merged("Model,Description,Arm\nB,Tall,18\" steel")
+  expect family.components.map(it => it.name) == ["Power supply", "LED", "Arm"]
+  expect family.models[1].description == "Tall"
+  expect family.models[1].build.part(family.components[2].id) == "18\" steel"
+}
+
+expect merged("Model,LED\nA,").models[0].build.parts.values() == ["12 W"]
+expect merged("Model,LED") fails Problem { .. }
+expect merged("Model,LED\nA,warm,dim") fails Problem { .. }
+expect merged("Model,LED\nA,\"warm") fails Problem { .. }
+expect merged("Model,LED\nB,warm\nb,cool") fails Problem { message: "“b” comes twice." }
+expect merged("Model,LED,LED\nB,warm,cool") fails Problem { message: "“LED” comes twice." }
+
+table Piece | text: Str {
+  word      | "A"
+  other     | "LED"
+  comma     | ","
+  tab       | "\t"
+  line      | "\n"
+  quote     | "\""
+}
+
+test "pasting the same cells again changes nothing" (pieces: List<Piece>) {
+  text = pieces.map(piece => piece.text).join("")
+  once = merged(text) catch _ { return }
+  var twice = copy once
+  merge(edit twice, text, "again")
+  expect twice == once
+}

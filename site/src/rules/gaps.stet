@@ -48,7 +48,16 @@ pub fn describe(family: Family, test: Test, model: Model, day: Date) -> Gap {
 
 fn needed_report(family: Family, test: Test, model: Model) -> Text {
   if test.relevant.is_empty() { return "A current pass to {test.standard}." }
-  "A current pass to {test.standard} on a sample with {sample_parts(family, test, model)}."
+  since = last_failure(family, test, model).map(day => ", issued after {day}") else ""
+  "A current pass to {test.standard} on a sample with {sample_parts(family, test, model)}{since}."
+}
+
+// A pass counts only if it's issued after this day.
+pub fn last_failure(family: Family, test: Test, model: Model) -> Date? {
+  family.reports
+    .filter(report => coverage.counts_against(report, test, model.build))
+    .map(report => report.issued)
+    .max()
 }
 
 // The model's parts that matter to the test, as in "Power supply PS-18 and Housing ABS".

@@ -57,3 +57,8 @@ test "what hasn't been entered is asked for" {
   expect describe(family_of([blank], [report]), safety, blank, january(15)).reason
     == "B has no part entered for Power supply."
 }
+
+test "after a failure, the pass that's needed has to be later than the last one" {
+  failures = [failure("F2", safety, model, issued: 15), failure("F1", safety, model)]
+  expect gap(failures).needed.ends_with("“12 W”, issued after 2027-01-15.")
+}

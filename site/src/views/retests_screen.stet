@@ -43,7 +43,7 @@ pub view RetestsScreen() {
 view PlanStep(number: Int, step: Step) {
   live test = step.retest.test
   live sample = step.retest.sample
-  live has_failed = gaps.describe(workspace.family, @test, @sample, workspace.day).is_failure
+  live last_failure = gaps.last_failure(workspace.family, @test, @sample)
 
   <li class="card">
     <span class="ordinal" aria-hidden="true">"{number}"</span>
@@ -53,9 +53,9 @@ view PlanStep(number: Int, step: Step) {
         "{@test.standard}, with {gaps.sample_parts(workspace.family, @test, @sample)}"
       </p>
       <p class="covers">"Stands for {names(step.retest.covers)}"</p>
-      if @has_failed {
+      if @last_failure is some(day) {
         <p class="danger">
-          "This build has failed the test. Find the cause before you send it again."
+          "This build failed on {day}. Only a pass issued after that day will count."
         </p>
       }
     </div>

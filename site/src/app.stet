@@ -1,3 +1,4 @@
+import site
 import widgets/dialog
 import widgets/shortcuts
 import widgets/tabs
@@ -13,6 +14,9 @@ import ./views/banner { Banner }
 import ./views/coverage_screen { CoverageScreen }
 import ./views/retests_screen { RetestsScreen }
 import ./views/screens { Screen }
+
+// The built page works from any folder of a site.
+const config = site.Config { base: "./" }
 
 type Shortcut = undo | redo
 

@@ -5,7 +5,7 @@ import ../workspace
 import ./editor { Editor, Removal }
 import ./part_fields { PartFields, SuggestingField }
 
-pub fn new_report(test: Test, sample: Model?) -> Report {
+pub fn new_report(test: Test, sample: read Model?) -> Report {
   Report {
     id: ReportId(page.uuid()),
     number: "",

@@ -12,7 +12,7 @@
 }
 
 h3 { font-size: 1rem }
-.plan p { margin-top: 0.1rem }
+.plan p, .plan h3 { margin-block: 0.15rem }
 .ordinal { font: 2rem var(--font-heading); color: var(--primary-text); text-align: center }
 
 .bar { display: flex; gap: 2px; margin-bottom: 0.35rem }

@@ -1,2 +1,2 @@
-input { width: 1.35rem; height: 1.35rem; margin-block: 0.3rem; cursor: pointer }
+input { width: 1.35rem; height: 1.35rem; cursor: pointer }
 .link { font-weight: 600 }

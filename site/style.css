@@ -42,3 +42,6 @@
 
 .field { display: grid; gap: 0.375rem }
 .fields { display: grid; grid-template-columns: repeat(auto-fit, minmax(10rem, 1fr)); gap: 0.75rem 1rem; align-items: start }
+
+/* Columns are named by the person, so a heading of any length has to be readable. */
+main th, main th * { white-space: normal; overflow-wrap: break-word }

@@ -1,5 +1,6 @@
 // Looks ahead to the reports whose expiry would take models off the declaration.
 import time { Date }
+import ./coverage
 import ./declaration
 import ./family { Family, Model, Report }
 
@@ -20,18 +21,21 @@ pub fn deadlines(family: Family, day: Date) -> List<Deadline> {
 }
 
 fn deadline_on(family: Family, last_day: Date) -> Deadline? {
-  next_day = try last_day.plus_days(1)
-  var deadline = Deadline { last_day, reports: [], models: [] }
-  for entry in declaration.draft(family, last_day).declared {
-    lost = declaration.lacking_tests(family, entry.model, next_day)
-    if not lost.is_empty() { deadline.models.push(entry.model) }
-    for finding in entry.findings {
-      report = finding.report else continue
-      if lost.has(finding.test) and not deadline.reports.has(report) {
-        deadline.reports.push(report)
-      }
-    }
-  }
+  ending = family.reports.filter(report => report.valid_until == last_day)
+  models = family.models.filter(model => {
+    ending.any(report => leaves_gap(family, report, model, last_day))
+      and declaration.is_supported(family, model, last_day)
+  })
 
-  if deadline.models.is_empty() { none } else { deadline }
+  reports =
+    ending.filter(report => models.any(model => leaves_gap(family, report, model, last_day)))
+  if models.is_empty() { none } else { Deadline { last_day, reports, models } }
+}
+
+// Whether the report covers the model on its last day, and none does on the next.
+fn leaves_gap(family: Family, report: Report, model: Model, last_day: Date) -> Bool {
+  test = family.test(report.test) else panic("a valid family has each report's test")
+  next_day = last_day.plus_days(1) else return false
+  coverage.supports(family, report, test, model.build, last_day)
+    and coverage.evidence(family, test, model.build, next_day) is none
 }

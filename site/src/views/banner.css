@@ -45,4 +45,8 @@ h1 { font-size: clamp(1.4rem, 2.5vw, 2rem); font-weight: 500 }
 .lamps .lit { color: #fff }
 .lamps .lit :global(svg) { border-color: transparent; background: #f3d58b; color: var(--banner); stroke-width: 3; box-shadow: 0 0 0 4px #f3d58b2e }
 
+.many { max-width: 46rem; gap: 0.25rem }
+.many li { position: relative; min-width: 0 }
+.lamps.many li :global(svg) { width: 1.1rem; height: 1.1rem; padding: 0.15rem; box-shadow: none }
+
 @media print { .banner { display: none } }

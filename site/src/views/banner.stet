@@ -4,6 +4,9 @@ import ../workspace
 import ./file_controls { FileControls }
 import ./toolbar { Toolbar }
 
+// A larger family is drawn as small dots, since its names wouldn't fit.
+const most_named = 20
+
 pub view Banner() {
   live models = workspace.family.models
   live declared = workspace.drafted.declared
@@ -30,16 +33,16 @@ pub view Banner() {
             }
           </h1>
         </hgroup>
-        <ul class="lamps" aria-label="Models at a glance">
+        <ul class="lamps" class.many={@models.size > most_named} aria-label="Models at a glance">
           for model in @models {
             is_declared = @declared.any(it => it.model.id == model.id)
-            <li class.lit={is_declared}>
+            <li class.lit={is_declared} data-tip={model.name}>
               <Icon
                 name={if is_declared { icons.check } else { icons.minus }}
                 role="img"
                 aria-label={if is_declared { "Supported" } else { "Left out" }}
               />
-              <span>{model.name}</span>
+              <span class.sr-only={@models.size > most_named}>{model.name}</span>
             </li>
           }
         </ul>

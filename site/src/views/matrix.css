@@ -1,7 +1,6 @@
 .matrix { max-height: max(90vh, 44rem) }
-.matrix :global(td) { padding: 0.2rem; height: auto }
+.matrix :global(td) { padding: 0.2rem; height: auto; overflow-wrap: anywhere }
 .matrix :global(td:first-child) { padding-inline: 0 0.6rem }
-.matrix :global(th) { white-space: normal }
 
 strong, small { display: block; line-height: 1.25 }
 small { color: var(--muted-foreground); font-size: 0.72rem }

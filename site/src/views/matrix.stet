@@ -19,9 +19,12 @@ pub view Matrix(chosen: Spot, on.choose: Spot) {
     workspace.family.models.map(model => declaration.assess(workspace.family, model, workspace.day))
   live lines =
     List.filled_by(@assessments.size, i => Line { name: @assessments[i].model.name, position: i })
-  live columns = [data_table.column("name", "Model", sortable: false)] + workspace.family.tests.map(
-    test => data_table.column(field_of(test), test.name, has_data: false)
-  )
+  live columns = [
+    data_table.column("name", "Model", sortable: false, width: 144, cell_class: "wrap"),
+  ]
+    + workspace.family.tests.map(
+      test => data_table.column(field_of(test), test.name, has_data: false)
+    )
   live table = data_table.table(@lines, line => line.name, @columns, is_paged: false)
 
   <data_table.Table table={@table} label="Coverage" cards={false} class="matrix pin-first">

@@ -6,27 +6,25 @@ import ./family { Family, Model, Report }
 
 pub const days_ahead = 90
 
-// The models that are supported until `last_day` and not after it, and the reports that end then.
+// The reports that end on `last_day`, and the supported models that can't do without them.
 pub data Deadline { last_day: Date, reports: List<Report>, models: List<Model> }
 
 pub fn deadlines(family: Family, day: Date) -> List<Deadline> {
+  supported = family.models.filter(model => declaration.is_supported(family, model, day))
   var found = List<Deadline>()
   for last_day in Set.of(family.reports.filter_map(report => report.valid_until).sorted()) {
     if not 0 <= time.days_between(day, last_day) <= days_ahead { continue }
-    deadline = deadline_on(family, last_day) else continue
+    deadline = deadline_on(family, supported, last_day) else continue
     found.push(deadline)
   }
 
   found
 }
 
-fn deadline_on(family: Family, last_day: Date) -> Deadline? {
+fn deadline_on(family: Family, supported: [Model], last_day: Date) -> Deadline? {
   ending = family.reports.filter(report => report.valid_until == last_day)
-  models = family.models.filter(model => {
-    ending.any(report => leaves_gap(family, report, model, last_day))
-      and declaration.is_supported(family, model, last_day)
-  })
-
+  models =
+    supported.filter(model => ending.any(report => leaves_gap(family, report, model, last_day)))
   reports =
     ending.filter(report => models.any(model => leaves_gap(family, report, model, last_day)))
   if models.is_empty() { none } else { Deadline { last_day, reports, models } }

@@ -17,3 +17,9 @@ test "there's no deadline if another report takes over" {
   family.reports.push(pass("R3", safety, model, issued: 2))
   expect deadlines(family, january(15)).is_empty()
 }
+
+test "one deadline doesn't hide the next for the same model" {
+  var family = expiring_in(5)
+  family.reports[1].valid_until = january(19)
+  expect deadlines(family, january(15)).map(it => it.reports[0].number) == ["R2", "R1"]
+}

@@ -1,5 +1,8 @@
+import ./declaration
 import ./family { Build }
-import ./fixtures { failure, family_of, january, lamp, led, pass, safety, supply }
+import ./fixtures {
+  Part, ReportSketch, failure, family_of, january, lamp, led, pass, safety, sketched, supply,
+}
 
 const model = lamp("A", "12 W", "warm")
 const report = pass("R1", safety, model)
@@ -61,4 +64,18 @@ test "what hasn't been entered is asked for" {
 test "after a failure, the pass that's needed has to be later than the last one" {
   failures = [failure("F2", safety, model, issued: 15), failure("F1", safety, model)]
   expect gap(failures).needed.ends_with("“12 W”, issued after 2027-01-15.")
+}
+
+test "every gap has a reason, and is called a failure only if the build has one" (
+  builds: List<(Part, Part)>,
+  sketches: List<ReportSketch>,
+) {
+  family = sketched(builds, sketches)
+  for entry in declaration.draft(family, january(15)).left_out {
+    for test in entry.lacks {
+      found = describe(family, test, entry.model, january(15))
+      expect found.reason != "" and found.is_failure == (found.headline == "Failed")
+      expect not found.is_failure or last_failure(family, test, entry.model) is not none
+    }
+  }
 }

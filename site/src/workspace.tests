@@ -48,3 +48,18 @@ test "saved work that can't be read is reported" {
   tab.reload()
   expect tab.has_text(role(:alert), "couldn't be read")
 }
+
+test "every screen goes by the chosen day" {
+  tab = open_tab("/")
+  tab.type("As of", "2027-04-16")
+  tab.press("enter")
+  tab.click("A-201, Radio emissions: Expired")
+  expect tab.texts(css(".ruling strong")) == ["Expired"]
+  tab.click("Reports")
+  expect tab.count(css(".badge", text: "Expired")) == 2
+  tab.click("Retests")
+  expect tab.texts(css("h2")) == ["7 retests would close 16 gaps"]
+    and tab.count(css(".deadline")) == 0
+  tab.click("Declaration")
+  expect tab.texts(css(".paper time")) == ["2027-04-16."] and tab.count(css(".models b")) == 4
+}

@@ -77,3 +77,32 @@ test "a report with a mistake stays in its form, and one that's abandoned leaves
   tab.click("Record a result")
   expect tab.value("Report number") == "" and tab.value("Model tested") == "A-300"
 }
+
+test "a stray space doesn't hide a failure, and removing it removes no other report" {
+  tab = open_tab("/")
+  tab.click("A-200, Immunity: Tested")
+  tab.click("Record a result")
+  tab.type(role(:field, "Power supply"), "PS-18 ")
+  tab.type("Report number", "F1")
+  tab.type("Result", "Failed")
+  tab.click("Save")
+  expect supported(tab) == "A-100 A-101 A-110 A-111"
+
+  tab.click("Open F1")
+  tab.click("Remove")
+  tab.click("Yes, remove it")
+  expect supported(tab) == first_seven
+  tab.click("Reports")
+  expect rows(tab).size == 20
+}
+
+test "a report isn't saved if another tab has removed its test meanwhile" {
+  (first, second) = (open_tab("/"), open_screen("Tests"))
+  first.click("Record a result")
+  first.type("Report number", "N1")
+  second.click("Edit Electrical safety")
+  second.click("Remove")
+  second.click("Yes, remove it")
+  first.click("Save")
+  expect first.is_visible("N1 is for a test that no longer exists.")
+}

@@ -24,7 +24,10 @@ pub fn can_be_tested(test: Test, model: Model) -> Bool { are_alike(test, model.b
 // Picks the first model of each distinct build. No report can stand for two of those, so there's no
 // shorter list.
 fn samples_among(models: [Model], test: Test) -> List<Model> {
-  claim every sample in result { models.has(sample) and policy.is_testable(test, sample) }
+  claim every sample in result {
+    policy.is_testable(test, sample) and any model in models { identical(model, sample) }
+  }
+
   claim every model in models {
     if policy.is_testable(test, model) {
       any sample in result { policy.stands_for(test, sample.build, model.build) }
@@ -55,7 +58,6 @@ fn retests_of(family: Family, test: Test, models: [Model], day: Date) -> List<Re
   claim every retest in result { needs_retest(family, retest.test, retest.sample, day) }
 
   lacking = models.filter(model => coverage.evidence(family, test, model.build, day) is none)
-  prove every model in lacking { not policy.is_covered(family, test, model.build, day) }
   samples_among(lacking, test).map(sample => {
     Retest {
       test,

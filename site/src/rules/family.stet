@@ -76,6 +76,19 @@ pub fn Family.component_name(self, id: ComponentId) -> Text {
 pub fn Family.model(self, id: ModelId) -> Model? { @models.first_where(model => model.id == id) }
 pub fn Family.test(self, id: TestId) -> Test? { @tests.first_where(test => test.id == id) }
 
+// Two models' names can't differ just in case or in the spaces around them, so those are ignored.
+pub fn Family.model_named(self, name: Str) -> Model? {
+  spec wanted = unicode.name_key(name)
+  claim if result is some(model) {
+    @models.has(model) and unicode.name_key(model.name) == wanted
+  } else {
+    every other in @models { unicode.name_key(other.name) != wanted }
+  }
+
+  name_key = unicode.name_key(name)
+  @models.first_where(model => unicode.name_key(model.name) == name_key)
+}
+
 // The different parts that the models have for a component, in the order that they first come.
 pub fn Family.parts_in_use(self, component: ComponentId) -> List<Text> {
   without_repeats(@models.filter_map(model => model.build.part(component)))

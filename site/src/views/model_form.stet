@@ -34,7 +34,11 @@ pub view ModelForm(start: Model, focused: ComponentId?) {
       <label>"Name" <input value={edit @draft.name} placeholder="Model number"/></label>
       <label>"Description" <input value={edit @draft.description} placeholder="Optional"/></label>
     </div>
-    <PartFields build={edit @draft.build} focused={focused}/>
+    <PartFields
+      build={@draft.build}
+      focused={focused}
+      on.enter={@draft.build.parts[value.component] = value.part}
+    />
     <small class="muted">
       "Include the revision in each part. If the model has no such part, write “None”, since a blank matches nothing."
     </small>

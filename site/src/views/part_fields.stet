@@ -32,16 +32,18 @@ pub view SuggestingField(
   </div>
 }
 
-pub view PartFields(edit build: Build, focused: ComponentId? = none) {
+pub data Entry { component: ComponentId, part: Text }
+
+pub view PartFields(build: Build, on.enter: Entry, focused: ComponentId? = none) {
   <div class="fields">
     for component in workspace.family.components {
       <SuggestingField
         label={component.name}
-        text={@build.part(component.id) else ""}
+        text={build.part(component.id) else ""}
         known={workspace.family.known_parts(component.id)}
         autofocus={focused == component.id}
-        on.input={@build.parts[component.id] = value}
-        on.pick={@build.parts[component.id] = value}
+        on.input={on.enter(Entry { component: component.id, part: value })}
+        on.pick={on.enter(Entry { component: component.id, part: value })}
       />
     }
   </div>

@@ -1,6 +1,7 @@
 import page
 import unicode
 import ../rules/family { Build, Model, Report, ReportId, Test, TestId }
+import ../rules/sample { Sample }
 import ../workspace
 import ./editor { Editor, Removal }
 import ./part_fields { PartFields, SuggestingField }
@@ -27,19 +28,20 @@ fn removal(id: ReportId) -> Removal? {
   }
 }
 
-fn trimmed(report: Report) -> Report {
+fn entered(report: Report, sample: Sample) -> Report {
   Report {
     ..report,
     number: unicode.trim(report.number),
     lab: unicode.trim(report.lab),
     standard: unicode.trim(report.standard),
-    sample: unicode.trim(report.sample),
-    build: report.build.trimmed(),
+    sample: unicode.trim(sample.name),
+    build: sample.build.trimmed(),
   }
 }
 
 pub view ReportForm(start: Report) {
   var draft = start
+  var sample = Sample(start.sample, start.build, is_saved: start.number != "")
 
   fn choose_test(id: Str) {
     test = workspace.family.test(TestId(id)) else return
@@ -49,7 +51,7 @@ pub view ReportForm(start: Report) {
 
   <Editor
     title={if start.number == "" { "Add a report" } else { "Edit {start.number}" }}
-    change={:save_report(trimmed(@draft))}
+    change={:save_report(entered(@draft, @sample))}
     removal={removal(start.id)}
   >
     <div class="fields">
@@ -76,45 +78,36 @@ pub view ReportForm(start: Report) {
       <label>"Issued on" <input type="date" required value={edit @draft.issued}/></label>
       <label>"Valid until (optional)" <input type="date" value={edit @draft.valid_until}/></label>
     </div>
-    <SampleFields
-      sample={edit @draft.sample}
-      build={edit @draft.build}
-      is_new={start.number == ""}
-    />
+    <SampleFields sample={edit @sample}/>
     <label>
       <input type="checkbox" checked={edit @draft.is_withdrawn}/>"This report has been withdrawn"
     </label>
   </Editor>
 }
 
-view SampleFields(edit sample: Text, edit build: Build, is_new: Bool) {
-  var prefilled = @build
-  live models = workspace.family.models
-  live named = @models.first_where(model => model.name == unicode.trim(@sample))
-
-  // Parts that were typed by hand or saved earlier are only ever replaced by the button.
-  fn pick(name: Str) {
-    @sample = name
-    model = @models.first_where(it => it.name == name) else return
-    if is_new and @build == @prefilled { (@build, @prefilled) = (model.build, model.build) }
-  }
+view SampleFields(edit sample: Sample) {
+  live named = workspace.family.model_named(@sample.name)
 
   <div class="sample stack">
     <div class="fields">
       <SuggestingField
         label="Model tested"
-        text={@sample}
-        known={@models.map(model => model.name)}
-        on.input={@sample = value}
-        on.pick={pick(value)}
+        text={@sample.name}
+        known={workspace.family.models.map(model => model.name)}
+        on.input={@sample.rename(value, workspace.family)}
+        on.pick={@sample.rename(value, workspace.family)}
       />
       <small class="muted">
         "Enter the parts as they were on the day of the test, which may not be what the model has now."
       </small>
     </div>
-    <PartFields build={edit @build}/>
-    if @named is some(model) and model.build != @build.trimmed() {
-      <button type="button" class="link" on.click={@build = model.build}>
+    <PartFields build={@sample.build} on.enter={@sample.type_part(value.component, value.part)}/>
+    if @named is some(model) and model.build != @sample.build.trimmed() {
+      <button
+        type="button"
+        class="link"
+        on.click={@sample = Sample(model.name, model.build, is_saved: false)}
+      >
         "Use the parts that {model.name} has now"
       </button>
     }

@@ -1,0 +1,30 @@
+import ./fixtures { family_of, lamp, led, supply }
+
+const a = lamp("A", "12 W", "warm")
+const b = lamp("B1", "18 W", "cool")
+const lamps = family_of([a, b], [])
+
+test "a name that's typed a letter at a time ends with its own model's parts" {
+  var sample = Sample("A", a.build, is_saved: false)
+  for name in ["", "B"] {
+    sample.rename(name, lamps)
+    expect sample.build == Build {}
+  }
+
+  sample.rename("B1", lamps)
+  expect sample.build == b.build
+}
+
+test "a typed part stays, even if it's blank or is what the page had filled in" {
+  part = each("9 W", "12 W", "")
+  var sample = Sample("A", a.build, is_saved: false)
+  sample.type_part(supply, part)
+  sample.rename("B1", lamps)
+  expect sample.build == lamp("B1", part, "cool").build
+}
+
+test "a part that a saved report left blank isn't filled in" {
+  var sample = Sample("A", Build {}, is_saved: true)
+  sample.rename("B1", lamps)
+  expect sample.name == "B1" and sample.build.part(led) is none
+}

@@ -1,0 +1,56 @@
+import test_tabs { BrowserTab, css, role }
+import ./helpers { first_seven, open_screen, supported }
+
+with test_tabs
+
+// A-220 failed this test with its clear lens, so a pass on its parts would declare it.
+fn record_eye_safety() -> BrowserTab {
+  tab = open_screen("Retests")
+  tab.click("Record result of Eye safety on A-220")
+  tab.type("Report number", "N1")
+  tab
+}
+
+fn optics(tab: BrowserTab) -> Text {
+  "{tab.value(role(:field, "LED module"))}/{tab.value(role(:field, "Diffuser"))}"
+}
+
+test "the parts that the page filled in follow a model that's typed and not picked" {
+  tab = record_eye_safety()
+  expect optics(tab) == "5000 K/Clear"
+  expect tab.texts(css(".outcome p")) == ["This adds to the declaration: A-220"]
+  tab.type("Model tested", each("A-100", " a-100 "))
+  expect optics(tab) == "3000 K/Opal"
+  tab.click("Save")
+  expect tab.is_enabled("Undo") and supported(tab) == first_seven
+}
+
+test "they go when the name is no model's" {
+  tab = record_eye_safety()
+  tab.type("Model tested", "Prototype 7")
+  expect optics(tab) == "/"
+  tab.click("Save")
+  expect tab.is_enabled("Undo") and supported(tab) == first_seven
+}
+
+test "typing one part doesn't hold the others back" {
+  tab = record_eye_safety()
+  tab.type(role(:field, "Finish"), "Unpainted")
+  tab.type("Model tested", "A-100")
+  if each(true, false) { tab.click(role(:option, "A-100")) }
+  expect optics(tab) == "3000 K/Opal" and tab.value(role(:field, "Finish")) == "Unpainted"
+  tab.click("Save")
+  expect tab.is_enabled("Undo") and supported(tab) == first_seven
+}
+
+test "the parts that the button filled in follow the name too" {
+  tab = open_screen("Reports")
+  tab.click("Edit EYE-402")
+  tab.type("Model tested", "A-220")
+  tab.press("tab")
+  expect optics(tab) == "5000 K/Opal"
+  tab.click("Use the parts that A-220 has now")
+  expect optics(tab) == "5000 K/Clear"
+  tab.type("Model tested", "A-110")
+  expect optics(tab) == "5000 K/Opal"
+}

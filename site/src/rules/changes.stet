@@ -1,5 +1,6 @@
 // Every way in which a family can be edited.
 import time { Date }
+import unicode
 import ./declaration
 import ./family {
   Component, ComponentId, Details, Family, Model, ModelId, Report, ReportId, Test, TestId,
@@ -79,7 +80,7 @@ fn set_relevance(edit tests: List<Test>, id: TestId, component: ComponentId, is_
 }
 
 fn replace_part(edit models: List<Model>, component: ComponentId, before: Str, after: Str) {
-  if after.is_blank() { fail Problem { message: "Name the new part." } }
+  if unicode.trim(after) == "" { fail Problem { message: "Name the new part." } }
   for edit model in models {
     if model.build.part(component) == before { model.build.parts[component] = after }
   }

@@ -42,6 +42,7 @@ test "a component is relevant to a test once, however often it's marked" {
 test "a mistake is refused with its reason" {
   expect refusal(:save_model(lamp("a", "", ""))) == "There is already a model named a."
   expect refusal(:save_model(lamp(" ", "", ""))) == "Give the model a name."
+  expect refusal(:replace_part(supply, "12 W", "\u{a0}")) == "Name the new part."
   expect refusal(:save_test(Test { ..safety, standard: "" })) == "Give the standard for Safety."
   expect refusal(:save_report(Report { ..report, valid_until: january(9) }))
     == "R1 can't expire before it's issued."

@@ -56,6 +56,12 @@ pub fn supports(family: Family, report: Report, test: Test, build: Build, day: D
   not family.reports.any(other => overturns(other, report, test, build))
 }
 
+pub fn is_covered(family: Family, test: Test, build: Build, day: Date) -> Bool {
+  claim result == policy.is_covered(family, test, build, day)
+
+  family.reports.any(report => supports(family, report, test, build, day))
+}
+
 // Returns the newest report that supports the build in this test.
 pub fn evidence(family: Family, test: Test, build: Build, day: Date) -> Report? {
   claim (result is not none) == policy.is_covered(family, test, build, day)

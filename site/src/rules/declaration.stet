@@ -1,7 +1,8 @@
 // Sorts the family's models into those that can be declared and those that are left out.
 import time { Date }
+import unicode
 import ./coverage
-import ./family { Family, Model, Report, Test }
+import ./family { Build, ComponentId, Family, Model, Report, Test }
 import ./policy
 
 // One required test of one model, with the report that covers it, if there is one.
@@ -35,7 +36,7 @@ pub fn assess(family: Family, model: Model, day: Date) -> Assessment {
 pub fn lacking_tests(family: Family, model: Model, day: Date) -> List<Test> {
   claim result == family.tests.filter(test => not policy.is_covered(family, test, model.build, day))
 
-  family.tests.filter(test => coverage.evidence(family, test, model.build, day) is none)
+  family.tests.filter(test => not coverage.is_covered(family, test, model.build, day))
 }
 
 // With no required tests there's no evidence at all, so nothing can be declared.
@@ -43,7 +44,7 @@ pub fn is_supported(family: Family, model: Model, day: Date) -> Bool {
   claim result == policy.is_supported(family, model, day)
 
   not family.tests.is_empty()
-    and family.tests.all(test => coverage.evidence(family, test, model.build, day) is not none)
+    and family.tests.all(test => coverage.is_covered(family, test, model.build, day))
 }
 
 pub data LeftOut { model: Model, lacks: List<Test> }
@@ -64,7 +65,20 @@ pub fn draft(family: Family, day: Date) -> Declaration {
   var declared = List<Assessment>(), left_out = List<LeftOut>()
   for model in family.models {
     if is_supported(family, model, day) {
-      declared.push(assess(family, model, day))
+      entry = assess(family, model, day)
+
+      // Without this step, the audit's proof takes a minute.
+      prove every finding in entry.findings {
+        if finding.report is some(report) {
+          not is_objectionable(family, report, finding.test, model, day)
+        }
+      } by {
+        if finding.report is some(report) {
+          evidence_is_unobjectionable(family, report, finding.test, model, day)
+        }
+      }
+
+      declared.push(entry)
     } else {
       left_out.push(LeftOut { model, lacks: lacking_tests(family, model, day) })
     }
@@ -92,6 +106,7 @@ spec fn is_objectionable(
   model: Model,
   day: Date,
 ) -> Bool {
+  opaque
   cited.test != test.id
     or cited.standard != test.standard
     or cited.outcome == :failed
@@ -99,14 +114,31 @@ spec fn is_objectionable(
     or cited.issued > day
     or (cited.valid_until is some(last_day) and last_day < day)
     or (any id in test.relevant {
-      (model.build.parts.get(id) else "") == ""
-        or cited.build.parts.get(id) != model.build.parts.get(id)
+      as_read(model.build, id) == "" or as_read(cited.build, id) != as_read(model.build, id)
     })
     or (any other in family.reports {
       other.test == test.id
         and other.outcome == :failed
         and not other.is_withdrawn
         and other.issued >= cited.issued
-        and every id in test.relevant { other.build.parts.get(id) == model.build.parts.get(id) }
+        and every id in test.relevant {
+          as_read(other.build, id) == "" or as_read(other.build, id) == as_read(model.build, id)
+        }
     })
+}
+
+proof fn evidence_is_unobjectionable(
+  family: Family,
+  cited: Report,
+  test: Test,
+  model: Model,
+  day: Date,
+) {
+  require policy.is_evidence(family, cited, test, model.build, day)
+  claim not is_objectionable(family, cited, test, model, day)
+}
+
+// A part as the auditor reads it, who can't see the spaces around it.
+spec fn as_read(build: Build, component: ComponentId) -> Str {
+  unicode.trim(build.parts.get(component) else "")
 }

@@ -61,11 +61,12 @@ pub fn Family.empty() -> Family {
   Family { components: [], models: [], tests: [], reports: [] }
 }
 
-// Returns none if nobody has said which part this is.
+// Returns none if nobody has said which part this is. Spaces around a part can't be seen, so they
+// mustn't make it a different one, whether it came from a form, a file or the browser's storage.
 pub fn Build.part(self, component: ComponentId) -> Text? {
-  claim result == if @parts.get(component) == "" { none } else { @parts.get(component) }
+  claim (result else "") == unicode.trim(@parts.get(component) else "") and result != ""
 
-  part = try @parts.get(component)
+  part = unicode.trim(@parts.get(component) else "")
   if part == "" { none } else { part }
 }
 
@@ -107,7 +108,7 @@ fn without_repeats(parts: [Text]) -> List<Text> {
   kept
 }
 
-// Spaces around a part can't be seen, so they mustn't make it a different one.
+// This only keeps what's saved tidy. No verdict depends on it.
 pub fn Build.trimmed(self) -> Build {
   var build = Build {}
   for component, part in @parts {

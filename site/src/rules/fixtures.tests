@@ -60,6 +60,8 @@ pub table Part | text: Str {
   first        | "P1"
   second       | "P2"
   blank        | ""
+  padded       | "P1 "
+  spaces       | " "
 }
 
 pub type Day = Int where 13 <= it <= 16

@@ -35,5 +35,5 @@ fn leaves_gap(family: Family, report: Report, model: Model, last_day: Date) -> B
   test = family.test(report.test) else panic("a valid family has each report's test")
   next_day = last_day.plus_days(1) else return false
   coverage.supports(family, report, test, model.build, last_day)
-    and coverage.evidence(family, test, model.build, next_day) is none
+    and not coverage.is_covered(family, test, model.build, next_day)
 }

@@ -57,7 +57,7 @@ fn retests_of(family: Family, test: Test, models: [Model], day: Date) -> List<Re
 
   claim every retest in result { needs_retest(family, retest.test, retest.sample, day) }
 
-  lacking = models.filter(model => coverage.evidence(family, test, model.build, day) is none)
+  lacking = models.filter(model => not coverage.is_covered(family, test, model.build, day))
   samples_among(lacking, test).map(sample => {
     Retest {
       test,

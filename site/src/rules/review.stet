@@ -51,16 +51,16 @@ pub fn reviews(family: Family, test: Test, model: Model, day: Date) -> List<Revi
     .sorted_by(
       it => (
         not it.objections.is_empty(),
-        distance(it.report, test, model),
+        distance(it, model),
         -Int(it.report.issued.day_number()),
         it.report.outcome == :passed,
       )
     )
 }
 
-fn distance(report: Report, test: Test, model: Model) -> (Bool, Int, Bool, Bool) {
-  differences =
-    test.relevant.count(id => coverage.link(report.build, model.build, id) == :different)
+fn distance(review: Review, model: Model) -> (Bool, Int, Bool, Bool) {
+  report = review.report
+  differences = review.objections.sum(it => if it is :differs(ids) { ids.size } else { 0 })
   is_others_failure = differences > 0 and report.outcome == :failed
   is_of_other_model = differences > 0 and report.sample != model.name
   (is_others_failure, differences, report.is_withdrawn, is_of_other_model)

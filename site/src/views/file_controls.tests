@@ -1,5 +1,5 @@
 import test_tabs { BrowserTab, css, open_tab, role }
-import ../rules/fixtures { family_of, lamp }
+import ../rules/fixtures { failure, family_of, glare, lamp, pass, safety }
 import ./helpers { first_seven, open_screen, supported }
 
 with test_tabs
@@ -77,4 +77,25 @@ test "a file that isn't a valid family changes nothing" {
   twins = family_of([lamp("A", "", ""), lamp("A", "", "")], [])
   open_text(tab, each("\{}", "%PDF", family_file.write(twins)))
   expect tab.has_text(css(".toast"), "That file wasn't opened.") and supported(tab) == first_seven
+}
+
+test "spaces in a file's parts, or in the browser's storage, declare no model" {
+  (a, b, c) = (lamp("A", " ", "warm"), lamp("B", "p", "warm"), lamp("C", "q", "warm"))
+  text = family_file.write(
+    family_of(
+      [a, b, c],
+      [
+        pass("R1", glare, a),
+        pass("R2", safety, a),
+        pass("R3", safety, b),
+        pass("R4", safety, c),
+        failure("F", safety, lamp("B", "p ", "warm"), issued: 12),
+      ],
+    )
+  )
+
+  tab = open_tab("/")
+  if each(true, false) { open_text(tab, text) } else { tab.store(:unsent, "family", text) }
+  expect supported(tab) == "C"
+  expect tab.is_visible("A, Safety: Part not entered") and tab.is_visible("B, Safety: Failed")
 }

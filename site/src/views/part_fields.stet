@@ -39,7 +39,7 @@ pub view PartFields(build: Build, on.enter: Entry, focused: ComponentId? = none)
     for component in workspace.family.components {
       <SuggestingField
         label={component.name}
-        text={build.part(component.id) else ""}
+        text={build.parts.get(component.id) else ""}
         known={workspace.family.known_parts(component.id)}
         autofocus={focused == component.id}
         on.input={on.enter(Entry { component: component.id, part: value })}

@@ -54,3 +54,9 @@ test "the parts that the button filled in follow the name too" {
   tab.type("Model tested", "A-110")
   expect optics(tab) == "5000 K/Opal"
 }
+
+test "a space at the end of a part stays in its field, so that the next word can be typed" {
+  tab = record_eye_safety()
+  tab.type(role(:field, "Diffuser"), "Clear ")
+  expect optics(tab) == "5000 K/Clear "
+}

@@ -1,0 +1,45 @@
+import ./declaration
+import ./family { Report }
+import ./fixtures {
+  Part, ReportSketch, failure, family_of, glare, january, lamp, pass, safety, sketched,
+}
+
+// Whether a lamp with this supply is declared, once its family has been through a file.
+fn is_declared(supply_part: Str, reports: [Report]) -> Bool {
+  model = lamp("A", supply_part, "warm")
+  family = read(write(family_of([model], reports + [pass("G", glare, model)])))
+  not declaration.draft(family, january(15)).declared.is_empty()
+}
+
+// A plain space, a tab, a no-break space, a wide space and a byte order mark.
+const spaces = [" ", "\t", "\u{a0}", "\u{3000}", "\u{feff}"]
+
+test "in a file, a part of nothing but spaces is a blank" {
+  space = spaces[each(0..spaces.size)]
+  (blank, named) = (lamp("A", space, "warm"), lamp("A", "p", "warm"))
+  expect not is_declared(space, [pass("R", safety, blank)])
+  expect not is_declared("p", [pass("R", safety, named), failure("F", safety, blank, issued: 12)])
+}
+
+test "in a file, spaces around a part hide neither a failure nor a pass" {
+  space = spaces[each(0..spaces.size)]
+  part = each("p{space}", "{space}p")
+  (plain, spaced) = (lamp("A", "p", "warm"), lamp("A", part, "warm"))
+  expect not is_declared("p", [pass("R", safety, plain), failure("F", safety, spaced, issued: 12)])
+  expect not is_declared(part, [pass("R", safety, spaced), failure("F", safety, plain, issued: 12)])
+  expect is_declared("p", [pass("R", safety, spaced)])
+  expect is_declared(part, [pass("R", safety, plain)])
+}
+
+test "a space inside a part counts, and so does its case" {
+  reports = [pass("R", safety, lamp("A", "12 W", "warm"))]
+  expect is_declared("12 W", reports) and not is_declared(each("12W", "12  W", "12 w"), reports)
+}
+
+test "a family reads back as it was written" (
+  builds: List<(Part, Part)>,
+  sketches: List<ReportSketch>,
+) {
+  family = sketched(builds, sketches)
+  expect read(write(family)) == family
+}

@@ -23,14 +23,7 @@ pub type Change =
   | paste_models(cells: Text, id_prefix: Text)
 
 pub fn applied(take family: Family, change: Change) -> Family {
-  // If a report followed its model, a new part would pass for one that had been tested.
-  claim if succeeds
-      and change is :save_model(_)
-        | :remove_model(_)
-        | :replace_part(_, _, _)
-        | :paste_models(_, _) {
-    identical(result.reports, old family.reports)
-  }
+  claim if succeeds { keeps_the_record(change, old family.reports, result.reports) }
 
   match change {
     :save_details(details) => family.details = details
@@ -52,6 +45,34 @@ pub fn applied(take family: Family, change: Change) -> Family {
 
   validity.validate(family)
   family
+}
+
+// If a report followed its model or its test, a new part or edition would pass for one that had
+// been tested. So an edit changes no report, except as listed here, and that goes for any new kind
+// too.
+spec fn keeps_the_record(change: Change, before: [Report], after: [Report]) -> Bool {
+  match change {
+    :save_report(saved) => is_saved_alone(saved, before, after)
+    :remove_report(id) => identical(after, before.filter(report => report.id != id))
+    :remove_test(id) => identical(after, before.filter(report => report.test != id))
+    :remove_component(id) => after.size == before.size
+      and every i, report in after { lost_just(id, before[i], report) }
+    else => identical(after, before)
+  }
+}
+
+// The report takes the place of its earlier version, or else is added at the end.
+spec fn is_saved_alone(saved: Report, before: [Report], after: [Report]) -> Bool {
+  at = before.find_where(report => report.id == saved.id) else before.size
+  after.size == max(before.size, at + 1) and every i, report in after {
+    identical(report, if i == at { saved } else { before[i] })
+  }
+}
+
+spec fn lost_just(component: ComponentId, before: Report, after: Report) -> Bool {
+  identical(after, Report { ..before, build: after.build }) and every id: ComponentId {
+    after.build.parts.get(id) == if id == component { none } else { before.build.parts.get(id) }
+  }
 }
 
 // Replaces the item's earlier version, or adds it if it's new.

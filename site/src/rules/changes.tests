@@ -39,6 +39,27 @@ test "a component is relevant to a test once, however often it's marked" {
     == [Test { ..safety, relevant: [supply, led] }, glare]
 }
 
+test "a new edition, a tick or a component is accepted, and leaves the reports as they were" {
+  change = each(
+    Change.save_test(Test { ..safety, standard: "S:2027" }),
+    Change.set_relevance(safety.id, led, true),
+    Change.set_relevance(safety.id, supply, false),
+    Change.save_component(Component { id: supply, name: "Driver" }),
+    Change.save_component(Component { id: ComponentId("cord"), name: "Cord" }),
+    Change.save_details(Details { product: "Lamp" }),
+  )
+  after = applied(lamps, change)
+  expect after != lamps and after.reports == lamps.reports
+}
+
+test "saving or removing a report leaves another with the same number" {
+  twin = Report { ..report, id: ReportId("twin"), test: glare.id }
+  family = family_of([a], [twin, report])
+  withdrawn = Report { ..report, is_withdrawn: true }
+  expect applied(family, :save_report(withdrawn)).reports == [twin, withdrawn]
+  expect applied(family, :remove_report(report.id)).reports == [twin]
+}
+
 test "a mistake is refused with its reason" {
   expect refusal(:save_model(lamp("a", "", ""))) == "There is already a model named a."
   expect refusal(:save_model(lamp(" ", "", ""))) == "Give the model a name."

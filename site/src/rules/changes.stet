@@ -24,6 +24,7 @@ pub type Change =
 
 pub fn applied(take family: Family, change: Change) -> Family {
   claim if succeeds { keeps_the_record(change, old family.reports, result.reports) }
+  claim if succeeds { validity.is_unambiguous(result) }
 
   match change {
     :save_details(details) => family.details = details

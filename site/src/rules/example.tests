@@ -1,5 +1,8 @@
 import ./declaration
 import ./fixtures { january }
+import ./validity
+
+expect validity.validate(desk_lamps(january(8))) succeeds
 
 test "the example tells the same story whenever it's opened" {
   today = shifted(january(8), each(0, 5000))

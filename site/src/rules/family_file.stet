@@ -6,6 +6,8 @@ import ./validity { Problem }
 pub fn write(family: Family) -> Text { json.encode(family) }
 
 pub fn read(text: Str) -> Family {
+  claim if succeeds { validity.is_unambiguous(result) }
+
   family = json.decode<Family>(text) catch _ {
     fail Problem { message: "It isn't a product family saved from this page." }
   }
@@ -15,6 +17,8 @@ pub fn read(text: Str) -> Family {
 }
 
 pub fn try_read(text: Str) -> Family? {
+  claim if result is some(found) { validity.is_unambiguous(found) }
+
   family = read(text) catch _ { return none }
   family
 }

@@ -1,5 +1,5 @@
 import ./declaration
-import ./family { Report }
+import ./family { Component, Model, Report, Test }
 import ./fixtures {
   Part, ReportSketch, failure, family_of, glare, january, lamp, pass, safety, sketched,
 }
@@ -34,6 +34,19 @@ test "in a file, spaces around a part hide neither a failure nor a pass" {
 test "a space inside a part counts, and so does its case" {
   reports = [pass("R", safety, lamp("A", "12 W", "warm"))]
   expect is_declared("12 W", reports) and not is_declared(each("12W", "12  W", "12 w"), reports)
+}
+
+test "a file in which two entries share an id is refused" {
+  model = lamp("A", "p", "warm")
+  var family = family_of([model], [pass("R", safety, model)])
+  match each("component", "model", "test", "report") {
+    "component" => family.components.push(Component { ..family.components[0], name: "Other" })
+    "model" => family.models.push(Model { ..model, name: "Other" })
+    "test" => family.tests.push(Test { ..safety, name: "Other" })
+    else => family.reports.push(Report { ..family.reports[0], number: "Other" })
+  }
+
+  expect read(write(family)) fails Problem { message: "Two entries have the same id." }
 }
 
 test "a family reads back as it was written" (

@@ -5,7 +5,17 @@ import ./family { Family, Report }
 // A sentence for the person who made the mistake.
 pub data Problem { message: Text }
 
+// What the other proofs rely on: an id means one entry, and a name on the paper means one model.
+pub spec fn is_unambiguous(family: Family) -> Bool {
+  family.models.all_distinct(model => model.name)
+    and family.models.all_distinct(model => model.id)
+    and family.tests.all_distinct(test => test.id)
+    and family.reports.all_distinct(report => report.id)
+}
+
 pub fn validate(family: Family) {
+  claim if succeeds { is_unambiguous(family) }
+
   validate_names(family.components.map(it => it.name), "component")
   validate_names(family.models.map(it => it.name), "model")
   validate_names(family.tests.map(it => it.name), "test")
@@ -34,6 +44,8 @@ pub fn validate(family: Family) {
 }
 
 fn validate_names(names: [Text], kind: Str) {
+  claim if succeeds { names.all_distinct(name => name) }
+
   var seen = Set<Text>()
   for name in names {
     if is_blank(name) { fail Problem { message: "Give the {kind} a name." } }

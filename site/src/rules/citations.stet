@@ -1,20 +1,136 @@
 // The declaration's annex, which lists each report once, with the models that rest on it.
-import ./declaration { Declaration }
-import ./family { Report, ReportId, Test }
+import time { Date }
+import ./declaration { Assessment }
+import ./family { Family, Model, Report, Test }
+import ./policy
+import ./validity
 
 pub data Citation { test: Test, report: Report, models: List<Text> }
 
-pub fn of(drafted: Declaration) -> List<Citation> {
-  var by_report = Map<ReportId, (Int, Citation)>()
-  for entry in drafted.declared {
-    for test_position, finding in entry.findings {
-      report = finding.report else panic("a declared model has a report for every test")
-      blank = Citation { test: finding.test, report, models: [] }
-      by_report.get_or_insert(report.id, (test_position, blank)).1.models.push(entry.model.name)
+// These claims are about the annex as it's signed, so they know a model by its printed name alone.
+pub fn of(family: Family, declared: [Assessment], day: Date) -> List<Citation> {
+  spec is_ready = is_from_draft(declared, family, day)
+  claim if is_ready {
+    every row in result { is_true(row, family, day) }
+  }
+
+  claim if is_ready {
+    every test in family.tests { has_each_model(result, test, family, day) }
+  }
+
+  claim if is_ready { has_no_repeats(result) }
+
+  var rows = List<Citation>()
+  for position in 0..family.tests.size {
+    invariant if is_ready {
+      every row in rows { is_true(row, family, day) }
+    }
+
+    invariant if is_ready {
+      every done in 0..position { has_each_model(rows, family.tests[done], family, day) }
+    }
+
+    invariant every row in rows {
+      every later in position..family.tests.size {
+        row.test.id != family.tests[later].id or not is_ready
+      }
+    }
+
+    invariant if is_ready { has_no_repeats(rows) }
+
+    rows += rows_for(family, position, declared, day)
+  }
+
+  rows
+}
+
+// `validity.validate` claims the first half, and `declaration.draft` the second.
+spec fn is_from_draft(declared: [Assessment], family: Family, day: Date) -> Bool {
+  validity.is_unambiguous(family) and declaration.are_the_supported(declared, family, day)
+}
+
+// The row names only declared models, once each, and its report is evidence for all of them.
+spec fn is_true(row: Citation, family: Family, day: Date) -> Bool {
+  family.tests.has(row.test)
+    and policy.is_on_file(family, row.report)
+    and row.report.test == row.test.id
+    and row.models.size > 0
+    and row.models.all_distinct(name => name)
+    and every name in row.models { is_rightly_named(name, row.report, row.test, family, day) }
+}
+
+spec fn is_rightly_named(
+  name: Text,
+  report: Report,
+  test: Test,
+  family: Family,
+  day: Date,
+) -> Bool {
+  any model in family.models {
+    model.name == name
+      and policy.is_supported(family, model, day)
+      and policy.is_evidence(family, report, test, model.build, day)
+  }
+}
+
+spec fn has_each_model(rows: [Citation], test: Test, family: Family, day: Date) -> Bool {
+  every model in family.models {
+    if policy.is_supported(family, model, day) { has_row(rows, test, model) }
+  }
+}
+
+spec fn has_row(rows: [Citation], test: Test, model: Model) -> Bool {
+  any row in rows { row.test == test and row.models.has(model.name) }
+}
+
+// No report has two rows, and no model is in two rows for one test.
+spec fn has_no_repeats(rows: [Citation]) -> Bool {
+  every later in 0..rows.size {
+    every earlier in 0..later { are_apart(rows[earlier], rows[later]) }
+  }
+}
+
+spec fn are_apart(a: Citation, b: Citation) -> Bool {
+  a.report.id != b.report.id
+    and (a.test.id != b.test.id or every name in a.models { not b.models.has(name) })
+}
+
+fn rows_for(family: Family, position: Int, declared: [Assessment], day: Date) -> List<Citation> {
+  require 0 <= position < family.tests.size
+  spec is_ready = is_from_draft(declared, family, day)
+  claim every row in result { row.test == family.tests[position] }
+  claim if is_ready {
+    every row in result { is_true(row, family, day) }
+  }
+
+  claim if is_ready { has_each_model(result, family.tests[position], family, day) }
+  claim if is_ready { has_no_repeats(result) }
+
+  test = family.tests[position]
+  var rows = List<Citation>()
+  for at, entry in declared {
+    invariant every row in rows { row.test == test }
+    invariant if is_ready {
+      every row in rows { is_true(row, family, day) }
+    }
+
+    invariant every done in 0..at { has_row(rows, test, declared[done].model) }
+    invariant if is_ready {
+      every later in at..declared.size {
+        every row in rows { not row.models.has(declared[later].model.name) }
+      }
+    }
+
+    invariant if is_ready { has_no_repeats(rows) }
+
+    report =
+      entry.findings[position].report else panic("a declared model has a report for every test")
+    if rows.find_where(row => row.report.id == report.id) is some(found) {
+      rows[found].models.push(entry.model.name)
+    } else {
+      rows.push(Citation { test, report, models: [entry.model.name] })
     }
   }
 
-  by_report.values()
-    .sorted_by(((test_position, _)) => test_position)
-    .map(((_, citation)) => citation)
+  rows
 }

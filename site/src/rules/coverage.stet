@@ -66,7 +66,7 @@ pub fn is_covered(family: Family, test: Test, build: Build, day: Date) -> Bool {
 pub fn evidence(family: Family, test: Test, build: Build, day: Date) -> Report? {
   claim (result is not none) == policy.is_covered(family, test, build, day)
   claim if result is some(report) {
-    family.reports.has(report) and policy.is_evidence(family, report, test, build, day)
+    policy.is_on_file(family, report) and policy.is_evidence(family, report, test, build, day)
   }
 
   family.reports

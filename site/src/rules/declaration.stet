@@ -21,7 +21,7 @@ pub fn assess(family: Family, model: Model, day: Date) -> Assessment {
 
   claim every finding in result.findings {
     if finding.report is some(report) {
-      family.reports.has(report)
+      policy.is_on_file(family, report)
         and policy.is_evidence(family, report, finding.test, model.build, day)
     }
   }
@@ -61,6 +61,7 @@ pub fn draft(family: Family, day: Date) -> Declaration {
   }
 
   claim every entry in result.declared { survives_audit(family, entry, day) }
+  claim are_the_supported(result.declared, family, day)
 
   var declared = List<Assessment>(), left_out = List<LeftOut>()
   for model in family.models {
@@ -85,6 +86,22 @@ pub fn draft(family: Family, day: Date) -> Declaration {
   }
 
   Declaration { declared, left_out }
+}
+
+// What the annex is made from: the supported models, each with its evidence in the tests' order.
+pub spec fn are_the_supported(declared: [Assessment], family: Family, day: Date) -> Bool {
+  identical(
+    declared.map(it => it.model),
+    family.models.filter(model => policy.is_supported(family, model, day)),
+  ) and every entry in declared { has_evidence(entry, family, day) }
+}
+
+spec fn has_evidence(entry: Assessment, family: Family, day: Date) -> Bool {
+  entry.findings.size == family.tests.size and every i, test in family.tests {
+    entry.findings[i].report is some(report)
+      and policy.is_on_file(family, report)
+      and policy.is_evidence(family, report, test, entry.model.build, day)
+  }
 }
 
 // The harm to rule out is that an auditor opens the file and finds that the signature was false.

@@ -56,6 +56,11 @@ pub spec fn is_evidence(
     }
 }
 
+// One of the family's own reports, exactly as it was entered.
+pub spec fn is_on_file(family: Family, report: Report) -> Bool {
+  any filed in family.reports { identical(filed, report) }
+}
+
 pub spec fn is_covered(family: Family, test: Test, build: Build, day: Date) -> Bool {
   any report in family.reports { is_evidence(family, report, test, build, day) }
 }

@@ -60,6 +60,8 @@ view Filled(text: Str, name: Str) {
 }
 
 view Annex() {
+  live rows = citations.of(workspace.family, workspace.drafted.declared, workspace.day)
+
   <article class="paper annex light" aria-label="Annex">
     <h3>"Annex: test evidence"</h3>
     <p>
@@ -72,7 +74,7 @@ view Annex() {
         </tr>
       </thead>
       <tbody>
-        for citation in citations.of(workspace.drafted) key citation.report.id {
+        for citation in @rows key citation.report.id {
           report = citation.report
           <tr>
             <td>{citation.test.name}</td>

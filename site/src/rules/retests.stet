@@ -4,6 +4,7 @@ import ./coverage { are_alike }
 import ./declaration
 import ./family { Family, Model, Test }
 import ./policy
+import ./validity
 
 // `covers` is the models that lack the test now, and for which the sample can stand.
 pub data Retest { test: Test, sample: Model, covers: List<Model> }
@@ -16,6 +17,25 @@ spec fn has_retest(retests: [Retest], test: Test, model: Model) -> Bool {
   any retest in retests {
     retest.test == test and policy.stands_for(test, retest.sample.build, model.build)
   }
+}
+
+// `covers` has each model that lacks the test and shares the sample's relevant parts, and no other.
+spec fn lists_its_models(retest: Retest, models: [Model], family: Family, day: Date) -> Bool {
+  is_permutation(retest.covers, models.filter(model => {
+    not policy.is_covered(family, retest.test, model.build, day)
+      and policy.stands_for(retest.test, retest.sample.build, model.build)
+  }))
+}
+
+// Two retests of one test are never on samples that could stand for each other.
+spec fn has_no_spare(retests: [Retest]) -> Bool {
+  every later in 0..retests.size {
+    every earlier in 0..later { not are_twins(retests[earlier], retests[later]) }
+  }
+}
+
+spec fn are_twins(a: Retest, b: Retest) -> Bool {
+  a.test == b.test and policy.stands_for(a.test, a.sample.build, b.sample.build)
 }
 
 // No report can cover a model until the test's components and the model's parts have been entered.
@@ -56,6 +76,8 @@ fn retests_of(family: Family, test: Test, models: [Model], day: Date) -> List<Re
   }
 
   claim every retest in result { needs_retest(family, retest.test, retest.sample, day) }
+  claim every retest in result { lists_its_models(retest, models, family, day) }
+  claim has_no_spare(result) and every retest in result { retest.test == test }
 
   lacking = models.filter(model => not coverage.is_covered(family, test, model.build, day))
   samples_among(lacking, test).map(sample => {
@@ -78,6 +100,10 @@ pub fn propose(family: Family, day: Date) -> List<Retest> {
   // Nobody pays to test a model that's covered already.
   claim every retest in result { needs_retest(family, retest.test, retest.sample, day) }
 
+  // Each retest stands for just the models on its list, and no two are for the same build.
+  claim every retest in result { lists_its_models(retest, family.models, family, day) }
+  claim if validity.is_unambiguous(family) { has_no_spare(result) }
+
   // Choosing the models with the most gaps as samples tends to mean fewer to send to the lab.
   gaps =
     Map.of(family.models, model => (model.id, declaration.lacking_tests(family, model, day).size))
@@ -90,6 +116,13 @@ pub fn propose(family: Family, day: Date) -> List<Retest> {
       }
     }
 
+    invariant every retest in retests { lists_its_models(retest, family.models, family, day) }
+    invariant every retest in retests {
+      any done in 0..at { retest.test == family.tests[done] }
+    }
+
+    invariant if validity.is_unambiguous(family) { has_no_spare(retests) }
+
     retests += retests_of(family, test, neediest_first, day)
   }
 
@@ -97,10 +130,30 @@ pub fn propose(family: Family, day: Date) -> List<Retest> {
   retests.sorted_by(retest => (gaps.get(retest.sample.id) else 0, retest.sample.name[..]))
 }
 
+// The harm to rule out is paying for a retest, and finding that a model on its list isn't covered.
+pub proof fn a_pass_keeps_the_promise(
+  family: Family,
+  retest: Retest,
+  day: Date,
+  later: Family,
+  later_day: Date,
+) {
+  require lists_its_models(retest, family.models, family, day)
+  claim every report in later.reports {
+    if policy.is_evidence(later, report, retest.test, retest.sample.build, later_day) {
+      every model in retest.covers {
+        policy.is_evidence(later, report, retest.test, model.build, later_day)
+      }
+    }
+  }
+}
+
 // A retest, with the models that could be declared once it and those before it have passed.
 pub data Step { retest: Retest, completes: List<Model>, supported_after: Int }
 
 pub fn steps(family: Family, day: Date) -> List<Step> {
+  claim identical(result.map(step => step.retest), propose(family, day))
+
   var gaps = Map.of(
     family.models,
     model => (model.id, Int(declaration.lacking_tests(family, model, day).size)),

@@ -1,4 +1,6 @@
-import ./fixtures { Part, ReportSketch, family_of, glare, january, lamp, pass, safety, sketched }
+import ./fixtures {
+  Part, ReportSketch, family_of, glare, january, lamp, pass, safety, sketched, supply,
+}
 
 fn names(models: [Model]) -> Text { models.map(model => model.name).sorted().join(" ") }
 
@@ -33,11 +35,19 @@ fn open_gaps(family: Family) -> Int {
   })
 }
 
+// If `is_coupled`, Glare depends on both components.
+fn generated(builds: [(Part, Part)], sketches: [ReportSketch], is_coupled: Bool) -> Family {
+  var family = sketched(builds, sketches)
+  if is_coupled { family.tests[1].relevant.push(supply) }
+  family
+}
+
 test "passing the retests in turn gives just the totals that were promised" (
   builds: List<(Part, Part)>,
   sketches: List<ReportSketch>,
+  is_coupled: Bool,
 ) {
-  var family = sketched(builds, sketches)
+  var family = generated(builds, sketches, is_coupled)
   plan = steps(family, january(20))
   for step in plan {
     before = declaration.draft(family, january(20)).declared.map(it => it.model)
@@ -50,8 +60,12 @@ test "passing the retests in turn gives just the totals that were promised" (
   expect open_gaps(family) == 0
 }
 
-test "no retest can be left out" (builds: List<(Part, Part)>, sketches: List<ReportSketch>) {
-  family = sketched(builds, sketches)
+test "no retest can be left out" (
+  builds: List<(Part, Part)>,
+  sketches: List<ReportSketch>,
+  is_coupled: Bool,
+) {
+  family = generated(builds, sketches, is_coupled)
   retests = propose(family, january(20))
   for skipped in 0..retests.size {
     expect open_gaps(after_passing(family, retests[..skipped] + retests[skipped + 1..])) > 0

@@ -25,6 +25,16 @@ test "replacing a part changes just the models that have it" {
   expect impact(after, lamps, january(15)) == Impact { lost: [], gained: ["A"] }
 }
 
+test "a model that's renamed or removed isn't announced, and a new one is" {
+  nothing = Impact { lost: [], gained: [] }
+  for change in [Change.save_model(Model { ..a, name: "Z" }), Change.remove_model(a.id)] {
+    expect impact(lamps, applied(lamps, change), january(15)) == nothing
+  }
+
+  pasted = applied(lamps, :paste_models("Model,Power supply,LED\nA,9 W,warm\nC,12 W,warm", "new"))
+  expect impact(lamps, pasted, january(15)) == Impact { lost: ["A"], gained: ["C"] }
+}
+
 test "removing a test takes its reports, and removing a component leaves no trace of it" {
   expect applied(lamps, :remove_test(glare.id)).reports == [report]
 

@@ -1,0 +1,86 @@
+// What's printed. These tests can't see where a sheet ends, so test/sheets.mjs checks that.
+import test_tabs { BrowserTab, css, wait }
+import ../rules/example
+import ../rules/fixtures { january }
+import ./helpers { first_seven, open_screen }
+
+with test_tabs
+
+// Those of the example's models whose names show anywhere on the page.
+fn named(tab: BrowserTab) -> Text {
+  shown = tab.screen()
+  names = example.desk_lamps(january(1)).models.map(model => model.name)
+  names.filter(name => shown.contains(name)).join(" ")
+}
+
+test "the printout is the declaration and its annex, and names no model that's left out" {
+  tab = open_screen("Declaration")
+  tab.resize(each(390, 1400), 900)
+  expect named(tab) == "{first_seven} A-220 A-300 A-301 A-310 A-400"
+  tab.set_printing(true)
+  expect named(tab) == first_seven
+
+  // The first line is the page's address.
+  printed = tab.screen().lines()[1..].map(line => Text(line))
+  expect printed.size == 2 and printed[1].starts_with("Annex: test evidence")
+  expect printed[0]
+    == [
+      "Declaration of Conformity No. DoC-ARC-004",
+      "Manufacturer Example Lighting AB Exempelgatan 12, Malmö, Sweden",
+      "Product Arc LED desk lamp",
+      "Models A-100 Basic, warm, white A-101 Basic, warm, black",
+      "A-110 Basic, cool, white A-111 Basic, cool, black",
+      "A-200 Dimmable, warm, silver A-201 Dimmable, warm, black A-210 Dimmable, cool, silver",
+      "Legislation Low Voltage Directive 2014/35/EU EMC Directive 2014/30/EU",
+      "Standards EN 60598-2-4:2018 Electrical safety EN IEC 55015:2019 Radio emissions",
+      "EN IEC 61547:2023 Immunity EN 62471:2008 Eye safety IEC TR 61547-1:2020 Flicker",
+      "This declaration is issued under the sole responsibility of the manufacturer.",
+      "The models named above, and no others, are declared to conform with the requirements listed.",
+      "The evidence in the annex was checked as of 2027-03-01.",
+      "MalmöPlace and date of issue Ingrid Holm, Compliance EngineerSigned for the manufacturer",
+    ].join(" ")
+}
+
+test "a toast or a tooltip that names a model isn't printed" {
+  tab = open_screen("Tests")
+  tab.click("Finish affects Electrical safety")
+  tab.click("Declaration")
+  tab.hover(css(".lamps li:last-child"))
+  wait(1500ms)
+  floating = [css(".toast"), css("[role=tooltip]")]
+  expect floating.all(target => tab.is_visible(target))
+  tab.set_printing(true)
+  expect not floating.any(target => tab.is_visible(target))
+  expect named(tab) == "A-100 A-110 A-200 A-210"
+}
+
+test "the list of those left out is printed only on request, and then after the annex" {
+  tab = open_screen("Declaration")
+  tab.resize(1400, 900)
+  tab.click("Print this list too")
+  tab.set_printing(true)
+  expect tab.is_visible("5 models are left out") and not tab.is_visible("Print this list too")
+  annex = tab.bounding_box(css(".annex"))
+  expect tab.bounding_box(css("aside")).y >= annex.y + annex.height
+}
+
+test "a draft for another day is printed with its warning, and that day's models" {
+  tab = open_screen("Declaration")
+  tab.type("As of", "2027-04-16")
+  tab.press("enter")
+  tab.set_printing(true)
+  expect tab.is_visible("This draft is as of 2027-04-16, and may not hold today.")
+  expect named(tab) == "A-100 A-101 A-110 A-111"
+}
+
+test "a model that's left out is printed only as the sample that was tested" {
+  tab = open_screen("Models")
+  tab.click("Edit A-100")
+  tab.type("Power supply", "PS-15")
+  tab.click("Save")
+  tab.click("Declaration")
+  tab.set_printing(true)
+  expect tab.texts(css(".models b")).join(" ") == "A-101 A-110 A-111 A-200 A-201 A-210"
+  expect tab.texts(css(".annex tbody tr:first-child td"))[3..] == ["A-100", "A-101, A-110, A-111"]
+  expect not tab.texts(css(".annex td:last-child")).any(cited_for => cited_for.contains("A-100"))
+}

@@ -1,4 +1,4 @@
-import test_tabs { css, open_tab, role, wait }
+import test_tabs { css, open_blank_tab, open_tab, role, wait }
 import ./views/helpers { first_seven, open_screen, supported }
 
 with test_tabs
@@ -40,6 +40,19 @@ test "a page that's left open moves on to the next day" {
   tab = open_tab("/")
   wait(16h)
   expect tab.value("As of") == "2027-03-02"
+}
+
+test "a report expires at the engineer's own midnight, even if the page is left open" {
+  tab = open_blank_tab()
+  tab.set_time_zone("Pacific/Honolulu")  // It's just after 23:00 there, and the next day in UTC.
+  tab.visit("/")
+  tab.click("A-200, Immunity: Tested")
+  tab.click("Open IMM-302")
+  tab.type("Valid until (optional)", "2027-02-28")
+  tab.click("Save")
+  expect tab.value("As of") == "2027-02-28" and supported(tab) == first_seven
+  wait(61m)
+  expect supported(tab) == "A-100 A-101 A-110 A-111"
 }
 
 test "saved work that can't be read is reported" {

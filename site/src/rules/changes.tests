@@ -75,6 +75,11 @@ test "a mistake is refused with its reason" {
   expect refusal(:save_model(lamp(" ", "", ""))) == "Give the model a name."
   expect refusal(:replace_part(supply, "12 W", "\u{a0}")) == "Name the new part."
   expect refusal(:save_test(Test { ..safety, standard: "" })) == "Give the standard for Safety."
+  expect refusal(:set_relevance(safety.id, ComponentId("gone"), true))
+    == "Safety depends on a component that no longer exists."
+  expect refusal(:save_report(Report { ..report, sample: " " })) == "Say which model was tested."
+  expect refusal(:save_report(Report { ..report, standard: " " }))
+    == "Give the standard that it was tested to."
   expect refusal(:save_report(Report { ..report, valid_until: january(9) }))
     == "R1 can't expire before it's issued."
   expect refusal(:save_report(Report { ..report, test: TestId("gone") }))

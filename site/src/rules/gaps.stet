@@ -2,6 +2,7 @@
 import time { Date }
 import ./coverage { Lapse }
 import ./family { ComponentId, Family, Model, Report, Test }
+import ./policy
 import ./review { Objection, Review }
 
 pub data Gap {
@@ -54,6 +55,18 @@ fn needed_report(family: Family, test: Test, model: Model) -> Text {
 
 // A pass counts only if it's issued after this day.
 pub fn last_failure(family: Family, test: Test, model: Model) -> Date? {
+  claim every report in family.reports {
+    if policy.is_failure_of(report, test, model.build) {
+      result is some(last) and report.issued <= last
+    }
+  }
+
+  claim if result is some(last) {
+    any report in family.reports {
+      policy.is_failure_of(report, test, model.build) and report.issued == last
+    }
+  }
+
   family.reports
     .filter(report => coverage.counts_against(report, test, model.build))
     .map(report => report.issued)

@@ -18,6 +18,27 @@ test "there's no deadline if another report takes over" {
   expect deadlines(family, january(15)).is_empty()
 }
 
+test "the warnings agree with drafting the declaration on each coming day" {
+  // Two passes of Safety overlap, meet or leave days between them, and the second may be void.
+  var family = expiring_in(each(0..3))
+  issued = each(15..20)
+  family.reports.push(Report {
+    ..pass("R3", safety, model, issued),
+    valid_until: january(issued + each(0..2)),
+    is_withdrawn: each(false, true),
+  })
+
+  var last_days = List<Date>()
+  for day in 15..25 {
+    is_declared = declaration.draft(family, january(day)).left_out.is_empty()
+    if is_declared and declaration.draft(family, january(day + 1)).declared.is_empty() {
+      last_days.push(january(day))
+    }
+  }
+
+  expect deadlines(family, january(15)).map(it => it.last_day) == last_days
+}
+
 test "one deadline doesn't hide the next for the same model" {
   var family = expiring_in(5)
   family.reports[1].valid_until = january(19)

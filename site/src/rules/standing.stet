@@ -3,10 +3,18 @@ import time { Date }
 import ./coverage
 import ./family { Component, Family, Model, Report }
 import ./gaps
+import ./policy
 
 pub data Standing { status: Text, covers: List<Model> }
 
 pub fn of(family: Family, report: Report, day: Date) -> Standing {
+  claim any tested in family.tests {
+    tested.id == report.test
+      and result.covers == family.models.filter(
+        model => policy.is_evidence(family, report, tested, model.build, day)
+      )
+  }
+
   test = family.test(report.test) else panic("a valid family has each report's test")
   covers = family.models.filter(model => coverage.supports(family, report, test, model.build, day))
   status = if report.outcome == :failed and not report.is_withdrawn {

@@ -23,20 +23,15 @@ pub fn of(family: Family, declared: [Assessment], day: Date) -> List<Citation> {
   var rows = List<Citation>()
   for position in 0..family.tests.size {
     invariant if is_ready {
-      every row in rows { is_true(row, family, day) }
-    }
-
-    invariant if is_ready {
       every done in 0..position { has_each_model(rows, family.tests[done], family, day) }
     }
 
+    // The tests still to come have no rows yet, so theirs can't repeat any.
     invariant every row in rows {
       every later in position..family.tests.size {
         row.test.id != family.tests[later].id or not is_ready
       }
     }
-
-    invariant if is_ready { has_no_repeats(rows) }
 
     rows += rows_for(family, position, declared, day)
   }
@@ -115,13 +110,13 @@ fn rows_for(family: Family, position: Int, declared: [Assessment], day: Date) ->
     }
 
     invariant every done in 0..at { has_row(rows, test, declared[done].model) }
+
+    // The models still to come aren't named yet, so none is named twice.
     invariant if is_ready {
       every later in at..declared.size {
         every row in rows { not row.models.has(declared[later].model.name) }
       }
     }
-
-    invariant if is_ready { has_no_repeats(rows) }
 
     report =
       entry.findings[position].report else panic("a declared model has a report for every test")

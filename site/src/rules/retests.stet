@@ -110,6 +110,7 @@ pub fn propose(family: Family, day: Date) -> List<Retest> {
   neediest_first = family.models.sorted_by(model => -Int(gaps.get(model.id) else 0))
   var retests = List<Retest>()
   for at, test in family.tests {
+    // The tests that are done have all the retests that they need.
     invariant every done in family.tests[..at] {
       every model in family.models {
         if needs_retest(family, done, model, day) { has_retest(retests, done, model) }

@@ -108,8 +108,10 @@ fn without_repeats(parts: [Text]) -> List<Text> {
   kept
 }
 
-// This only keeps what's saved tidy. No verdict depends on it.
+// Forms save each part as it will be compared. That's only for tidiness, since `part` trims anyway.
 pub fn Build.trimmed(self) -> Build {
+  claim every id: ComponentId { result.parts.get(id) == @part(id) }
+
   var build = Build {}
   for component, part in @parts {
     if unicode.trim(part) != "" { build.parts[component] = unicode.trim(part) }

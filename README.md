@@ -28,37 +28,63 @@ The page reasons from what you enter. It doesn't know which tests the law requir
 The brief leaves the following open, and the page takes the cautious side of each.
 
 - **A report describes the sample as it was tested.** A model that has changed since loses even its own report.
+- **The parts that a report's form fills in follow "Model tested",** whether the name is picked or typed, in capitals or not, and go blank if no model has that name. A part that you typed, and every part of a saved report, stays until you change it or press "Use the parts that … has now".
 - **Current** means already issued, not past its last valid day, not withdrawn, and to exactly the edition that the test names.
 - **A failure overturns any pass of the same day or earlier,** for each model whose relevant parts aren't known to differ from the failed sample's. It counts whatever its edition or expiry, and even if the As of date is before it, until it's withdrawn.
-- **Parts are compared letter for letter,** apart from the spaces typed around them. A blank matches nothing, not even another blank.
+- **Parts are compared letter for letter,** apart from the spaces around them, whether they were typed, pasted or opened from a file. A blank, or nothing but spaces, matches nothing, not even another blank.
 - **A test with no component ticked covers nothing,** and with no required tests, nothing is declared.
 - **Every test is required of every model.** Models that need different tests belong in different families.
+- **The signed sheet lists only the declared models.** The annex starts a new sheet, and names any other model only as a report's sample. The list of those left out is printed only on request, and starts a sheet of its own.
 
 ## What's proved, and what's only tested
 
-[policy.stet](site/src/rules/policy.stet) states the rules, apart from the code that follows them. These are proved for every family and every day:
+[policy.stet](site/src/rules/policy.stet) states the rules, apart from the code that follows them. These are proved for every family and every day.
 
-- A report is taken as evidence exactly when it passed that test, is current, has every relevant part identical, and hasn't been overturned.
+**Evidence and the draft**
+
+- A report is taken as evidence exactly when it passed that test, is current, has every relevant part identical, and hasn't been overturned. That includes the rules on spaces and blanks, wherever the family came from.
 - The draft declares exactly the models that have such evidence for every required test, if any is required, and leaves out all the others.
-- No report that the draft cites is failed, withdrawn, expired, not yet issued, to another edition, or different in a relevant part. Nor has the same build failed that test since, in a report that still stands. This is stated a second time, without policy.stet.
+- No report that the draft cites is failed, withdrawn, expired, not yet issued, to another edition, or different or blank in a relevant part. Nor has a build that may be the same failed that test since, in a report that still stands. This is stated a second time, without policy.stet.
 - Each model that's left out is listed with exactly the tests that it has no evidence for.
-- Each gap has a proposed retest on a sample with the same relevant parts, once the test's components and the model's parts have been entered. No retest is on a model that's already covered in that test.
-- Editing, pasting or removing models, or replacing a part, never changes a report.
+- A report's "Covers" list has exactly the models that it's evidence for.
+
+**The annex**
+
+- Each declared model is cited exactly once for each required test, with a report that's on file and is evidence for it.
+- No report is cited for any other model, or for none, or has two rows.
+
+**Retests**
+
+- Each gap has a proposed retest on a sample with the same relevant parts, once the test's components and the model's parts have been entered. No retest is on a model that's already covered in that test, and no two of one test are on the same relevant parts.
+- "Stands for" lists exactly the models that lack the test and share the sample's relevant parts. Any report that becomes evidence for the sample is evidence for all of them.
+- The day that a new pass has to follow is that of the last failure which counts against the build.
+
+**Edits**
+
+- No edit changes a report, with four exceptions. Saving a report changes or adds that one alone. Removing a report takes that one alone. Removing a test takes just its reports. Removing a component takes just that part from each. New, Open, Undo and Redo replace the whole family, and aren't edits in this sense.
+- Of the models that are in the family after an edit, the preview names exactly those that it takes off the declaration, and those that it adds. It doesn't name a model that the edit removes.
+- When a report's sample is renamed in its form, the parts that you typed or saved stay, and each other part becomes the named model's, or blank.
+- No edit or file that's accepted gives two models one name, or two models, tests or reports one id. The proofs of the annex, the preview and "no two retests" rely on this. That the built-in example has no such pair is only tested.
+
+**Where the proofs stop.** They're about the functions in site/src/rules, and about calls that return. They don't show that a screen passes those functions the right family and day, or draws their answers. They take Stet's own word for what a space is, and for which names differ only in case.
 
 These are only tested:
 
-- That no retest can be dropped from the list, and that the running totals come true. Both are tried on generated families. The number of different samples is kept low by a rule of thumb, and may not be the least.
-- The words that explain a gap, the choice of the nearest report, the annex's grouping, the reports' statuses and the warnings of expiry.
-- Reading spreadsheets and files, refusing mistakes, saving, Undo, and all that the page draws.
+- That the retests' running totals come true, which is tried on generated families. The number of different samples is kept low by a rule of thumb, and may not be the least.
+- That the newest of several good reports is the one cited, and the order of the annex's rows.
+- The words that explain a gap, the choice of the nearest report, the reports' statuses and the warnings of expiry.
+- That a fair edit or file is accepted, what an edit does to models, tests and components, and the other refusals.
+- Reading spreadsheets and files, saving, Undo, which day is today, the forms, and all that the page draws.
+- What's printed, for the example in Chromium. [paper.tests](site/src/views/paper.tests) reads the page under its print styles, and [sheets.mjs](test/sheets.mjs) counts the sheets of a real PDF. How it looks has only been checked by hand.
 
-The printed layout has only been checked by hand.
+Indexes, sums and a few facts, such as that each report's test exists, are checked as the page runs.
 
 ## Working on it
 
-    stet run --watch    # serves the page, and shows each change
-    stet test           # needs Node 22.15 or later, and Chromium
+    stet run --watch       # serves the page, and shows each change
+    stet test --scripts    # needs Node 22.15 or later, and Chromium
     stet prove
-    stet release        # writes the site to site/dist
+    stet release --scripts # writes the site to site/dist
 
 In site/src, rules/ has the plain functions and their claims, workspace.stet has the state, and views/ has the screens and forms.
 

@@ -106,3 +106,15 @@ test "a report isn't saved if another tab has removed its test meanwhile" {
   first.click("Save")
   expect first.is_visible("N1 is for a test that no longer exists.")
 }
+
+test "a failure that's entered on “ps-18” overturns the pass on “PS-18”" {
+  tab = open_tab("/")
+  tab.click("A-200, Immunity: Tested")
+  tab.click("Record a result")
+  tab.type(role(:field, "Power supply"), "ps-18")
+  tab.type("Report number", "F1")
+  tab.type("Result", "Failed")
+  tab.click("Save")
+  expect supported(tab) == "A-100 A-101 A-110 A-111"
+  expect tab.has_text(css(".ruling"), "F1 on A-200 failed on 2027-03-01.")
+}

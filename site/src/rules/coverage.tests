@@ -67,3 +67,10 @@ test "the newest of several reports is cited, whatever their order" {
   expect cited([report, newer], tested) == "R2"
   expect cited([newer, report], tested) == "R2"
 }
+
+test "another spelling of a part is enough to share a failure, but not a pass" {
+  respelled = lamp("A", each("12 w", "12W", "12\u{a0}W", "12-W", "\u{200b}"), "warm")
+  expect cited([report, failure("F", safety, respelled, issued: 12)], tested) is none
+  expect cited([pass("R2", safety, respelled)], tested) is none
+  expect cited([report, failure("F", safety, respelled, issued: 9)], tested) == "R1"
+}

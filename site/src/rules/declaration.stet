@@ -4,6 +4,7 @@ import unicode
 import ./coverage
 import ./family { Build, ComponentId, Family, Model, Report, Test }
 import ./policy
+import ./spelling
 
 // One required test of one model, with the report that covers it, if there is one.
 pub data Finding { test: Test, report: Report? }
@@ -139,7 +140,9 @@ spec fn is_objectionable(
         and not other.is_withdrawn
         and other.issued >= cited.issued
         and every id in test.relevant {
-          as_read(other.build, id) == "" or as_read(other.build, id) == as_read(model.build, id)
+          as_read(other.build, id) == ""
+            or spelling.part_key(as_read(other.build, id))
+              == spelling.part_key(as_read(model.build, id))
         }
     })
 }

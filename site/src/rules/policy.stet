@@ -2,6 +2,7 @@
 // apart from the code that it judges, so that one slip can't change both.
 import time { Date }
 import ./family { Build, ComponentId, Family, Model, Report, Test }
+import ./spelling
 
 // A part that nobody has entered is neither the same as another nor different from it.
 pub spec fn is_same_part(a: Build, b: Build, component: ComponentId) -> Bool {
@@ -12,6 +13,15 @@ pub spec fn is_other_part(a: Build, b: Build, component: ComponentId) -> Bool {
   a.part(component) is not none
     and b.part(component) is not none
     and a.part(component) != b.part(component)
+}
+
+// It takes more than another spelling to know that a part isn't the one that failed.
+pub spec fn is_surely_other_part(a: Build, b: Build, component: ComponentId) -> Bool {
+  a.part(component) is some(one)
+    and b.part(component) is some(other)
+    and spelling.part_key(one) != ""
+    and spelling.part_key(other) != ""
+    and spelling.part_key(one) != spelling.part_key(other)
 }
 
 // Every relevant component is identical. A test with none hasn't been assessed yet, and would
@@ -36,7 +46,7 @@ pub spec fn is_failure_of(report: Report, test: Test, build: Build) -> Bool {
   report.test == test.id
     and report.outcome == :failed
     and not report.is_withdrawn
-    and every id in test.relevant { not is_other_part(report.build, build, id) }
+    and every id in test.relevant { not is_surely_other_part(report.build, build, id) }
 }
 
 // A current pass on a sample that stands for the build, and later than any failure of that build.

@@ -2,6 +2,7 @@
 import time { Date }
 import ./family { Build, ComponentId, Family, Report, Test }
 import ./policy
+import ./spelling
 
 // How one component of a tested sample compares with a model's.
 pub type Link = identical | different | unknown
@@ -40,11 +41,21 @@ pub fn counts_against(report: Report, test: Test, build: Build) -> Bool {
   claim result == policy.is_failure_of(report, test, build)
 
   if report.outcome != :failed or report.is_withdrawn or report.test != test.id { return false }
-  test.relevant.all(id => link(report.build, build, id) != :different)
+  test.relevant.all(id => may_share_part(report.build, build, id))
+}
+
+fn may_share_part(tested: Build, build: Build, component: ComponentId) -> Bool {
+  claim result == not policy.is_surely_other_part(tested, build, component)
+
+  before = tested.part(component) else return true
+  now = build.part(component) else return true
+  if before == now { return true }
+  (one, other) = (spelling.part_key(before), spelling.part_key(now))
+  one == other or one == "" or other == ""
 }
 
 pub fn overturns(failure: Report, pass: Report, test: Test, build: Build) -> Bool {
-  counts_against(failure, test, build) and pass.issued <= failure.issued
+  pass.issued <= failure.issued and counts_against(failure, test, build)
 }
 
 pub fn supports(family: Family, report: Report, test: Test, build: Build, day: Date) -> Bool {

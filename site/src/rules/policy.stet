@@ -17,6 +17,7 @@ pub spec fn is_other_part(a: Build, b: Build, component: ComponentId) -> Bool {
 
 // It takes more than another spelling to know that a part isn't the one that failed.
 pub spec fn is_surely_other_part(a: Build, b: Build, component: ComponentId) -> Bool {
+  opaque
   a.part(component) is some(one)
     and b.part(component) is some(other)
     and spelling.part_key(one) != ""

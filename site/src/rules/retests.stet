@@ -80,6 +80,12 @@ fn retests_of(family: Family, test: Test, models: [Model], day: Date) -> List<Re
   claim has_no_spare(result) and every retest in result { retest.test == test }
 
   lacking = models.filter(model => not coverage.is_covered(family, test, model.build, day))
+
+  // The prover can't tell that comparing spellings always returns, but here it has.
+  prove identical(
+    lacking,
+    models.filter(model => not policy.is_covered(family, test, model.build, day)),
+  )
   samples_among(lacking, test).map(sample => {
     Retest {
       test,

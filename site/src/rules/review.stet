@@ -30,8 +30,10 @@ fn objections(
     other => coverage.overturns(other, report, test, model.build)
   )?.number
 
+  // A failure that counts against the model isn't another build's, however its parts are spelled.
+  is_shared_failure = coverage.counts_against(report, test, model.build)
   var found = List<Objection>()
-  if not different.is_empty() { found.push(:differs(different)) }
+  if not different.is_empty() and not is_shared_failure { found.push(:differs(different)) }
   if report.outcome == :failed { found.push(:failed) }
   if report.outcome == :passed and failure is some(number) { found.push(:overturned(number)) }
   if not unknown.is_empty() { found.push(:unknown(unknown)) }

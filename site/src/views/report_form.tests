@@ -60,3 +60,13 @@ test "a space at the end of a part stays in its field, so that the next word can
   tab.type(role(:field, "Diffuser"), "Clear ")
   expect optics(tab) == "5000 K/Clear "
 }
+
+test "looking through the tests in a saved report's form doesn't bring its edition up to date" {
+  tab = open_screen("Reports")
+  tab.click("Edit IMM-304")
+  tab.type("Required test", "Flicker")
+  tab.type("Required test", "Immunity")
+  tab.click("Save")
+  tab.click("Coverage")
+  expect tab.is_visible("A-400, Immunity: Other edition")
+}

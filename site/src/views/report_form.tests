@@ -70,3 +70,44 @@ test "looking through the tests in a saved report's form doesn't bring its editi
   tab.click("Coverage")
   expect tab.is_visible("A-400, Immunity: Other edition")
 }
+
+const standard_field = "Standard it was tested to"
+
+// Each field that holds something off the lab's report, with an entry that the page wouldn't offer.
+const entries = [
+  (standard_field, "Old:1999"),
+  ("Laboratory", "Other lab"),
+  ("Issued on", "2020-02-02"),
+  ("Valid until (optional)", "2030-03-03"),
+  ("Power supply", "PS-1"),
+]
+
+test "no choice in the form changes an entry that was typed or saved" {
+  set_time_limit(120s)
+  tab = open_screen("Reports")
+  if each(true, false) {
+    tab.click("Edit IMM-304")
+  } else {
+    tab.click("Add report")
+    for (label, text) in entries { tab.type(role(:field, label), text) }
+  }
+
+  before = entries.map(((label, _)) => tab.value(role(:field, label)))
+  for (field, choice) in [
+    ("Required test", "Flicker"),
+    ("Result", "Failed"),
+    ("Model tested", "A-200"),
+    ("Required test", "Immunity"),
+  ] {
+    tab.type(field, choice)
+    expect entries.map(((label, _)) => tab.value(role(:field, label))) == before
+  }
+}
+
+test "a standard that the page filled in follows the test" {
+  tab = record_eye_safety()
+  for (name, standard) in [("Flicker", "IEC TR 61547-1:2020"), ("Immunity", "EN IEC 61547:2023")] {
+    tab.type("Required test", name)
+    expect tab.value(standard_field) == standard
+  }
+}

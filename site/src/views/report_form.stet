@@ -43,10 +43,13 @@ pub view ReportForm(start: Report) {
   var draft = start
   var sample = Sample(start.sample, start.build, is_saved: start.number != "")
 
+  // As with the parts, only a standard that the page filled in follows the choice of test.
+  var is_standard_vouched_for = start.number != ""
+
   fn choose_test(id: Str) {
     test = workspace.family.test(TestId(id)) else return
     @draft.test = test.id
-    @draft.standard = test.standard
+    if not @is_standard_vouched_for { @draft.standard = test.standard }
   }
 
   <Editor
@@ -72,7 +75,10 @@ pub view ReportForm(start: Report) {
           for test in workspace.family.tests { <option value={Text(test.id)}>{test.name}</option> }
         </select>
       </label>
-      <label>"Standard it was tested to" <input value={edit @draft.standard}/></label>
+      <label>
+        "Standard it was tested to"
+        <input value={edit @draft.standard} on.input={@is_standard_vouched_for = true}/>
+      </label>
     </div>
     <div class="fields">
       <label>"Issued on" <input type="date" required value={edit @draft.issued}/></label>

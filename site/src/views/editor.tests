@@ -25,3 +25,14 @@ test "the preview goes by the chosen day, and saving does just what it said" {
   tab.click("Save")
   expect supported(tab) == "A-101 A-110 A-111 A-300"
 }
+
+test "a form that was left open doesn't bring back a report that another tab has withdrawn" {
+  (first, second) = (open_screen("Reports"), open_screen("Reports"))
+  first.click("Edit IMM-302")
+  second.click("Edit IMM-302")
+  second.click("This report has been withdrawn")
+  second.click("Save")
+  first.type("Laboratory", "Sund Test House AB")
+  first.click("Save")
+  expect supported(second) == "A-100 A-101 A-110 A-111"
+}

@@ -1,4 +1,4 @@
-import test_tabs { css }
+import test_tabs { css, role }
 import ./helpers { open_screen, supported }
 
 with test_tabs
@@ -35,4 +35,47 @@ test "a form that was left open doesn't bring back a report that another tab has
   first.type("Laboratory", "Sund Test House AB")
   first.click("Save")
   expect supported(second) == "A-100 A-101 A-110 A-111"
+}
+
+table Form      | screen: Str   | button: Str    | field: Str {
+  details       | "Declaration" | "Edit details" | "Manufacturer"
+  component     | "Models"      | "Edit Housing" | "Name"
+  model         | "Models"      | "Edit A-100"   | "Description"
+  required_test | "Tests"       | "Edit Flicker" | "Standard and edition"
+  report        | "Reports"     | "Edit SAF-101" | "Laboratory"
+}
+
+test "no form saves over an entry that another tab has changed or removed" {
+  set_time_limit(5m)
+  (form, removes) = (Form.all[each(0..Form.all.size)], each(false, true))
+  if removes and form == :details { return }
+  (first, second) = (open_screen(form.screen), open_screen(form.screen))
+  first.click(form.button)
+  first.type(role(:field, form.field), "First")
+  second.click(form.button)
+  if removes {
+    second.click("Remove")
+    second.click("Yes, remove it")
+  } else {
+    second.type(role(:field, form.field), "Second")
+    second.click("Save")
+  }
+
+  saved = second.stored(:unsent, "family")
+  first.click("Save")
+  expect first.has_text(css("form"), "Another tab has changed or removed this")
+  expect saved is not none and second.stored(:unsent, "family") == saved
+  expect first.value(role(:field, form.field)) == "First"
+}
+
+test "every form still saves after another tab has changed something else" {
+  set_time_limit(5m)
+  form = Form.all[each(0..Form.all.size)]
+  (first, second) = (open_screen(form.screen), open_screen("Tests"))
+  first.click(form.button)
+  first.type(role(:field, form.field), "First")
+  second.click("Finish affects Immunity")
+  first.click("Save")
+  expect (second.stored(:unsent, "family") else "").contains("First")
+  expect second.is_checked("Finish affects Immunity")
 }

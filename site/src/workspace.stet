@@ -9,6 +9,7 @@ import ./rules/declaration
 import ./rules/example
 import ./rules/family { Family }
 import ./rules/family_file
+import ./rules/validity { Problem }
 
 fn local_today() -> Date { locale.local_date(Clock.now()) else time.date(Clock.now()) }
 
@@ -48,9 +49,17 @@ pub live is_unreadable = @saved.is_unreadable
 pub live can_undo = @history.can_undo()
 pub live can_redo = @history.can_redo()
 
-// Returns the reason if the change is refused.
-pub fn try_change(change: Change) -> Text? {
-  before = @saved.change(it => replace(edit it, changes.applied(it, change))) catch problem {
+// Returns the reason if the change is refused. `seen` is the family that it was begun from.
+pub fn try_change(change: Change, seen: Family) -> Text? {
+  before = @saved.change(newest => {
+    if changes.is_stale(change, seen, newest) {
+      fail Problem {
+        message: "Another tab has changed or removed this. Cancel, and start again from what's there now.",
+      }
+    }
+
+    replace(edit newest, changes.applied(newest, change))
+  }) catch problem {
     return problem.message
   }
 
@@ -61,7 +70,7 @@ pub fn try_change(change: Change) -> Text? {
 }
 
 pub fn apply(change: Change) {
-  if try_change(change) is some(reason) { toasts.show(reason, kind: :error) }
+  if try_change(change, @family) is some(reason) { toasts.show(reason, kind: :error) }
 }
 
 pub fn replace_family(next: Family) {

@@ -77,6 +77,19 @@ spec fn lost_just(component: ComponentId, before: Report, after: Report) -> Bool
   }
 }
 
+// A form saves its whole entry, as that was in `seen`, and so would erase any change to it since.
+pub fn is_stale(change: Change, seen: Family, now: Family) -> Bool {
+  match change {
+    :save_details(_) => seen.details != now.details
+    :save_component(it) => seen.component(it.id) != now.component(it.id)
+    :save_model(it) => seen.model(it.id) != now.model(it.id)
+    :save_test(it) => seen.test(it.id) != now.test(it.id)
+    :save_report(it) => seen.report(it.id) != now.report(it.id)
+    :remove_component(_) | :remove_model(_) | :remove_test(_) | :remove_report(_) => false
+    :set_relevance(_, _, _) | :replace_part(_, _, _) | :paste_models(_, _) => false
+  }
+}
+
 // Replaces the item's earlier version, or adds it if it's new.
 fn save<T: Copy + Owned>(edit items: List<T>, item: T, is_it: fn(T) -> Bool) {
   if items.find_where(is_it) is some(at) { items[at] = copy item } else { items.push(copy item) }

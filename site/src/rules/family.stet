@@ -70,12 +70,17 @@ pub fn Build.part(self, component: ComponentId) -> Text? {
   if part == "" { none } else { part }
 }
 
+pub fn Family.component(self, id: ComponentId) -> Component? {
+  @components.first_where(component => component.id == id)
+}
+
 pub fn Family.component_name(self, id: ComponentId) -> Text {
-  @components.first_where(component => component.id == id)?.name else "Unknown component"
+  @component(id)?.name else "Unknown component"
 }
 
 pub fn Family.model(self, id: ModelId) -> Model? { @models.first_where(model => model.id == id) }
 pub fn Family.test(self, id: TestId) -> Test? { @tests.first_where(test => test.id == id) }
+pub fn Family.report(self, id: ReportId) -> Report? { @reports.first_where(it => it.id == id) }
 
 // Two models' names can't differ just in case or in the spaces around them, so those are ignored.
 pub fn Family.model_named(self, name: Str) -> Model? {

@@ -8,7 +8,7 @@ import ./editor { Editor, Removal }
 pub fn new_component() -> Component { Component { id: ComponentId(page.uuid()), name: "" } }
 
 fn removal(id: ComponentId) -> Removal? {
-  component = try workspace.family.components.first_where(it => it.id == id)
+  component = try workspace.family.component(id)
   tests = workspace.family.tests.filter(test => test.relevant.has(id)).map(test => test.name)
   var consequence = "It will go from every model and report."
   if not tests.is_empty() {

@@ -17,11 +17,12 @@ fn impact_of(change: Change) -> Impact {
 }
 
 pub view Editor(title: Str, change: Change, removal: Removal? = none, children: view()) {
+  var seen = workspace.family
   var problem: Text? = none
   live impact = impact_of(change)
 
   fn submit(chosen: Change) {
-    @problem = workspace.try_change(chosen)
+    @problem = workspace.try_change(chosen, @seen)
     if @problem is none { editors.close() }
   }
 

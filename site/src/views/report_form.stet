@@ -20,7 +20,7 @@ pub fn new_report(test: Test, sample: read Model?) -> Report {
 }
 
 fn removal(id: ReportId) -> Removal? {
-  report = try workspace.family.reports.first_where(it => it.id == id)
+  report = try workspace.family.report(id)
   Removal {
     change: :remove_report(id),
     name: report.number,

@@ -79,3 +79,12 @@ test "every form still saves after another tab has changed something else" {
   expect (second.stored(:unsent, "family") else "").contains("First")
   expect second.is_checked("Finish affects Immunity")
 }
+
+test "Escape in a part's field that has no suggestions to close doesn't lose the report" {
+  tab = open_screen("Reports")
+  tab.click("Add report")
+  tab.type("Report number", "N1")
+  tab.type(role(:field, "Power supply"), "A new supply")
+  tab.press("escape")
+  expect tab.count(css("dialog.editor")) == 1
+}

@@ -15,7 +15,7 @@ The page opens on an invented family of twelve desk lamps. **New** starts your o
 5. **Retests.** See what to send to the lab, what each result would gain, and what needs renewing within 90 days.
 6. **Declaration.** Print the draft and its annex of evidence. Beside it are the models left out, with what each lacks.
 
-**As of** judges the family on another day. The last 200 edits can be undone, until the page is reloaded or another tab makes a change. A form won't save over an entry that another tab has changed or removed since it was opened.
+**As of** judges the family on another day. The last 200 edits can be undone, until the page is reloaded or another tab makes a change. A form won't save over an entry that another tab has changed or removed since it was opened. Escape or a reload asks before it discards what's in a form, and Cancel doesn't.
 
 The page reasons from what you enter. It doesn't know which tests the law requires, which components really affect them, or what wording your market asks for.
 

@@ -1,4 +1,5 @@
 // The dialog around every form. It shows what saving would do to the declaration, and saves.
+import router
 import widgets/dialog
 import ../rules/changes { Change, Impact }
 import ../workspace
@@ -19,7 +20,32 @@ fn impact_of(change: Change) -> Impact {
 pub view Editor(title: Str, change: Change, removal: Removal? = none, children: view()) {
   var seen = workspace.family
   var problem: Text? = none
+  var untouched = change
+  live has_entries = change != @untouched
   live impact = impact_of(change)
+
+  task guard_entries {
+    run while @has_entries
+
+    await router.ask_before_leaving("Discard what you've entered?")
+  }
+
+  // Escape also closes a field's suggestions, so it's easily pressed once too often.
+  action dismiss() {
+    skip if running
+
+    if @has_entries
+        and not await dialog.confirm(
+          "Discard what you've entered?",
+          accept: "Discard it",
+          decline: "Keep editing",
+          is_destructive: true,
+        ) {
+      return
+    }
+
+    editors.close()
+  }
 
   fn submit(chosen: Change) {
     @problem = workspace.try_change(chosen, @seen)
@@ -41,7 +67,7 @@ pub view Editor(title: Str, change: Change, removal: Removal? = none, children: 
   }
 
   // A stray click outside this kind of dialog doesn't throw away a half-filled form.
-  <dialog.AlertDialog class="editor" aria-label={title} on.close={editors.close()}>
+  <dialog.AlertDialog class="editor" aria-label={title} on.close={dismiss()}>
     <form on.submit={submit(change)} on.input={@problem = none}>
       <h2>{title}</h2>
       children()

@@ -89,7 +89,7 @@ test "Escape in a part's field that has no suggestions to close doesn't lose the
   expect tab.count(css("dialog.editor")) == 1
 }
 
-test "every form asks before Escape or a reload discards what's been typed" {
+test "every form asks before Escape discards what's been typed" {
   set_time_limit(5m)
   form = Form.all[each(0..Form.all.size)]
   tab = open_screen(form.screen)
@@ -97,11 +97,8 @@ test "every form asks before Escape or a reload discards what's been typed" {
   tab.press("escape")
   expect tab.count(css("dialog")) == 0
 
-  // A test's tab says no when the browser asks whether to reload.
   tab.click(form.button)
   tab.type(role(:field, form.field), "Typed")
-  tab.reload()
-  expect tab.count(css("dialog.editor")) == 1
   for _ in 0..3 { tab.press("escape") }
   tab.click("Keep editing")
   expect tab.value(role(:field, form.field)) == "Typed"

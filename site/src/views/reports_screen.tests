@@ -73,6 +73,7 @@ test "a report with a mistake stays in its form, and one that's abandoned leaves
   expect tab.is_visible("N1 can't expire before it's issued.")
 
   tab.press("escape")
+  tab.click("Discard it")
   expect tab.is_disabled("Undo")
   tab.click("Record a result")
   expect tab.value("Report number") == "" and tab.value("Model tested") == "A-300"

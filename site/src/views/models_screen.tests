@@ -73,3 +73,11 @@ test "models can be pasted from a spreadsheet" {
   tab.click("Save")
   expect tab.texts(css("h1")) == ["8 of 13 models can be declared"]
 }
+
+test "a pasted power supply is taken even if another column has commas in it" {
+  tab = open_screen("Models")
+  tab.click("Paste from a spreadsheet")
+  tab.paste("Cells", "Model\tPower supply\tPlugs (EU, UK, US, AU)\nA-100\tPS-15\tC, G, A, I")
+  tab.click("Save")
+  expect tab.texts(css("h1")) == ["6 of 12 models can be declared"]
+}

@@ -43,3 +43,29 @@ test "pasting the same cells again changes nothing" (pieces: List<Piece>) {
   merge(edit twice, text, "again")
   expect twice == once
 }
+
+table Mark  | text: Str {
+  comma     | ", "
+  semicolon | "; "
+  bar       | " | "
+  inch      | "\" "
+}
+
+test "cells copied from a spreadsheet stay whole, whatever punctuation is in them" (
+  marks: List<Mark>,
+) {
+  cell = "x" + marks.map(mark => "{mark.text}x").join("")
+  family = merged("{each("Model", "\nModel", "", "Model, type")}\t{cell}\nA\t{cell}")
+  expect family.components.map(it => it.name) == ["Power supply", "LED", cell]
+  expect family.models.size == 1 and family.models[0].build.part(family.components[2].id) == cell
+}
+
+test "cells may be split by commas or semicolons instead, even if tabs line them up" {
+  text = each(
+    "Model,LED\nA,\tcool",
+    "Model,LED\t\nA,cool",
+    "Model,\tLED\nA,\tcool",
+    "Model;\tLED\nA;\tcool",
+  )
+  expect merged(text).models == [lamp("A", "12 W", "cool")]
+}

@@ -65,9 +65,18 @@ fn read_rows(text: Str) -> List<List<Text>> {
   rows
 }
 
+// A spreadsheet copies its cells with tabs between them, however many commas they hold. So a tab
+// among the headings settles it, unless that only lines up cells which are already separated.
+fn separator_of(text: Str) -> csv.Separator {
+  headings = text.lines().first_where(line => not line.is_blank()) else ""
+  (first, rest) = headings.cut('\t')
+  if (rest else "").is_blank() { return csv.guess_separator(text) }
+  if first.ends_with(",") { ',' } else if first.ends_with(";") { ';' } else { '\t' }
+}
+
 // A bare quote is allowed, since parts are often measured in inches.
 fn split_cells(text: Str) -> List<List<Text>> {
-  separator = csv.guess_separator(text)
+  separator = separator_of(text)
   rows = csv.rows(
     csv.repair(text, separator, csv.Leniency { quotes: :allow_bare }),
     separator,

@@ -81,3 +81,14 @@ test "a pasted power supply is taken even if another column has commas in it" {
   tab.click("Save")
   expect tab.texts(css("h1")) == ["6 of 12 models can be declared"]
 }
+
+test "a pasted power supply reaches its model, though a heading wraps or a hyphen doesn't break" {
+  tab = open_screen("Models")
+  tab.click("Paste from a spreadsheet")
+  tab.paste(
+    "Cells",
+    each("Model\t\"Power\nsupply\"\nA-100\tPS-15", "Model\tPower supply\nA\u{2011}100\tPS-15"),
+  )
+  tab.click("Save")
+  expect tab.texts(css("h1")) == ["6 of 12 models can be declared"]
+}

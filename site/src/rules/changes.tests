@@ -1,3 +1,4 @@
+import ./family_file
 import ./fixtures { family_of, glare, january, lamp, led, pass, safety, supply }
 
 const a = lamp("A", "12 W", "warm")
@@ -91,4 +92,50 @@ test "a report's number may be repeated only for another test or sample" {
   expect refusal(:save_report(again)) == "R1 is already entered for this test and sample."
   expect refusal(:save_report(Report { ..again, test: glare.id })) is none
   expect refusal(:save_report(Report { ..again, sample: "B" })) is none
+}
+
+const plain_name = "A-1 EU"
+
+// Each choice gives a name that's drawn just as `plain_name` is.
+fn look_alike() -> Text {
+  hyphen = each("-", "\u{2010}", "\u{2011}", "-\u{ad}")
+  space = each(" ", "  ", "\u{a0}", "\n", " \u{200b} ")
+  "A{hyphen}1{space}EU{each("", " \u{200b}")}"
+}
+
+fn with_entry(kind: Str, id: Str, name: Str) -> Change {
+  match kind {
+    "component" => :save_component(Component { id: ComponentId(id), name })
+    "model" => :save_model(Model { id: ModelId(id), name })
+    else => :save_test(Test { ..safety, id: TestId(id), name })
+  }
+}
+
+test "no form gives two entries names that look the same" {
+  kind = each("component", "model", "test")
+  family = applied(lamps, with_entry(kind, "one", plain_name))
+  expect applied(family, with_entry(kind, "other", look_alike())) fails Problem { .. }
+  for name in ["A1 EU", "A-1EU", "A-1-EU"] {
+    expect applied(family, with_entry(kind, "other", name)) != family
+  }
+}
+
+test "a pasted or typed name means the entry that it looks like" {
+  var family = applied(lamps, with_entry("component", "one", plain_name))
+  family = applied(family, with_entry("model", "one", plain_name))
+  name = look_alike()
+  pasted = applied(family, :paste_models("Model\t\"{name}\"\n\"{name}\"\tnew", "id"))
+  expect pasted.components == family.components and pasted.models.size == 3
+  expect pasted.models[2].build.part(ComponentId("one")) == "new"
+  expect family.model_named(name)?.id == ModelId("one")
+}
+
+test "saved work that already has two such names still opens, and can be mended" {
+  twin = lamp("A\u{a0}1", "18 W", "warm")
+  family = family_file.read(family_file.write(family_of([lamp("A 1", "12 W", "warm"), twin], [])))
+  expect family.model_named(twin.name) == twin
+  expect applied(family, :paste_models("Model,LED\n{twin.name},cool", "id")).models[0]
+    == family.models[0]
+  expect applied(family, :save_report(report)).reports == [report]
+  expect applied(family, :remove_model(twin.id)).models.size == 1
 }

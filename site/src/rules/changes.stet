@@ -27,6 +27,7 @@ pub fn applied(take family: Family, change: Change) -> Family {
   claim if succeeds { keeps_the_record(change, old family.reports, result.reports) }
   claim if succeeds { validity.is_unambiguous(result) }
 
+  refuse_twin_name(family, change)
   match change {
     :save_details(details) => family.details = details
     :save_component(component) =>
@@ -87,6 +88,24 @@ pub fn is_stale(change: Change, seen: Family, now: Family) -> Bool {
     :save_report(it) => seen.report(it.id) != now.report(it.id)
     :remove_component(_) | :remove_model(_) | :remove_test(_) | :remove_report(_) => false
     :set_relevance(_, _, _) | :replace_part(_, _, _) | :paste_models(_, _) => false
+  }
+}
+
+fn refuse_twin_name(family: Family, change: Change) {
+  match change {
+    :save_component(saved) => {
+      others = family.components.filter(it => it.id != saved.id)
+      validity.refuse_twin(saved.name, others.map(it => it.name), "component")
+    }
+    :save_model(saved) => {
+      others = family.models.filter(it => it.id != saved.id)
+      validity.refuse_twin(saved.name, others.map(it => it.name), "model")
+    }
+    :save_test(saved) => {
+      others = family.tests.filter(it => it.id != saved.id)
+      validity.refuse_twin(saved.name, others.map(it => it.name), "test")
+    }
+    else => {}
   }
 }
 

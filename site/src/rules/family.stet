@@ -2,6 +2,7 @@
 import json { Json }
 import time { Date }
 import unicode
+import ./spelling
 
 pub type ComponentId = distinct Text
 pub type ModelId = distinct Text
@@ -82,17 +83,24 @@ pub fn Family.model(self, id: ModelId) -> Model? { @models.first_where(model => 
 pub fn Family.test(self, id: TestId) -> Test? { @tests.first_where(test => test.id == id) }
 pub fn Family.report(self, id: ReportId) -> Report? { @reports.first_where(it => it.id == id) }
 
-// Two models' names can't differ just in case or in the spaces around them, so those are ignored.
+// The name may be in another case, or differ in ways that can't be seen.
 pub fn Family.model_named(self, name: Str) -> Model? {
-  spec wanted = unicode.name_key(name)
   claim if result is some(model) {
-    @models.has(model) and unicode.name_key(model.name) == wanted
+    @models.has(model) and is_named(model, name)
   } else {
-    every other in @models { unicode.name_key(other.name) != wanted }
+    every other in @models { not is_named(other, name) }
   }
 
-  name_key = unicode.name_key(name)
-  @models.first_where(model => unicode.name_key(model.name) == name_key)
+  claim if any other in @models { unicode.name_key(other.name) == unicode.name_key(name) } {
+    result is some(model) and unicode.name_key(model.name) == unicode.name_key(name)
+  }
+
+  @models[try spelling.find_name(@models.map(model => model.name), name)]
+}
+
+spec fn is_named(model: Model, name: Str) -> Bool {
+  unicode.name_key(model.name) == unicode.name_key(name)
+    or spelling.name_key(model.name) == spelling.name_key(name)
 }
 
 // The different parts that the models have for a component, in the order that they first come.

@@ -3,16 +3,29 @@ import unicode
 
 const minus_sign = '\u{2212}'
 
+// Two names with one key look the same on a page, apart from their case and their dashes' lengths.
+pub fn name_key(name: Str) -> Text {
+  var visible = ""
+  for char in unicode.name_key(name).chars {
+    if unicode.is_default_ignorable(char) { continue }
+    visible.push_char(if is_dash(char) { '-' } else { char })
+  }
+
+  unicode.words(visible).join(" ")
+}
+
+// Saved work may have two names with one key, so the closer spelling is looked for first.
+pub fn find_name(names: [Text], name: Str) -> Size? {
+  close_key = unicode.name_key(name)
+  if names.find_where(it => unicode.name_key(it) == close_key) is some(at) { return at }
+  wanted = name_key(name)
+  names.find_where(it => name_key(it) == wanted)
+}
+
 // Two parts with one key may well be one part, as "PS-18", "ps 18" and "PS18" are. Other
 // punctuation counts, since "1.5 A" isn't "15 A".
 pub fn part_key(part: Str) -> Text {
-  var kept = ""
-  for char in unicode.name_key(unicode.nfkc(part)).chars {
-    if char.is_space() or is_dash(char) or unicode.is_default_ignorable(char) { continue }
-    kept.push_char(char)
-  }
-
-  kept
+  name_key(unicode.nfkc(part)).replace(" ", "").replace("-", "")
 }
 
 fn is_dash(char: Char) -> Bool {

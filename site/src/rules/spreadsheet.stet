@@ -1,8 +1,9 @@
 // Reads models from a spreadsheet's cells. The first column has their names, and each of the others
 // is a component or the description.
 import csv
-import unicode { name_key }
+import unicode
 import ./family { Component, ComponentId, Family, Model, ModelId }
+import ./spelling { find_name, name_key }
 import ./validity { Problem }
 
 type Column = description | component(ComponentId)
@@ -16,8 +17,7 @@ pub fn merge(edit family: Family, text: Str, id_prefix: Str) {
   }
 
   for i, row in rows[1..] {
-    at = family.models.find_where(it => name_key(it.name) == name_key(row[0]))
-      else family.models.size
+    at = find_name(family.models.map(it => it.name), row[0]) else family.models.size
     if at == family.models.size {
       family.models.push(Model { id: ModelId("{id_prefix}-{i}"), name: row[0] })
     }
@@ -27,8 +27,8 @@ pub fn merge(edit family: Family, text: Str, id_prefix: Str) {
 }
 
 fn column_for(edit components: List<Component>, heading: Str, new_id: Str) -> Column {
-  if components.first_where(it => name_key(it.name) == name_key(heading)) is some(known) {
-    return :component(known.id)
+  if find_name(components.map(it => it.name), heading) is some(at) {
+    return :component(components[at].id)
   }
 
   if name_key(heading) == "description" { return :description }

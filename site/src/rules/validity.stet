@@ -1,6 +1,7 @@
 // What makes a family fit to keep. Every change is held to this, and so is every file that's read.
 import unicode
 import ./family { Family, Report }
+import ./spelling
 
 // A sentence for the person who made the mistake.
 pub data Problem { message: Text }
@@ -49,10 +50,17 @@ fn validate_names(names: [Text], kind: Str) {
   var seen = Set<Text>()
   for name in names {
     if is_blank(name) { fail Problem { message: "Give the {kind} a name." } }
-    if not seen.add(unicode.name_key(name)) {
-      fail Problem { message: "There is already a {kind} named {name}." }
-    }
+    if not seen.add(unicode.name_key(name)) { fail name_taken(name, kind) }
   }
+}
+
+// This is asked only of edits, so that saved work which already has such twins still opens.
+pub fn refuse_twin(name: Str, others: [Text], kind: Str) {
+  if spelling.find_name(others, name) is not none { fail name_taken(name, kind) }
+}
+
+fn name_taken(name: Str, kind: Str) -> Problem {
+  Problem { message: "There is already a {kind} named {name}." }
 }
 
 fn validate_ids(family: Family) {

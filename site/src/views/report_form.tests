@@ -111,3 +111,13 @@ test "a standard that the page filled in follows the test" {
     expect tab.value(standard_field) == standard
   }
 }
+
+test "a report on “a-220” is A-220's own, and shows what has changed since" {
+  tab = record_eye_safety()
+  tab.type("Model tested", "a-220")
+  tab.type(role(:field, "Diffuser"), "Opal")
+  tab.type("Laboratory", "Lumetric Optics")
+  tab.click("Save")
+  tab.click("Reports")
+  expect tab.texts(css("main tbody tr:first-child td"))[5..7] == ["Current", "Diffuser"]
+}

@@ -1,6 +1,6 @@
 import test_tabs { BrowserTab, css, open_tab, role }
-import ../rules/fixtures { failure, family_of, glare, lamp, pass, safety }
-import ./helpers { first_seven, open_screen, supported }
+import ../rules/fixtures { failure, family_of, glare, january, lamp, pass, safety }
+import ./helpers { first_seven, open_screen, rows, supported }
 
 with test_tabs
 
@@ -98,4 +98,26 @@ test "spaces in a file's parts, or in the browser's storage, declare no model" {
   if each(true, false) { open_text(tab, text) } else { tab.store(:unsent, "family", text) }
   expect supported(tab) == "C"
   expect tab.is_visible("A, Safety: Part not entered") and tab.is_visible("B, Safety: Failed")
+}
+
+test "how a sample's name is spelled changes no verdict and no explanation" {
+  set_time_limit(120s)
+  var family = example.desk_lamps(january(15))
+  var shown = List<Text>()
+  tab = open_tab("/")
+  for prefix in ["A", "a", "a\u{200b}"] {
+    for edit report in family.reports {
+      report.sample = "{prefix}-{report.sample.cut('-').1 else ""}"
+    }
+
+    tab.store(:unsent, "family", family_file.write(family))
+    var lines = List<Text>()
+    for screen in ["Reports", "Coverage", "Declaration"] {
+      tab.click(role(:tab, screen))
+      lines += rows(tab) + tab.texts(css(".lack"))
+    }
+
+    shown.push(lines.join("\n").replace("{prefix}-", "A-"))
+    expect shown.last() == shown[0]
+  }
 }

@@ -103,6 +103,11 @@ spec fn is_named(model: Model, name: Str) -> Bool {
     or spelling.name_key(model.name) == spelling.name_key(name)
 }
 
+// Whether the sample had this model's name, whatever parts it had.
+pub fn Report.is_on(self, model: Model) -> Bool {
+  spelling.name_key(@sample) == spelling.name_key(model.name)
+}
+
 // The different parts that the models have for a component, in the order that they first come.
 pub fn Family.parts_in_use(self, component: ComponentId) -> List<Text> {
   without_repeats(@models.filter_map(model => model.build.part(component)))

@@ -81,7 +81,7 @@ pub fn sample_parts(family: Family, test: Test, model: Model) -> Text {
 }
 
 fn headline(family: Family, objection: Objection, report: Report, model: Model) -> Text {
-  is_own = report.sample == model.name
+  is_own = report.is_on(model)
   match objection {
     :differs([id]) => "{family.component_name(id)} {if is_own { "changed" } else { "differs" }}"
     :differs(ids) => "{ids.size} parts {if is_own { "changed" } else { "differ" }}"

@@ -50,20 +50,28 @@ pub fn reviews(family: Family, test: Test, model: Model, day: Date) -> List<Revi
   family.reports
     .filter(report => report.test == test.id)
     .map(report => Review { report, objections: objections(family, report, test, model, day) })
-    .sorted_by(
-      it => (
-        not it.objections.is_empty(),
-        distance(it, model),
-        -Int(it.report.issued.day_number()),
-        it.report.outcome == :passed,
-      )
-    )
+    // A rank is too slow to work out for each comparison.
+    .map(review => (rank(review, model), review))
+    .sorted_by(ranked => ranked.0)
+    .map(ranked => ranked.1)
 }
 
-fn distance(review: Review, model: Model) -> (Bool, Int, Bool, Bool) {
+fn rank(review: Review, model: Model) -> (Bool, Distance, Int, Bool) {
+  report = review.report
+  (
+    not review.objections.is_empty(),
+    distance(review, model),
+    -Int(report.issued.day_number()),
+    report.outcome == :passed,
+  )
+}
+
+type Distance = (Bool, Int, Bool, Bool)
+
+fn distance(review: Review, model: Model) -> Distance {
   report = review.report
   differences = review.objections.sum(it => if it is :differs(ids) { ids.size } else { 0 })
   is_others_failure = differences > 0 and report.outcome == :failed
-  is_of_other_model = differences > 0 and report.sample != model.name
+  is_of_other_model = differences > 0 and not report.is_on(model)
   (is_others_failure, differences, report.is_withdrawn, is_of_other_model)
 }

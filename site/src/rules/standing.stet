@@ -33,7 +33,7 @@ pub fn of(family: Family, report: Report, day: Date) -> Standing {
 // The components that affect the report's test, and have changed in its model since.
 pub fn changed_since(family: Family, report: Report) -> List<Component> {
   test = family.test(report.test) else panic("a valid family has each report's test")
-  model = family.models.first_where(it => it.name == report.sample) else return []
+  model = family.model_named(report.sample) else return []
   family.components.filter(
     it => test.relevant.has(it.id) and coverage.link(report.build, model.build, it.id) == :different
   )

@@ -70,7 +70,7 @@ data Verdict { look: Look, words: Text }
 
 fn verdict_on(model: Model, finding: Finding) -> Verdict {
   if finding.report is some(report) {
-    if report.sample == model.name { return Verdict { look: :tested, words: "Tested" } }
+    if report.is_on(model) { return Verdict { look: :tested, words: "Tested" } }
     return Verdict { look: :carried, words: "via {report.sample}" }
   }
 

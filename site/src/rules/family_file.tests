@@ -56,3 +56,10 @@ test "a family reads back as it was written" (
   family = sketched(builds, sketches)
   expect read(write(family)) == family
 }
+
+test "in a file, spaces around a standard don't make it another edition" {
+  space = spaces[each(0..spaces.size)]
+  report = pass("R", safety, lamp("A", "p", "warm"))
+  expect is_declared("p", [Report { ..report, standard: each("S:2020{space}", "{space}S:2020") }])
+  expect not is_declared("p", [Report { ..report, standard: "S:2020{space}A1" }])
+}

@@ -126,7 +126,7 @@ spec fn is_objectionable(
 ) -> Bool {
   opaque
   cited.test != test.id
-    or cited.standard != test.standard
+    or unicode.trim(cited.standard) != unicode.trim(test.standard)
     or cited.outcome == :failed
     or cited.is_withdrawn
     or cited.issued > day

@@ -1,6 +1,7 @@
 // The rules of evidence, as definitions for the claims to use. None of this runs, and it's kept
 // apart from the code that it judges, so that one slip can't change both.
 import time { Date }
+import unicode
 import ./family { Build, ComponentId, Family, Model, Report, Test }
 import ./spelling
 
@@ -37,7 +38,7 @@ pub spec fn is_testable(test: Test, model: Model) -> Bool {
 
 pub spec fn is_current(report: Report, test: Test, day: Date) -> Bool {
   not report.is_withdrawn
-    and report.standard == test.standard
+    and unicode.trim(report.standard) == unicode.trim(test.standard)
     and report.issued <= day
     and day <= (report.valid_until else day)
 }

@@ -30,7 +30,7 @@ The brief leaves the following open, and the page takes the cautious side of eac
 - **A report describes the sample as it was tested.** A model that has changed since loses even its own report.
 - **The parts that a report's form fills in follow "Model tested",** whether the name is picked or typed, in capitals or not, and go blank if no model has that name. A part that you typed, and every part of a saved report, stays until you change it or press "Use the parts that … has now".
 - **The standard that the form fills in follows "Required test".** One that you typed or saved stays.
-- **Current** means already issued, not past its last valid day, not withdrawn, and to exactly the edition that the test names.
+- **Current** means already issued, not past its last valid day, not withdrawn, and to exactly the edition that the test names, apart from the spaces around it.
 - **A failure overturns any pass of the same day or earlier,** for each model whose relevant parts aren't known to differ from the failed sample's. Case, spaces, dashes and invisible characters aren't enough to tell them apart, so a failure on "ps 18" counts against "PS-18". It counts whatever its edition or expiry, and even if the As of date is before it, until it's withdrawn.
 - **For a pass, parts are compared letter for letter,** apart from the spaces around them, whether they were typed, pasted or opened from a file. A blank, or nothing but spaces, matches nothing, not even another blank.
 - **Names that look the same are one name,** whatever their case, their kind of space or dash, or any invisible characters. A paste updates the entry that has the name, and a form refuses a second. Saved work that already has two which differ in more than case still opens.

@@ -64,6 +64,7 @@ The brief leaves the following open, and the page takes the cautious side of eac
 **Edits**
 
 - No edit changes a report, with four exceptions. Saving a report changes or adds that one alone. Removing a report takes that one alone. Removing a test takes just its reports. Removing a component takes just that part from each. New, Open, Undo and Redo replace the whole family, and aren't edits in this sense.
+- A model or a test that's saved is in the family as it was entered, and removing one takes that one alone. **Replace a part** changes that part in exactly the models that had it, letter for letter. A tick changes that tick alone, and removing a component takes just its parts and ticks. No other edit changes a test, and none but a paste changes a model.
 - Of the models that are in the family after an edit, the preview names exactly those that it takes off the declaration, and those that it adds. It doesn't name a model that the edit removes.
 - When a report's sample is renamed in its form, the parts that you typed or saved stay, and each other part becomes the named model's, or blank.
 - No edit or file that's accepted gives two models one name, or two models, tests or reports one id. The proofs of the annex, the preview and "no two retests" rely on this. That the built-in example has no such pair is only tested.
@@ -75,7 +76,7 @@ These are only tested:
 - That the retests' running totals come true, which is tried on generated families. The number of different samples is kept low by a rule of thumb, and may not be the least.
 - That the newest of several good reports is the one cited, and the order of the annex's rows.
 - The words that explain a gap, the choice of the nearest report, the reports' statuses and the warnings of expiry.
-- That a fair edit or file is accepted, what an edit does to models, tests and components, and the other refusals.
+- That a fair edit or file is accepted, what a paste does to the models, what an edit does to the components and the details, and the other refusals.
 - Reading spreadsheets and files, saving, Undo, which day is today, the forms, and all that the page draws.
 - What's printed, for the example in Chromium. [paper.tests](site/src/views/paper.tests) reads the page under its print styles, and [sheets.mjs](test/sheets.mjs) counts the sheets of a real PDF. How it looks has only been checked by hand.
 

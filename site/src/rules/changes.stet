@@ -25,6 +25,8 @@ pub type Change =
 
 pub fn applied(take family: Family, change: Change) -> Family {
   claim if succeeds { keeps_the_record(change, old family.reports, result.reports) }
+  claim if succeeds { updates_the_models(change, old family.models, result.models) }
+  claim if succeeds { updates_the_tests(change, old family.tests, result.tests) }
   claim if succeeds { validity.is_unambiguous(result) }
 
   refuse_twin_name(family, change)
@@ -78,6 +80,71 @@ spec fn lost_just(component: ComponentId, before: Report, after: Report) -> Bool
   }
 }
 
+// A model that kept its old part would stay declared, on reports that no longer stand for it.
+spec fn updates_the_models(change: Change, before: [Model], after: [Model]) -> Bool {
+  match change {
+    :save_model(saved) => after.has(saved)
+      and (every model in before { model.id == saved.id or after.has(model) })
+      and every model in after { model == saved or before.has(model) }
+    :remove_model(id) => identical(after, before.filter(model => model.id != id))
+    :remove_component(id) => after.size == before.size
+      and every i, model in after { has_new_part(id, none, before[i], model) }
+    :replace_part(id, old_part, new_part) => after.size == before.size
+      and every i, model in after { is_refitted(id, old_part, new_part, before[i], model) }
+    :paste_models(_, _) => true  // What a spreadsheet's cells mean is only tested.
+    else => identical(after, before)
+  }
+}
+
+spec fn is_refitted(
+  id: ComponentId,
+  old_part: Str,
+  new_part: Str,
+  before: Model,
+  after: Model,
+) -> Bool {
+  if before.build.part(id) != old_part { return identical(after, before) }
+  has_new_part(id, new_part, before, after)
+}
+
+spec fn has_new_part(component: ComponentId, part: Text?, before: Model, after: Model) -> Bool {
+  identical(after, Model { ..before, build: after.build }) and every id: ComponentId {
+    after.build.parts.get(id) == if id == component { part } else { before.build.parts.get(id) }
+  }
+}
+
+// A test that lost a tick or a new edition would let reports carry over where they shouldn't.
+spec fn updates_the_tests(change: Change, before: [Test], after: [Test]) -> Bool {
+  match change {
+    :save_test(saved) => after.has(saved)
+      and (every test in before { test.id == saved.id or after.has(test) })
+      and every test in after { test == saved or before.has(test) }
+    :remove_test(id) => identical(after, before.filter(test => test.id != id))
+    :remove_component(id) => after.size == before.size
+      and every i, test in after { has_new_tick(id, false, before[i], test) }
+    :set_relevance(id, component, is_relevant) => after.size == before.size
+      and every i, test in after { is_reticked(id, component, is_relevant, before[i], test) }
+    else => identical(after, before)
+  }
+}
+
+spec fn is_reticked(
+  id: TestId,
+  component: ComponentId,
+  is_ticked: Bool,
+  before: Test,
+  after: Test,
+) -> Bool {
+  if before.id != id { return identical(after, before) }
+  has_new_tick(component, is_ticked, before, after)
+}
+
+spec fn has_new_tick(component: ComponentId, is_ticked: Bool, before: Test, after: Test) -> Bool {
+  identical(after, Test { ..before, relevant: after.relevant }) and every id: ComponentId {
+    after.relevant.has(id) == if id == component { is_ticked } else { before.relevant.has(id) }
+  }
+}
+
 // A form saves its whole entry, as that was in `seen`, and so would erase any change to it since.
 pub fn is_stale(change: Change, seen: Family, now: Family) -> Bool {
   match change {
@@ -127,6 +194,11 @@ fn remove_test(edit family: Family, id: TestId) {
 }
 
 fn set_relevance(edit tests: List<Test>, id: TestId, component: ComponentId, is_relevant: Bool) {
+  claim tests.size == old tests.size
+  claim every i, test in tests {
+    is_reticked(id, component, is_relevant, (old tests)[i], test)
+  }
+
   for edit test in tests {
     if test.id != id { continue }
     test.relevant.retain(other => other != component)
@@ -135,6 +207,13 @@ fn set_relevance(edit tests: List<Test>, id: TestId, component: ComponentId, is_
 }
 
 fn replace_part(edit models: List<Model>, component: ComponentId, before: Str, after: Str) {
+  claim models.size == old models.size
+  claim if succeeds {
+    every i, model in models {
+      is_refitted(component, before, after, (old models)[i], model)
+    }
+  }
+
   if unicode.trim(after) == "" { fail Problem { message: "Name the new part." } }
   for edit model in models {
     if model.build.part(component) == before { model.build.parts[component] = after }

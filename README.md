@@ -57,7 +57,7 @@ The brief leaves the following open, and the page takes the cautious side of eac
 
 **Retests**
 
-- Each gap has a proposed retest on a sample with the same relevant parts, once the test's components and the model's parts have been entered. No retest is on a model that's already covered in that test, and no two of one test are on the same relevant parts.
+- Each gap has a proposed retest on a sample with the same relevant parts, once the test's components and the model's parts have been entered. Each retest is of a required test, on one of the family's models. None is on a model that's already covered in that test, and no two of one test are on the same relevant parts.
 - "Stands for" lists exactly the models that lack the test and share the sample's relevant parts. Any report that becomes evidence for the sample is evidence for all of them.
 - The day that a new pass has to follow is that of the last failure which counts against the build.
 

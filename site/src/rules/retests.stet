@@ -77,6 +77,7 @@ fn retests_of(family: Family, test: Test, models: [Model], day: Date) -> List<Re
 
   claim every retest in result { needs_retest(family, retest.test, retest.sample, day) }
   claim every retest in result { lists_its_models(retest, models, family, day) }
+  claim every retest in result { models.has(retest.sample) }
   claim has_no_spare(result) and every retest in result { retest.test == test }
 
   lacking = models.filter(model => not coverage.is_covered(family, test, model.build, day))
@@ -106,6 +107,11 @@ pub fn propose(family: Family, day: Date) -> List<Retest> {
   // Nobody pays to test a model that's covered already.
   claim every retest in result { needs_retest(family, retest.test, retest.sample, day) }
 
+  // Nor for a test that isn't required, or on a model that isn't in the family.
+  claim every retest in result {
+    family.tests.has(retest.test) and family.models.has(retest.sample)
+  }
+
   // Each retest stands for just the models on its list, and no two are for the same build.
   claim every retest in result { lists_its_models(retest, family.models, family, day) }
   claim if validity.is_unambiguous(family) { has_no_spare(result) }
@@ -123,6 +129,7 @@ pub fn propose(family: Family, day: Date) -> List<Retest> {
       }
     }
 
+    invariant every retest in retests { family.models.has(retest.sample) }
     invariant every retest in retests { lists_its_models(retest, family.models, family, day) }
     invariant every retest in retests {
       any done in 0..at { retest.test == family.tests[done] }

@@ -4,6 +4,20 @@ A web page that checks whether test reports really cover every model in a produc
 
 It has no server. Your work stays in the browser, and **Save to file** makes a copy to keep or share. It's written in Stet, whose pages are experimental, and has been tried only in Chromium.
 
+## Open questions for the owner
+
+The brief doesn't settle these. The first five can leave a model wrongly declared, so decide them before a release.
+
+1. **Should a paste ask before it adds a component?** A column headed "PSU" is added beside "Power supply", so the models keep their old supplies and stay declared. The same goes for a table that's pasted without its headings.
+2. **Should a report whose parts aren't its model's need confirming?** It's taken to mean that the model has changed since, and only "Changed since" shows it. So a failure on a mistyped "PS-81" counts against nothing, and a saved pass whose "Model tested" is corrected keeps the first model's parts.
+3. **Should a new report start blank?** It starts as a pass, issued today, to the current edition, on the model's current parts. An old pass that's left with today's date outweighs a later failure.
+4. **Should "TBD" or "?" count as a blank?** Each is a part like any other, so two of them are identical.
+5. **Should a component that affects a test be removable?** It is, after a warning that names no model. Removing the example's "Power supply" declares three more lamps.
+6. **Should a pass ignore differences that can't be seen?** A no-break space inside a part or a standard makes it another one. That costs a retest, with a reason such as “3000 K” (not “3000 K”).
+7. **Should reports follow a model that's renamed?** They keep the old name. They cover what they did, but "Changed since" goes blank.
+8. **Should an expiry be announced for a model that's left out?** It isn't until the model is declared, which may be too late to renew the report along with its retests.
+9. **Should saved work that can't be read be offered as a file?** The page shows the example and a warning, and has no way to get that work back.
+
 ## Using it
 
 The page opens on an invented family of twelve desk lamps. **New** starts your own.
@@ -12,7 +26,7 @@ The page opens on an invented family of twelve desk lamps. **New** starts your o
 2. **Tests.** List the required tests, and tick the components that affect each.
 3. **Reports.** Enter each result, with the parts that the sample had when it was tested.
 4. **Coverage.** See every model against every test. Choose a cell to see which links hold and which are broken.
-5. **Retests.** See what to send to the lab, what each result would gain, and what needs renewing within 90 days.
+5. **Retests.** See what to send to the lab, what each result would gain, and which reports the declared models need renewed within 90 days.
 6. **Declaration.** Print the draft and its annex of evidence. Beside it are the models left out, with what each lacks.
 
 **As of** judges the family on another day. The last 200 edits can be undone, until the page is reloaded or another tab makes a change. A form won't save over an entry that another tab has changed or removed since it was opened. Escape or a reload asks before it discards what's in a form, and Cancel doesn't.
@@ -67,17 +81,18 @@ The brief leaves the following open, and the page takes the cautious side of eac
 - A model or a test that's saved is in the family as it was entered, and removing one takes that one alone. **Replace a part** changes that part in exactly the models that had it, letter for letter. A tick changes that tick alone, and removing a component takes just its parts and ticks. No other edit changes a test, and none but a paste changes a model.
 - Of the models that are in the family after an edit, the preview names exactly those that it takes off the declaration, and those that it adds. It doesn't name a model that the edit removes.
 - When a report's sample is renamed in its form, the parts that you typed or saved stay, and each other part becomes the named model's, or blank.
-- No edit or file that's accepted gives two models one name, or two models, tests or reports one id. The proofs of the annex, the preview and "no two retests" rely on this. That the built-in example has no such pair is only tested.
+- No edit or file that's accepted gives two models exactly the same name, or two models, tests or reports one id. The proofs of the annex, the preview and "no two retests" rely on this. That the built-in example has no such pair is only tested.
 
-**Where the proofs stop.** They're about the functions in site/src/rules, and about calls that return. They don't show that a screen passes those functions the right family and day, or draws their answers. They take Stet's own word for what a space is, and for which names differ only in case.
+**Where the proofs stop.** They're about the functions in site/src/rules, and about calls that return. They don't show that a screen passes those functions the right family and day, or draws their answers. They take Stet's own word for what a space is. The claims and the code share [spelling.stet](site/src/rules/spelling.stet), which says which parts may be the same and which model a name means.
 
 These are only tested:
 
 - That the retests' running totals come true, which is tried on generated families. The number of different samples is kept low by a rule of thumb, and may not be the least.
+- Which spellings of a part or a name are taken to be the same, and that no edit adds a name which looks like another.
 - That the newest of several good reports is the one cited, and the order of the annex's rows.
 - The words that explain a gap, the choice of the nearest report, the reports' statuses and the warnings of expiry.
 - That a fair edit or file is accepted, what a paste does to the models, what an edit does to the components and the details, and the other refusals.
-- Reading spreadsheets and files, saving, Undo, which day is today, the forms, and all that the page draws.
+- Reading spreadsheets and files, saving, edits in two tabs, Undo, which day is today, the forms, and all that the page draws.
 - What's printed, for the example in Chromium. [paper.tests](site/src/views/paper.tests) reads the page under its print styles, and [sheets.mjs](test/sheets.mjs) counts the sheets of a real PDF. How it looks has only been checked by hand.
 
 Indexes, sums and a few facts, such as that each report's test exists, are checked as the page runs.

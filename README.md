@@ -47,7 +47,7 @@ The brief leaves the following open, and the page takes the cautious side of eac
 - **Current** means already issued, not past its last valid day, not withdrawn, and to exactly the edition that the test names, apart from the spaces around it.
 - **A failure overturns any pass of the same day or earlier,** for each model whose relevant parts aren't known to differ from the failed sample's. Case, spaces, dashes and invisible characters aren't enough to tell them apart, so a failure on "ps 18" counts against "PS-18". It counts whatever its edition or expiry, and even if the As of date is before it, until it's withdrawn.
 - **For a pass, parts are compared letter for letter,** apart from the spaces around them, whether they were typed, pasted or opened from a file. A blank, or nothing but spaces, matches nothing, not even another blank.
-- **Names that look the same are one name,** whatever their case, their kind of space or dash, or any invisible characters. A paste updates the entry that has the name, and a form refuses a second. Saved work that already has two which differ in more than case still opens.
+- **Names that look the same are one name,** whatever their case, their kind of space or dash, or any invisible characters. A paste updates the entry that has the name, and a form refuses a second. Saved work that already has two which differ in more than case still opens, and their forms won't save until one is renamed or removed.
 - **A test with no component ticked covers nothing,** and with no required tests, nothing is declared.
 - **Every test is required of every model.** Models that need different tests belong in different families.
 - **The signed sheet lists only the declared models.** The annex starts a new sheet, and names any other model only as a report's sample. The list of those left out is printed only on request, and starts a sheet of its own.

@@ -22,6 +22,7 @@ pub fn of(family: Family, declared: [Assessment], day: Date) -> List<Citation> {
 
   var rows = List<Citation>()
   for position in 0..family.tests.size {
+    // The tests that are done cite every declared model.
     invariant if is_ready {
       every done in 0..position { has_each_model(rows, family.tests[done], family, day) }
     }

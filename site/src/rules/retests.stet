@@ -135,6 +135,7 @@ pub fn propose(family: Family, day: Date) -> List<Retest> {
       any done in 0..at { retest.test == family.tests[done] }
     }
 
+    // Retests of different tests are never twins, so this holds across tests as it does within one.
     invariant if validity.is_unambiguous(family) { has_no_spare(retests) }
 
     retests += retests_of(family, test, neediest_first, day)

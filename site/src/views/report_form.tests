@@ -121,3 +121,19 @@ test "a report on “a-220” is A-220's own, and shows what has changed since" 
   tab.click("Reports")
   expect tab.texts(css("main tbody tr:first-child td"))[5..7] == ["Current", "Diffuser"]
 }
+
+test "a pass whose date was overlooked isn't saved as today's" {
+  tab = record_eye_safety()
+  expect tab.count(css(".outcome p")) == 0
+  tab.click("Save")
+  expect tab.texts(css("form [role=alert]")) == ["Give the report's result and issue date."]
+
+  tab.type("Result", "Passed")
+  tab.click("Save")
+  expect tab.texts(css("form [role=alert]")) == ["Give the report's issue date."]
+
+  (issued, declared) = each(("2020-02-02", first_seven), ("2027-03-01", "{first_seven} A-220"))
+  tab.type("Issued on", issued)
+  tab.click("Save")
+  expect tab.is_enabled("Undo") and supported(tab) == declared
+}

@@ -1,4 +1,5 @@
 import test_tabs { BrowserTab, css, role }
+import ../rules/family_file
 import ./helpers { first_seven, open_screen, supported }
 
 with test_tabs
@@ -136,4 +137,38 @@ test "a pass whose date was overlooked isn't saved as today's" {
   tab.type("Issued on", issued)
   tab.click("Save")
   expect tab.is_enabled("Undo") and supported(tab) == declared
+}
+
+table Start | screen: Str | button: Str {
+  reports   | "Reports"   | "Add report"
+  coverage  | "Coverage"  | "Record a result"
+  retests   | "Retests"   | "Record result of Eye safety on A-220"
+}
+
+test "however a report is begun, it counts only once she has given its result and its date" {
+  set_time_limit(5m)
+  start = Start.all[each(0..Start.all.size)]
+  tab = open_screen(start.screen)
+  tab.click(start.button)
+  tab.type("Report number", "N1")
+  tab.type("Required test", "Flicker")
+  tab.type("Model tested", "A-400")
+  tab.press("tab")
+  expect tab.value("Result") == "" and tab.value("Issued on") == ""
+
+  result = ("Result", "Passed", "Give the report's result.")
+  date = ("Issued on", "2020-02-02", "Give the report's issue date.")
+  (first, second) = each((result, date), (date, result))
+  tab.type(first.0, first.1)
+  tab.type("Required test", "Eye safety")
+  tab.type("Model tested", "A-220")
+  tab.press("tab")
+  tab.click("Save")
+  expect tab.texts(css("form [role=alert]")) == [second.2]
+  expect tab.count(css(".outcome p")) == 0 and tab.stored(:unsent, "family") is none
+
+  tab.type(second.0, second.1)
+  tab.click("Save")
+  saved = family_file.read(tab.stored(:unsent, "family") else "").reports.last()
+  expect saved is some(report) and report.outcome == :passed and "{report.issued}" == date.1
 }

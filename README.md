@@ -10,7 +10,6 @@ The brief doesn't settle these. The first five can leave a model wrongly declare
 
 1. **Should a paste ask before it adds a component?** A column headed "PSU" is added beside "Power supply", so the models keep their old supplies and stay declared. The same goes for a table that's pasted without its headings.
 2. **Should a report whose parts aren't its model's need confirming?** It's taken to mean that the model has changed since, and only "Changed since" shows it. So a failure on a mistyped "PS-81" counts against nothing, and a saved pass whose "Model tested" is corrected keeps the first model's parts.
-3. **Should a new report start blank?** It starts as a pass, issued today, to the current edition, on the model's current parts. An old pass that's left with today's date outweighs a later failure.
 4. **Should "TBD" or "?" count as a blank?** Each is a part like any other, so two of them are identical.
 5. **Should a component that affects a test be removable?** It is, after a warning that names no model. Removing the example's "Power supply" declares three more lamps.
 6. **Should a pass ignore differences that can't be seen?** A no-break space inside a part or a standard makes it another one. That costs a retest, with a reason such as “3000 K” (not “3000 K”).
@@ -42,6 +41,7 @@ The page reasons from what you enter. It doesn't know which tests the law requir
 The brief leaves the following open, and the page takes the cautious side of each.
 
 - **A report describes the sample as it was tested.** A model that has changed since loses even its own report.
+- **The page never supplies a report's result or issue date.** A new report starts with neither. Until both are given, it previews no change, and Save says which is missing.
 - **The parts that a report's form fills in follow "Model tested",** whether the name is picked or typed, in capitals or not, and go blank if no model has that name. A part that you typed, and every part of a saved report, stays until you change it or press "Use the parts that … has now".
 - **The standard that the form fills in follows "Required test".** One that you typed or saved stays.
 - **Current** means already issued, not past its last valid day, not withdrawn, and to exactly the edition that the test names, apart from the spaces around it.
@@ -78,6 +78,7 @@ The brief leaves the following open, and the page takes the cautious side of eac
 **Edits**
 
 - No edit changes a report, with four exceptions. Saving a report changes or adds that one alone. Removing a report takes that one alone. Removing a test takes just its reports. Removing a component takes just that part from each. New, Open, Undo and Redo replace the whole family, and aren't edits in this sense.
+- A report is saved only with a result and an issue date, and says just what its form gave. That each new form starts with neither is only tested.
 - A model or a test that's saved is in the family as it was entered, and removing one takes that one alone. **Replace a part** changes that part in exactly the models that had it, letter for letter. A tick changes that tick alone, and removing a component takes just its parts and ticks. No other edit changes a test, and none but a paste changes a model.
 - Of the models that are in the family after an edit, the preview names exactly those that it takes off the declaration, and those that it adds. It doesn't name a model that the edit removes.
 - When a report's sample is renamed in its form, the parts that you typed or saved stay, and each other part becomes the named model's, or blank.

@@ -6,6 +6,7 @@ import ./family {
   Component, ComponentId, Details, Family, Model, ModelId, Report, ReportId, Test, TestId,
 }
 import ./policy
+import ./report_draft { ReportDraft }
 import ./spreadsheet
 import ./validity { Problem }
 
@@ -14,7 +15,7 @@ pub type Change =
   | save_component(Component)
   | save_model(Model)
   | save_test(Test)
-  | save_report(Report)
+  | save_report(ReportDraft)
   | remove_component(ComponentId)
   | remove_model(ModelId)
   | remove_test(TestId)
@@ -36,7 +37,7 @@ pub fn applied(take family: Family, change: Change) -> Family {
       save(edit family.components, component, it => it.id == component.id)
     :save_model(model) => save(edit family.models, model, it => it.id == model.id)
     :save_test(test) => save(edit family.tests, test, it => it.id == test.id)
-    :save_report(report) => save(edit family.reports, report, it => it.id == report.id)
+    :save_report(draft) => save(edit family.reports, draft.finished(), it => it.id == draft.id)
     :remove_component(id) => remove_component(edit family, id)
     :remove_model(id) => family.models.retain(model => model.id != id)
     :remove_test(id) => remove_test(edit family, id)
@@ -67,10 +68,10 @@ spec fn keeps_the_record(change: Change, before: [Report], after: [Report]) -> B
 }
 
 // The report takes the place of its earlier version, or else is added at the end.
-spec fn is_saved_alone(saved: Report, before: [Report], after: [Report]) -> Bool {
+spec fn is_saved_alone(saved: ReportDraft, before: [Report], after: [Report]) -> Bool {
   at = before.find_where(report => report.id == saved.id) else before.size
   after.size == max(before.size, at + 1) and every i, report in after {
-    identical(report, if i == at { saved } else { before[i] })
+    if i == at { saved.is_exactly(report) } else { identical(report, before[i]) }
   }
 }
 

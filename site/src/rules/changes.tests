@@ -1,5 +1,6 @@
 import ./family_file
 import ./fixtures { family_of, glare, january, lamp, led, pass, safety, supply }
+import ./report_draft { draft_of }
 
 const a = lamp("A", "12 W", "warm")
 const b = lamp("B", "18 W", "warm")
@@ -67,7 +68,7 @@ test "saving or removing a report leaves another with the same number" {
   twin = Report { ..report, id: ReportId("twin"), test: glare.id }
   family = family_of([a], [twin, report])
   withdrawn = Report { ..report, is_withdrawn: true }
-  expect applied(family, :save_report(withdrawn)).reports == [twin, withdrawn]
+  expect applied(family, :save_report(draft_of(withdrawn))).reports == [twin, withdrawn]
   expect applied(family, :remove_report(report.id)).reports == [twin]
 }
 
@@ -78,20 +79,21 @@ test "a mistake is refused with its reason" {
   expect refusal(:save_test(Test { ..safety, standard: "" })) == "Give the standard for Safety."
   expect refusal(:set_relevance(safety.id, ComponentId("gone"), true))
     == "Safety depends on a component that no longer exists."
-  expect refusal(:save_report(Report { ..report, sample: " " })) == "Say which model was tested."
-  expect refusal(:save_report(Report { ..report, standard: " " }))
+  expect refusal(:save_report(draft_of(Report { ..report, sample: " " })))
+    == "Say which model was tested."
+  expect refusal(:save_report(draft_of(Report { ..report, standard: " " })))
     == "Give the standard that it was tested to."
-  expect refusal(:save_report(Report { ..report, valid_until: january(9) }))
+  expect refusal(:save_report(draft_of(Report { ..report, valid_until: january(9) })))
     == "R1 can't expire before it's issued."
-  expect refusal(:save_report(Report { ..report, test: TestId("gone") }))
+  expect refusal(:save_report(draft_of(Report { ..report, test: TestId("gone") })))
     == "R1 is for a test that no longer exists."
 }
 
 test "a report's number may be repeated only for another test or sample" {
   again = Report { ..report, id: ReportId("again") }
-  expect refusal(:save_report(again)) == "R1 is already entered for this test and sample."
-  expect refusal(:save_report(Report { ..again, test: glare.id })) is none
-  expect refusal(:save_report(Report { ..again, sample: "B" })) is none
+  expect refusal(:save_report(draft_of(again))) == "R1 is already entered for this test and sample."
+  expect refusal(:save_report(draft_of(Report { ..again, test: glare.id }))) is none
+  expect refusal(:save_report(draft_of(Report { ..again, sample: "B" }))) is none
 }
 
 const plain_name = "A-1 EU"
@@ -136,6 +138,6 @@ test "saved work that already has two such names still opens, and can be mended"
   expect family.model_named(twin.name) == twin
   expect applied(family, :paste_models("Model,LED\n{twin.name},cool", "id")).models[0]
     == family.models[0]
-  expect applied(family, :save_report(report)).reports == [report]
+  expect applied(family, :save_report(draft_of(report))).reports == [report]
   expect applied(family, :remove_model(twin.id)).models.size == 1
 }

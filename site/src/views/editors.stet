@@ -1,5 +1,6 @@
 // Which form is open. Any screen can open any of them.
-import ../rules/family { Component, ComponentId, Details, Model, Report, Test }
+import ../rules/family { Component, ComponentId, Details, Model, Test }
+import ../rules/report_draft { ReportDraft }
 import ./details_form { DetailsForm }
 import ./replacement_form { ReplacementForm }
 import ./paste_form { PasteForm }
@@ -14,7 +15,7 @@ pub type Subject =
   | required_test(Test)
   | replacement(ComponentId)
   | pasted_models
-  | report(Report)
+  | report(ReportDraft)
   | details(Details)
 
 var subject: Subject? = none

@@ -1,6 +1,6 @@
 import test_tabs { BrowserTab, css, open_tab, role }
 import ../rules/fixtures { failure, family_of, glare, january, lamp, pass, safety }
-import ./helpers { first_seven, open_screen, rows, supported }
+import ./helpers { first_seven, give_result, open_screen, rows, supported }
 
 with test_tabs
 
@@ -36,6 +36,7 @@ test "a family is built from nothing, up to its declaration" {
   tab.click("Coverage")
   tab.click("Record a result")
   tab.type("Report number", "R1")
+  give_result(tab, "Passed")
   tab.click("Save")
   tab.click("Declaration")
   expect tab.texts(css(".models b")) == ["F1"]

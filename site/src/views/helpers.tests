@@ -10,6 +10,12 @@ pub fn supported(tab: BrowserTab) -> Text { tab.texts(css(".lamps .lit")).join("
 
 pub const first_seven = "A-100 A-101 A-110 A-111 A-200 A-201 A-210"
 
+// Gives the open report its result, and the day on which page tests run as its date.
+pub fn give_result(tab: BrowserTab, result: Str) {
+  tab.type("Result", result)
+  tab.type("Issued on", "2027-03-01")
+}
+
 pub fn open_screen(title: Str) -> BrowserTab {
   tab = open_tab("/")
   tab.click(role(:tab, title))

@@ -3,6 +3,7 @@ import icons { Icon }
 import ../rules/coverage
 import ../rules/family { ComponentId, Model, Report, Test }
 import ../rules/gaps
+import ../rules/report_draft { draft_of }
 import ../rules/review { Review }
 import ../workspace
 import ./editors
@@ -41,7 +42,7 @@ pub view Inspector(model: Model, test: Test) {
         "Record a result"
       </button>
       if @nearest is some(report) {
-        <button class="ghost" on.click={editors.open(:report(report))}>
+        <button class="ghost" on.click={editors.open(:report(draft_of(report)))}>
           "Open {report.number}"
         </button>
       }

@@ -1,21 +1,19 @@
 import page
 import unicode
-import ../rules/family { Build, Model, Report, ReportId, Test, TestId }
+import ../rules/family { Build, Model, ReportId, Test, TestId }
+import ../rules/report_draft { ReportDraft }
 import ../rules/sample { Sample }
 import ../workspace
 import ./editor { Editor, Removal }
 import ./part_fields { PartFields, SuggestingField }
 
-pub fn new_report(test: Test, sample: read Model?) -> Report {
-  Report {
+pub fn new_report(test: Test, sample: read Model?) -> ReportDraft {
+  ReportDraft {
     id: ReportId(page.uuid()),
-    number: "",
     test: test.id,
     standard: test.standard,
     sample: sample?.name else "",
     build: sample?.build else Build {},
-    outcome: :passed,
-    issued: workspace.today,
   }
 }
 
@@ -28,8 +26,8 @@ fn removal(id: ReportId) -> Removal? {
   }
 }
 
-fn entered(report: Report, sample: Sample) -> Report {
-  Report {
+fn entered(report: ReportDraft, sample: Sample) -> ReportDraft {
+  ReportDraft {
     ..report,
     number: unicode.trim(report.number),
     lab: unicode.trim(report.lab),
@@ -39,7 +37,7 @@ fn entered(report: Report, sample: Sample) -> Report {
   }
 }
 
-pub view ReportForm(start: Report) {
+pub view ReportForm(start: ReportDraft) {
   var draft = start
   var sample = Sample(start.sample, start.build, is_saved: start.number != "")
 
@@ -63,6 +61,7 @@ pub view ReportForm(start: Report) {
       <label>
         "Result"
         <select value={edit @draft.outcome}>
+          <option value="">"Choose…"</option>
           <option value="passed">"Passed"</option>
           <option value="failed">"Failed"</option>
         </select>
@@ -81,7 +80,7 @@ pub view ReportForm(start: Report) {
       </label>
     </div>
     <div class="fields">
-      <label>"Issued on" <input type="date" required value={edit @draft.issued}/></label>
+      <label>"Issued on" <input type="date" value={edit @draft.issued}/></label>
       <label>"Valid until (optional)" <input type="date" value={edit @draft.valid_until}/></label>
     </div>
     <SampleFields sample={edit @sample}/>

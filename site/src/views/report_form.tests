@@ -1,6 +1,6 @@
 import test_tabs { BrowserTab, css, role }
 import ../rules/family_file
-import ./helpers { first_seven, open_screen, supported }
+import ./helpers { first_seven, give_result, open_screen, supported }
 
 with test_tabs
 
@@ -9,6 +9,7 @@ fn record_eye_safety() -> BrowserTab {
   tab = open_screen("Retests")
   tab.click("Record result of Eye safety on A-220")
   tab.type("Report number", "N1")
+  give_result(tab, "Passed")
   tab
 }
 
@@ -124,7 +125,9 @@ test "a report on “a-220” is A-220's own, and shows what has changed since" 
 }
 
 test "a pass whose date was overlooked isn't saved as today's" {
-  tab = record_eye_safety()
+  tab = open_screen("Retests")
+  tab.click("Record result of Eye safety on A-220")
+  tab.type("Report number", "N1")
   expect tab.count(css(".outcome p")) == 0
   tab.click("Save")
   expect tab.texts(css("form [role=alert]")) == ["Give the report's result and issue date."]
@@ -171,4 +174,14 @@ test "however a report is begun, it counts only once she has given its result an
   tab.click("Save")
   saved = family_file.read(tab.stored(:unsent, "family") else "").reports.last()
   expect saved is some(report) and report.outcome == :passed and "{report.issued}" == date.1
+}
+
+test "a saved report keeps its result and its date, and can't be saved without them" {
+  tab = open_screen("Reports")
+  tab.click("Edit EYE-403")
+  expect tab.value("Result") == "failed" and tab.value("Issued on") == "2027-02-08"
+  tab.type("Result", "Choose…")
+  tab.type("Issued on", "")
+  tab.click("Save")
+  expect tab.texts(css("form [role=alert]")) == ["Give the report's result and issue date."]
 }

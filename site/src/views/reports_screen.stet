@@ -4,6 +4,7 @@ import icons { Icon }
 import time { Date }
 import extra/data_table { DataTable }
 import ../rules/family { Report }
+import ../rules/report_draft { draft_of }
 import ../rules/standing
 import ../workspace
 import ./editors
@@ -79,7 +80,7 @@ view ReportsTable() {
         "number" => <button
           class="link"
           aria-label="Edit {line.number}"
-          on.click={editors.open(:report(report))}
+          on.click={editors.open(:report(draft_of(report)))}
         >
           {line.number}
         </button>

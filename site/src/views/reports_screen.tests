@@ -1,5 +1,5 @@
 import test_tabs { css, open_tab, role }
-import ./helpers { first_seven, open_screen, rows, supported }
+import ./helpers { first_seven, give_result, open_screen, rows, supported }
 
 with test_tabs
 
@@ -21,6 +21,7 @@ test "passing the six retests supports the whole family, as the plan promised" {
   for i, promised in [8, 8, 9, 9, 9, 12] {
     tab.click(css(".plan li:first-child button"))
     tab.type("Report number", "N{i}")
+    give_result(tab, "Passed")
     tab.click("Save")
     expect tab.count(css(".lit")) == promised
   }
@@ -34,7 +35,7 @@ test "a new failure takes off every model with those parts, until it's withdrawn
   tab.type("Report number", "F1")
   tab.type("Required test", "Flicker")
   expect tab.value("Standard it was tested to") == "IEC TR 61547-1:2020"
-  tab.type("Result", "Failed")
+  give_result(tab, "Failed")
   tab.type("Model tested", "111")
   tab.click(role(:option, "A-111"))
   tab.click("Save")
@@ -65,6 +66,7 @@ test "picking a model never overwrites parts that were typed or saved" {
 test "a report with a mistake stays in its form, and one that's abandoned leaves nothing" {
   tab = open_tab("/")
   tab.click("Record a result")
+  give_result(tab, "Passed")
   tab.click("Save")
   expect tab.is_visible("Give the report's number.")
   tab.type("Report number", "N1")
@@ -85,7 +87,7 @@ test "a stray space doesn't hide a failure, and removing it removes no other rep
   tab.click("Record a result")
   tab.type(role(:field, "Power supply"), "PS-18 ")
   tab.type("Report number", "F1")
-  tab.type("Result", "Failed")
+  give_result(tab, "Failed")
   tab.click("Save")
   expect supported(tab) == "A-100 A-101 A-110 A-111"
 
@@ -101,6 +103,7 @@ test "a report isn't saved if another tab has removed its test meanwhile" {
   (first, second) = (open_tab("/"), open_screen("Tests"))
   first.click("Record a result")
   first.type("Report number", "N1")
+  give_result(first, "Passed")
   second.click("Edit Electrical safety")
   second.click("Remove")
   second.click("Yes, remove it")
@@ -114,7 +117,7 @@ test "a failure that's entered on “ps-18” overturns the pass on “PS-18”"
   tab.click("Record a result")
   tab.type(role(:field, "Power supply"), "ps-18")
   tab.type("Report number", "F1")
-  tab.type("Result", "Failed")
+  give_result(tab, "Failed")
   tab.click("Save")
   expect supported(tab) == "A-100 A-101 A-110 A-111"
   expect tab.has_text(css(".ruling"), "F1 on A-200 failed on 2027-03-01.")

@@ -92,3 +92,33 @@ test "a pasted power supply reaches its model, though a heading wraps or a hyphe
   tab.click("Save")
   expect tab.texts(css("h1")) == ["6 of 12 models can be declared"]
 }
+
+test "a no-break space or hyphen in a part costs no retest, and is replaced with the rest" {
+  tab = open_screen("Models")
+  tab.click("Paste from a spreadsheet")
+  tab.paste("Cells", "Model\tLED module\tPower supply\nA-101\t3000\u{a0}K\tPS\u{2011}12")
+  tab.click("Save")
+  expect tab.is_enabled("Undo") and supported(tab) == first_seven
+  expect tab.count(css("tbody tr:nth-child(2) td:nth-child(-n+3) .hue-1")) == 2
+  expect rows(tab)[1].contains("PS\u{2011}12")
+  tab.click("Retests")
+  expect tab.texts(css("h2")) == ["6 retests would close 12 gaps"]
+
+  tab.click("Models")
+  tab.click("Replace a part")
+  tab.type("Component", "LED module")
+  expect tab.count(css("form select option", showing: "3000")) == 1
+  tab.type("New part", "2700 K")
+  expect tab.is_visible("It's in A-100, A-101, A-200, A-201, A-300, A-301, A-400.")
+  tab.click("Save")
+  expect tab.is_visible("LED module of A-101: 2700 K")
+}
+
+test "a missing space or another case still makes another part" {
+  tab = open_screen("Models")
+  tab.click("Edit A-101")
+  tab.type(role(:field, "LED module"), each("3000K", "3000 k"))
+  tab.press("tab")
+  tab.click("Save")
+  expect supported(tab) == "A-100 A-110 A-111 A-200 A-201 A-210"
+}

@@ -12,7 +12,6 @@ The brief doesn't settle these. The first five can leave a model wrongly declare
 2. **Should a report whose parts aren't its model's need confirming?** It's taken to mean that the model has changed since, and only "Changed since" shows it. So a failure on a mistyped "PS-81" counts against nothing, and a saved pass whose "Model tested" is corrected keeps the first model's parts.
 4. **Should "TBD" or "?" count as a blank?** Each is a part like any other, so two of them are identical.
 5. **Should a component that affects a test be removable?** It is, after a warning that names no model. Removing the example's "Power supply" declares three more lamps.
-6. **Should a pass ignore differences that can't be seen?** A no-break space inside a part or a standard makes it another one. That costs a retest, with a reason such as “3000 K” (not “3000 K”).
 7. **Should reports follow a model that's renamed?** They keep the old name. They cover what they did, but "Changed since" goes blank.
 8. **Should an expiry be announced for a model that's left out?** It isn't until the model is declared, which may be too late to renew the report along with its retests.
 9. **Should saved work that can't be read be offered as a file?** The page shows the example and a warning, and has no way to get that work back.
@@ -44,9 +43,10 @@ The brief leaves the following open, and the page takes the cautious side of eac
 - **The page never supplies a report's result or issue date.** A new report starts with neither. Until both are given, it previews no change, and Save says which is missing.
 - **The parts that a report's form fills in follow "Model tested",** whether the name is picked or typed, in capitals or not, and go blank if no model has that name. A part that you typed, and every part of a saved report, stays until you change it or press "Use the parts that … has now".
 - **The standard that the form fills in follows "Required test".** One that you typed or saved stays.
-- **Current** means already issued, not past its last valid day, not withdrawn, and to exactly the edition that the test names, apart from the spaces around it.
+- **Current** means already issued, not past its last valid day, not withdrawn, and to a standard that's identical to the test's, edition and all.
 - **A failure overturns any pass of the same day or earlier,** for each model whose relevant parts aren't known to differ from the failed sample's. Case, spaces, dashes and invisible characters aren't enough to tell them apart, so a failure on "ps 18" counts against "PS-18". It counts whatever its edition or expiry, and even if the As of date is before it, until it's withdrawn.
-- **For a pass, parts are compared letter for letter,** apart from the spaces around them, whether they were typed, pasted or opened from a file. A blank, or nothing but spaces, matches nothing, not even another blank.
+- **Parts, or standards, are identical** if they differ only in their kind of space or dash, the length of a run of spaces, the spaces around them, or invisible characters, which are those that Unicode calls default ignorable. That goes everywhere, whether they were typed, pasted or opened from a file. For a pass, case and a missing space or dash still count. Lists to choose from name each part once, with plain spaces and hyphens.
+- **A blank matches nothing,** not even another blank. Nothing but spaces and invisible characters is a blank. A form refuses such a standard, though saved work that has one still opens.
 - **Names that look the same are one name,** whatever their case, their kind of space or dash, or any invisible characters. A paste updates the entry that has the name, and a form refuses a second. Saved work that already has two which differ in more than case still opens, and their forms won't save until one is renamed or removed.
 - **A test with no component ticked covers nothing,** and with no required tests, nothing is declared.
 - **Every test is required of every model.** Models that need different tests belong in different families.
@@ -58,7 +58,7 @@ The brief leaves the following open, and the page takes the cautious side of eac
 
 **Evidence and the draft**
 
-- A report is taken as evidence exactly when it passed that test, is current, has every relevant part identical, and hasn't been overturned. That includes the rules on spaces and blanks, wherever the family came from.
+- A report is taken as evidence exactly when it passed that test, is current, has every relevant part identical, and hasn't been overturned. A blank part or standard matches nothing, wherever the family came from.
 - The draft declares exactly the models that have such evidence for every required test, if any is required, and leaves out all the others.
 - No report that the draft cites is failed, withdrawn, expired, not yet issued, to another edition, or different or blank in a relevant part. Nor has a build that may be the same failed that test since, in a report that still stands. This is stated a second time, without policy.stet.
 - Each model that's left out is listed with exactly the tests that it has no evidence for.
@@ -79,17 +79,17 @@ The brief leaves the following open, and the page takes the cautious side of eac
 
 - No edit changes a report, with four exceptions. Saving a report changes or adds that one alone. Removing a report takes that one alone. Removing a test takes just its reports. Removing a component takes just that part from each. New, Open, Undo and Redo replace the whole family, and aren't edits in this sense.
 - A report is saved only with a result and an issue date, and says just what its form gave. That each new form starts with neither is only tested.
-- A model or a test that's saved is in the family as it was entered, and removing one takes that one alone. **Replace a part** changes that part in exactly the models that had it, letter for letter. A tick changes that tick alone, and removing a component takes just its parts and ticks. No other edit changes a test, and none but a paste changes a model.
+- A model or a test that's saved is in the family as it was entered, and removing one takes that one alone. **Replace a part** changes that part in exactly the models that had an identical one. A tick changes that tick alone, and removing a component takes just its parts and ticks. No other edit changes a test, and none but a paste changes a model.
 - Of the models that are in the family after an edit, the preview names exactly those that it takes off the declaration, and those that it adds. It doesn't name a model that the edit removes.
 - When a report's sample is renamed in its form, the parts that you typed or saved stay, and each other part becomes the named model's, or blank.
 - No edit or file that's accepted gives two models exactly the same name, or two models, tests or reports one id. The proofs of the annex, the preview and "no two retests" rely on this. That the built-in example has no such pair is only tested.
 
-**Where the proofs stop.** They're about the functions in site/src/rules, and about calls that return. They don't show that a screen passes those functions the right family and day, or draws their answers. They take Stet's own word for what a space is. The claims and the code share [spelling.stet](site/src/rules/spelling.stet), which says which parts may be the same and which model a name means.
+**Where the proofs stop.** They're about the functions in site/src/rules, and about calls that return. They don't show that a screen passes those functions the right family and day, or draws their answers. The claims and the code share [spelling.stet](site/src/rules/spelling.stet), which says which parts and standards are identical or blank, which parts may be the same, and which model a name means.
 
 These are only tested:
 
 - That the retests' running totals come true, which is tried on generated families. The number of different samples is kept low by a rule of thumb, and may not be the least.
-- Which spellings of a part or a name are taken to be the same, and that no edit adds a name which looks like another.
+- Which spellings of a part, a standard or a name are taken to be the same, or to be blank, and that no edit adds a name which looks like another.
 - That the newest of several good reports is the one cited, and the order of the annex's rows.
 - The words that explain a gap, the choice of the nearest report, the reports' statuses and the warnings of expiry.
 - That a fair edit or file is accepted, what a paste does to the models, what an edit does to the components and the details, and the other refusals.

@@ -1,12 +1,12 @@
 // Every way in which a family can be edited.
 import time { Date }
-import unicode
 import ./declaration
 import ./family {
   Component, ComponentId, Details, Family, Model, ModelId, Report, ReportId, Test, TestId,
 }
 import ./policy
 import ./report_draft { ReportDraft }
+import ./spelling
 import ./spreadsheet
 import ./validity { Problem }
 
@@ -50,6 +50,7 @@ pub fn applied(take family: Family, change: Change) -> Family {
   }
 
   validity.validate(family)
+  refuse_invisible_standard(change)
   family
 }
 
@@ -104,7 +105,7 @@ spec fn is_refitted(
   before: Model,
   after: Model,
 ) -> Bool {
-  if before.build.part(id) != old_part { return identical(after, before) }
+  if before.build.part(id) != spelling.plain(old_part) { return identical(after, before) }
   has_new_part(id, new_part, before, after)
 }
 
@@ -177,6 +178,15 @@ fn refuse_twin_name(family: Family, change: Change) {
   }
 }
 
+// This is asked only of edits, so that saved work which already has such a standard still opens.
+fn refuse_invisible_standard(change: Change) {
+  match change {
+    :save_test(test) if spelling.plain(test.standard) == "" => fail validity.no_standard_for(test)
+    :save_report(draft) if spelling.plain(draft.standard) == "" => fail validity.no_standard_tested
+    else => {}
+  }
+}
+
 // Replaces the item's earlier version, or adds it if it's new.
 fn save<T: Copy + Owned>(edit items: List<T>, item: T, is_it: fn(T) -> Bool) {
   if items.find_where(is_it) is some(at) { items[at] = copy item } else { items.push(copy item) }
@@ -215,9 +225,11 @@ fn replace_part(edit models: List<Model>, component: ComponentId, before: Str, a
     }
   }
 
-  if unicode.trim(after) == "" { fail Problem { message: "Name the new part." } }
+  if spelling.plain(after) == "" { fail Problem { message: "Name the new part." } }
   for edit model in models {
-    if model.build.part(component) == before { model.build.parts[component] = after }
+    if model.build.part(component) == spelling.plain(before) {
+      model.build.parts[component] = after
+    }
   }
 }
 

@@ -89,6 +89,14 @@ test "a mistake is refused with its reason" {
     == "R1 is for a test that no longer exists."
 }
 
+test "nothing but spaces and invisible characters is no part, and no standard" {
+  blank = each("\u{200b}", "\u{ad} \u{2060}")
+  expect refusal(:replace_part(supply, "12 W", blank)) == "Name the new part."
+  expect refusal(:save_test(Test { ..safety, standard: blank })) == "Give the standard for Safety."
+  expect refusal(:save_report(draft_of(Report { ..report, standard: blank })))
+    == "Give the standard that it was tested to."
+}
+
 test "a report's number may be repeated only for another test or sample" {
   again = Report { ..report, id: ReportId("again") }
   expect refusal(:save_report(draft_of(again))) == "R1 is already entered for this test and sample."

@@ -1,6 +1,5 @@
 // Decides whether a report is evidence for a model. policy.stet says what the answer has to be.
 import time { Date }
-import unicode
 import ./family { Build, ComponentId, Family, Report, Test }
 import ./policy
 import ./spelling
@@ -31,7 +30,8 @@ pub fn lapse(report: Report, test: Test, day: Date) -> Lapse? {
   claim (result is none) == policy.is_current(report, test, day)
 
   if report.is_withdrawn { return :withdrawn }
-  if unicode.trim(report.standard) != unicode.trim(test.standard) { return :other_standard }
+  required = spelling.plain(test.standard)
+  if required == "" or spelling.plain(report.standard) != required { return :other_standard }
   if day < report.issued { return :not_yet_issued }
   if report.valid_until is some(last_day) and last_day < day { return :expired(last_day) }
   none

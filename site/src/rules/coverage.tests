@@ -69,7 +69,7 @@ test "the newest of several reports is cited, whatever their order" {
 }
 
 test "another spelling of a part is enough to share a failure, but not a pass" {
-  respelled = lamp("A", each("12 w", "12W", "12\u{a0}W", "12-W", "\u{200b}"), "warm")
+  respelled = lamp("A", each("12 w", "12W", "12\u{200b}W", "12-W", "\u{200b}"), "warm")
   expect cited([report, failure("F", safety, respelled, issued: 12)], tested) is none
   expect cited([pass("R2", safety, respelled)], tested) is none
   expect cited([report, failure("F", safety, respelled, issued: 9)], tested) == "R1"

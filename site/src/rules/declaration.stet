@@ -1,6 +1,5 @@
 // Sorts the family's models into those that can be declared and those that are left out.
 import time { Date }
-import unicode
 import ./coverage
 import ./family { Build, ComponentId, Family, Model, Report, Test }
 import ./policy
@@ -126,7 +125,8 @@ spec fn is_objectionable(
 ) -> Bool {
   opaque
   cited.test != test.id
-    or unicode.trim(cited.standard) != unicode.trim(test.standard)
+    or spelling.plain(cited.standard) == ""
+    or spelling.plain(cited.standard) != spelling.plain(test.standard)
     or cited.outcome == :failed
     or cited.is_withdrawn
     or cited.issued > day
@@ -158,7 +158,7 @@ proof fn evidence_is_unobjectionable(
   claim not is_objectionable(family, cited, test, model, day)
 }
 
-// A part as the auditor reads it, who can't see the spaces around it.
+// A part as the auditor reads it, who can't tell one kind of space or dash from another.
 spec fn as_read(build: Build, component: ComponentId) -> Str {
-  unicode.trim(build.parts.get(component) else "")
+  spelling.plain(build.parts.get(component) else "")
 }

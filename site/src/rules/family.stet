@@ -62,13 +62,19 @@ pub fn Family.empty() -> Family {
   Family { components: [], models: [], tests: [], reports: [] }
 }
 
-// Returns none if nobody has said which part this is. Spaces around a part can't be seen, so they
-// mustn't make it a different one, whether it came from a form, a file or the browser's storage.
+// The part as every rule compares it, whether it came from a form, a file or the browser's storage.
+// Returns none if nobody has said which part this is.
 pub fn Build.part(self, component: ComponentId) -> Text? {
-  claim (result else "") == unicode.trim(@parts.get(component) else "") and result != ""
+  claim (result else "") == spelling.plain(@parts.get(component) else "") and result != ""
 
-  part = unicode.trim(@parts.get(component) else "")
+  part = spelling.plain(@parts.get(component) else "")
   if part == "" { none } else { part }
+}
+
+// The same part with its own dashes and spaces, to be shown and never compared.
+pub fn Build.written_part(self, component: ComponentId) -> Text? {
+  _ = try @part(component)
+  Text(unicode.trim(try @parts.get(component)))
 }
 
 pub fn Family.component(self, id: ComponentId) -> Component? {
@@ -126,9 +132,12 @@ fn without_repeats(parts: [Text]) -> List<Text> {
   kept
 }
 
-// Forms save each part as it will be compared. That's only for tidiness, since `part` trims anyway.
+// Forms save each part as it was typed, without the spaces around it.
 pub fn Build.trimmed(self) -> Build {
-  claim every id: ComponentId { result.parts.get(id) == @part(id) }
+  claim every id: ComponentId {
+    (result.parts.get(id) else "") == unicode.trim(@parts.get(id) else "")
+      and result.parts.get(id) != ""
+  }
 
   var build = Build {}
   for component, part in @parts {

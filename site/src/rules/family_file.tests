@@ -31,9 +31,10 @@ test "in a file, spaces around a part hide neither a failure nor a pass" {
   expect is_declared(part, [pass("R", safety, plain)])
 }
 
-test "a space inside a part counts, and so does its case" {
+test "a space inside a part counts, and so does its case, but not its kind or its length" {
   reports = [pass("R", safety, lamp("A", "12 W", "warm"))]
-  expect is_declared("12 W", reports) and not is_declared(each("12W", "12  W", "12 w"), reports)
+  expect is_declared(each("12 W", "12  W", "12\u{a0}W"), reports)
+  expect not is_declared(each("12W", "12 w"), reports)
 }
 
 test "a file in which two entries share an id is refused" {
@@ -62,4 +63,12 @@ test "in a file, spaces around a standard don't make it another edition" {
   report = pass("R", safety, lamp("A", "p", "warm"))
   expect is_declared("p", [Report { ..report, standard: each("S:2020{space}", "{space}S:2020") }])
   expect not is_declared("p", [Report { ..report, standard: "S:2020{space}A1" }])
+}
+
+test "a file whose standard is invisible still opens, but that's a blank and matches nothing" {
+  model = lamp("A", "p", "warm")
+  test = Test { ..safety, standard: "\u{200b}" }
+  family = Family { ..family_of([model], [pass("R", test, model)]), tests: [test] }
+  expect read(write(family)) == family
+  expect declaration.draft(family, january(15)).declared.is_empty()
 }

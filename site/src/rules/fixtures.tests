@@ -62,6 +62,8 @@ pub table Part | text: Str {
   blank        | ""
   padded       | "P1 "
   spaces       | " "
+  invisible    | "\u{200b}"
+  disguised    | "P\u{ad}2"
 }
 
 pub type Day = Int where 13 <= it <= 16

@@ -76,7 +76,7 @@ pub fn last_failure(family: Family, test: Test, model: Model) -> Date? {
 // The model's parts that matter to the test, as in "Power supply PS-18 and Housing ABS".
 pub fn sample_parts(family: Family, test: Test, model: Model) -> Text {
   join_with_and(test.relevant.map(id => {
-    "{family.component_name(id)} {model.build.part(id).map(part => "“{part}”") else "(not entered)"}"
+    "{family.component_name(id)} {model.build.written_part(id).map(part => "“{part}”") else "(not entered)"}"
   }))
 }
 
@@ -108,7 +108,7 @@ pub fn reason(family: Family, review: Review, model: Model) -> Text {
 fn clause(family: Family, objection: Objection, report: Report, model: Model) -> Text {
   match objection {
     :differs(ids) => "was tested with " + join_with_and(ids.map(id => {
-      "{family.component_name(id)} “{report.build.part(id) else ""}” (not “{model.build.part(id) else ""}”)"
+      "{family.component_name(id)} “{report.build.written_part(id) else ""}” (not “{model.build.written_part(id) else ""}”)"
     }))
     :failed => "failed on {report.issued}"
     :overturned(by) => "is overturned by the failure in {by}"

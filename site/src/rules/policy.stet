@@ -1,7 +1,6 @@
 // The rules of evidence, as definitions for the claims to use. None of this runs, and it's kept
 // apart from the code that it judges, so that one slip can't change both.
 import time { Date }
-import unicode
 import ./family { Build, ComponentId, Family, Model, Report, Test }
 import ./spelling
 
@@ -38,7 +37,8 @@ pub spec fn is_testable(test: Test, model: Model) -> Bool {
 
 pub spec fn is_current(report: Report, test: Test, day: Date) -> Bool {
   not report.is_withdrawn
-    and unicode.trim(report.standard) == unicode.trim(test.standard)
+    and spelling.plain(test.standard) != ""
+    and spelling.plain(report.standard) == spelling.plain(test.standard)
     and report.issued <= day
     and day <= (report.valid_until else day)
 }

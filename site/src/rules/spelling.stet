@@ -3,16 +3,33 @@ import unicode
 
 const minus_sign = '\u{2212}'
 
-// Two names with one key look the same on a page, apart from their case and their dashes' lengths.
-pub fn name_key(name: Str) -> Text {
+// The text with one kind of dash, single spaces between its words, and nothing that's invisible.
+// Two parts, or two standards, are identical if they're the same when written like this.
+pub fn plain(text: Str) -> Text {
+  // Each screen compares thousands of parts, and nearly all of them are plain already.
+  if is_plain_ascii(text) { return text }
+
   var visible = ""
-  for char in unicode.name_key(name).chars {
+  for char in text.chars {
     if unicode.is_default_ignorable(char) { continue }
     visible.push_char(if is_dash(char) { '-' } else { char })
   }
 
   unicode.words(visible).join(" ")
 }
+
+fn is_plain_ascii(text: Str) -> Bool {
+  var previous: u8 = ' '
+  for byte in text.bytes {
+    if byte is not ' '..='~' or (byte == ' ' and previous == ' ') { return false }
+    previous = byte
+  }
+
+  previous != ' '
+}
+
+// Two names with one key look the same on a page, apart from their case and their dashes' lengths.
+pub fn name_key(name: Str) -> Text { plain(unicode.name_key(name)) }
 
 // Saved work may have two names with one key, so the closer spelling is looked for first.
 pub fn find_name(names: [Text], name: Str) -> Size? {

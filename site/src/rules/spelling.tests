@@ -25,3 +25,24 @@ test "a letter, a digit, an accent or a sign makes another part" {
   parts = ["PS-18", "PS-81", "PS-1.8", "PS-1/8", "PS-18+", "PS-18 B", "PŠ-18", "电源-18", "外壳-18"]
   expect Set.of(parts.map(part => part_key(part))).size == parts.size
 }
+
+// What each filler comes to, by the owner's rule.
+table seen(filler: Filler) -> Str {
+  :space or :no_break_space or :line_break          => " "
+  :hyphen or :no_break_hyphen or :en_dash or :minus => "-"
+  :soft_hyphen or :zero_width_space                 => ""
+}
+
+test "a plain text keeps each letter, its case, each dash and each break between words" (
+  pieces: List<(Filler, Bool)>,
+) {
+  letters = each("Ps", "é²", "电")
+  var text = "", expected = ""
+  for (filler, has_letters) in pieces {
+    word = if has_letters { letters } else { "" }
+    text.add("{word}{filler.text}")
+    expected.add("{word}{seen(filler)}")
+  }
+
+  expect plain(text) == expected.words().list().join(" ")
+}

@@ -1,6 +1,6 @@
 // What makes a family fit to keep. Every change is held to this, and so is every file that's read.
 import unicode
-import ./family { Family, Report }
+import ./family { Family, Report, Test }
 import ./spelling
 
 // A sentence for the person who made the mistake.
@@ -23,10 +23,7 @@ pub fn validate(family: Family) {
   validate_ids(family)
 
   for test in family.tests {
-    if is_blank(test.standard) {
-      fail Problem { message: "Give the standard for {test.name}." }
-    }
-
+    if is_blank(test.standard) { fail no_standard_for(test) }
     if not test.relevant.all(id => family.components.any(it => it.id == id)) {
       fail Problem { message: "{test.name} depends on a component that no longer exists." }
     }
@@ -63,6 +60,12 @@ fn name_taken(name: Str, kind: Str) -> Problem {
   Problem { message: "There is already a {kind} named {name}." }
 }
 
+pub fn no_standard_for(test: Test) -> Problem {
+  Problem { message: "Give the standard for {test.name}." }
+}
+
+pub const no_standard_tested = Problem { message: "Give the standard that it was tested to." }
+
 fn validate_ids(family: Family) {
   lists = [
     family.components.map(it => Text(it.id)),
@@ -78,10 +81,7 @@ fn validate_ids(family: Family) {
 fn validate_report(family: Family, report: Report) {
   if is_blank(report.number) { fail Problem { message: "Give the report's number." } }
   if is_blank(report.sample) { fail Problem { message: "Say which model was tested." } }
-  if is_blank(report.standard) {
-    fail Problem { message: "Give the standard that it was tested to." }
-  }
-
+  if is_blank(report.standard) { fail no_standard_tested }
   if family.test(report.test) is none {
     fail Problem { message: "{report.number} is for a test that no longer exists." }
   }

@@ -79,7 +79,7 @@ view ChainLink(report: Report, model: Model, component: ComponentId) {
 
   <div class="pair" class.is-covered={@link == :identical} class.is-gap={@link != :identical}>
     <small>{workspace.family.component_name(component)}</small>
-    <span class="part">{report.build.part(component) else "Not recorded"}</span>
+    <span class="part">{report.build.written_part(component) else "Not recorded"}</span>
     <span class="wire">
       <Icon
         name={if @link == :identical { icons.link_2 } else { icons.unlink }}
@@ -87,7 +87,7 @@ view ChainLink(report: Report, model: Model, component: ComponentId) {
         aria-label={@link.name}
       />
     </span>
-    <span class="part">{model.build.part(component) else "Not entered"}</span>
+    <span class="part">{model.build.written_part(component) else "Not entered"}</span>
   </div>
 }
 

@@ -94,16 +94,17 @@ const hue_count = 6
 
 // Identical parts have the same color, so that the family's groups can be seen down a column.
 view Part(model: Model, component: Component) {
-  live part = model.build.part(component.id)
+  live written = model.build.written_part(component.id)
 
   <button
     class="plain part"
-    aria-label="{component.name} of {model.name}: {@part else "not entered"}"
+    aria-label="{component.name} of {model.name}: {@written else "not entered"}"
     on.click={editors.open(:model(model, component.id))}
   >
-    if @part is some(part)
+    if @written is some(written)
+        and model.build.part(component.id) is some(part)
         and workspace.family.parts_in_use(component.id).find(part) is some(rank) {
-      <span class="badge hue-{rank % hue_count + 1}">{part}</span>
+      <span class="badge hue-{rank % hue_count + 1}">{written}</span>
     } else {
       <span class="badge blank">"Not entered"</span>
     }

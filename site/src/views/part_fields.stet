@@ -1,4 +1,4 @@
-// Fields that offer the spellings already in use, since parts are compared letter for letter.
+// Fields that offer the spellings already in use, since "3000K" isn't the same part as "3000 K".
 import page
 import text_search
 import widgets/combobox { Combobox }

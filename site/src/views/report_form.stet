@@ -107,7 +107,10 @@ view SampleFields(edit sample: Sample) {
       </small>
     </div>
     <PartFields build={@sample.build} on.enter={@sample.type_part(value.component, value.part)}/>
-    if @named is some(model) and model.build != @sample.build.trimmed() {
+    if @named is some(model)
+        and workspace.family.components.any(
+          it => model.build.part(it.id) != @sample.build.part(it.id)
+        ) {
       <button
         type="button"
         class="link"

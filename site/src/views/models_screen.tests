@@ -122,3 +122,33 @@ test "a missing space or another case still makes another part" {
   tab.click("Save")
   expect supported(tab) == "A-100 A-110 A-111 A-200 A-201 A-210"
 }
+
+test "two diffusers that nobody knows yet aren't identical, though two that are “None” are" {
+  set_time_limit(120s)
+  part = each("TBD", "None")
+  tab = open_screen("Reports")
+  for (screen, name) in [("Models", "A-100"), ("Models", "A-101"), ("Reports", "EYE-401")] {
+    tab.click(role(:tab, screen))
+    tab.click("Edit {name}")
+    tab.type(role(:field, "Diffuser"), part)
+    tab.press("tab")
+    tab.click("Save")
+    tab.click("Edit {name}")
+    expect tab.value(role(:field, "Diffuser")) == part
+    tab.click("Cancel")
+  }
+
+  if part == "None" {
+    expect supported(tab) == "A-100 A-101 A-110 A-111 A-210"
+    return
+  }
+
+  expect supported(tab) == "A-110 A-111 A-210"
+  tab.click("Models")
+  expect rows(tab)[0].contains("Switch S1 | Not entered (TBD) | ABS")
+  tab.click("Coverage")
+  expect tab.is_visible("A-100, Eye safety: Part not entered")
+  expect tab.is_visible("A-101, Eye safety: Part not entered")
+  tab.click("Retests")
+  expect not tab.has_text(css(".plan"), "A-10") and tab.has_text(css(".blanks"), "A-101")
+}

@@ -122,3 +122,14 @@ test "a failure that's entered on “ps-18” overturns the pass on “PS-18”"
   expect supported(tab) == "A-100 A-101 A-110 A-111"
   expect tab.has_text(css(".ruling"), "F1 on A-200 failed on 2027-03-01.")
 }
+
+test "a failure whose supply is “?” counts against every supply" {
+  tab = open_tab("/")
+  tab.click("A-200, Electrical safety: Tested")
+  tab.click("Record a result")
+  tab.type(role(:field, "Power supply"), "?")
+  tab.type("Report number", "F1")
+  give_result(tab, "Failed")
+  tab.click("Save")
+  expect supported(tab) == "A-100 A-101 A-110 A-111"
+}

@@ -158,7 +158,14 @@ proof fn evidence_is_unobjectionable(
   claim not is_objectionable(family, cited, test, model, day)
 }
 
-// A part as the auditor reads it, who can't tell one kind of space or dash from another.
+// A part as the auditor reads it, who can't tell one kind of space or dash from another. One
+// that nobody knew tells the auditor no more than a blank does.
 spec fn as_read(build: Build, component: ComponentId) -> Str {
-  spelling.plain(build.parts.get(component) else "")
+  part = spelling.plain(build.parts.get(component) else "")
+  is_unknown = part.equals_no_case_ascii("TBD")
+    or part.equals_no_case_ascii("TBC")
+    or part.equals_no_case_ascii("TBA")
+    or part.equals_no_case_ascii("unknown")
+    or spelling.is_just_question_marks(part)
+  if is_unknown { "" } else { part }
 }

@@ -28,6 +28,15 @@ fn is_plain_ascii(text: Str) -> Bool {
   previous != ' '
 }
 
+// They may be spaced out, or be the wide kind that a Chinese or Japanese keyboard gives.
+pub fn is_just_question_marks(part: Str) -> Bool {
+  for char in part.chars {
+    if char is not '?' | '？' | ' ' { return false }
+  }
+
+  true
+}
+
 // Two names with one key look the same on a page, apart from their case and their dashes' lengths.
 pub fn name_key(name: Str) -> Text { plain(unicode.name_key(name)) }
 

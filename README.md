@@ -10,7 +10,6 @@ The brief doesn't settle these. The first five can leave a model wrongly declare
 
 1. **Should a paste ask before it adds a component?** A column headed "PSU" is added beside "Power supply", so the models keep their old supplies and stay declared. The same goes for a table that's pasted without its headings.
 2. **Should a report whose parts aren't its model's need confirming?** It's taken to mean that the model has changed since, and only "Changed since" shows it. So a failure on a mistyped "PS-81" counts against nothing, and a saved pass whose "Model tested" is corrected keeps the first model's parts.
-4. **Should "TBD" or "?" count as a blank?** Each is a part like any other, so two of them are identical.
 5. **Should a component that affects a test be removable?** It is, after a warning that names no model. Removing the example's "Power supply" declares three more lamps.
 7. **Should reports follow a model that's renamed?** They keep the old name. They cover what they did, but "Changed since" goes blank.
 8. **Should an expiry be announced for a model that's left out?** It isn't until the model is declared, which may be too late to renew the report along with its retests.
@@ -47,6 +46,7 @@ The brief leaves the following open, and the page takes the cautious side of eac
 - **A failure overturns any pass of the same day or earlier,** for each model whose relevant parts aren't known to differ from the failed sample's. Case, spaces, dashes and invisible characters aren't enough to tell them apart, so a failure on "ps 18" counts against "PS-18". It counts whatever its edition or expiry, and even if the As of date is before it, until it's withdrawn.
 - **Parts, or standards, are identical** if they differ only in their kind of space or dash, the length of a run of spaces, the spaces around them, or invisible characters, which are those that Unicode calls default ignorable. That goes everywhere, whether they were typed, pasted or opened from a file. For a pass, case and a missing space or dash still count. Lists to choose from name each part once, with plain spaces and hyphens.
 - **A blank matches nothing,** not even another blank. Nothing but spaces and invisible characters is a blank. A form refuses such a standard, though saved work that has one still opens.
+- **A part that nobody knows yet is a blank** in every rule, wherever it came from, and stays in its field as typed. That means one that's only question marks, spaced out or not, or just "TBD", "TBC", "TBA" or "unknown" in any case. **This list is the limit.** All else is a part, such as "None", "N/A", "T.B.D." or "PS-18?".
 - **Names that look the same are one name,** whatever their case, their kind of space or dash, or any invisible characters. A paste updates the entry that has the name, and a form refuses a second. Saved work that already has two which differ in more than case still opens, and their forms won't save until one is renamed or removed.
 - **A test with no component ticked covers nothing,** and with no required tests, nothing is declared.
 - **Every test is required of every model.** Models that need different tests belong in different families.
@@ -60,7 +60,7 @@ The brief leaves the following open, and the page takes the cautious side of eac
 
 - A report is taken as evidence exactly when it passed that test, is current, has every relevant part identical, and hasn't been overturned. A blank part or standard matches nothing, wherever the family came from.
 - The draft declares exactly the models that have such evidence for every required test, if any is required, and leaves out all the others.
-- No report that the draft cites is failed, withdrawn, expired, not yet issued, to another edition, or different or blank in a relevant part. Nor has a build that may be the same failed that test since, in a report that still stands. This is stated a second time, without policy.stet.
+- No report that the draft cites is failed, withdrawn, expired, not yet issued, to another edition, or different or blank in a relevant part. Nor has a build that may be the same failed that test since, in a report that still stands. A part that nobody knows yet is a blank in both. This is stated a second time, without policy.stet, and with its own list of "TBD" and the other words.
 - Each model that's left out is listed with exactly the tests that it has no evidence for.
 - A report's "Covers" list has exactly the models that it's evidence for.
 

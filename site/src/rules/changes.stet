@@ -225,7 +225,7 @@ fn replace_part(edit models: List<Model>, component: ComponentId, before: Str, a
     }
   }
 
-  if spelling.plain(after) == "" { fail Problem { message: "Name the new part." } }
+  if spelling.known_part(after) is none { fail Problem { message: "Name the new part." } }
   for edit model in models {
     if model.build.part(component) == spelling.plain(before) {
       model.build.parts[component] = after

@@ -76,6 +76,7 @@ test "a mistake is refused with its reason" {
   expect refusal(:save_model(lamp("a", "", ""))) == "There is already a model named a."
   expect refusal(:save_model(lamp(" ", "", ""))) == "Give the model a name."
   expect refusal(:replace_part(supply, "12 W", "\u{a0}")) == "Name the new part."
+  expect refusal(:replace_part(supply, "12 W", "TBD")) == "Name the new part."
   expect refusal(:save_test(Test { ..safety, standard: "" })) == "Give the standard for Safety."
   expect refusal(:set_relevance(safety.id, ComponentId("gone"), true))
     == "Safety depends on a component that no longer exists."

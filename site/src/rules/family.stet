@@ -65,10 +65,11 @@ pub fn Family.empty() -> Family {
 // The part as every rule compares it, whether it came from a form, a file or the browser's storage.
 // Returns none if nobody has said which part this is.
 pub fn Build.part(self, component: ComponentId) -> Text? {
-  claim (result else "") == spelling.plain(@parts.get(component) else "") and result != ""
+  claim if result is some(part) {
+    part == spelling.plain(@parts.get(component) else "") and part != ""
+  }
 
-  part = spelling.plain(@parts.get(component) else "")
-  if part == "" { none } else { part }
+  spelling.known_part(@parts.get(component) else "")
 }
 
 // The same part with its own dashes and spaces, to be shown and never compared.
@@ -132,7 +133,7 @@ fn without_repeats(parts: [Text]) -> List<Text> {
   kept
 }
 
-// Forms save each part as it was typed, without the spaces around it.
+// Forms save each part as it was typed, without the spaces around it. So "TBD" is kept.
 pub fn Build.trimmed(self) -> Build {
   claim every id: ComponentId {
     (result.parts.get(id) else "") == unicode.trim(@parts.get(id) else "")

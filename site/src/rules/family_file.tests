@@ -72,3 +72,17 @@ test "a file whose standard is invisible still opens, but that's a blank and mat
   expect read(write(family)) == family
   expect declaration.draft(family, january(15)).declared.is_empty()
 }
+
+test "in a file, a part that nobody knows yet is a blank" {
+  part = each("?", "???", "? ?", "？", "TBD", "tbc", "Tba", "UNKNOWN", " T\u{200b}BD\u{a0}")
+  (unknown, named) = (lamp("A", part, "warm"), lamp("A", "p", "warm"))
+  expect not is_declared(part, [pass("R", safety, unknown)])
+  expect not is_declared("p", [pass("R", safety, named), failure("F", safety, unknown, issued: 12)])
+}
+
+test "all else is a part" {
+  part = each("None", "N/A", "PS-18?", "TBD 2", "T.B.D.", "TBD?", "Unknown brand")
+  (model, other) = (lamp("A", part, "warm"), lamp("A", "p", "warm"))
+  expect is_declared(part, [pass("R", safety, model)])
+  expect is_declared("p", [pass("R", safety, other), failure("F", safety, model, issued: 12)])
+}

@@ -62,6 +62,7 @@ pub table Part | text: Str {
   blank        | ""
   padded       | "P1 "
   spaces       | " "
+  undecided    | "TBD"
   invisible    | "\u{200b}"
   disguised    | "P\u{ad}2"
 }

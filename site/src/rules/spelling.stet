@@ -28,6 +28,15 @@ fn is_plain_ascii(text: Str) -> Bool {
   previous != ' '
 }
 
+const placeholders = ["TBD", "TBC", "TBA", "unknown"]
+
+// The part written plainly, or none if it's a blank or only says that nobody knows yet.
+pub fn known_part(text: Str) -> Text? {
+  part = plain(text)
+  if part == "" or is_just_question_marks(part) { return none }
+  if placeholders.any(word => part.equals_no_case_ascii(word)) { none } else { part }
+}
+
 // They may be spaced out, or be the wide kind that a Chinese or Japanese keyboard gives.
 pub fn is_just_question_marks(part: Str) -> Bool {
   for char in part.chars {

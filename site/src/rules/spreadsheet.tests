@@ -21,6 +21,7 @@ test "new models and components are added" {
 }
 
 expect merged("Model,LED\nA,").models[0].build.parts.values() == ["12 W"]
+expect merged("Model,LED\nA,tbd").models == [lamp("A", "12 W", "tbd")]
 expect merged("Model,LED") fails Problem { .. }
 expect merged("Model,LED\nA,warm,dim") fails Problem { .. }
 expect merged("Model,LED\nA,\"warm") fails Problem { .. }

@@ -40,7 +40,7 @@ pub view ModelForm(start: Model, focused: ComponentId?) {
       on.enter={@draft.build.parts[value.component] = value.part}
     />
     <small class="muted">
-      "Include the revision in each part. If the model has no such part, write “None”, since a blank matches nothing."
+      "Include the revision in each part. If the model has no such part, write “None”, since a blank, “TBD” or “?” matches nothing."
     </small>
   </Editor>
 }

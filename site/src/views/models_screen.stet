@@ -3,6 +3,7 @@ import fields
 import icons { Icon }
 import extra/data_table
 import ../rules/family { Component, Model, ModelId }
+import ../rules/spelling
 import ../workspace
 import ./component_form { new_component }
 import ./editors
@@ -96,9 +97,13 @@ const hue_count = 6
 view Part(model: Model, component: Component) {
   live written = model.build.written_part(component.id)
 
+  // A placeholder such as "TBD" is a blank, but it isn't lost.
+  live typed = spelling.plain(model.build.parts.get(component.id) else "")
+  live note = if @typed == "" { "" } else { " ({@typed})" }
+
   <button
     class="plain part"
-    aria-label="{component.name} of {model.name}: {@written else "not entered"}"
+    aria-label="{component.name} of {model.name}: {@written else "not entered{@note}"}"
     on.click={editors.open(:model(model, component.id))}
   >
     if @written is some(written)
@@ -106,7 +111,7 @@ view Part(model: Model, component: Component) {
         and workspace.family.parts_in_use(component.id).find(part) is some(rank) {
       <span class="badge hue-{rank % hue_count + 1}">{written}</span>
     } else {
-      <span class="badge blank">"Not entered"</span>
+      <span class="badge blank">"Not entered{@note}"</span>
     }
   </button>
 }

@@ -6,10 +6,12 @@ import ./spelling
 
 // A part that nobody has entered is neither the same as another nor different from it.
 pub spec fn is_same_part(a: Build, b: Build, component: ComponentId) -> Bool {
+  opaque
   a.part(component) is not none and a.part(component) == b.part(component)
 }
 
 pub spec fn is_other_part(a: Build, b: Build, component: ComponentId) -> Bool {
+  opaque
   a.part(component) is not none
     and b.part(component) is not none
     and a.part(component) != b.part(component)
@@ -35,10 +37,14 @@ pub spec fn is_testable(test: Test, model: Model) -> Bool {
   test.relevant.size > 0 and every id in test.relevant { model.build.part(id) is not none }
 }
 
+spec fn is_same_standard(tested: Str, required: Str) -> Bool {
+  opaque
+  spelling.plain(required) != "" and spelling.plain(tested) == spelling.plain(required)
+}
+
 pub spec fn is_current(report: Report, test: Test, day: Date) -> Bool {
   not report.is_withdrawn
-    and spelling.plain(test.standard) != ""
-    and spelling.plain(report.standard) == spelling.plain(test.standard)
+    and is_same_standard(report.standard, test.standard)
     and report.issued <= day
     and day <= (report.valid_until else day)
 }

@@ -57,13 +57,31 @@ test "a new component blocks a test that it affects until its parts are entered"
   expect supported(tab) == "" and tab.is_visible("A-100, Electrical safety: Part not entered")
 }
 
-test "removing a component warns of the tests that it affects" {
+test "a component can be removed only if no test has it ticked" {
   tab = open_screen("Models")
-  tab.click("Edit LED module")
+  tab.click("Edit Power supply")
   tab.click("Remove")
-  expect tab.has_text(css("dialog.confirm"), "It affects Eye safety and Flicker")
+  expect tab.texts(css("form [role=alert]")) == [
+    "Power supply can't be removed while it affects a test. On Tests, first untick it for Electrical safety, Radio emissions and Immunity.",
+  ]
+  tab.click("Cancel")
+  expect tab.is_disabled("Undo") and supported(tab) == first_seven
+
+  tab.click("Edit Finish")
+  tab.click("Remove")
   tab.click("Yes, remove it")
-  expect rows(tab)[0] == "A-100 Basic, warm, white | PS-12 | Switch S1 | Opal | ABS | White | "
+  expect rows(tab)[0] == "A-100 Basic, warm, white | PS-12 | 3000 K | Switch S1 | Opal | ABS | "
+  expect supported(tab) == first_seven
+}
+
+test "a component isn't removed if another tab ticks it while the question is open" {
+  (first, second) = (open_screen("Models"), open_screen("Tests"))
+  first.click("Edit Finish")
+  first.click("Remove")
+  second.click("Finish affects Immunity")
+  first.click("Yes, remove it")
+  expect first.has_text(css("form"), "first untick it for Immunity.")
+  expect second.is_checked("Finish affects Immunity")
 }
 
 test "models can be pasted from a spreadsheet" {

@@ -29,6 +29,7 @@ pub fn applied(take family: Family, change: Change) -> Family {
   claim if succeeds { updates_the_models(change, old family.models, result.models) }
   claim if succeeds { updates_the_tests(change, old family.tests, result.tests) }
   claim if succeeds { validity.is_unambiguous(result) }
+  claim if succeeds and change is :remove_component(_) { declares_no_more(old family, result) }
 
   refuse_twin_name(family, change)
   match change {
@@ -144,6 +145,17 @@ spec fn is_reticked(
 spec fn has_new_tick(component: ComponentId, is_ticked: Bool, before: Test, after: Test) -> Bool {
   identical(after, Test { ..before, relevant: after.relevant }) and every id: ComponentId {
     after.relevant.has(id) == if id == component { is_ticked } else { before.relevant.has(id) }
+  }
+}
+
+// Forgetting what was in the lamps is no evidence for any of them, on any day.
+spec fn declares_no_more(before: Family, after: Family) -> Bool {
+  after.models.size == before.models.size and every day: Date {
+    every i, model in after.models {
+      if policy.is_supported(after, model, day) {
+        policy.is_supported(before, before.models[i], day)
+      }
+    }
   }
 }
 

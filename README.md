@@ -10,7 +10,6 @@ The brief doesn't settle these. The first five can leave a model wrongly declare
 
 1. **Should a paste ask before it adds a component?** A column headed "PSU" is added beside "Power supply", so the models keep their old supplies and stay declared. The same goes for a table that's pasted without its headings.
 2. **Should a report whose parts aren't its model's need confirming?** It's taken to mean that the model has changed since, and only "Changed since" shows it. So a failure on a mistyped "PS-81" counts against nothing, and a saved pass whose "Model tested" is corrected keeps the first model's parts.
-5. **Should a component that affects a test be removable?** It is, after a warning that names no model. Removing the example's "Power supply" declares three more lamps.
 7. **Should reports follow a model that's renamed?** They keep the old name. They cover what they did, but "Changed since" goes blank.
 8. **Should an expiry be announced for a model that's left out?** It isn't until the model is declared, which may be too late to renew the report along with its retests.
 9. **Should saved work that can't be read be offered as a file?** The page shows the example and a warning, and has no way to get that work back.
@@ -49,6 +48,7 @@ The brief leaves the following open, and the page takes the cautious side of eac
 - **A part that nobody knows yet is a blank** in every rule, wherever it came from, and stays in its field as typed. That means one that's only question marks, spaced out or not, or just "TBD", "TBC", "TBA" or "unknown" in any case. **This list is the limit.** All else is a part, such as "None", "N/A", "T.B.D." or "PS-18?".
 - **Names that look the same are one name,** whatever their case, their kind of space or dash, or any invisible characters. A paste updates the entry that has the name, and a form refuses a second. Saved work that already has two which differ in more than case still opens, and their forms won't save until one is renamed or removed.
 - **A test with no component ticked covers nothing,** and with no required tests, nothing is declared.
+- **A component that's ticked for any test can't be removed.** The refusal names the tests to untick first.
 - **Every test is required of every model.** Models that need different tests belong in different families.
 - **The signed sheet lists only the declared models.** The annex starts a new sheet, and names any other model only as a report's sample. The list of those left out is printed only on request, and starts a sheet of its own.
 
@@ -79,7 +79,8 @@ The brief leaves the following open, and the page takes the cautious side of eac
 
 - No edit changes a report, with four exceptions. Saving a report changes or adds that one alone. Removing a report takes that one alone. Removing a test takes just its reports. Removing a component takes just that part from each. New, Open, Undo and Redo replace the whole family, and aren't edits in this sense.
 - A report is saved only with a result and an issue date, and says just what its form gave. That each new form starts with neither is only tested.
-- A model or a test that's saved is in the family as it was entered, and removing one takes that one alone. **Replace a part** changes that part in exactly the models that had an identical one. A tick changes that tick alone, and removing a component takes just its parts and ticks. No other edit changes a test, and none but a paste changes a model.
+- A model or a test that's saved is in the family as it was entered, and removing one takes that one alone. **Replace a part** changes that part in exactly the models that had an identical one. A tick changes that tick alone, and removing a component takes just its parts. No other edit changes a test, and none but a paste changes a model.
+- A component is removed only if no test has it ticked, and removing one never adds a model to the declaration, on any day.
 - Of the models that are in the family after an edit, the preview names exactly those that it takes off the declaration, and those that it adds. It doesn't name a model that the edit removes.
 - When a report's sample is renamed in its form, the parts that you typed or saved stay, and each other part becomes the named model's, or blank.
 - No edit or file that's accepted gives two models exactly the same name, or two models, tests or reports one id. The proofs of the annex, the preview and "no two retests" rely on this. That the built-in example has no such pair is only tested.

@@ -4,6 +4,7 @@ import ./declaration
 import ./family {
   Component, ComponentId, Details, Family, Model, ModelId, Report, ReportId, Test, TestId,
 }
+import ./gaps
 import ./policy
 import ./report_draft { ReportDraft }
 import ./spelling
@@ -52,6 +53,7 @@ pub fn applied(take family: Family, change: Change) -> Family {
 
   validity.validate(family)
   refuse_invisible_standard(change)
+  proof if change is :remove_component(id) { removal_declares_no_more(id, old family, family) }
   family
 }
 
@@ -123,8 +125,8 @@ spec fn updates_the_tests(change: Change, before: [Test], after: [Test]) -> Bool
       and (every test in before { test.id == saved.id or after.has(test) })
       and every test in after { test == saved or before.has(test) }
     :remove_test(id) => identical(after, before.filter(test => test.id != id))
-    :remove_component(id) => after.size == before.size
-      and every i, test in after { has_new_tick(id, false, before[i], test) }
+    :remove_component(id) => identical(after, before)
+      and every test in before { not test.relevant.has(id) }
     :set_relevance(id, component, is_relevant) => after.size == before.size
       and every i, test in after { is_reticked(id, component, is_relevant, before[i], test) }
     else => identical(after, before)
@@ -156,6 +158,52 @@ spec fn declares_no_more(before: Family, after: Family) -> Bool {
         policy.is_supported(before, before.models[i], day)
       }
     }
+  }
+}
+
+proof fn removal_declares_no_more(id: ComponentId, before: Family, after: Family) {
+  require keeps_the_record(:remove_component(id), before.reports, after.reports)
+  require updates_the_models(:remove_component(id), before.models, after.models)
+  require updates_the_tests(:remove_component(id), before.tests, after.tests)
+  claim declares_no_more(before, after)
+
+  prove every day: Date {
+    every i, model in after.models {
+      every test in after.tests {
+        if policy.is_covered(after, test, model.build, day) {
+          policy.is_covered(before, test, before.models[i].build, day)
+        }
+      }
+    }
+  } by {
+    was_covered_before(id, before, after, before.models[i], model, test, day)
+  }
+}
+
+// The test never looked at the component, so each report says for it just what it said before.
+proof fn was_covered_before(
+  id: ComponentId,
+  before: Family,
+  after: Family,
+  earlier: Model,
+  model: Model,
+  test: Test,
+  day: Date,
+) {
+  require keeps_the_record(:remove_component(id), before.reports, after.reports)
+  require has_new_part(id, none, earlier, model) and not test.relevant.has(id)
+  claim if policy.is_covered(after, test, model.build, day) {
+    policy.is_covered(before, test, earlier.build, day)
+  }
+
+  prove every i, report in after.reports {
+    policy.stands_for(test, report.build, model.build)
+      == policy.stands_for(test, before.reports[i].build, earlier.build)
+  }
+
+  prove every i, report in after.reports {
+    policy.is_failure_of(report, test, model.build)
+      == policy.is_failure_of(before.reports[i], test, earlier.build)
   }
 }
 
@@ -205,8 +253,16 @@ fn save<T: Copy + Owned>(edit items: List<T>, item: T, is_it: fn(T) -> Bool) {
 }
 
 fn remove_component(edit family: Family, id: ComponentId) {
+  claim succeeds == every test in old family.tests { not test.relevant.has(id) }
+
+  ticked = family.tests.filter(test => test.relevant.has(id)).map(test => test.name)
+  if not ticked.is_empty() {
+    fail Problem {
+      message: "{family.component_name(id)} can't be removed while it affects a test. On Tests, first untick it for {gaps.join_with_and(ticked)}.",
+    }
+  }
+
   family.components.retain(component => component.id != id)
-  for edit test in family.tests { test.relevant.retain(other => other != id) }
   for edit model in family.models { model.build.parts.retain((other, _) => other != id) }
   for edit report in family.reports { report.build.parts.retain((other, _) => other != id) }
 }

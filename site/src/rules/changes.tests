@@ -40,7 +40,9 @@ test "a model that's renamed or removed isn't announced, and a new one is" {
 test "removing a test takes its reports, and removing a component leaves no trace of it" {
   expect applied(lamps, :remove_test(glare.id)).reports == [report]
 
-  after = applied(lamps, :remove_component(led))
+  expect refusal(:remove_component(led))
+    == "LED can't be removed while it affects a test. On Tests, first untick it for Glare."
+  after = applied(applied(lamps, :set_relevance(glare.id, led, false)), :remove_component(led))
   expect after.tests == [safety, Test { ..glare, relevant: [] }]
   expect after.models[0].build.parts.size == 1 and after.reports[0].build.parts.size == 1
 }

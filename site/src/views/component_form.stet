@@ -1,7 +1,6 @@
 import page
 import unicode
 import ../rules/family { Component, ComponentId }
-import ../rules/gaps
 import ../workspace
 import ./editor { Editor, Removal }
 
@@ -9,13 +8,11 @@ pub fn new_component() -> Component { Component { id: ComponentId(page.uuid()), 
 
 fn removal(id: ComponentId) -> Removal? {
   component = try workspace.family.component(id)
-  tests = workspace.family.tests.filter(test => test.relevant.has(id)).map(test => test.name)
-  var consequence = "It will go from every model and report."
-  if not tests.is_empty() {
-    consequence += " It affects {gaps.join_with_and(tests)}, so reports may then carry over where they shouldn't."
+  Removal {
+    change: :remove_component(id),
+    name: component.name,
+    consequence: "It will go from every model and report.",
   }
-
-  Removal { change: :remove_component(id), name: component.name, consequence }
 }
 
 pub view ComponentForm(start: Component) {

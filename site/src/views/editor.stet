@@ -55,6 +55,12 @@ pub view Editor(title: Str, change: Change, removal: Removal? = none, children: 
   action remove(asked: Removal) {
     skip if running
 
+    // There's no use in asking about a removal that would be refused.
+    _ = changes.applied(workspace.family, asked.change) catch refusal {
+      @problem = refusal.message
+      return
+    }
+
     if await dialog.confirm(
       "Remove {asked.name}?",
       detail: asked.consequence,

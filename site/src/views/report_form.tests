@@ -185,3 +185,48 @@ test "a saved report keeps its result and its date, and can't be saved without t
   tab.click("Save")
   expect tab.texts(css("form [role=alert]")) == ["Give the report's result and issue date."]
 }
+
+fn question(tab: BrowserTab) -> Text { tab.texts(css("dialog.confirm p")).join(" ") }
+
+test "a failure on a mistyped supply is asked about, and can then be corrected" {
+  tab = open_screen("Reports")
+  tab.click("Add report")
+  tab.type("Model tested", "A-200")
+  tab.type(role(:field, "Power supply"), "PS-81")
+  tab.type("Report number", "N1")
+  give_result(tab, "Failed")
+  tab.click("Save")
+  expect question(tab).starts_with("Power supply is “PS-81” in the report, but “PS-18” in A-200.")
+
+  tab.click("Keep editing")
+  expect tab.stored(:unsent, "family") is none
+  expect ["Report number", "Result", "Issued on", "Model tested", "Power supply"].map(
+    label => tab.value(role(:field, label))
+  ) == ["N1", "failed", "2027-03-01", "A-200", "PS-81"]
+
+  tab.type(role(:field, "Power supply"), "PS-18")
+  tab.type(role(:field, "Finish"), "Red")
+  tab.press("tab")
+  tab.click("Save")
+  expect tab.count(css("dialog")) == 0 and supported(tab) == "A-100 A-101 A-110 A-111"
+}
+
+test "a saved report is asked about when its model is changed, but not its laboratory" {
+  tab = open_screen("Reports")
+  tab.click("Edit EYE-402")
+  tab.type("Model tested", "A-100")
+  tab.press("tab")
+  tab.click("Save")
+  expect question(tab).starts_with("LED module is “5000 K” in the report, but “3000 K” in A-100.")
+  tab.click("Save as entered")
+  tab.click("Edit EYE-402")
+  expect tab.value("Model tested") == "A-100" and optics(tab) == "5000 K/Opal"
+  tab.click("Cancel")
+  expect supported(tab) == first_seven
+
+  tab.click("Edit SAF-103")
+  tab.type("Laboratory", "Other lab")
+  tab.click("Save")
+  expect tab.count(css("dialog")) == 0
+  expect (tab.stored(:unsent, "family") else "").contains("Other lab")
+}

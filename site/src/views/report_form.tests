@@ -230,3 +230,47 @@ test "a saved report is asked about when its model is changed, but not its labor
   expect tab.count(css("dialog")) == 0
   expect (tab.stored(:unsent, "family") else "").contains("Other lab")
 }
+
+// SAF-103 has the supply that A-300 had before, so any edit of it leaves that part different.
+table Edit | field: Str      | text: Str      | asked: Str {
+  number   | "Report number" | "SAF-103b"     | ""
+  result   | "Result"        | "Failed"       | ""
+  test     | "Required test" | "Immunity"     | "Power supply"
+  unticked | "Required test" | "Flicker"      | ""
+  model    | "Model tested"  | "A-100"        | "Power supply, Control board, Housing"
+  no_model | "Model tested"  | "Prototype"    | ""
+  part     | "Housing"       | "steel"        | "Power supply, Housing"
+  harmless | "Finish"        | "Red"          | "Power supply"
+  unknown  | "Power supply"  | "TBD"          | ""
+  matching | "Power supply"  | "PS–30  rev B" | ""
+}
+
+test "an edit of a report's test, model or parts asks about just the relevant parts that differ" {
+  set_time_limit(5m)
+  chosen = Edit.all[each(0..Edit.all.size)]
+  tab = open_screen("Reports")
+  tab.click("Edit SAF-103")
+  tab.type(role(:field, chosen.field), chosen.text)
+  tab.press("tab")
+  tab.click("Save")
+  components = ["Power supply", "LED module", "Control board", "Diffuser", "Housing", "Finish"]
+  expect components.filter(name => question(tab).contains("{name} is “")).join(", ") == chosen.asked
+  expect (tab.stored(:unsent, "family") is none) == (chosen.asked != "")
+}
+
+test "a yes is only for the parts that were asked about, if another tab changes the model" {
+  (first, second) = (open_screen("Reports"), open_screen("Models"))
+  first.click("Edit SAF-103")
+  first.type(role(:field, "Finish"), "Red")
+  first.press("tab")
+  first.click("Save")
+  second.click("Edit A-300")
+  second.type(role(:field, "Housing"), "Brass")
+  second.press("enter")
+  saved = second.stored(:unsent, "family")
+  first.click("Save as entered")
+  expect question(first).contains("Housing is “Steel” in the report, but “Brass” in A-300.")
+  expect second.stored(:unsent, "family") == saved
+  first.click("Save as entered")
+  expect first.count(css("dialog")) == 0 and second.stored(:unsent, "family") != saved
+}

@@ -39,7 +39,7 @@ test "a form that was left open doesn't bring back a report that another tab has
 
 table Form      | screen: Str   | button: Str    | field: Str {
   details       | "Declaration" | "Edit details" | "Manufacturer"
-  component     | "Models"      | "Edit Housing" | "Name"
+  component     | "Models"      | "Edit Finish"  | "Name"
   model         | "Models"      | "Edit A-100"   | "Description"
   required_test | "Tests"       | "Edit Flicker" | "Standard and edition"
   report        | "Reports"     | "Edit SAF-101" | "Laboratory"
@@ -74,10 +74,10 @@ test "every form still saves after another tab has changed something else" {
   (first, second) = (open_screen(form.screen), open_screen("Tests"))
   first.click(form.button)
   first.type(role(:field, form.field), "First")
-  second.click("Finish affects Immunity")
+  second.click("Diffuser affects Immunity")
   first.click("Save")
   expect (second.stored(:unsent, "family") else "").contains("First")
-  expect second.is_checked("Finish affects Immunity")
+  expect second.is_checked("Diffuser affects Immunity")
 }
 
 test "Escape in a part's field that has no suggestions to close doesn't lose the report" {

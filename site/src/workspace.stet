@@ -9,6 +9,7 @@ import ./rules/declaration
 import ./rules/example
 import ./rules/family { Family }
 import ./rules/family_file
+import ./rules/questions { Question }
 import ./rules/validity { Problem }
 
 fn local_today() -> Date { locale.local_date(Clock.now()) else time.date(Clock.now()) }
@@ -49,8 +50,11 @@ pub live is_unreadable = @saved.is_unreadable
 pub live can_undo = @history.can_undo()
 pub live can_redo = @history.can_redo()
 
-// Returns the reason if the change is refused. `seen` is the family that it was begun from.
-pub fn try_change(change: Change, seen: Family) -> Text? {
+pub type Obstacle = refusal(Text) | question(Question)
+
+// Returns what kept the change from being saved. `seen` is the family that it was begun from. A yes
+// counts only for the question that was `accepted`, since another tab may have changed it since.
+pub fn try_change(change: Change, seen: Family, accepted: Question? = none) -> Obstacle? {
   before = @saved.change(newest => {
     if changes.is_stale(change, seen, newest) {
       fail Problem {
@@ -58,9 +62,17 @@ pub fn try_change(change: Change, seen: Family) -> Text? {
       }
     }
 
-    replace(edit newest, changes.applied(newest, change))
-  }) catch problem {
-    return problem.message
+    after = changes.applied(newest, change)
+    if questions.about(change, newest, after) is some(question) and question != accepted {
+      fail question
+    }
+
+    replace(edit newest, after)
+  }) catch failure {
+    return match failure {
+      Problem(problem) => :refusal(problem.message)
+      Question(question) => :question(question)
+    }
   }
 
   if before == @family { return none }
@@ -70,7 +82,11 @@ pub fn try_change(change: Change, seen: Family) -> Text? {
 }
 
 pub fn apply(change: Change) {
-  if try_change(change, @family) is some(reason) { toasts.show(reason, kind: :error) }
+  obstacle = try_change(change, @family) else return
+  match obstacle {
+    :refusal(reason) => toasts.show(reason, kind: :error)
+    :question(_) => panic("a change that can raise a question is made in a form")
+  }
 }
 
 pub fn replace_family(next: Family) {

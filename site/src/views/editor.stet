@@ -2,6 +2,7 @@
 import router
 import widgets/dialog
 import ../rules/changes { Change, Impact }
+import ../rules/questions { Question }
 import ../workspace
 import ./editors
 
@@ -15,6 +16,17 @@ fn impact_of(change: Change) -> Impact {
   }
 
   changes.impact(workspace.family, after, workspace.day)
+}
+
+// As it's marked destructive, a second press of Enter declines.
+fn is_accepted(question: Question) -> Bool {
+  await dialog.confirm(
+    question.title,
+    detail: question.detail,
+    accept: "Save as entered",
+    decline: "Keep editing",
+    is_destructive: true,
+  )
 }
 
 pub view Editor(title: Str, change: Change, removal: Removal? = none, children: view()) {
@@ -47,9 +59,25 @@ pub view Editor(title: Str, change: Change, removal: Removal? = none, children: 
     editors.close()
   }
 
-  fn submit(chosen: Change) {
-    @problem = workspace.try_change(chosen, @seen)
-    if @problem is none { editors.close() }
+  action submit(chosen: Change) {
+    skip if running
+
+    @problem = none
+    var accepted: Question? = none
+    while workspace.try_change(chosen, @seen, accepted) is some(obstacle) {
+      match obstacle {
+        :refusal(reason) => {
+          @problem = reason
+          return
+        }
+        :question(question) => {
+          if not await is_accepted(question) { return }
+          accepted = question
+        }
+      }
+    }
+
+    editors.close()
   }
 
   action remove(asked: Removal) {

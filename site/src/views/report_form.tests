@@ -120,6 +120,7 @@ test "a report on “a-220” is A-220's own, and shows what has changed since" 
   tab.type(role(:field, "Diffuser"), "Opal")
   tab.type("Laboratory", "Lumetric Optics")
   tab.click("Save")
+  tab.click("Save as entered")
   tab.click("Reports")
   expect tab.texts(css("main tbody tr:first-child td"))[5..7] == ["Current", "Diffuser"]
 }
@@ -273,4 +274,14 @@ test "a yes is only for the parts that were asked about, if another tab changes 
   expect second.stored(:unsent, "family") == saved
   first.click("Save as entered")
   expect first.count(css("dialog")) == 0 and second.stored(:unsent, "family") != saved
+}
+
+test "pressing Enter twice, or Escape, doesn't accept the question" {
+  tab = record_eye_safety()
+  tab.type(role(:field, "Diffuser"), "Frosted")
+  tab.press_in("Report number", "enter")
+  expect question(tab) != ""
+  tab.press(each("enter", "escape"))
+  expect question(tab) == "" and optics(tab) == "5000 K/Frosted"
+  expect tab.stored(:unsent, "family") is none
 }

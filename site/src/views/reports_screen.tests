@@ -119,6 +119,7 @@ test "a failure that's entered on “ps-18” overturns the pass on “PS-18”"
   tab.type("Report number", "F1")
   give_result(tab, "Failed")
   tab.click("Save")
+  tab.click("Save as entered")
   expect supported(tab) == "A-100 A-101 A-110 A-111"
   expect tab.has_text(css(".ruling"), "F1 on A-200 failed on 2027-03-01.")
 }

@@ -1,0 +1,59 @@
+// Edits that are allowed, but that may be a slip which leaves a model wrongly declared.
+import unicode
+import ./changes { Change }
+import ./family { Family, Report }
+import ./policy
+import ./standing
+
+// What the engineer has to accept before an edit is saved.
+pub data Question { title: Text, detail: Text }
+
+// `after` is what the change makes of `before`.
+pub fn about(change: Change, before: Family, after: Family) -> Question? {
+  claim if change is :save_report(draft) and after.report(draft.id) is some(report) {
+    (result is not none)
+      == (is_new_or_resampled(report, before) and disagrees_with_its_model(report, after))
+  }
+
+  match change {
+    :save_report(draft) => {
+      report = try after.report(draft.id)
+      if is_new_or_resampled(report, before) { about_parts(report, after) } else { none }
+    }
+    else => none
+  }
+}
+
+// A form trims what it saves, and that's no edit of a report which came from a file.
+fn is_new_or_resampled(report: Report, before: Family) -> Bool {
+  claim if before.report(report.id) is none { result }
+
+  saved = before.report(report.id) else return true
+  saved.test != report.test
+    or unicode.trim(saved.sample) != unicode.trim(report.sample)
+    or saved.build.trimmed() != report.build.trimmed()
+}
+
+spec fn disagrees_with_its_model(report: Report, family: Family) -> Bool {
+  family.model_named(report.sample) is some(model)
+    and family.test(report.test) is some(test)
+    and any component in family.components {
+      test.relevant.has(component.id)
+        and policy.is_other_part(report.build, model.build, component.id)
+    }
+}
+
+fn about_parts(report: Report, family: Family) -> Question? {
+  model = try family.model_named(report.sample)
+  differences = standing.changed_since(family, report).map(component => {
+    reported = report.build.written_part(component.id) else ""
+    built = model.build.written_part(component.id) else ""
+    "{component.name} is “{reported}” in the report, but “{built}” in {model.name}."
+  })
+
+  if differences.is_empty() { return none }
+  Question {
+    title: "Was {model.name} tested with other parts than it has now?",
+    detail: "{differences.join(" ")} If that's a slip, the result may count for the wrong models.",
+  }
+}

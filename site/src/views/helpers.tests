@@ -8,6 +8,9 @@ pub fn rows(tab: BrowserTab) -> List<Text> {
 
 pub fn supported(tab: BrowserTab) -> Text { tab.texts(css(".lamps .lit")).join(" ") }
 
+// What the open question says below its title, if there is one.
+pub fn question(tab: BrowserTab) -> Text { tab.texts(css("dialog.confirm p")).join(" ") }
+
 pub const first_seven = "A-100 A-101 A-110 A-111 A-200 A-201 A-210"
 
 // Gives the open report its result, and the day on which page tests run as its date.

@@ -1,5 +1,5 @@
 import test_tabs { css, role }
-import ./helpers { first_seven, open_screen, rows, supported }
+import ./helpers { first_seven, open_screen, question, rows, supported }
 
 with test_tabs
 
@@ -169,4 +169,20 @@ test "two diffusers that nobody knows yet aren't identical, though two that are 
   expect tab.is_visible("A-101, Eye safety: Part not entered")
   tab.click("Retests")
   expect not tab.has_text(css(".plan"), "A-10") and tab.has_text(css(".blanks"), "A-101")
+}
+
+test "a supply that's pasted under another heading is asked about, and can then be corrected" {
+  tab = open_screen("Models")
+  tab.click("Paste from a spreadsheet")
+  tab.paste("Cells", "Model,PSU\nA-100,PS-15")
+  tab.click("Save")
+  expect question(tab).starts_with("The family doesn't have “PSU” yet.")
+
+  tab.click("Keep editing")
+  expect tab.value("Cells") == "Model,PSU\nA-100,PS-15" and tab.stored(:unsent, "family") is none
+  tab.type("Cells", "")
+  tab.paste("Cells", "Model,Power supply\nA-100,PS-15")
+  tab.click("Save")
+  expect tab.count(css("dialog")) == 0 and supported(tab) == "A-101 A-110 A-111 A-200 A-201 A-210"
+  expect tab.count(css(".components button:not(.ghost)")) == 6
 }

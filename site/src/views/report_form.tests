@@ -1,6 +1,6 @@
 import test_tabs { BrowserTab, css, role }
 import ../rules/family_file
-import ./helpers { first_seven, give_result, open_screen, supported }
+import ./helpers { first_seven, give_result, open_screen, question, supported }
 
 with test_tabs
 
@@ -186,8 +186,6 @@ test "a saved report keeps its result and its date, and can't be saved without t
   tab.click("Save")
   expect tab.texts(css("form [role=alert]")) == ["Give the report's result and issue date."]
 }
-
-fn question(tab: BrowserTab) -> Text { tab.texts(css("dialog.confirm p")).join(" ") }
 
 test "a failure on a mistyped supply is asked about, and can then be corrected" {
   tab = open_screen("Reports")

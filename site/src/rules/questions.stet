@@ -15,6 +15,12 @@ pub fn about(change: Change, before: Family, after: Family) -> Question? {
       == (is_new_or_resampled(report, before) and disagrees_with_its_model(report, after))
   }
 
+  claim if change is :paste_models(_, _) {
+    (result is not none)
+      == (before.components.size > 0
+        and any it in after.components { before.component(it.id) is none })
+  }
+
   match change {
     :save_report(draft) => {
       report = try after.report(draft.id)

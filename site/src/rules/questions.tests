@@ -24,3 +24,26 @@ test "the spaces that a form trims from a file's report are no edit of it" {
   tidied = Report { ..filed, sample: "A", build: filed.build.trimmed(), lab: "Other" }
   expect not is_asked(:save_report(draft_of(tidied)), family_of([model], [filed]))
 }
+
+table Heading | text: Str       | is_new: Bool {
+  supply      | "power  SUPPLY" | false
+  led         | "LED"           | false
+  description | "Description"   | false
+  short       | "PSU"           | true
+  mistyped    | "Power suply"   | true
+  part        | "PS-15"         | true
+}
+
+test "a paste asks about just the components that it would add, unless they're the first" (
+  drawn: Set<Heading>,
+  is_empty: Bool,
+) {
+  headings = Heading.all.filter(it => drawn.has(it))
+  cells = "Model{headings.map(it => "\t{it.text}").join("")}\nA{"\tx".repeat(headings.size)}"
+  change = Change.paste_models(cells, "new")
+  family = if is_empty { Family.empty() } else { family_of([model], []) }
+  question = about(change, family, changes.applied(family, change))
+  named = Heading.all.filter(it => (question?.detail else "").contains("“{it.text}”"))
+  expect named == headings.filter(it => it.is_new and not is_empty)
+  expect (question is none) == named.is_empty()
+}

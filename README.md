@@ -8,7 +8,6 @@ It has no server. Your work stays in the browser, and **Save to file** makes a c
 
 The brief doesn't settle these. The first five can leave a model wrongly declared, so decide them before a release.
 
-1. **Should a paste ask before it adds a component?** A column headed "PSU" is added beside "Power supply", so the models keep their old supplies and stay declared. The same goes for a table that's pasted without its headings.
 7. **Should reports follow a model that's renamed?** They keep the old name. They cover what they did, but "Changed since" goes blank.
 8. **Should an expiry be announced for a model that's left out?** It isn't until the model is declared, which may be too late to renew the report along with its retests.
 9. **Should saved work that can't be read be offered as a file?** The page shows the example and a warning, and has no way to get that work back.
@@ -40,6 +39,7 @@ The brief leaves the following open, and the page takes the cautious side of eac
 - **The page never supplies a report's result or issue date.** A new report starts with neither. Until both are given, it previews no change, and Save says which is missing.
 - **The parts that a report's form fills in follow "Model tested",** whether the name is picked or typed, in capitals or not, and go blank if no model has that name. A part that you typed, and every part of a saved report, stays until you change it or press "Use the parts that … has now".
 - **Saving a report asks first** when "Model tested" names a model, and a part that affects the test is entered in both and isn't identical. The question gives each such component with both parts. A saved report is asked about only if its test, model or parts were edited. Accepting saves it as entered.
+- **A paste that would add components names them and asks first,** unless the family has none yet.
 - **Declining a question** saves nothing, and leaves the form as it was. If another tab changes what the question was about, it's asked afresh.
 - **The standard that the form fills in follows "Required test".** One that you typed or saved stays.
 - **Current** means already issued, not past its last valid day, not withdrawn, and to a standard that's identical to the test's, edition and all.
@@ -81,6 +81,7 @@ The brief leaves the following open, and the page takes the cautious side of eac
 - No edit changes a report, with four exceptions. Saving a report changes or adds that one alone. Removing a report takes that one alone. Removing a test takes just its reports. Removing a component takes just that part from each. New, Open, Undo and Redo replace the whole family, and aren't edits in this sense.
 - A report is saved only with a result and an issue date, and says just what its form gave. That each new form starts with neither is only tested.
 - A new report raises a question exactly when it names a model and a relevant part is entered in both and isn't identical. So does a saved one that was edited, but which edits count is only tested.
+- A paste raises a question exactly when it adds a component to a family that has any.
 - A model or a test that's saved is in the family as it was entered, and removing one takes that one alone. **Replace a part** changes that part in exactly the models that had an identical one. A tick changes that tick alone, and removing a component takes just its parts. No other edit changes a test, and none but a paste changes a model.
 - A component is removed only if no test has it ticked, and removing one never adds a model to the declaration, on any day.
 - Of the models that are in the family after an edit, the preview names exactly those that it takes off the declaration, and those that it adds. It doesn't name a model that the edit removes.

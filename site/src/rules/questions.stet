@@ -2,6 +2,7 @@
 import unicode
 import ./changes { Change }
 import ./family { Family, Report }
+import ./gaps
 import ./policy
 import ./standing
 
@@ -26,6 +27,7 @@ pub fn about(change: Change, before: Family, after: Family) -> Question? {
       report = try after.report(draft.id)
       if is_new_or_resampled(report, before) { about_parts(report, after) } else { none }
     }
+    :paste_models(_, _) => about_components(before, after)
     else => none
   }
 }
@@ -61,5 +63,16 @@ fn about_parts(report: Report, family: Family) -> Question? {
   Question {
     title: "Was {model.name} tested with other parts than it has now?",
     detail: "{differences.join(" ")} If that's a slip, the result may count for the wrong models.",
+  }
+}
+
+// A heading that's meant for a component which is already here would leave its old parts in place.
+fn about_components(before: Family, after: Family) -> Question? {
+  added = after.components.filter(it => before.component(it.id) is none)
+  if before.components.is_empty() or added.is_empty() { return none }
+  names = gaps.join_with_and(added.map(it => "“{it.name}”"))
+  Question {
+    title: "Add {added.size.with_noun("new component", "new components")}?",
+    detail: "The family doesn't have {names} yet. If a column is for a component that it does have, give it that heading, or the models will keep their old parts.",
   }
 }

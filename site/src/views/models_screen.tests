@@ -1,4 +1,4 @@
-import test_tabs { css, role }
+import test_tabs { css, open_tab, role }
 import ./helpers { first_seven, open_screen, question, rows, supported }
 
 with test_tabs
@@ -97,6 +97,7 @@ test "a pasted power supply is taken even if another column has commas in it" {
   tab.click("Paste from a spreadsheet")
   tab.paste("Cells", "Model\tPower supply\tPlugs (EU, UK, US, AU)\nA-100\tPS-15\tC, G, A, I")
   tab.click("Save")
+  tab.click("Save as entered")
   expect tab.texts(css("h1")) == ["6 of 12 models can be declared"]
 }
 
@@ -185,4 +186,24 @@ test "a supply that's pasted under another heading is asked about, and can then 
   tab.click("Save")
   expect tab.count(css("dialog")) == 0 and supported(tab) == "A-101 A-110 A-111 A-200 A-201 A-210"
   expect tab.count(css(".components button:not(.ghost)")) == 6
+}
+
+test "rows that are pasted without their headings are asked about, and a yes saves them" {
+  tab = open_screen("Models")
+  tab.click("Paste from a spreadsheet")
+  tab.paste("Cells", "A-100,PS-15\nA-101,PS-15")
+  tab.click("Save")
+  expect question(tab).starts_with("The family doesn't have “PS-15” yet.")
+  tab.click("Save as entered")
+  expect tab.is_visible("PS-15 of A-101: PS-15")
+}
+
+test "an empty family's first paste asks nothing" {
+  tab = open_tab("/")
+  tab.click("New")
+  tab.click("Empty family")
+  tab.click("Paste from a spreadsheet")
+  tab.paste("Cells", "Model,PSU\nA-100,PS-15")
+  tab.click("Save")
+  expect tab.count(css("dialog")) == 0 and tab.is_visible("PSU of A-100: PS-15")
 }

@@ -62,6 +62,15 @@ test "saved work that can't be read is reported" {
   expect tab.has_text(role(:alert), "couldn't be read")
 }
 
+test "saved work that can't be read is offered as a file" {
+  tab = open_tab("/")
+  tab.store(:unsent, "family", `{"models": [`)
+  tab.reload()
+  expect supported(tab) == first_seven and tab.has_text(role(:alert), "An edit will replace it")
+  tab.click("Download the saved work")
+  expect tab.downloads().map(file => file.text()) == [`{"models": [`]
+}
+
 test "every screen goes by the chosen day" {
   tab = open_tab("/")
   tab.type("As of", "2027-04-16")

@@ -1,4 +1,5 @@
 import test_tabs { css, open_blank_tab, open_tab, role, wait }
+import ./rules/fixtures { family_of, lamp }
 import ./views/helpers { first_seven, open_screen, supported }
 
 with test_tabs
@@ -69,6 +70,26 @@ test "saved work that can't be read is offered as a file" {
   expect supported(tab) == first_seven and tab.has_text(role(:alert), "An edit will replace it")
   tab.click("Download the saved work")
   expect tab.downloads().map(file => file.text()) == [`{"models": [`]
+}
+
+test "whatever is wrong with saved work, it can be had exactly as stored until an edit is saved" {
+  set_time_limit(120s)
+  twins = family_file.write(family_of([lamp("A", "", ""), lamp("A", "", "")], []))
+  text = each(twins, "\u{feff} Malmö\r\n\u{0}电源 💡\n", "")
+  tab = open_screen("Models")
+  tab.store(:unsent, "family", "Earlier")
+  tab.store(:unsent, "family", text)
+  tab.click("Paste from a spreadsheet")
+  tab.paste("Cells", "Model,PSU\nA-100,PS-15")
+  tab.click("Save")
+  tab.click("Keep editing")
+  tab.click("Cancel")
+  tab.click("Download the saved work")
+  expect tab.downloads().map(file => file.body) == [concat([text])]
+
+  tab.click("Tests")
+  tab.click(finish_box)
+  expect not tab.is_visible("Download the saved work")
 }
 
 test "every screen goes by the chosen day" {

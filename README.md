@@ -10,7 +10,6 @@ The brief doesn't settle these. The first five can leave a model wrongly declare
 
 7. **Should reports follow a model that's renamed?** They keep the old name. They cover what they did, but "Changed since" goes blank.
 8. **Should an expiry be announced for a model that's left out?** It isn't until the model is declared, which may be too late to renew the report along with its retests.
-9. **Should saved work that can't be read be offered as a file?** The page shows the example and a warning, and has no way to get that work back.
 
 ## Using it
 
@@ -24,6 +23,8 @@ The page opens on an invented family of twelve desk lamps. **New** starts your o
 6. **Declaration.** Print the draft and its annex of evidence. Beside it are the models left out, with what each lacks.
 
 **As of** judges the family on another day. The last 200 edits can be undone, until the page is reloaded or another tab makes a change. A form won't save over an entry that another tab has changed or removed since it was opened. Escape or a reload asks before it discards what's in a form, and Cancel doesn't.
+
+If the work saved in the browser can't be read, the page shows the example and a warning, which offers that work as a file, exactly as stored. An edit replaces it, and so does New or Open.
 
 The page reasons from what you enter. It doesn't know which tests the law requires, which components really affect them, or what wording your market asks for.
 

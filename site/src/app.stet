@@ -5,6 +5,7 @@ import widgets/tabs
 import widgets/toasts
 import widgets/tooltips
 import ./views/editors { OpenEditor }
+import ./views/file_controls { UnreadableWork }
 import ./workspace
 import ./views/declaration_screen { DeclarationScreen }
 import ./views/reports_screen { ReportsScreen }
@@ -39,11 +40,7 @@ view Page() {
   <div on.keydown={press(event)}>
     <Banner/>
     <main class="page-width">
-      if workspace.is_unreadable {
-        <p class="note is-failed" role="alert">
-          "The work saved in this browser couldn't be read, so this is the example. Open your last saved file to go on."
-        </p>
-      }
+      if workspace.is_unreadable { <UnreadableWork/> }
       <tabs.Tabs
         id="screens"
         class="steps"

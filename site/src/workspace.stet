@@ -1,5 +1,6 @@
 // The family that's being worked on, its history, and the day on which it's judged.
 import locale
+import page
 import storage
 import time { Date }
 import extra/undo
@@ -34,8 +35,10 @@ task follow_calendar {
 
 var history = undo.History<Family>.new(max_steps: 200)
 
+const storage_key = "family"
+
 live saved = storage.slot(
-  "family",
+  storage_key,
   example.desk_lamps(@today),
   from_text: family_file.try_read,
   area: :unsent,
@@ -49,6 +52,9 @@ pub live has_own_work = not @is_example and @family != Family.empty()
 pub live is_unreadable = @saved.is_unreadable
 pub live can_undo = @history.can_undo()
 pub live can_redo = @history.can_redo()
+
+// The saved work exactly as it's stored, whether or not it can be read.
+pub fn stored_text() -> Text? { Storage.get(:unsent, storage_key) }
 
 pub type Obstacle = refusal(Text) | question(Question)
 

@@ -45,6 +45,22 @@ fn save_file() {
   Files.download(File([family_file.write(workspace.family)], "conformity-{workspace.today}.json"))
 }
 
+fn save_unreadable_work() {
+  text = workspace.stored_text() else return
+  Files.download(File([text], "conformity-unreadable-{workspace.today}.json"))
+}
+
+pub view UnreadableWork() {
+  <div class="note is-failed row" role="alert">
+    <p>
+      "The work saved in this browser couldn't be read, so this is the example. An edit will replace it, and so will New or Open. Download it first, and then open your last saved file to go on."
+    </p>
+    <button on.click={save_unreadable_work()}>
+      <Icon name={icons.download}/>"Download the saved work"
+    </button>
+  </div>
+}
+
 pub view FileControls() {
   <div class="row" style.gap="0.25rem">
     <menus.Menu class="ghost">

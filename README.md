@@ -4,13 +4,6 @@ A web page that checks whether test reports really cover every model in a produc
 
 It has no server. Your work stays in the browser, and **Save to file** makes a copy to keep or share. It's written in Stet, whose pages are experimental, and has been tried only in Chromium.
 
-## Open questions for the owner
-
-The brief doesn't settle these. The first five can leave a model wrongly declared, so decide them before a release.
-
-7. **Should reports follow a model that's renamed?** They keep the old name. They cover what they did, but "Changed since" goes blank.
-8. **Should an expiry be announced for a model that's left out?** It isn't until the model is declared, which may be too late to renew the report along with its retests.
-
 ## Using it
 
 The page opens on an invented family of twelve desk lamps. **New** starts your own.
@@ -34,9 +27,9 @@ The page reasons from what you enter. It doesn't know which tests the law requir
 - Each declared model has a current, passing report for every required test.
 - Models left out are listed with the exact evidence they lack.
 
-The brief leaves the following open, and the page takes the cautious side of each.
+The brief leaves the following open, and the owner has settled them.
 
-- **A report describes the sample as it was tested.** A model that has changed since loses even its own report.
+- **A report describes the sample as it was tested.** A model that has changed since loses even its own report. A report keeps its sample's name when a model is renamed, so it covers what it did, but "Changed since" goes blank.
 - **The page never supplies a report's result or issue date.** A new report starts with neither. Until both are given, it previews no change, and Save says which is missing.
 - **The parts that a report's form fills in follow "Model tested",** whether the name is picked or typed, in capitals or not, and go blank if no model has that name. A part that you typed, and every part of a saved report, stays until you change it or press "Use the parts that … has now".
 - **Saving a report asks first** when "Model tested" names a model, and a part that affects the test is entered in both and isn't identical. The question gives each such component with both parts. A saved report is asked about only if its test, model or parts were edited. Accepting saves it as entered.
@@ -44,7 +37,7 @@ The brief leaves the following open, and the page takes the cautious side of eac
 - **Declining a question** saves nothing, and leaves the form as it was. If another tab changes what the question was about, it's asked afresh.
 - **The standard that the form fills in follows "Required test".** One that you typed or saved stays.
 - **Current** means already issued, not past its last valid day, not withdrawn, and to a standard that's identical to the test's, edition and all.
-- **A failure overturns any pass of the same day or earlier,** for each model whose relevant parts aren't known to differ from the failed sample's. Case, spaces, dashes and invisible characters aren't enough to tell them apart, so a failure on "ps 18" counts against "PS-18". It counts whatever its edition or expiry, and even if the As of date is before it, until it's withdrawn.
+- **A failure overturns any pass of the same day or earlier,** for each model whose relevant parts aren't known to differ from the failed sample's. Case, spaces, dashes and invisible characters aren't enough to tell them apart, so a failure on "ps 18" counts against "PS-18", and one on "1-10" against "110". It counts whatever its edition or expiry, and even if the As of date is before it, until it's withdrawn.
 - **Parts, or standards, are identical** if they differ only in their kind of space or dash, the length of a run of spaces, the spaces around them, or invisible characters, which are those that Unicode calls default ignorable. That goes everywhere, whether they were typed, pasted or opened from a file. For a pass, case and a missing space or dash still count. Lists to choose from name each part once, with plain spaces and hyphens.
 - **A blank matches nothing,** not even another blank. Nothing but spaces and invisible characters is a blank. A form refuses such a standard, though saved work that has one still opens.
 - **A part that nobody knows yet is a blank** in every rule, wherever it came from, and stays in its field as typed. That means one that's only question marks, spaced out or not, or just "TBD", "TBC", "TBA" or "unknown" in any case. **This list is the limit.** All else is a part, such as "None", "N/A", "T.B.D." or "PS-18?".
@@ -52,7 +45,10 @@ The brief leaves the following open, and the page takes the cautious side of eac
 - **A test with no component ticked covers nothing,** and with no required tests, nothing is declared.
 - **A component that's ticked for any test can't be removed.** The refusal names the tests to untick first.
 - **Every test is required of every model.** Models that need different tests belong in different families.
-- **The signed sheet lists only the declared models.** The annex starts a new sheet, and names any other model only as a report's sample. The list of those left out is printed only on request, and starts a sheet of its own.
+- **Expiry is announced for declared models only.**
+- **A model that's removed isn't announced** as leaving the declaration.
+- **The number of samples to send to the lab may not be the least.**
+- **The signed sheet lists only the declared models.** The annex starts a new sheet, and may name a left-out model, but only as a report's sample. The list of those left out is printed only on request, and starts a sheet of its own.
 
 ## What's proved, and what's only tested
 

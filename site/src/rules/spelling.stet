@@ -9,13 +9,18 @@ pub fn plain(text: Str) -> Text {
   // Each screen compares thousands of parts, and nearly all of them are plain already.
   if is_plain_ascii(text) { return text }
 
-  var visible = ""
+  var visible = "", is_between_words = false
   for char in text.chars {
-    if unicode.is_default_ignorable(char) { continue }
-    visible.push_char(if is_dash(char) { '-' } else { char })
+    if char.is_space() {
+      is_between_words = visible != ""
+    } else if char is '!'..='~' or not unicode.is_default_ignorable(char) {
+      if is_between_words { visible.push(' ') }
+      visible.push_char(if is_dash(char) { '-' } else { char })
+      is_between_words = false
+    }
   }
 
-  unicode.words(visible).join(" ")
+  visible
 }
 
 fn is_plain_ascii(text: Str) -> Bool {

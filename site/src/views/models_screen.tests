@@ -207,3 +207,15 @@ test "an empty family's first paste asks nothing" {
   tab.click("Save")
   expect tab.count(css("dialog")) == 0 and tab.is_visible("PSU of A-100: PS-15")
 }
+
+test "a part's field offers the same parts however its dash is written, and keeps a “?”" {
+  tab = open_screen("Models")
+  tab.click("Edit A-100")
+  tab.type(role(:field, "Power supply"), "PS–30")
+  expect tab.texts(css("[role=option]")) == ["PS-30 rev B", "PS-30 rev A"]
+  tab.type(role(:field, "Power supply"), "PS–18")
+  expect tab.count(css("[role=option]")) == 4
+  tab.type(role(:field, "Power supply"), "?")
+  tab.press("enter")
+  expect tab.is_visible("Power supply of A-100: not entered (?)")
+}

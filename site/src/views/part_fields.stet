@@ -3,6 +3,7 @@ import page
 import text_search
 import widgets/combobox { Combobox }
 import ../rules/family { Build, ComponentId }
+import ../rules/spelling
 import ../workspace
 
 pub view SuggestingField(
@@ -14,7 +15,9 @@ pub view SuggestingField(
   autofocus: Bool = false,
 ) {
   var id = page.uuid()
-  live offered = known.filter(it => known.has(text) or text_search.contains(it, text))
+  live typed = spelling.plain(text)
+  live is_known = known.any(it => spelling.plain(it) == @typed)
+  live offered = known.filter(it => @is_known or text_search.contains(spelling.plain(it), @typed))
 
   <div class="field">
     <label for="field-{@id}">{label}</label>

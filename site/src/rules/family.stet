@@ -65,9 +65,9 @@ pub fn Family.empty() -> Family {
 // The part as every rule compares it, whether it came from a form, a file or the browser's storage.
 // Returns none if nobody has said which part this is.
 pub fn Build.part(self, component: ComponentId) -> Text? {
-  claim if result is some(part) {
-    part == spelling.plain(@parts.get(component) else "") and part != ""
-  }
+  spec entered = spelling.plain(@parts.get(component) else "")
+  claim (result is none) == (entered == "" or spelling.is_placeholder(entered))
+  claim if result is some(part) { part == entered }
 
   spelling.known_part(@parts.get(component) else "")
 }

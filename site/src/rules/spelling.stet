@@ -38,8 +38,11 @@ const placeholders = ["TBD", "TBC", "TBA", "unknown"]
 // The part written plainly, or none if it's a blank or only says that nobody knows yet.
 pub fn known_part(text: Str) -> Text? {
   part = plain(text)
-  if part == "" or is_just_question_marks(part) { return none }
-  if placeholders.any(word => part.equals_no_case_ascii(word)) { none } else { part }
+  if part == "" or is_placeholder(part) { none } else { part }
+}
+
+pub fn is_placeholder(part: Str) -> Bool {
+  is_just_question_marks(part) or placeholders.any(word => part.equals_no_case_ascii(word))
 }
 
 // They may be spaced out, or be the wide kind that a Chinese or Japanese keyboard gives.

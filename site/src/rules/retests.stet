@@ -141,6 +141,11 @@ pub fn propose(family: Family, day: Date) -> List<Retest> {
     retests += retests_of(family, test, neediest_first, day)
   }
 
+  // Being twins goes both ways, so sorting can't make any.
+  prove every a in retests {
+    every b in retests { are_twins(a, b) == are_twins(b, a) }
+  }
+
   // The samples that are nearest to being declared go first, each with its retests together.
   retests.sorted_by(retest => (gaps.get(retest.sample.id) else 0, retest.sample.name[..]))
 }
@@ -160,6 +165,11 @@ pub proof fn a_pass_keeps_the_promise(
         policy.is_evidence(later, report, retest.test, model.build, later_day)
       }
     }
+  }
+
+  // No rule can tell the sample from a model on its list.
+  prove every model in retest.covers {
+    every id in retest.test.relevant { model.build.part(id) == retest.sample.build.part(id) }
   }
 }
 

@@ -27,7 +27,7 @@ The page reasons from what you enter. It doesn't know which tests the law requir
 - Each declared model has a current, passing report for every required test.
 - Models left out are listed with the exact evidence they lack.
 
-The brief leaves the following open, and the owner has settled them.
+These settle what the brief leaves open.
 
 - **A report describes the sample as it was tested.** A model that has changed since loses even its own report. A report keeps its sample's name when a model is renamed, so it covers what it did, but "Changed since" goes blank.
 - **The page never supplies a report's result or issue date.** A new report starts with neither. Until both are given, it previews no change, and Save says which is missing.

@@ -4,11 +4,15 @@ A web page that checks whether test reports really cover every model in a produc
 
 It has no server. Your work stays in the browser, and **Save to file** makes a copy to keep or share. It's written in Stet, whose pages are experimental, and has been tried only in Chromium.
 
+## Open question
+
+- **May one report number be entered twice for one test and one model, with different parts?** A lab may well put two builds of A-100 in one report. The second is refused, as any repeat of a number, test and sample is, so give it a suffix such as "N1/2".
+
 ## Using it
 
 The page opens on an invented family of twelve desk lamps. **New** starts your own.
 
-1. **Models.** Name the components and enter each model's parts, or paste them from a spreadsheet. **Replace a part** shows what a new power supply would cost before you commit to it.
+1. **Models.** Name the components and enter each model's parts, with any second sources, or paste them from a spreadsheet. **Replace a part** shows what a new power supply, or a second one, would cost before you commit to it.
 2. **Tests.** List the required tests, and tick the components that affect each.
 3. **Reports.** Enter each result, with the parts that the sample had when it was tested.
 4. **Coverage.** See every model against every test. Choose a cell to see which links hold and which are broken.
@@ -24,15 +28,17 @@ The page reasons from what you enter. It doesn't know which tests the law requir
 ## The rules
 
 - A report covers another model only when every component relevant to that test is identical.
-- Each declared model has a current, passing report for every required test.
+- A model is declared only if every combination of parts that it may be built with has a current, passing report for every required test. Passes on each part separately aren't enough.
+- Giving a model a second source never adds a model to the declaration.
 - Models left out are listed with the exact evidence they lack.
+- Saved work from before second sources still opens, with the same answers.
 
 These settle what the brief leaves open.
 
 - **A report describes the sample as it was tested.** A model that has changed since loses even its own report. A report keeps its sample's name when a model is renamed, so it covers what it did, but "Changed since" goes blank.
 - **The page never supplies a report's result or issue date.** A new report starts with neither. Until both are given, it previews no change, and Save says which is missing.
 - **The parts that a report's form fills in follow "Model tested",** whether the name is picked or typed, in capitals or not, and go blank if no model has that name. A part that you typed, and every part of a saved report, stays until you change it or press "Use the parts that … has now".
-- **Saving a report asks first** when "Model tested" names a model, and a part that affects the test is entered in both and isn't identical. The question gives each such component with both parts. A saved report is asked about only if its test, model or parts were edited. Accepting saves it as entered.
+- **Saving a report asks first** when "Model tested" names a model, and a part that affects the test is entered in both and is identical to none of the model's. "Changed since" names the same components, and the question gives each with the parts of both. A saved report is asked about only if its test, model or parts were edited. Accepting saves it as entered.
 - **A paste that would add components names them and asks first,** unless the family has none yet.
 - **Declining a question** saves nothing, and leaves the form as it was. If another tab changes what the question was about, it's asked afresh.
 - **The standard that the form fills in follows "Required test".** One that you typed or saved stays.
@@ -49,6 +55,18 @@ These settle what the brief leaves open.
 - **A model that's removed isn't announced** as leaving the declaration.
 - **The number of samples to send to the lab may not be the least.**
 - **The signed sheet lists only the declared models.** The annex starts a new sheet, and may name a left-out model, but only as a report's sample. The list of those left out is printed only on request, and starts a sheet of its own.
+
+### Second sources
+
+- **A model may have several parts for a component,** each in its own field. Empty fields are dropped, and identical parts are kept once, as is a second "TBD". Text is never split, so "PS-12 or PS-15" is one part. A report's sample has one part for each component.
+- **A model's builds for a test** are all the combinations of its parts for the components that affect that test. The rules above judge each build, and the model is covered only when all are. A second source of "TBD" makes a build that nothing covers.
+- **The limit is 32 builds** for one model in one test. An edit or a file that would pass it is refused, naming both.
+- **A cell with several builds counts those that are covered.** It's marked as failed if one has all its parts entered, and a failure that no pass on those parts has followed. The list of those left out gives just the missing builds. "Covers" marks a model "in part" if the report covers only some of its builds.
+- **There's one retest for each test and distinct missing build** whose parts are known. A gap is one model in one test, and counts as closed only if all its builds would be covered. Expiry is announced if it would uncover any build.
+- **A form that's begun from a retest or a build starts with that build's parts.** Otherwise it offers a model's several parts, and fills in none. Naming another model drops the build's choice. "Use the parts that … has now" keeps a part that's one of the model's.
+- **Replace a part** changes just the old part. With "Keep the old part too", it adds the new one to each model that has the old.
+- **In a paste, a component's heading may repeat,** and its cells together replace the model's parts. If that would drop any of a component's several parts, even a "TBD", it names the model and those parts, and asks first.
+- **The annex cites one report for each build,** with the parts that tell a model's builds apart.
 
 ## What's proved, and what's only tested
 

@@ -93,7 +93,7 @@ spec fn updates_the_models(change: Change, before: [Model], after: [Model]) -> B
       and every model in after { model == saved or before.has(model) }
     :remove_model(id) => identical(after, before.filter(model => model.id != id))
     :remove_component(id) => after.size == before.size
-      and every i, model in after { has_new_part(id, none, before[i], model) }
+      and every i, model in after { has_lost(id, before[i], model) }
     :replace_part(id, old_part, new_part) => after.size == before.size
       and every i, model in after { is_refitted(id, old_part, new_part, before[i], model) }
     :paste_models(_, _) => true  // What a spreadsheet's cells mean is only tested.
@@ -108,13 +108,17 @@ spec fn is_refitted(
   before: Model,
   after: Model,
 ) -> Bool {
-  if before.build.part(id) != spelling.plain(old_part) { return identical(after, before) }
-  has_new_part(id, new_part, before, after)
+  if before.sole_parts().part(id) != spelling.plain(old_part) { return identical(after, before) }
+  differs_just_in(id, before, after) and after.parts.get(id) == [new_part]
 }
 
-spec fn has_new_part(component: ComponentId, part: Text?, before: Model, after: Model) -> Bool {
-  identical(after, Model { ..before, build: after.build }) and every id: ComponentId {
-    after.build.parts.get(id) == if id == component { part } else { before.build.parts.get(id) }
+spec fn has_lost(component: ComponentId, before: Model, after: Model) -> Bool {
+  differs_just_in(component, before, after) and after.parts.get(component) is none
+}
+
+spec fn differs_just_in(component: ComponentId, before: Model, after: Model) -> Bool {
+  identical(after, Model { ..before, parts: after.parts }) and every id: ComponentId {
+    id == component or after.parts.get(id) == before.parts.get(id)
   }
 }
 
@@ -170,8 +174,8 @@ proof fn removal_declares_no_more(id: ComponentId, before: Family, after: Family
   prove every day: Date {
     every i, model in after.models {
       every test in after.tests {
-        if policy.is_covered(after, test, model.build, day) {
-          policy.is_covered(before, test, before.models[i].build, day)
+        if policy.is_covered(after, test, model.sole_parts(), day) {
+          policy.is_covered(before, test, before.models[i].sole_parts(), day)
         }
       }
     }
@@ -191,19 +195,19 @@ proof fn was_covered_before(
   day: Date,
 ) {
   require keeps_the_record(:remove_component(id), before.reports, after.reports)
-  require has_new_part(id, none, earlier, model) and not test.relevant.has(id)
-  claim if policy.is_covered(after, test, model.build, day) {
-    policy.is_covered(before, test, earlier.build, day)
+  require has_lost(id, earlier, model) and not test.relevant.has(id)
+  claim if policy.is_covered(after, test, model.sole_parts(), day) {
+    policy.is_covered(before, test, earlier.sole_parts(), day)
   }
 
   prove every i, report in after.reports {
-    policy.stands_for(test, report.build, model.build)
-      == policy.stands_for(test, before.reports[i].build, earlier.build)
+    policy.stands_for(test, report.build, model.sole_parts())
+      == policy.stands_for(test, before.reports[i].build, earlier.sole_parts())
   }
 
   prove every i, report in after.reports {
-    policy.is_failure_of(report, test, model.build)
-      == policy.is_failure_of(before.reports[i], test, earlier.build)
+    policy.is_failure_of(report, test, model.sole_parts())
+      == policy.is_failure_of(before.reports[i], test, earlier.sole_parts())
   }
 }
 
@@ -263,7 +267,7 @@ fn remove_component(edit family: Family, id: ComponentId) {
   }
 
   family.components.retain(component => component.id != id)
-  for edit model in family.models { model.build.parts.retain((other, _) => other != id) }
+  for edit model in family.models { model.parts.retain((other, _) => other != id) }
   for edit report in family.reports { report.build.parts.retain((other, _) => other != id) }
 }
 
@@ -295,8 +299,8 @@ fn replace_part(edit models: List<Model>, component: ComponentId, before: Str, a
 
   if spelling.known_part(after) is none { fail Problem { message: "Name the new part." } }
   for edit model in models {
-    if model.build.part(component) == spelling.plain(before) {
-      model.build.parts[component] = after
+    if model.sole_parts().part(component) == spelling.plain(before) {
+      model.parts[component] = [after]
     }
   }
 }

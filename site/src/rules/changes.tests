@@ -44,7 +44,7 @@ test "removing a test takes its reports, and removing a component leaves no trac
     == "LED can't be removed while it affects a test. On Tests, first untick it for Glare."
   after = applied(applied(lamps, :set_relevance(glare.id, led, false)), :remove_component(led))
   expect after.tests == [safety, Test { ..glare, relevant: [] }]
-  expect after.models[0].build.parts.size == 1 and after.reports[0].build.parts.size == 1
+  expect after.models[0].parts.size == 1 and after.reports[0].build.parts.size == 1
 }
 
 test "a component is relevant to a test once, however often it's marked" {
@@ -139,7 +139,7 @@ test "a pasted or typed name means the entry that it looks like" {
   name = look_alike()
   pasted = applied(family, :paste_models("Model\t\"{name}\"\n\"{name}\"\tnew", "id"))
   expect pasted.components == family.components and pasted.models.size == 3
-  expect pasted.models[2].build.part(ComponentId("one")) == "new"
+  expect pasted.models[2].sources(ComponentId("one")) == ["new"]
   expect family.model_named(name)?.id == ModelId("one")
 }
 

@@ -65,7 +65,7 @@ spec fn is_rightly_named(
   any model in family.models {
     model.name == name
       and policy.is_supported(family, model, day)
-      and policy.is_evidence(family, report, test, model.build, day)
+      and policy.is_evidence(family, report, test, model.sole_parts(), day)
   }
 }
 

@@ -1,12 +1,12 @@
 import ./family { Model }
-import ./fixtures { failure, family_of, glare, january, lamp, led, pass, safety, supply }
+import ./fixtures { build_of, failure, family_of, glare, january, lamp, led, pass, safety, supply }
 
 const tested = lamp("A", "12 W", "warm")
 const report = pass("R1", safety, tested)
 
 // The number of the report that covers the model, on January 15 unless another day is given.
 fn cited(reports: [Report], model: Model, test: Test = safety, day: Int = 15) -> Text? {
-  evidence(family_of([model], reports), test, model.build, january(day))?.number
+  evidence(family_of([model], reports), test, build_of(model), january(day))?.number
 }
 
 test "a report carries over only where every relevant part is identical" {
@@ -58,7 +58,8 @@ test "a failure can't be escaped by backdating, expiry, its edition or a blank p
 test "a failure that was withdrawn, or was of another build or test, overturns nothing" {
   later = failure("F", safety, tested, issued: 12)
   expect cited([report, Report { ..later, is_withdrawn: true }], tested) == "R1"
-  expect cited([report, Report { ..later, build: lamp("B", "18 W", "warm").build }], tested) == "R1"
+  expect cited([report, Report { ..later, build: build_of(lamp("B", "18 W", "warm")) }], tested)
+    == "R1"
   expect cited([report, Report { ..later, test: glare.id }], tested) == "R1"
 }
 

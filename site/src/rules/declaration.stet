@@ -16,27 +16,29 @@ pub fn assess(family: Family, model: Model, day: Date) -> Assessment {
   claim result.findings.size == family.tests.size
   claim every i, finding in result.findings {
     finding.test == family.tests[i]
-      and (finding.report is not none) == policy.is_covered(family, finding.test, model.build, day)
+      and (finding.report is not none)
+        == policy.is_covered(family, finding.test, model.sole_parts(), day)
   }
 
   claim every finding in result.findings {
     if finding.report is some(report) {
       policy.is_on_file(family, report)
-        and policy.is_evidence(family, report, finding.test, model.build, day)
+        and policy.is_evidence(family, report, finding.test, model.sole_parts(), day)
     }
   }
 
   findings = family.tests.map(test => {
-    Finding { test, report: coverage.evidence(family, test, model.build, day) }
+    Finding { test, report: coverage.evidence(family, test, model.sole_parts(), day) }
   })
 
   Assessment { model, findings }
 }
 
 pub fn lacking_tests(family: Family, model: Model, day: Date) -> List<Test> {
-  claim result == family.tests.filter(test => not policy.is_covered(family, test, model.build, day))
+  claim result
+    == family.tests.filter(test => not policy.is_covered(family, test, model.sole_parts(), day))
 
-  family.tests.filter(test => not coverage.is_covered(family, test, model.build, day))
+  family.tests.filter(test => not coverage.is_covered(family, test, model.sole_parts(), day))
 }
 
 // With no required tests there's no evidence at all, so nothing can be declared.
@@ -44,7 +46,7 @@ pub fn is_supported(family: Family, model: Model, day: Date) -> Bool {
   claim result == policy.is_supported(family, model, day)
 
   not family.tests.is_empty()
-    and family.tests.all(test => coverage.is_covered(family, test, model.build, day))
+    and family.tests.all(test => coverage.is_covered(family, test, model.sole_parts(), day))
 }
 
 pub data LeftOut { model: Model, lacks: List<Test> }
@@ -56,8 +58,9 @@ pub fn draft(family: Family, day: Date) -> Declaration {
   claim result.left_out.map(it => it.model)
     == family.models.filter(model => not policy.is_supported(family, model, day))
   claim every entry in result.left_out {
-    entry.lacks
-      == family.tests.filter(test => not policy.is_covered(family, test, entry.model.build, day))
+    entry.lacks == family.tests.filter(
+      test => not policy.is_covered(family, test, entry.model.sole_parts(), day)
+    )
   }
 
   claim every entry in result.declared { survives_audit(family, entry, day) }
@@ -100,7 +103,7 @@ spec fn has_evidence(entry: Assessment, family: Family, day: Date) -> Bool {
   entry.findings.size == family.tests.size and every i, test in family.tests {
     entry.findings[i].report is some(report)
       and policy.is_on_file(family, report)
-      and policy.is_evidence(family, report, test, entry.model.build, day)
+      and policy.is_evidence(family, report, test, entry.model.sole_parts(), day)
   }
 }
 
@@ -132,7 +135,8 @@ spec fn is_objectionable(
     or cited.issued > day
     or (cited.valid_until is some(last_day) and last_day < day)
     or (any id in test.relevant {
-      as_read(model.build, id) == "" or as_read(cited.build, id) != as_read(model.build, id)
+      as_read(model.sole_parts(), id) == ""
+        or as_read(cited.build, id) != as_read(model.sole_parts(), id)
     })
     or (any other in family.reports {
       other.test == test.id
@@ -142,7 +146,7 @@ spec fn is_objectionable(
         and every id in test.relevant {
           as_read(other.build, id) == ""
             or spelling.part_key(as_read(other.build, id))
-              == spelling.part_key(as_read(model.build, id))
+              == spelling.part_key(as_read(model.sole_parts(), id))
         }
     })
 }
@@ -154,7 +158,7 @@ proof fn evidence_is_unobjectionable(
   model: Model,
   day: Date,
 ) {
-  require policy.is_evidence(family, cited, test, model.build, day)
+  require policy.is_evidence(family, cited, test, model.sole_parts(), day)
   claim not is_objectionable(family, cited, test, model, day)
 }
 

@@ -1,7 +1,7 @@
 // An invented family of twelve desk lamps. Its dates count from today, so that it never goes stale.
 import time { Date }
 import ./family {
-  Build, Component, ComponentId, Details, Family, Model, ModelId, Report, ReportId, Test, TestId,
+  Component, ComponentId, Details, Family, Model, ModelId, Report, ReportId, Test, TestId,
 }
 
 const supply = Component { id: ComponentId("supply"), name: "Power supply" }
@@ -115,9 +115,9 @@ fn required(name: Str, standard: Str, relevant: [Component]) -> Test {
 }
 
 fn lamp(name: Str, description: Str, parts: [Str]) -> Model {
-  var build = Build {}
-  for i, component in components { build.parts[component.id] = parts[i] }
-  Model { id: ModelId(name), name, description, build }
+  var model = Model { id: ModelId(name), name, description }
+  for i, component in components { model.parts[component.id] = [parts[i]] }
+  model
 }
 
 fn pass(number: Str, test: Test, sample: Str, issued: Date) -> Report {
@@ -129,7 +129,7 @@ fn pass(number: Str, test: Test, sample: Str, issued: Date) -> Report {
     test: test.id,
     standard: test.standard,
     sample,
-    build: model.build,
+    build: model.sole_parts(),
     outcome: :passed,
     issued,
   }

@@ -56,7 +56,7 @@ test "how spaces and dashes are written changes no conclusion, and no replacemen
   for edit test in family.tests { test.standard = restyled(test.standard, edit styles) }
   for edit model in family.models {
     for it in components {
-      model.build.parts[it.id] = restyled(model.build.part(it.id) else "", edit styles)
+      model.parts[it.id] = [restyled(model.parts[it.id][0], edit styles)]
     }
   }
 

@@ -12,10 +12,29 @@ pub type ReportId = distinct Text
 // A place in the product, such as "Power supply", which each model fills with a part.
 pub data Component { key id: ComponentId, name: Text }
 
-// The part that fills each component, such as "PS-18 rev A".
+// One lamp, with the one part that fills each component, such as "PS-18 rev A".
 pub data Build { parts: Map<ComponentId, Text> = Map() }
 
-pub data Model { key id: ModelId, name: Text, description: Text = "", build: Build = Build {} }
+// The factory may fit any of a component's parts. The rules read them through `Model.sources`.
+pub data Model {
+  key id: ModelId,
+  name: Text,
+  description: Text = "",
+  parts: Map<ComponentId, List<Text>> = Map(),
+}
+
+pub Model is Json {
+  version = 2
+  fn upgrade(take old: ModelV1) -> Model {
+    var parts = Map<ComponentId, List<Text>>()
+    for component, part in old.build.parts { parts[component] = [part] }
+    Model { id: old.id, name: old.name, description: old.description, parts }
+  }
+}
+
+// A model as it was saved before it could have second sources.
+data ModelV1 { key id: ModelId, name: Text, description: Text = "", build: Build = Build {} }
+pub ModelV1 is Json
 
 // A test that every model needs. `standard` includes the edition.
 pub data Test { key id: TestId, name: Text, standard: Text, relevant: List<ComponentId> = [] }
@@ -56,7 +75,7 @@ pub data Family {
   reports: List<Report>,
 }
 
-pub Family is Json
+pub Family is Json { is_saved = true }
 
 pub fn Family.empty() -> Family {
   Family { components: [], models: [], tests: [], reports: [] }
@@ -76,6 +95,53 @@ pub fn Build.part(self, component: ComponentId) -> Text? {
 pub fn Build.written_part(self, component: ComponentId) -> Text? {
   _ = try @part(component)
   Text(unicode.trim(try @parts.get(component)))
+}
+
+// The parts that the model may have for a component, as they were typed, wherever they came from.
+// Empty ones are dropped and identical ones come once, but "TBD" is among them.
+pub fn Model.sources(self, component: ComponentId) -> List<Text> {
+  spec entered = @parts.get(component) else []
+  claim every source in result { entered.has(source) and spelling.plain(source) != "" }
+  claim every part in entered {
+    spelling.plain(part) == ""
+      or any source in result { spelling.plain(source) == spelling.plain(part) }
+  }
+
+  claim result.all_distinct(source => spelling.plain(source))
+
+  var kept = List<Text>()
+  for part in @parts.get(component) else [] {
+    plain = spelling.plain(part)
+    if plain != "" and not kept.any(it => spelling.plain(it) == plain) { kept.push(part) }
+  }
+
+  kept
+}
+
+// Those of them that somebody knows, as the rules compare them.
+pub fn Model.known_parts(self, component: ComponentId) -> List<Text> {
+  @sources(component).filter_map(source => spelling.known_part(source))
+}
+
+// The parts that every lamp of this model has. It's blank where the model has several.
+pub fn Model.sole_parts(self) -> Build {
+  var build = Build {}
+  for component, _ in @parts {
+    if @sources(component) is [only] { build.parts[component] = only }
+  }
+
+  build
+}
+
+// The model as a form or a paste saves it: just its sources, without the spaces around them.
+pub fn Model.tidied(self) -> Model {
+  var parts = Map<ComponentId, List<Text>>()
+  for component, _ in @parts {
+    sources = @sources(component).map(source => Text(unicode.trim(source)))
+    if not sources.is_empty() { parts[component] = sources }
+  }
+
+  Model { ..self, parts }
 }
 
 pub fn Family.component(self, id: ComponentId) -> Component? {
@@ -117,7 +183,7 @@ pub fn Report.is_on(self, model: Model) -> Bool {
 
 // The different parts that the models have for a component, in the order that they first come.
 pub fn Family.parts_in_use(self, component: ComponentId) -> List<Text> {
-  without_repeats(@models.filter_map(model => model.build.part(component)))
+  without_repeats(@models.flat_map(model => model.known_parts(component)))
 }
 
 // The same, followed by those that are only in reports.
@@ -133,7 +199,7 @@ fn without_repeats(parts: [Text]) -> List<Text> {
   kept
 }
 
-// Forms save each part as it was typed, without the spaces around it. So "TBD" is kept.
+// A report's form saves each part as it was typed, without the spaces around it. So "TBD" is kept.
 pub fn Build.trimmed(self) -> Build {
   claim every id: ComponentId {
     (result.parts.get(id) else "") == unicode.trim(@parts.get(id) else "")

@@ -1,7 +1,7 @@
 import ./declaration
 import ./family { Component, Model, Report, Test }
 import ./fixtures {
-  Part, ReportSketch, failure, family_of, glare, january, lamp, pass, safety, sketched,
+  Part, ReportSketch, failure, family_of, glare, january, lamp, lamp_with, pass, safety, sketched,
 }
 
 // Whether a lamp with this supply is declared, once its family has been through a file.
@@ -85,4 +85,26 @@ test "all else is a part" {
   (model, other) = (lamp("A", part, "warm"), lamp("A", "p", "warm"))
   expect is_declared(part, [pass("R", safety, model)])
   expect is_declared("p", [pass("R", safety, other), failure("F", safety, model, issued: 12)])
+}
+
+// The page wrote this before a model could have second sources.
+const earlier_work = [
+  `{"details":{"product":"","number":"","manufacturer":"","address":"","legislation":"",`,
+  `"signatory":"","place":""},"components":[{"id":"supply","name":"Power supply"},`,
+  `{"id":"led","name":"LED"}],"models":[{"id":"A","name":"A","description":"Tall",`,
+  `"build":{"parts":{"supply":"PS-12 or PS-15","led":"warm"}}}],"tests":[{"id":"safety",`,
+  `"name":"Safety","standard":"S:2020","relevant":["supply"]},{"id":"glare","name":"Glare",`,
+  `"standard":"G:2020","relevant":["led"]}],"reports":[{"id":"R1","number":"R1","lab":"",`,
+  `"test":"safety","standard":"S:2020","sample":"A","build":{"parts":{"supply":"PS-12 or PS-15",`,
+  `"led":"warm"}},"outcome":"passed","issued":"2027-01-10","is_withdrawn":false}]}`,
+].join("")
+
+test "work from before second sources opens, and “PS-12 or PS-15” is one part" {
+  model = Model { ..lamp("A", "PS-12 or PS-15", "warm"), description: "Tall" }
+  expect read(earlier_work) == family_of([model], [pass("R1", safety, model)])
+}
+
+test "second sources read back as they were written" (supplies: List<Part>) {
+  family = family_of([lamp_with("A", supplies.map(part => Text(part.text)), ["warm", "cool"])], [])
+  expect read(write(family)) == family
 }

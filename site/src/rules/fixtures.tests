@@ -20,10 +20,24 @@ pub const glare = Test { id: TestId("glare"), name: "Glare", standard: "G:2020",
 pub fn january(day: Int) -> Date { Date.of(2027, 1, day) else panic("January has 31 days") }
 
 pub fn lamp(name: Str, supply_part: Str, led_part: Str) -> Model {
+  lamp_with(name, [supply_part], [led_part])
+}
+
+pub fn lamp_with(name: Str, supply_parts: [Text], led_parts: [Text]) -> Model {
+  var model = Model { id: ModelId(name), name }
+  model.parts[supply] = supply_parts
+  model.parts[led] = led_parts
+  model
+}
+
+// The model's first part for each component, exactly as it's written.
+pub fn build_of(model: Model) -> Build {
   var build = Build {}
-  build.parts[supply] = supply_part
-  build.parts[led] = led_part
-  Model { id: ModelId(name), name, build }
+  for component, parts in model.parts {
+    if parts.first() is some(part) { build.parts[component] = part }
+  }
+
+  build
 }
 
 pub fn pass(number: Str, test: Test, model: Model, issued: Int = 10) -> Report {
@@ -33,7 +47,7 @@ pub fn pass(number: Str, test: Test, model: Model, issued: Int = 10) -> Report {
     test: test.id,
     standard: test.standard,
     sample: model.name,
-    build: model.build,
+    build: build_of(model),
     outcome: :passed,
     issued: january(issued),
   }

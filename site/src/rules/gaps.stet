@@ -23,7 +23,7 @@ pub fn describe(family: Family, test: Test, model: Model, day: Date) -> Gap {
     }
   }
 
-  blanks = test.relevant.filter(id => model.build.part(id) is none)
+  blanks = test.relevant.filter(id => model.sole_parts().part(id) is none)
   if not blanks.is_empty() {
     reason = "{model.name} has no part entered for {names(family, blanks)}."
     return Gap { headline: "Part not entered", needed, reason }
@@ -56,19 +56,19 @@ fn needed_report(family: Family, test: Test, model: Model) -> Text {
 // A pass counts only if it's issued after this day.
 pub fn last_failure(family: Family, test: Test, model: Model) -> Date? {
   claim every report in family.reports {
-    if policy.is_failure_of(report, test, model.build) {
+    if policy.is_failure_of(report, test, model.sole_parts()) {
       result is some(last) and report.issued <= last
     }
   }
 
   claim if result is some(last) {
     any report in family.reports {
-      policy.is_failure_of(report, test, model.build) and report.issued == last
+      policy.is_failure_of(report, test, model.sole_parts()) and report.issued == last
     }
   }
 
   family.reports
-    .filter(report => coverage.counts_against(report, test, model.build))
+    .filter(report => coverage.counts_against(report, test, model.sole_parts()))
     .map(report => report.issued)
     .max()
 }
@@ -76,7 +76,7 @@ pub fn last_failure(family: Family, test: Test, model: Model) -> Date? {
 // The model's parts that matter to the test, as in "Power supply PS-18 and Housing ABS".
 pub fn sample_parts(family: Family, test: Test, model: Model) -> Text {
   join_with_and(test.relevant.map(id => {
-    "{family.component_name(id)} {model.build.written_part(id).map(part => "“{part}”") else "(not entered)"}"
+    "{family.component_name(id)} {model.sole_parts().written_part(id).map(part => "“{part}”") else "(not entered)"}"
   }))
 }
 
@@ -108,7 +108,7 @@ pub fn reason(family: Family, review: Review, model: Model) -> Text {
 fn clause(family: Family, objection: Objection, report: Report, model: Model) -> Text {
   match objection {
     :differs(ids) => "was tested with " + join_with_and(ids.map(id => {
-      "{family.component_name(id)} “{report.build.written_part(id) else ""}” (not “{model.build.written_part(id) else ""}”)"
+      "{family.component_name(id)} “{report.build.written_part(id) else ""}” (not “{model.sole_parts().written_part(id) else ""}”)"
     }))
     :failed => "failed on {report.issued}"
     :overturned(by) => "is overturned by the failure in {by}"

@@ -34,6 +34,6 @@ fn deadline_on(family: Family, supported: [Model], last_day: Date) -> Deadline? 
 fn leaves_gap(family: Family, report: Report, model: Model, last_day: Date) -> Bool {
   test = family.test(report.test) else panic("a valid family has each report's test")
   next_day = last_day.plus_days(1) else return false
-  coverage.supports(family, report, test, model.build, last_day)
-    and not coverage.is_covered(family, test, model.build, next_day)
+  coverage.supports(family, report, test, model.sole_parts(), last_day)
+    and not coverage.is_covered(family, test, model.sole_parts(), next_day)
 }

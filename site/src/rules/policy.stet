@@ -34,7 +34,7 @@ pub spec fn stands_for(test: Test, tested: Build, build: Build) -> Bool {
 }
 
 pub spec fn is_testable(test: Test, model: Model) -> Bool {
-  test.relevant.size > 0 and every id in test.relevant { model.build.part(id) is not none }
+  test.relevant.size > 0 and every id in test.relevant { model.sole_parts().part(id) is not none }
 }
 
 spec fn is_same_standard(tested: Str, required: Str) -> Bool {
@@ -85,5 +85,5 @@ pub spec fn is_covered(family: Family, test: Test, build: Build, day: Date) -> B
 
 pub spec fn is_supported(family: Family, model: Model, day: Date) -> Bool {
   family.tests.size > 0
-    and every test in family.tests { is_covered(family, test, model.build, day) }
+    and every test in family.tests { is_covered(family, test, model.sole_parts(), day) }
 }

@@ -47,7 +47,7 @@ spec fn disagrees_with_its_model(report: Report, family: Family) -> Bool {
     and family.test(report.test) is some(test)
     and any component in family.components {
       test.relevant.has(component.id)
-        and policy.is_other_part(report.build, model.build, component.id)
+        and policy.is_other_part(report.build, model.sole_parts(), component.id)
     }
 }
 
@@ -55,7 +55,7 @@ fn about_parts(report: Report, family: Family) -> Question? {
   model = try family.model_named(report.sample)
   differences = standing.changed_since(family, report).map(component => {
     reported = report.build.written_part(component.id) else ""
-    built = model.build.written_part(component.id) else ""
+    built = model.sole_parts().written_part(component.id) else ""
     "{component.name} is “{reported}” in the report, but “{built}” in {model.name}."
   })
 

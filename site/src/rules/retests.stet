@@ -10,20 +10,20 @@ import ./validity
 pub data Retest { test: Test, sample: Model, covers: List<Model> }
 
 spec fn needs_retest(family: Family, test: Test, model: Model, day: Date) -> Bool {
-  policy.is_testable(test, model) and not policy.is_covered(family, test, model.build, day)
+  policy.is_testable(test, model) and not policy.is_covered(family, test, model.sole_parts(), day)
 }
 
 spec fn has_retest(retests: [Retest], test: Test, model: Model) -> Bool {
   any retest in retests {
-    retest.test == test and policy.stands_for(test, retest.sample.build, model.build)
+    retest.test == test and policy.stands_for(test, retest.sample.sole_parts(), model.sole_parts())
   }
 }
 
 // `covers` has each model that lacks the test and shares the sample's relevant parts, and no other.
 spec fn lists_its_models(retest: Retest, models: [Model], family: Family, day: Date) -> Bool {
   is_permutation(retest.covers, models.filter(model => {
-    not policy.is_covered(family, retest.test, model.build, day)
-      and policy.stands_for(retest.test, retest.sample.build, model.build)
+    not policy.is_covered(family, retest.test, model.sole_parts(), day)
+      and policy.stands_for(retest.test, retest.sample.sole_parts(), model.sole_parts())
   }))
 }
 
@@ -35,11 +35,13 @@ spec fn has_no_spare(retests: [Retest]) -> Bool {
 }
 
 spec fn are_twins(a: Retest, b: Retest) -> Bool {
-  a.test == b.test and policy.stands_for(a.test, a.sample.build, b.sample.build)
+  a.test == b.test and policy.stands_for(a.test, a.sample.sole_parts(), b.sample.sole_parts())
 }
 
 // No report can cover a model until the test's components and the model's parts have been entered.
-pub fn can_be_tested(test: Test, model: Model) -> Bool { are_alike(test, model.build, model.build) }
+pub fn can_be_tested(test: Test, model: Model) -> Bool {
+  are_alike(test, model.sole_parts(), model.sole_parts())
+}
 
 // Picks the first model of each distinct build. No report can stand for two of those, so there's no
 // shorter list.
@@ -50,20 +52,24 @@ fn samples_among(models: [Model], test: Test) -> List<Model> {
 
   claim every model in models {
     if policy.is_testable(test, model) {
-      any sample in result { policy.stands_for(test, sample.build, model.build) }
+      any sample in result {
+        policy.stands_for(test, sample.sole_parts(), model.sole_parts())
+      }
     }
   }
 
   claim every later in 0..result.size {
     every earlier in 0..later {
-      not policy.stands_for(test, result[earlier].build, result[later].build)
+      not policy.stands_for(test, result[earlier].sole_parts(), result[later].sole_parts())
     }
   }
 
   var samples = List<Model>()
   for model in models {
     if not can_be_tested(test, model) { continue }
-    if not samples.any(sample => are_alike(test, sample.build, model.build)) { samples.push(model) }
+    if not samples.any(sample => are_alike(test, sample.sole_parts(), model.sole_parts())) {
+      samples.push(model)
+    }
   }
 
   samples
@@ -80,18 +86,18 @@ fn retests_of(family: Family, test: Test, models: [Model], day: Date) -> List<Re
   claim every retest in result { models.has(retest.sample) }
   claim has_no_spare(result) and every retest in result { retest.test == test }
 
-  lacking = models.filter(model => not coverage.is_covered(family, test, model.build, day))
+  lacking = models.filter(model => not coverage.is_covered(family, test, model.sole_parts(), day))
 
   // The prover can't tell that comparing spellings always returns, but here it has.
   prove identical(
     lacking,
-    models.filter(model => not policy.is_covered(family, test, model.build, day)),
+    models.filter(model => not policy.is_covered(family, test, model.sole_parts(), day)),
   )
   samples_among(lacking, test).map(sample => {
     Retest {
       test,
       sample,
-      covers: lacking.filter(model => are_alike(test, sample.build, model.build)),
+      covers: lacking.filter(model => are_alike(test, sample.sole_parts(), model.sole_parts())),
     }
   })
 }
@@ -160,16 +166,18 @@ pub proof fn a_pass_keeps_the_promise(
 ) {
   require lists_its_models(retest, family.models, family, day)
   claim every report in later.reports {
-    if policy.is_evidence(later, report, retest.test, retest.sample.build, later_day) {
+    if policy.is_evidence(later, report, retest.test, retest.sample.sole_parts(), later_day) {
       every model in retest.covers {
-        policy.is_evidence(later, report, retest.test, model.build, later_day)
+        policy.is_evidence(later, report, retest.test, model.sole_parts(), later_day)
       }
     }
   }
 
   // No rule can tell the sample from a model on its list.
   prove every model in retest.covers {
-    every id in retest.test.relevant { model.build.part(id) == retest.sample.build.part(id) }
+    every id in retest.test.relevant {
+      model.sole_parts().part(id) == retest.sample.sole_parts().part(id)
+    }
   }
 }
 

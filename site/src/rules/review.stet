@@ -21,17 +21,19 @@ fn objections(
   day: Date,
 ) -> List<Objection> {
   claim if report.test == test.id {
-    result.is_empty() == policy.is_evidence(family, report, test, model.build, day)
+    result.is_empty() == policy.is_evidence(family, report, test, model.sole_parts(), day)
   }
 
-  different = test.relevant.filter(id => coverage.link(report.build, model.build, id) == :different)
-  unknown = test.relevant.filter(id => coverage.link(report.build, model.build, id) == :unknown)
+  different =
+    test.relevant.filter(id => coverage.link(report.build, model.sole_parts(), id) == :different)
+  unknown =
+    test.relevant.filter(id => coverage.link(report.build, model.sole_parts(), id) == :unknown)
   failure = family.reports.first_where(
-    other => coverage.overturns(other, report, test, model.build)
+    other => coverage.overturns(other, report, test, model.sole_parts())
   )?.number
 
   // A failure that counts against the model isn't another build's, however its parts are spelled.
-  is_shared_failure = coverage.counts_against(report, test, model.build)
+  is_shared_failure = coverage.counts_against(report, test, model.sole_parts())
   var found = List<Objection>()
   if not different.is_empty() and not is_shared_failure { found.push(:differs(different)) }
   if report.outcome == :failed { found.push(:failed) }

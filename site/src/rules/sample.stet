@@ -45,7 +45,7 @@ pub fn Sample.rename(edit self, name: Str, family: Family) {
       == if @is_vouched_for(id) {
         (old self).build.parts.get(id)
       } else if family.model_named(name) is some(model) {
-        model.build.parts.get(id)
+        model.sole_parts().parts.get(id)
       } else {
         none
       }
@@ -53,7 +53,7 @@ pub fn Sample.rename(edit self, name: Str, family: Family) {
 
   @name = name
   if @is_saved { return }
-  var build = family.model_named(name)?.build else Build {}
+  var build = family.model_named(name)?.sole_parts() else Build {}
   for id, part in @typed { build.parts[id] = part }
   @build = build
 }

@@ -1,26 +1,26 @@
-import ./fixtures { family_of, lamp, led, supply }
+import ./fixtures { build_of, family_of, lamp, led, supply }
 
 const a = lamp("A", "12 W", "warm")
 const b = lamp("B1", "18 W", "cool")
 const lamps = family_of([a, b], [])
 
 test "a name that's typed a letter at a time ends with its own model's parts" {
-  var sample = Sample("A", a.build, is_saved: false)
+  var sample = Sample("A", build_of(a), is_saved: false)
   for name in ["", "B"] {
     sample.rename(name, lamps)
     expect sample.build == Build {}
   }
 
   sample.rename("B1", lamps)
-  expect sample.build == b.build
+  expect sample.build == build_of(b)
 }
 
 test "a typed part stays, even if it's blank or is what the page had filled in" {
   part = each("9 W", "12 W", "")
-  var sample = Sample("A", a.build, is_saved: false)
+  var sample = Sample("A", build_of(a), is_saved: false)
   sample.type_part(supply, part)
   sample.rename("B1", lamps)
-  expect sample.build == lamp("B1", part, "cool").build
+  expect sample.build == build_of(lamp("B1", part, "cool"))
 }
 
 test "a part that a saved report left blank isn't filled in" {

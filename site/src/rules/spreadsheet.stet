@@ -40,11 +40,11 @@ fn fill(edit model: Model, columns: [Column], cells: [Text]) {
   for i, column in columns {
     match column {
       :description => model.description = cells[i]
-      :component(id) => model.build.parts[id] = cells[i]
+      :component(id) => model.parts[id] = [cells[i]]
     }
   }
 
-  model.build = model.build.trimmed()
+  model = model.tidied()
 }
 
 // Returns the headings and at least one more row, all of the same length.

@@ -17,10 +17,10 @@ test "new models and components are added" {
   family = merged("Model,Description,Arm\nB,Tall,18\" steel")
   expect family.components.map(it => it.name) == ["Power supply", "LED", "Arm"]
   expect family.models[1].description == "Tall"
-  expect family.models[1].build.part(family.components[2].id) == "18\" steel"
+  expect family.models[1].sources(family.components[2].id) == ["18\" steel"]
 }
 
-expect merged("Model,LED\nA,").models[0].build.parts.values() == ["12 W"]
+expect merged("Model,LED\nA,").models[0].parts.values() == [["12 W"]]
 expect merged("Model,LED\nA,tbd").models == [lamp("A", "12 W", "tbd")]
 expect merged("Model,LED") fails Problem { .. }
 expect merged("Model,LED\nA,warm,dim") fails Problem { .. }
@@ -58,7 +58,7 @@ test "cells copied from a spreadsheet stay whole, whatever punctuation is in the
   cell = "x" + marks.map(mark => "{mark.text}x").join("")
   family = merged("{each("Model", "\nModel", "", "Model, type")}\t{cell}\nA\t{cell}")
   expect family.components.map(it => it.name) == ["Power supply", "LED", cell]
-  expect family.models.size == 1 and family.models[0].build.part(family.components[2].id) == cell
+  expect family.models.size == 1 and family.models[0].sources(family.components[2].id) == [cell]
 }
 
 test "cells may be split by commas or semicolons instead, even if tabs line them up" {

@@ -11,7 +11,7 @@ import ./report_form { new_report }
 
 pub view Inspector(model: Model, test: Test) {
   live reviews = review.reviews(workspace.family, test, model, workspace.day)
-  live cited = coverage.evidence(workspace.family, test, model.build, workspace.day)
+  live cited = coverage.evidence(workspace.family, test, model.sole_parts(), workspace.day)
   live nearest = if @cited is none { @reviews.first()?.report } else { @cited }
   live others = @reviews.filter(it => it.report != @nearest)
 
@@ -55,7 +55,8 @@ pub view Inspector(model: Model, test: Test) {
 view Chain(report: Report, model: Model, test: Test) {
   live components = workspace.family.components
   live harmless = @components.filter(it => {
-    not test.relevant.has(it.id) and coverage.link(report.build, model.build, it.id) == :different
+    not test.relevant.has(it.id)
+      and coverage.link(report.build, model.sole_parts(), it.id) == :different
   })
 
   <div class="chain">
@@ -75,7 +76,7 @@ view Chain(report: Report, model: Model, test: Test) {
 }
 
 view ChainLink(report: Report, model: Model, component: ComponentId) {
-  live link = coverage.link(report.build, model.build, component)
+  live link = coverage.link(report.build, model.sole_parts(), component)
 
   <div class="pair" class.is-covered={@link == :identical} class.is-gap={@link != :identical}>
     <small>{workspace.family.component_name(component)}</small>
@@ -87,7 +88,7 @@ view ChainLink(report: Report, model: Model, component: ComponentId) {
         aria-label={@link.name}
       />
     </span>
-    <span class="part">{model.build.written_part(component) else "Not entered"}</span>
+    <span class="part">{model.sole_parts().written_part(component) else "Not entered"}</span>
   </div>
 }
 

@@ -1,6 +1,6 @@
 import page
 import unicode
-import ../rules/family { ComponentId, Model, ModelId }
+import ../rules/family { Build, ComponentId, Model, ModelId }
 import ../workspace
 import ./editor { Editor, Removal }
 import ./part_fields { PartFields }
@@ -22,8 +22,8 @@ pub view ModelForm(start: Model, focused: ComponentId?) {
     id: start.id,
     name: unicode.trim(@draft.name),
     description: unicode.trim(@draft.description),
-    build: @draft.build.trimmed(),
-  }
+    parts: @draft.parts,
+  }.tidied()
 
   <Editor
     title={if start.name == "" { "Add a model" } else { "Edit {start.name}" }}
@@ -35,9 +35,9 @@ pub view ModelForm(start: Model, focused: ComponentId?) {
       <label>"Description" <input value={edit @draft.description} placeholder="Optional"/></label>
     </div>
     <PartFields
-      build={@draft.build}
+      build={Build { parts: Map.of(@draft.parts.keys(), id => (id, @draft.parts[id][0])) }}
       focused={focused}
-      on.enter={@draft.build.parts[value.component] = value.part}
+      on.enter={@draft.parts[value.component] = [value.part]}
     />
     <small class="muted">
       "Include the revision in each part. If the model has no such part, write “None”, since a blank, “TBD” or “?” matches nothing."

@@ -95,10 +95,10 @@ const hue_count = 6
 
 // Identical parts have the same color, so that the family's groups can be seen down a column.
 view Part(model: Model, component: Component) {
-  live written = model.build.written_part(component.id)
+  live written = model.sole_parts().written_part(component.id)
 
   // A placeholder such as "TBD" is a blank, but it isn't lost.
-  live typed = spelling.plain(model.build.parts.get(component.id) else "")
+  live typed = spelling.plain(model.sole_parts().parts.get(component.id) else "")
   live note = if @typed == "" { "" } else { " ({@typed})" }
 
   <button
@@ -107,7 +107,7 @@ view Part(model: Model, component: Component) {
     on.click={editors.open(:model(model, component.id))}
   >
     if @written is some(written)
-        and model.build.part(component.id) is some(part)
+        and model.sole_parts().part(component.id) is some(part)
         and workspace.family.parts_in_use(component.id).find(part) is some(rank) {
       <span class="badge hue-{rank % hue_count + 1}">{written}</span>
     } else {
@@ -121,7 +121,7 @@ view VariantButton(model: Model) {
     class="ghost icon small"
     aria-label="Add a variant of {model.name}"
     data-tip="Add a variant"
-    on.click={editors.open(:model(Model { ..new_model(), build: model.build }, none))}
+    on.click={editors.open(:model(Model { ..new_model(), parts: model.parts }, none))}
   >
     <Icon name={icons.copy_plus}/>
   </button>

@@ -16,7 +16,8 @@ pub view ReplacementForm(start: ComponentId) {
   var before = first_part(start)
   var after = ""
   live change = Change.replace_part(@component, @before, unicode.trim(@after))
-  live users = workspace.family.models.filter(model => model.build.part(@component) == @before)
+  live users =
+    workspace.family.models.filter(model => model.sole_parts().part(@component) == @before)
 
   fn choose_component(id: ComponentId) { (@component, @before, @after) = (id, first_part(id), "") }
 

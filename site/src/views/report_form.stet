@@ -13,7 +13,7 @@ pub fn new_report(test: Test, sample: read Model?) -> ReportDraft {
     test: test.id,
     standard: test.standard,
     sample: sample?.name else "",
-    build: sample?.build else Build {},
+    build: sample?.sole_parts() else Build {},
   }
 }
 
@@ -109,12 +109,12 @@ view SampleFields(edit sample: Sample) {
     <PartFields build={@sample.build} on.enter={@sample.type_part(value.component, value.part)}/>
     if @named is some(model)
         and workspace.family.components.any(
-          it => model.build.part(it.id) != @sample.build.part(it.id)
+          it => model.sole_parts().part(it.id) != @sample.build.part(it.id)
         ) {
       <button
         type="button"
         class="link"
-        on.click={@sample = Sample(model.name, model.build, is_saved: false)}
+        on.click={@sample = Sample(model.name, model.sole_parts(), is_saved: false)}
       >
         "Use the parts that {model.name} has now"
       </button>

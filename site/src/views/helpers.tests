@@ -24,3 +24,21 @@ pub fn open_screen(title: Str) -> BrowserTab {
   tab.click(role(:tab, title))
   tab
 }
+
+// Adds the parts to those in the open model's form, which has one for the component.
+pub fn add_sources(tab: BrowserTab, component: Str, parts: [Str]) {
+  for i, part in parts {
+    tab.click("Add a source for {component}")
+    tab.type(role(:field, "{component}, source {i + 2}"), part)
+    tab.press("tab")
+  }
+}
+
+// Opens the example, and gives one model a second source for each of these components.
+pub fn open_with_sources(model: Str, sources: [(Str, Str)]) -> BrowserTab {
+  tab = open_screen("Models")
+  tab.click("Edit {model}")
+  for (component, part) in sources { add_sources(tab, component, [part]) }
+  tab.click("Save")
+  tab
+}

@@ -1,8 +1,9 @@
-// The models, and the part that each has for every component.
+// The models, and the parts that each may have for every component.
 import fields
 import icons { Icon }
+import unicode
 import extra/data_table
-import ../rules/family { Component, Model, ModelId }
+import ../rules/family { Component, ComponentId, Model, ModelId }
 import ../rules/spelling
 import ../workspace
 import ./component_form { new_component }
@@ -74,7 +75,7 @@ view ModelsTable() {
     view cell(line, field) {
       model = workspace.family.model(ModelId(line.id)) else return
       if @components.first_where(it => field_of(it) == field) is some(component) {
-        <Part model={model} component={component}/>
+        <Parts model={model} component={component}/>
       } else if field == "name" {
         <button
           class="link"
@@ -91,29 +92,42 @@ view ModelsTable() {
   </data_table.Table>
 }
 
-const hue_count = 6
-
-// Identical parts have the same color, so that the family's groups can be seen down a column.
-view Part(model: Model, component: Component) {
-  live written = model.sole_parts().written_part(component.id)
-
-  // A placeholder such as "TBD" is a blank, but it isn't lost.
-  live typed = spelling.plain(model.sole_parts().parts.get(component.id) else "")
-  live note = if @typed == "" { "" } else { " ({@typed})" }
+view Parts(model: Model, component: Component) {
+  live entered = model.sources(component.id)
+  live sources: List<Text> = if @entered.is_empty() { [""] } else { @entered }
+  live spoken = @sources.map(source => {
+    if spelling.known_part(source) is none {
+      "not entered{note_on(source)}"
+    } else {
+      Text(unicode.trim(source))
+    }
+  })
 
   <button
     class="plain part"
-    aria-label="{component.name} of {model.name}: {@written else "not entered{@note}"}"
+    aria-label="{component.name} of {model.name}: {@spoken.join(", ")}"
     on.click={editors.open(:model(model, component.id))}
   >
-    if @written is some(written)
-        and model.sole_parts().part(component.id) is some(part)
-        and workspace.family.parts_in_use(component.id).find(part) is some(rank) {
-      <span class="badge hue-{rank % hue_count + 1}">{written}</span>
-    } else {
-      <span class="badge blank">"Not entered{@note}"</span>
-    }
+    for source in @sources { <PartBadge source={source} component={component.id}/> }
   </button>
+}
+
+// A placeholder such as "TBD" is a blank, but it isn't lost.
+fn note_on(blank: Str) -> Text {
+  typed = spelling.plain(blank)
+  if typed == "" { "" } else { " ({typed})" }
+}
+
+const hue_count = 6
+
+// Identical parts have the same color, so that the family's groups can be seen down a column.
+view PartBadge(source: Str, component: ComponentId) {
+  if spelling.known_part(source) is some(part)
+      and workspace.family.parts_in_use(component).find(part) is some(rank) {
+    <span class="badge hue-{rank % hue_count + 1}">{unicode.trim(source)}</span>
+  } else {
+    <span class="badge blank">"Not entered{note_on(source)}"</span>
+  }
 }
 
 view VariantButton(model: Model) {

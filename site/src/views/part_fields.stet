@@ -37,14 +37,13 @@ pub view SuggestingField(
 
 pub data Entry { component: ComponentId, part: Text }
 
-pub view PartFields(build: Build, on.enter: Entry, focused: ComponentId? = none) {
+pub view PartFields(build: Build, on.enter: Entry) {
   <div class="fields">
     for component in workspace.family.components {
       <SuggestingField
         label={component.name}
         text={build.parts.get(component.id) else ""}
         known={workspace.family.known_parts(component.id)}
-        autofocus={focused == component.id}
         on.input={on.enter(Entry { component: component.id, part: value })}
         on.pick={on.enter(Entry { component: component.id, part: value })}
       />

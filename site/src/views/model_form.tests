@@ -1,0 +1,39 @@
+import test_tabs { css, role }
+import ./helpers { add_sources, first_seven, open_screen, open_with_sources, supported }
+
+with test_tabs
+
+test "each of a component's parts has its own field and badge, and emptying a field drops it" {
+  tab = open_screen("Models")
+  tab.click("Edit A-100")
+  add_sources(tab, "Power supply", [" PS-15", "PS-16 or PS-17", "TBD"])
+  tab.click("Add a source for Finish")
+  expect tab.is_focused(role(:field, "Finish, source 2"))
+  tab.click("Save")
+  expect tab.texts(css("[aria-label^='Power supply of A-100'] .badge"))
+    == ["PS-12", "PS-15", "PS-16 or PS-17", "Not entered (TBD)"]
+
+  tab.click("Edit A-100")
+  expect tab.value(role(:field, "Power supply, source 3")) == "PS-16 or PS-17"
+  tab.type(role(:field, "Power supply"), "")
+  tab.press("enter")
+  expect tab.is_visible("Power supply of A-100: PS-15, PS-16 or PS-17, not entered (TBD)")
+}
+
+test "a second supply that's empty, or identical to the first, changes nothing" {
+  tab = open_with_sources("A-100", [("Power supply", each("", "PS\u{2011}12"))])
+  expect tab.count(css("dialog")) == 0 and tab.is_disabled("Undo")
+  expect tab.is_visible("Power supply of A-100: PS-12") and supported(tab) == first_seven
+}
+
+test "second sources survive Undo and a reload, and a variant starts with them" {
+  tab = open_with_sources("A-100", [("Power supply", "PS-15")])
+  tab.click("Undo")
+  expect tab.is_visible("Power supply of A-100: PS-12")
+  tab.click("Redo")
+  tab.reload()
+  tab.click(role(:tab, "Models"))
+  expect tab.is_visible("Power supply of A-100: PS-12, PS-15")
+  tab.click("Add a variant of A-100")
+  expect tab.value(role(:field, "Power supply, source 2")) == "PS-15"
+}

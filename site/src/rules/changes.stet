@@ -29,7 +29,10 @@ pub fn applied(take family: Family, change: Change) -> Family {
   claim if succeeds { keeps_the_record(change, old family.reports, result.reports) }
   claim if succeeds { updates_the_models(change, old family.models, result.models) }
   claim if succeeds { updates_the_tests(change, old family.tests, result.tests) }
-  claim if succeeds { validity.is_unambiguous(result) }
+  claim if succeeds {
+    validity.is_unambiguous(result) and validity.is_within_limit(result)
+  }
+
   claim if succeeds and change is :remove_component(_) { declares_no_more(old family, result) }
 
   refuse_twin_name(family, change)

@@ -118,7 +118,13 @@ pub fn Model.sources(self, component: ComponentId) -> List<Text> {
   kept
 }
 
-// Those of them that somebody knows, as the rules compare them.
+// A model with no source is still built with something, which is a blank.
+pub fn Model.choices(self, component: ComponentId) -> List<Text> {
+  sources = @sources(component)
+  if sources.is_empty() { [""] } else { sources }
+}
+
+// The sources that somebody knows, as the rules compare them.
 pub fn Model.known_parts(self, component: ComponentId) -> List<Text> {
   @sources(component).filter_map(source => spelling.known_part(source))
 }

@@ -6,7 +6,9 @@ import ./validity { Problem }
 pub fn write(family: Family) -> Text { json.encode(family) }
 
 pub fn read(text: Str) -> Family {
-  claim if succeeds { validity.is_unambiguous(result) }
+  claim if succeeds {
+    validity.is_unambiguous(result) and validity.is_within_limit(result)
+  }
 
   family = json.decode<Family>(text) catch _ {
     fail Problem { message: "It isn't a product family saved from this page." }
@@ -17,7 +19,9 @@ pub fn read(text: Str) -> Family {
 }
 
 pub fn try_read(text: Str) -> Family? {
-  claim if result is some(found) { validity.is_unambiguous(found) }
+  claim if result is some(found) {
+    validity.is_unambiguous(found) and validity.is_within_limit(found)
+  }
 
   family = read(text) catch _ { return none }
   family

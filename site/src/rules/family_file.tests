@@ -1,7 +1,8 @@
 import ./declaration
 import ./family { Component, Model, Report, Test }
 import ./fixtures {
-  Part, ReportSketch, failure, family_of, glare, january, lamp, lamp_with, pass, safety, sketched,
+  Part, ReportSketch, failure, family_of, glare, january, lamp, lamp_with, numbered, pass, safety,
+  sketched,
 }
 
 // Whether a lamp with this supply is declared, once its family has been through a file.
@@ -107,4 +108,10 @@ test "work from before second sources opens, and “PS-12 or PS-15” is one par
 test "second sources read back as they were written" (supplies: List<Part>) {
   family = family_of([lamp_with("A", supplies.map(part => Text(part.text)), ["warm", "cool"])], [])
   expect read(write(family)) == family
+}
+
+test "a file that gives a model more than 32 builds is refused" {
+  expect read(write(family_of([lamp_with("A", ["p"], numbered(33))], []))) fails Problem {
+    message: "A would have more than 32 builds for Glare, which is the limit.",
+  }
 }

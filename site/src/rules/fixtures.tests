@@ -102,3 +102,6 @@ pub fn sketched(builds: [(Part, Part)], sketches: [ReportSketch]) -> Family {
 
   family
 }
+
+// Different parts, as many as are asked for.
+pub fn numbered(count: Int) -> List<Text> { List.filled_by(count, i => "N{i}") }

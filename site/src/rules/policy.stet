@@ -33,6 +33,21 @@ pub spec fn stands_for(test: Test, tested: Build, build: Build) -> Bool {
   test.relevant.size > 0 and every id in test.relevant { is_same_part(tested, build, id) }
 }
 
+// The build's part is one of the model's, or is unknown as one of the model's is.
+pub spec fn may_have(model: Model, build: Build, component: ComponentId) -> Bool {
+  any choice in model.choices(component) { spelling.known_part(choice) == build.part(component) }
+}
+
+// The factory may make this lamp, as far as the test can tell.
+pub spec fn is_build_of(build: Build, model: Model, test: Test) -> Bool {
+  every id in test.relevant { may_have(model, build, id) }
+}
+
+// No rule can tell these builds apart by these components, though some of their parts may be blank.
+pub spec fn agree_on(components: [ComponentId], a: Build, b: Build) -> Bool {
+  every id in components { a.part(id) == b.part(id) }
+}
+
 pub spec fn is_testable(test: Test, model: Model) -> Bool {
   test.relevant.size > 0 and every id in test.relevant { model.sole_parts().part(id) is not none }
 }

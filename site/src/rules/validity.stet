@@ -1,5 +1,6 @@
 // What makes a family fit to keep. Every change is held to this, and so is every file that's read.
 import unicode
+import ./builds
 import ./family { Family, Report, Test }
 import ./spelling
 
@@ -14,8 +15,14 @@ pub spec fn is_unambiguous(family: Family) -> Bool {
     and family.reports.all_distinct(report => report.id)
 }
 
+pub spec fn is_within_limit(family: Family) -> Bool {
+  every test in family.tests {
+    every model in family.models { builds.combinations(model, test.relevant) <= 32 }
+  }
+}
+
 pub fn validate(family: Family) {
-  claim if succeeds { is_unambiguous(family) }
+  claim if succeeds { is_unambiguous(family) and is_within_limit(family) }
 
   validate_names(family.components.map(it => it.name), "component")
   validate_names(family.models.map(it => it.name), "model")
@@ -29,6 +36,8 @@ pub fn validate(family: Family) {
     }
   }
 
+  validate_builds(family)
+
   // One lab report often has results for several tests or samples, so a number may be repeated.
   var results = Set<(Text, Text, Text)>()
   for report in family.reports {
@@ -37,6 +46,18 @@ pub fn validate(family: Family) {
       (unicode.name_key(report.number), Text(report.test), unicode.name_key(report.sample))
     ) {
       fail Problem { message: "{report.number} is already entered for this test and sample." }
+    }
+  }
+}
+
+fn validate_builds(family: Family) {
+  claim succeeds == is_within_limit(family)
+
+  for test in family.tests {
+    if family.models.first_where(model => not builds.is_within_limit(model, test)) is some(model) {
+      fail Problem {
+        message: "{model.name} would have more than {builds.limit} builds for {test.name}, which is the limit.",
+      }
     }
   }
 }

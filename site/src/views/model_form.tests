@@ -37,3 +37,28 @@ test "second sources survive Undo and a reload, and a variant starts with them" 
   tab.click("Add a variant of A-100")
   expect tab.value(role(:field, "Power supply, source 2")) == "PS-15"
 }
+
+test "32 builds are saved, but neither a part nor a tick that would make more" {
+  set_time_limit(120s)
+  tab = open_screen("Models")
+  tab.click("Edit A-100")
+  add_sources(tab, "Power supply", ["P2", "P3", "P4"])
+  add_sources(tab, "Control board", ["C2", "C3", "C4", "C5", "C6", "C7", "C8"])
+  add_sources(tab, "Finish", ["Red"])
+  tab.click("Save")
+  expect tab.is_visible("Finish of A-100: White, Red")
+  saved = tab.stored(:unsent, "family")
+
+  tab.click("Edit A-100")
+  tab.click("Add a source for Power supply")
+  tab.type(role(:field, "Power supply, source 5"), "P5")
+  tab.press("enter")
+  expect tab.texts(css("form [role=alert]"))
+    == ["A-100 would have more than 32 builds for Electrical safety, which is the limit."]
+  tab.click("Cancel")
+
+  tab.click("Tests")
+  tab.click("Finish affects Immunity")
+  expect tab.is_visible("A-100 would have more than 32 builds for Immunity, which is the limit.")
+  expect not tab.is_checked("Finish affects Immunity") and tab.stored(:unsent, "family") == saved
+}

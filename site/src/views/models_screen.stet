@@ -93,8 +93,7 @@ view ModelsTable() {
 }
 
 view Parts(model: Model, component: Component) {
-  live entered = model.sources(component.id)
-  live sources: List<Text> = if @entered.is_empty() { [""] } else { @entered }
+  live sources = model.choices(component.id)
   live spoken = @sources.map(source => {
     if spelling.known_part(source) is none {
       "not entered{note_on(source)}"

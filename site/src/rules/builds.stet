@@ -1,0 +1,64 @@
+// The combinations of a model's parts that one test has to cover.
+import ./family { Build, ComponentId, Model, Test }
+import ./policy
+
+// For one model in one test.
+pub const limit = 32
+
+// Each build has just the components that affect the test.
+pub fn of(model: Model, test: Test) -> List<Build> {
+  claim result.size == combinations(model, test.relevant)
+  claim every build in result { policy.is_build_of(build, model, test) }
+  claim every possible: Build {
+    if policy.is_build_of(possible, model, test) {
+      any build in result { policy.agree_on(test.relevant, build, possible) }
+    }
+  }
+
+  claim every later in 0..result.size {
+    every earlier in 0..later { not policy.stands_for(test, result[earlier], result[later]) }
+  }
+
+  var builds: List<Build> = [Build {}]
+  for at, component in test.relevant {
+    // A file may list a component twice.
+    if test.relevant[..at].has(component) { continue }
+    builds = with_each(builds, component, model.choices(component))
+  }
+
+  builds
+}
+
+fn with_each(builds: [Build], component: ComponentId, choices: [Text]) -> List<Build> {
+  var fitted = List<Build>()
+  for build in builds {
+    for choice in choices { fitted.push(with_part(build, component, choice)) }
+  }
+
+  fitted
+}
+
+fn with_part(take build: Build, component: ComponentId, part: Str) -> Build {
+  build.parts[component] = part
+  build
+}
+
+pub spec fn combinations(model: Model, components: [ComponentId]) -> Int {
+  last = components.last() else return 1
+  others = components[..components.size - 1]
+  combinations(model, others) * if others.has(last) { 1 } else { model.choices(last).size }
+}
+
+// This lists no builds, since a paste or a file could have billions.
+pub fn is_within_limit(model: Model, test: Test) -> Bool {
+  claim result == (combinations(model, test.relevant) <= limit)
+
+  var count = 1
+  for at, component in test.relevant {
+    if test.relevant[..at].has(component) { continue }
+    count *= model.choices(component).size
+    if count > limit { return false }
+  }
+
+  true
+}

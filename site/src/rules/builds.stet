@@ -5,19 +5,23 @@ import ./policy
 // For one model in one test.
 pub const limit = 32
 
+// Each lamp that the factory may make is listed, and none is listed twice.
+pub spec fn are_all(builds: [Build], model: Model, test: Test) -> Bool {
+  (every build in builds { policy.is_build_of(build, model, test) })
+    and (every possible: Build {
+      if policy.is_build_of(possible, model, test) {
+        any build in builds { policy.agree_on(test.relevant, build, possible) }
+      }
+    })
+    and every later in 0..builds.size {
+      every earlier in 0..later { not policy.stands_for(test, builds[earlier], builds[later]) }
+    }
+}
+
 // Each build has just the components that affect the test.
 pub fn of(model: Model, test: Test) -> List<Build> {
+  claim are_all(result, model, test)
   claim result.size == combinations(model, test.relevant)
-  claim every build in result { policy.is_build_of(build, model, test) }
-  claim every possible: Build {
-    if policy.is_build_of(possible, model, test) {
-      any build in result { policy.agree_on(test.relevant, build, possible) }
-    }
-  }
-
-  claim every later in 0..result.size {
-    every earlier in 0..later { not policy.stands_for(test, result[earlier], result[later]) }
-  }
 
   var builds: List<Build> = [Build {}]
   for at, component in test.relevant {

@@ -1,7 +1,8 @@
 // The declaration's annex, which lists each report once, with the models that rest on it.
 import time { Date }
 import ./declaration { Assessment }
-import ./family { Family, Model, Report, Test }
+import ./family { Build, Family, Model, Report, Test }
+import ./gaps
 import ./policy
 import ./validity
 
@@ -45,7 +46,7 @@ spec fn is_from_draft(declared: [Assessment], family: Family, day: Date) -> Bool
   validity.is_unambiguous(family) and declaration.are_the_supported(declared, family, day)
 }
 
-// The row names only declared models, once each, and its report is evidence for all of them.
+// The row names only declared models, once each, and its report is evidence for a build of each.
 spec fn is_true(row: Citation, family: Family, day: Date) -> Bool {
   family.tests.has(row.test)
     and policy.is_on_file(family, row.report)
@@ -65,21 +66,36 @@ spec fn is_rightly_named(
   any model in family.models {
     model.name == name
       and policy.is_supported(family, model, day)
-      and policy.is_evidence(family, report, test, model.sole_parts(), day)
+      and policy.is_build_of(report.build, model, test)
+      and policy.is_evidence(family, report, test, report.build, day)
   }
 }
 
 spec fn has_each_model(rows: [Citation], test: Test, family: Family, day: Date) -> Bool {
   every model in family.models {
-    if policy.is_supported(family, model, day) { has_row(rows, test, model) }
+    if policy.is_supported(family, model, day) { has_each_build(rows, test, model, family, day) }
   }
 }
 
-spec fn has_row(rows: [Citation], test: Test, model: Model) -> Bool {
-  any row in rows { row.test == test and row.models.has(model.name) }
+spec fn has_each_build(
+  rows: [Citation],
+  test: Test,
+  model: Model,
+  family: Family,
+  day: Date,
+) -> Bool {
+  every build: Build {
+    if policy.is_build_of(build, model, test) {
+      any row in rows {
+        row.test == test
+          and row.models.has(model.name)
+          and policy.is_evidence(family, row.report, test, build, day)
+      }
+    }
+  }
 }
 
-// No report has two rows, and no model is in two rows for one test.
+// No report has two rows, and no model is in two rows for one build of one test.
 spec fn has_no_repeats(rows: [Citation]) -> Bool {
   every later in 0..rows.size {
     every earlier in 0..later { are_apart(rows[earlier], rows[later]) }
@@ -88,7 +104,9 @@ spec fn has_no_repeats(rows: [Citation]) -> Bool {
 
 spec fn are_apart(a: Citation, b: Citation) -> Bool {
   a.report.id != b.report.id
-    and (a.test.id != b.test.id or every name in a.models { not b.models.has(name) })
+    and (a.test.id != b.test.id
+      or not policy.stands_for(a.test, a.report.build, b.report.build)
+      or every name in a.models { not b.models.has(name) })
 }
 
 fn rows_for(family: Family, position: Int, declared: [Assessment], day: Date) -> List<Citation> {
@@ -110,7 +128,9 @@ fn rows_for(family: Family, position: Int, declared: [Assessment], day: Date) ->
       every row in rows { is_true(row, family, day) }
     }
 
-    invariant every done in 0..at { has_row(rows, test, declared[done].model) }
+    invariant every done in 0..at {
+      has_each_build(rows, test, declared[done].model, family, day)
+    }
 
     // The models still to come aren't named yet, so none is named twice.
     invariant if is_ready {
@@ -119,14 +139,23 @@ fn rows_for(family: Family, position: Int, declared: [Assessment], day: Date) ->
       }
     }
 
-    report =
-      entry.findings[position].report else panic("a declared model has a report for every test")
-    if rows.find_where(row => row.report.id == report.id) is some(found) {
-      rows[found].models.push(entry.model.name)
-    } else {
-      rows.push(Citation { test, report, models: [entry.model.name] })
+    for cover in entry.findings[position].covers {
+      report = cover.report else panic("a declared model has a report for every build")
+      if rows.find_where(row => row.report.id == report.id) is some(found) {
+        rows[found].models.push(entry.model.name)
+      } else {
+        rows.push(Citation { test, report, models: [entry.model.name] })
+      }
     }
   }
 
   rows
+}
+
+// The row's models, under the parts that tell this build from their others. Those that have no
+// other build come under "".
+pub fn Citation.models_by_build(self, family: Family) -> Map<Text, List<Model>> {
+  family.models
+    .filter(model => @models.has(model.name))
+    .group_by(model => gaps.telling_parts(family, @test, model, @report.build))
 }

@@ -1,4 +1,4 @@
-import ./fixtures { family_of, glare, january, lamp, pass, safety }
+import ./fixtures { family_of, glare, january, lamp, lamp_with, pass, safety }
 
 const a = lamp("A", "12 W", "warm")
 const b = lamp("B", "18 W", "warm")
@@ -24,3 +24,10 @@ test "results that share a lab's number keep their own rows" {
 }
 
 expect annex(family_of([a], [])).is_empty()
+
+test "each build of a model is cited once, with the newest of its reports" {
+  reports = [pass("S1", safety, a), pass("S2", safety, b), pass("S3", safety, b, issued: 11)]
+  models = [a, lamp_with("C", ["18 W", "12 W"], ["warm"])]
+  expect annex(family_of(models, reports + [pass("G1", glare, a)]))
+    == ["Safety, S1 on A: A C", "Safety, S3 on B: C", "Glare, G1 on A: A C"]
+}

@@ -1,6 +1,7 @@
 // Decides whether a report is evidence for a model. policy.stet says what the answer has to be.
 import time { Date }
-import ./family { Build, ComponentId, Family, Report, Test }
+import ./builds
+import ./family { Build, ComponentId, Family, Model, Report, Test }
 import ./policy
 import ./spelling
 
@@ -72,6 +73,12 @@ pub fn is_covered(family: Family, test: Test, build: Build, day: Date) -> Bool {
   claim result == policy.is_covered(family, test, build, day)
 
   family.reports.any(report => supports(family, report, test, build, day))
+}
+
+pub fn is_model_covered(family: Family, test: Test, model: Model, day: Date) -> Bool {
+  claim result == policy.is_model_covered(family, test, model, day)
+
+  builds.of(model, test).all(build => is_covered(family, test, build, day))
 }
 
 // Returns the newest report that supports the build in this test.

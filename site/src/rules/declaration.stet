@@ -1,44 +1,56 @@
 // Sorts the family's models into those that can be declared and those that are left out.
 import time { Date }
+import ./builds
 import ./coverage
 import ./family { Build, ComponentId, Family, Model, Report, Test }
 import ./policy
 import ./spelling
 
-// One required test of one model, with the report that covers it, if there is one.
-pub data Finding { test: Test, report: Report? }
+// One build, with the report that covers it, if there is one.
+pub data Cover { build: Build, report: Report? }
+
+// One required test of one model, with each of the model's builds for it.
+pub data Finding { test: Test, covers: List<Cover> }
 
 // A model, with a finding for each required test.
 pub data Assessment { model: Model, findings: List<Finding> }
 
+pub fn finding(family: Family, test: Test, model: Model, day: Date) -> Finding {
+  claim identical(result.test, test) and is_accurate(result, family, model, day)
+
+  covers = builds.of(model, test).map(build => {
+    Cover { build, report: coverage.evidence(family, test, build, day) }
+  })
+
+  Finding { test, covers }
+}
+
+spec fn is_accurate(found: Finding, family: Family, model: Model, day: Date) -> Bool {
+  builds.are_all(found.covers.map(cover => cover.build), model, found.test)
+    and every cover in found.covers {
+      if cover.report is some(report) {
+        policy.is_on_file(family, report)
+          and policy.is_evidence(family, report, found.test, cover.build, day)
+      } else {
+        not policy.is_covered(family, found.test, cover.build, day)
+      }
+    }
+}
+
 pub fn assess(family: Family, model: Model, day: Date) -> Assessment {
   claim identical(result.model, model)
   claim result.findings.size == family.tests.size
-  claim every i, finding in result.findings {
-    finding.test == family.tests[i]
-      and (finding.report is not none)
-        == policy.is_covered(family, finding.test, model.sole_parts(), day)
+  claim every i, found in result.findings {
+    identical(found.test, family.tests[i]) and is_accurate(found, family, model, day)
   }
 
-  claim every finding in result.findings {
-    if finding.report is some(report) {
-      policy.is_on_file(family, report)
-        and policy.is_evidence(family, report, finding.test, model.sole_parts(), day)
-    }
-  }
-
-  findings = family.tests.map(test => {
-    Finding { test, report: coverage.evidence(family, test, model.sole_parts(), day) }
-  })
-
-  Assessment { model, findings }
+  Assessment { model, findings: family.tests.map(test => finding(family, test, model, day)) }
 }
 
 pub fn lacking_tests(family: Family, model: Model, day: Date) -> List<Test> {
-  claim result
-    == family.tests.filter(test => not policy.is_covered(family, test, model.sole_parts(), day))
+  claim result == family.tests.filter(test => not policy.is_model_covered(family, test, model, day))
 
-  family.tests.filter(test => not coverage.is_covered(family, test, model.sole_parts(), day))
+  family.tests.filter(test => not coverage.is_model_covered(family, test, model, day))
 }
 
 // With no required tests there's no evidence at all, so nothing can be declared.
@@ -46,7 +58,7 @@ pub fn is_supported(family: Family, model: Model, day: Date) -> Bool {
   claim result == policy.is_supported(family, model, day)
 
   not family.tests.is_empty()
-    and family.tests.all(test => coverage.is_covered(family, test, model.sole_parts(), day))
+    and family.tests.all(test => coverage.is_model_covered(family, test, model, day))
 }
 
 pub data LeftOut { model: Model, lacks: List<Test> }
@@ -58,9 +70,8 @@ pub fn draft(family: Family, day: Date) -> Declaration {
   claim result.left_out.map(it => it.model)
     == family.models.filter(model => not policy.is_supported(family, model, day))
   claim every entry in result.left_out {
-    entry.lacks == family.tests.filter(
-      test => not policy.is_covered(family, test, entry.model.sole_parts(), day)
-    )
+    entry.lacks
+      == family.tests.filter(test => not policy.is_model_covered(family, test, entry.model, day))
   }
 
   claim every entry in result.declared { survives_audit(family, entry, day) }
@@ -69,20 +80,7 @@ pub fn draft(family: Family, day: Date) -> Declaration {
   var declared = List<Assessment>(), left_out = List<LeftOut>()
   for model in family.models {
     if is_supported(family, model, day) {
-      entry = assess(family, model, day)
-
-      // Without this step, the audit's proof takes a minute.
-      prove every finding in entry.findings {
-        if finding.report is some(report) {
-          not is_objectionable(family, report, finding.test, model, day)
-        }
-      } by {
-        if finding.report is some(report) {
-          evidence_is_unobjectionable(family, report, finding.test, model, day)
-        }
-      }
-
-      declared.push(entry)
+      declared.push(assess(family, model, day))
     } else {
       left_out.push(LeftOut { model, lacks: lacking_tests(family, model, day) })
     }
@@ -100,30 +98,56 @@ pub spec fn are_the_supported(declared: [Assessment], family: Family, day: Date)
 }
 
 spec fn has_evidence(entry: Assessment, family: Family, day: Date) -> Bool {
-  entry.findings.size == family.tests.size and every i, test in family.tests {
-    entry.findings[i].report is some(report)
-      and policy.is_on_file(family, report)
-      and policy.is_evidence(family, report, test, entry.model.sole_parts(), day)
+  entry.findings.size == family.tests.size and every i, found in entry.findings {
+    identical(found.test, family.tests[i])
+      and is_accurate(found, family, entry.model, day)
+      and every cover in found.covers { cover.report is not none }
   }
 }
 
 // The harm to rule out is that an auditor opens the file and finds that the signature was false.
-// This is written from the auditor's side, and uses nothing from policy.stet.
+// This is written from the auditor's side, and uses nothing from policy.stet or builds.stet.
 spec fn survives_audit(family: Family, entry: Assessment, day: Date) -> Bool {
   entry.findings.size == family.tests.size
     and entry.findings.size > 0
     and every i, test in family.tests {
-      entry.findings[i].report is some(report)
-        and family.reports.has(report)
-        and not is_objectionable(family, report, test, entry.model, day)
+      answers_for(entry.findings[i].covers, family, test, entry.model, day)
     }
+}
+
+// Each report that's cited is sound for some lamp of the model, and whichever lamp the auditor
+// takes off the shelf, one of them is sound for it.
+spec fn answers_for(covers: [Cover], family: Family, test: Test, model: Model, day: Date) -> Bool {
+  (every cover in covers {
+    may_be_shipped(cover.build, model, test) and is_sound(cover, cover.build, family, test, day)
+  })
+    and every lamp: Build {
+      if may_be_shipped(lamp, model, test) {
+        any cover in covers { is_sound(cover, lamp, family, test, day) }
+      }
+    }
+}
+
+spec fn is_sound(cover: Cover, lamp: Build, family: Family, test: Test, day: Date) -> Bool {
+  cover.report is some(report)
+    and family.reports.has(report)
+    and not is_objectionable(family, report, test, lamp, day)
+}
+
+spec fn may_be_shipped(lamp: Build, model: Model, test: Test) -> Bool {
+  every id in test.relevant { is_among(as_read(lamp, id), model.parts.get(id) else []) }
+}
+
+spec fn is_among(part: Str, entered: [Text]) -> Bool {
+  (any one in entered { spelling.plain(one) != "" and reading_of(one) == part })
+    or (part == "" and every one in entered { spelling.plain(one) == "" })
 }
 
 spec fn is_objectionable(
   family: Family,
   cited: Report,
   test: Test,
-  model: Model,
+  lamp: Build,
   day: Date,
 ) -> Bool {
   opaque
@@ -135,8 +159,7 @@ spec fn is_objectionable(
     or cited.issued > day
     or (cited.valid_until is some(last_day) and last_day < day)
     or (any id in test.relevant {
-      as_read(model.sole_parts(), id) == ""
-        or as_read(cited.build, id) != as_read(model.sole_parts(), id)
+      as_read(lamp, id) == "" or as_read(cited.build, id) != as_read(lamp, id)
     })
     or (any other in family.reports {
       other.test == test.id
@@ -145,8 +168,7 @@ spec fn is_objectionable(
         and other.issued >= cited.issued
         and every id in test.relevant {
           as_read(other.build, id) == ""
-            or spelling.part_key(as_read(other.build, id))
-              == spelling.part_key(as_read(model.sole_parts(), id))
+            or spelling.part_key(as_read(other.build, id)) == spelling.part_key(as_read(lamp, id))
         }
     })
 }
@@ -155,17 +177,21 @@ proof fn evidence_is_unobjectionable(
   family: Family,
   cited: Report,
   test: Test,
-  model: Model,
+  lamp: Build,
   day: Date,
 ) {
-  require policy.is_evidence(family, cited, test, model.sole_parts(), day)
-  claim not is_objectionable(family, cited, test, model, day)
+  require policy.is_evidence(family, cited, test, lamp, day)
+  claim not is_objectionable(family, cited, test, lamp, day)
+}
+
+spec fn as_read(build: Build, component: ComponentId) -> Str {
+  reading_of(build.parts.get(component) else "")
 }
 
 // A part as the auditor reads it, who can't tell one kind of space or dash from another. One
 // that nobody knew tells the auditor no more than a blank does.
-spec fn as_read(build: Build, component: ComponentId) -> Str {
-  part = spelling.plain(build.parts.get(component) else "")
+spec fn reading_of(written: Str) -> Str {
+  part = spelling.plain(written)
   is_unknown = part.equals_no_case_ascii("TBD")
     or part.equals_no_case_ascii("TBC")
     or part.equals_no_case_ascii("TBA")

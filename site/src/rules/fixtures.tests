@@ -103,5 +103,21 @@ pub fn sketched(builds: [(Part, Part)], sketches: [ReportSketch]) -> Family {
   family
 }
 
+pub type Parts = List<Part> where it.size <= 3
+pub type Sources = (Parts, Parts)
+
+// The same with second sources. If `is_coupled`, Glare depends on both components.
+pub fn sketched_with(models: [Sources], sketches: [ReportSketch], is_coupled: Bool) -> Family {
+  var family = sketched([], sketches)
+  for i, (supplies, leds) in models {
+    family.models.push(
+      lamp_with("M{i}", supplies.map(it => Text(it.text)), leds.map(it => Text(it.text)))
+    )
+  }
+
+  if is_coupled { family.tests[1].relevant.push(supply) }
+  family
+}
+
 // Different parts, as many as are asked for.
 pub fn numbered(count: Int) -> List<Text> { List.filled_by(count, i => "N{i}") }

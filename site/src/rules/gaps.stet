@@ -1,7 +1,7 @@
 // Puts into words the evidence that a model lacks.
 import time { Date }
 import ./coverage { Lapse }
-import ./family { ComponentId, Family, Model, Report, Test }
+import ./family { Build, ComponentId, Family, Model, Report, Test }
 import ./policy
 import ./review { Objection, Review }
 
@@ -75,8 +75,17 @@ pub fn last_failure(family: Family, test: Test, model: Model) -> Date? {
 
 // The model's parts that matter to the test, as in "Power supply PS-18 and Housing ABS".
 pub fn sample_parts(family: Family, test: Test, model: Model) -> Text {
-  join_with_and(test.relevant.map(id => {
-    "{family.component_name(id)} {model.sole_parts().written_part(id).map(part => "“{part}”") else "(not entered)"}"
+  parts_for(family, test.relevant, model.sole_parts())
+}
+
+// The parts that tell one of the model's builds from its others, or "" if it has no other.
+pub fn telling_parts(family: Family, test: Test, model: Model, build: Build) -> Text {
+  parts_for(family, test.relevant.filter(id => model.sources(id).size > 1), build)
+}
+
+fn parts_for(family: Family, ids: [ComponentId], build: Build) -> Text {
+  join_with_and(ids.map(id => {
+    "{family.component_name(id)} {build.written_part(id).map(part => "“{part}”") else "(not entered)"}"
   }))
 }
 

@@ -98,7 +98,14 @@ pub spec fn is_covered(family: Family, test: Test, build: Build, day: Date) -> B
   any report in family.reports { is_evidence(family, report, test, build, day) }
 }
 
+// Each combination of the model's parts needs a report. Passes on each part alone aren't enough.
+pub spec fn is_model_covered(family: Family, test: Test, model: Model, day: Date) -> Bool {
+  every build: Build {
+    if is_build_of(build, model, test) { is_covered(family, test, build, day) }
+  }
+}
+
 pub spec fn is_supported(family: Family, model: Model, day: Date) -> Bool {
   family.tests.size > 0
-    and every test in family.tests { is_covered(family, test, model.sole_parts(), day) }
+    and every test in family.tests { is_model_covered(family, test, model, day) }
 }

@@ -1,5 +1,5 @@
 import test_tabs { css }
-import ./helpers { first_seven, open_screen, rows }
+import ./helpers { first_seven, open_screen, open_with_sources, rows }
 
 with test_tabs
 
@@ -55,4 +55,22 @@ test "with no supported model there's nothing to sign or print" {
   expect tab.count(css(".paper")) == 0 and tab.is_disabled("Print or save as PDF")
   expect tab.is_visible("12 models are left out")
   expect tab.is_visible("This draft is as of 2020-01-01, and may not hold today.")
+}
+
+test "the annex cites a report for each build, and names only the parts that tell them apart" {
+  tab = open_with_sources("A-200", [("LED module", "5000 K"), ("Finish", "Red")])
+  tab.click("Declaration")
+  expect tab.texts(css(".models b")).join(" ") == first_seven
+  expect tab.texts(css(".annex td:last-child"))[5..] == [
+    "A-200, A-201, A-210",
+    "A-100, A-101, A-201 A-200 with LED module “3000 K”",
+    "A-110, A-111, A-210 A-200 with LED module “5000 K”",
+    "A-100, A-101",
+    "A-110, A-111",
+    "A-200 with LED module “3000 K” A-201",
+    "A-200 with LED module “5000 K” A-210",
+  ]
+  expect tab.texts(css(".annex td:nth-child(2)"))[6..].map(it => Text(it.cut(' ').0))
+    == ["EYE-401", "EYE-402", "FLK-501", "FLK-502", "FLK-503", "FLK-504"]
+  expect not tab.has_text(css(".sheets"), "Finish") and not tab.has_text(css(".sheets"), "Red")
 }

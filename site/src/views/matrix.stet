@@ -69,7 +69,7 @@ table Look | class: Literal   | meaning: Str {
 data Verdict { look: Look, words: Text }
 
 fn verdict_on(model: Model, finding: Finding) -> Verdict {
-  if finding.report is some(report) {
+  if finding.covers is [only] and only.report is some(report) {
     if report.is_on(model) { return Verdict { look: :tested, words: "Tested" } }
     return Verdict { look: :carried, words: "via {report.sample}" }
   }

@@ -84,7 +84,14 @@ view Annex() {
               if report.valid_until is some(last_day) { <small>"valid until {last_day}"</small> }
             </td>
             <td>{report.sample}</td>
-            <td>{citation.models.join(", ")}</td>
+            <td>
+              for parts, models in citation.models_by_build(workspace.family) {
+                <div class="cited">
+                  {models.map(model => model.name).join(", ")}
+                  if parts != "" { <small>"with {parts}"</small> }
+                </div>
+              }
+            </td>
           </tr>
         }
       </tbody>

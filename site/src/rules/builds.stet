@@ -47,6 +47,10 @@ fn with_part(take build: Build, component: ComponentId, part: Str) -> Build {
   build
 }
 
+pub fn has_several(model: Model, test: Test) -> Bool {
+  test.relevant.any(component => model.has_several(component))
+}
+
 pub spec fn combinations(model: Model, components: [ComponentId]) -> Int {
   last = components.last() else return 1
   others = components[..components.size - 1]

@@ -17,6 +17,15 @@ pub fn link(tested: Build, build: Build, component: ComponentId) -> Link {
   if before == now { :identical } else { :different }
 }
 
+// Whether the sample had a part, and the model has some, but none that's identical to it.
+pub fn is_foreign(tested: Build, model: Model, component: ComponentId) -> Bool {
+  claim result == policy.is_foreign_part(tested, model, component)
+
+  part = tested.part(component) else return false
+  known = model.known_parts(component)
+  not known.is_empty() and not known.has(part)
+}
+
 // Whether a result of this test on one build can stand for the other.
 pub fn are_alike(test: Test, tested: Build, build: Build) -> Bool {
   claim result == policy.stands_for(test, tested, build)

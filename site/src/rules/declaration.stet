@@ -53,6 +53,21 @@ pub fn lacking_tests(family: Family, model: Model, day: Date) -> List<Test> {
   family.tests.filter(test => not coverage.is_model_covered(family, test, model, day))
 }
 
+pub fn missing_builds(family: Family, test: Test, model: Model, day: Date) -> List<Build> {
+  claim every build in result {
+    policy.is_build_of(build, model, test) and not policy.is_covered(family, test, build, day)
+  }
+
+  claim every possible: Build {
+    if policy.is_build_of(possible, model, test)
+        and not policy.is_covered(family, test, possible, day) {
+      any build in result { policy.agree_on(test.relevant, build, possible) }
+    }
+  }
+
+  builds.of(model, test).filter(build => not coverage.is_covered(family, test, build, day))
+}
+
 // With no required tests there's no evidence at all, so nothing can be declared.
 pub fn is_supported(family: Family, model: Model, day: Date) -> Bool {
   claim result == policy.is_supported(family, model, day)

@@ -118,6 +118,8 @@ pub fn Model.sources(self, component: ComponentId) -> List<Text> {
   kept
 }
 
+pub fn Model.has_several(self, component: ComponentId) -> Bool { @sources(component).size > 1 }
+
 // A model with no source is still built with something, which is a blank.
 pub fn Model.choices(self, component: ComponentId) -> List<Text> {
   sources = @sources(component)

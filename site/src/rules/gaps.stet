@@ -1,5 +1,6 @@
 // Puts into words the evidence that a model lacks.
 import time { Date }
+import ./builds
 import ./coverage { Lapse }
 import ./family { Build, ComponentId, Family, Model, Report, Test }
 import ./policy
@@ -12,9 +13,9 @@ pub data Gap {
   is_failure: Bool = false,
 }
 
-// Describes a test that the model has no evidence for.
-pub fn describe(family: Family, test: Test, model: Model, day: Date) -> Gap {
-  needed = needed_report(family, test, model)
+// Describes one of the model's builds, which has no evidence in this test.
+pub fn describe(family: Family, test: Test, model: Model, build: Build, day: Date) -> Gap {
+  needed = needed_report(family, test, build)
   if test.relevant.is_empty() {
     return Gap {
       headline: "Not assessed",
@@ -23,17 +24,18 @@ pub fn describe(family: Family, test: Test, model: Model, day: Date) -> Gap {
     }
   }
 
-  blanks = test.relevant.filter(id => model.sole_parts().part(id) is none)
+  blanks = test.relevant.filter(id => build.part(id) is none)
   if not blanks.is_empty() {
-    reason = "{model.name} has no part entered for {names(family, blanks)}."
+    subject = if builds.has_several(model, test) { "A build of {model.name}" } else { model.name }
+    reason = "{subject} has no part entered for {names(family, blanks)}."
     return Gap { headline: "Part not entered", needed, reason }
   }
 
-  reviews = review.reviews(family, test, model, day)
+  reviews = review.reviews(family, test, model, build, day)
   nearest = reviews.first()
     else return Gap { headline: "No report", needed, reason: "There is no report for this test." }
 
-  chief = nearest.objections.first() else panic("a model with a gap has no report that covers it")
+  chief = nearest.objections.first() else panic("a build with a gap has no report that covers it")
   is_dropped_failure = chief is :failed and nearest.report.is_withdrawn
   Gap {
     headline: if is_dropped_failure {
@@ -42,45 +44,55 @@ pub fn describe(family: Family, test: Test, model: Model, day: Date) -> Gap {
       headline(family, chief, nearest.report, model)
     },
     needed,
-    reason: reason(family, nearest, model),
+    reason: reason(family, nearest, build),
     is_failure: chief is :failed | :overturned(_) and not is_dropped_failure,
   }
 }
 
-fn needed_report(family: Family, test: Test, model: Model) -> Text {
+fn needed_report(family: Family, test: Test, build: Build) -> Text {
   if test.relevant.is_empty() { return "A current pass to {test.standard}." }
-  since = last_failure(family, test, model).map(day => ", issued after {day}") else ""
-  "A current pass to {test.standard} on a sample with {sample_parts(family, test, model)}{since}."
+  since = last_failure(family, test, build).map(day => ", issued after {day}") else ""
+  "A current pass to {test.standard} on a sample with {sample_parts(family, test, build)}{since}."
 }
 
 // A pass counts only if it's issued after this day.
-pub fn last_failure(family: Family, test: Test, model: Model) -> Date? {
+pub fn last_failure(family: Family, test: Test, build: Build) -> Date? {
   claim every report in family.reports {
-    if policy.is_failure_of(report, test, model.sole_parts()) {
-      result is some(last) and report.issued <= last
-    }
+    if policy.is_failure_of(report, test, build) { result is some(last) and report.issued <= last }
   }
 
   claim if result is some(last) {
     any report in family.reports {
-      policy.is_failure_of(report, test, model.sole_parts()) and report.issued == last
+      policy.is_failure_of(report, test, build) and report.issued == last
     }
   }
 
   family.reports
-    .filter(report => coverage.counts_against(report, test, model.sole_parts()))
+    .filter(report => coverage.counts_against(report, test, build))
     .map(report => report.issued)
     .max()
 }
 
-// The model's parts that matter to the test, as in "Power supply PS-18 and Housing ABS".
-pub fn sample_parts(family: Family, test: Test, model: Model) -> Text {
-  parts_for(family, test.relevant, model.sole_parts())
+// Whether a failure stands in the way of a build that could be tested, since no pass has followed
+// it.
+pub fn is_blocked(family: Family, test: Test, build: Build) -> Bool {
+  failed_on = last_failure(family, test, build) else return false
+  coverage.are_alike(test, build, build) and not family.reports.any(report => {
+    report.test == test.id
+      and not report.is_withdrawn
+      and report.issued > failed_on
+      and coverage.are_alike(test, report.build, build)
+  })
+}
+
+// The build's parts that matter to the test, as in "Power supply PS-18 and Housing ABS".
+pub fn sample_parts(family: Family, test: Test, build: Build) -> Text {
+  parts_for(family, test.relevant, build)
 }
 
 // The parts that tell one of the model's builds from its others, or "" if it has no other.
 pub fn telling_parts(family: Family, test: Test, model: Model, build: Build) -> Text {
-  parts_for(family, test.relevant.filter(id => model.sources(id).size > 1), build)
+  parts_for(family, test.relevant.filter(id => model.has_several(id)), build)
 }
 
 fn parts_for(family: Family, ids: [ComponentId], build: Build) -> Text {
@@ -90,10 +102,13 @@ fn parts_for(family: Family, ids: [ComponentId], build: Build) -> Text {
 }
 
 fn headline(family: Family, objection: Objection, report: Report, model: Model) -> Text {
-  is_own = report.is_on(model)
+  // A part that's still one of the model's hasn't changed, though this build has another.
+  is_changed = report.is_on(model)
+    and objection is :differs(different)
+    and different.all(id => coverage.is_foreign(report.build, model, id))
   match objection {
-    :differs([id]) => "{family.component_name(id)} {if is_own { "changed" } else { "differs" }}"
-    :differs(ids) => "{ids.size} parts {if is_own { "changed" } else { "differ" }}"
+    :differs([id]) => "{family.component_name(id)} {if is_changed { "changed" } else { "differs" }}"
+    :differs(ids) => "{ids.size} parts {if is_changed { "changed" } else { "differ" }}"
     :failed | :overturned(_) => "Failed"
     :unknown(_) => "Part not recorded"
     :lapsed(lapse) => lapse_words(lapse)
@@ -109,15 +124,15 @@ pub table lapse_words(lapse: Lapse) -> Str {
 }
 
 // One sentence with every objection to a report.
-pub fn reason(family: Family, review: Review, model: Model) -> Text {
-  clauses = review.objections.map(objection => clause(family, objection, review.report, model))
+pub fn reason(family: Family, review: Review, build: Build) -> Text {
+  clauses = review.objections.map(objection => clause(family, objection, review.report, build))
   "{review.report.number} on {review.report.sample} {clauses.join("; it ")}."
 }
 
-fn clause(family: Family, objection: Objection, report: Report, model: Model) -> Text {
+fn clause(family: Family, objection: Objection, report: Report, build: Build) -> Text {
   match objection {
     :differs(ids) => "was tested with " + join_with_and(ids.map(id => {
-      "{family.component_name(id)} “{report.build.written_part(id) else ""}” (not “{model.sole_parts().written_part(id) else ""}”)"
+      "{family.component_name(id)} “{report.build.written_part(id) else ""}” (not “{build.written_part(id) else ""}”)"
     }))
     :failed => "failed on {report.issued}"
     :overturned(by) => "is overturned by the failure in {by}"

@@ -1,14 +1,15 @@
 import ./declaration
 import ./family { Build }
 import ./fixtures {
-  Part, ReportSketch, failure, family_of, january, lamp, led, pass, safety, sketched, supply,
+  ReportSketch, Sources, build_of, failure, family_of, january, lamp, lamp_with, led, pass, safety,
+  sketched_with, supply,
 }
 
 const model = lamp("A", "12 W", "warm")
 const report = pass("R1", safety, model)
 
 fn gap(reports: [Report], test: Test = safety) -> Gap {
-  describe(family_of([model], reports), test, model, january(15))
+  describe(family_of([model], reports), test, model, build_of(model), january(15))
 }
 
 fn said(reports: [Report], test: Test = safety) -> Text {
@@ -57,7 +58,7 @@ test "what hasn't been entered is asked for" {
     == "Part not recorded: R1 on A can't be compared on Power supply, which is blank."
 
   blank = lamp("B", "", "warm")
-  expect describe(family_of([blank], [report]), safety, blank, january(15)).reason
+  expect describe(family_of([blank], [report]), safety, blank, build_of(blank), january(15)).reason
     == "B has no part entered for Power supply."
 }
 
@@ -67,15 +68,42 @@ test "after a failure, the pass that's needed has to be later than the last one"
 }
 
 test "every gap has a reason, and is called a failure only if the build has one" (
-  builds: List<(Part, Part)>,
+  models: List<Sources>,
   sketches: List<ReportSketch>,
 ) {
-  family = sketched(builds, sketches)
+  family = sketched_with(models, sketches, false)
   for entry in declaration.draft(family, january(15)).left_out {
     for test in entry.lacks {
-      found = describe(family, test, entry.model, january(15))
-      expect found.reason != "" and found.is_failure == (found.headline == "Failed")
-      expect not found.is_failure or last_failure(family, test, entry.model) is not none
+      missing = declaration.missing_builds(family, test, entry.model, january(15))
+      expect not missing.is_empty()
+      for build in missing {
+        found = describe(family, test, entry.model, build, january(15))
+        expect found.reason != "" and found.is_failure == (found.headline == "Failed")
+        expect not found.is_failure or last_failure(family, test, build) is not none
+        expect not found.is_failure or is_blocked(family, test, build)
+      }
     }
   }
+}
+
+test "a part that's still one of the model's hasn't changed" {
+  both = lamp_with("A", ["12 W", "18 W"], ["warm"])
+  other = build_of(lamp("A", "18 W", "warm"))
+  expect describe(family_of([both], [report]), safety, both, other, january(15)).headline
+    == "Power supply differs"
+}
+
+test "a failure blocks a build until a pass on the same parts follows it" {
+  failed = failure("F", safety, model)
+  later = pass("R2", safety, model, issued: 11)
+  for (other, blocks) in [
+    (report, true),
+    (Report { ..later, build: Build {} }, true),
+    (Report { ..later, is_withdrawn: true }, true),
+    (Report { ..later, valid_until: january(12) }, false),
+  ] {
+    expect is_blocked(family_of([model], [failed, other]), safety, build_of(model)) == blocks
+  }
+
+  expect not is_blocked(family_of([model], [failed]), safety, Build {})
 }

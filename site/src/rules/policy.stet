@@ -43,6 +43,12 @@ pub spec fn is_build_of(build: Build, model: Model, test: Test) -> Bool {
   every id in test.relevant { may_have(model, build, id) }
 }
 
+pub spec fn is_foreign_part(tested: Build, model: Model, component: ComponentId) -> Bool {
+  tested.part(component) is not none
+    and (any source in model.sources(component) { spelling.known_part(source) is not none })
+    and not may_have(model, tested, component)
+}
+
 // No rule can tell these builds apart by these components, though some of their parts may be blank.
 pub spec fn agree_on(components: [ComponentId], a: Build, b: Build) -> Bool {
   every id in components { a.part(id) == b.part(id) }

@@ -1,7 +1,7 @@
-// Works out exactly what keeps a report from covering a model.
+// Works out exactly what keeps a report from covering one build of a model.
 import time { Date }
 import ./coverage { Lapse }
-import ./family { ComponentId, Family, Model, Report, Test }
+import ./family { Build, ComponentId, Family, Model, Report, Test }
 import ./policy
 
 pub type Objection =
@@ -17,23 +17,20 @@ fn objections(
   family: Family,
   report: Report,
   test: Test,
-  model: Model,
+  build: Build,
   day: Date,
 ) -> List<Objection> {
   claim if report.test == test.id {
-    result.is_empty() == policy.is_evidence(family, report, test, model.sole_parts(), day)
+    result.is_empty() == policy.is_evidence(family, report, test, build, day)
   }
 
-  different =
-    test.relevant.filter(id => coverage.link(report.build, model.sole_parts(), id) == :different)
-  unknown =
-    test.relevant.filter(id => coverage.link(report.build, model.sole_parts(), id) == :unknown)
-  failure = family.reports.first_where(
-    other => coverage.overturns(other, report, test, model.sole_parts())
-  )?.number
+  different = test.relevant.filter(id => coverage.link(report.build, build, id) == :different)
+  unknown = test.relevant.filter(id => coverage.link(report.build, build, id) == :unknown)
+  failure =
+    family.reports.first_where(other => coverage.overturns(other, report, test, build))?.number
 
-  // A failure that counts against the model isn't another build's, however its parts are spelled.
-  is_shared_failure = coverage.counts_against(report, test, model.sole_parts())
+  // A failure that counts against this build isn't another build's, however its parts are spelled.
+  is_shared_failure = coverage.counts_against(report, test, build)
   var found = List<Objection>()
   if not different.is_empty() and not is_shared_failure { found.push(:differs(different)) }
   if report.outcome == :failed { found.push(:failed) }
@@ -46,12 +43,12 @@ fn objections(
 
 pub data Review { report: Report, objections: List<Objection> }
 
-// Holds each report of the test against the model. Those that say most about it come first: the
+// Holds each report of the test against the build. Those that say most about it come first: the
 // ones that cover it, and then the latest word on the nearest build.
-pub fn reviews(family: Family, test: Test, model: Model, day: Date) -> List<Review> {
+pub fn reviews(family: Family, test: Test, model: Model, build: Build, day: Date) -> List<Review> {
   family.reports
     .filter(report => report.test == test.id)
-    .map(report => Review { report, objections: objections(family, report, test, model, day) })
+    .map(report => Review { report, objections: objections(family, report, test, build, day) })
     // A rank is too slow to work out for each comparison.
     .map(review => (rank(review, model), review))
     .sorted_by(ranked => ranked.0)

@@ -53,12 +53,19 @@ view Shortfall(entry: LeftOut) {
     <h4>{entry.model.name}</h4>
     if entry.lacks.is_empty() { <p>"No tests are required yet, so it has no evidence."</p> }
     for test in entry.lacks {
-      gap = gaps.describe(workspace.family, test, entry.model, workspace.day)
-      <div class="lack" class.is-gap={not gap.is_failure} class.is-failed={gap.is_failure}>
-        <b>{test.name}</b>
-        <span>"Needs: {gap.needed}"</span>
-        <span class="muted">{gap.reason}</span>
-      </div>
+      for i, build in declaration.missing_builds(workspace.family, test, entry.model, workspace.day)
+          key i {
+        gap = gaps.describe(workspace.family, test, entry.model, build, workspace.day)
+        parts = gaps.telling_parts(workspace.family, test, entry.model, build)
+        <div class="lack" class.is-gap={not gap.is_failure} class.is-failed={gap.is_failure}>
+          <b>
+            {test.name}
+            if parts != "" { ", with {parts}" }
+          </b>
+          <span>"Needs: {gap.needed}"</span>
+          <span class="muted">{gap.reason}</span>
+        </div>
+      }
     }
   </div>
 }

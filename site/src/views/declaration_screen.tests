@@ -74,3 +74,19 @@ test "the annex cites a report for each build, and names only the parts that tel
     == ["EYE-401", "EYE-402", "FLK-501", "FLK-502", "FLK-503", "FLK-504"]
   expect not tab.has_text(css(".sheets"), "Finish") and not tab.has_text(css(".sheets"), "Red")
 }
+
+test "a model that's left out is listed with each missing build, and no covered one" {
+  tab = open_with_sources("A-100", [("Power supply", "PS-18"), ("Control board", "Dimmer D2")])
+  tab.click("Declaration")
+  mixed = "with Power supply “PS-12” and Control board “Dimmer D2”"
+  other_way = "with Power supply “PS-18” and Control board “Switch S1”"
+  expect tab.texts(css("aside .card:first-of-type .lack b")) == [
+    "Electrical safety, {mixed}",
+    "Electrical safety, {other_way}",
+    "Electrical safety, with Power supply “PS-18” and Control board “Dimmer D2”",
+    "Radio emissions, {mixed}",
+    "Radio emissions, {other_way}",
+    "Immunity, {mixed}",
+    "Immunity, {other_way}",
+  ]
+}

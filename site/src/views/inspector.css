@@ -20,3 +20,9 @@
 .others { padding-inline-start: 1.1rem; font-size: 0.82rem; color: var(--muted-foreground) }
 h3 { font-size: 1.1rem }
 details { border-bottom: 0 }
+
+.build { --gap: 0.6rem; padding-top: 1rem; border-top: 1px solid var(--border) }
+.build h4 { font-size: 0.95rem }
+.build details { border-top: 0 }
+.build summary { padding-block: 0; font-size: 0.82rem }
+.build .chain { margin-bottom: 0.75rem; border-top: 0 }

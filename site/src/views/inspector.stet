@@ -1,7 +1,8 @@
-// Shows why one model is or isn't covered in one test.
+// Shows why one model is or isn't covered in one test, a build at a time.
 import icons { Icon }
 import ../rules/coverage
-import ../rules/family { ComponentId, Model, Report, Test }
+import ../rules/declaration { Cover }
+import ../rules/family { Build, ComponentId, Model, Report, Test }
 import ../rules/gaps
 import ../rules/report_draft { draft_of }
 import ../rules/review { Review }
@@ -10,53 +11,87 @@ import ./editors
 import ./report_form { new_report }
 
 pub view Inspector(model: Model, test: Test) {
-  live reviews = review.reviews(workspace.family, test, model, workspace.day)
-  live cited = coverage.evidence(workspace.family, test, model.sole_parts(), workspace.day)
-  live nearest = if @cited is none { @reviews.first()?.report } else { @cited }
-  live others = @reviews.filter(it => it.report != @nearest)
+  live covers = declaration.finding(workspace.family, test, model, workspace.day).covers
 
   <div class="card stack">
     <hgroup>
       <h3>"{model.name} · {test.name}"</h3>
       <p>{test.standard}</p>
     </hgroup>
-    if @cited is some(report) {
-      <p class="ruling is-covered">
-        <strong>"Covered by {report.number}"</strong>
-        "It passed on {report.issued}, is current, and every part that affects this test is identical."
-      </p>
+    if @covers is [only] {
+      <Reasoning model={model} test={test} cover={only}/>
     } else {
-      gap = gaps.describe(workspace.family, test, model, workspace.day)
-      <p class="ruling" class.is-gap={not gap.is_failure} class.is-failed={gap.is_failure}>
-        <strong>{gap.headline}</strong>
-        {gap.reason}
+      <p>
+        "It's covered in {@covers.count(cover => cover.report is not none)} of {@covers.size} builds, and needs them all."
       </p>
-      <p class="needed"><b>"Needs: "</b>{gap.needed}</p>
-    }
-    if @nearest is some(report) { <Chain report={report} model={model} test={test}/> }
-    <div class="row">
-      <button
-        class.primary={@cited is none}
-        on.click={editors.open(:report(new_report(test, model)))}
-      >
-        "Record a result"
-      </button>
-      if @nearest is some(report) {
-        <button class="ghost" on.click={editors.open(:report(draft_of(report)))}>
-          "Open {report.number}"
-        </button>
+      for i, cover in @covers key i {
+        parts = gaps.telling_parts(workspace.family, test, model, cover.build)
+        <section class="build stack" aria-label={parts}>
+          <h4>{parts}</h4>
+          <Reasoning model={model} test={test} cover={cover} is_brief={true}/>
+        </section>
       }
-    </div>
-    if not @others.is_empty() { <OtherReports reviews={@others} model={model}/> }
+    }
   </div>
 }
 
-// The tested sample beside the model, with a link for each component that is whole or broken.
-view Chain(report: Report, model: Model, test: Test) {
+// If `is_brief`, the comparison of parts is folded away, to leave room for the other builds.
+view Reasoning(model: Model, test: Test, cover: Cover, is_brief: Bool = false) {
+  live reviews = review.reviews(workspace.family, test, model, cover.build, workspace.day)
+  live nearest = if cover.report is none { @reviews.first()?.report } else { cover.report }
+  live others = @reviews.filter(it => it.report != @nearest)
+
+  if cover.report is some(report) {
+    <p class="ruling is-covered">
+      <strong>"Covered by {report.number}"</strong>
+      "It passed on {report.issued}, is current, and every part that affects this test is identical."
+    </p>
+  } else {
+    gap = gaps.describe(workspace.family, test, model, cover.build, workspace.day)
+    <p class="ruling" class.is-gap={not gap.is_failure} class.is-failed={gap.is_failure}>
+      <strong>{gap.headline}</strong>
+      {gap.reason}
+    </p>
+    if is_brief and not gap.is_failure and gaps.is_blocked(workspace.family, test, cover.build) {
+      <p class="danger">"This build has also failed, and no pass on its parts has followed."</p>
+    }
+    <p class="needed"><b>"Needs: "</b>{gap.needed}</p>
+  }
+  if @nearest is some(report) and not is_brief {
+    <Chain report={report} model={model} build={cover.build} test={test}/>
+  }
+  <div class="row">
+    <button
+      class.primary={cover.report is none}
+      on.click={editors.open(:report(new_report(test, model)))}
+    >
+      "Record a result"
+    </button>
+    if @nearest is some(report) {
+      <button class="ghost" on.click={editors.open(:report(draft_of(report)))}>
+        "Open {report.number}"
+      </button>
+    }
+  </div>
+  if @nearest is some(report) and is_brief {
+    <details>
+      <summary>"Compare with the reports"</summary>
+      <Chain report={report} model={model} build={cover.build} test={test}/>
+      <OtherReports reviews={@others} build={cover.build}/>
+    </details>
+  } else if not @others.is_empty() {
+    <details>
+      <summary>"{@others.size.with_noun("other report", "other reports")} for this test"</summary>
+      <OtherReports reviews={@others} build={cover.build}/>
+    </details>
+  }
+}
+
+// The tested sample beside the build, with a link for each component that is whole or broken.
+view Chain(report: Report, model: Model, build: Build, test: Test) {
   live components = workspace.family.components
   live harmless = @components.filter(it => {
-    not test.relevant.has(it.id)
-      and coverage.link(report.build, model.sole_parts(), it.id) == :different
+    not test.relevant.has(it.id) and coverage.is_foreign(report.build, model, it.id)
   })
 
   <div class="chain">
@@ -65,7 +100,7 @@ view Chain(report: Report, model: Model, test: Test) {
       <span><b>{model.name}</b><small>"as built now"</small></span>
     </p>
     for component in @components if test.relevant.has(component.id) {
-      <ChainLink report={report} model={model} component={component.id}/>
+      <ChainLink report={report} build={build} component={component.id}/>
     }
     if not @harmless.is_empty() {
       <small class="harmless">
@@ -75,8 +110,8 @@ view Chain(report: Report, model: Model, test: Test) {
   </div>
 }
 
-view ChainLink(report: Report, model: Model, component: ComponentId) {
-  live link = coverage.link(report.build, model.sole_parts(), component)
+view ChainLink(report: Report, build: Build, component: ComponentId) {
+  live link = coverage.link(report.build, build, component)
 
   <div class="pair" class.is-covered={@link == :identical} class.is-gap={@link != :identical}>
     <small>{workspace.family.component_name(component)}</small>
@@ -88,23 +123,20 @@ view ChainLink(report: Report, model: Model, component: ComponentId) {
         aria-label={@link.name}
       />
     </span>
-    <span class="part">{model.sole_parts().written_part(component) else "Not entered"}</span>
+    <span class="part">{build.written_part(component) else "Not entered"}</span>
   </div>
 }
 
-view OtherReports(reviews: [Review], model: Model) {
-  <details>
-    <summary>"{reviews.size.with_noun("other report", "other reports")} for this test"</summary>
-    <ul class="others">
-      for other in reviews key other.report.id {
-        <li>
-          if other.objections.is_empty() {
-            "{other.report.number} on {other.report.sample} covers it too."
-          } else {
-            {gaps.reason(workspace.family, other, model)}
-          }
-        </li>
-      }
-    </ul>
-  </details>
+view OtherReports(reviews: [Review], build: Build) {
+  <ul class="others">
+    for other in reviews key other.report.id {
+      <li>
+        if other.objections.is_empty() {
+          "{other.report.number} on {other.report.sample} covers it too."
+        } else {
+          {gaps.reason(workspace.family, other, build)}
+        }
+      </li>
+    }
+  </ul>
 }

@@ -1,4 +1,5 @@
 import test_tabs { css, open_tab }
+import ./helpers { open_with_sources }
 
 with test_tabs
 
@@ -21,4 +22,32 @@ test "a cell that's carried over shows what matches, and what differs harmlessly
   expect tab.texts(css(".ends b")) == ["A-100", "A-111"]
   expect tab.texts(css(".pair.is-covered .part")) == ["PS-12", "PS-12", "Switch S1", "Switch S1"]
   expect tab.has_text(css(".harmless"), ": LED module and Finish.")
+}
+
+test "a cell with several builds shows each, with its report or what it lacks" {
+  tab = open_with_sources("A-100", [("Power supply", "PS-18"), ("Control board", "Dimmer D2")])
+  tab.click("Coverage")
+  tab.click("A-100, Radio emissions: 2 of 4 builds")
+  expect tab.texts(css(".build h4, .ruling strong")) == [
+    "Power supply “PS-12” and Control board “Switch S1”",
+    "Covered by EMI-201",
+    "Power supply “PS-12” and Control board “Dimmer D2”",
+    "Control board differs",
+    "Power supply “PS-18” and Control board “Switch S1”",
+    "Power supply differs",
+    "Power supply “PS-18” and Control board “Dimmer D2”",
+    "Covered by EMI-202",
+  ]
+  expect tab.texts(css(".needed"))[0].ends_with("“PS-12” and Control board “Dimmer D2”.")
+
+  tab.click(css(".build:last-child summary"))
+  expect tab.texts(css(".pair.is-covered .part")) == ["PS-18", "PS-18", "Dimmer D2", "Dimmer D2"]
+}
+
+test "a second source that nobody knows yet is a build with a part not entered" {
+  tab = open_with_sources("A-100", [("Diffuser", "TBD")])
+  tab.click("Coverage")
+  tab.click("A-100, Eye safety: 1 of 2 builds")
+  expect tab.texts(css(".build h4, .ruling strong"))
+    == ["Diffuser “Opal”", "Covered by EYE-401", "Diffuser (not entered)", "Part not entered"]
 }

@@ -69,13 +69,33 @@ table Look | class: Literal   | meaning: Str {
 data Verdict { look: Look, words: Text }
 
 fn verdict_on(model: Model, finding: Finding) -> Verdict {
-  if finding.covers is [only] and only.report is some(report) {
+  [cover] = finding.covers[..] else return tally(model, finding)
+  if cover.report is some(report) {
     if report.is_on(model) { return Verdict { look: :tested, words: "Tested" } }
     return Verdict { look: :carried, words: "via {report.sample}" }
   }
 
-  gap = gaps.describe(workspace.family, finding.test, model, workspace.day)
+  gap = gaps.describe(workspace.family, finding.test, model, cover.build, workspace.day)
   Verdict { look: if gap.is_failure { :failed } else { :lacking }, words: gap.headline }
+}
+
+// The verdict on a model that has several builds.
+fn tally(model: Model, finding: Finding) -> Verdict {
+  reports = finding.covers.filter_map(cover => cover.report)
+  words = "{reports.size} of {finding.covers.size} builds"
+  blocked = finding.covers.count(cover => {
+    cover.report is none and gaps.is_blocked(workspace.family, finding.test, cover.build)
+  })
+
+  if blocked > 0 {
+    return Verdict { look: :failed, words: "{words}, {blocked} failed" }
+  }
+
+  if reports.size < finding.covers.size { return Verdict { look: :lacking, words } }
+  Verdict {
+    look: if reports.all(report => report.is_on(model)) { :tested } else { :carried },
+    words,
+  }
 }
 
 view LookIcon(look: Look) {

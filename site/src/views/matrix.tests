@@ -1,5 +1,5 @@
-import test_tabs { open_tab }
-import ./helpers { rows }
+import test_tabs { css, open_tab }
+import ./helpers { open_with_sources, rows, supported }
 
 with test_tabs
 
@@ -18,4 +18,19 @@ test "each cell says which model's report covers it, or what's wrong" {
     "A-310 USB-C, cool, silver | {"Power supply differs | ".repeat(3)}via A-110 | via A-210",
     "A-400 Motion sensor, warm | Tested | Tested | Other edition | via A-100 | Expired",
   ]
+}
+
+test "a cell counts the builds that are covered, though each part has passed on its own" {
+  tab = open_with_sources("A-100", [("Power supply", "PS-18"), ("Control board", "Dimmer D2")])
+  tab.click("Coverage")
+  expect rows(tab)[0]
+    == "A-100 Basic, warm, white | 1 of 4 builds | 2 of 4 builds | 2 of 4 builds | Tested | 2 of 2 builds"
+  expect tab.texts(css(".cell.is-covered[aria-label^=A-100]")) == ["Tested", "2 of 2 builds"]
+  expect supported(tab) == "A-101 A-110 A-111 A-200 A-201 A-210"
+}
+
+test "a cell stands out if a failure blocks one of its builds" {
+  tab = open_with_sources("A-210", [("Diffuser", "Clear")])
+  tab.click("Coverage")
+  expect tab.texts(css(".cell.is-failed")) == ["1 of 2 builds, 1 failed", "Failed"]
 }

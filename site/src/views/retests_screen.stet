@@ -43,14 +43,14 @@ pub view RetestsScreen() {
 view PlanStep(number: Int, step: Step) {
   live test = step.retest.test
   live sample = step.retest.sample
-  live last_failure = gaps.last_failure(workspace.family, @test, @sample)
+  live last_failure = gaps.last_failure(workspace.family, @test, @sample.sole_parts())
 
   <li class="card">
     <span class="ordinal" aria-hidden="true">"{number}"</span>
     <div>
       <h3>"{@test.name} on {@sample.name}"</h3>
       <p class="muted">
-        "{@test.standard}, with {gaps.sample_parts(workspace.family, @test, @sample)}"
+        "{@test.standard}, with {gaps.sample_parts(workspace.family, @test, @sample.sole_parts())}"
       </p>
       <p class="covers">"Stands for {names(step.retest.covers)}"</p>
       if @last_failure is some(day) {
@@ -93,7 +93,7 @@ view Blanks() {
     entry.lacks
       .filter(test => not retests.can_be_tested(test, entry.model))
       .map(
-        test => "{test.name}: {gaps.describe(workspace.family, test, entry.model, workspace.day).reason}"
+        test => "{test.name}: {gaps.describe(workspace.family, test, entry.model, entry.model.sole_parts(), workspace.day).reason}"
       )
   }))
 

@@ -1,6 +1,7 @@
 // The combinations of a model's parts that one test has to cover.
 import ./family { Build, ComponentId, Model, Test }
 import ./policy
+import ./spelling
 
 // For one model in one test.
 pub const limit = 32
@@ -45,6 +46,15 @@ fn with_each(builds: [Build], component: ComponentId, choices: [Text]) -> List<B
 fn with_part(take build: Build, component: ComponentId, part: Str) -> Build {
   build.parts[component] = part
   build
+}
+
+pub fn is_one_of(build: Build, model: Model, test: Test) -> Bool {
+  claim result == policy.is_build_of(build, model, test)
+
+  test.relevant.all(component => {
+    part = build.part(component)
+    model.choices(component).any(choice => spelling.known_part(choice) == part)
+  })
 }
 
 pub fn has_several(model: Model, test: Test) -> Bool {

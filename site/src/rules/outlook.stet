@@ -1,5 +1,6 @@
 // Looks ahead to the reports whose expiry would take models off the declaration.
 import time { Date }
+import ./builds
 import ./coverage
 import ./declaration
 import ./family { Family, Model, Report }
@@ -30,10 +31,12 @@ fn deadline_on(family: Family, supported: [Model], last_day: Date) -> Deadline? 
   if models.is_empty() { none } else { Deadline { last_day, reports, models } }
 }
 
-// Whether the report covers the model on its last day, and none does on the next.
+// Whether the report covers one of the model's builds on its last day, and none does on the next.
 fn leaves_gap(family: Family, report: Report, model: Model, last_day: Date) -> Bool {
   test = family.test(report.test) else panic("a valid family has each report's test")
   next_day = last_day.plus_days(1) else return false
-  coverage.supports(family, report, test, model.sole_parts(), last_day)
-    and not coverage.is_covered(family, test, model.sole_parts(), next_day)
+  builds.of(model, test).any(build => {
+    coverage.supports(family, report, test, build, last_day)
+      and not coverage.is_covered(family, test, build, next_day)
+  })
 }

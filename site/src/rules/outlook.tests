@@ -1,4 +1,4 @@
-import ./fixtures { family_of, glare, january, lamp, pass, safety }
+import ./fixtures { family_of, glare, january, lamp, lamp_with, pass, safety }
 
 const model = lamp("A", "12 W", "warm")
 
@@ -43,4 +43,12 @@ test "one deadline doesn't hide the next for the same model" {
   var family = expiring_in(5)
   family.reports[1].valid_until = january(19)
   expect deadlines(family, january(15)).map(it => it.reports[0].number) == ["R2", "R1"]
+}
+
+test "there's a deadline if any one build would be left uncovered" {
+  var family = expiring_in(5)
+  family.models = [lamp_with("A", each(["12 W", "18 W"], ["18 W", "12 W"]), ["warm"])]
+  family.reports.push(pass("R3", safety, lamp("A", "18 W", "warm")))
+  expect deadlines(family, january(15)).map(it => it.reports.map(report => report.number))
+    == [["R1"]]
 }

@@ -54,8 +54,8 @@ pub spec fn agree_on(components: [ComponentId], a: Build, b: Build) -> Bool {
   every id in components { a.part(id) == b.part(id) }
 }
 
-pub spec fn is_testable(test: Test, model: Model) -> Bool {
-  test.relevant.size > 0 and every id in test.relevant { model.sole_parts().part(id) is not none }
+pub spec fn is_testable(test: Test, build: Build) -> Bool {
+  test.relevant.size > 0 and every id in test.relevant { build.part(id) is not none }
 }
 
 spec fn is_same_standard(tested: Str, required: Str) -> Bool {

@@ -1,5 +1,6 @@
+import ./family { Report }
 import ./fixtures {
-  Part, ReportSketch, family_of, glare, january, lamp, pass, safety, sketched, supply,
+  ReportSketch, Sources, family_of, glare, january, lamp, lamp_with, pass, safety, sketched_with,
 }
 
 fn names(models: [Model]) -> Text { models.map(model => model.name).sorted().join(" ") }
@@ -21,34 +22,45 @@ test "no retest is proposed, and no model promised, where a part hasn't been ent
   expect plan.map(step => (step.retest.test.name, step.supported_after)) == [("Glare", 0)]
 }
 
+test "a model is counted only once all its builds would be covered" {
+  (a, b) = (lamp_with("A", ["12 W", "18 W"], ["warm"]), lamp("B", "18 W", "warm"))
+  c = lamp_with("C", ["12 W", "TBD"], ["warm"])
+  plan = steps(family_of([a, b, c], [pass("R", glare, b)]), january(15))
+  expect plan.map(step => step.retest.build.parts.values().join("")) == ["12 W", "18 W"]
+  expect plan.map(step => names(step.retest.covers)) == ["A C", "A B"]
+  expect plan.map(step => step.supported_after) == [0, 2] and gaps_closed(plan) == 2
+}
+
 fn after_passing(take family: Family, retests: [Retest]) -> Family {
   for i, retest in retests {
-    family.reports.push(pass("New {i}", retest.test, retest.sample, issued: 20))
+    report = pass("New {i}", retest.test, retest.sample, issued: 20)
+    family.reports.push(Report { ..report, build: retest.build })
   }
 
   family
 }
 
-fn open_gaps(family: Family) -> Int {
+// How many of the models' builds are missing, and could be tested.
+fn open_builds(family: Family) -> Int {
   family.models.sum(model => {
-    declaration.lacking_tests(family, model, january(20)).count(test => can_be_tested(test, model))
+    family.tests.sum(test => {
+      declaration.missing_builds(family, test, model, january(20))
+        .count(it => can_be_tested(test, it))
+    })
   })
 }
 
-// If `is_coupled`, Glare depends on both components.
-fn generated(builds: [(Part, Part)], sketches: [ReportSketch], is_coupled: Bool) -> Family {
-  var family = sketched(builds, sketches)
-  if is_coupled { family.tests[1].relevant.push(supply) }
-  family
+fn gap_count(family: Family) -> Int {
+  family.models.sum(model => declaration.lacking_tests(family, model, january(20)).size)
 }
 
 test "passing the retests in turn gives just the totals that were promised" (
-  builds: List<(Part, Part)>,
+  models: List<Sources>,
   sketches: List<ReportSketch>,
   is_coupled: Bool,
 ) {
-  var family = generated(builds, sketches, is_coupled)
-  plan = steps(family, january(20))
+  var family = sketched_with(models, sketches, is_coupled)
+  (plan, gaps_before) = (steps(family, january(20)), gap_count(family))
   for step in plan {
     before = declaration.draft(family, january(20)).declared.map(it => it.model)
     family = after_passing(family, [step.retest])
@@ -57,17 +69,18 @@ test "passing the retests in turn gives just the totals that were promised" (
     expect names(after.filter(model => not before.has(model))) == names(step.completes)
   }
 
-  expect open_gaps(family) == 0
+  expect open_builds(family) == 0
+  expect gaps_closed(plan) == gaps_before - gap_count(family)
 }
 
 test "no retest can be left out" (
-  builds: List<(Part, Part)>,
+  models: List<Sources>,
   sketches: List<ReportSketch>,
   is_coupled: Bool,
 ) {
-  family = generated(builds, sketches, is_coupled)
+  family = sketched_with(models, sketches, is_coupled)
   retests = propose(family, january(20))
   for skipped in 0..retests.size {
-    expect open_gaps(after_passing(family, retests[..skipped] + retests[skipped + 1..])) > 0
+    expect open_builds(after_passing(family, retests[..skipped] + retests[skipped + 1..])) > 0
   }
 }

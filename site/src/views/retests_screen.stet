@@ -1,5 +1,6 @@
 // What to ask of the lab, and what each result would gain.
 import icons { Icon }
+import ../rules/builds
 import ../rules/family { Model }
 import ../rules/gaps
 import ../rules/outlook
@@ -12,7 +13,7 @@ fn names(models: [Model]) -> Text { gaps.join_with_and(models.map(model => model
 
 pub view RetestsScreen() {
   live steps = retests.steps(workspace.family, workspace.day)
-  live gap_count = @steps.sum(step => step.retest.covers.size)
+  live gap_count = retests.gaps_closed(@steps)
   live samples =
     workspace.family.models.filter(model => @steps.any(step => step.retest.sample == model))
 
@@ -27,6 +28,9 @@ pub view RetestsScreen() {
         </h2>
         <p>
           "Models with the same relevant parts share one retest. Send the lab {names(@samples)}."
+          if @steps.any(step => builds.has_several(step.retest.sample, step.retest.test)) {
+            " Fit the parts that each retest names."
+          }
         </p>
       }
     </hgroup>
@@ -43,14 +47,17 @@ pub view RetestsScreen() {
 view PlanStep(number: Int, step: Step) {
   live test = step.retest.test
   live sample = step.retest.sample
-  live last_failure = gaps.last_failure(workspace.family, @test, @sample.sole_parts())
+  live build = step.retest.build
+  live fitted = gaps.telling_parts(workspace.family, @test, @sample, @build)
+  live title = "{@test.name} on {@sample.name}{if @fitted == "" { "" } else { " with {@fitted}" }}"
+  live last_failure = gaps.last_failure(workspace.family, @test, @build)
 
   <li class="card">
     <span class="ordinal" aria-hidden="true">"{number}"</span>
     <div>
-      <h3>"{@test.name} on {@sample.name}"</h3>
+      <h3>{@title}</h3>
       <p class="muted">
-        "{@test.standard}, with {gaps.sample_parts(workspace.family, @test, @sample.sole_parts())}"
+        "{@test.standard}, with {gaps.sample_parts(workspace.family, @test, @build)}"
       </p>
       <p class="covers">"Stands for {names(step.retest.covers)}"</p>
       if @last_failure is some(day) {
@@ -61,7 +68,7 @@ view PlanStep(number: Int, step: Step) {
     </div>
     <Progress step={step}/>
     <button
-      aria-label="Record result of {@test.name} on {@sample.name}"
+      aria-label="Record result of {@title}"
       on.click={editors.open(:report(new_report(@test, @sample)))}
     >
       "Record result"
@@ -90,11 +97,13 @@ view Progress(step: Step) {
 // Gaps that no lab can close, since something hasn't been entered.
 view Blanks() {
   live reasons = Set.of(workspace.drafted.left_out.flat_map(entry => {
-    entry.lacks
-      .filter(test => not retests.can_be_tested(test, entry.model))
-      .map(
-        test => "{test.name}: {gaps.describe(workspace.family, test, entry.model, entry.model.sole_parts(), workspace.day).reason}"
-      )
+    entry.lacks.flat_map(test => {
+      builds.of(entry.model, test)
+        .filter(build => not retests.can_be_tested(test, build))
+        .map(build => {
+          "{test.name}: {gaps.describe(workspace.family, test, entry.model, build, workspace.day).reason}"
+        })
+    })
   }))
 
   if @reasons.size > 0 {

@@ -1,4 +1,5 @@
 import test_tabs { css, open_tab }
+import ./helpers { open_with_sources, supported }
 
 with test_tabs
 
@@ -26,4 +27,38 @@ test "a report that's about to expire is flagged, with the models that rest on i
   tab.click("Retests")
   expect tab.texts(css(".deadline"))
     == ["Renew EMI-202 by 2027-04-15. After that, A-200, A-201 and A-210 can't be declared."]
+}
+
+test "each missing build has a retest that names its parts, though a gap is counted once" {
+  tab = open_with_sources("A-100", [("Power supply", "PS-18"), ("Control board", "Dimmer D2")])
+  tab.click("Retests")
+  expect tab.texts(css("h2")) == ["13 retests would close 15 gaps"]
+  expect tab.texts(css(".plan h3")).filter(title => title.starts_with("Radio emissions on A-100"))
+    == [
+      "Radio emissions on A-100 with Power supply “PS-12” and Control board “Dimmer D2”",
+      "Radio emissions on A-100 with Power supply “PS-18” and Control board “Switch S1”",
+    ]
+  expect tab.texts(css(".gain b"))[2..10] == [8, 8, 8, 8, 8, 8, 8, 9].map(count => "{count} of 12")
+}
+
+test "a second source that nobody knows yet gets no retest, and is asked for" {
+  tab = open_with_sources("A-100", [("Diffuser", "TBD")])
+  tab.click("Retests")
+  expect supported(tab) == "A-101 A-110 A-111 A-200 A-201 A-210"
+  expect tab.texts(css("h2")) == ["6 retests would close 12 gaps"]
+  expect tab.texts(css(".blanks p"))
+    == ["Eye safety: A build of A-100 has no part entered for Diffuser."]
+  expect tab.texts(css(".gain b")).last() == "11 of 12"
+}
+
+test "second sources that have passed cost no retest, but rest on reports that may expire" {
+  tab = open_with_sources("A-200", [("LED module", "5000 K"), ("Finish", "Red")])
+  tab.click("Reports")
+  tab.click("Edit FLK-504")
+  tab.type("Valid until (optional)", "2027-03-31")
+  tab.click("Save")
+  tab.click("Retests")
+  expect tab.texts(css("h2")) == ["6 retests would close 12 gaps"]
+  expect tab.texts(css(".deadline"))[0]
+    == "Renew FLK-504 by 2027-03-31. After that, A-200 and A-210 can't be declared."
 }

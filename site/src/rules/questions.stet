@@ -46,8 +46,7 @@ spec fn disagrees_with_its_model(report: Report, family: Family) -> Bool {
   family.model_named(report.sample) is some(model)
     and family.test(report.test) is some(test)
     and any component in family.components {
-      test.relevant.has(component.id)
-        and policy.is_other_part(report.build, model.sole_parts(), component.id)
+      test.relevant.has(component.id) and policy.is_foreign_part(report.build, model, component.id)
     }
 }
 
@@ -55,8 +54,8 @@ fn about_parts(report: Report, family: Family) -> Question? {
   model = try family.model_named(report.sample)
   differences = standing.changed_since(family, report).map(component => {
     reported = report.build.written_part(component.id) else ""
-    built = model.sole_parts().written_part(component.id) else ""
-    "{component.name} is “{reported}” in the report, but “{built}” in {model.name}."
+    built = model.sources(component.id).map(part => "“{unicode.trim(part)}”").join(" or ")
+    "{component.name} is “{reported}” in the report, but {built} in {model.name}."
   })
 
   if differences.is_empty() { return none }

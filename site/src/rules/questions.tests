@@ -1,4 +1,4 @@
-import ./fixtures { family_of, lamp, pass, safety }
+import ./fixtures { family_of, lamp, lamp_with, pass, safety }
 import ./report_draft { draft_of }
 
 const model = lamp("A", "12 W", "warm")
@@ -17,6 +17,17 @@ test "a new report is asked about only if both have a relevant part, and it isn'
     change = Change.save_report(draft_of(pass("R", safety, lamp("a", reported, "cool"))))
     expect is_asked(change, family_of([lamp("A", model_part, "warm")], [])) == asks
   }
+}
+
+test "a report is asked about only if its part is none of the model's" {
+  family = family_of([lamp_with("A", ["12 W", "18 W", "TBD"], ["warm"])], [])
+  details = ["12 W", "18\u{a0}W", "", "9 W"].map(part => {
+    change = Change.save_report(draft_of(pass("R", safety, lamp("A", part, "warm"))))
+    Text((about(change, family, changes.applied(family, change))?.detail else "").cut('.').0)
+  })
+
+  expect details
+    == ["", "", "", "Power supply is “9 W” in the report, but “12 W” or “18 W” or “TBD” in A"]
 }
 
 test "the spaces that a form trims from a file's report are no edit of it" {

@@ -1,6 +1,33 @@
 // The sample in a report's form. The page fills in its parts from the model that's named, and those
 // have to follow the name, or one model's result would be saved with another model's parts.
-import ./family { Build, ComponentId, Family }
+import ./family { Build, ComponentId, Family, Model }
+import ./spelling
+
+// The parts that the page fills in for a model. It never picks among several, but keeps a part
+// that's `chosen` already, if that's one of them.
+pub fn filled_in(model: Model, chosen: Build) -> Build {
+  claim every id: ComponentId { result.parts.get(id) == part_to_fill_in(model, chosen, id) }
+
+  var build = Build {}
+  for id, _ in model.parts {
+    sources = model.sources(id)
+    if sources is [only] {
+      build.parts[id] = only
+    } else if chosen.parts.get(id) is some(part)
+        and sources.any(source => spelling.plain(source) == spelling.plain(part)) {
+      build.parts[id] = part
+    }
+  }
+
+  build
+}
+
+pub spec fn part_to_fill_in(model: Model, chosen: Build, id: ComponentId) -> Text? {
+  sources = model.sources(id)
+  if sources.size == 1 { return sources[0] }
+  part = try chosen.parts.get(id)
+  if any source in sources { spelling.plain(source) == spelling.plain(part) } { part } else { none }
+}
 
 pub type Sample {
   pub readonly name: Text,
@@ -40,20 +67,24 @@ pub fn Sample.rename(edit self, name: Str, family: Family) {
   claim every id: ComponentId { @is_vouched_for(id) == (old self).is_vouched_for(id) }
 
   // Her own parts stay. Each of the others is the named model's, or blank if there's no such model.
+  // A choice among several parts lasts only while the name means the same model.
+  spec is_same_model = family.model_named(name)?.id == family.model_named(old @name)?.id
   claim every id: ComponentId {
     @build.parts.get(id)
       == if @is_vouched_for(id) {
         (old self).build.parts.get(id)
       } else if family.model_named(name) is some(model) {
-        model.sole_parts().parts.get(id)
+        part_to_fill_in(model, if is_same_model { (old self).build } else { Build {} }, id)
       } else {
         none
       }
   }
 
+  named = family.model_named(name)
+  chosen = if named?.id == family.model_named(@name)?.id { @build } else { Build {} }
   @name = name
   if @is_saved { return }
-  var build = family.model_named(name)?.sole_parts() else Build {}
+  var build = named.map(model => filled_in(model, chosen)) else Build {}
   for id, part in @typed { build.parts[id] = part }
   @build = build
 }

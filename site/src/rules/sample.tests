@@ -1,4 +1,4 @@
-import ./fixtures { build_of, family_of, lamp, led, supply }
+import ./fixtures { build_of, family_of, lamp, lamp_with, led, supply }
 
 const a = lamp("A", "12 W", "warm")
 const b = lamp("B1", "18 W", "cool")
@@ -27,4 +27,13 @@ test "a part that a saved report left blank isn't filled in" {
   var sample = Sample("A", Build {}, is_saved: true)
   sample.rename("B1", lamps)
   expect sample.name == "B1" and sample.build.part(led) is none
+}
+
+test "a choice among a model's parts is never made by the page, nor passed on to another model" {
+  (c, d) = (lamp_with("C", ["12 W", "18 W"], ["warm"]), lamp_with("D", ["12 W", "18 W"], ["cool"]))
+  var sample = Sample("C", filled_in(c, build_of(b)), is_saved: false)
+  sample.rename("c", family_of([c, d], []))
+  expect sample.build == build_of(lamp("C", "18 W", "warm"))
+  sample.rename("D", family_of([c, d], []))
+  expect sample.build.part(supply) is none and sample.build.part(led) == "cool"
 }

@@ -1,23 +1,46 @@
 // What each report is worth to the family as a whole.
 import time { Date }
+import ./builds
 import ./coverage
-import ./family { Component, Family, Model, Report }
+import ./family { Build, Component, Family, Model, Report, Test }
 import ./gaps
 import ./policy
 
-pub data Standing { status: Text, covers: List<Model> }
+// `in_part` is those of `covers` that also have a build which the report doesn't cover.
+pub data Standing { status: Text, covers: List<Model>, in_part: List<Model> }
+
+spec fn has_build(
+  family: Family,
+  report: Report,
+  test: Test,
+  model: Model,
+  day: Date,
+  is_covered: Bool,
+) -> Bool {
+  any build: Build {
+    policy.is_build_of(build, model, test)
+      and policy.is_evidence(family, report, test, build, day) == is_covered
+  }
+}
 
 pub fn of(family: Family, report: Report, day: Date) -> Standing {
   claim any tested in family.tests {
     tested.id == report.test
-      and result.covers == family.models.filter(
-        model => policy.is_evidence(family, report, tested, model.sole_parts(), day)
-      )
+      and result.covers
+        == family.models.filter(it => has_build(family, report, tested, it, day, true))
+      and result.in_part
+        == result.covers.filter(it => has_build(family, report, tested, it, day, false))
   }
 
   test = family.test(report.test) else panic("a valid family has each report's test")
-  covers =
-    family.models.filter(model => coverage.supports(family, report, test, model.sole_parts(), day))
+
+  // A report can cover only the build that was tested.
+  is_sound = coverage.supports(family, report, test, report.build, day)
+  covers = family.models.filter(model => is_sound and builds.is_one_of(report.build, model, test))
+  in_part = covers.filter(model => {
+    builds.of(model, test).any(build => not coverage.are_alike(test, report.build, build))
+  })
+
   status = if report.outcome == :failed and not report.is_withdrawn {
     "Failed"
   } else if coverage.lapse(report, test, day) is some(lapse) {
@@ -28,15 +51,14 @@ pub fn of(family: Family, report: Report, day: Date) -> Standing {
     "Current"
   }
 
-  Standing { status, covers }
+  Standing { status, covers, in_part }
 }
 
-// The components that affect the report's test, and have changed in its model since.
+// The components that affect the report's test, and whose part is no longer one of its model's.
 pub fn changed_since(family: Family, report: Report) -> List<Component> {
   test = family.test(report.test) else panic("a valid family has each report's test")
   model = family.model_named(report.sample) else return []
   family.components.filter(
-    it => test.relevant.has(it.id)
-      and coverage.link(report.build, model.sole_parts(), it.id) == :different
+    it => test.relevant.has(it.id) and coverage.is_foreign(report.build, model, it.id)
   )
 }

@@ -8,7 +8,7 @@ import ../rules/report_draft { draft_of }
 import ../rules/review { Review }
 import ../workspace
 import ./editors
-import ./report_form { new_report }
+import ./report_form { new_report_on }
 
 pub view Inspector(model: Model, test: Test) {
   live covers = declaration.finding(workspace.family, test, model, workspace.day).covers
@@ -63,7 +63,7 @@ view Reasoning(model: Model, test: Test, cover: Cover, is_brief: Bool = false) {
   <div class="row">
     <button
       class.primary={cover.report is none}
-      on.click={editors.open(:report(new_report(test, model)))}
+      on.click={editors.open(:report(new_report_on(test, model, cover.build)))}
     >
       "Record a result"
     </button>

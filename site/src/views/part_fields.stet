@@ -2,7 +2,7 @@
 import page
 import text_search
 import widgets/combobox { Combobox }
-import ../rules/family { Build, ComponentId }
+import ../rules/family { Build, ComponentId, Model }
 import ../rules/spelling
 import ../workspace
 
@@ -37,16 +37,36 @@ pub view SuggestingField(
 
 pub data Entry { component: ComponentId, part: Text }
 
-pub view PartFields(build: Build, on.enter: Entry) {
+// A sample's one part for each component. Where its model has several, they're offered to pick
+// from.
+pub view PartFields(build: Build, model: Model?, on.enter: Entry) {
   <div class="fields">
     for component in workspace.family.components {
-      <SuggestingField
-        label={component.name}
-        text={build.parts.get(component.id) else ""}
-        known={workspace.family.known_parts(component.id)}
-        on.input={on.enter(Entry { component: component.id, part: value })}
-        on.pick={on.enter(Entry { component: component.id, part: value })}
-      />
+      <div class="field">
+        <SuggestingField
+          label={component.name}
+          text={build.parts.get(component.id) else ""}
+          known={workspace.family.known_parts(component.id)}
+          on.input={on.enter(Entry { component: component.id, part: value })}
+          on.pick={on.enter(Entry { component: component.id, part: value })}
+        />
+        if model is some(named) and named.has_several(component.id) {
+          <div class="offers">
+            <small class="muted">"Which was fitted?"</small>
+            for part in named.known_parts(component.id) {
+              <button
+                type="button"
+                class="small"
+                aria-label="{component.name} was {part}"
+                aria-pressed={build.part(component.id) == part}
+                on.click={on.enter(Entry { component: component.id, part })}
+              >
+                {part}
+              </button>
+            }
+          </div>
+        }
+      </div>
     }
   </div>
 }

@@ -2,19 +2,23 @@ import page
 import unicode
 import ../rules/family { Build, Model, ReportId, Test, TestId }
 import ../rules/report_draft { ReportDraft }
-import ../rules/sample { Sample }
+import ../rules/sample { Sample, filled_in }
 import ../workspace
 import ./editor { Editor, Removal }
 import ./part_fields { PartFields, SuggestingField }
 
-pub fn new_report(test: Test, sample: read Model?) -> ReportDraft {
+pub fn new_report(test: Test) -> ReportDraft {
   ReportDraft {
     id: ReportId(page.uuid()),
     test: test.id,
     standard: test.standard,
-    sample: sample?.name else "",
-    build: sample?.sole_parts() else Build {},
+    sample: "",
+    build: Build {},
   }
+}
+
+pub fn new_report_on(test: Test, model: Model, build: Build) -> ReportDraft {
+  ReportDraft { ..new_report(test), sample: model.name, build: filled_in(model, build) }
 }
 
 fn removal(id: ReportId) -> Removal? {
@@ -106,15 +110,19 @@ view SampleFields(edit sample: Sample) {
         "Enter the parts as they were on the day of the test, which may not be what the model has now."
       </small>
     </div>
-    <PartFields build={@sample.build} on.enter={@sample.type_part(value.component, value.part)}/>
+    <PartFields
+      build={@sample.build}
+      model={@named}
+      on.enter={@sample.type_part(value.component, value.part)}
+    />
     if @named is some(model)
         and workspace.family.components.any(
-          it => model.sole_parts().part(it.id) != @sample.build.part(it.id)
+          it => filled_in(model, @sample.build).part(it.id) != @sample.build.part(it.id)
         ) {
       <button
         type="button"
         class="link"
-        on.click={@sample = Sample(model.name, model.sole_parts(), is_saved: false)}
+        on.click={@sample = Sample(model.name, filled_in(model, @sample.build), is_saved: false)}
       >
         "Use the parts that {model.name} has now"
       </button>

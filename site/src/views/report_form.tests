@@ -1,6 +1,6 @@
 import test_tabs { BrowserTab, css, role }
 import ../rules/family_file
-import ./helpers { first_seven, give_result, open_screen, question, supported }
+import ./helpers { first_seven, give_result, open_screen, open_with_sources, question, supported }
 
 with test_tabs
 
@@ -282,4 +282,32 @@ test "pressing Enter twice, or Escape, doesn't accept the question" {
   tab.press(each("enter", "escape"))
   expect question(tab) == "" and optics(tab) == "5000 K/Frosted"
   expect tab.stored(:unsent, "family") is none
+}
+
+test "the form offers a model's several parts, and fills in none" {
+  tab = open_with_sources("A-100", [("Power supply", "PS-15")])
+  tab.click("Reports")
+  tab.click("Add report")
+  tab.type("Model tested", "A-100")
+  tab.press("tab")
+  expect tab.value(role(:field, "Power supply")) == ""
+  expect tab.value(role(:field, "Control board")) == "Switch S1"
+  expect tab.texts(css(".offers button")) == ["PS-12", "PS-15"]
+
+  tab.click("Power supply was PS-15")
+  expect not tab.is_visible("Use the parts that A-100 has now")
+  tab.type(role(:field, "Finish"), "Red")
+  tab.press("tab")
+  tab.click("Use the parts that A-100 has now")
+  expect ["Power supply", "Finish"].map(it => tab.value(role(:field, it))) == ["PS-15", "White"]
+}
+
+test "a form that's begun from one build starts with its parts, and picks no others" {
+  tab = open_with_sources("A-100", [("Power supply", "PS-15"), ("Finish", "Red")])
+  tab.click("Coverage")
+  tab.click("A-100, Immunity: 1 of 2 builds")
+  tab.click(css(".build:last-child .primary"))
+  expect ["Model tested", "Power supply", "Housing", "Finish"].map(
+    it => tab.value(role(:field, it))
+  ) == ["A-100", "PS-15", "ABS", ""]
 }

@@ -36,7 +36,9 @@ fn line_for(report: Report) -> Line {
     valid_until: report.valid_until,
     status: found.status,
     changed: standing.changed_since(family, report).map(it => it.name).join(", "),
-    covers: found.covers.map(model => model.name).join(", "),
+    covers: found.covers
+      .map(model => if found.in_part.has(model) { "{model.name} (in part)" } else { model.name })
+      .join(", "),
   }
 }
 
@@ -47,7 +49,7 @@ pub view ReportsScreen() {
       <p>"Enter failures too. A failure overturns an earlier pass on the same parts."</p>
     </hgroup>
     if workspace.family.tests.first() is some(test) {
-      <button class="primary" on.click={editors.open(:report(new_report(test, none)))}>
+      <button class="primary" on.click={editors.open(:report(new_report(test)))}>
         <Icon name={icons.plus}/>"Add report"
       </button>
     }

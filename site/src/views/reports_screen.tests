@@ -1,5 +1,5 @@
 import test_tabs { css, open_tab, role }
-import ./helpers { first_seven, give_result, open_screen, rows, supported }
+import ./helpers { first_seven, give_result, open_screen, open_with_sources, rows, supported }
 
 with test_tabs
 
@@ -133,4 +133,12 @@ test "a failure whose supply is “?” counts against every supply" {
   give_result(tab, "Failed")
   tab.click("Save")
   expect supported(tab) == "A-100 A-101 A-110 A-111"
+}
+
+test "a report covers in part a model that has other builds, and its supply hasn't changed" {
+  tab = open_with_sources("A-100", [("Power supply", "PS-15")])
+  tab.click("Reports")
+  lines = rows(tab).filter(it => it.starts_with("SAF-101") or it.starts_with("FLK-501"))
+  expect lines.map(it => Text(it.cut_text("Current").1 else ""))
+    == [" |  | A-100, A-101", " |  | A-100 (in part), A-101, A-110, A-111"]
 }

@@ -7,7 +7,7 @@ import ../rules/outlook
 import ../rules/retests { Step }
 import ../workspace
 import ./editors
-import ./report_form { new_report }
+import ./report_form { new_report_on }
 
 fn names(models: [Model]) -> Text { gaps.join_with_and(models.map(model => model.name)) }
 
@@ -69,7 +69,7 @@ view PlanStep(number: Int, step: Step) {
     <Progress step={step}/>
     <button
       aria-label="Record result of {@title}"
-      on.click={editors.open(:report(new_report(@test, @sample)))}
+      on.click={editors.open(:report(new_report_on(@test, @sample, @build)))}
     >
       "Record result"
     </button>

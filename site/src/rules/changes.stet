@@ -23,6 +23,7 @@ pub type Change =
   | remove_report(ReportId)
   | set_relevance(test: TestId, component: ComponentId, is_relevant: Bool)
   | replace_part(component: ComponentId, before: Text, after: Text)
+  | add_source(component: ComponentId, beside: Text, added: Text)
   | paste_models(cells: Text, id_prefix: Text)
 
 pub fn applied(take family: Family, change: Change) -> Family {
@@ -34,6 +35,7 @@ pub fn applied(take family: Family, change: Change) -> Family {
   }
 
   claim if succeeds and change is :remove_component(_) { declares_no_more(old family, result) }
+  claim if succeeds and change is :add_source(_, _, _) { declares_no_more(old family, result) }
 
   refuse_twin_name(family, change)
   match change {
@@ -51,6 +53,8 @@ pub fn applied(take family: Family, change: Change) -> Family {
       set_relevance(edit family.tests, test, component, is_relevant)
     :replace_part(component, before, after) =>
       replace_part(edit family.models, component, before, after)
+    :add_source(component, beside, added) =>
+      add_source(edit family.models, component, beside, added)
     :paste_models(cells, id_prefix) => spreadsheet.merge(edit family, cells, id_prefix)
   }
 
@@ -99,6 +103,8 @@ spec fn updates_the_models(change: Change, before: [Model], after: [Model]) -> B
       and every i, model in after { has_lost(id, before[i], model) }
     :replace_part(id, old_part, new_part) => after.size == before.size
       and every i, model in after { is_refitted(id, old_part, new_part, before[i], model) }
+    :add_source(id, old_part, new_part) => after.size == before.size
+      and every i, model in after { is_second_sourced(id, old_part, new_part, before[i], model) }
     :paste_models(_, _) => true  // What a spreadsheet's cells mean is only tested.
     else => identical(after, before)
   }
@@ -111,8 +117,39 @@ spec fn is_refitted(
   before: Model,
   after: Model,
 ) -> Bool {
-  if before.sole_parts().part(id) != spelling.plain(old_part) { return identical(after, before) }
-  differs_just_in(id, before, after) and after.parts.get(id) == [new_part]
+  if not has_part(before, id, old_part) { return identical(after, before) }
+  differs_just_in(id, before, after)
+    and has_part(after, id, new_part)
+    and (every part in before.sources(id) {
+      spelling.plain(part) == spelling.plain(old_part) or is_listed(part, after.sources(id))
+    })
+    and every part in after.sources(id) {
+      part == new_part
+        or (before.sources(id).has(part) and spelling.plain(part) != spelling.plain(old_part))
+    }
+}
+
+spec fn is_second_sourced(
+  id: ComponentId,
+  old_part: Str,
+  new_part: Str,
+  before: Model,
+  after: Model,
+) -> Bool {
+  if not has_part(before, id, old_part) or has_part(before, id, new_part) {
+    return identical(after, before)
+  }
+
+  differs_just_in(id, before, after)
+    and (after.parts.get(id) else []) == before.sources(id) + [new_part]
+}
+
+spec fn has_part(model: Model, component: ComponentId, part: Str) -> Bool {
+  spelling.known_part(part) is not none and is_listed(part, model.sources(component))
+}
+
+spec fn is_listed(part: Str, parts: [Text]) -> Bool {
+  any listed in parts { spelling.plain(listed) == spelling.plain(part) }
 }
 
 spec fn has_lost(component: ComponentId, before: Model, after: Model) -> Bool {
@@ -157,7 +194,8 @@ spec fn has_new_tick(component: ComponentId, is_ticked: Bool, before: Test, afte
   }
 }
 
-// Forgetting what was in the lamps is no evidence for any of them, on any day.
+// Forgetting what was in the lamps is no evidence for any of them, on any day, and nor is allowing
+// them another part.
 spec fn declares_no_more(before: Family, after: Family) -> Bool {
   after.models.size == before.models.size and every day: Date {
     every i, model in after.models {
@@ -173,45 +211,6 @@ proof fn removal_declares_no_more(id: ComponentId, before: Family, after: Family
   require updates_the_models(:remove_component(id), before.models, after.models)
   require updates_the_tests(:remove_component(id), before.tests, after.tests)
   claim declares_no_more(before, after)
-
-  prove every day: Date {
-    every i, model in after.models {
-      every test in after.tests {
-        if policy.is_covered(after, test, model.sole_parts(), day) {
-          policy.is_covered(before, test, before.models[i].sole_parts(), day)
-        }
-      }
-    }
-  } by {
-    was_covered_before(id, before, after, before.models[i], model, test, day)
-  }
-}
-
-// The test never looked at the component, so each report says for it just what it said before.
-proof fn was_covered_before(
-  id: ComponentId,
-  before: Family,
-  after: Family,
-  earlier: Model,
-  model: Model,
-  test: Test,
-  day: Date,
-) {
-  require keeps_the_record(:remove_component(id), before.reports, after.reports)
-  require has_lost(id, earlier, model) and not test.relevant.has(id)
-  claim if policy.is_covered(after, test, model.sole_parts(), day) {
-    policy.is_covered(before, test, earlier.sole_parts(), day)
-  }
-
-  prove every i, report in after.reports {
-    policy.stands_for(test, report.build, model.sole_parts())
-      == policy.stands_for(test, before.reports[i].build, earlier.sole_parts())
-  }
-
-  prove every i, report in after.reports {
-    policy.is_failure_of(report, test, model.sole_parts())
-      == policy.is_failure_of(before.reports[i], test, earlier.sole_parts())
-  }
 }
 
 // A form saves its whole entry, as that was in `seen`, and so would erase any change to it since.
@@ -223,7 +222,8 @@ pub fn is_stale(change: Change, seen: Family, now: Family) -> Bool {
     :save_test(it) => seen.test(it.id) != now.test(it.id)
     :save_report(it) => seen.report(it.id) != now.report(it.id)
     :remove_component(_) | :remove_model(_) | :remove_test(_) | :remove_report(_) => false
-    :set_relevance(_, _, _) | :replace_part(_, _, _) | :paste_models(_, _) => false
+    :set_relevance(_, _, _) | :replace_part(_, _, _) | :add_source(_, _, _) | :paste_models(_, _) =>
+      false
   }
 }
 
@@ -300,12 +300,36 @@ fn replace_part(edit models: List<Model>, component: ComponentId, before: Str, a
     }
   }
 
-  if spelling.known_part(after) is none { fail Problem { message: "Name the new part." } }
+  refuse_unknown(after)
   for edit model in models {
-    if model.sole_parts().part(component) == spelling.plain(before) {
-      model.parts[component] = [after]
+    if not model.has_part(component, before) { continue }
+    model.parts[component] = model.sources(component).map(part => {
+      if spelling.plain(part) == spelling.plain(before) { Text(after) } else { part }
+    })
+
+    // The new part may have been one of its others.
+    model.parts[component] = model.sources(component)
+  }
+}
+
+fn add_source(edit models: List<Model>, component: ComponentId, beside: Str, added: Str) {
+  claim models.size == old models.size
+  claim if succeeds {
+    every i, model in models {
+      is_second_sourced(component, beside, added, (old models)[i], model)
     }
   }
+
+  refuse_unknown(added)
+  for edit model in models {
+    if model.has_part(component, beside) and not model.has_part(component, added) {
+      model.parts[component] = model.sources(component) + [Text(added)]
+    }
+  }
+}
+
+fn refuse_unknown(part: Str) {
+  if spelling.known_part(part) is none { fail Problem { message: "Name the new part." } }
 }
 
 // The names of the models that a change takes off the declaration, and of those that it adds.

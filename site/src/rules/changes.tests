@@ -1,5 +1,8 @@
 import ./family_file
-import ./fixtures { family_of, glare, january, lamp, led, pass, safety, supply }
+import ./fixtures {
+  Part, ReportSketch, Sources, family_of, glare, january, lamp, lamp_with, led, numbered, pass,
+  safety, sketched_with, supply,
+}
 import ./report_draft { draft_of }
 
 const a = lamp("A", "12 W", "warm")
@@ -25,6 +28,38 @@ test "replacing a part changes just the models that have it" {
   expect after.models == [lamp("A", "15 W", "warm"), b]
   expect impact(lamps, after, january(15)) == Impact { lost: ["A"], gained: [] }
   expect impact(after, lamps, january(15)) == Impact { lost: [], gained: ["A"] }
+}
+
+test "a replacement leaves a model's other parts, and a second source leaves them all" {
+  family = family_of([a, b, lamp_with("C", ["12\u{a0}W", "TBD", "18 W"], ["warm"])], [])
+  (change, supplies) = each(
+    (Change.replace_part(supply, "12 W", "9 W"), "9 W; 18 W; 9 W/TBD/18 W"),
+    (Change.replace_part(supply, "12 W", "18 W"), "18 W; 18 W; 18 W/TBD"),
+    (Change.add_source(supply, "18 W", "9 W"), "12 W; 18 W/9 W; 12\u{a0}W/TBD/18 W/9 W"),
+    (Change.add_source(supply, "18 W", "12 W"), "12 W; 18 W/12 W; 12\u{a0}W/TBD/18 W"),
+  )
+  expect applied(family, change).models.map(it => it.parts[supply].join("/")).join("; ") == supplies
+}
+
+test "a second source has to be named, and to stay within the limit" {
+  expect refusal(:add_source(supply, "12 W", each("", "TBD"))) == "Name the new part."
+  full = family_of([lamp_with("C", numbered(32), ["warm"])], [])
+  expect applied(full, :add_source(supply, "N0", "9 W")) fails Problem {
+    message: "C would have more than 32 builds for Safety, which is the limit.",
+  }
+}
+
+test "a second source that's entered in a model's form never declares it" (
+  sources: Sources,
+  added: Part,
+  sketches: List<ReportSketch>,
+  is_coupled: Bool,
+) {
+  family = sketched_with([sources], sketches, is_coupled)
+  var model = copy family.models[0]
+  if model.sources(supply).is_empty() { return }
+  model.parts[supply].insert(0, added.text)
+  expect impact(family, applied(family, :save_model(model.tidied())), january(15)).gained.is_empty()
 }
 
 test "a model that's renamed or removed isn't announced, and a new one is" {

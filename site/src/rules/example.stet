@@ -1,7 +1,7 @@
 // An invented family of twelve desk lamps. Its dates count from today, so that it never goes stale.
 import time { Date }
 import ./family {
-  Component, ComponentId, Details, Family, Model, ModelId, Report, ReportId, Test, TestId,
+  Build, Component, ComponentId, Details, Family, Model, ModelId, Report, ReportId, Test, TestId,
 }
 
 const supply = Component { id: ComponentId("supply"), name: "Power supply" }
@@ -129,7 +129,7 @@ fn pass(number: Str, test: Test, sample: Str, issued: Date) -> Report {
     test: test.id,
     standard: test.standard,
     sample,
-    build: model.sole_parts(),
+    build: Build { parts: Map.of(components, it => (it.id, model.parts[it.id][0])) },
     outcome: :passed,
     issued,
   }

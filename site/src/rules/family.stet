@@ -131,14 +131,8 @@ pub fn Model.known_parts(self, component: ComponentId) -> List<Text> {
   @sources(component).filter_map(source => spelling.known_part(source))
 }
 
-// The parts that every lamp of this model has. It's blank where the model has several.
-pub fn Model.sole_parts(self) -> Build {
-  var build = Build {}
-  for component, _ in @parts {
-    if @sources(component) is [only] { build.parts[component] = only }
-  }
-
-  build
+pub fn Model.has_part(self, component: ComponentId, part: Str) -> Bool {
+  @known_parts(component).has(spelling.plain(part))
 }
 
 // The model as a form or a paste saves it: just its sources, without the spaces around them.

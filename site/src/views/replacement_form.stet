@@ -1,4 +1,5 @@
-// Replaces a part in every model that has it, and shows the cost in retests beforehand.
+// Replaces a part in every model that has it, or adds a second source beside it, and shows the cost
+// in retests beforehand.
 import unicode
 import ../rules/changes { Change }
 import ../rules/family { ComponentId }
@@ -15,9 +16,14 @@ pub view ReplacementForm(start: ComponentId) {
   var component = start
   var before = first_part(start)
   var after = ""
-  live change = Change.replace_part(@component, @before, unicode.trim(@after))
-  live users =
-    workspace.family.models.filter(model => model.sole_parts().part(@component) == @before)
+  var keeps_old = false
+  live change: Change = if @keeps_old {
+    :add_source(@component, @before, unicode.trim(@after))
+  } else {
+    :replace_part(@component, @before, unicode.trim(@after))
+  }
+
+  live users = workspace.family.models.filter(model => model.has_part(@component, @before))
 
   fn choose_component(id: ComponentId) { (@component, @before, @after) = (id, first_part(id), "") }
 
@@ -47,6 +53,7 @@ pub view ReplacementForm(start: ComponentId) {
         on.pick={@after = value}
       />
     </div>
+    <label><input type="checkbox" checked={edit @keeps_old}/>"Keep the old part too"</label>
     <p class="muted">"It's in {@users.map(model => model.name).join(", ")}."</p>
     <RetestCount change={@change}/>
   </Editor>

@@ -1,9 +1,10 @@
 // Edits that are allowed, but that may be a slip which leaves a model wrongly declared.
 import unicode
 import ./changes { Change }
-import ./family { Family, Report }
+import ./family { ComponentId, Family, Model, Report }
 import ./gaps
 import ./policy
+import ./spelling
 import ./standing
 
 // What the engineer has to accept before an edit is saved.
@@ -17,9 +18,7 @@ pub fn about(change: Change, before: Family, after: Family) -> Question? {
   }
 
   claim if change is :paste_models(_, _) {
-    (result is not none)
-      == (before.components.size > 0
-        and any it in after.components { before.component(it.id) is none })
+    (result is not none) == (adds_a_component(before, after) or drops_a_source(before, after))
   }
 
   match change {
@@ -27,7 +26,7 @@ pub fn about(change: Change, before: Family, after: Family) -> Question? {
       report = try after.report(draft.id)
       if is_new_or_resampled(report, before) { about_parts(report, after) } else { none }
     }
-    :paste_models(_, _) => about_components(before, after)
+    :paste_models(_, _) => about_paste(before, after)
     else => none
   }
 }
@@ -63,6 +62,53 @@ fn about_parts(report: Report, family: Family) -> Question? {
     title: "Was {model.name} tested with other parts than it has now?",
     detail: "{differences.join(" ")} If that's a slip, the result may count for the wrong models.",
   }
+}
+
+spec fn adds_a_component(before: Family, after: Family) -> Bool {
+  before.components.size > 0 and any it in after.components { before.component(it.id) is none }
+}
+
+spec fn drops_a_source(before: Family, after: Family) -> Bool {
+  any model in before.models {
+    after.model(model.id) is some(pasted) and any component in before.components {
+      model.sources(component.id).size > 1 and any part in model.sources(component.id) {
+        every kept in pasted.sources(component.id) { spelling.plain(kept) != spelling.plain(part) }
+      }
+    }
+  }
+}
+
+fn about_paste(before: Family, after: Family) -> Question? {
+  dropped = about_sources(before, after) else return about_components(before, after)
+  added = about_components(before, after) else return dropped
+  Question { title: "{dropped.title} {added.title}", detail: "{dropped.detail} {added.detail}" }
+}
+
+// A spreadsheet with one column for a component would take away its second sources, and so declare
+// models that the factory may still build with them.
+fn about_sources(before: Family, after: Family) -> Question? {
+  var losses = List<Text>()
+  for model in before.models {
+    pasted = after.model(model.id) else continue
+    for component in before.components {
+      parts = dropped_sources(model, pasted, component.id).map(part => "“{unicode.trim(part)}”")
+      if parts.is_empty() { continue }
+      losses.push("{model.name} would lose {component.name} {gaps.join_with_and(parts)}.")
+    }
+  }
+
+  if losses.is_empty() { return none }
+  Question {
+    title: "Drop parts from a model that has several?",
+    detail: "{losses.join(" ")} To keep a part, give it a column of its own, under the same heading.",
+  }
+}
+
+fn dropped_sources(model: Model, pasted: Model, component: ComponentId) -> List<Text> {
+  if not model.has_several(component) { return [] }
+  kept = pasted.sources(component)
+  model.sources(component)
+    .filter(part => kept.all(it => spelling.plain(it) != spelling.plain(part)))
 }
 
 // A heading that's meant for a component which is already here would leave its old parts in place.

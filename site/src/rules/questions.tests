@@ -58,3 +58,26 @@ test "a paste asks about just the components that it would add, unless they're t
   expect named == headings.filter(it => it.is_new and not is_empty)
   expect (question is none) == named.is_empty()
 }
+
+test "a paste asks about just the parts that it would drop from among several" {
+  family = family_of([lamp_with("A", ["12 W", "18 W", "TBD"], ["warm"])], [])
+  for (cells, expected) in [
+    ("Model,Power supply\nA,12 W", "A would lose Power supply “18 W” and “TBD”"),
+    ("Model,Power supply\nA,", "A would lose Power supply “12 W”, “18 W” and “TBD”"),
+    ("Model,Power supply,Power supply,Power supply\nA,TBD,18\u{a0}W,12 W", ""),
+    ("Model,LED\nA,cool", ""),
+    ("Model,Power supply\nB,12 W", ""),
+  ] {
+    change = Change.paste_models(cells, "new")
+    expect (about(change, family, changes.applied(family, change))?.detail else "").cut('.').0
+      == expected
+  }
+}
+
+test "a paste that both drops a part and adds a component asks about both" {
+  family = family_of([lamp_with("A", ["12 W", "18 W"], ["warm"])], [])
+  change = Change.paste_models("Model,Power supply,Power supply 2\nA,12 W,18 W", "new")
+  detail = about(change, family, changes.applied(family, change))?.detail else ""
+  expect detail.contains("lose Power supply “18 W”")
+    and detail.contains("have “Power supply 2” yet")
+}

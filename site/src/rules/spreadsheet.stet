@@ -1,5 +1,5 @@
 // Reads models from a spreadsheet's cells. The first column has their names, and each of the others
-// is a component or the description.
+// is a component or the description. A component may have several columns, one for each source.
 import csv
 import unicode
 import ./family { Component, ComponentId, Family, Model, ModelId }
@@ -16,6 +16,8 @@ pub fn merge(edit family: Family, text: Str, id_prefix: Str) {
     columns.push(column_for(edit family.components, heading, "{id_prefix}-{i}"))
   }
 
+  refuse_repeated_headings(rows[0], columns)
+  refuse_repeats(rows[1..].map(row => row[0]))
   for i, row in rows[1..] {
     at = find_name(family.models.map(it => it.name), row[0]) else family.models.size
     if at == family.models.size {
@@ -37,10 +39,14 @@ fn column_for(edit components: List<Component>, heading: Str, new_id: Str) -> Co
 }
 
 fn fill(edit model: Model, columns: [Column], cells: [Text]) {
+  for column in columns {
+    if column is :component(id) { model.parts[id] = [] }
+  }
+
   for i, column in columns {
     match column {
       :description => model.description = cells[i]
-      :component(id) => model.parts[id] = [cells[i]]
+      :component(id) => model.parts[id].push(cells[i])
     }
   }
 
@@ -60,8 +66,6 @@ fn read_rows(text: Str) -> List<List<Text>> {
     }
   }
 
-  refuse_repeats(rows[0])
-  refuse_repeats(rows[1..].map(row => row[0]))
   rows
 }
 
@@ -85,6 +89,17 @@ fn split_cells(text: Str) -> List<List<Text>> {
   }
 
   rows.map(row => row.map(cell => Text(unicode.trim(cell))))
+}
+
+// A component's heading may come again, but not the models' or the description's.
+fn refuse_repeated_headings(headings: [Text], columns: [Column]) {
+  for heading in headings[1..] { refuse_repeats([headings[0], heading]) }
+  var descriptions = List<Text>()
+  for i, column in columns {
+    if column == :description { descriptions.push(headings[i + 1]) }
+  }
+
+  refuse_repeats(descriptions)
 }
 
 fn refuse_repeats(names: [Text]) {

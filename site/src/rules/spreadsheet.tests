@@ -1,4 +1,4 @@
-import ./fixtures { family_of, lamp }
+import ./fixtures { family_of, lamp, lamp_with }
 
 const lamps = family_of([lamp("A", "12 W", "warm")], [])
 
@@ -26,7 +26,20 @@ expect merged("Model,LED") fails Problem { .. }
 expect merged("Model,LED\nA,warm,dim") fails Problem { .. }
 expect merged("Model,LED\nA,\"warm") fails Problem { .. }
 expect merged("Model,LED\nB,warm\nb,cool") fails Problem { message: "“b” comes twice." }
-expect merged("Model,LED,LED\nB,warm,cool") fails Problem { message: "“LED” comes twice." }
+expect merged("LED,LED\nB,warm") fails Problem { message: "“LED” comes twice." }
+
+expect merged("Model,Description,description\nB,x,y") fails Problem {
+  message: "“description” comes twice.",
+}
+
+test "the cells under a repeated heading together replace the model's parts" {
+  expect merged("Model,LED,Power supply,led,LED,LED\nA,,9 W,cool,red or blue,cool").models
+    == [lamp_with("A", ["9 W"], ["cool", "red or blue"])]
+
+  family = merged("Model,Arm,arm\nA,long,short")
+  expect family.components.size == 3
+  expect family.models[0].sources(family.components[2].id) == ["long", "short"]
+}
 
 table Piece | text: Str {
   word      | "A"

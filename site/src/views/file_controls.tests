@@ -1,6 +1,6 @@
 import test_tabs { BrowserTab, css, open_tab, role }
 import ../rules/fixtures { failure, family_of, glare, january, lamp, pass, safety }
-import ./helpers { first_seven, give_result, open_screen, rows, supported }
+import ./helpers { first_seven, give_result, open_screen, question, rows, supported }
 
 with test_tabs
 
@@ -121,4 +121,33 @@ test "how a sample's name is spelled changes no verdict and no explanation" {
     shown.push(lines.join("\n").replace("{prefix}-", "A-"))
     expect shown.last() == shown[0]
   }
+}
+
+test "pasted second sources survive a reload and a file, and a paste asks before it drops one" {
+  set_time_limit(120s)
+  without_first = "A-101 A-110 A-111 A-200 A-201 A-210"
+  tab = open_screen("Models")
+  tab.click("Paste from a spreadsheet")
+  tab.paste("Cells", "Model,Power supply,Power supply\nA-100,PS-12,PS-15\nA-101,PS-12,")
+  tab.click("Save")
+  expect tab.count(css("dialog")) == 0 and supported(tab) == without_first
+
+  tab.reload()
+  tab.click("Save to file")
+  start_empty(tab)
+  tab.click("Replace it")
+  open_text(tab, tab.downloads()[0].text())
+  tab.click(role(:tab, "Models"))
+  expect tab.is_visible("Power supply of A-100: PS-12, PS-15")
+
+  saved = tab.stored(:unsent, "family")
+  tab.click("Paste from a spreadsheet")
+  tab.paste("Cells", "Model,Power supply\nA-100,PS-12")
+  tab.click("Save")
+  expect question(tab).starts_with("A-100 would lose Power supply “PS-15”.")
+  tab.click("Keep editing")
+  expect tab.stored(:unsent, "family") == saved and supported(tab) == without_first
+  tab.click("Save")
+  tab.click("Save as entered")
+  expect supported(tab) == first_seven
 }

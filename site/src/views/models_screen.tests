@@ -1,5 +1,5 @@
 import test_tabs { css, open_tab, role }
-import ./helpers { first_seven, open_screen, question, rows, supported }
+import ./helpers { add_sources, first_seven, open_screen, question, rows, supported }
 
 with test_tabs
 
@@ -218,4 +218,15 @@ test "a part's field offers the same parts however its dash is written, and keep
   tab.type(role(:field, "Power supply"), "?")
   tab.press("enter")
   expect tab.is_visible("Power supply of A-100: not entered (?)")
+}
+
+test "a paste asks before it drops a second source that another tab has just added" {
+  (first, second) = (open_screen("Models"), open_screen("Models"))
+  first.click("Paste from a spreadsheet")
+  first.paste("Cells", "Model,Power supply\nA-100,PS-12")
+  second.click("Edit A-100")
+  add_sources(second, "Power supply", ["PS-15"])
+  second.click("Save")
+  first.click("Save")
+  expect question(first).starts_with("A-100 would lose Power supply “PS-15”.")
 }

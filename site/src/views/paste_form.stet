@@ -9,7 +9,7 @@ pub view PasteForm() {
 
   <Editor title="Paste from a spreadsheet" change={:paste_models(@text, @id_prefix)}>
     <p class="muted">
-      "Copy a table with its headings: the models in the first column, and then a column for each component. A model that's already here is updated."
+      "Copy a table with its headings: the models in the first column, and then a column for each component. Repeat a heading for a second source. A model that's already here is updated."
     </p>
     <textarea
       aria-label="Cells"

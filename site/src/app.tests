@@ -1,4 +1,5 @@
 import test_tabs { css, open_tab, role }
+import ./views/helpers { add_sources, open_with_sources }
 
 with test_tabs
 
@@ -11,6 +12,20 @@ test "the first screen says which of the example's models can be declared" {
 
 test "every screen fits a phone" {
   tab = open_tab("/")
+  tab.resize(360, 740)
+  for screen in Screen.all {
+    tab.click(role(:tab, screen.title))
+    expect not tab.overflows_horizontally(css("html"))
+  }
+}
+
+test "every screen fits a phone with second sources too" {
+  set_time_limit(120s)
+  long = "Silver-anodised/brushed/lacquered/RAL9006/batch-2027"
+  tab = open_with_sources("A-200", [("LED module", "5000 K"), ("Finish", long)])
+  tab.click("Edit A-300")
+  add_sources(tab, "Housing", [long, "TBD"])
+  tab.click("Save")
   tab.resize(360, 740)
   for screen in Screen.all {
     tab.click(role(:tab, screen.title))

@@ -88,7 +88,7 @@ fn tally(model: Model, finding: Finding) -> Verdict {
   })
 
   if blocked > 0 {
-    return Verdict { look: :failed, words: "{words}, {blocked} failed" }
+    return Verdict { look: :failed, words: "{words}, {blocked}\u{a0}failed" }
   }
 
   if reports.size < finding.covers.size { return Verdict { look: :lacking, words } }

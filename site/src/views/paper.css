@@ -17,7 +17,7 @@ dd b { margin-inline-end: 0.35rem }
 table { width: 100%; margin-top: 1rem; font: 0.82rem var(--font-sans) }
 td { padding-block: 0.4rem; white-space: normal }
 .cited + .cited { margin-top: 0.3rem }
-.cited small { color: inherit }
+.cited span { font-style: italic }
 
 @media screen {
   .paper { padding: clamp(1rem, 4vw, 3.5rem); background: #fff; box-shadow: 0 1px 3px #0003, 0 12px 32px #00000014; overflow-x: auto }

@@ -88,7 +88,7 @@ view Annex() {
               for parts, models in citation.models_by_build(workspace.family) {
                 <div class="cited">
                   {models.map(model => model.name).join(", ")}
-                  if parts != "" { <small>"with {parts}"</small> }
+                  if parts != "" { " " <span>"with {parts}"</span> }
                 </div>
               }
             </td>

@@ -119,7 +119,7 @@ test "a failure whose supply is left blank counts against both" {
   tab = with_retests_passed()
   add_safety_report(tab, "", "F1", "Failed", "2027-02-24")
   tab.click("Coverage")
-  expect tab.is_visible("A-100, Electrical safety: 0 of 2 builds, 2 failed")
+  expect tab.is_visible("A-100, Electrical safety: 0 of 2 builds, 2\u{a0}failed")
   drop_second_supply(tab)
   expect supported(tab) == the_others
 }

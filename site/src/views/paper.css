@@ -17,7 +17,8 @@ dd b { margin-inline-end: 0.35rem }
 table { width: 100%; margin-top: 1rem; font: 0.82rem var(--font-sans) }
 td { padding-block: 0.4rem; white-space: normal }
 .cited + .cited { margin-top: 0.3rem }
-.cited span { font-style: italic }
+.cited span { display: inline-block; font-style: italic }
+th:last-child { width: 36% }
 
 @media screen {
   .paper { padding: clamp(1rem, 4vw, 3.5rem); background: #fff; box-shadow: 0 1px 3px #0003, 0 12px 32px #00000014; overflow-x: auto }
@@ -26,6 +27,11 @@ td { padding-block: 0.4rem; white-space: normal }
 @media screen and (width < 36rem) {
   dl { grid-template-columns: minmax(0, 1fr); gap: 0.2rem }
   dd { margin-bottom: 0.7rem }
+
+  /* The models and their parts get a line of their own. */
+  tr { display: grid; grid-template-columns: 5fr 5fr 6fr 4fr; border-bottom: 1px solid var(--border) }
+  th, td { min-width: 0; height: auto; border: 0 }
+  th:last-child, td:last-child { grid-column: 1 / -1; width: auto; padding: 0 0 0.5rem }
 }
 
 @media print { .annex { break-before: page } }

@@ -2,7 +2,7 @@
 import time { Date }
 import ./declaration
 import ./family {
-  Component, ComponentId, Details, Family, Model, ModelId, Report, ReportId, Test, TestId,
+  Build, Component, ComponentId, Details, Family, Model, ModelId, Report, ReportId, Test, TestId,
 }
 import ./gaps
 import ./policy
@@ -61,6 +61,10 @@ pub fn applied(take family: Family, change: Change) -> Family {
   validity.validate(family)
   refuse_invisible_standard(change)
   proof if change is :remove_component(id) { removal_declares_no_more(id, old family, family) }
+  proof if change is :add_source(id, beside, added) {
+    sourcing_declares_no_more(id, beside, added, old family, family)
+  }
+
   family
 }
 
@@ -117,15 +121,18 @@ spec fn is_refitted(
   before: Model,
   after: Model,
 ) -> Bool {
-  if not has_part(before, id, old_part) { return identical(after, before) }
+  opaque
+  if not before.has_part(id, old_part) { return identical(after, before) }
   differs_just_in(id, before, after)
-    and has_part(after, id, new_part)
-    and (every part in before.sources(id) {
-      spelling.plain(part) == spelling.plain(old_part) or is_listed(part, after.sources(id))
+    and is_listed(new_part, entered(after, id))
+    and (every part in entered(before, id) {
+      spelling.plain(part) == ""
+        or spelling.plain(part) == spelling.plain(old_part)
+        or is_listed(part, entered(after, id))
     })
-    and every part in after.sources(id) {
+    and every part in entered(after, id) {
       part == new_part
-        or (before.sources(id).has(part) and spelling.plain(part) != spelling.plain(old_part))
+        or (entered(before, id).has(part) and spelling.plain(part) != spelling.plain(old_part))
     }
 }
 
@@ -136,16 +143,16 @@ spec fn is_second_sourced(
   before: Model,
   after: Model,
 ) -> Bool {
-  if not has_part(before, id, old_part) or has_part(before, id, new_part) {
+  opaque
+  if not before.has_part(id, old_part) or before.has_part(id, new_part) {
     return identical(after, before)
   }
 
-  differs_just_in(id, before, after)
-    and (after.parts.get(id) else []) == before.sources(id) + [new_part]
+  differs_just_in(id, before, after) and entered(after, id) == entered(before, id) + [new_part]
 }
 
-spec fn has_part(model: Model, component: ComponentId, part: Str) -> Bool {
-  spelling.known_part(part) is not none and is_listed(part, model.sources(component))
+spec fn entered(model: Model, component: ComponentId) -> [Text] {
+  model.parts.get(component) else []
 }
 
 spec fn is_listed(part: Str, parts: [Text]) -> Bool {
@@ -211,6 +218,125 @@ proof fn removal_declares_no_more(id: ComponentId, before: Family, after: Family
   require updates_the_models(:remove_component(id), before.models, after.models)
   require updates_the_tests(:remove_component(id), before.tests, after.tests)
   claim declares_no_more(before, after)
+
+  prove every day: Date {
+    every i, model in after.models {
+      every test in after.tests {
+        if policy.is_model_covered(after, test, model, day) {
+          policy.is_model_covered(before, test, before.models[i], day)
+        }
+      }
+    }
+  } by {
+    prove every build: Build {
+      if policy.is_covered(after, test, build, day) { policy.is_covered(before, test, build, day) }
+    } by {
+      was_covered_before(id, before, after, build, test, day)
+    }
+
+    prove every build: Build {
+      policy.is_build_of(build, model, test) == policy.is_build_of(build, before.models[i], test)
+    }
+
+    unfold policy.is_model_covered(after, test, model, day)
+    unfold policy.is_model_covered(before, test, before.models[i], day)
+  }
+}
+
+// The test never looked at the component, so each report says for it just what it said before.
+proof fn was_covered_before(
+  id: ComponentId,
+  before: Family,
+  after: Family,
+  build: Build,
+  test: Test,
+  day: Date,
+) {
+  require keeps_the_record(:remove_component(id), before.reports, after.reports)
+  require not test.relevant.has(id)
+  claim if policy.is_covered(after, test, build, day) {
+    policy.is_covered(before, test, build, day)
+  }
+
+  prove every i, report in after.reports {
+    policy.stands_for(test, report.build, build)
+      == policy.stands_for(test, before.reports[i].build, build)
+  }
+
+  prove every i, report in after.reports {
+    policy.is_failure_of(report, test, build)
+      == policy.is_failure_of(before.reports[i], test, build)
+  }
+}
+
+// The model may still be built with each part that it had, and perhaps with more. A component that
+// had no part still has none, since that would be a first source.
+spec fn keeps_its_parts(earlier: Model, model: Model) -> Bool {
+  every id: ComponentId {
+    every part: Text? {
+      if policy.allows(earlier, id, part) { policy.allows(model, id, part) }
+    }
+  }
+}
+
+// This goes for any way of giving a model second sources, including its form and a paste.
+pub proof fn second_sources_declare_no_more(
+  before: Family,
+  after: Family,
+  earlier: Model,
+  model: Model,
+  day: Date,
+) {
+  require identical(after.tests, before.tests) and identical(after.reports, before.reports)
+  require keeps_its_parts(earlier, model)
+  claim if policy.is_supported(after, model, day) { policy.is_supported(before, earlier, day) }
+
+  prove every test in after.tests {
+    if policy.is_model_covered(after, test, model, day) {
+      policy.is_model_covered(before, test, earlier, day)
+    }
+  } by {
+    prove every build: Build {
+      if policy.is_build_of(build, earlier, test) { policy.is_build_of(build, model, test) }
+    }
+
+    unfold policy.is_model_covered(after, test, model, day)
+    unfold policy.is_model_covered(before, test, earlier, day)
+  }
+}
+
+proof fn sourcing_declares_no_more(
+  id: ComponentId,
+  beside: Text,
+  added: Text,
+  before: Family,
+  after: Family,
+) {
+  require identical(after.tests, before.tests) and identical(after.reports, before.reports)
+  require updates_the_models(:add_source(id, beside, added), before.models, after.models)
+  claim declares_no_more(before, after)
+
+  prove every day: Date {
+    every i, model in after.models {
+      if policy.is_supported(after, model, day) {
+        policy.is_supported(before, before.models[i], day)
+      }
+    }
+  } by {
+    sourcing_keeps_its_parts(id, beside, added, before.models[i], model)
+    second_sources_declare_no_more(before, after, before.models[i], model, day)
+  }
+}
+
+proof fn sourcing_keeps_its_parts(
+  id: ComponentId,
+  beside: Text,
+  added: Text,
+  earlier: Model,
+  model: Model,
+) {
+  require is_second_sourced(id, beside, added, earlier, model)
+  claim keeps_its_parts(earlier, model)
 }
 
 // A form saves its whole entry, as that was in `seen`, and so would erase any change to it since.
@@ -301,15 +427,20 @@ fn replace_part(edit models: List<Model>, component: ComponentId, before: Str, a
   }
 
   refuse_unknown(after)
-  for edit model in models {
-    if not model.has_part(component, before) { continue }
-    model.parts[component] = model.sources(component).map(part => {
-      if spelling.plain(part) == spelling.plain(before) { Text(after) } else { part }
-    })
+  models = models.map(model => refitted(model, component, before, after))
+}
 
-    // The new part may have been one of its others.
-    model.parts[component] = model.sources(component)
-  }
+fn refitted(take model: Model, component: ComponentId, before: Str, after: Str) -> Model {
+  claim if spelling.plain(after) != "" { is_refitted(component, before, after, old model, result) }
+
+  if not model.has_part(component, before) { return model }
+  replaced = model.sources(component).map(part => {
+    if spelling.plain(part) == spelling.plain(before) { Text(after) } else { part }
+  })
+
+  // The new part may have been one of its others.
+  model.parts[component] = spelling.distinct(replaced)
+  model
 }
 
 fn add_source(edit models: List<Model>, component: ComponentId, beside: Str, added: Str) {
@@ -321,11 +452,17 @@ fn add_source(edit models: List<Model>, component: ComponentId, beside: Str, add
   }
 
   refuse_unknown(added)
-  for edit model in models {
-    if model.has_part(component, beside) and not model.has_part(component, added) {
-      model.parts[component] = model.sources(component) + [Text(added)]
-    }
+  models = models.map(model => second_sourced(model, component, beside, added))
+}
+
+fn second_sourced(take model: Model, component: ComponentId, beside: Str, added: Str) -> Model {
+  claim is_second_sourced(component, beside, added, old model, result)
+
+  if model.has_part(component, beside) and not model.has_part(component, added) {
+    model.parts.get_or_insert(component, []).push(added)
   }
+
+  model
 }
 
 fn refuse_unknown(part: Str) {

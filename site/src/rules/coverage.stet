@@ -21,9 +21,9 @@ pub fn link(tested: Build, build: Build, component: ComponentId) -> Link {
 pub fn is_foreign(tested: Build, model: Model, component: ComponentId) -> Bool {
   claim result == policy.is_foreign_part(tested, model, component)
 
-  part = tested.part(component) else return false
-  known = model.known_parts(component)
-  not known.is_empty() and not known.has(part)
+  tested.part(component) is not none
+    and not builds.may_have(model, tested, component)
+    and not model.known_parts(component).is_empty()
 }
 
 // Whether a result of this test on one build can stand for the other.
@@ -87,7 +87,34 @@ pub fn is_covered(family: Family, test: Test, build: Build, day: Date) -> Bool {
 pub fn is_model_covered(family: Family, test: Test, model: Model, day: Date) -> Bool {
   claim result == policy.is_model_covered(family, test, model, day)
 
-  builds.of(model, test).all(build => is_covered(family, test, build, day))
+  listed = builds.of(model, test)
+  proof listed_builds_decide(listed, family, test, model, day)
+  listed.all(build => is_covered(family, test, build, day))
+}
+
+pub proof fn listed_builds_decide(
+  listed: [Build],
+  family: Family,
+  test: Test,
+  model: Model,
+  day: Date,
+) {
+  require builds.are_all(listed, model, test.relevant)
+  claim policy.is_model_covered(family, test, model, day)
+    == every build in listed { policy.is_covered(family, test, build, day) }
+
+  prove every build in listed { policy.is_build_of(build, model, test) }
+  prove every build in listed {
+    every other: Build {
+      if policy.agree_on(test.relevant, build, other) {
+        policy.is_covered(family, test, build, day) == policy.is_covered(family, test, other, day)
+      }
+    }
+  } by {
+    policy.agreeing_builds_fare_alike(family, test, build, other, day)
+  }
+
+  unfold policy.is_model_covered(family, test, model, day)
 }
 
 // Returns the newest report that supports the build in this test.

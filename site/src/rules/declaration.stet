@@ -25,8 +25,8 @@ pub fn finding(family: Family, test: Test, model: Model, day: Date) -> Finding {
   Finding { test, covers }
 }
 
-spec fn is_accurate(found: Finding, family: Family, model: Model, day: Date) -> Bool {
-  builds.are_all(found.covers.map(cover => cover.build), model, found.test)
+pub spec fn is_accurate(found: Finding, family: Family, model: Model, day: Date) -> Bool {
+  builds.are_all(found.covers.map(cover => cover.build), model, found.test.relevant)
     and every cover in found.covers {
       if cover.report is some(report) {
         policy.is_on_file(family, report)
@@ -65,7 +65,18 @@ pub fn missing_builds(family: Family, test: Test, model: Model, day: Date) -> Li
     }
   }
 
-  builds.of(model, test).filter(build => not coverage.is_covered(family, test, build, day))
+  listed = builds.of(model, test)
+  prove every build in listed {
+    every other: Build {
+      if policy.agree_on(test.relevant, build, other) {
+        policy.is_covered(family, test, build, day) == policy.is_covered(family, test, other, day)
+      }
+    }
+  } by {
+    policy.agreeing_builds_fare_alike(family, test, build, other, day)
+  }
+
+  listed.filter(build => not coverage.is_covered(family, test, build, day))
 }
 
 // With no required tests there's no evidence at all, so nothing can be declared.
@@ -95,7 +106,10 @@ pub fn draft(family: Family, day: Date) -> Declaration {
   var declared = List<Assessment>(), left_out = List<LeftOut>()
   for model in family.models {
     if is_supported(family, model, day) {
-      declared.push(assess(family, model, day))
+      entry = assess(family, model, day)
+      proof support_is_evidenced(entry, family, day)
+      proof evidence_survives_audit(entry, family, day)
+      declared.push(entry)
     } else {
       left_out.push(LeftOut { model, lacks: lacking_tests(family, model, day) })
     }
@@ -112,7 +126,8 @@ pub spec fn are_the_supported(declared: [Assessment], family: Family, day: Date)
   ) and every entry in declared { has_evidence(entry, family, day) }
 }
 
-spec fn has_evidence(entry: Assessment, family: Family, day: Date) -> Bool {
+pub spec fn has_evidence(entry: Assessment, family: Family, day: Date) -> Bool {
+  opaque
   entry.findings.size == family.tests.size and every i, found in entry.findings {
     identical(found.test, family.tests[i])
       and is_accurate(found, family, entry.model, day)
@@ -120,9 +135,35 @@ spec fn has_evidence(entry: Assessment, family: Family, day: Date) -> Bool {
   }
 }
 
+proof fn support_is_evidenced(entry: Assessment, family: Family, day: Date) {
+  require policy.is_supported(family, entry.model, day) and entry.findings.size == family.tests.size
+  require every i, found in entry.findings {
+    identical(found.test, family.tests[i]) and is_accurate(found, family, entry.model, day)
+  }
+
+  claim has_evidence(entry, family, day)
+
+  prove every found in entry.findings {
+    policy.is_model_covered(family, found.test, entry.model, day)
+  }
+
+  prove every found in entry.findings {
+    every cover in found.covers { policy.is_covered(family, found.test, cover.build, day) }
+  } by {
+    coverage.listed_builds_decide(
+      found.covers.map(it => it.build),
+      family,
+      found.test,
+      entry.model,
+      day,
+    )
+  }
+}
+
 // The harm to rule out is that an auditor opens the file and finds that the signature was false.
 // This is written from the auditor's side, and uses nothing from policy.stet or builds.stet.
 spec fn survives_audit(family: Family, entry: Assessment, day: Date) -> Bool {
+  opaque
   entry.findings.size == family.tests.size
     and entry.findings.size > 0
     and every i, test in family.tests {
@@ -134,7 +175,7 @@ spec fn survives_audit(family: Family, entry: Assessment, day: Date) -> Bool {
 // takes off the shelf, one of them is sound for it.
 spec fn answers_for(covers: [Cover], family: Family, test: Test, model: Model, day: Date) -> Bool {
   (every cover in covers {
-    may_be_shipped(cover.build, model, test) and is_sound(cover, cover.build, family, test, day)
+    has_its_parts(cover.build, model, test) and is_sound(cover, cover.build, family, test, day)
   })
     and every lamp: Build {
       if may_be_shipped(lamp, model, test) {
@@ -150,12 +191,24 @@ spec fn is_sound(cover: Cover, lamp: Build, family: Family, test: Test, day: Dat
 }
 
 spec fn may_be_shipped(lamp: Build, model: Model, test: Test) -> Bool {
-  every id in test.relevant { is_among(as_read(lamp, id), model.parts.get(id) else []) }
+  every id in test.relevant { is_as_entered(lamp, model, id) }
 }
 
-spec fn is_among(part: Str, entered: [Text]) -> Bool {
-  (any one in entered { spelling.plain(one) != "" and reading_of(one) == part })
-    or (part == "" and every one in entered { spelling.plain(one) == "" })
+// The lamp's part is taken letter for letter from the model's. It has none only if the model
+// hasn't.
+spec fn is_as_entered(lamp: Build, model: Model, component: ComponentId) -> Bool {
+  entered = model.parts.get(component) else return not lamp.parts.has(component)
+  part = lamp.parts.get(component) else return every one in entered { spelling.plain(one) == "" }
+  entered.has(part) and spelling.plain(part) != ""
+}
+
+spec fn has_its_parts(lamp: Build, model: Model, test: Test) -> Bool {
+  every id in test.relevant { reads_as_entered(lamp, model, id) }
+}
+
+spec fn reads_as_entered(lamp: Build, model: Model, component: ComponentId) -> Bool {
+  model.parts.get(component) is some(entered)
+    and any part in entered { spelling.plain(part) == as_read(lamp, component) }
 }
 
 spec fn is_objectionable(
@@ -188,6 +241,82 @@ spec fn is_objectionable(
     })
 }
 
+proof fn evidence_survives_audit(entry: Assessment, family: Family, day: Date) {
+  require has_evidence(entry, family, day) and family.tests.size > 0
+  claim survives_audit(family, entry, day)
+
+  unfold has_evidence(entry, family, day)
+  prove every i, test in family.tests {
+    answers_for(entry.findings[i].covers, family, test, entry.model, day)
+  } by {
+    covers_answer(entry.findings[i], family, entry.model, day)
+  }
+}
+
+proof fn covers_answer(found: Finding, family: Family, model: Model, day: Date) {
+  require is_accurate(found, family, model, day)
+  require every cover in found.covers { cover.report is not none }
+  claim answers_for(found.covers, family, found.test, model, day)
+
+  test = found.test
+  prove every lamp: Build {
+    if may_be_shipped(lamp, model, test) { policy.is_build_of(lamp, model, test) }
+  } by {
+    prove every id in test.relevant { policy.may_have(model, lamp, id) } by {
+      shipped_part_is_allowed(lamp, model, id)
+    }
+  }
+
+  prove every cover in found.covers {
+    every lamp: Build {
+      if policy.agree_on(test.relevant, cover.build, lamp) {
+        is_sound(cover, lamp, family, test, day)
+      }
+    }
+  } by {
+    policy.agreeing_builds_fare_alike(family, test, cover.build, lamp, day)
+    if cover.report is some(report) { evidence_is_unobjectionable(family, report, test, lamp, day) }
+  }
+
+  prove every cover in found.covers { policy.is_build_of(cover.build, model, test) }
+  prove every cover in found.covers { has_its_parts(cover.build, model, test) } by {
+    if cover.report is some(report) {
+      prove every id in test.relevant { reads_as_entered(cover.build, model, id) } by {
+        tested_part_was_entered(report.build, cover.build, model, id)
+      }
+    }
+  }
+
+  prove every cover in found.covers { is_sound(cover, cover.build, family, test, day) }
+  prove every lamp: Build {
+    if policy.is_build_of(lamp, model, test) {
+      any cover in found.covers { policy.agree_on(test.relevant, cover.build, lamp) }
+    }
+  }
+}
+
+proof fn shipped_part_is_allowed(lamp: Build, model: Model, component: ComponentId) {
+  require is_as_entered(lamp, model, component)
+  claim policy.may_have(model, lamp, component)
+
+  prove policy.part_in(lamp, component) == policy.part_meant(lamp.parts.get(component) else "")
+  prove policy.part_meant("") is none
+}
+
+proof fn tested_part_was_entered(
+  tested: Build,
+  build: Build,
+  model: Model,
+  component: ComponentId,
+) {
+  require policy.is_same_part(tested, build, component) and policy.may_have(model, build, component)
+  claim reads_as_entered(build, model, component)
+
+  prove build.part(component) is some(part) and as_read(build, component) == part
+
+  unfold policy.allows(model, component, policy.part_in(build, component))
+}
+
 proof fn evidence_is_unobjectionable(
   family: Family,
   cited: Report,
@@ -199,14 +328,10 @@ proof fn evidence_is_unobjectionable(
   claim not is_objectionable(family, cited, test, lamp, day)
 }
 
-spec fn as_read(build: Build, component: ComponentId) -> Str {
-  reading_of(build.parts.get(component) else "")
-}
-
 // A part as the auditor reads it, who can't tell one kind of space or dash from another. One
 // that nobody knew tells the auditor no more than a blank does.
-spec fn reading_of(written: Str) -> Str {
-  part = spelling.plain(written)
+spec fn as_read(build: Build, component: ComponentId) -> Str {
+  part = spelling.plain(build.parts.get(component) else "")
   is_unknown = part.equals_no_case_ascii("TBD")
     or part.equals_no_case_ascii("TBC")
     or part.equals_no_case_ascii("TBA")

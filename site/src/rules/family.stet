@@ -100,31 +100,10 @@ pub fn Build.written_part(self, component: ComponentId) -> Text? {
 // The parts that the model may have for a component, as they were typed, wherever they came from.
 // Empty ones are dropped and identical ones come once, but "TBD" is among them.
 pub fn Model.sources(self, component: ComponentId) -> List<Text> {
-  spec entered = @parts.get(component) else []
-  claim every source in result { entered.has(source) and spelling.plain(source) != "" }
-  claim every part in entered {
-    spelling.plain(part) == ""
-      or any source in result { spelling.plain(source) == spelling.plain(part) }
-  }
-
-  claim result.all_distinct(source => spelling.plain(source))
-
-  var kept = List<Text>()
-  for part in @parts.get(component) else [] {
-    plain = spelling.plain(part)
-    if plain != "" and not kept.any(it => spelling.plain(it) == plain) { kept.push(part) }
-  }
-
-  kept
+  spelling.distinct(@parts.get(component) else [])
 }
 
 pub fn Model.has_several(self, component: ComponentId) -> Bool { @sources(component).size > 1 }
-
-// A model with no source is still built with something, which is a blank.
-pub fn Model.choices(self, component: ComponentId) -> List<Text> {
-  sources = @sources(component)
-  if sources.is_empty() { [""] } else { sources }
-}
 
 // The sources that somebody knows, as the rules compare them.
 pub fn Model.known_parts(self, component: ComponentId) -> List<Text> {
@@ -132,7 +111,8 @@ pub fn Model.known_parts(self, component: ComponentId) -> List<Text> {
 }
 
 pub fn Model.has_part(self, component: ComponentId, part: Str) -> Bool {
-  @known_parts(component).has(spelling.plain(part))
+  wanted = spelling.plain(part)
+  (@parts.get(component) else []).any(it => spelling.known_part(it) == wanted)
 }
 
 // The model as a form or a paste saves it: just its sources, without the spaces around them.

@@ -33,9 +33,28 @@ pub spec fn stands_for(test: Test, tested: Build, build: Build) -> Bool {
   test.relevant.size > 0 and every id in test.relevant { is_same_part(tested, build, id) }
 }
 
-// The build's part is one of the model's, or is unknown as one of the model's is.
+// These two hide how spellings are compared from the many proofs that don't depend on it.
+pub spec fn part_in(build: Build, component: ComponentId) -> Text? {
+  opaque
+  build.part(component)
+}
+
+pub spec fn part_meant(written: Str) -> Text? {
+  opaque
+  spelling.known_part(written)
+}
+
+// The part is one of those entered, or is unknown as one of them is. An empty field is no part, but
+// a model with nothing else is built with an unknown one.
+pub spec fn allows(model: Model, component: ComponentId, part: Text?) -> Bool {
+  opaque
+  entered = model.parts.get(component) else return part is none
+  (any one in entered { spelling.plain(one) != "" and part_meant(one) == part })
+    or (part is none and every one in entered { spelling.plain(one) == "" })
+}
+
 pub spec fn may_have(model: Model, build: Build, component: ComponentId) -> Bool {
-  any choice in model.choices(component) { spelling.known_part(choice) == build.part(component) }
+  allows(model, component, part_in(build, component))
 }
 
 // The factory may make this lamp, as far as the test can tell.
@@ -44,18 +63,21 @@ pub spec fn is_build_of(build: Build, model: Model, test: Test) -> Bool {
 }
 
 pub spec fn is_foreign_part(tested: Build, model: Model, component: ComponentId) -> Bool {
+  opaque
   tested.part(component) is not none
-    and (any source in model.sources(component) { spelling.known_part(source) is not none })
+    and (any source in model.parts.get(component) else [] {
+      spelling.known_part(source) is not none
+    })
     and not may_have(model, tested, component)
 }
 
-// No rule can tell these builds apart by these components, though some of their parts may be blank.
+// Unlike `stands_for`, this holds of two blanks.
 pub spec fn agree_on(components: [ComponentId], a: Build, b: Build) -> Bool {
-  every id in components { a.part(id) == b.part(id) }
+  every id in components { part_in(a, id) == part_in(b, id) }
 }
 
 pub spec fn is_testable(test: Test, build: Build) -> Bool {
-  test.relevant.size > 0 and every id in test.relevant { build.part(id) is not none }
+  test.relevant.size > 0 and every id in test.relevant { part_in(build, id) is not none }
 }
 
 spec fn is_same_standard(tested: Str, required: Str) -> Bool {
@@ -106,6 +128,7 @@ pub spec fn is_covered(family: Family, test: Test, build: Build, day: Date) -> B
 
 // Each combination of the model's parts needs a report. Passes on each part alone aren't enough.
 pub spec fn is_model_covered(family: Family, test: Test, model: Model, day: Date) -> Bool {
+  opaque
   every build: Build {
     if is_build_of(build, model, test) { is_covered(family, test, build, day) }
   }
@@ -114,4 +137,64 @@ pub spec fn is_model_covered(family: Family, test: Test, model: Model, day: Date
 pub spec fn is_supported(family: Family, model: Model, day: Date) -> Bool {
   family.tests.size > 0
     and every test in family.tests { is_model_covered(family, test, model, day) }
+}
+
+// No rule can tell apart two builds that agree on a test's components.
+pub proof fn agreeing_builds_fare_alike(family: Family, test: Test, a: Build, b: Build, day: Date) {
+  require agree_on(test.relevant, a, b)
+  claim every report: Report {
+    is_evidence(family, report, test, a, day) == is_evidence(family, report, test, b, day)
+  }
+
+  claim is_covered(family, test, a, day) == is_covered(family, test, b, day)
+
+  agreeing_builds_compare_alike(test, a, b)
+}
+
+pub proof fn agreeing_builds_compare_alike(test: Test, a: Build, b: Build) {
+  require agree_on(test.relevant, a, b)
+  claim every other: Build { stands_for(test, other, a) == stands_for(test, other, b) }
+  claim every other: Build { stands_for(test, a, other) == stands_for(test, b, other) }
+  claim every report: Report {
+    is_failure_of(report, test, a) == is_failure_of(report, test, b)
+  }
+
+  claim every model: Model { is_build_of(a, model, test) == is_build_of(b, model, test) }
+
+  prove every id in test.relevant {
+    every other: Build {
+      is_same_part(other, a, id) == is_same_part(other, b, id)
+        and is_same_part(a, other, id) == is_same_part(b, other, id)
+        and is_surely_other_part(other, a, id) == is_surely_other_part(other, b, id)
+    }
+  } by {
+    agreeing_parts_compare_alike(a, b, other, id)
+  }
+}
+
+proof fn agreeing_parts_compare_alike(a: Build, b: Build, other: Build, id: ComponentId) {
+  require part_in(a, id) == part_in(b, id)
+  claim is_same_part(other, a, id) == is_same_part(other, b, id)
+  claim is_same_part(a, other, id) == is_same_part(b, other, id)
+  claim is_surely_other_part(other, a, id) == is_surely_other_part(other, b, id)
+}
+
+pub proof fn alike_builds_agree(test: Test, a: Build, b: Build) {
+  claim stands_for(test, a, b) == (agree_on(test.relevant, a, b) and is_testable(test, a))
+  claim stands_for(test, a, b) == stands_for(test, b, a)
+}
+
+pub proof fn evidence_is_for_its_own_build(
+  family: Family,
+  report: Report,
+  test: Test,
+  build: Build,
+  day: Date,
+) {
+  require is_evidence(family, report, test, build, day)
+  claim agree_on(test.relevant, report.build, build)
+  claim is_evidence(family, report, test, report.build, day)
+
+  alike_builds_agree(test, report.build, build)
+  agreeing_builds_fare_alike(family, test, report.build, build, day)
 }

@@ -70,11 +70,15 @@ spec fn adds_a_component(before: Family, after: Family) -> Bool {
 
 spec fn drops_a_source(before: Family, after: Family) -> Bool {
   any model in before.models {
-    after.model(model.id) is some(pasted) and any component in before.components {
-      model.sources(component.id).size > 1 and any part in model.sources(component.id) {
-        every kept in pasted.sources(component.id) { spelling.plain(kept) != spelling.plain(part) }
-      }
-    }
+    after.model(model.id) is some(pasted)
+      and any component in before.components { loses_a_source(model, pasted, component.id) }
+  }
+}
+
+spec fn loses_a_source(model: Model, pasted: Model, component: ComponentId) -> Bool {
+  opaque
+  model.sources(component).size > 1 and any part in model.sources(component) {
+    every kept in pasted.sources(component) { spelling.plain(kept) != spelling.plain(part) }
   }
 }
 
@@ -87,6 +91,8 @@ fn about_paste(before: Family, after: Family) -> Question? {
 // A spreadsheet with one column for a component would take away its second sources, and so declare
 // models that the factory may still build with them.
 fn about_sources(before: Family, after: Family) -> Question? {
+  claim (result is not none) == drops_a_source(before, after)
+
   var losses = List<Text>()
   for model in before.models {
     pasted = after.model(model.id) else continue
@@ -105,6 +111,8 @@ fn about_sources(before: Family, after: Family) -> Question? {
 }
 
 fn dropped_sources(model: Model, pasted: Model, component: ComponentId) -> List<Text> {
+  claim result.is_empty() == not loses_a_source(model, pasted, component)
+
   if not model.has_several(component) { return [] }
   kept = pasted.sources(component)
   model.sources(component)

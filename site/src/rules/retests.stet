@@ -55,7 +55,13 @@ spec fn are_twins(a: Retest, b: Retest) -> Bool {
 }
 
 // No report can cover a build until the test's components and the build's parts have been entered.
-pub fn can_be_tested(test: Test, build: Build) -> Bool { are_alike(test, build, build) }
+pub fn can_be_tested(test: Test, build: Build) -> Bool {
+  claim result == policy.is_testable(test, build)
+  claim result == policy.stands_for(test, build, build)
+
+  proof policy.alike_builds_agree(test, build, build)
+  are_alike(test, build, build)
+}
 
 // There's one for each distinct build. No report can stand for two of those, so there's no shorter
 // list. Where several models could be the sample, the one that comes first in `models` is chosen.
@@ -67,16 +73,58 @@ fn retests_of(family: Family, test: Test, models: [Model], day: Date) -> List<Re
   claim has_no_spare(result) and every retest in result { retest.test == test }
 
   var retests = List<Retest>()
-  for sample in models {
-    for build in declaration.missing_builds(family, test, sample, day) {
+  for at, sample in models {
+    invariant every done in models[..at] { has_retests(retests, family, test, done, day) }
+    invariant every retest in retests { is_fair(retest, family, test, models, day) }
+    invariant has_no_spare(retests)
+
+    missing = declaration.missing_builds(family, test, sample, day)
+    for next, build in missing {
+      invariant every done in models[..at] { has_retests(retests, family, test, done, day) }
+      invariant every retest in retests { is_fair(retest, family, test, models, day) }
+      invariant has_no_spare(retests)
+      invariant every done in missing[..next] {
+        if policy.is_testable(test, done) { has_retest(retests, test, done) }
+      }
+
       if not can_be_tested(test, build) { continue }
       if retests.any(retest => are_alike(test, retest.build, build)) { continue }
-      covers = models.filter(model => builds.is_one_of(build, model, test))
-      retests.push(Retest { test, sample, build, covers })
+      retests.push(retest_on(sample, build, test, models))
     }
+
+    prove every build in missing {
+      every other: Build {
+        if policy.agree_on(test.relevant, build, other) and policy.is_testable(test, other) {
+          has_retest(retests, test, other)
+        }
+      }
+    } by {
+      policy.agreeing_builds_compare_alike(test, build, other)
+    }
+
+    prove has_retests(retests, family, test, sample, day)
   }
 
   retests
+}
+
+spec fn is_fair(retest: Retest, family: Family, test: Test, models: [Model], day: Date) -> Bool {
+  identical(retest.test, test)
+    and needs_retest(family, test, retest.sample, retest.build, day)
+    and lists_its_models(retest, models)
+    and models.has(retest.sample)
+}
+
+fn retest_on(sample: Model, build: Build, test: Test, models: [Model]) -> Retest {
+  claim identical(result, Retest { test, sample, build, covers: result.covers })
+  claim lists_its_models(result, models)
+
+  Retest {
+    test,
+    sample,
+    build,
+    covers: models.filter(model => builds.is_one_of(build, model, test)),
+  }
 }
 
 pub fn propose(family: Family, day: Date) -> List<Retest> {
@@ -187,5 +235,5 @@ pub fn gaps_closed(plan: [Step]) -> Int {
 }
 
 fn has_unknown_part(model: Model, test: Test) -> Bool {
-  test.relevant.any(id => model.known_parts(id).size < model.choices(id).size)
+  test.relevant.any(id => model.known_parts(id).size < builds.choices(model, id).size)
 }

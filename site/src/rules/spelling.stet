@@ -33,6 +33,24 @@ fn is_plain_ascii(text: Str) -> Bool {
   previous != ' '
 }
 
+// The parts as they're written, without the empty ones, and with identical ones just once.
+pub fn distinct(parts: [Text]) -> List<Text> {
+  claim every kept in result { parts.has(kept) and plain(kept) != "" }
+  claim every part in parts {
+    plain(part) == "" or any kept in result { plain(kept) == plain(part) }
+  }
+
+  claim result.all_distinct(kept => plain(kept))
+
+  var kept = List<Text>()
+  for part in parts {
+    written = plain(part)
+    if written != "" and not kept.any(it => plain(it) == written) { kept.push(part) }
+  }
+
+  kept
+}
+
 const placeholders = ["TBD", "TBC", "TBA", "unknown"]
 
 // The part written plainly, or none if it's a blank or only says that nobody knows yet.

@@ -17,6 +17,7 @@ spec fn has_build(
   day: Date,
   is_covered: Bool,
 ) -> Bool {
+  opaque
   any build: Build {
     policy.is_build_of(build, model, test)
       and policy.is_evidence(family, report, test, build, day) == is_covered
@@ -34,13 +35,8 @@ pub fn of(family: Family, report: Report, day: Date) -> Standing {
 
   test = family.test(report.test) else panic("a valid family has each report's test")
 
-  // A report can cover only the build that was tested.
-  is_sound = coverage.supports(family, report, test, report.build, day)
-  covers = family.models.filter(model => is_sound and builds.is_one_of(report.build, model, test))
-  in_part = covers.filter(model => {
-    builds.of(model, test).any(build => not coverage.are_alike(test, report.build, build))
-  })
-
+  covers = covered_by(family, report, test, day)
+  in_part = covers.filter(model => has_other_build(family, report, test, model, day))
   status = if report.outcome == :failed and not report.is_withdrawn {
     "Failed"
   } else if coverage.lapse(report, test, day) is some(lapse) {
@@ -52,6 +48,54 @@ pub fn of(family: Family, report: Report, day: Date) -> Standing {
   }
 
   Standing { status, covers, in_part }
+}
+
+// A report can cover only the build that was tested.
+fn covered_by(family: Family, report: Report, test: Test, day: Date) -> List<Model> {
+  claim identical(
+    result,
+    family.models.filter(it => has_build(family, report, test, it, day, true)),
+  )
+
+  prove every model in family.models {
+    has_build(family, report, test, model, day, true)
+      == (policy.is_evidence(family, report, test, report.build, day)
+        and policy.is_build_of(report.build, model, test))
+  } by {
+    prove every build: Build {
+      if policy.is_evidence(family, report, test, build, day) {
+        policy.is_evidence(family, report, test, report.build, day)
+          and policy.is_build_of(report.build, model, test)
+            == policy.is_build_of(build, model, test)
+      }
+    } by {
+      policy.evidence_is_for_its_own_build(family, report, test, build, day)
+    }
+
+    unfold has_build(family, report, test, model, day, true)
+  }
+
+  is_sound = coverage.supports(family, report, test, report.build, day)
+  family.models.filter(model => is_sound and builds.is_one_of(report.build, model, test))
+}
+
+fn has_other_build(family: Family, report: Report, test: Test, model: Model, day: Date) -> Bool {
+  claim result == has_build(family, report, test, model, day, false)
+
+  listed = builds.of(model, test)
+  prove every build in listed { policy.is_build_of(build, model, test) }
+  prove every build in listed {
+    every other: Build {
+      if policy.agree_on(test.relevant, build, other) {
+        policy.is_evidence(family, report, test, build, day)
+          == policy.is_evidence(family, report, test, other, day)
+      }
+    }
+  } by {
+    policy.agreeing_builds_fare_alike(family, test, build, other, day)
+  }
+
+  listed.any(build => not coverage.supports(family, report, test, build, day))
 }
 
 // The components that affect the report's test, and whose part is no longer one of its model's.

@@ -3,6 +3,7 @@ import fields
 import icons { Icon }
 import unicode
 import extra/data_table
+import ../rules/builds
 import ../rules/family { Component, ComponentId, Model, ModelId }
 import ../rules/spelling
 import ../workspace
@@ -93,7 +94,7 @@ view ModelsTable() {
 }
 
 view Parts(model: Model, component: Component) {
-  live sources = model.choices(component.id)
+  live sources = builds.choices(model, component.id)
   live spoken = @sources.map(source => {
     if spelling.known_part(source) is none {
       "not entered{note_on(source)}"

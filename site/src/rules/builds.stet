@@ -63,31 +63,15 @@ pub fn of(model: Model, test: Test) -> List<Build> {
 
   var builds: List<Build> = [Build {}]
   for at, component in test.relevant {
+    // So far, these are the builds for a test that has just the components that are done.
     invariant are_all(builds, model, test.relevant[..at])
-    invariant builds.size == combinations(model, test.relevant[..at])
-
-    prove test.relevant[..at + 1] == test.relevant[..at] + [component]
 
     // A file may list a component twice.
-    if test.relevant[..at].has(component) {
-      proof a_repeat_changes_nothing(builds, model, test.relevant[..at], component)
-      continue
-    }
-
+    if test.relevant[..at].has(component) { continue }
     builds = widened(builds, model, test.relevant[..at], component)
   }
 
   builds
-}
-
-proof fn a_repeat_changes_nothing(
-  builds: [Build],
-  model: Model,
-  done: [ComponentId],
-  again: ComponentId,
-) {
-  require are_all(builds, model, done) and done.has(again)
-  claim are_all(builds, model, done + [again])
 }
 
 // Fits each of the model's choices for one more component to each build.

@@ -233,13 +233,6 @@ proof fn removal_declares_no_more(id: ComponentId, before: Family, after: Family
     } by {
       was_covered_before(id, before, after, build, test, day)
     }
-
-    prove every build: Build {
-      policy.is_build_of(build, model, test) == policy.is_build_of(build, before.models[i], test)
-    }
-
-    unfold policy.is_model_covered(after, test, model, day)
-    unfold policy.is_model_covered(before, test, before.models[i], day)
   }
 }
 
@@ -290,19 +283,6 @@ pub proof fn second_sources_declare_no_more(
   require identical(after.tests, before.tests) and identical(after.reports, before.reports)
   require keeps_its_parts(earlier, model)
   claim if policy.is_supported(after, model, day) { policy.is_supported(before, earlier, day) }
-
-  prove every test in after.tests {
-    if policy.is_model_covered(after, test, model, day) {
-      policy.is_model_covered(before, test, earlier, day)
-    }
-  } by {
-    prove every build: Build {
-      if policy.is_build_of(build, earlier, test) { policy.is_build_of(build, model, test) }
-    }
-
-    unfold policy.is_model_covered(after, test, model, day)
-    unfold policy.is_model_covered(before, test, earlier, day)
-  }
 }
 
 proof fn sourcing_declares_no_more(
@@ -324,6 +304,8 @@ proof fn sourcing_declares_no_more(
     }
   } by {
     sourcing_keeps_its_parts(id, beside, added, before.models[i], model)
+
+    // So each build that the model had still needs its report.
     second_sources_declare_no_more(before, after, before.models[i], model, day)
   }
 }

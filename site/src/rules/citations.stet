@@ -140,10 +140,6 @@ fn rows_for(family: Family, position: Int, declared: [Assessment], day: Date) ->
     added = mentions_of(entry.model, entry.findings[position])
     proof if is_ready {
       unfold declaration.has_evidence(entry, family, day)
-      prove any model in family.models {
-        identical(model, entry.model) and policy.is_supported(family, model, day)
-      }
-
       evidence_is_mentioned(added, entry.findings[position], entry.model, family, day)
     }
 
@@ -151,15 +147,7 @@ fn rows_for(family: Family, position: Int, declared: [Assessment], day: Date) ->
   }
 
   rows = gathered(mentions, test)
-  proof if is_ready {
-    prove every model in family.models {
-      if policy.is_supported(family, model, day) {
-        mention_each_build(mentions, test, model, family, day)
-      }
-    }
-
-    gathering_keeps_the_truth(rows, mentions, test, family, day)
-  }
+  proof if is_ready { gathering_keeps_the_truth(rows, mentions, test, family, day) }
 
   rows
 }
@@ -233,10 +221,6 @@ proof fn evidence_is_mentioned(
   claim mention_each_build(mentions, finding.test, model, family, day)
 
   test = finding.test
-  prove every i, mention in mentions {
-    policy.is_on_file(family, mention.report)
-      and policy.is_evidence(family, mention.report, test, finding.covers[i].build, day)
-  }
 
   prove every i, mention in mentions {
     policy.agree_on(test.relevant, mention.report.build, finding.covers[i].build)
@@ -244,25 +228,13 @@ proof fn evidence_is_mentioned(
       and policy.is_evidence(family, mention.report, test, mention.report.build, day)
   } by {
     policy.evidence_is_for_its_own_build(family, mention.report, test, finding.covers[i].build, day)
-    policy.alike_builds_agree(test, mention.report.build, finding.covers[i].build)
   }
 
-  prove every cover in finding.covers { policy.is_build_of(cover.build, model, test) }
   prove every mention in mentions { policy.is_build_of(mention.report.build, model, test) }
   prove every i, mention in mentions {
     every build: Build {
       if policy.agree_on(test.relevant, finding.covers[i].build, build) {
         policy.is_evidence(family, mention.report, test, build, day)
-      }
-    }
-  } by {
-    policy.agreeing_builds_fare_alike(family, test, finding.covers[i].build, build, day)
-  }
-
-  prove every build: Build {
-    if policy.is_build_of(build, model, test) {
-      any i in 0..mentions.size {
-        policy.agree_on(test.relevant, finding.covers[i].build, build)
       }
     }
   }
@@ -322,11 +294,6 @@ proof fn gathering_keeps_the_truth(
   }
 
   prove every row in rows { policy.is_on_file(family, row.report) }
-  prove every row in rows {
-    every mention in mentions {
-      if mention.report.id == row.report.id { identical(mention.report, row.report) }
-    }
-  }
 
   prove every a in mentions {
     every b in mentions {
@@ -336,7 +303,6 @@ proof fn gathering_keeps_the_truth(
     }
   } by {
     policy.alike_builds_agree(test, a.report.build, b.report.build)
-    prove are_for_one_build(a, b, test) and are_for_one_build(b, a, test)
   }
 }
 

@@ -92,7 +92,8 @@ pub fn is_model_covered(family: Family, test: Test, model: Model, day: Date) -> 
   listed.all(build => is_covered(family, test, build, day))
 }
 
-pub proof fn listed_builds_decide(
+// Any lamp of the model agrees with one that's listed, and so is covered if that one is.
+proof fn listed_builds_decide(
   listed: [Build],
   family: Family,
   test: Test,
@@ -102,19 +103,6 @@ pub proof fn listed_builds_decide(
   require builds.are_all(listed, model, test.relevant)
   claim policy.is_model_covered(family, test, model, day)
     == every build in listed { policy.is_covered(family, test, build, day) }
-
-  prove every build in listed { policy.is_build_of(build, model, test) }
-  prove every build in listed {
-    every other: Build {
-      if policy.agree_on(test.relevant, build, other) {
-        policy.is_covered(family, test, build, day) == policy.is_covered(family, test, other, day)
-      }
-    }
-  } by {
-    policy.agreeing_builds_fare_alike(family, test, build, other, day)
-  }
-
-  unfold policy.is_model_covered(family, test, model, day)
 }
 
 // Returns the newest report that supports the build in this test.

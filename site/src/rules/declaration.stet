@@ -142,22 +142,6 @@ proof fn support_is_evidenced(entry: Assessment, family: Family, day: Date) {
   }
 
   claim has_evidence(entry, family, day)
-
-  prove every found in entry.findings {
-    policy.is_model_covered(family, found.test, entry.model, day)
-  }
-
-  prove every found in entry.findings {
-    every cover in found.covers { policy.is_covered(family, found.test, cover.build, day) }
-  } by {
-    coverage.listed_builds_decide(
-      found.covers.map(it => it.build),
-      family,
-      found.test,
-      entry.model,
-      day,
-    )
-  }
 }
 
 // The harm to rule out is that an auditor opens the file and finds that the signature was false.
@@ -274,23 +258,14 @@ proof fn covers_answer(found: Finding, family: Family, model: Model, day: Date) 
       }
     }
   } by {
-    policy.agreeing_builds_fare_alike(family, test, cover.build, lamp, day)
     if cover.report is some(report) { evidence_is_unobjectionable(family, report, test, lamp, day) }
   }
 
-  prove every cover in found.covers { policy.is_build_of(cover.build, model, test) }
   prove every cover in found.covers { has_its_parts(cover.build, model, test) } by {
     if cover.report is some(report) {
       prove every id in test.relevant { reads_as_entered(cover.build, model, id) } by {
         tested_part_was_entered(report.build, cover.build, model, id)
       }
-    }
-  }
-
-  prove every cover in found.covers { is_sound(cover, cover.build, family, test, day) }
-  prove every lamp: Build {
-    if policy.is_build_of(lamp, model, test) {
-      any cover in found.covers { policy.agree_on(test.relevant, cover.build, lamp) }
     }
   }
 }
@@ -300,7 +275,6 @@ proof fn shipped_part_is_allowed(lamp: Build, model: Model, component: Component
   claim policy.may_have(model, lamp, component)
 
   prove policy.part_in(lamp, component) == policy.part_meant(lamp.parts.get(component) else "")
-  prove policy.part_meant("") is none
 }
 
 proof fn tested_part_was_entered(

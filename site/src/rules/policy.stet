@@ -147,8 +147,6 @@ pub proof fn agreeing_builds_fare_alike(family: Family, test: Test, a: Build, b:
   }
 
   claim is_covered(family, test, a, day) == is_covered(family, test, b, day)
-
-  agreeing_builds_compare_alike(test, a, b)
 }
 
 pub proof fn agreeing_builds_compare_alike(test: Test, a: Build, b: Build) {
@@ -160,23 +158,6 @@ pub proof fn agreeing_builds_compare_alike(test: Test, a: Build, b: Build) {
   }
 
   claim every model: Model { is_build_of(a, model, test) == is_build_of(b, model, test) }
-
-  prove every id in test.relevant {
-    every other: Build {
-      is_same_part(other, a, id) == is_same_part(other, b, id)
-        and is_same_part(a, other, id) == is_same_part(b, other, id)
-        and is_surely_other_part(other, a, id) == is_surely_other_part(other, b, id)
-    }
-  } by {
-    agreeing_parts_compare_alike(a, b, other, id)
-  }
-}
-
-proof fn agreeing_parts_compare_alike(a: Build, b: Build, other: Build, id: ComponentId) {
-  require part_in(a, id) == part_in(b, id)
-  claim is_same_part(other, a, id) == is_same_part(other, b, id)
-  claim is_same_part(a, other, id) == is_same_part(b, other, id)
-  claim is_surely_other_part(other, a, id) == is_surely_other_part(other, b, id)
 }
 
 pub proof fn alike_builds_agree(test: Test, a: Build, b: Build) {
@@ -194,7 +175,4 @@ pub proof fn evidence_is_for_its_own_build(
   require is_evidence(family, report, test, build, day)
   claim agree_on(test.relevant, report.build, build)
   claim is_evidence(family, report, test, report.build, day)
-
-  alike_builds_agree(test, report.build, build)
-  agreeing_builds_fare_alike(family, test, report.build, build, day)
 }

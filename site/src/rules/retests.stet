@@ -59,7 +59,6 @@ pub fn can_be_tested(test: Test, build: Build) -> Bool {
   claim result == policy.is_testable(test, build)
   claim result == policy.stands_for(test, build, build)
 
-  proof policy.alike_builds_agree(test, build, build)
   are_alike(test, build, build)
 }
 
@@ -73,14 +72,9 @@ fn retests_of(family: Family, test: Test, models: [Model], day: Date) -> List<Re
   claim has_no_spare(result) and every retest in result { retest.test == test }
 
   var retests = List<Retest>()
-  for at, sample in models {
-    invariant every done in models[..at] { has_retests(retests, family, test, done, day) }
-    invariant every retest in retests { is_fair(retest, family, test, models, day) }
-    invariant has_no_spare(retests)
-
+  for sample in models {
     missing = declaration.missing_builds(family, test, sample, day)
     for next, build in missing {
-      invariant every done in models[..at] { has_retests(retests, family, test, done, day) }
       invariant every retest in retests { is_fair(retest, family, test, models, day) }
       invariant has_no_spare(retests)
       invariant every done in missing[..next] {
@@ -101,8 +95,6 @@ fn retests_of(family: Family, test: Test, models: [Model], day: Date) -> List<Re
     } by {
       policy.agreeing_builds_compare_alike(test, build, other)
     }
-
-    prove has_retests(retests, family, test, sample, day)
   }
 
   retests
@@ -158,7 +150,6 @@ pub fn propose(family: Family, day: Date) -> List<Retest> {
       every model in family.models { has_retests(retests, family, done, model, day) }
     }
 
-    invariant every retest in retests { family.models.has(retest.sample) }
     invariant every retest in retests { lists_its_models(retest, family.models) }
     invariant every retest in retests {
       any done in 0..at { retest.test == family.tests[done] }

@@ -61,18 +61,6 @@ fn covered_by(family: Family, report: Report, test: Test, day: Date) -> List<Mod
     has_build(family, report, test, model, day, true)
       == (policy.is_evidence(family, report, test, report.build, day)
         and policy.is_build_of(report.build, model, test))
-  } by {
-    prove every build: Build {
-      if policy.is_evidence(family, report, test, build, day) {
-        policy.is_evidence(family, report, test, report.build, day)
-          and policy.is_build_of(report.build, model, test)
-            == policy.is_build_of(build, model, test)
-      }
-    } by {
-      policy.evidence_is_for_its_own_build(family, report, test, build, day)
-    }
-
-    unfold has_build(family, report, test, model, day, true)
   }
 
   is_sound = coverage.supports(family, report, test, report.build, day)
@@ -83,7 +71,6 @@ fn has_other_build(family: Family, report: Report, test: Test, model: Model, day
   claim result == has_build(family, report, test, model, day, false)
 
   listed = builds.of(model, test)
-  prove every build in listed { policy.is_build_of(build, model, test) }
   prove every build in listed {
     every other: Build {
       if policy.agree_on(test.relevant, build, other) {

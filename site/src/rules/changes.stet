@@ -122,7 +122,7 @@ spec fn is_refitted(
   after: Model,
 ) -> Bool {
   opaque
-  if not before.has_part(id, old_part) { return identical(after, before) }
+  if not lists(before, id, old_part) { return identical(after, before) }
   differs_just_in(id, before, after)
     and is_listed(new_part, entered(after, id))
     and (every part in entered(before, id) {
@@ -144,7 +144,7 @@ spec fn is_second_sourced(
   after: Model,
 ) -> Bool {
   opaque
-  if not before.has_part(id, old_part) or before.has_part(id, new_part) {
+  if not lists(before, id, old_part) or lists(before, id, new_part) {
     return identical(after, before)
   }
 
@@ -153,6 +153,10 @@ spec fn is_second_sourced(
 
 spec fn entered(model: Model, component: ComponentId) -> [Text] {
   model.parts.get(component) else []
+}
+
+spec fn lists(model: Model, component: ComponentId, part: Str) -> Bool {
+  policy.allows(model, component, some(spelling.plain(part)))
 }
 
 spec fn is_listed(part: Str, parts: [Text]) -> Bool {

@@ -48,7 +48,10 @@ test "32 builds are saved, but neither a part nor a tick that would make more" {
   tab.click("Save")
   expect tab.is_visible("Finish of A-100: White, Red")
   saved = tab.stored(:unsent, "family")
+  tab.click("Coverage")
+  expect tab.is_visible("A-100, Immunity: 1 of 32 builds")
 
+  tab.click("Models")
   tab.click("Edit A-100")
   tab.click("Add a source for Power supply")
   tab.type(role(:field, "Power supply, source 5"), "P5")

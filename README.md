@@ -61,12 +61,13 @@ These settle what the brief leaves open.
 - **A model may have several parts for a component,** each in its own field. Empty fields are dropped, and identical parts are kept once, as is a second "TBD". Text is never split, so "PS-12 or PS-15" is one part. A report's sample has one part for each component.
 - **A model's builds for a test** are all the combinations of its parts for the components that affect that test. The rules above judge each build, and the model is covered only when all are. A second source of "TBD" makes a build that nothing covers.
 - **The limit is 32 builds** for one model in one test. An edit or a file that would pass it is refused, naming both.
-- **A cell with several builds counts those that are covered.** It's marked as failed if one has all its parts entered, and a failure that no pass on those parts has followed. The list of those left out gives just the missing builds. "Covers" marks a model "in part" if the report covers only some of its builds.
+- **A cell with several builds counts those that are covered.** It's marked as failed if a build whose parts are known has a failure, and no pass on those parts has followed it. The list of those left out gives just the missing builds. "Covers" marks a model "in part" if the report covers only some of its builds.
 - **There's one retest for each test and distinct missing build** whose parts are known. A gap is one model in one test, and counts as closed only if all its builds would be covered. Expiry is announced if it would uncover any build.
 - **A form that's begun from a retest or a build starts with that build's parts.** Otherwise it offers a model's several parts, and fills in none. Naming another model drops the build's choice. "Use the parts that … has now" keeps a part that's one of the model's.
 - **Replace a part** changes just the old part. With "Keep the old part too", it adds the new one to each model that has the old.
 - **In a paste, a component's heading may repeat,** and its cells together replace the model's parts. If that would drop any of a component's several parts, even a "TBD", it names the model and those parts, and asks first.
 - **The annex cites one report for each build,** with the parts that tell a model's builds apart.
+- **Work that this page saves doesn't open in a page from before second sources,** which would overlook them.
 
 ## What's proved, and what's only tested
 
@@ -75,45 +76,48 @@ These settle what the brief leaves open.
 **Evidence and the draft**
 
 - A report is taken as evidence exactly when it passed that test, is current, has every relevant part identical, and hasn't been overturned. A blank part or standard matches nothing, wherever the family came from.
-- The draft declares exactly the models that have such evidence for every required test, if any is required, and leaves out all the others.
-- No report that the draft cites is failed, withdrawn, expired, not yet issued, to another edition, or different or blank in a relevant part. Nor has a build that may be the same failed that test since, in a report that still stands. A part that nobody knows yet is a blank in both. This is stated a second time, without policy.stet, and with its own list of "TBD" and the other words.
-- Each model that's left out is listed with exactly the tests that it has no evidence for.
-- A report's "Covers" list has exactly the models that it's evidence for.
+- A model's builds for a test are all the combinations of its relevant parts, and none whose parts are known comes twice.
+- The draft declares exactly the models that have such evidence for every build in every required test, if any is required, and leaves out all the others.
+- Whichever of its parts a declared model is built with, the draft cites a report for that lamp in each test. No report that it cites is failed, withdrawn, expired, not yet issued, to another edition, or different or blank in a relevant part. Nor has a build that may be the same failed that test since, in a report that still stands. A part that nobody knows yet is a blank in both. This is stated a second time, without policy.stet or the code that lists builds, and with its own list of "TBD" and the other words.
+- Each model that's left out is listed with exactly the tests, and the builds, that it has no evidence for.
+- A report's "Covers" list has exactly the models that have a build which it's evidence for. Those "in part" are exactly the ones that also have a build which it isn't.
 
 **The annex**
 
-- Each declared model is cited exactly once for each required test, with a report that's on file and is evidence for it.
+- Each build of each declared model is cited exactly once for each required test, with a report that's on file and is evidence for it. Which parts are printed beside it is only tested.
 - No report is cited for any other model, or for none, or has two rows.
 
 **Retests**
 
-- Each gap has a proposed retest on a sample with the same relevant parts, once the test's components and the model's parts have been entered. Each retest is of a required test, on one of the family's models. None is on a model that's already covered in that test, and no two of one test are on the same relevant parts.
-- "Stands for" lists exactly the models that lack the test and share the sample's relevant parts. Any report that becomes evidence for the sample is evidence for all of them.
+- Each missing build has a proposed retest with the same relevant parts, once the test's components and the build's parts have been entered. Each retest is of a required test, on one of the family's models that may have those parts. None is of a build that's already covered in that test, and no two of one test are on the same relevant parts.
+- "Stands for" lists exactly the models that may be built with the retest's parts. Any report that becomes evidence for those parts is evidence for that build in all of them.
 - The day that a new pass has to follow is that of the last failure which counts against the build.
 
 **Edits**
 
 - No edit changes a report, with four exceptions. Saving a report changes or adds that one alone. Removing a report takes that one alone. Removing a test takes just its reports. Removing a component takes just that part from each. New, Open, Undo and Redo replace the whole family, and aren't edits in this sense.
 - A report is saved only with a result and an issue date, and says just what its form gave. That each new form starts with neither is only tested.
-- A new report raises a question exactly when it names a model and a relevant part is entered in both and isn't identical. So does a saved one that was edited, but which edits count is only tested.
-- A paste raises a question exactly when it adds a component to a family that has any.
-- A model or a test that's saved is in the family as it was entered, and removing one takes that one alone. **Replace a part** changes that part in exactly the models that had an identical one. A tick changes that tick alone, and removing a component takes just its parts. No other edit changes a test, and none but a paste changes a model.
+- A new report raises a question exactly when it names a model and a relevant part is entered in both and is identical to none of the model's. So does a saved one that was edited, but which edits count is only tested.
+- A paste raises a question exactly when it adds a component to a family that has any, or drops one of a model's several parts for a component.
+- A model or a test that's saved is in the family as it was entered, and removing one takes that one alone. **Replace a part** changes that part in exactly the models that had an identical one, and leaves their others. Keeping the old part too adds the new one to just those of them that lack it. A tick changes that tick alone, and removing a component takes just its parts. No other edit changes a test, and none but a paste changes a model.
 - A component is removed only if no test has it ticked, and removing one never adds a model to the declaration, on any day.
+- Keeping the old part too never adds a model to the declaration, on any day. Nor does any other change of a model that still allows each part it had, while the tests and reports stay the same. That adding a source in the model's form is such a change is only tested.
+- No edit or file that's accepted gives a model more than 32 builds for a test.
 - Of the models that are in the family after an edit, the preview names exactly those that it takes off the declaration, and those that it adds. It doesn't name a model that the edit removes.
-- When a report's sample is renamed in its form, the parts that you typed or saved stay, and each other part becomes the named model's, or blank.
+- When a report's sample is renamed in its form, the parts that you typed or saved stay, and each other part becomes the named model's, or blank. Where the model has several, it's blank, unless the name still means the same model and the form had one of them.
 - No edit or file that's accepted gives two models exactly the same name, or two models, tests or reports one id. The proofs of the annex, the preview and "no two retests" rely on this. That the built-in example has no such pair is only tested.
 
 **Where the proofs stop.** They're about the functions in site/src/rules, and about calls that return. They don't show that a screen passes those functions the right family and day, or draws their answers. The claims and the code share [spelling.stet](site/src/rules/spelling.stet), which says which parts and standards are identical or blank, which parts may be the same, and which model a name means.
 
 These are only tested:
 
-- That the retests' running totals come true, which is tried on generated families. The number of different samples is kept low by a rule of thumb, and may not be the least.
+- That the retests' running totals and their count of gaps come true, which is tried on generated families. The number of different samples is kept low by a rule of thumb, and may not be the least.
 - Which spellings of a part, a standard or a name are taken to be the same, or to be blank, and that no edit adds a name which looks like another.
 - That the newest of several good reports is the one cited, and the order of the annex's rows.
-- The words that explain a gap, the choice of the nearest report, the reports' statuses and the warnings of expiry.
-- That a fair edit or file is accepted, what a paste does to the models, what an edit does to the components and the details, and the other refusals.
+- The words that explain a gap, which cells are marked as failed, the choice of the nearest report, the reports' statuses and the warnings of expiry.
+- That a fair edit or file is accepted, that a form saves identical parts once, what a paste does to the models, what an edit does to the components and the details, and the other refusals.
 - The words of a question, and that nothing is saved until it's accepted.
-- Reading spreadsheets and files, saving, edits in two tabs, Undo, which day is today, the forms, and all that the page draws.
+- Reading spreadsheets and files, including those from before second sources, saving, edits in two tabs, Undo, which day is today, the forms, and all that the page draws.
 - What's printed, for the example in Chromium. [paper.tests](site/src/views/paper.tests) reads the page under its print styles, and [sheets.mjs](test/sheets.mjs) counts the sheets of a real PDF. How it looks has only been checked by hand.
 
 Indexes, sums and a few facts, such as that each report's test exists, are checked as the page runs.
@@ -130,6 +134,7 @@ In site/src, rules/ has the plain functions and their claims, workspace.stet has
 The page uses Stet's look, data tables, dialogs, toasts, tabs, menus, tooltips, shortcuts, comboboxes, uploads, icons and undo. It leaves these parts:
 
 - extra/data_table for the annex, which is part of a printed document and has nothing to sort or filter. Its grid is left too, since that edits a row type's fixed fields, and here the engineer names the columns.
+- MultiSelect for a model's parts, since each has a field of its own, in which it can be corrected.
 - extra/diff_view, since parts are compared whole, and a near match counts for nothing.
 - extra/panes, since the reasoning has to move under the matrix on a narrow screen.
 - extra/sortable, since order makes no difference to what's covered. Models and tests are declared in the order that they were entered.

@@ -6,13 +6,13 @@ It has no server. Your work stays in the browser, and **Save to file** makes a c
 
 ## Open question
 
-- **May one report number be entered twice for one test and one model, with different parts?** A lab may well put two builds of A-100 in one report. The second is refused, as any repeat of a number, test and sample is, so give it a suffix such as "N1/2".
+- **May a part be renamed to a name that another part of its component already has?** That makes the two one part, so it can declare models with no new test: "PS-30 rev A" to "PS-30 rev B" adds three. It's also how to mend a slip, or to bring the reports along after Replace a part. So the page asks first, and refuses only if a model would come off the declaration or two entries would become a repeat.
 
 ## Using it
 
 The page opens on an invented family of twelve desk lamps. **New** starts your own.
 
-1. **Models.** Name the components and enter each model's parts, with any second sources, or paste them from a spreadsheet. **Replace a part** shows what a new power supply, or a second one, would cost before you commit to it.
+1. **Models.** Name the components and enter each model's parts, with any second sources, or paste them from a spreadsheet. **Replace a part** shows what a new power supply, or a second one, would cost before you commit to it. **Rename a part** is for one that has only a new name.
 2. **Tests.** List the required tests, and tick the components that affect each.
 3. **Reports.** Enter each result, with the parts that the sample had when it was tested.
 4. **Coverage.** See every model against every test. Choose a cell to see which links hold and which are broken.
@@ -30,12 +30,15 @@ The page reasons from what you enter. It doesn't know which tests the law requir
 - A report covers another model only when every component relevant to that test is identical.
 - A model is declared only if every combination of parts that it may be built with has a current, passing report for every required test. Passes on each part separately aren't enough.
 - Giving a model a second source never adds a model to the declaration.
+- A rename takes no model off the declaration.
+- A rename changes nothing in a model or a report but that part's name.
 - Models left out are listed with the exact evidence they lack.
 - Saved work from before second sources still opens, with the same answers.
 
 These settle what the brief leaves open.
 
 - **A report describes the sample as it was tested.** A model that has changed since loses even its own report. A report keeps its sample's name when a model is renamed, so it covers what it did, but "Changed since" goes blank.
+- **A report number may be entered again for one test and one sample** only if each two of its entries have a component whose part is known in both, and isn't identical. The component needn't affect the test. A rename or the removal of a component is refused if it would leave two entries alike. Work that has such entries doesn't open in an older page.
 - **The page never supplies a report's result or issue date.** A new report starts with neither. Until both are given, it previews no change, and Save says which is missing.
 - **The parts that a report's form fills in follow "Model tested",** whether the name is picked or typed, in capitals or not, and go blank if no model has that name. A part that you typed, and every part of a saved report, stays until you change it or press "Use the parts that … has now".
 - **Saving a report asks first** when "Model tested" names a model, and a part that affects the test is entered in both and is identical to none of the model's. "Changed since" names the same components, and the question gives each with the parts of both. A saved report is asked about only if its test, model or parts were edited. Accepting saves it as entered.
@@ -68,6 +71,14 @@ These settle what the brief leaves open.
 - **In a paste, a component's heading may repeat,** and its cells together replace the model's parts. If that would drop any of a component's several parts, even a "TBD", it names the model and those parts, and asks first.
 - **The annex cites one report for each build,** with the parts that tell a model's builds apart.
 - **Work that this page saves doesn't open in a page from before second sources,** which would overlook them.
+
+### Renaming a part
+
+- **A rename reaches every identical spelling of the part,** under that component alone, in every model and every report, whatever its result or status. It's one edit, so one Undo takes it back.
+- **A new name that's blank, or "TBD" or the like, is refused.**
+- **A rename that would take a model off the declaration is refused,** on whatever day that would be, and not just the As of date. That happens when the new name lets a failure count against a part that it didn't, as renaming "Clear" to "opal" would.
+- **A rename asks first if another part of the component has the new name,** in a model or a report. A model that had both then has that name in two fields, which count as one part.
+- **A rename asks first if a failure would stop counting against a build.** A failure on "ps 18" counts against "PS-18", but isn't renamed with it.
 
 ## What's proved, and what's only tested
 

@@ -58,6 +58,7 @@ pub fn applied(take family: Family, change: Change) -> Family {
     :paste_models(cells, id_prefix) => spreadsheet.merge(edit family, cells, id_prefix)
   }
 
+  if change is :remove_component(_) { refuse_merged_entries(family) }
   validity.validate(family)
   refuse_invisible_standard(change)
   proof if change is :remove_component(id) { removal_declares_no_more(id, old family, family) }
@@ -363,6 +364,14 @@ fn refuse_invisible_standard(change: Change) {
     :save_test(test) if spelling.plain(test.standard) == "" => fail validity.no_standard_for(test)
     :save_report(draft) if spelling.plain(draft.standard) == "" => fail validity.no_standard_tested
     else => {}
+  }
+}
+
+// `validate` would refuse this too, but in words that are meant for a report's form.
+fn refuse_merged_entries(family: Family) {
+  report = validity.first_repeat(family) else return
+  fail Problem {
+    message: "{report.number} is entered more than once for one test on {report.sample}, and this would leave no part that tells those entries apart.",
   }
 }
 

@@ -135,11 +135,46 @@ test "nothing but spaces and invisible characters is no part, and no standard" {
     == "Give the standard that it was tested to."
 }
 
-test "a report's number may be repeated only for another test or sample" {
+test "a report's number may be repeated on the same parts only for another test or sample" {
   again = Report { ..report, id: ReportId("again") }
   expect refusal(:save_report(draft_of(again))) == "R1 is already entered for this test and sample."
   expect refusal(:save_report(draft_of(Report { ..again, test: glare.id }))) is none
   expect refusal(:save_report(draft_of(Report { ..again, sample: "B" }))) is none
+}
+
+fn entry(id: Str, supply_part: Str, led_part: Str) -> Report {
+  Report { ..pass("N1", safety, lamp("A", supply_part, led_part)), id: ReportId(id) }
+}
+
+test "a number may be repeated for one test and sample if a part is known in both, and differs" {
+  family = family_of([a], [entry("first", "12 W", "warm"), entry("second", "18 W", "")])
+  for (supply_part, led_part, is_saved) in [
+    ("9 W", "", true),
+    ("12 w", "warm", true),
+    ("12 W", "cool", true),
+    ("12\u{a0}W", "warm", false),
+    ("18 W", "cool", false),
+    ("", "cool", false),
+    ("TBD", "warm", false),
+  ] {
+    change = Change.save_report(draft_of(entry("third", supply_part, led_part)))
+    if is_saved {
+      saved = applied(family, change)
+      expect saved.reports.size == 3 and family_file.read(family_file.write(saved)) == saved
+    } else {
+      expect applied(family, change) fails Problem {
+        message: "N1 is already entered for this test and sample.",
+      }
+    }
+  }
+}
+
+test "a component can't be removed if it's all that tells two entries of a number apart" {
+  reports = [entry("first", "12 W", "warm"), entry("second", "12 W", "cool")]
+  family = Family { ..family_of([a], reports), tests: [safety] }
+  expect applied(family, :remove_component(led)) fails Problem {
+    message: "N1 is entered more than once for one test on A, and this would leave no part that tells those entries apart.",
+  }
 }
 
 const plain_name = "A-1 EU"

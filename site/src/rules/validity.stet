@@ -1,7 +1,8 @@
 // What makes a family fit to keep. Every change is held to this, and so is every file that's read.
 import unicode
 import ./builds
-import ./family { Family, Report, Test }
+import ./coverage
+import ./family { Build, Family, Report, Test }
 import ./spelling
 
 // A sentence for the person who made the mistake.
@@ -38,16 +39,29 @@ pub fn validate(family: Family) {
 
   validate_builds(family)
 
-  // One lab report often has results for several tests or samples, so a number may be repeated.
-  var results = Set<(Text, Text, Text)>()
-  for report in family.reports {
-    validate_report(family, report)
-    if not results.add(
-      (unicode.name_key(report.number), Text(report.test), unicode.name_key(report.sample))
-    ) {
-      fail Problem { message: "{report.number} is already entered for this test and sample." }
-    }
+  for report in family.reports { validate_report(family, report) }
+  if first_repeat(family) is some(report) {
+    fail Problem { message: "{report.number} is already entered for this test and sample." }
   }
+}
+
+// One lab report often has results for several tests, samples or builds, so a number may come
+// again. Returns the first entry that nothing tells from an earlier one.
+pub fn first_repeat(family: Family) -> Report? {
+  var entered = Map<(Text, Text, Text), List<Build>>()
+  for report in family.reports {
+    result_key =
+      (unicode.name_key(report.number), Text(report.test), unicode.name_key(report.sample))
+    edit earlier = entered.get_or_insert(result_key, [])
+    if earlier.any(build => not are_told_apart(build, report.build, family)) { return report }
+    earlier.push(report.build)
+  }
+
+  none
+}
+
+fn are_told_apart(a: Build, b: Build, family: Family) -> Bool {
+  family.components.any(component => coverage.link(a, b, component.id) == :different)
 }
 
 fn validate_builds(family: Family) {

@@ -5,6 +5,7 @@ import ../rules/family { Model }
 import ../rules/gaps
 import ../rules/outlook
 import ../rules/retests { Step }
+import ../rules/spelling
 import ../workspace
 import ./editors
 import ./report_form { new_report_on }
@@ -120,7 +121,7 @@ view Blanks() {
 view Deadlines() {
   for deadline in outlook.deadlines(workspace.family, workspace.day)
       key deadline.last_day.day_number() {
-    numbers = gaps.join_with_and(deadline.reports.map(report => report.number))
+    numbers = gaps.join_with_and(spelling.distinct(deadline.reports.map(report => report.number)))
     <p class="note is-gap deadline">
       <Icon name={icons.calendar_clock}/>
       <span>

@@ -6,6 +6,7 @@ import ./family {
 }
 import ./gaps
 import ./policy
+import ./renaming { Rename }
 import ./report_draft { ReportDraft }
 import ./spelling
 import ./spreadsheet
@@ -24,6 +25,7 @@ pub type Change =
   | set_relevance(test: TestId, component: ComponentId, is_relevant: Bool)
   | replace_part(component: ComponentId, before: Text, after: Text)
   | add_source(component: ComponentId, beside: Text, added: Text)
+  | rename_part(Rename)
   | paste_models(cells: Text, id_prefix: Text)
 
 pub fn applied(take family: Family, change: Change) -> Family {
@@ -36,6 +38,9 @@ pub fn applied(take family: Family, change: Change) -> Family {
 
   claim if succeeds and change is :remove_component(_) { declares_no_more(old family, result) }
   claim if succeeds and change is :add_source(_, _, _) { declares_no_more(old family, result) }
+  claim if succeeds and change is :rename_part(rename) {
+    spelling.known_part(rename.new_name) is not none and renaming.takes_none_off(old family, result)
+  }
 
   refuse_twin_name(family, change)
   match change {
@@ -55,10 +60,11 @@ pub fn applied(take family: Family, change: Change) -> Family {
       replace_part(edit family.models, component, before, after)
     :add_source(component, beside, added) =>
       add_source(edit family.models, component, beside, added)
+    :rename_part(rename) => family = rename.applied_to(family)
     :paste_models(cells, id_prefix) => spreadsheet.merge(edit family, cells, id_prefix)
   }
 
-  if change is :remove_component(_) { refuse_merged_entries(family) }
+  if change is :remove_component(_) | :rename_part(_) { refuse_merged_entries(family) }
   validity.validate(family)
   refuse_invisible_standard(change)
   proof if change is :remove_component(id) { removal_declares_no_more(id, old family, family) }
@@ -79,6 +85,7 @@ spec fn keeps_the_record(change: Change, before: [Report], after: [Report]) -> B
     :remove_test(id) => identical(after, before.filter(report => report.test != id))
     :remove_component(id) => after.size == before.size
       and every i, report in after { lost_just(id, before[i], report) }
+    :rename_part(rename) => renaming.renames_the_reports(rename, before, after)
     else => identical(after, before)
   }
 }
@@ -110,6 +117,7 @@ spec fn updates_the_models(change: Change, before: [Model], after: [Model]) -> B
       and every i, model in after { is_refitted(id, old_part, new_part, before[i], model) }
     :add_source(id, old_part, new_part) => after.size == before.size
       and every i, model in after { is_second_sourced(id, old_part, new_part, before[i], model) }
+    :rename_part(rename) => renaming.renames_the_models(rename, before, after)
     :paste_models(_, _) => true  // What a spreadsheet's cells mean is only tested.
     else => identical(after, before)
   }
@@ -335,8 +343,8 @@ pub fn is_stale(change: Change, seen: Family, now: Family) -> Bool {
     :save_test(it) => seen.test(it.id) != now.test(it.id)
     :save_report(it) => seen.report(it.id) != now.report(it.id)
     :remove_component(_) | :remove_model(_) | :remove_test(_) | :remove_report(_) => false
-    :set_relevance(_, _, _) | :replace_part(_, _, _) | :add_source(_, _, _) | :paste_models(_, _) =>
-      false
+    :replace_part(_, _, _) | :add_source(_, _, _) | :rename_part(_) => false
+    :set_relevance(_, _, _) | :paste_models(_, _) => false
   }
 }
 

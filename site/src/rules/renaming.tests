@@ -1,0 +1,94 @@
+import ./changes
+import ./declaration
+import ./family { ReportId }
+import ./fixtures {
+  ReportSketch, Sources, failure, family_of, glare, january, lamp, lamp_with, led, pass, safety,
+  sketched_with, supply,
+}
+
+fn renamed(family: Family, part: Str, new_name: Str) -> Family {
+  changes.applied(family, :rename_part(Rename { component: supply, part, new_name }))
+}
+
+fn refusal(family: Family, part: Str, new_name: Str) -> Text {
+  _ = renamed(family, part, new_name) catch problem { return problem.message }
+  ""
+}
+
+// `one` and `other` are the supply in two spellings. The LED has the same name.
+fn family_with(one: Str, other: Str) -> Family {
+  (a, b) = (lamp("A", one, "12 W"), lamp("B", other, "12 W"))
+  family_of(
+    [a, lamp_with("B", ["18 W", other, "TBD", ""], ["12 W"]), lamp("C", "12 w", "")],
+    [
+      pass("R1", safety, a),
+      failure("R2", glare, b),
+      Report { ..pass("R3", safety, b), is_withdrawn: true },
+      Report { ..pass("R4", safety, a), valid_until: january(11), standard: "Old" },
+      Report { ..pass("R5", safety, a), build: Build {} },
+      pass("R6", safety, lamp("C", "12W", "12 W")),
+    ],
+  )
+}
+
+test "a rename reaches each identical spelling in every model and report, and nothing else" {
+  expect renamed(family_with("12 W", " 12\u{a0}W\u{200b}"), "12 W", "New")
+    == family_with("New", "New")
+}
+
+test "a new name that's blank, or that says nobody knows, is refused" {
+  expect refusal(
+    family_with("12 W", "12 W"),
+    "12 W",
+    each("", " \u{200b}", "tbd", "? ?", "Unknown"),
+  ) == "Give the part's new name. A blank, “TBD” or the like isn't one."
+}
+
+const own = lamp("A", "12 W", "warm")
+const failed = failure("F", safety, lamp("B", "18 W", "warm"), issued: 12)
+
+test "a rename is refused if a failure would then take a model off, even on a day that's past" {
+  (part, new_name) = each(("12 W", "18 W"), ("12 W", "18w"), ("18 W", "12-W"), ("18 W", "-"))
+  var family = family_of([own], [pass("S", safety, own), pass("G", glare, own), failed])
+  if each(false, true) { family.reports.push(pass("Later", safety, own, issued: 14)) }
+  expect refusal(family, part, new_name)
+    == "That name can't be told from another part's, so a failure would take A off the declaration, today or on another day. Choose another name, or use Replace a part."
+}
+
+test "a failure on the new name is no reason to refuse, if no model is ever lost" {
+  reports = match each("passed since", "never declared") {
+    "passed since" => [pass("S", safety, own, issued: 13), pass("G", glare, own), failed]
+    else => [pass("S", safety, own), failure("G", glare, own), failed]
+  }
+
+  expect refusal(family_of([own], reports), "12 W", "18 W") == ""
+}
+
+test "a rename is refused if it would make two entries of one number alike" {
+  twin = Report { ..pass("N1", safety, lamp("A", "18 W", "warm")), id: ReportId("twin") }
+  family = family_of([own], [pass("N1", safety, own), twin])
+  expect refusal(family, "12 W", "9 W") == ""
+  expect refusal(family, "12 W", "18 W")
+    == "N1 is entered more than once for one test on A, and this would leave no part that tells those entries apart."
+}
+
+fn declared(family: Family, day: Int) -> List<Text> {
+  declaration.draft(family, january(day)).declared.map(entry => entry.model.name)
+}
+
+test "a name that's like no other part's is accepted, and leaves the declaration as it was" (
+  models: List<Sources>,
+  sketches: List<ReportSketch>,
+  is_coupled: Bool,
+  is_of_led: Bool,
+  is_respelling: Bool,
+) {
+  family = sketched_with(models, sketches, is_coupled)
+  after = changes.applied(family, :rename_part(Rename {
+    component: if is_of_led { led } else { supply },
+    part: "P2",
+    new_name: if is_respelling { "p 2" } else { "Q" },
+  }))
+
+  for day in 13..=17 { expect declared(after, day) == declared(family, day) }
+}

@@ -85,18 +85,32 @@ pub fn Rename.applied_to(self, family: Family) -> Family {
   renamed
 }
 
-fn Rename.reaches(self, written: Str) -> Bool {
+// How many models and how many reports have the part.
+pub data Reach { models: Size, reports: Size }
+
+pub fn Rename.reach(self, family: Family) -> Reach {
+  spec wanted = some(spelling.plain(@part))
+  claim result.models == family.models.count(model => policy.allows(model, @component, wanted))
+  claim result.reports == family.reports.count(it => policy.part_in(it.build, @component) == wanted)
+
+  Reach {
+    models: family.models.count(model => model.has_part(@component, @part)),
+    reports: family.reports.count(report => @is_part(report.build.parts.get(@component) else "")),
+  }
+}
+
+fn Rename.is_part(self, written: Str) -> Bool {
   spelling.known_part(written) == spelling.plain(@part)
 }
 
 fn Rename.in_model(self, take model: Model) -> Model {
   parts = model.parts.get(@component) else return model
-  model.parts[@component] = parts.map(part => if @reaches(part) { @new_name } else { part })
+  model.parts[@component] = parts.map(part => if @is_part(part) { @new_name } else { part })
   model
 }
 
 fn Rename.in_build(self, take build: Build) -> Build {
-  if @reaches(build.parts.get(@component) else "") { build.parts[@component] = @new_name }
+  if @is_part(build.parts.get(@component) else "") { build.parts[@component] = @new_name }
   build
 }
 

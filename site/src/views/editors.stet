@@ -2,6 +2,7 @@
 import ../rules/family { Component, ComponentId, Details, Model, Test }
 import ../rules/report_draft { ReportDraft }
 import ./details_form { DetailsForm }
+import ./rename_form { RenameForm }
 import ./replacement_form { ReplacementForm }
 import ./paste_form { PasteForm }
 import ./report_form { ReportForm }
@@ -14,6 +15,7 @@ pub type Subject =
   | model(model: Model, focused: ComponentId?)
   | required_test(Test)
   | replacement(ComponentId)
+  | rename(ComponentId)
   | pasted_models
   | report(ReportDraft)
   | details(Details)
@@ -31,6 +33,7 @@ pub view OpenEditor() {
     :model(model, focused) => <ModelForm key={model.id} start={model} focused={focused}/>
     :required_test(test) => <TestForm key={test.id} start={test}/>
     :replacement(component) => <ReplacementForm key={component} start={component}/>
+    :rename(component) => <RenameForm key={component} start={component}/>
     :pasted_models => <PasteForm/>
     :report(report) => <ReportForm key={report.id} start={report}/>
     :details(details) => <DetailsForm key="details" start={details}/>

@@ -19,6 +19,8 @@ fn field_of(component: Component) -> Text { "component-{Text(component.id)}" }
 pub view ModelsScreen() {
   live filled =
     workspace.family.components.filter(it => not workspace.family.parts_in_use(it.id).is_empty())
+  live renamable =
+    workspace.family.components.first_where(it => not workspace.family.known_parts(it.id).is_empty())
 
   <header class="screen-header">
     <hgroup>
@@ -32,6 +34,11 @@ pub view ModelsScreen() {
       if @filled.first() is some(component) {
         <button on.click={editors.open(:replacement(component.id))}>
           <Icon name={icons.arrow_left_right}/>"Replace a part"
+        </button>
+      }
+      if @renamable is some(component) {
+        <button on.click={editors.open(:rename(component.id))}>
+          <Icon name={icons.tag}/>"Rename a part"
         </button>
       }
       <button class="primary" on.click={editors.open(:model(new_model(), none))}>

@@ -4,6 +4,7 @@ import ./changes { Change }
 import ./family { ComponentId, Family, Model, Report }
 import ./gaps
 import ./policy
+import ./renaming { Rename }
 import ./spelling
 import ./standing
 
@@ -26,9 +27,16 @@ pub fn about(change: Change, before: Family, after: Family) -> Question? {
       report = try after.report(draft.id)
       if is_new_or_resampled(report, before) { about_parts(report, after) } else { none }
     }
-    :paste_models(_, _) => about_paste(before, after)
+    :paste_models(_, _) => both(about_sources(before, after), about_components(before, after))
+    :rename_part(rename) => both(about_namesake(rename, before), about_failures(rename, before))
     else => none
   }
+}
+
+fn both(one: Question?, other: Question?) -> Question? {
+  first = one else return other
+  second = other else return first
+  Question { title: "{first.title} {second.title}", detail: "{first.detail} {second.detail}" }
 }
 
 // A form trims what it saves, and that's no edit of a report which came from a file.
@@ -82,12 +90,6 @@ spec fn loses_a_source(model: Model, pasted: Model, component: ComponentId) -> B
   }
 }
 
-fn about_paste(before: Family, after: Family) -> Question? {
-  dropped = about_sources(before, after) else return about_components(before, after)
-  added = about_components(before, after) else return dropped
-  Question { title: "{dropped.title} {added.title}", detail: "{dropped.detail} {added.detail}" }
-}
-
 // A spreadsheet with one column for a component would take away its second sources, and so declare
 // models that the factory may still build with them.
 fn about_sources(before: Family, after: Family) -> Question? {
@@ -127,5 +129,33 @@ fn about_components(before: Family, after: Family) -> Question? {
   Question {
     title: "Add {added.size.with_noun("new component", "new components")}?",
     detail: "The family doesn't have {names} yet. If a column is for a component that it does have, give it that heading, or the models will keep their old parts.",
+  }
+}
+
+// A changed part that takes a tested one's name would be declared on that one's reports.
+fn about_namesake(rename: Rename, family: Family) -> Question? {
+  reach = try rename.namesake(family)
+  Question {
+    title: "Are “{rename.part}” and “{rename.new_name}” the same part?",
+    detail: "“{rename.new_name}” is already in {reach.in_words()}. The two would become one part, so a result on either would count for both. If they differ at all, choose another name.",
+  }
+}
+
+// A failure counts against a part that's spelled nearly like its own, but isn't renamed with it.
+fn about_failures(rename: Rename, family: Family) -> Question? {
+  var escapes = List<Text>()
+  for report in family.reports {
+    freed = rename.freed_from(report, family).map(model => model.name)
+    if freed.is_empty() { continue }
+    part = report.build.written_part(rename.component) else ""
+    escapes.push(
+      "{report.number} failed with “{part}”, and would stop counting against {gaps.join_with_and(freed)}."
+    )
+  }
+
+  if escapes.is_empty() { return none }
+  Question {
+    title: "Should a failure stop counting?",
+    detail: "{escapes.join(" ")} If it's one part in two spellings, first give them the same one.",
   }
 }

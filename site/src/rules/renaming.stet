@@ -1,6 +1,8 @@
 // Gives a part a new name, in the models and in the reports at once.
 import time { Date }
 import ./any_day
+import ./builds
+import ./coverage
 import ./family { Build, ComponentId, Family, Model, Report }
 import ./gaps
 import ./policy
@@ -78,7 +80,7 @@ pub fn Rename.applied_to(self, family: Family) -> Family {
   renamed = Family {
     ..copy family,
     models: family.models.map(model => @in_model(model)),
-    reports: family.reports.map(report => Report { ..report, build: @in_build(report.build) }),
+    reports: family.reports.map(report => @in_report(report)),
   }
 
   refuse_loss(family, renamed)
@@ -88,15 +90,37 @@ pub fn Rename.applied_to(self, family: Family) -> Family {
 // How many models and how many reports have the part.
 pub data Reach { models: Size, reports: Size }
 
-pub fn Rename.reach(self, family: Family) -> Reach {
-  spec wanted = some(spelling.plain(@part))
-  claim result.models == family.models.count(model => policy.allows(model, @component, wanted))
-  claim result.reports == family.reports.count(it => policy.part_in(it.build, @component) == wanted)
+pub fn reach_of(family: Family, component: ComponentId, part: Str) -> Reach {
+  spec wanted = some(spelling.plain(part))
+  claim result.models == family.models.count(model => policy.allows(model, component, wanted))
+  claim result.reports == family.reports.count(it => policy.part_in(it.build, component) == wanted)
 
   Reach {
-    models: family.models.count(model => model.has_part(@component, @part)),
-    reports: family.reports.count(report => @is_part(report.build.parts.get(@component) else "")),
+    models: family.models.count(model => model.has_part(component, part)),
+    reports: family.reports.count(report => report.build.part(component) == spelling.plain(part)),
   }
+}
+
+pub fn Reach.in_words(self) -> Text {
+  "{@models.with_noun("model", "models")} and {@reports.with_noun("report", "reports")}"
+}
+
+// Where another part already has the new name, if one has.
+pub fn Rename.namesake(self, family: Family) -> Reach? {
+  if spelling.plain(@new_name) == spelling.plain(@part) { return none }
+  found = reach_of(family, @component, @new_name)
+  if found.models == 0 and found.reports == 0 { none } else { found }
+}
+
+// The models with a build that the report counts against now, but wouldn't after the rename.
+pub fn Rename.freed_from(self, report: Report, family: Family) -> List<Model> {
+  if report.outcome != :failed { return [] }
+  test = family.test(report.test) else panic("a valid family has each report's test")
+  renamed = @in_report(report)
+  family.models.filter(model => builds.of(model, test).any(build => {
+    coverage.counts_against(report, test, build)
+      and not coverage.counts_against(renamed, test, @in_build(build))
+  }))
 }
 
 fn Rename.is_part(self, written: Str) -> Bool {
@@ -107,6 +131,10 @@ fn Rename.in_model(self, take model: Model) -> Model {
   parts = model.parts.get(@component) else return model
   model.parts[@component] = parts.map(part => if @is_part(part) { @new_name } else { part })
   model
+}
+
+fn Rename.in_report(self, report: Report) -> Report {
+  Report { ..report, build: @in_build(report.build) }
 }
 
 fn Rename.in_build(self, take build: Build) -> Build {

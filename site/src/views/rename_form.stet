@@ -14,7 +14,7 @@ pub view RenameForm(start: ComponentId) {
   var part = first_part(start)
   var new_name = ""
   live rename = Rename { component: @component, part: @part, new_name: unicode.trim(@new_name) }
-  live reach = @rename.reach(workspace.family)
+  live reach = renaming.reach_of(workspace.family, @component, @part)
 
   fn choose_component(id: ComponentId) { (@component, @part, @new_name) = (id, first_part(id), "") }
 
@@ -41,8 +41,6 @@ pub view RenameForm(start: ComponentId) {
       </label>
       <label>"New name" <input value={edit @new_name}/></label>
     </div>
-    <p class="reach">
-      "It's in {@reach.models.with_noun("model", "models")} and {@reach.reports.with_noun("report", "reports")}."
-    </p>
+    <p class="reach">"It's in {@reach.in_words()}."</p>
   </Editor>
 }

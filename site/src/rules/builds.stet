@@ -60,11 +60,13 @@ spec fn differ(a: Build, b: Build, components: [ComponentId]) -> Bool {
 pub fn of(model: Model, test: Test) -> List<Build> {
   claim are_all(result, model, test.relevant)
   claim result.size == combinations(model, test.relevant)
+  claim result.size > 0
 
   var builds: List<Build> = [Build {}]
   for at, component in test.relevant {
     // So far, these are the builds for a test that has just the components that are done.
     invariant are_all(builds, model, test.relevant[..at])
+    invariant builds.size > 0
 
     // A file may list a component twice.
     if test.relevant[..at].has(component) { continue }
@@ -84,6 +86,7 @@ fn widened(
   proved require are_all(builds, model, done) and not done.has(component)
   claim are_all(result, model, done + [component])
   claim result.size == builds.size * choices(model, component).size
+  claim result.is_empty() == builds.is_empty()
 
   parts = choices(model, component)
   var wider = List<Build>()

@@ -36,6 +36,7 @@ pub fn applied(take family: Family, change: Change) -> Family {
     validity.is_unambiguous(result) and validity.is_within_limit(result)
   }
 
+  claim if succeeds { validity.has_no_repeat(result) }
   claim if succeeds and change is :remove_component(_) { declares_no_more(old family, result) }
   claim if succeeds and change is :add_source(_, _, _) { declares_no_more(old family, result) }
   claim if succeeds and change is :rename_part(rename) {

@@ -93,7 +93,7 @@ pub fn is_model_covered(family: Family, test: Test, model: Model, day: Date) -> 
 }
 
 // Any lamp of the model agrees with one that's listed, and so is covered if that one is.
-proof fn listed_builds_decide(
+pub proof fn listed_builds_decide(
   listed: [Build],
   family: Family,
   test: Test,

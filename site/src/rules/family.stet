@@ -2,6 +2,7 @@
 import json { Json }
 import time { Date }
 import unicode
+import ./policy
 import ./spelling
 
 pub type ComponentId = distinct Text
@@ -111,6 +112,8 @@ pub fn Model.known_parts(self, component: ComponentId) -> List<Text> {
 }
 
 pub fn Model.has_part(self, component: ComponentId, part: Str) -> Bool {
+  claim result == policy.allows(self, component, some(spelling.plain(part)))
+
   wanted = spelling.plain(part)
   (@parts.get(component) else []).any(it => spelling.known_part(it) == wanted)
 }

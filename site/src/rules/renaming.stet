@@ -24,6 +24,7 @@ pub spec fn renames_the_reports(rename: Rename, before: [Report], after: [Report
 }
 
 spec fn is_renamed_model(rename: Rename, before: Model, after: Model) -> Bool {
+  opaque
   identical(after, Model { ..before, parts: after.parts }) and every id: ComponentId {
     if before.parts.get(id) is some(parts) {
       after.parts.get(id) is some(renamed)
@@ -36,6 +37,7 @@ spec fn is_renamed_model(rename: Rename, before: Model, after: Model) -> Bool {
 }
 
 spec fn is_renamed_build(rename: Rename, before: Build, after: Build) -> Bool {
+  opaque
   every id: ComponentId {
     if before.parts.get(id) is some(part) {
       after.parts.get(id) == written_after(rename, id, part)
@@ -128,6 +130,8 @@ fn Rename.is_part(self, written: Str) -> Bool {
 }
 
 fn Rename.in_model(self, take model: Model) -> Model {
+  claim is_renamed_model(self, old model, result)
+
   parts = model.parts.get(@component) else return model
   model.parts[@component] = parts.map(part => if @is_part(part) { @new_name } else { part })
   model
@@ -138,12 +142,17 @@ fn Rename.in_report(self, report: Report) -> Report {
 }
 
 fn Rename.in_build(self, take build: Build) -> Build {
+  claim is_renamed_build(self, old build, result)
+
   if @is_part(build.parts.get(@component) else "") { build.parts[@component] = @new_name }
   build
 }
 
 // Each pass still has the parts that it had, so only a failure can take a model off.
 fn refuse_loss(before: Family, after: Family) {
+  require after.models.size == before.models.size
+  claim succeeds == takes_none_off(before, after)
+
   var lost = List<Text>()
   for i, model in after.models {
     if any_day.is_ever_lost(before, before.models[i], after, model) { lost.push(model.name) }

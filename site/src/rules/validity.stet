@@ -2,7 +2,8 @@
 import unicode
 import ./builds
 import ./coverage
-import ./family { Build, Family, Report, Test }
+import ./family { Family, Report, Test, TestId }
+import ./policy
 import ./spelling
 
 // A sentence for the person who made the mistake.
@@ -22,8 +23,25 @@ pub spec fn is_within_limit(family: Family) -> Bool {
   }
 }
 
+// Any two entries of one number, test and sample have a part that's known in both, and differs.
+pub spec fn has_no_repeat(family: Family) -> Bool {
+  every later in 0..family.reports.size {
+    every earlier in 0..later {
+      not is_repeat(family.reports[earlier], family.reports[later], family)
+    }
+  }
+}
+
+spec fn is_repeat(a: Report, b: Report, family: Family) -> Bool {
+  unicode.name_key(a.number) == unicode.name_key(b.number)
+    and a.test == b.test
+    and unicode.name_key(a.sample) == unicode.name_key(b.sample)
+    and every it in family.components { not policy.is_other_part(a.build, b.build, it.id) }
+}
+
 pub fn validate(family: Family) {
   claim if succeeds { is_unambiguous(family) and is_within_limit(family) }
+  claim if succeeds { has_no_repeat(family) }
 
   validate_names(family.components.map(it => it.name), "component")
   validate_names(family.models.map(it => it.name), "model")
@@ -48,20 +66,45 @@ pub fn validate(family: Family) {
 // One lab report often has results for several tests, samples or builds, so a number may come
 // again. Returns the first entry that nothing tells from an earlier one.
 pub fn first_repeat(family: Family) -> Report? {
-  var entered = Map<(Text, Text, Text), List<Build>>()
-  for report in family.reports {
-    result_key =
-      (unicode.name_key(report.number), Text(report.test), unicode.name_key(report.sample))
-    edit earlier = entered.get_or_insert(result_key, [])
-    if earlier.any(build => not are_told_apart(build, report.build, family)) { return report }
-    earlier.push(report.build)
+  claim (result is none) == has_no_repeat(family)
+
+  reports = family.reports
+  headings = reports.map(report => heading_of(report))
+  var entered = Map<Heading, List<Size>>()
+  for at, report in reports {
+    // The map lists the reports that are done, each under its heading.
+    invariant every done in 0..at {
+      entered.get(headings[done]) is some(positions) and positions.has(done)
+    }
+
+    invariant every heading, positions in entered {
+      every done in positions { done < at and headings[done] == heading }
+    }
+
+    invariant every later in 0..at {
+      every done in 0..later { not is_repeat(reports[done], reports[later], family) }
+    }
+
+    edit earlier = entered.get_or_insert(headings[at], [])
+    if not earlier.all(done => are_told_apart(reports[done], report, family)) { return report }
+    earlier.push(at)
   }
 
   none
 }
 
-fn are_told_apart(a: Build, b: Build, family: Family) -> Bool {
-  family.components.any(component => coverage.link(a, b, component.id) == :different)
+data Heading { number: Text, test: TestId, sample: Text }
+
+fn heading_of(report: Report) -> Heading {
+  Heading {
+    number: unicode.name_key(report.number),
+    test: report.test,
+    sample: unicode.name_key(report.sample),
+  }
+}
+
+fn are_told_apart(a: Report, b: Report, family: Family) -> Bool {
+  family.components.any(component => coverage.link(a.build, b.build, component.id) == :different)
 }
 
 fn validate_builds(family: Family) {

@@ -19,8 +19,9 @@ fn field_of(component: Component) -> Text { "component-{Text(component.id)}" }
 pub view ModelsScreen() {
   live filled =
     workspace.family.components.filter(it => not workspace.family.parts_in_use(it.id).is_empty())
-  live renamable =
-    workspace.family.components.first_where(it => not workspace.family.known_parts(it.id).is_empty())
+  live renamable = workspace.family.components.first_where(
+    it => not workspace.family.known_parts(it.id).is_empty()
+  )
 
   <header class="screen-header">
     <hgroup>

@@ -137,10 +137,7 @@ proof fn shortfall_has_a_start(had: [List<Span>], has: [List<Span>], days: [Date
   require has_first_days(days, had) and has_days_after(days, has) and falls_short(had, has, day)
   claim any start in days { falls_short(had, has, start) }
 
-  prove any it in days { it <= day }
-
   latest = days.filter(it => it <= day).max()
-  prove latest is not none
   if latest is some(start) {
     prove days.has(start) and start <= day
     prove every it in days {
@@ -151,7 +148,5 @@ proof fn shortfall_has_a_start(had: [List<Span>], has: [List<Span>], days: [Date
     prove every spans in has {
       if includes(spans, start) { includes(spans, day) }
     }
-
-    prove falls_short(had, has, start)
   }
 }

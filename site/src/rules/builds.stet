@@ -66,7 +66,6 @@ pub fn of(model: Model, test: Test) -> List<Build> {
   for at, component in test.relevant {
     // So far, these are the builds for a test that has just the components that are done.
     invariant are_all(builds, model, test.relevant[..at])
-    invariant builds.size > 0
 
     // A file may list a component twice.
     if test.relevant[..at].has(component) { continue }

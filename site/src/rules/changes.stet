@@ -6,6 +6,7 @@ import ./family {
 }
 import ./gaps
 import ./policy
+import ./rename_policy
 import ./renaming { Rename }
 import ./report_draft { ReportDraft }
 import ./spelling
@@ -40,7 +41,8 @@ pub fn applied(take family: Family, change: Change) -> Family {
   claim if succeeds and change is :remove_component(_) { declares_no_more(old family, result) }
   claim if succeeds and change is :add_source(_, _, _) { declares_no_more(old family, result) }
   claim if succeeds and change is :rename_part(rename) {
-    spelling.known_part(rename.new_name) is not none and renaming.takes_none_off(old family, result)
+    rename_policy.is_renamed(rename, old family, result)
+      and rename_policy.takes_none_off(old family, result)
   }
 
   refuse_twin_name(family, change)
@@ -86,7 +88,7 @@ spec fn keeps_the_record(change: Change, before: [Report], after: [Report]) -> B
     :remove_test(id) => identical(after, before.filter(report => report.test != id))
     :remove_component(id) => after.size == before.size
       and every i, report in after { lost_just(id, before[i], report) }
-    :rename_part(rename) => renaming.renames_the_reports(rename, before, after)
+    :rename_part(rename) => rename_policy.renames_the_reports(rename, before, after)
     else => identical(after, before)
   }
 }
@@ -118,7 +120,7 @@ spec fn updates_the_models(change: Change, before: [Model], after: [Model]) -> B
       and every i, model in after { is_refitted(id, old_part, new_part, before[i], model) }
     :add_source(id, old_part, new_part) => after.size == before.size
       and every i, model in after { is_second_sourced(id, old_part, new_part, before[i], model) }
-    :rename_part(rename) => renaming.renames_the_models(rename, before, after)
+    :rename_part(rename) => rename_policy.renames_the_models(rename, before, after)
     :paste_models(_, _) => true  // What a spreadsheet's cells mean is only tested.
     else => identical(after, before)
   }
@@ -217,7 +219,7 @@ spec fn has_new_tick(component: ComponentId, is_ticked: Bool, before: Test, afte
 
 // Forgetting what was in the lamps is no evidence for any of them, on any day, and nor is allowing
 // them another part.
-spec fn declares_no_more(before: Family, after: Family) -> Bool {
+pub spec fn declares_no_more(before: Family, after: Family) -> Bool {
   after.models.size == before.models.size and every day: Date {
     every i, model in after.models {
       if policy.is_supported(after, model, day) {

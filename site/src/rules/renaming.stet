@@ -1,78 +1,25 @@
 // Gives a part a new name, in the models and in the reports at once.
-import time { Date }
 import ./any_day
 import ./builds
 import ./coverage
-import ./family { Build, ComponentId, Family, Model, Report }
+import ./family { Build, ComponentId, Family, Model, Report, Test }
 import ./gaps
 import ./policy
+import ./rename_policy
 import ./spelling
 import ./validity { Problem }
 
 pub data Rename { component: ComponentId, part: Text, new_name: Text }
 
-pub spec fn renames_the_models(rename: Rename, before: [Model], after: [Model]) -> Bool {
-  after.size == before.size
-    and every i, model in after { is_renamed_model(rename, before[i], model) }
-}
-
-pub spec fn renames_the_reports(rename: Rename, before: [Report], after: [Report]) -> Bool {
-  after.size == before.size and every i, report in after {
-    identical(report, Report { ..before[i], build: report.build })
-      and is_renamed_build(rename, before[i].build, report.build)
-  }
-}
-
-spec fn is_renamed_model(rename: Rename, before: Model, after: Model) -> Bool {
-  opaque
-  identical(after, Model { ..before, parts: after.parts }) and every id: ComponentId {
-    if before.parts.get(id) is some(parts) {
-      after.parts.get(id) is some(renamed)
-        and renamed.size == parts.size
-        and every i, part in parts { renamed[i] == written_after(rename, id, part) }
-    } else {
-      not after.parts.has(id)
-    }
-  }
-}
-
-spec fn is_renamed_build(rename: Rename, before: Build, after: Build) -> Bool {
-  opaque
-  every id: ComponentId {
-    if before.parts.get(id) is some(part) {
-      after.parts.get(id) == written_after(rename, id, part)
-    } else {
-      not after.parts.has(id)
-    }
-  }
-}
-
-// Each identical spelling of the part has the new name, and all else stays letter for letter.
-spec fn written_after(rename: Rename, component: ComponentId, written: Text) -> Text {
-  is_the_part =
-    component == rename.component and policy.part_meant(written) == spelling.plain(rename.part)
-  if is_the_part { rename.new_name } else { written }
-}
-
-pub spec fn takes_none_off(before: Family, after: Family) -> Bool {
-  after.models.size == before.models.size and every day: Date {
-    every i, model in after.models {
-      if policy.is_supported(before, before.models[i], day) {
-        policy.is_supported(after, model, day)
-      }
-    }
-  }
-}
-
 pub fn Rename.applied_to(self, family: Family) -> Family {
   claim if succeeds {
     identical(result, Family { ..family, models: result.models, reports: result.reports })
-      and renames_the_models(self, family.models, result.models)
-      and renames_the_reports(self, family.reports, result.reports)
+      and rename_policy.renames_the_models(self, family.models, result.models)
+      and rename_policy.renames_the_reports(self, family.reports, result.reports)
   }
 
   claim if succeeds {
-    spelling.known_part(@new_name) is not none and takes_none_off(family, result)
+    spelling.known_part(@new_name) is not none and rename_policy.takes_none_off(family, result)
   }
 
   if spelling.known_part(@new_name) is none {
@@ -109,6 +56,8 @@ pub fn Reach.in_words(self) -> Text {
 
 // Where another part already has the new name, if one has.
 pub fn Rename.namesake(self, family: Family) -> Reach? {
+  claim (result is not none) == rename_policy.joins_two_parts(self, family)
+
   if spelling.plain(@new_name) == spelling.plain(@part) { return none }
   found = reach_of(family, @component, @new_name)
   if found.models == 0 and found.reports == 0 { none } else { found }
@@ -116,13 +65,28 @@ pub fn Rename.namesake(self, family: Family) -> Reach? {
 
 // The models with a build that the report counts against now, but wouldn't after the rename.
 pub fn Rename.freed_from(self, report: Report, family: Family) -> List<Model> {
+  claim result.is_empty() == not rename_policy.frees_a_model(self, report, family)
+
   if report.outcome != :failed { return [] }
-  test = family.test(report.test) else panic("a valid family has each report's test")
-  renamed = @in_report(report)
-  family.models.filter(model => builds.of(model, test).any(build => {
-    coverage.counts_against(report, test, build)
-      and not coverage.counts_against(renamed, test, @in_build(build))
-  }))
+  family.models.filter(model => family.tests.any(test => @frees(model, report, test)))
+}
+
+fn Rename.frees(self, model: Model, report: Report, test: Test) -> Bool {
+  claim result == rename_policy.frees(self, model, report, test)
+
+  if test.id != report.test { return false }
+  listed = builds.of(model, test)
+  proof rename_policy.listed_builds_decide(listed, self, model, report, test)
+  listed.any(build => @frees_build(build, report, test))
+}
+
+fn Rename.frees_build(self, build: Build, report: Report, test: Test) -> Bool {
+  claim result == rename_policy.frees_build(self, build, report, test)
+
+  if not coverage.counts_against(report, test, build) { return false }
+  (new_report, new_build) = (@in_report(report), @in_build(build))
+  proof rename_policy.renamed_builds_decide(self, report, test, build, new_report, new_build)
+  not coverage.counts_against(new_report, test, new_build)
 }
 
 fn Rename.is_part(self, written: Str) -> Bool {
@@ -130,7 +94,7 @@ fn Rename.is_part(self, written: Str) -> Bool {
 }
 
 fn Rename.in_model(self, take model: Model) -> Model {
-  claim is_renamed_model(self, old model, result)
+  claim rename_policy.is_renamed_model(self, old model, result)
 
   parts = model.parts.get(@component) else return model
   model.parts[@component] = parts.map(part => if @is_part(part) { @new_name } else { part })
@@ -142,7 +106,7 @@ fn Rename.in_report(self, report: Report) -> Report {
 }
 
 fn Rename.in_build(self, take build: Build) -> Build {
-  claim is_renamed_build(self, old build, result)
+  claim rename_policy.is_renamed_build(self, old build, result)
 
   if @is_part(build.parts.get(@component) else "") { build.parts[@component] = @new_name }
   build
@@ -151,7 +115,7 @@ fn Rename.in_build(self, take build: Build) -> Build {
 // Each pass still has the parts that it had, so only a failure can take a model off.
 fn refuse_loss(before: Family, after: Family) {
   require after.models.size == before.models.size
-  claim succeeds == takes_none_off(before, after)
+  claim succeeds == rename_policy.takes_none_off(before, after)
 
   var lost = List<Text>()
   for i, model in after.models {

@@ -76,13 +76,13 @@ These settle what the brief leaves open.
 
 - **A rename reaches every identical spelling of the part,** under that component alone, in every model and every report, whatever its result or status. It's one edit, so one Undo takes it back.
 - **A new name that's blank, or "TBD" or the like, is refused.**
-- **A rename that would take a model off the declaration is refused,** on whatever day that would be, and not just the As of date. That happens when the new name lets a failure count against a part that it didn't, as renaming "Clear" to "opal" would.
+- **A rename that would take a model off the declaration is refused,** on whatever day that would be, and not just the As of date. That happens when the new name lets a failure count against a part that it didn't, as renaming the example's "Clear" to "opal" would.
 - **A rename asks first if another part of the component has the new name,** in a model or a report. A model that had both then has that name in two fields, which count as one part.
 - **A rename asks first if a failure would stop counting against a build.** A failure on "ps 18" counts against "PS-18", but isn't renamed with it.
 
 ## What's proved, and what's only tested
 
-[policy.stet](site/src/rules/policy.stet) states the rules, apart from the code that follows them. These are proved for every family and every day.
+[policy.stet](site/src/rules/policy.stet) and [rename_policy.stet](site/src/rules/rename_policy.stet) state the rules, apart from the code that follows them. These are proved for every family and every day.
 
 **Evidence and the draft**
 
@@ -106,17 +106,25 @@ These settle what the brief leaves open.
 
 **Edits**
 
-- No edit changes a report, with four exceptions. Saving a report changes or adds that one alone. Removing a report takes that one alone. Removing a test takes just its reports. Removing a component takes just that part from each. New, Open, Undo and Redo replace the whole family, and aren't edits in this sense.
+- No edit changes a report, with five exceptions. Saving a report changes or adds that one alone. Removing a report takes that one alone. Removing a test takes just its reports. Removing a component takes just that part from each. A rename changes just that part's name. New, Open, Undo and Redo replace the whole family, and aren't edits in this sense.
 - A report is saved only with a result and an issue date, and says just what its form gave. That each new form starts with neither is only tested.
 - A new report raises a question exactly when it names a model and a relevant part is entered in both and is identical to none of the model's. So does a saved one that was edited, but which edits count is only tested.
 - A paste raises a question exactly when it adds a component to a family that has any, or drops one of a model's several parts for a component.
-- A model or a test that's saved is in the family as it was entered, and removing one takes that one alone. **Replace a part** changes that part in exactly the models that had an identical one, and leaves their others. Keeping the old part too adds the new one to just those of them that lack it. A tick changes that tick alone, and removing a component takes just its parts. No other edit changes a test, and none but a paste changes a model.
+- A model or a test that's saved is in the family as it was entered, and removing one takes that one alone. **Replace a part** changes that part in exactly the models that had an identical one, and leaves their others. Keeping the old part too adds the new one to just those of them that lack it. A tick changes that tick alone, and removing a component takes just its parts. No other edit changes a test, and none but a paste or a rename changes a model.
 - A component is removed only if no test has it ticked, and removing one never adds a model to the declaration, on any day.
 - Keeping the old part too never adds a model to the declaration, on any day. Nor does any other change of a model that still allows each part it had, while the tests and reports stay the same. That adding a source in the model's form is such a change is only tested.
 - No edit or file that's accepted gives a model more than 32 builds for a test.
+- In an edit or a file that's accepted, any two entries of one number, test and sample have a part that's known in both, and differs. Two that have such a part are never called a repeat.
 - Of the models that are in the family after an edit, the preview names exactly those that it takes off the declaration, and those that it adds. It doesn't name a model that the edit removes.
 - When a report's sample is renamed in its form, the parts that you typed or saved stay, and each other part becomes the named model's, or blank. Where the model has several, it's blank, unless the name still means the same model and the form had one of them.
 - No edit or file that's accepted gives two models exactly the same name, or two models, tests or reports one id. The proofs of the annex, the preview and "no two retests" rely on this. That the built-in example has no such pair is only tested.
+
+**Renaming a part**
+
+- A rename gives the new name to each identical spelling of the part, under that component, in every model and report. All else in them stays letter for letter, and so do the tests. The new name is never a blank, "TBD" or the like.
+- A rename takes no model off the declaration, on any day. This is checked on every call, and the check is proved to refuse exactly the renames that would.
+- A rename raises a question exactly when another part of the component has the new name, or a failure would stop counting against some model's build. One that raises none adds no model to the declaration, on any day.
+- The form's two counts are of the models and the reports that have the part.
 
 **Where the proofs stop.** They're about the functions in site/src/rules, and about calls that return. They don't show that a screen passes those functions the right family and day, or draws their answers. The claims and the code share [spelling.stet](site/src/rules/spelling.stet), which says which parts and standards are identical or blank, which parts may be the same, and which model a name means.
 
@@ -126,7 +134,7 @@ These are only tested:
 - Which spellings of a part, a standard or a name are taken to be the same, or to be blank, and that no edit adds a name which looks like another.
 - That the newest of several good reports is the one cited, and the order of the annex's rows.
 - The words that explain a gap, which cells are marked as failed, the choice of the nearest report, the reports' statuses and the warnings of expiry.
-- That a fair edit or file is accepted, that a form saves identical parts once, what a paste does to the models, what an edit does to the components and the details, and the other refusals.
+- That a fair edit or file is accepted, such as a rename to a name that's like no other, that a form saves identical parts once, what a paste does to the models, what an edit does to the components and the details, and the other refusals.
 - The words of a question, and that nothing is saved until it's accepted.
 - Reading spreadsheets and files, including those from before second sources, saving, edits in two tabs, Undo, which day is today, the forms, and all that the page draws.
 - What's printed, for the example in Chromium. [paper.tests](site/src/views/paper.tests) reads the page under its print styles, and [sheets.mjs](test/sheets.mjs) counts the sheets of a real PDF. How it looks has only been checked by hand.

@@ -86,10 +86,10 @@ These settle what the brief leaves open.
 
 **Evidence and the draft**
 
-- A report is taken as evidence exactly when it passed that test, is current, has every relevant part identical, and hasn't been overturned. A blank part or standard matches nothing, wherever the family came from.
-- A model's builds for a test are all the combinations of its relevant parts, and none whose parts are known comes twice.
+- A model's builds for a test are all the combinations of its relevant parts. No build whose parts are known comes twice.
+- A report is evidence for a build exactly when it passed that test, is current, has every relevant part identical, and hasn't been overturned by a failure. A blank part or standard matches nothing.
 - The draft declares exactly the models that have such evidence for every build in every required test, if any is required, and leaves out all the others.
-- Whichever of its parts a declared model is built with, the draft cites a report for that lamp in each test. No report that it cites is failed, withdrawn, expired, not yet issued, to another edition, or different or blank in a relevant part. Nor has a build that may be the same failed that test since, in a report that still stands. A part that nobody knows yet is a blank in both. This is stated a second time, without policy.stet or the code that lists builds, and with its own list of "TBD" and the other words.
+- Whichever of its parts a declared model is built with, the draft cites a sound report for that lamp in each test. A sound report is a current pass on identical, known parts, which no failure has overturned. This is proved separately, as an auditor would check it, in case the rules above have a slip.
 - Each model that's left out is listed with exactly the tests, and the builds, that it has no evidence for.
 - A report's "Covers" list has exactly the models that have a build which it's evidence for. Those "in part" are exactly the ones that also have a build which it isn't.
 
@@ -100,7 +100,8 @@ These settle what the brief leaves open.
 
 **Retests**
 
-- Each missing build has a proposed retest with the same relevant parts, once the test's components and the build's parts have been entered. Each retest is of a required test, on one of the family's models that may have those parts. None is of a build that's already covered in that test, and no two of one test are on the same relevant parts.
+- Each missing build has a proposed retest with the same relevant parts, once the test's components and the build's parts have been entered.
+- Each retest is of a required test, on a model that may have those parts. No retest is of a build that's already covered, and no two are for the same test and build.
 - "Stands for" lists exactly the models that may be built with the retest's parts. Any report that becomes evidence for those parts is evidence for that build in all of them.
 - The day that a new pass has to follow is that of the last failure which counts against the build.
 
@@ -108,25 +109,28 @@ These settle what the brief leaves open.
 
 - No edit changes a report, with five exceptions. Saving a report changes or adds that one alone. Removing a report takes that one alone. Removing a test takes just its reports. Removing a component takes just that part from each. A rename changes just that part's name. New, Open, Undo and Redo replace the whole family, and aren't edits in this sense.
 - A report is saved only with a result and an issue date, and says just what its form gave. That each new form starts with neither is only tested.
-- A new report raises a question exactly when it names a model and a relevant part is entered in both and is identical to none of the model's. So does a saved one that was edited, but which edits count is only tested.
+- A new report raises a question exactly when it names a model, and has a relevant part that's none of that model's. A component that's blank in either is passed over. The same goes for an edited report, but which edits count is only tested.
 - A paste raises a question exactly when it adds a component to a family that has any, or drops one of a model's several parts for a component.
-- A model or a test that's saved is in the family as it was entered, and removing one takes that one alone. **Replace a part** changes that part in exactly the models that had an identical one, and leaves their others. Keeping the old part too adds the new one to just those of them that lack it. A tick changes that tick alone, and removing a component takes just its parts. No other edit changes a test, and none but a paste or a rename changes a model.
+- Saving or removing a model or a test changes no other model or test. A tick changes that tick alone, and removing a component takes just its parts.
+- **Replace a part** changes that part in exactly the models that have it, and leaves their other parts. With "Keep the old part too", it adds the new one to just those models. If no model has the old part any more, it changes nothing, and doesn't say so.
+- No other edit changes a test, and no other but a paste or a rename changes a model.
 - A component is removed only if no test has it ticked, and removing one never adds a model to the declaration, on any day.
-- Keeping the old part too never adds a model to the declaration, on any day. Nor does any other change of a model that still allows each part it had, while the tests and reports stay the same. That adding a source in the model's form is such a change is only tested.
+- A second source never adds a model to the declaration, on any day, so long as the model keeps each part that it had. That it keeps them is proved for "Keep the old part too", and only tested for the model's form.
 - No edit or file that's accepted gives a model more than 32 builds for a test.
-- In an edit or a file that's accepted, any two entries of one number, test and sample have a part that's known in both, and differs. Two that have such a part are never called a repeat.
-- Of the models that are in the family after an edit, the preview names exactly those that it takes off the declaration, and those that it adds. It doesn't name a model that the edit removes.
-- When a report's sample is renamed in its form, the parts that you typed or saved stay, and each other part becomes the named model's, or blank. Where the model has several, it's blank, unless the name still means the same model and the form had one of them.
+- A report number is accepted twice for one test and sample only if some part is known in both entries, and differs. Two such entries are never called a repeat. **This is proved only where the numbers, and the samples' names, are spelled alike** apart from case and the spaces around them. A repeat with another kind of dash, or an invisible character, isn't caught.
+- The preview names exactly the models that an edit takes off the declaration or adds to it, on the As of date. It doesn't name a model that the edit removes.
+- When you change "Model tested" in a report's form, the parts that you typed or saved stay. Each other part becomes the named model's, or blank if no model has that name. The form never picks among a model's several parts.
 - No edit or file that's accepted gives two models exactly the same name, or two models, tests or reports one id. The proofs of the annex, the preview and "no two retests" rely on this. That the built-in example has no such pair is only tested.
 
 **Renaming a part**
 
 - A rename gives the new name to each identical spelling of the part, under that component, in every model and report. All else in them stays letter for letter, and so do the tests. The new name is never a blank, "TBD" or the like.
 - A rename takes no model off the declaration, on any day. This is checked on every call, and the check is proved to refuse exactly the renames that would.
-- A rename raises a question exactly when another part of the component has the new name, or a failure would stop counting against some model's build. One that raises none adds no model to the declaration, on any day.
+- A rename raises a question exactly when another part of the component has the new name, or a failure would stop counting against a build that some model has now. A rename that raises none adds no model to the declaration, on any day.
+- **That doesn't protect a failure on a build that no model has now,** as after Replace a part. If that failure spells the part differently, a rename leaves it behind without saying so. A pass that it had overturned can then declare a model.
 - The form's two counts are of the models and the reports that have the part.
 
-**Where the proofs stop.** They're about the functions in site/src/rules, and about calls that return. They don't show that a screen passes those functions the right family and day, or draws their answers. The claims and the code share [spelling.stet](site/src/rules/spelling.stet), which says which parts and standards are identical or blank, which parts may be the same, and which model a name means.
+**Where the proofs stop.** They're about the functions in site/src/rules, and about calls that return. They don't show that a screen passes those functions the right family and day, or draws their answers. The claims and the code share [spelling.stet](site/src/rules/spelling.stet), which says which parts and standards are identical or blank, which parts may be the same, and which model a name means. [REVIEWS.md](REVIEWS.md) has cases that go wrong in the gaps named above.
 
 These are only tested:
 

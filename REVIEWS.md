@@ -36,3 +36,39 @@ I saw each of these. They follow the rules as written, or may be deliberate, but
 - **Should a failure on a part that no model has always be questioned?** One on "A200" with the supply "PS-81" saves with no question, and takes nothing off. On "A-200" with "N/A", "T.B.D." or "PS_18", it's asked about, and then takes nothing off.
 - **Is the advice right when a rename is refused?** Mending that "PS-81" by a rename is refused, with "Choose another name, or use Replace a part". Neither makes the failure count. The report has to be edited.
 - **Should a paste refuse a cell that runs over several rows?** Paste the supplies `PS-99`, `"` and `"`, as ditto marks, for A-100, A-101 and A-110, with tabs. The two marks are read as quotes. A-101's supply becomes "A-110", and A-110 stays declared on PS-12, with no question.
+
+## 2027-01-08, a second review, of d05b631
+
+The code is as it was for the review above, so its bugs and questions still stand. I looked elsewhere, in Chromium with real keys and clicks: the test's form, the words that explain a gap, real PDFs, Ctrl+Z and repeated Escape in a form, half-typed dates, Open from each screen, a killed browser, four locales and time zones, and a phone's width. On 120 generated families with second sources, a separate model of the rules agreed on the declared models, the missing builds, the annex's reports and parts, the retests' running totals and gaps, and the warnings of expiry. With 500 models and 300 reports, each screen took under 1.5 s, and a key in a form under 0.4 s.
+
+Each case below starts from the example.
+
+### Bugs, worst first
+
+**1. A test's form drops a component that's typed but not picked, so lamps stay declared without evidence.**
+
+- Input: On Tests, edit Immunity. Type "LED module" in "Components that affect it", and press Save, with or without Tab first. The field still shows the name.
+- Right answer: The component is ticked, or Save says that it hasn't been. Ticking it takes off A-110, A-111 and A-210, which have no Immunity report with their LED module. The fields for a part also offer a list, and they keep what's typed.
+- What it did: The form closed with no message, and the box stayed clear. All seven are still declared, and the annex cites IMM-301 and IMM-302 for those three. A name that no component has, such as "LED board" followed by Enter, closes it in the same way.
+
+**2. The printed annex cuts off long model names.**
+
+- Input: Rename the model A-100 to "ARC_DESKLAMP_A100_3000K_WHITE_230V_EU_REV2". Give SAF-101 that as its "Model tested", and the number "GZES2401000123401_SAF_101_M1". Print the declaration to an A4 PDF.
+- Right answer: The annex gives the whole name, as the signed sheet does. It's the record of which report stands for which model.
+- What it did: "Cited for" runs off the right of the sheet. In all five of the model's rows, the name ends at "_EU", and "_REV2" is lost. So models that differ only in their endings would print alike. It takes long names with no space or hyphen. Names of 35 characters were cut too, with such report numbers and a test named "Störaussendungsmessung".
+
+**3. The reasoning says that a good report is overturned, by a failure on other parts.**
+
+- Input: On Coverage, choose A-220's Eye safety, and open "2 other reports for this test".
+- Right answer: EYE-401 and EYE-402 don't cover A-220 only because their parts differ. They passed with the diffuser "Opal", and EYE-403 failed with "Clear". Reports says that a failure overturns an earlier pass "on the same parts".
+- What it did: It says of each that "it is overturned by the failure in EYE-403". Yet Reports has both as Current, and the annex rests all seven lamps on them. The declaration is right, but the page tells its signer that its evidence is void.
+
+### For the owner to decide
+
+I saw each of these. They follow the rules as written, or may be deliberate, but could hurt.
+
+- **Should a tick ask before it lets a model escape a failure, as a rename does?** Add a failure of Immunity on A-200, issued today, with the housing typed as "Steel 304". Nothing is asked, since Housing doesn't affect Immunity, and A-200, A-201 and A-210 come off. Then tick Housing for Immunity, as "If in doubt, tick it" invites. The three are declared again on IMM-302, with only a green "Now supported".
+- **Should a paste name the models that it would add?** Paste "Model,Power supply" and "A100,PS-15". It adds a thirteenth model with no question, and A-100 stays declared on its old supply. That's the slip that a heading "PSU" is now asked about.
+- **Is a lone dash a part or a blank?** Spreadsheets often have one for "none". README.md's list of blanks makes it a part, and so it is for a pass, but for a failure it's a blank. Give A-110 the diffuser "-", and a pass of Eye safety with it, issued on 2026-06-01. A-110 is left out as "Failed", on A-220's failure with "Clear", and Retests says "This build failed". With "None" it's declared.
+- **Should a failed cell stay "Failed" until a pass on its parts follows?** README.md promises that only where there are several builds. Add a pass of Eye safety on A-220, issued today, with the diffuser "TBD". The cell becomes "Part not recorded", and the list of those left out no longer mentions the failure, apart from "issued after" its date.
+- **Should New promise that "Undo brings it back until you close or reload the page"?** With work of your own open in two tabs, choose Empty family in one, and add a component in the other. Neither tab's Undo can then bring the family back. README.md gives this limit, but the question doesn't.

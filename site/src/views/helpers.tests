@@ -11,12 +11,27 @@ pub fn supported(tab: BrowserTab) -> Text { tab.texts(css(".lamps .lit")).join("
 // What the open question says below its title, if there is one.
 pub fn question(tab: BrowserTab) -> Text { tab.texts(css("dialog.confirm p")).join(" ") }
 
-pub const first_seven = "A-100 A-101 A-110 A-111 A-200 A-201 A-210"
+// Why the open form wasn't saved, if it wasn't.
+pub fn refusal(tab: BrowserTab) -> Text { tab.texts(css("form [role=alert]")).join(" ") }
+
+pub const first_four = "A-100 A-101 A-110 A-111"
+pub const first_seven = "{first_four} A-200 A-201 A-210"
 
 // Gives the open report its result, and the day on which page tests run as its date.
 pub fn give_result(tab: BrowserTab, result: Str) {
   tab.type("Result", result)
   tab.type("Issued on", "2027-03-01")
+}
+
+// Fills in a new report of Immunity, with the parts that the form gives it.
+pub fn enter_immunity(tab: BrowserTab, number: Str, result: Str, model: Str) {
+  tab.click(role(:tab, "Reports"))
+  tab.click("Add report")
+  tab.type("Report number", number)
+  tab.type("Required test", "Immunity")
+  give_result(tab, result)
+  tab.type("Model tested", model)
+  tab.press("tab")
 }
 
 pub fn open_screen(title: Str) -> BrowserTab {
@@ -41,4 +56,21 @@ pub fn open_with_sources(model: Str, sources: [(Str, Str)]) -> BrowserTab {
   for (component, part) in sources { add_sources(tab, component, [part]) }
   tab.click("Save")
   tab
+}
+
+pub fn enter_rename(tab: BrowserTab, component: Str, part: Str, new_name: Str) {
+  tab.click(role(:tab, "Models"))
+  tab.click("Rename a part")
+  tab.type("Component", component)
+  tab.type("Part", part)
+  tab.type("New name", new_name)
+}
+
+// Returns what the form said of the part's reach.
+pub fn rename(tab: BrowserTab, component: Str, part: Str, new_name: Str) -> Text {
+  enter_rename(tab, component, part, new_name)
+  reach = tab.texts(css(".reach")).join("")
+  tab.click("Save")
+  expect tab.count(css("dialog")) == 0
+  reach
 }

@@ -1,26 +1,11 @@
 import test_tabs { BrowserTab, css, role }
 import ../rules/family_file
 import ../rules/fixtures { family_of, lamp, pass, safety }
-import ./helpers { first_seven, open_screen, open_with_sources, question, rows, supported }
+import ./helpers {
+  enter_rename, first_seven, open_screen, open_with_sources, question, rename, rows, supported,
+}
 
 with test_tabs
-
-fn enter_rename(tab: BrowserTab, component: Str, part: Str, new_name: Str) {
-  tab.click(role(:tab, "Models"))
-  tab.click("Rename a part")
-  tab.type("Component", component)
-  tab.type("Part", part)
-  tab.type("New name", new_name)
-}
-
-// Returns what the form said of the part's reach.
-fn rename(tab: BrowserTab, component: Str, part: Str, new_name: Str) -> Text {
-  enter_rename(tab, component, part, new_name)
-  reach = tab.texts(css(".reach")).join("")
-  tab.click("Save")
-  expect tab.count(css("dialog")) == 0
-  reach
-}
 
 fn saved_work(tab: BrowserTab) -> Text { tab.stored(:unsent, "family") else "" }
 

@@ -45,6 +45,11 @@ pub fn applied(take family: Family, change: Change) -> Family {
       and rename_policy.takes_none_off(old family, result)
   }
 
+  claim if succeeds and change is :rename_part(_) { declares_no_more(old family, result) }
+  claim if succeeds and change is :rename_part(_) {
+    rename_policy.revives_no_pass(old family, result)
+  }
+
   refuse_twin_name(family, change)
   match change {
     :save_details(details) => family.details = details

@@ -100,6 +100,14 @@ pub spec fn is_failure_of(report: Report, test: Test, build: Build) -> Bool {
     and every id in test.relevant { not is_surely_other_part(report.build, build, id) }
 }
 
+// The failure is of the pass's own parts, whether or not any model has those now.
+pub spec fn overturns(failure: Report, pass: Report, test: Test) -> Bool {
+  pass.test == test.id
+    and pass.outcome == :passed
+    and pass.issued <= failure.issued
+    and is_failure_of(failure, test, pass.build)
+}
+
 // A current pass on a sample that stands for the build, and later than any failure of that build.
 pub spec fn is_evidence(
   family: Family,

@@ -59,6 +59,23 @@ pub spec fn takes_none_off(before: Family, after: Family) -> Bool {
   }
 }
 
+// A pass that was overturned is evidence for no lamp afterward, even one that's entered later.
+pub spec fn revives_no_pass(before: Family, after: Family) -> Bool {
+  after.reports.size == before.reports.size and every test in before.tests {
+    every i, pass in before.reports {
+      if any failure in before.reports { policy.overturns(failure, pass, test) } {
+        is_never_evidence(after, after.reports[i], test)
+      }
+    }
+  }
+}
+
+spec fn is_never_evidence(family: Family, report: Report, test: Test) -> Bool {
+  every build: Build {
+    every day: Date { not policy.is_evidence(family, report, test, build, day) }
+  }
+}
+
 // Another part of the component already has the new name.
 pub spec fn joins_two_parts(rename: Rename, family: Family) -> Bool {
   opaque

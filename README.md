@@ -4,10 +4,6 @@ A web page that checks whether test reports really cover every model in a produc
 
 It has no server. Your work stays in the browser, and **Save to file** makes a copy to keep or share. It's written in Stet, whose pages are experimental, and has been tried only in Chromium.
 
-## Open question
-
-- **May a part be renamed to a name that another part of its component already has?** That makes the two one part, so it can declare models with no new test: "PS-30 rev A" to "PS-30 rev B" adds three. It's also how to mend a slip, or to bring the reports along after Replace a part. So the page asks first, and refuses only if a model would come off the declaration or two entries would become a repeat.
-
 ## Using it
 
 The page opens on an invented family of twelve desk lamps. **New** starts your own.
@@ -30,7 +26,7 @@ The page reasons from what you enter. It doesn't know which tests the law requir
 - A report covers another model only when every component relevant to that test is identical.
 - A model is declared only if every combination of parts that it may be built with has a current, passing report for every required test. Passes on each part separately aren't enough.
 - Giving a model a second source never adds a model to the declaration.
-- A rename takes no model off the declaration.
+- A rename takes no model off the declaration and adds none, on any day, and never lets an overturned pass count again.
 - A rename changes nothing in a model or a report but that part's name.
 - Models left out are listed with the exact evidence they lack.
 - Saved work from before second sources still opens, with the same answers.
@@ -38,7 +34,7 @@ The page reasons from what you enter. It doesn't know which tests the law requir
 These settle what the brief leaves open.
 
 - **A report describes the sample as it was tested.** A model that has changed since loses even its own report. A report keeps its sample's name when a model is renamed, so it covers what it did, but "Changed since" goes blank.
-- **A report number may be entered again for one test and one sample** only if each two of its entries have a component whose part is known in both, and isn't identical. The component needn't affect the test. A rename or the removal of a component is refused if it would leave two entries alike. Work that has such entries doesn't open in an older page.
+- **A report number may be entered again for one test and one sample** only if each two of its entries have a component whose part is known in both, and isn't identical. The component needn't affect the test. The removal of a component is refused if it would leave two entries alike. Work that has such entries doesn't open in an older page.
 - **The page never supplies a report's result or issue date.** A new report starts with neither. Until both are given, it previews no change, and Save says which is missing.
 - **The parts that a report's form fills in follow "Model tested",** whether the name is picked or typed, in capitals or not, and go blank if no model has that name. A part that you typed, and every part of a saved report, stays until you change it or press "Use the parts that … has now".
 - **Saving a report asks first** when "Model tested" names a model, and a part that affects the test is entered in both and is identical to none of the model's. "Changed since" names the same components, and the question gives each with the parts of both. A saved report is asked about only if its test, model or parts were edited. Accepting saves it as entered.
@@ -77,8 +73,8 @@ These settle what the brief leaves open.
 - **A rename reaches every identical spelling of the part,** under that component alone, in every model and every report, whatever its result or status. It's one edit, so one Undo takes it back.
 - **A new name that's blank, or "TBD" or the like, is refused.**
 - **A rename that would take a model off the declaration is refused,** on whatever day that would be, and not just the As of date. That happens when the new name lets a failure count against a part that it didn't, as renaming the example's "Clear" to "opal" would.
-- **A rename asks first if another part of the component has the new name,** in a model or a report. A model that had both then has that name in two fields, which count as one part.
-- **A rename asks first if a failure would stop counting against a build.** A failure on "ps 18" counts against "PS-18", but isn't renamed with it.
+- **A rename to a name that another part of the component has is refused,** whether that's in a model or a report, since the page can't know that the two are one. A slip is mended in that model's or report's own form.
+- **A rename is refused if a failure would stop counting** against the parts of any model, or of any pass of its test. That goes even if no model has those parts now, and whatever the pass's date or status. A failure on "ps 18" counts against "PS-18", but isn't renamed with it. The refusal names the failure.
 
 ## What's proved, and what's only tested
 
@@ -126,8 +122,8 @@ These settle what the brief leaves open.
 
 - A rename gives the new name to each identical spelling of the part, under that component, in every model and report. All else in them stays letter for letter, and so do the tests. The new name is never a blank, "TBD" or the like.
 - A rename takes no model off the declaration, on any day. This is checked on every call, and the check is proved to refuse exactly the renames that would.
-- A rename raises a question exactly when another part of the component has the new name, or a failure would stop counting against a build that some model has now. A rename that raises none adds no model to the declaration, on any day.
-- **That doesn't protect a failure on a build that no model has now,** as after Replace a part. If that failure spells the part differently, a rename leaves it behind without saying so. A pass that it had overturned can then declare a model.
+- A rename adds no model to the declaration, on any day. A pass that a failure had overturned is evidence for no lamp afterward, whether or not any model has its parts.
+- A rename is refused if another part of the component has the new name, or if a failure would stop counting against the parts of a model, or of a pass of its test. The check for these is proved to refuse no other rename. That the refusal names the failure is only tested.
 - The form's two counts are of the models and the reports that have the part.
 
 **Where the proofs stop.** They're about the functions in site/src/rules, and about calls that return. They don't show that a screen passes those functions the right family and day, or draws their answers. The claims and the code share [spelling.stet](site/src/rules/spelling.stet), which says which parts and standards are identical or blank, which parts may be the same, and which model a name means. [REVIEWS.md](REVIEWS.md) has cases that go wrong in the gaps named above.

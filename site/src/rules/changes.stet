@@ -72,12 +72,17 @@ pub fn applied(take family: Family, change: Change) -> Family {
     :paste_models(cells, id_prefix) => spreadsheet.merge(edit family, cells, id_prefix)
   }
 
-  if change is :remove_component(_) | :rename_part(_) { refuse_merged_entries(family) }
+  if change is :remove_component(_) { refuse_merged_entries(family) }
   validity.validate(family)
   refuse_invisible_standard(change)
   proof if change is :remove_component(id) { removal_declares_no_more(id, old family, family) }
   proof if change is :add_source(id, beside, added) {
     sourcing_declares_no_more(id, beside, added, old family, family)
+  }
+
+  proof if change is :rename_part(rename) {
+    renaming_declares_no_more(rename, old family, family)
+    rename_policy.passes_stay_overturned(rename, old family, family)
   }
 
   family
@@ -223,8 +228,8 @@ spec fn has_new_tick(component: ComponentId, is_ticked: Bool, before: Test, afte
 }
 
 // Forgetting what was in the lamps is no evidence for any of them, on any day, and nor is allowing
-// them another part.
-pub spec fn declares_no_more(before: Family, after: Family) -> Bool {
+// them another part, or giving one a new name.
+spec fn declares_no_more(before: Family, after: Family) -> Bool {
   after.models.size == before.models.size and every day: Date {
     every i, model in after.models {
       if policy.is_supported(after, model, day) {
@@ -340,6 +345,22 @@ proof fn sourcing_keeps_its_parts(
 ) {
   require is_second_sourced(id, beside, added, earlier, model)
   claim keeps_its_parts(earlier, model)
+}
+
+proof fn renaming_declares_no_more(rename: Rename, before: Family, after: Family) {
+  require rename_policy.is_renamed(rename, before, after)
+  require not rename_policy.is_doubtful(rename, before)
+  claim declares_no_more(before, after)
+
+  prove every day: Date {
+    every i, model in after.models {
+      if policy.is_supported(after, model, day) {
+        policy.is_supported(before, before.models[i], day)
+      }
+    }
+  } by {
+    rename_policy.adds_no_model(rename, before, after, i, day)
+  }
 }
 
 // A form saves its whole entry, as that was in `seen`, and so would erase any change to it since.

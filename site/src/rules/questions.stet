@@ -1,12 +1,9 @@
 // Edits that are allowed, but that may be a slip which leaves a model wrongly declared.
-import time { Date }
 import unicode
 import ./changes { Change }
 import ./family { ComponentId, Family, Model, Report }
 import ./gaps
 import ./policy
-import ./rename_policy
-import ./renaming { Rename }
 import ./spelling
 import ./standing
 
@@ -24,24 +21,12 @@ pub fn about(change: Change, before: Family, after: Family) -> Question? {
     (result is not none) == (adds_a_component(before, after) or drops_a_source(before, after))
   }
 
-  claim if change is :rename_part(rename) {
-    (result is not none) == rename_policy.is_doubtful(rename, before)
-  }
-
-  claim if change is :rename_part(rename) and rename_policy.is_renamed(rename, before, after) {
-    result is not none or changes.declares_no_more(before, after)
-  }
-
   match change {
     :save_report(draft) => {
       report = try after.report(draft.id)
       if is_new_or_resampled(report, before) { about_parts(report, after) } else { none }
     }
     :paste_models(_, _) => both(about_sources(before, after), about_components(before, after))
-    :rename_part(rename) => {
-      proof doubtless_rename_declares_no_more(rename, before, after)
-      both(about_namesake(rename, before), about_failures(rename, before))
-    }
     else => none
   }
 }
@@ -142,54 +127,5 @@ fn about_components(before: Family, after: Family) -> Question? {
   Question {
     title: "Add {added.size.with_noun("new component", "new components")}?",
     detail: "The family doesn't have {names} yet. If a column is for a component that it does have, give it that heading, or the models will keep their old parts.",
-  }
-}
-
-// A changed part that takes a tested one's name would be declared on that one's reports.
-fn about_namesake(rename: Rename, family: Family) -> Question? {
-  reach = try rename.namesake(family)
-  Question {
-    title: "Are “{rename.part}” and “{rename.new_name}” the same part?",
-    detail: "“{rename.new_name}” is already in {reach.in_words()}. The two would become one part, so a result on either would count for both. If they differ at all, choose another name.",
-  }
-}
-
-// A failure counts against a part that's spelled nearly like its own, but isn't renamed with it.
-fn about_failures(rename: Rename, family: Family) -> Question? {
-  claim (result is not none)
-    == any report in family.reports { rename_policy.frees_a_model(rename, report, family) }
-
-  var escapes = List<Text>()
-  for report in family.reports {
-    freed = rename.freed_from(report, family).map(model => model.name)
-    if freed.is_empty() { continue }
-    part = report.build.written_part(rename.component) else ""
-    escapes.push(
-      "{report.number} failed with “{part}”, and would stop counting against {gaps.join_with_and(freed)}."
-    )
-  }
-
-  if escapes.is_empty() { return none }
-  Question {
-    title: "Should a failure stop counting?",
-    detail: "{escapes.join(" ")} If it's one part in two spellings, first give them the same one.",
-  }
-}
-
-proof fn doubtless_rename_declares_no_more(rename: Rename, before: Family, after: Family) {
-  spec is_doubtless = rename_policy.is_renamed(rename, before, after)
-    and not rename_policy.is_doubtful(rename, before)
-  claim if is_doubtless { changes.declares_no_more(before, after) }
-
-  if is_doubtless {
-    prove every day: Date {
-      every i, model in after.models {
-        if policy.is_supported(after, model, day) {
-          policy.is_supported(before, before.models[i], day)
-        }
-      }
-    } by {
-      rename_policy.adds_no_model(rename, before, after, i, day)
-    }
   }
 }

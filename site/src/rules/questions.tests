@@ -1,4 +1,4 @@
-import ./fixtures { failure, family_of, glare, lamp, lamp_with, pass, safety, supply }
+import ./fixtures { family_of, lamp, lamp_with, pass, safety }
 import ./report_draft { draft_of }
 
 const model = lamp("A", "12 W", "warm")
@@ -80,48 +80,4 @@ test "a paste that both drops a part and adds a component asks about both" {
   detail = about(change, family, changes.applied(family, change))?.detail else ""
   expect detail.contains("lose Power supply “18 W”")
     and detail.contains("have “Power supply 2” yet")
-}
-
-fn about_rename(family: Family, part: Str, new_name: Str) -> Question? {
-  change = Change.rename_part(Rename { component: supply, part, new_name })
-  about(change, family, changes.applied(family, change))
-}
-
-test "a rename asks if another part of the component has the new name, in a model or a report" {
-  other = lamp_with("B", ["9 W", "18 W"], ["warm"])
-  family = family_of([model, other], [pass("R", safety, lamp("A", "6 W", "warm"))])
-  for (new_name, expected) in [
-    ("18 W", "“18 W” is already in 1 model and 0 reports"),
-    ("6\u{a0}W", "“6\u{a0}W” is already in 0 models and 1 report"),
-    ("18 w", ""),
-    ("12\u{a0}W", ""),
-    ("warm", ""),
-  ] {
-    expect (about_rename(family, "12 W", new_name)?.detail else "").cut('.').0 == expected
-  }
-}
-
-test "a rename asks if a failure on a near spelling would stop counting, whichever is renamed" {
-  failed = failure("F", safety, lamp("A", "12w", "warm"))
-  family =
-    family_of([model, lamp("B", "9 W", "warm"), lamp_with("C", ["9 W", "12 W"], [])], [failed])
-  expect about_rename(family, each("12 W", "12w"), "New") == Question {
-    title: "Should a failure stop counting?",
-    detail: "F failed with “12w”, and would stop counting against A and C. If it's one part in two spellings, first give them the same one.",
-  }
-
-  expect about_rename(family, "12 W", "12-W") is none
-  expect about_rename(family, "12 W", "9 W")?.title
-    == "Are “12 W” and “9 W” the same part? Should a failure stop counting?"
-}
-
-test "a rename doesn't ask about a failure that would count just as it does" {
-  near = lamp("A", "12w", "warm")
-  failed = each(
-    failure("F", safety, model),
-    failure("F", safety, lamp("A", "TBD", "warm")),
-    failure("F", glare, near),
-    Report { ..failure("F", safety, near), is_withdrawn: true },
-  )
-  expect about_rename(family_of([model], [failed]), "12 W", "New") is none
 }

@@ -92,6 +92,18 @@ pub spec fn frees_a_model(rename: Rename, report: Report, family: Family) -> Boo
   }
 }
 
+// The same for the parts of a pass of its test, which no model need have, and whatever its date or
+// its status.
+pub spec fn frees_a_pass(rename: Rename, report: Report, family: Family) -> Bool {
+  any pass in family.reports {
+    any test in family.tests {
+      pass.test == test.id
+        and pass.outcome == :passed
+        and frees_build(rename, pass.build, report, test)
+    }
+  }
+}
+
 pub spec fn frees(rename: Rename, model: Model, report: Report, test: Test) -> Bool {
   opaque
   any build: Build {
@@ -237,8 +249,42 @@ pub spec fn is_renamed(rename: Rename, before: Family, after: Family) -> Bool {
 }
 
 pub spec fn is_doubtful(rename: Rename, family: Family) -> Bool {
-  joins_two_parts(rename, family)
-    or any report in family.reports { frees_a_model(rename, report, family) }
+  joins_two_parts(rename, family) or any report in family.reports {
+    frees_a_model(rename, report, family) or frees_a_pass(rename, report, family)
+  }
+}
+
+pub proof fn passes_stay_overturned(rename: Rename, before: Family, after: Family) {
+  require is_renamed(rename, before, after) and not is_doubtful(rename, before)
+  claim revives_no_pass(before, after)
+
+  prove every test in before.tests {
+    every i, pass in before.reports {
+      every k, failure in before.reports {
+        if policy.overturns(failure, pass, test) {
+          policy.overturns(after.reports[k], after.reports[i], test)
+            and is_never_evidence(after, after.reports[i], test)
+        }
+      }
+    }
+  } by {
+    renamed_builds_decide(
+      rename,
+      failure,
+      test,
+      pass.build,
+      after.reports[k],
+      after.reports[i].build,
+    )
+    if policy.overturns(failure, pass, test) {
+      overturned_is_never_evidence(after, after.reports[k], after.reports[i], test)
+    }
+  }
+}
+
+proof fn overturned_is_never_evidence(family: Family, failure: Report, pass: Report, test: Test) {
+  require family.reports.has(failure) and policy.overturns(failure, pass, test)
+  claim is_never_evidence(family, pass, test)
 }
 
 // The harm to rule out is a model that's declared on a new name alone, with no new evidence.

@@ -22,10 +22,13 @@ pub fn Rename.applied_to(self, family: Family) -> Family {
     spelling.known_part(@new_name) is not none and rename_policy.takes_none_off(family, result)
   }
 
+  claim if succeeds { not rename_policy.is_doubtful(self, family) }
+
   if spelling.known_part(@new_name) is none {
     fail Problem { message: "Give the part's new name. A blank, “TBD” or the like isn't one." }
   }
 
+  @refuse_doubt(family)
   renamed = Family {
     ..copy family,
     models: family.models.map(model => @in_model(model)),
@@ -54,8 +57,33 @@ pub fn Reach.in_words(self) -> Text {
   "{@models.with_noun("model", "models")} and {@reports.with_noun("report", "reports")}"
 }
 
+// The page can't know whether two parts are really one, so a rename may neither join two nor part a
+// failure from what it counts against.
+fn Rename.refuse_doubt(self, family: Family) {
+  claim fails == rename_policy.is_doubtful(self, family)
+
+  var reasons = List<Text>()
+  if @namesake(family) is some(reach) {
+    reasons.push("Another part is already named “{@new_name}”, in {reach.in_words()}.")
+  }
+
+  for report in family.reports {
+    freed = @freed_from(report, family)
+    if freed.is_empty() { continue }
+    part = report.build.written_part(@component) else ""
+    reasons.push(
+      "{report.number} failed with “{part}”, and would stop counting against the parts of {gaps.join_with_and(freed)}."
+    )
+  }
+
+  if reasons.is_empty() { return }
+  fail Problem {
+    message: "{reasons.join(" ")} To mend a slip, correct the part in that model's or report's own form.",
+  }
+}
+
 // Where another part already has the new name, if one has.
-pub fn Rename.namesake(self, family: Family) -> Reach? {
+fn Rename.namesake(self, family: Family) -> Reach? {
   claim (result is not none) == rename_policy.joins_two_parts(self, family)
 
   if spelling.plain(@new_name) == spelling.plain(@part) { return none }
@@ -63,12 +91,22 @@ pub fn Rename.namesake(self, family: Family) -> Reach? {
   if found.models == 0 and found.reports == 0 { none } else { found }
 }
 
-// The models with a build that the report counts against now, but wouldn't after the rename.
-pub fn Rename.freed_from(self, report: Report, family: Family) -> List<Model> {
-  claim result.is_empty() == not rename_policy.frees_a_model(self, report, family)
+// Names the models and the passes whose parts the report counts against now, but wouldn't after the
+// rename. A failure counts against a part that's spelled nearly like its own, but isn't renamed
+// with it.
+fn Rename.freed_from(self, report: Report, family: Family) -> List<Text> {
+  claim result.is_empty()
+    == not (rename_policy.frees_a_model(self, report, family)
+      or rename_policy.frees_a_pass(self, report, family))
 
   if report.outcome != :failed { return [] }
-  family.models.filter(model => family.tests.any(test => @frees(model, report, test)))
+  models = family.models.filter(model => family.tests.any(test => @frees(model, report, test)))
+  passes = family.reports.filter(pass => family.tests.any(test => @frees_pass(pass, report, test)))
+  models.map(model => model.name) + passes.map(pass => pass.number)
+}
+
+fn Rename.frees_pass(self, pass: Report, report: Report, test: Test) -> Bool {
+  pass.test == test.id and pass.outcome == :passed and @frees_build(pass.build, report, test)
 }
 
 fn Rename.frees(self, model: Model, report: Report, test: Test) -> Bool {

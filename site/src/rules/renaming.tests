@@ -48,20 +48,20 @@ const own = lamp("A", "12 W", "warm")
 const failed = failure("F", safety, lamp("B", "18 W", "warm"), issued: 12)
 
 test "a rename is refused if a failure would then take a model off, even on a day that's past" {
-  (part, new_name) = each(("12 W", "18 W"), ("12 W", "18w"), ("18 W", "12-W"), ("18 W", "-"))
+  (part, new_name) = each(("12 W", "18 w"), ("12 W", "18w"), ("18 W", "12-W"), ("18 W", "-"))
   var family = family_of([own], [pass("S", safety, own), pass("G", glare, own), failed])
   if each(false, true) { family.reports.push(pass("Later", safety, own, issued: 14)) }
   expect refusal(family, part, new_name)
     == "That name can't be told from another part's, so a failure would take A off the declaration, today or on another day. Choose another name, or use Replace a part."
 }
 
-test "a failure on the new name is no reason to refuse, if no model is ever lost" {
+test "a failure on a name like the new one is no reason to refuse, if no model is ever lost" {
   reports = match each("passed since", "never declared") {
     "passed since" => [pass("S", safety, own, issued: 13), pass("G", glare, own), failed]
     else => [pass("S", safety, own), failure("G", glare, own), failed]
   }
 
-  expect refusal(family_of([own], reports), "12 W", "18 W") == ""
+  expect refusal(family_of([own], reports), "12 W", "18 w") == ""
 }
 
 test "a rename is refused if it would make two entries of one number alike" {
@@ -69,7 +69,59 @@ test "a rename is refused if it would make two entries of one number alike" {
   family = family_of([own], [pass("N1", safety, own), twin])
   expect refusal(family, "12 W", "9 W") == ""
   expect refusal(family, "12 W", "18 W")
-    == "N1 is entered more than once for one test on A, and this would leave no part that tells those entries apart."
+    == "Another part is already named “18 W”, in 0 models and 1 report. {advice}"
+}
+
+const advice = "To mend a slip, correct the part in that model's or report's own form."
+
+test "a rename is refused if another part of the component has the new name, wherever that is" {
+  other = lamp_with("B", ["9 W", "18 W"], ["warm"])
+  withdrawn = Report { ..pass("R", safety, lamp("A", "6 W", "warm")), is_withdrawn: true }
+  family = family_of([own, other], [withdrawn])
+  for (new_name, expected) in [
+    ("18 W", "Another part is already named “18 W”, in 1 model and 0 reports"),
+    ("6\u{a0}W", "Another part is already named “6\u{a0}W”, in 0 models and 1 report"),
+    ("18 w", ""),
+    ("12\u{a0}W", ""),
+    ("warm", ""),
+  ] {
+    expect refusal(family, "12 W", new_name).cut('.').0 == expected
+  }
+}
+
+const near_failure = failure("F", safety, lamp("A", "12w", "warm"))
+
+test "a rename is refused if a failure on a near spelling would stop counting, whichever is renamed" {
+  models = [own, lamp("B", "9 W", "warm"), lamp_with("C", ["9 W", "12 W"], [])]
+  family = family_of(models, [near_failure])
+  escape = "F failed with “12w”, and would stop counting against the parts of A and C. {advice}"
+  expect refusal(family, each("12 W", "12w"), "New") == escape
+  expect refusal(family, "12 W", "12-W") == ""
+  expect refusal(family, "12 W", "9 W")
+    == "Another part is already named “9 W”, in 2 models and 0 reports. {escape}"
+}
+
+test "the same goes for the parts of any pass of its test, though no model has them" {
+  passed = pass("P", safety, own, issued: each(9, 10, 11))
+  report =
+    each(passed, Report { ..passed, is_withdrawn: true }, Report { ..passed, standard: "Old" })
+  expect refusal(family_of([], [report, near_failure]), each("12 W", "12w"), "New")
+    == "F failed with “12w”, and would stop counting against the parts of P. {advice}"
+}
+
+test "a pass of another test, or another failure, is nothing for a failure to count against" {
+  report = each(pass("P", glare, own), failure("F2", safety, own))
+  expect refusal(family_of([], [report, near_failure]), "12 W", "New") == ""
+}
+
+test "a failure that would count just as it does is no reason to refuse" {
+  report = each(
+    failure("F", safety, own),
+    failure("F", safety, lamp("A", "TBD", "warm")),
+    Report { ..near_failure, test: glare.id },
+    Report { ..near_failure, is_withdrawn: true },
+  )
+  expect refusal(family_of([own], [pass("P", safety, own), report]), "12 W", "New") == ""
 }
 
 fn declared(family: Family, day: Int) -> List<Text> {

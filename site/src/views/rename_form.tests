@@ -2,7 +2,7 @@ import test_tabs { BrowserTab, css, role }
 import ../rules/family_file
 import ../rules/fixtures { family_of, lamp, pass, safety }
 import ./helpers {
-  enter_rename, first_seven, open_screen, open_with_sources, question, rename, rows, supported,
+  enter_rename, first_seven, open_screen, open_with_sources, refusal, rename, rows, supported,
 }
 
 with test_tabs
@@ -163,25 +163,12 @@ test "the failed lens can't take a good one's name, even as of a day when nothin
   expect saved_work(tab) == ""
 }
 
-test "an old revision takes the new one's name only after a question" {
-  tab = open_screen("Models")
-  enter_rename(tab, "Power supply", "PS-30 rev A", "PS-30 rev B")
-  expect tab.texts(css(".outcome p")) == ["This adds to the declaration: A-300, A-301, A-310"]
-  tab.click("Save")
-  expect question(tab).starts_with("“PS-30 rev B” is already in 3 models and 0 reports.")
-  tab.click("Keep editing")
-  expect saved_work(tab) == "" and tab.value("New name") == "PS-30 rev B"
-  tab.click("Save")
-  tab.click("Save as entered")
-  expect supported(tab) == "{first_seven} A-300 A-301 A-310"
-}
-
-test "a model that had both names is left with one part" {
+test "a model's part can't take the name of its second source" {
   tab = open_with_sources("A-200", [("Control board", "DB-200")])
   enter_rename(tab, "Control board", "Dimmer D2", "DB-200")
   tab.click("Save")
-  tab.click("Save as entered")
-  expect tab.is_visible("Control board of A-200: DB-200") and supported(tab) == first_seven
+  expect refusal(tab)
+    .starts_with("Another part is already named “DB-200”, in 1 model and 0 reports.")
 }
 
 test "a rename reaches what another tab has entered since its form was opened" {

@@ -1,5 +1,5 @@
 import test_tabs { css }
-import ./helpers { first_seven, open_screen, supported }
+import ./helpers { first_seven, open_screen, refusal, rename, supported }
 
 with test_tabs
 
@@ -27,4 +27,21 @@ test "a new finish costs nothing" {
   tab.type("New part", "Jet")
   tab.click("Save")
   expect tab.count(css(".badge", text: "Jet")) == 5 and supported(tab) == first_seven
+}
+
+test "a part that another tab has renamed isn't replaced, and Save says so" {
+  set_time_limit(120s)
+  (first, second) = (open_screen("Models"), open_screen("Models"))
+  first.click("Replace a part")
+  first.type("Component", "Control board")
+  first.type("Old part", "Dimmer D2")
+  first.type("New part", "Dimmer D3")
+  first.press("tab")
+  _ = rename(second, "Control board", "Dimmer D2", "DB-200")
+  first.click("Save")
+  expect refusal(first).starts_with("Another tab has changed or removed this.")
+
+  first.type("Old part", "DB-200")
+  first.click("Save")
+  expect first.count(css("dialog")) == 0 and supported(second) == "A-100 A-101 A-110 A-111"
 }

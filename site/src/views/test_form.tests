@@ -1,5 +1,5 @@
 import test_tabs { css, role }
-import ./helpers { first_seven, open_screen, supported }
+import ./helpers { first_seven, open_screen, refusal, supported }
 
 with test_tabs
 
@@ -15,6 +15,15 @@ test "a new test is required of every model, and a half-filled one is refused" {
   tab.click(role(:option, "Power supply"))
   tab.click("Save")
   expect tab.is_checked("Power supply affects Harmonics") and supported(tab) == ""
+}
+
+test "a component that's typed for a test is ticked, or Save says that it isn't" {
+  tab = open_screen("Tests")
+  tab.click("Edit Immunity")
+  tab.type("Components that affect it", "LED module")
+  if each(false, true) { tab.press("tab") }
+  tab.click("Save")
+  expect refusal(tab) != "" or supported(tab) == "A-100 A-101 A-200 A-201"
 }
 
 test "the cost of a new edition shows before it's saved, and Cancel changes nothing" {

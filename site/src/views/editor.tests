@@ -1,5 +1,5 @@
-import test_tabs { css, role }
-import ./helpers { open_screen, supported }
+import test_tabs { BrowserTab, css, role }
+import ./helpers { open_screen, refusal, rename, supported }
 
 with test_tabs
 
@@ -106,4 +106,62 @@ test "every form asks before Escape discards what's been typed" {
   tab.press("escape")
   tab.click("Discard it")
   expect tab.count(css("dialog")) == 0 and tab.is_disabled("Undo")
+}
+
+fn with_form_open(screen: Str, button: Str) -> BrowserTab {
+  tab = open_screen(screen)
+  tab.click(button)
+  tab
+}
+
+// Tabs through the form and types in each field that takes text, so that a new field is tried too.
+// Returns what it typed.
+fn type_everywhere(tab: BrowserTab) -> List<Text> {
+  field = css("dialog :is(input:not([type]), input[type=text], textarea):focus")
+  var typed = List<Text>()
+  while not tab.is_focused("Save") {
+    if tab.count(field) == 1 {
+      text = "Typed {typed.size}."
+      tab.type(field, text)
+      typed.push(text)
+    }
+
+    tab.press("tab")
+  }
+
+  typed
+}
+
+test "whatever is typed in any field of a form is saved" {
+  set_time_limit(5m)
+  forms = Form.all.map(it => (it.screen, it.button))
+    + [("Models", "Replace a part"), ("Models", "Rename a part")]
+  (screen, button) = forms[each(0..forms.size)]
+  tab = with_form_open(screen, button)
+  fields = tab.count(css("dialog :is(input:not([type=date], [type=checkbox]), textarea)"))
+  typed = type_everywhere(tab)
+  expect typed.size == fields
+  tab.click("Save")
+  saved = tab.stored(:unsent, "family") else ""
+  expect typed.filter(text => not saved.contains(text)) == []
+}
+
+test "no form for a part closes as if it had saved, once another tab has taken the part away" {
+  set_time_limit(5m)
+  (button, keeps_old) =
+    each(("Replace a part", false), ("Replace a part", true), ("Rename a part", false))
+  (first, second) = (with_form_open("Models", button), open_screen("Models"))
+  if keeps_old { first.click("Keep the old part too") }
+  _ = type_everywhere(first)
+  if each(true, false) {
+    _ = rename(second, "Power supply", "PS-12", "PS-12E")
+  } else {
+    second.click("New")
+    second.click("Empty family")
+  }
+
+  saved = second.stored(:unsent, "family")
+  first.click("Save")
+  expect refusal(first).starts_with("Another tab has changed or removed this.")
+  expect saved is not none and second.stored(:unsent, "family") == saved
 }

@@ -15,7 +15,7 @@ The page opens on an invented family of twelve desk lamps. **New** starts your o
 5. **Retests.** See what to send to the lab, what each result would gain, and which reports the declared models need renewed within 90 days.
 6. **Declaration.** Print the draft and its annex of evidence. Beside it are the models left out, with what each lacks.
 
-**As of** judges the family on another day. The last 200 edits can be undone, until the page is reloaded or another tab makes a change. A form won't save over an entry that another tab has changed or removed since it was opened. Escape or a reload asks before it discards what's in a form, and Cancel doesn't.
+**As of** judges the family on another day. The last 200 edits can be undone, until the page is reloaded or another tab makes a change. A form won't save over an entry that another tab has changed or removed since it was opened, or replace or rename a part that has gone. Escape or a reload asks before it discards what's in a form, and Cancel doesn't.
 
 If the work saved in the browser can't be read, the page shows the example and a warning, which offers that work as a file, exactly as stored. An edit replaces it, and so does New or Open.
 
@@ -28,6 +28,7 @@ The page reasons from what you enter. It doesn't know which tests the law requir
 - Giving a model a second source never adds a model to the declaration.
 - A rename takes no model off the declaration and adds none, on any day, and never lets an overturned pass count again.
 - A rename changes nothing in a model or a report but that part's name.
+- Save either makes the change that its form shows, or stays open and says why.
 - Models left out are listed with the exact evidence they lack.
 - Saved work from before second sources still opens, with the same answers.
 
@@ -108,7 +109,7 @@ These settle what the brief leaves open.
 - A new report raises a question exactly when it names a model, and has a relevant part that's none of that model's. A component that's blank in either is passed over. The same goes for an edited report, but which edits count is only tested.
 - A paste raises a question exactly when it adds a component to a family that has any, or drops one of a model's several parts for a component.
 - Saving or removing a model or a test changes no other model or test. A tick changes that tick alone, and removing a component takes just its parts.
-- **Replace a part** changes that part in exactly the models that have it, and leaves their other parts. With "Keep the old part too", it adds the new one to just those models. If no model has the old part any more, it changes nothing, and doesn't say so.
+- **Replace a part** changes that part in exactly the models that have it, and leaves their other parts. With "Keep the old part too", it adds the new one to just those models. That it's refused once no model has the old part is only tested.
 - No other edit changes a test, and no other but a paste or a rename changes a model.
 - A component is removed only if no test has it ticked, and removing one never adds a model to the declaration, on any day.
 - A second source never adds a model to the declaration, on any day, so long as the model keeps each part that it had. That it keeps them is proved for "Keep the old part too", and only tested for the model's form.
@@ -153,7 +154,7 @@ In site/src, rules/ has the plain functions and their claims, workspace.stet has
 The page uses Stet's look, data tables, dialogs, toasts, tabs, menus, tooltips, shortcuts, comboboxes, uploads, icons and undo. It leaves these parts:
 
 - extra/data_table for the annex, which is part of a printed document and has nothing to sort or filter. Its grid is left too, since that edits a row type's fixed fields, and here the engineer names the columns.
-- MultiSelect for a model's parts, since each has a field of its own, in which it can be corrected.
+- MultiSelect for a model's parts, since each has a field of its own, in which it can be corrected. A test's components have tick boxes in its place, since it shows a name that's typed but not picked, which Save would drop.
 - extra/diff_view, since parts are compared whole, and a near match counts for nothing.
 - extra/panes, since the reasoning has to move under the matrix on a narrow screen.
 - extra/sortable, since order makes no difference to what's covered. Models and tests are declared in the order that they were entered.

@@ -364,6 +364,7 @@ proof fn renaming_declares_no_more(rename: Rename, before: Family, after: Family
 }
 
 // A form saves its whole entry, as that was in `seen`, and so would erase any change to it since.
+// One for a part that has gone would close without changing anything.
 pub fn is_stale(change: Change, seen: Family, now: Family) -> Bool {
   match change {
     :save_details(_) => seen.details != now.details
@@ -372,7 +373,9 @@ pub fn is_stale(change: Change, seen: Family, now: Family) -> Bool {
     :save_test(it) => seen.test(it.id) != now.test(it.id)
     :save_report(it) => seen.report(it.id) != now.report(it.id)
     :remove_component(_) | :remove_model(_) | :remove_test(_) | :remove_report(_) => false
-    :replace_part(_, _, _) | :add_source(_, _, _) | :rename_part(_) => false
+    :replace_part(id, part, _) | :add_source(id, part, _) =>
+      renaming.reach_of(now, id, part).models == 0
+    :rename_part(it) => renaming.reach_of(now, it.component, it.part).is_empty()
     :set_relevance(_, _, _) | :paste_models(_, _) => false
   }
 }

@@ -53,6 +53,8 @@ pub fn reach_of(family: Family, component: ComponentId, part: Str) -> Reach {
   }
 }
 
+pub fn Reach.is_empty(self) -> Bool { @models == 0 and @reports == 0 }
+
 pub fn Reach.in_words(self) -> Text {
   "{@models.with_noun("model", "models")} and {@reports.with_noun("report", "reports")}"
 }
@@ -88,7 +90,7 @@ fn Rename.namesake(self, family: Family) -> Reach? {
 
   if spelling.plain(@new_name) == spelling.plain(@part) { return none }
   found = reach_of(family, @component, @new_name)
-  if found.models == 0 and found.reports == 0 { none } else { found }
+  if found.is_empty() { none } else { found }
 }
 
 // Names the models and the passes whose parts the report counts against now, but wouldn't after the

@@ -1,16 +1,10 @@
 import page
-import text_search
 import unicode
-import widgets/combobox { MultiSelect, Option }
 import ../rules/family { ComponentId, Test, TestId }
 import ../workspace
 import ./editor { Editor, Removal }
 
 pub fn new_test() -> Test { Test { id: TestId(page.uuid()), name: "", standard: "" } }
-
-fn option_for(id: ComponentId) -> Option {
-  Option { value: Text(id), label: workspace.family.component_name(id) }
-}
 
 fn removal(id: TestId) -> Removal? {
   test = try workspace.family.test(id)
@@ -25,14 +19,18 @@ fn removal(id: TestId) -> Removal? {
 
 pub view TestForm(start: Test) {
   var draft = start
-  var search = ""
   live entered = Test {
     ..@draft,
     name: unicode.trim(@draft.name),
     standard: unicode.trim(@draft.standard),
+    // A component that another tab has removed has no box left to untick.
+    relevant: @draft.relevant.filter(id => workspace.family.component(id) is not none),
   }
 
-  live offered = workspace.family.components.filter(it => text_search.contains(it.name, @search))
+  fn set_tick(id: ComponentId, is_ticked: Bool) {
+    @draft.relevant.retain(other => other != id)
+    if is_ticked { @draft.relevant.push(id) }
+  }
 
   <Editor
     title={if start.name == "" { "Add a test" } else { "Edit {start.name}" }}
@@ -50,15 +48,23 @@ pub view TestForm(start: Test) {
       />
       <small id="edition-hint">"Only a report to exactly this edition is current."</small>
     </label>
-    <div class="field">
-      <label for="relevant">"Components that affect it"</label>
-      <MultiSelect
-        id="relevant"
-        chosen={@draft.relevant.map(id => option_for(id))}
-        options={@offered.map(it => option_for(it.id))}
-        on.search={@search = value}
-        on.change={@draft.relevant = value.map(it => ComponentId(it.value))}
-      />
-    </div>
+    <fieldset>
+      <legend>"Components that affect it"</legend>
+      <div class="fields">
+        for component in workspace.family.components {
+          <label>
+            <input
+              type="checkbox"
+              checked={@draft.relevant.has(component.id)}
+              on.change={set_tick(component.id, checked)}
+            />
+            {component.name}
+          </label>
+        }
+      </div>
+      if workspace.family.components.is_empty() {
+        <small class="muted">"There are none yet. Add them on Models."</small>
+      }
+    </fieldset>
   </Editor>
 }

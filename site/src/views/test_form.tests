@@ -11,19 +11,38 @@ test "a new test is required of every model, and a half-filled one is refused" {
   expect tab.texts(css("form [role=alert]")) == ["Give the standard for Harmonics."]
 
   tab.type("Standard and edition", "EN IEC 61000-3-2:2019")
-  tab.type("Components that affect it", "pow")
-  tab.click(role(:option, "Power supply"))
+  tab.click(role(:checkbox, "Power supply"))
   tab.click("Save")
   expect tab.is_checked("Power supply affects Harmonics") and supported(tab) == ""
 }
 
-test "a component that's typed for a test is ticked, or Save says that it isn't" {
+test "a test's form saves just the components that it shows as ticked" {
+  set_time_limit(120s)
   tab = open_screen("Tests")
   tab.click("Edit Immunity")
-  tab.type("Components that affect it", "LED module")
-  if each(false, true) { tab.press("tab") }
+  expect tab.texts(css("dialog label:has(:checked)")) == ["Power supply", "Control board"]
+  tab.click(role(:checkbox, "LED module"))
+  expect tab.texts(css(".outcome p")) == ["This takes off the declaration: A-110, A-111, A-210"]
   tab.click("Save")
-  expect refusal(tab) != "" or supported(tab) == "A-100 A-101 A-200 A-201"
+  expect tab.is_checked("LED module affects Immunity")
+  expect supported(tab) == "A-100 A-101 A-200 A-201"
+
+  tab.click("Edit Immunity")
+  tab.click(role(:checkbox, "LED module"))
+  tab.click("Save")
+  expect not tab.is_checked("LED module affects Immunity") and supported(tab) == first_seven
+}
+
+test "a tick goes from an open form when another tab removes its component" {
+  set_time_limit(120s)
+  (first, second) = (open_screen("Tests"), open_screen("Models"))
+  first.click("Edit Immunity")
+  for component in ["Finish", "LED module"] { first.click(role(:checkbox, component)) }
+  second.click("Edit Finish")
+  second.click("Remove")
+  second.click("Yes, remove it")
+  first.click("Save")
+  expect refusal(first) == "" and supported(first) == "A-100 A-101 A-200 A-201"
 }
 
 test "the cost of a new edition shows before it's saved, and Cancel changes nothing" {

@@ -1,0 +1,1 @@
+label { overflow-wrap: anywhere }

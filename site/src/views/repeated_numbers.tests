@@ -1,6 +1,11 @@
-// One lab report that has results for several builds of a model.
+// One lab report that has results for several builds of a model, or that's entered twice by
+// mistake.
 import test_tabs { BrowserTab, css, role }
-import ./helpers { add_sources, give_result, open_screen, rows }
+import ../rules/example
+import ../rules/family { Report, ReportId }
+import ../rules/family_file
+import ../rules/fixtures { january }
+import ./helpers { add_sources, enter_immunity, first_seven, open_screen, refusal, rows, supported }
 
 with test_tabs
 
@@ -13,13 +18,8 @@ fn with_three_supplies() -> BrowserTab {
   tab
 }
 
-fn enter_n1(tab: BrowserTab, supply: Str) {
-  tab.click("Add report")
-  tab.type("Report number", "N1")
-  tab.type("Required test", "Immunity")
-  give_result(tab, "Passed")
-  tab.type("Model tested", "A-100")
-  tab.press("tab")
+fn enter_n1(tab: BrowserTab, supply: Str, number: Str = "N1") {
+  enter_immunity(tab, number, "Passed", "A-100")
   if supply != "" { tab.click("Power supply was {supply}") }
 }
 
@@ -70,4 +70,67 @@ test "the annex prints the number for each build, and a warning of expiry names 
   tab.click("Retests")
   expect tab.texts(css(".deadline"))[0]
     == "Renew N1 by 2027-03-31. After that, A-100 can't be declared."
+}
+
+test "a warning of expiry names a number once, whatever its case" {
+  set_time_limit(120s)
+  tab = with_three_supplies()
+  tab.click("Tests")
+  for test in ["Electrical safety", "Radio emissions"] { tab.click("Power supply affects {test}") }
+  for (supply, number) in [("PS-15", "N1"), ("PS-16", "n1")] {
+    enter_n1(tab, supply, number)
+    tab.type("Valid until (optional)", "2027-03-31")
+    tab.click("Save")
+  }
+
+  tab.click("Retests")
+  expect tab.texts(css(".deadline"))[0].starts_with("Renew N1 by 2027-03-31.")
+}
+
+const copied_number = "IMM\u{2011}301"
+
+fn withdraw(tab: BrowserTab, number: Str) {
+  tab.click("Edit {number}")
+  tab.click("This report has been withdrawn")
+  tab.click("Save")
+  expect tab.count(css("dialog")) == 0
+}
+
+test "a report isn't saved again with another dash or an invisible character" {
+  set_time_limit(120s)
+  tab = open_screen("Reports")
+  for (number, model) in [
+    (copied_number, "A-100"),
+    ("IMM-301\u{200b}", "A-100"),
+    ("IMM-301", "A\u{2013}100"),
+  ] {
+    enter_immunity(tab, number, "Passed", model)
+    tab.click("Save")
+    expect refusal(tab).ends_with(" is already entered for this test and sample.")
+    tab.click("Cancel")
+  }
+
+  withdraw(tab, "IMM-301")
+  expect supported(tab) == "A-200 A-201 A-210"
+}
+
+test "older work with such a repeat opens, and either entry can be withdrawn or removed" {
+  set_time_limit(120s)
+  var family = example.desk_lamps(january(31))
+  original = family.report(ReportId("IMM-301")) else panic("the example has this report")
+  family.reports.push(Report { ..original, id: ReportId("copy"), number: copied_number })
+  tab = open_screen("Reports")
+  tab.add_file("older.json", "application/json", family_file.write(family).bytes)
+  tab.type(css("input[type=file]"), "older.json")
+  tab.reload()
+  tab.click(role(:tab, "Reports"))
+  expect rows(tab).size == 21
+
+  (first, second) = each(("IMM-301", copied_number), (copied_number, "IMM-301"))
+  withdraw(tab, first)
+  expect supported(tab) == first_seven
+  tab.click("Edit {second}")
+  tab.click("Remove")
+  tab.click("Yes, remove it")
+  expect rows(tab).size == 20 and supported(tab) == "A-200 A-201 A-210"
 }

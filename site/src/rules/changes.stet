@@ -38,6 +38,7 @@ pub fn applied(take family: Family, change: Change) -> Family {
   }
 
   claim if succeeds { validity.has_no_repeat(result) }
+  claim if succeeds { validity.has_no_new_repeat(result, old family) }
   claim if succeeds and change is :remove_component(_) { declares_no_more(old family, result) }
   claim if succeeds and change is :add_source(_, _, _) { declares_no_more(old family, result) }
   claim if succeeds and change is :rename_part(rename) {

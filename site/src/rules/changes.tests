@@ -177,6 +177,70 @@ test "a component can't be removed if it's all that tells two entries of a numbe
   }
 }
 
+type Hyphen = Int where 0 <= it < 5
+type Space = Int where 0 <= it < 4
+type Invisible = Int where 0 <= it < 5
+
+// One way to write "É-1 a", with the same invisible character in each of `hidden`'s places.
+data Disguise {
+  is_upper: Bool,
+  is_composed: Bool,
+  hyphen: Hyphen,
+  space: Space,
+  invisible: Invisible,
+  hidden: Set<u8>,
+}
+
+fn Disguise.text(self) -> Text {
+  (letter, accented) = if @is_upper { ("E", "É") } else { ("e", "é") }
+  pieces: List<Str> = [
+    "",
+    if @is_composed { accented } else { letter },
+    if @is_composed { "" } else { "\u{301}" },
+    ["-", "\u{2010}", "\u{2011}", "\u{2013}", "\u{2212}"][@hyphen],
+    "1",
+    [" ", "  ", "\u{a0}", "\u{202f}"][@space],
+    "a",
+  ]
+  invisible = ["\u{200b}", "\u{ad}", "\u{2060}", "\u{feff}", "\u{200e}"][@invisible]
+  var text = ""
+  for at, piece in pieces {
+    text.add(piece)
+    if @hidden.any(it => it % 7 == at) { text.add(invisible) }
+  }
+
+  text
+}
+
+test "a repeat is refused however its number and its sample are spelled, unless a part differs" (
+  numbers: (Disguise, Disguise),
+  samples: (Disguise, Disguise),
+) {
+  first = Report {
+    ..entry("first", "12 W", ""),
+    number: numbers.0.text(),
+    sample: samples.0.text(),
+  }
+
+  again = Report {
+    ..first,
+    id: ReportId("again"),
+    number: numbers.1.text(),
+    sample: samples.1.text(),
+  }
+
+  other = Report { ..again, build: entry("again", "18 W", "").build }
+  family = family_of([a], [first])
+  expect applied(family, :save_report(draft_of(again))) fails Problem { .. }
+
+  both = applied(family, :save_report(draft_of(other)))
+  expect applied(both, :save_report(draft_of(again))) fails Problem { .. }
+  expect applied(
+    Family { ..both, tests: [Test { ..safety, relevant: [led] }] },
+    :remove_component(supply),
+  ) fails Problem { .. }
+}
+
 const plain_name = "A-1 EU"
 
 // Each choice gives a name that's drawn just as `plain_name` is.

@@ -32,6 +32,27 @@ pub spec fn has_no_repeat(family: Family) -> Bool {
   }
 }
 
+// However the number and the sample are spelled.
+spec fn looks_like_repeat(a: Report, b: Report, family: Family) -> Bool {
+  spelling.name_key(a.number) == spelling.name_key(b.number)
+    and a.test == b.test
+    and spelling.name_key(a.sample) == spelling.name_key(b.sample)
+    and every it in family.components { not policy.is_other_part(a.build, b.build, it.id) }
+}
+
+// Any two entries that repeat each other did so in `older` already.
+pub spec fn has_no_new_repeat(family: Family, older: Family) -> Bool {
+  every later, b in family.reports {
+    every earlier, a in family.reports {
+      if earlier < later and looks_like_repeat(a, b, family) {
+        older.report(a.id) is some(old_a)
+          and older.report(b.id) is some(old_b)
+          and looks_like_repeat(old_a, old_b, older)
+      }
+    }
+  }
+}
+
 spec fn is_repeat(a: Report, b: Report, family: Family) -> Bool {
   unicode.name_key(a.number) == unicode.name_key(b.number)
     and a.test == b.test

@@ -36,6 +36,7 @@ These settle what the brief leaves open.
 
 - **A report describes the sample as it was tested.** A model that has changed since loses even its own report. A report keeps its sample's name when a model is renamed, so it covers what it did, but "Changed since" goes blank.
 - **A report number may be entered again for one test and one sample** only if each two of its entries have a component whose part is known in both, and isn't identical. The component needn't affect the test. The removal of a component is refused if it would leave two entries alike. Work that has such entries doesn't open in an older page.
+- **Report numbers that look the same are one number,** whatever their case, their kind of space or dash, or any invisible characters, and so are the names in "Model tested". Older saved work that has such a repeat still opens and can be edited, and either entry can be withdrawn or removed. Each counts until it is.
 - **The page never supplies a report's result or issue date.** A new report starts with neither. Until both are given, it previews no change, and Save says which is missing.
 - **The parts that a report's form fills in follow "Model tested",** whether the name is picked or typed, in capitals or not, and go blank if no model has that name. A part that you typed, and every part of a saved report, stays until you change it or press "Use the parts that … has now".
 - **Saving a report asks first** when "Model tested" names a model, and a part that affects the test is entered in both and is identical to none of the model's. "Changed since" names the same components, and the question gives each with the parts of both. A saved report is asked about only if its test, model or parts were edited. Accepting saves it as entered.
@@ -114,7 +115,7 @@ These settle what the brief leaves open.
 - A component is removed only if no test has it ticked, and removing one never adds a model to the declaration, on any day.
 - A second source never adds a model to the declaration, on any day, so long as the model keeps each part that it had. That it keeps them is proved for "Keep the old part too", and only tested for the model's form.
 - No edit or file that's accepted gives a model more than 32 builds for a test.
-- A report number is accepted twice for one test and sample only if some part is known in both entries, and differs. Two such entries are never called a repeat. **This is proved only where the numbers, and the samples' names, are spelled alike** apart from case and the spaces around them. A repeat with another kind of dash, or an invisible character, isn't caught.
+- No edit leaves a report number twice for one test and sample, however the two are spelled, unless some part is known in both entries and differs, or those two entries were a repeat already. Entries that such a part tells apart are never called a repeat. A file may have a repeat only if its spellings differ in more than case and the spaces around them, as older saved work may.
 - The preview names exactly the models that an edit takes off the declaration or adds to it, on the As of date. It doesn't name a model that the edit removes.
 - When you change "Model tested" in a report's form, the parts that you typed or saved stay. Each other part becomes the named model's, or blank if no model has that name. The form never picks among a model's several parts.
 - No edit or file that's accepted gives two models exactly the same name, or two models, tests or reports one id. The proofs of the annex, the preview and "no two retests" rely on this. That the built-in example has no such pair is only tested.

@@ -37,7 +37,6 @@ pub fn applied(take family: Family, change: Change) -> Family {
     validity.is_unambiguous(result) and validity.is_within_limit(result)
   }
 
-  claim if succeeds { validity.has_no_repeat(result) }
   claim if succeeds { validity.has_no_new_repeat(result, old family) }
   claim if succeeds and change is :remove_component(_) { declares_no_more(old family, result) }
   claim if succeeds and change is :add_source(_, _, _) { declares_no_more(old family, result) }
@@ -52,6 +51,7 @@ pub fn applied(take family: Family, change: Change) -> Family {
   }
 
   refuse_twin_name(family, change)
+  older = copy family
   match change {
     :save_details(details) => family.details = details
     :save_component(component) =>
@@ -73,8 +73,8 @@ pub fn applied(take family: Family, change: Change) -> Family {
     :paste_models(cells, id_prefix) => spreadsheet.merge(edit family, cells, id_prefix)
   }
 
-  if change is :remove_component(_) { refuse_merged_entries(family) }
-  validity.validate(family)
+  if change is :remove_component(_) { refuse_merged_entries(family, older) }
+  validity.validate(family, older)
   refuse_invisible_standard(change)
   proof if change is :remove_component(id) { removal_declares_no_more(id, old family, family) }
   proof if change is :add_source(id, beside, added) {
@@ -409,8 +409,8 @@ fn refuse_invisible_standard(change: Change) {
 }
 
 // `validate` would refuse this too, but in words that are meant for a report's form.
-fn refuse_merged_entries(family: Family) {
-  report = validity.first_repeat(family) else return
+fn refuse_merged_entries(family: Family, older: Family) {
+  report = validity.first_repeat(family, older) else return
   fail Problem {
     message: "{report.number} is entered more than once for one test on {report.sample}, and this would leave no part that tells those entries apart.",
   }

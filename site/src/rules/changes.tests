@@ -177,6 +177,47 @@ test "a component can't be removed if it's all that tells two entries of a numbe
   }
 }
 
+const original = entry("original", "12 W", "warm")
+const older_copy = Report { ..original, id: ReportId("copy"), sample: "A\u{200b}" }
+
+test "older work that has a repeat opens, and can be edited and opened again" {
+  family = family_file.read(family_file.write(family_of([a], [original, older_copy])))
+  either = each(original, older_copy)
+  var after = applied(family, :set_relevance(glare.id, led, false))
+  for change in [
+    Change.save_report(draft_of(Report { ..either, is_withdrawn: true })),
+    Change.save_model(b),
+    Change.rename_part(Rename { component: supply, part: "12 W", new_name: "New" }),
+    Change.remove_component(led),
+    Change.remove_report(either.id),
+  ] {
+    after = applied(after, change)
+    expect family_file.read(family_file.write(after)) == after
+  }
+
+  expect after.reports.size == 1
+}
+
+test "an older repeat lets no other in, and can't be made an exact one" {
+  family = family_of(
+    [a],
+    [original, older_copy, Report { ..original, id: ReportId("other"), number: "N2" }],
+  )
+  repeat = each(
+    Report { ..original, id: ReportId("third"), number: "N\u{ad}1" },
+    Report { ..original, id: ReportId("other"), number: "N\u{ad}1" },
+    Report { ..older_copy, sample: "a" },
+  )
+  expect applied(family, :save_report(draft_of(repeat))) fails Problem { .. }
+}
+
+test "a file with a repeat that no page would have saved is refused" {
+  family = family_of([a], [original, Report { ..older_copy, number: "n1", sample: " a" }])
+  expect family_file.read(family_file.write(family)) fails Problem {
+    message: "n1 is already entered for this test and sample.",
+  }
+}
+
 type Hyphen = Int where 0 <= it < 5
 type Space = Int where 0 <= it < 4
 type Invisible = Int where 0 <= it < 5

@@ -5,7 +5,7 @@ import ./retests
 import ./standing
 import ./validity
 
-expect validity.validate(desk_lamps(january(8))) succeeds
+expect validity.validate(desk_lamps(january(8)), Family.empty()) succeeds
 
 test "the example tells the same story whenever it's opened" {
   today = shifted(january(8), each(0, 5000))

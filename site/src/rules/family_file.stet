@@ -10,13 +10,13 @@ pub fn read(text: Str) -> Family {
     validity.is_unambiguous(result) and validity.is_within_limit(result)
   }
 
-  claim if succeeds { validity.has_no_repeat(result) }
+  claim if succeeds { validity.has_no_new_repeat(result, result) }
 
   family = json.decode<Family>(text) catch _ {
     fail Problem { message: "It isn't a product family saved from this page." }
   }
 
-  validity.validate(family)
+  validity.validate(family, family)
   family
 }
 

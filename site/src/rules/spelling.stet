@@ -73,7 +73,18 @@ pub fn is_just_question_marks(part: Str) -> Bool {
 }
 
 // Two names with one key look the same on a page, apart from their case and their dashes' lengths.
-pub fn name_key(name: Str) -> Text { plain(unicode.name_key(name)) }
+// An accent is joined to its letter last, since an invisible character may have come between them.
+pub fn name_key(name: Str) -> Text { unicode.nfc(plain(unicode.name_key(name))) }
+
+// Each name once, as it's first written.
+pub fn distinct_names(names: [Text]) -> List<Text> {
+  var seen = Set<Text>(), kept = List<Text>()
+  for name in names {
+    if seen.add(name_key(name)) { kept.push(name) }
+  }
+
+  kept
+}
 
 // Saved work may have two names with one key, so the closer spelling is looked for first.
 pub fn find_name(names: [Text], name: Str) -> Size? {

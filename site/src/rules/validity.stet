@@ -23,46 +23,42 @@ pub spec fn is_within_limit(family: Family) -> Bool {
   }
 }
 
-// Any two entries of one number, test and sample have a part that's known in both, and differs.
-pub spec fn has_no_repeat(family: Family) -> Bool {
-  every later in 0..family.reports.size {
-    every earlier in 0..later {
-      not is_repeat(family.reports[earlier], family.reports[later], family)
-    }
-  }
-}
-
-// However the number and the sample are spelled.
-spec fn looks_like_repeat(a: Report, b: Report, family: Family) -> Bool {
+// Two entries of one number, test and sample, however those are spelled, with no part that's known
+// in both and differs.
+spec fn is_repeat(a: Report, b: Report, family: Family) -> Bool {
   spelling.name_key(a.number) == spelling.name_key(b.number)
     and a.test == b.test
     and spelling.name_key(a.sample) == spelling.name_key(b.sample)
     and every it in family.components { not policy.is_other_part(a.build, b.build, it.id) }
 }
 
-// Any two entries that repeat each other did so in `older` already.
+// An older page saved a repeat that differed in a dash, a space or an invisible character. Such a
+// pair may stay, if `older` has it already, so that the work opens and can be mended.
+spec fn is_inherited(a: Report, b: Report, older: Family) -> Bool {
+  opaque
+  (unicode.name_key(a.number) != unicode.name_key(b.number)
+      or unicode.name_key(a.sample) != unicode.name_key(b.sample))
+    and older.report(a.id) is some(old_a)
+    and older.report(b.id) is some(old_b)
+    and is_repeat(old_a, old_b, older)
+}
+
+spec fn is_new_repeat(a: Report, b: Report, family: Family, older: Family) -> Bool {
+  is_repeat(a, b, family) and not is_inherited(a, b, older)
+}
+
 pub spec fn has_no_new_repeat(family: Family, older: Family) -> Bool {
-  every later, b in family.reports {
-    every earlier, a in family.reports {
-      if earlier < later and looks_like_repeat(a, b, family) {
-        older.report(a.id) is some(old_a)
-          and older.report(b.id) is some(old_b)
-          and looks_like_repeat(old_a, old_b, older)
-      }
+  every later in 0..family.reports.size {
+    every earlier in 0..later {
+      not is_new_repeat(family.reports[earlier], family.reports[later], family, older)
     }
   }
 }
 
-spec fn is_repeat(a: Report, b: Report, family: Family) -> Bool {
-  unicode.name_key(a.number) == unicode.name_key(b.number)
-    and a.test == b.test
-    and unicode.name_key(a.sample) == unicode.name_key(b.sample)
-    and every it in family.components { not policy.is_other_part(a.build, b.build, it.id) }
-}
-
-pub fn validate(family: Family) {
+// `older` is the family before an edit, or the same one if it has just been read.
+pub fn validate(family: Family, older: Family) {
   claim if succeeds { is_unambiguous(family) and is_within_limit(family) }
-  claim if succeeds { has_no_repeat(family) }
+  claim if succeeds { has_no_new_repeat(family, older) }
 
   validate_names(family.components.map(it => it.name), "component")
   validate_names(family.models.map(it => it.name), "model")
@@ -79,15 +75,16 @@ pub fn validate(family: Family) {
   validate_builds(family)
 
   for report in family.reports { validate_report(family, report) }
-  if first_repeat(family) is some(report) {
+  if first_repeat(family, older) is some(report) {
     fail Problem { message: "{report.number} is already entered for this test and sample." }
   }
 }
 
 // One lab report often has results for several tests, samples or builds, so a number may come
-// again. Returns the first entry that nothing tells from an earlier one.
-pub fn first_repeat(family: Family) -> Report? {
-  claim (result is none) == has_no_repeat(family)
+// again. Returns the first entry that nothing tells from an earlier one, apart from pairs that an
+// older page let in.
+pub fn first_repeat(family: Family, older: Family) -> Report? {
+  claim (result is none) == has_no_new_repeat(family, older)
 
   reports = family.reports
   headings = reports.map(report => heading_of(report))
@@ -103,11 +100,17 @@ pub fn first_repeat(family: Family) -> Report? {
     }
 
     invariant every later in 0..at {
-      every done in 0..later { not is_repeat(reports[done], reports[later], family) }
+      every done in 0..later {
+        not is_new_repeat(reports[done], reports[later], family, older)
+      }
     }
 
     edit earlier = entered.get_or_insert(headings[at], [])
-    if not earlier.all(done => are_told_apart(reports[done], report, family)) { return report }
+    is_allowed = earlier.all(done => {
+      are_told_apart(reports[done], report, family) or were_let_in(reports[done], report, older)
+    })
+
+    if not is_allowed { return report }
     earlier.push(at)
   }
 
@@ -118,14 +121,27 @@ data Heading { number: Text, test: TestId, sample: Text }
 
 fn heading_of(report: Report) -> Heading {
   Heading {
-    number: unicode.name_key(report.number),
+    number: spelling.name_key(report.number),
     test: report.test,
-    sample: unicode.name_key(report.sample),
+    sample: spelling.name_key(report.sample),
   }
 }
 
 fn are_told_apart(a: Report, b: Report, family: Family) -> Bool {
   family.components.any(component => coverage.link(a.build, b.build, component.id) == :different)
+}
+
+fn were_let_in(a: Report, b: Report, older: Family) -> Bool {
+  claim result == is_inherited(a, b, older)
+
+  if unicode.name_key(a.number) == unicode.name_key(b.number)
+      and unicode.name_key(a.sample) == unicode.name_key(b.sample) {
+    return false
+  }
+
+  old_a = older.report(a.id) else return false
+  old_b = older.report(b.id) else return false
+  heading_of(old_a) == heading_of(old_b) and not are_told_apart(old_a, old_b, older)
 }
 
 fn validate_builds(family: Family) {

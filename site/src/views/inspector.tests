@@ -1,5 +1,5 @@
 import test_tabs { css, open_tab }
-import ./helpers { open_with_sources }
+import ./helpers { enter_immunity, open_with_sources }
 
 with test_tabs
 
@@ -50,4 +50,26 @@ test "a second source that nobody knows yet is a build with a part not entered" 
   tab.click("A-100, Eye safety: 1 of 2 builds")
   expect tab.texts(css(".build h4, .ruling strong"))
     == ["Diffuser “Opal”", "Covered by EYE-401", "Diffuser (not entered)", "Part not entered"]
+}
+
+test "a pass isn't called overturned by a failure on another diffuser" {
+  tab = open_tab("/")
+  tab.click("A-220, Eye safety: Failed")
+  tab.click("2 other reports for this test")
+  expect tab.texts(css(".others li")) == [
+    "EYE-402 on A-110 was tested with Diffuser “Opal” (not “Clear”).",
+    "EYE-401 on A-100 was tested with LED module “3000 K” (not “5000 K”) and Diffuser “Opal” (not “Clear”).",
+  ]
+}
+
+test "a failure overturns the pass on its own parts, and none of the test's others" {
+  set_time_limit(120s)
+  tab = open_tab("/")
+  enter_immunity(tab, "F1", "Failed", "A-200")
+  tab.click("Save")
+  tab.click("Coverage")
+  tab.click("A-200, Immunity: Failed")
+  tab.click("4 other reports for this test")
+  expect tab.texts(css(".others li")).filter(line => line.contains("overturned"))
+    == ["IMM-302 on A-200 is overturned by the failure in F1."]
 }

@@ -107,3 +107,36 @@ test "a failure blocks a build until a pass on the same parts follows it" {
 
   expect not is_blocked(family_of([model], [failed]), safety, Build {})
 }
+
+test "no reason calls a report overturned if it would be evidence for a lamp with its own parts" (
+  models: List<Sources>,
+  sketches: List<ReportSketch>,
+  is_coupled: Bool,
+) {
+  family = sketched_with(models, sketches, is_coupled)
+  for lamp_model in family.models {
+    for test in family.tests {
+      for build in builds.of(lamp_model, test) {
+        for found in review.reviews(family, test, lamp_model, build, january(16)) {
+          if reason(family, found, build).contains("overturned") {
+            expect not coverage.supports(
+              family,
+              found.report,
+              test,
+              found.report.build,
+              january(16),
+            )
+          }
+        }
+      }
+    }
+  }
+}
+
+test "a pass is overturned by the failure on its own parts, though another comes first" {
+  failures = [failure("F1", safety, lamp("B", "18 W", "warm")), failure("F2", safety, model)]
+  family = family_of([model], failures + [report])
+  reasons = review.reviews(family, safety, model, Build {}, january(15))
+    .map(found => reason(family, found, Build {}))
+  expect reasons.any(it => it.starts_with("R1 on A is overturned by the failure in F2;"))
+}

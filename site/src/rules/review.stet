@@ -12,6 +12,15 @@ pub type Objection =
   | overturned(by: Text)
   | unassessed
 
+// A pass is called overturned only by a failure that counts against its own parts.
+spec fn is_fair(objection: Objection, family: Family, report: Report, test: Test) -> Bool {
+  if objection is :overturned(number) {
+    any failure in family.reports {
+      failure.number == number and policy.overturns(failure, report, test)
+    }
+  }
+}
+
 // Lists them with the most telling first.
 fn objections(
   family: Family,
@@ -22,6 +31,10 @@ fn objections(
 ) -> List<Objection> {
   claim if report.test == test.id {
     result.is_empty() == policy.is_evidence(family, report, test, build, day)
+  }
+
+  claim if report.test == test.id {
+    every objection in result { is_fair(objection, family, report, test) }
   }
 
   different = test.relevant.filter(id => coverage.link(report.build, build, id) == :different)

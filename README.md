@@ -45,6 +45,7 @@ These settle what the brief leaves open.
 - **The standard that the form fills in follows "Required test".** One that you typed or saved stays.
 - **Current** means already issued, not past its last valid day, not withdrawn, and to a standard that's identical to the test's, edition and all.
 - **A failure overturns any pass of the same day or earlier,** for each model whose relevant parts aren't known to differ from the failed sample's. Case, spaces, dashes and invisible characters aren't enough to tell them apart, so a failure on "ps 18" counts against "PS-18", and one on "1-10" against "110". It counts whatever its edition or expiry, and even if the As of date is before it, until it's withdrawn.
+- **The reasoning calls a pass overturned** only if a failure counts against the pass's own parts, as well as the build that's being explained.
 - **Parts, or standards, are identical** if they differ only in their kind of space or dash, the length of a run of spaces, the spaces around them, or invisible characters, which are those that Unicode calls default ignorable. That goes everywhere, whether they were typed, pasted or opened from a file. For a pass, case and a missing space or dash still count. Lists to choose from name each part once, with plain spaces and hyphens.
 - **A blank matches nothing,** not even another blank. Nothing but spaces and invisible characters is a blank. A form refuses such a standard, though saved work that has one still opens.
 - **A part that nobody knows yet is a blank** in every rule, wherever it came from, and stays in its field as typed. That means one that's only question marks, spaced out or not, or just "TBD", "TBC", "TBA" or "unknown" in any case. **This list is the limit.** All else is a part, such as "None", "N/A", "T.B.D." or "PS-18?".
@@ -89,6 +90,7 @@ These settle what the brief leaves open.
 - The draft declares exactly the models that have such evidence for every build in every required test, if any is required, and leaves out all the others.
 - Whichever of its parts a declared model is built with, the draft cites a sound report for that lamp in each test. A sound report is a current pass on identical, known parts, which no failure has overturned. This is proved separately, as an auditor would check it, in case the rules above have a slip.
 - Each model that's left out is listed with exactly the tests, and the builds, that it has no evidence for.
+- Where a gap is explained, a pass is held to be overturned only by a failure of the same day or later that counts against the pass's own parts. That it's said of each such pass is only tested.
 - A report's "Covers" list has exactly the models that have a build which it's evidence for. Those "in part" are exactly the ones that also have a build which it isn't.
 
 **The annex**

@@ -39,8 +39,12 @@ fn objections(
 
   different = test.relevant.filter(id => coverage.link(report.build, build, id) == :different)
   unknown = test.relevant.filter(id => coverage.link(report.build, build, id) == :unknown)
-  failure =
-    family.reports.first_where(other => coverage.overturns(other, report, test, build))?.number
+
+  // A failure of this build leaves a pass on other parts as good as it was.
+  failure = family.reports.first_where(other => {
+    coverage.overturns(other, report, test, build)
+      and coverage.counts_against(other, test, report.build)
+  })?.number
 
   // A failure that counts against this build isn't another build's, however its parts are spelled.
   is_shared_failure = coverage.counts_against(report, test, build)

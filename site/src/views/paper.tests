@@ -1,5 +1,5 @@
 // What's printed. These tests can't see where a sheet ends, so test/sheets.mjs checks that.
-import test_tabs { BrowserTab, css, wait }
+import test_tabs { BrowserTab, css, role, wait }
 import ../rules/example
 import ../rules/fixtures { january }
 import ./helpers { first_seven, open_screen }
@@ -83,4 +83,34 @@ test "a model that's left out is printed only as the sample that was tested" {
   expect tab.texts(css(".models b")).join(" ") == "A-101 A-110 A-111 A-200 A-201 A-210"
   expect tab.texts(css(".annex tbody tr:first-child td"))[3..] == ["A-100", "A-101, A-110, A-111"]
   expect not tab.texts(css(".annex td:last-child")).any(cited_for => cited_for.contains("A-100"))
+}
+
+// An upright A4 sheet's width in pixels, inside the margins that Chromium gives it.
+const a4_width = 717
+
+// Prints the declaration with the models left out.
+fn expect_to_fit(tab: BrowserTab, width: Int) {
+  tab.click(role(:tab, "Declaration"))
+  tab.click("Print this list too")
+  tab.resize(width, 1000)
+  tab.set_printing(true)
+  expect not tab.overflows_horizontally(css("html"))
+  expect tab.bounding_boxes(css(".sides *")).all(box => box.x + box.width <= F64(width) + 0.5)
+}
+
+test "a long model name beside a long report number is printed whole on A4" {
+  set_time_limit(120s)
+  name = "ARC_DESKLAMP_A100_3000K_WHITE_230V_EU_REV2"
+  tab = open_screen("Models")
+  tab.click("Edit A-100")
+  tab.type("Name", name)
+  tab.click("Save")
+  tab.click("Reports")
+  tab.click("Edit SAF-101")
+  tab.type("Report number", "GZES2401000123401_SAF_101_M1")
+  tab.type("Model tested", name)
+  tab.press("tab")
+  tab.click("Save")
+  expect_to_fit(tab, a4_width)
+  expect tab.texts(css(".cited")).count(cited => cited.contains(name)) == 5
 }

@@ -1,6 +1,8 @@
 // What's printed. These tests can't see where a sheet ends, so test/sheets.mjs checks that.
 import test_tabs { BrowserTab, css, role, wait }
 import ../rules/example
+import ../rules/family { Details, Family }
+import ../rules/family_file
 import ../rules/fixtures { january }
 import ./helpers { first_seven, open_screen }
 
@@ -94,7 +96,7 @@ fn expect_to_fit(tab: BrowserTab, width: Int) {
   tab.click("Print this list too")
   tab.resize(width, 1000)
   tab.set_printing(true)
-  expect not tab.overflows_horizontally(css("html"))
+  expect not tab.overflows_horizontally(css("html, .sides *"))
   expect tab.bounding_boxes(css(".sides *")).all(box => box.x + box.width <= F64(width) + 0.5)
 }
 
@@ -113,4 +115,53 @@ test "a long model name beside a long report number is printed whole on A4" {
   tab.click("Save")
   expect_to_fit(tab, a4_width)
   expect tab.texts(css(".cited")).count(cited => cited.contains(name)) == 5
+}
+
+// The text as one word, that's wider than a sheet.
+fn stretched(text: Str) -> Text {
+  "{text.replace(" ", "_").replace("-", "_")}_{"W".repeat(80)}"
+}
+
+// The example with every text that the engineer enters made long, and with a second source in the
+// annex.
+fn stretched_example() -> Family {
+  var family = example.desk_lamps(january(31))
+  family.details = Details {
+    product: stretched("Product"),
+    number: stretched("Number"),
+    manufacturer: stretched("Manufacturer"),
+    address: stretched("Address"),
+    legislation: stretched("Legislation"),
+    signatory: stretched("Signatory"),
+    place: stretched("Place"),
+  }
+
+  family.models[0].parts[family.components[1].id].push("5000 K")
+  for edit component in family.components { component.name = stretched(component.name) }
+  for edit test in family.tests {
+    (test.name, test.standard) = (stretched(test.name), stretched(test.standard))
+  }
+
+  for edit model in family.models {
+    (model.name, model.description) = (stretched(model.name), stretched(model.description))
+    for _, edit parts in model.parts { parts = parts.map(part => stretched(part)) }
+  }
+
+  for edit report in family.reports {
+    (report.number, report.lab) = (stretched(report.number), stretched(report.lab))
+    (report.standard, report.sample) = (stretched(report.standard), stretched(report.sample))
+    for _, edit part in report.build.parts { part = stretched(part) }
+  }
+
+  family
+}
+
+test "nothing that's printed passes the margin or runs into its neighbor, however long it is" {
+  set_time_limit(120s)
+  tab = open_screen("Declaration")
+  tab.store(:unsent, "family", family_file.write(stretched_example()))
+  expect tab.count(css(".models b")) == 7 and tab.count(css(".cited span")) == 4
+
+  // The second has margins of an inch.
+  expect_to_fit(tab, each(a4_width, 601))
 }

@@ -81,7 +81,9 @@ view Annex() {
             <td>{report.number}<small>{report.lab}</small></td>
             <td>
               "{report.issued}"
-              if report.valid_until is some(last_day) { <small>"valid until {last_day}"</small> }
+              if report.valid_until is some(last_day) {
+                <small>"valid until " <span class="day">"{last_day}"</span></small>
+              }
             </td>
             <td>{report.sample}</td>
             <td>

@@ -121,7 +121,8 @@ view Blanks() {
 view Deadlines() {
   for deadline in outlook.deadlines(workspace.family, workspace.day)
       key deadline.last_day.day_number() {
-    numbers = gaps.join_with_and(spelling.distinct_names(deadline.reports.map(report => report.number)))
+    numbers =
+      gaps.join_with_and(spelling.distinct_names(deadline.reports.map(report => report.number)))
     <p class="note is-gap deadline">
       <Icon name={icons.calendar_clock}/>
       <span>

@@ -56,7 +56,7 @@ These settle what the brief leaves open.
 - **Expiry is announced for declared models only.**
 - **A model that's removed isn't announced** as leaving the declaration.
 - **The number of samples to send to the lab may not be the least.**
-- **The declaration's printout fits the width of an upright A4 sheet,** with its annex and the list of those left out. A long name is broken over lines, and given whole.
+- **Everything printed fits the width of an upright A4 sheet.** A long name is broken over lines, and given whole.
 - **The signed sheet lists only the declared models.** The annex starts a new sheet, and may name a left-out model, but only as a report's sample. The list of those left out is printed only on request, and starts a sheet of its own.
 
 ### Second sources

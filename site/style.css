@@ -45,3 +45,12 @@
 
 /* Columns are named by the person, so a heading of any length has to be readable. */
 main th, main th * { white-space: normal; overflow-wrap: break-word }
+
+/* Paper can't be scrolled, so on any screen a long name has to break, and not widen its table. The
+   columns share the sheet evenly, except in the annex, which sets its own. */
+@media print {
+  main { overflow-wrap: anywhere }
+  main table:not(.annex *) { table-layout: fixed; font-size: 0.75rem }
+  main :is(col, th):not(.annex *) { width: auto !important }
+  main :is(button, .badge) { min-width: 0; max-width: 100%; height: auto; white-space: normal }
+}

@@ -35,3 +35,4 @@ small { color: var(--muted-foreground); font-size: 0.72rem }
 .swatch.own { background: #1f7058; color: #fff }
 
 @media (width < 48rem) { small { display: none } }
+@media print { .cell { min-width: 0 } }

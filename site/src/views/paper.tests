@@ -5,6 +5,7 @@ import ../rules/family { Details, Family }
 import ../rules/family_file
 import ../rules/fixtures { january }
 import ./helpers { first_seven, open_screen }
+import ./screens { Screen }
 
 with test_tabs
 
@@ -164,4 +165,17 @@ test "nothing that's printed passes the margin or runs into its neighbor, howeve
 
   // The second has margins of an inch.
   expect_to_fit(tab, each(a4_width, 601))
+}
+
+test "every other screen fits A4 too, if it's printed from the browser's menu" {
+  set_time_limit(120s)
+  tab = open_screen("Declaration")
+  tab.store(:unsent, "family", family_file.write(stretched_example()))
+  tab.resize(a4_width, 1000)
+  for screen in Screen.all {
+    tab.click(role(:tab, screen.title))
+    tab.set_printing(true)
+    expect not tab.overflows_horizontally(css("html, main td"))
+    tab.set_printing(false)
+  }
 }

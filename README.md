@@ -21,6 +21,18 @@ If the work saved in the browser can't be read, the page shows the example and a
 
 The page reasons from what you enter. It doesn't know which tests the law requires, which components really affect them, or what wording your market asks for.
 
+## Limits
+
+Each of these can leave a lamp wrongly declared, so check for them before you sign.
+
+- **Withdrawing a report withdraws just that entry.** Another with its number goes on counting, and isn't pointed out. It may differ only in a part that doesn't affect the test, or be a repeat from older saved work.
+- **A repeat isn't noticed under another model name,** as after a model is renamed.
+- **A failure on a mistyped part takes nothing off,** as with "PS-81", "PS_18" or "N/A" for "PS-18". It's asked about only if "Model tested" names a model.
+- **Ticking a component can bring failed lamps back,** with no question, if the failure's report names that part differently.
+- **A paste adds a model for a mistyped name,** such as "A100", with no question. A-100 stays declared on its old parts.
+- **A paste reads ditto marks (") as quotes.** The rows between two of them become one cell, and their models keep their old parts.
+- **A lone dash is a part for a pass,** so don't use it for one that nobody knows yet.
+
 ## The rules
 
 - A report covers another model only when every component relevant to that test is identical.
@@ -131,18 +143,19 @@ These settle what the brief leaves open.
 - A rename is refused if another part of the component has the new name, or if a failure would stop counting against the parts of a model, or of a pass of its test. The check for these is proved to refuse no other rename. That the refusal names the failure is only tested.
 - The form's two counts are of the models and the reports that have the part.
 
-**Where the proofs stop.** They're about the functions in site/src/rules, and about calls that return. They don't show that a screen passes those functions the right family and day, or draws their answers. The claims and the code share [spelling.stet](site/src/rules/spelling.stet), which says which parts and standards are identical or blank, which parts may be the same, and which model a name means. [REVIEWS.md](REVIEWS.md) has cases that go wrong in the gaps named above.
+**Where the proofs stop.** They're about the functions in site/src/rules, and about calls that return. They don't show that a screen passes those functions the right family and day, or draws their answers. The claims and the code share [spelling.stet](site/src/rules/spelling.stet), which says which parts and standards are identical or blank, which parts may be the same, and which names and report numbers are one.
 
 These are only tested:
 
 - That the retests' running totals and their count of gaps come true, which is tried on generated families. The number of different samples is kept low by a rule of thumb, and may not be the least.
-- Which spellings of a part, a standard or a name are taken to be the same, or to be blank, and that no edit adds a name which looks like another.
+- Which spellings of a part, a standard, a name or a report number are taken to be the same, or to be blank, and that no edit adds a name which looks like another.
 - That the newest of several good reports is the one cited, and the order of the annex's rows.
 - The words that explain a gap, which cells are marked as failed, the choice of the nearest report, the reports' statuses and the warnings of expiry.
 - That a fair edit or file is accepted, such as a rename to a name that's like no other, that a form saves identical parts once, what a paste does to the models, what an edit does to the components and the details, and the other refusals.
 - The words of a question, and that nothing is saved until it's accepted.
-- Reading spreadsheets and files, including those from before second sources, saving, edits in two tabs, Undo, which day is today, the forms, and all that the page draws.
-- What's printed, for the example in Chromium. [paper.tests](site/src/views/paper.tests) reads the page under its print styles, and [sheets.mjs](test/sheets.mjs) counts the sheets of a real PDF. How it looks has only been checked by hand.
+- That Save makes the change that its form shows, which is tried on each text field of each form but the paste's.
+- Reading spreadsheets and files, including those from before second sources or with an older repeat, saving, edits in two tabs, Undo, which day is today, the forms, and all that the page draws.
+- What's printed, for the example in Chromium. [paper.tests](site/src/views/paper.tests) reads the page under its print styles, and measures it at A4's width with every text made long, and [sheets.mjs](test/sheets.mjs) counts the sheets of a real PDF. How it looks has only been checked by hand.
 
 Indexes, sums and a few facts, such as that each report's test exists, are checked as the page runs.
 

@@ -1,5 +1,7 @@
 # Reviews
 
+The six bugs below have been fixed. On the ten questions, the owner has decided that the behavior stands, except that a rename to another part's name is now refused, with advice to mend the slip in its own form. README.md's Limits has those that could leave a lamp wrongly declared.
+
 ## 2027-01-08, of bcd08c6
 
 I tried the built page in Chromium: renames, repeated report numbers, two tabs, odd dates, 18 odd pastes, broken files, full storage, New with Undo and Open, and the annex under its print styles. On 100 generated families, each with one rename, a separate model of the rules agreed on the declared models, the number of retests, the refusals and what was saved. With 100 models and 396 reports, each screen took under a second. With 12 models at 32 builds in each of 15 tests, the slowest took 4.5 s.

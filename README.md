@@ -103,7 +103,7 @@ These settle what the brief leaves open.
 - The draft declares exactly the models that have such evidence for every build in every required test, if any is required, and leaves out all the others.
 - Whichever of its parts a declared model is built with, the draft cites a sound report for that lamp in each test. A sound report is a current pass on identical, known parts, which no failure has overturned. This is proved separately, as an auditor would check it, in case the rules above have a slip.
 - Each model that's left out is listed with exactly the tests, and the builds, that it has no evidence for.
-- Where a gap is explained, a pass is held to be overturned only by a failure of the same day or later that counts against the pass's own parts. That it's said of each such pass is only tested.
+- Where a gap is explained, a pass is held to be overturned only by a failure of the same day or later that counts against the pass's own parts. That such a pass is indeed called so is only tested.
 - A report's "Covers" list has exactly the models that have a build which it's evidence for. Those "in part" are exactly the ones that also have a build which it isn't.
 
 **The annex**

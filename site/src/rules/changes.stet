@@ -330,6 +330,7 @@ proof fn sourcing_declares_no_more(
       }
     }
   } by {
+    // A second source takes none of the model's parts away.
     sourcing_keeps_its_parts(id, beside, added, before.models[i], model)
 
     // So each build that the model had still needs its report.

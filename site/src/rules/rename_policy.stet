@@ -166,8 +166,6 @@ proof fn part_follows(rename: Rename, before: Build, after: Build, id: Component
 
   prove policy.part_in(before, id) == policy.part_meant(before.parts.get(id) else "")
   prove policy.part_in(after, id) == policy.part_meant(after.parts.get(id) else "")
-  prove spelling.plain("") == ""
-  prove policy.part_meant("") is none
 }
 
 // However the renamed builds are made, they tell whether the failure still counts.
@@ -254,6 +252,8 @@ pub spec fn is_doubtful(rename: Rename, family: Family) -> Bool {
   }
 }
 
+// Each failure still counts against the parts of the pass that it overturned, and a pass can be
+// evidence only for its own parts.
 pub proof fn passes_stay_overturned(rename: Rename, before: Family, after: Family) {
   require is_renamed(rename, before, after) and not is_doubtful(rename, before)
   claim revives_no_pass(before, after)
@@ -276,15 +276,7 @@ pub proof fn passes_stay_overturned(rename: Rename, before: Family, after: Famil
       after.reports[k],
       after.reports[i].build,
     )
-    if policy.overturns(failure, pass, test) {
-      overturned_is_never_evidence(after, after.reports[k], after.reports[i], test)
-    }
   }
-}
-
-proof fn overturned_is_never_evidence(family: Family, failure: Report, pass: Report, test: Test) {
-  require family.reports.has(failure) and policy.overturns(failure, pass, test)
-  claim is_never_evidence(family, pass, test)
 }
 
 // The harm to rule out is a model that's declared on a new name alone, with no new evidence.

@@ -76,6 +76,8 @@ fn retests_of(family: Family, test: Test, models: [Model], day: Date) -> List<Re
     missing = declaration.missing_builds(family, test, sample, day)
     for next, build in missing {
       invariant every retest in retests { is_fair(retest, family, test, models, day) }
+
+      // A build that already has a retest gets no second one.
       invariant has_no_spare(retests)
       invariant every done in missing[..next] {
         if policy.is_testable(test, done) { has_retest(retests, test, done) }

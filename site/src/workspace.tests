@@ -1,6 +1,6 @@
 import test_tabs { css, open_blank_tab, open_tab, role, wait }
 import ./rules/fixtures { family_of, lamp }
-import ./views/helpers { first_seven, open_screen, supported }
+import ./views/helpers { first_four, first_seven, open_screen, store_work, supported }
 
 with test_tabs
 
@@ -53,19 +53,19 @@ test "a report expires at the engineer's own midnight, even if the page is left 
   tab.click("Save")
   expect tab.value("As of") == "2027-02-28" and supported(tab) == first_seven
   wait(61m)
-  expect supported(tab) == "A-100 A-101 A-110 A-111"
+  expect supported(tab) == first_four
 }
 
 test "saved work that can't be read is reported" {
   tab = open_tab("/")
-  tab.store(:unsent, "family", `{"models": 3}`)
+  store_work(tab, `{"models": 3}`)
   tab.reload()
   expect tab.has_text(role(:alert), "couldn't be read")
 }
 
 test "saved work that can't be read is offered as a file" {
   tab = open_tab("/")
-  tab.store(:unsent, "family", `{"models": [`)
+  store_work(tab, `{"models": [`)
   tab.reload()
   expect supported(tab) == first_seven and tab.has_text(role(:alert), "An edit will replace it")
   tab.click("Download the saved work")
@@ -77,8 +77,8 @@ test "whatever is wrong with saved work, it can be had exactly as stored until a
   twins = family_file.write(family_of([lamp("A", "", ""), lamp("A", "", "")], []))
   text = each(twins, "\u{feff} Malmö\r\n\u{0}电源 💡\n", "")
   tab = open_screen("Models")
-  tab.store(:unsent, "family", "Earlier")
-  tab.store(:unsent, "family", text)
+  store_work(tab, "Earlier")
+  store_work(tab, text)
   tab.click("Paste from a spreadsheet")
   tab.paste("Cells", "Model,PSU\nA-100,PS-15")
   tab.click("Save")

@@ -1,5 +1,5 @@
 import test_tabs { BrowserTab, css, role }
-import ./helpers { open_screen, refusal, rename, supported }
+import ./helpers { first_four, open_screen, refusal, rename, saved_work, supported }
 
 with test_tabs
 
@@ -21,7 +21,7 @@ test "the preview goes by the chosen day, and saving does just what it said" {
   )
   expect tab.texts(css(".outcome p"))
     == ["This takes off the declaration: A-100", "This adds to the declaration: A-300"]
-  expect supported(tab) == "A-100 A-101 A-110 A-111"
+  expect supported(tab) == first_four
   tab.click("Save")
   expect supported(tab) == "A-101 A-110 A-111 A-300"
 }
@@ -34,7 +34,7 @@ test "a form that was left open doesn't bring back a report that another tab has
   second.click("Save")
   first.type("Laboratory", "Sund Test House AB")
   first.click("Save")
-  expect supported(second) == "A-100 A-101 A-110 A-111"
+  expect supported(second) == first_four
 }
 
 table Form      | screen: Str   | button: Str    | field: Str {
@@ -61,10 +61,10 @@ test "no form saves over an entry that another tab has changed or removed" {
     second.click("Save")
   }
 
-  saved = second.stored(:unsent, "family")
+  saved = saved_work(second)
   first.click("Save")
   expect first.has_text(css("form"), "Another tab has changed or removed this")
-  expect saved is not none and second.stored(:unsent, "family") == saved
+  expect saved is not none and saved_work(second) == saved
   expect first.value(role(:field, form.field)) == "First"
 }
 
@@ -76,7 +76,7 @@ test "every form still saves after another tab has changed something else" {
   first.type(role(:field, form.field), "First")
   second.click("Diffuser affects Immunity")
   first.click("Save")
-  expect (second.stored(:unsent, "family") else "").contains("First")
+  expect (saved_work(second) else "").contains("First")
   expect second.is_checked("Diffuser affects Immunity")
 }
 
@@ -142,7 +142,7 @@ test "whatever is typed in any field of a form is saved" {
   typed = type_everywhere(tab)
   expect typed.size == fields
   tab.click("Save")
-  saved = tab.stored(:unsent, "family") else ""
+  saved = saved_work(tab) else ""
   expect typed.filter(text => not saved.contains(text)) == []
 }
 
@@ -160,8 +160,8 @@ test "no form for a part closes as if it had saved, once another tab has taken t
     second.click("Empty family")
   }
 
-  saved = second.stored(:unsent, "family")
+  saved = saved_work(second)
   first.click("Save")
   expect refusal(first).starts_with("Another tab has changed or removed this.")
-  expect saved is not none and second.stored(:unsent, "family") == saved
+  expect saved is not none and saved_work(second) == saved
 }

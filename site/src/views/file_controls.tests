@@ -1,6 +1,9 @@
 import test_tabs { BrowserTab, css, open_tab, role }
 import ../rules/fixtures { failure, family_of, glare, january, lamp, pass, safety }
-import ./helpers { first_seven, give_result, open_screen, question, rows, supported }
+import ./helpers {
+  first_seven, give_result, open_screen, question, rows, saved_work, six_without_a_100, store_work,
+  supported,
+}
 
 with test_tabs
 
@@ -96,7 +99,7 @@ test "spaces in a file's parts, or in the browser's storage, declare no model" {
   )
 
   tab = open_tab("/")
-  if each(true, false) { open_text(tab, text) } else { tab.store(:unsent, "family", text) }
+  if each(true, false) { open_text(tab, text) } else { store_work(tab, text) }
   expect supported(tab) == "C"
   expect tab.is_visible("A, Safety: Part not entered") and tab.is_visible("B, Safety: Failed")
 }
@@ -111,7 +114,7 @@ test "how a sample's name is spelled changes no verdict and no explanation" {
       report.sample = "{prefix}-{report.sample.cut('-').1 else ""}"
     }
 
-    tab.store(:unsent, "family", family_file.write(family))
+    store_work(tab, family_file.write(family))
     var lines = List<Text>()
     for screen in ["Reports", "Coverage", "Declaration"] {
       tab.click(role(:tab, screen))
@@ -125,12 +128,11 @@ test "how a sample's name is spelled changes no verdict and no explanation" {
 
 test "pasted second sources survive a reload and a file, and a paste asks before it drops one" {
   set_time_limit(120s)
-  without_first = "A-101 A-110 A-111 A-200 A-201 A-210"
   tab = open_screen("Models")
   tab.click("Paste from a spreadsheet")
   tab.paste("Cells", "Model,Power supply,Power supply\nA-100,PS-12,PS-15\nA-101,PS-12,")
   tab.click("Save")
-  expect tab.count(css("dialog")) == 0 and supported(tab) == without_first
+  expect tab.count(css("dialog")) == 0 and supported(tab) == six_without_a_100
 
   tab.reload()
   tab.click("Save to file")
@@ -140,13 +142,13 @@ test "pasted second sources survive a reload and a file, and a paste asks before
   tab.click(role(:tab, "Models"))
   expect tab.is_visible("Power supply of A-100: PS-12, PS-15")
 
-  saved = tab.stored(:unsent, "family")
+  saved = saved_work(tab)
   tab.click("Paste from a spreadsheet")
   tab.paste("Cells", "Model,Power supply\nA-100,PS-12")
   tab.click("Save")
   expect question(tab).starts_with("A-100 would lose Power supply “PS-15”.")
   tab.click("Keep editing")
-  expect tab.stored(:unsent, "family") == saved and supported(tab) == without_first
+  expect saved_work(tab) == saved and supported(tab) == six_without_a_100
   tab.click("Save")
   tab.click("Save as entered")
   expect supported(tab) == first_seven

@@ -14,8 +14,16 @@ pub fn question(tab: BrowserTab) -> Text { tab.texts(css("dialog.confirm p")).jo
 // Why the open form wasn't saved, if it wasn't.
 pub fn refusal(tab: BrowserTab) -> Text { tab.texts(css("form [role=alert]")).join(" ") }
 
+// What's in the browser's storage, which is none until an edit has been saved.
+pub fn saved_work(tab: BrowserTab) -> Text? { tab.stored(:unsent, "family") }
+
+pub fn store_work(tab: BrowserTab, text: Str) { tab.store(:unsent, "family", text) }
+
+// The seven lamps that the example declares, and those of them that common edits leave.
 pub const first_four = "A-100 A-101 A-110 A-111"
-pub const first_seven = "{first_four} A-200 A-201 A-210"
+pub const last_three = "A-200 A-201 A-210"
+pub const first_seven = "{first_four} {last_three}"
+pub const six_without_a_100 = "A-101 A-110 A-111 {last_three}"
 
 // Gives the open report its result, and the day on which page tests run as its date.
 pub fn give_result(tab: BrowserTab, result: Str) {

@@ -1,5 +1,5 @@
 import test_tabs { css, open_tab }
-import ./helpers { open_with_sources, rows, supported }
+import ./helpers { open_with_sources, rows, six_without_a_100, supported }
 
 with test_tabs
 
@@ -26,7 +26,7 @@ test "a cell counts the builds that are covered, though each part has passed on 
   expect rows(tab)[0]
     == "A-100 Basic, warm, white | 1 of 4 builds | 2 of 4 builds | 2 of 4 builds | Tested | 2 of 2 builds"
   expect tab.texts(css(".cell.is-covered[aria-label^=A-100]")) == ["Tested", "2 of 2 builds"]
-  expect supported(tab) == "A-101 A-110 A-111 A-200 A-201 A-210"
+  expect supported(tab) == six_without_a_100
 }
 
 test "a cell stands out if a failure blocks one of its builds" {

@@ -1,5 +1,7 @@
 import test_tabs { css, role }
-import ./helpers { add_sources, first_seven, open_screen, open_with_sources, supported }
+import ./helpers {
+  add_sources, first_seven, open_screen, open_with_sources, refusal, saved_work, supported,
+}
 
 with test_tabs
 
@@ -47,7 +49,7 @@ test "32 builds are saved, but neither a part nor a tick that would make more" {
   add_sources(tab, "Finish", ["Red"])
   tab.click("Save")
   expect tab.is_visible("Finish of A-100: White, Red")
-  saved = tab.stored(:unsent, "family")
+  saved = saved_work(tab)
   tab.click("Coverage")
   expect tab.is_visible("A-100, Immunity: 1 of 32 builds")
 
@@ -56,12 +58,12 @@ test "32 builds are saved, but neither a part nor a tick that would make more" {
   tab.click("Add a source for Power supply")
   tab.type(role(:field, "Power supply, source 5"), "P5")
   tab.press("enter")
-  expect tab.texts(css("form [role=alert]"))
-    == ["A-100 would have more than 32 builds for Electrical safety, which is the limit."]
+  expect refusal(tab)
+    == "A-100 would have more than 32 builds for Electrical safety, which is the limit."
   tab.click("Cancel")
 
   tab.click("Tests")
   tab.click("Finish affects Immunity")
   expect tab.is_visible("A-100 would have more than 32 builds for Immunity, which is the limit.")
-  expect not tab.is_checked("Finish affects Immunity") and tab.stored(:unsent, "family") == saved
+  expect not tab.is_checked("Finish affects Immunity") and saved_work(tab) == saved
 }

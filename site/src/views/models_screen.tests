@@ -1,5 +1,8 @@
 import test_tabs { css, open_tab, role }
-import ./helpers { add_sources, first_seven, open_screen, question, rows, supported }
+import ./helpers {
+  add_sources, first_seven, open_screen, question, refusal, rows, saved_work, six_without_a_100,
+  supported,
+}
 
 with test_tabs
 
@@ -11,7 +14,7 @@ test "changing the tested model's supply breaks its own link, but not its siblin
   tab.press("enter")
   expect rows(tab)[0]
     == "A-100 Basic, warm, white | PS-12 rev B | 3000 K | Switch S1 | Opal | ABS | White | "
-  expect supported(tab) == "A-101 A-110 A-111 A-200 A-201 A-210"
+  expect supported(tab) == six_without_a_100
 }
 
 test "going back to the part that was tested mends the link" {
@@ -61,9 +64,8 @@ test "a component can be removed only if no test has it ticked" {
   tab = open_screen("Models")
   tab.click("Edit Power supply")
   tab.click("Remove")
-  expect tab.texts(css("form [role=alert]")) == [
-    "Power supply can't be removed while it affects a test. On Tests, first untick it for Electrical safety, Radio emissions and Immunity.",
-  ]
+  expect refusal(tab)
+    == "Power supply can't be removed while it affects a test. On Tests, first untick it for Electrical safety, Radio emissions and Immunity."
   tab.click("Cancel")
   expect tab.is_disabled("Undo") and supported(tab) == first_seven
 
@@ -180,11 +182,11 @@ test "a supply that's pasted under another heading is asked about, and can then 
   expect question(tab).starts_with("The family doesn't have “PSU” yet.")
 
   tab.click("Keep editing")
-  expect tab.value("Cells") == "Model,PSU\nA-100,PS-15" and tab.stored(:unsent, "family") is none
+  expect tab.value("Cells") == "Model,PSU\nA-100,PS-15" and saved_work(tab) is none
   tab.type("Cells", "")
   tab.paste("Cells", "Model,Power supply\nA-100,PS-15")
   tab.click("Save")
-  expect tab.count(css("dialog")) == 0 and supported(tab) == "A-101 A-110 A-111 A-200 A-201 A-210"
+  expect tab.count(css("dialog")) == 0 and supported(tab) == six_without_a_100
   expect tab.count(css(".components button:not(.ghost)")) == 6
 }
 

@@ -4,7 +4,7 @@ import ../rules/example
 import ../rules/family { Details, Family }
 import ../rules/family_file
 import ../rules/fixtures { january }
-import ./helpers { first_seven, open_screen }
+import ./helpers { first_four, first_seven, open_screen, six_without_a_100, store_work }
 import ./screens { Screen }
 
 with test_tabs
@@ -73,7 +73,7 @@ test "a draft for another day is printed with its warning, and that day's models
   tab.press("enter")
   tab.set_printing(true)
   expect tab.is_visible("This draft is as of 2027-04-16, and may not hold today.")
-  expect named(tab) == "A-100 A-101 A-110 A-111"
+  expect named(tab) == first_four
 }
 
 test "a model that's left out is printed only as the sample that was tested" {
@@ -83,7 +83,7 @@ test "a model that's left out is printed only as the sample that was tested" {
   tab.click("Save")
   tab.click("Declaration")
   tab.set_printing(true)
-  expect tab.texts(css(".models b")).join(" ") == "A-101 A-110 A-111 A-200 A-201 A-210"
+  expect tab.texts(css(".models b")).join(" ") == six_without_a_100
   expect tab.texts(css(".annex tbody tr:first-child td"))[3..] == ["A-100", "A-101, A-110, A-111"]
   expect not tab.texts(css(".annex td:last-child")).any(cited_for => cited_for.contains("A-100"))
 }
@@ -160,7 +160,7 @@ fn stretched_example() -> Family {
 test "nothing that's printed passes the margin or runs into its neighbor, however long it is" {
   set_time_limit(120s)
   tab = open_screen("Declaration")
-  tab.store(:unsent, "family", family_file.write(stretched_example()))
+  store_work(tab, family_file.write(stretched_example()))
   expect tab.count(css(".models b")) == 7 and tab.count(css(".cited span")) == 4
 
   // The second has margins of an inch.
@@ -170,7 +170,7 @@ test "nothing that's printed passes the margin or runs into its neighbor, howeve
 test "every other screen fits A4 too, if it's printed from the browser's menu" {
   set_time_limit(120s)
   tab = open_screen("Declaration")
-  tab.store(:unsent, "family", family_file.write(stretched_example()))
+  store_work(tab, family_file.write(stretched_example()))
   tab.resize(a4_width, 1000)
   for screen in Screen.all {
     tab.click(role(:tab, screen.title))

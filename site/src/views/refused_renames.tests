@@ -1,20 +1,21 @@
 // Renames that would declare lamps which failed, or were never tested.
 import test_tabs { BrowserTab, css, role }
 import ./helpers {
-  enter_immunity, enter_rename, first_four, first_seven, open_screen, refusal, rename, supported,
+  enter_immunity, enter_rename, first_four, first_seven, open_screen, refusal, rename, saved_work,
+  supported,
 }
 
 with test_tabs
 
 // Returns the reason that the form gave.
 fn refused(tab: BrowserTab, component: Str, part: Str, new_name: Str) -> Text {
-  saved = tab.stored(:unsent, "family")
+  saved = saved_work(tab)
   enter_rename(tab, component, part, new_name)
   expect tab.count(css(".outcome p")) == 0
   tab.click("Save")
   reason = refusal(tab)
   expect reason != "" and tab.count(css("dialog.confirm")) == 0
-  expect tab.stored(:unsent, "family") == saved
+  expect saved_work(tab) == saved
   tab.click("Cancel")
   reason
 }

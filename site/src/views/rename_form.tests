@@ -2,15 +2,14 @@ import test_tabs { BrowserTab, css, role }
 import ../rules/family_file
 import ../rules/fixtures { family_of, lamp, pass, safety }
 import ./helpers {
-  enter_rename, first_seven, open_screen, open_with_sources, refusal, rename, rows, supported,
+  enter_rename, first_seven, open_screen, open_with_sources, refusal, rename, rows, saved_work,
+  six_without_a_100, store_work, supported,
 }
 
 with test_tabs
 
-fn saved_work(tab: BrowserTab) -> Text { tab.stored(:unsent, "family") else "" }
-
 fn times_saved(tab: BrowserTab, part: Str) -> Int {
-  saved_work(tab).split_text("\"{part}\"").list().size - 1
+  (saved_work(tab) else "").split_text("\"{part}\"").list().size - 1
 }
 
 fn plan(tab: BrowserTab) -> Text {
@@ -107,8 +106,7 @@ test "a rename reaches a part beside a second source, another spelling and a wit
   tab.click("Edit SAF-104")
   tab.click("This report has been withdrawn")
   tab.click("Save")
-  the_six = "A-101 A-110 A-111 A-200 A-201 A-210"
-  expect supported(tab) == the_six and plan(tab) == "10 retests would close 16 gaps"
+  expect supported(tab) == six_without_a_100 and plan(tab) == "10 retests would close 16 gaps"
 
   expect rename(tab, "Power supply", "PS-12", "PS-12E") == "It's in 5 models and 11 reports."
   expect tab.is_visible("Power supply of A-100: PS-12E, PS-15")
@@ -117,7 +115,7 @@ test "a rename reaches a part beside a second source, another spelling and a wit
   expect tab.is_visible("A-100, Immunity: 1 of 2 builds")
   expect report_row(tab, "SAF-104").contains("| Withdrawn |")
   expect part_in_report(tab, "SAF-104", "Power supply") == "PS-12E"
-  expect supported(tab) == the_six and plan(tab) == "10 retests would close 16 gaps"
+  expect supported(tab) == six_without_a_100 and plan(tab) == "10 retests would close 16 gaps"
 }
 
 test "a blank and “tbd” are refused, but a change of case is saved" {
@@ -125,10 +123,9 @@ test "a blank and “tbd” are refused, but a change of case is saved" {
   for new_name in ["", "tbd"] {
     enter_rename(tab, "Diffuser", "Opal", new_name)
     tab.click("Save")
-    expect tab.texts(css("form [role=alert]"))
-      == ["Give the part's new name. A blank, “TBD” or the like isn't one."]
+    expect refusal(tab) == "Give the part's new name. A blank, “TBD” or the like isn't one."
     tab.click("Cancel")
-    expect tab.is_disabled("Undo") and saved_work(tab) == ""
+    expect tab.is_disabled("Undo") and saved_work(tab) is none
   }
 
   expect rename(tab, "Diffuser", "Opal", "OPAL") == "It's in 11 models and 19 reports."
@@ -159,8 +156,8 @@ test "the failed lens can't take a good one's name, even as of a day when nothin
   tab.press("enter")
   enter_rename(tab, "Diffuser", "Clear", "opal")
   tab.click("Save")
-  expect tab.has_text(css("form [role=alert]"), "take A-110, A-111 and A-210 off the declaration")
-  expect saved_work(tab) == ""
+  expect refusal(tab).contains("take A-110, A-111 and A-210 off the declaration")
+  expect saved_work(tab) is none
 }
 
 test "a model's part can't take the name of its second source" {
@@ -184,7 +181,7 @@ test "a rename reaches what another tab has entered since its form was opened" {
 
   // This form still has the old name, and mustn't bring it back.
   second.click("Save")
-  expect second.has_text(css("form [role=alert]"), "Another tab has changed")
+  expect refusal(second).contains("Another tab has changed")
   expect times_saved(second, "DB-200") == 17 and times_saved(second, "Dimmer D2") == 0
 }
 
@@ -192,7 +189,7 @@ test "a rename is offered once any model or report has a part" {
   part = each("12 W", "TBD")
   tab = open_screen("Models")
   family = family_of([], [pass("R", safety, lamp("A", "", part))])
-  tab.store(:unsent, "family", family_file.write(family))
+  store_work(tab, family_file.write(family))
   if part == "TBD" {
     expect not tab.is_visible("Rename a part")
   } else {

@@ -5,7 +5,10 @@ import ../rules/example
 import ../rules/family { Report, ReportId }
 import ../rules/family_file
 import ../rules/fixtures { january }
-import ./helpers { add_sources, enter_immunity, first_seven, open_screen, refusal, rows, supported }
+import ./helpers {
+  add_sources, enter_immunity, first_seven, last_three, open_screen, refusal, rows, saved_work,
+  supported,
+}
 
 with test_tabs
 
@@ -37,17 +40,16 @@ test "one number is saved for each of two supplies, but not again for either or 
   tab.reload()
   expect tab.is_visible("A-100, Immunity: 3 of 3 builds")
 
-  saved = tab.stored(:unsent, "family")
+  saved = saved_work(tab)
   tab.click("Reports")
   for supply in ["PS-16", ""] {
     enter_n1(tab, supply)
     tab.click("Save")
-    expect tab.texts(css("form [role=alert]"))
-      == ["N1 is already entered for this test and sample."]
+    expect refusal(tab) == "N1 is already entered for this test and sample."
     tab.click("Cancel")
   }
 
-  expect tab.stored(:unsent, "family") == saved
+  expect saved_work(tab) == saved
 }
 
 test "the annex prints the number for each build, and a warning of expiry names it once" {
@@ -111,7 +113,7 @@ test "a report isn't saved again with another dash or an invisible character" {
   }
 
   withdraw(tab, "IMM-301")
-  expect supported(tab) == "A-200 A-201 A-210"
+  expect supported(tab) == last_three
 }
 
 test "older work with such a repeat opens, and either entry can be withdrawn or removed" {
@@ -132,5 +134,5 @@ test "older work with such a repeat opens, and either entry can be withdrawn or 
   tab.click("Edit {second}")
   tab.click("Remove")
   tab.click("Yes, remove it")
-  expect rows(tab).size == 20 and supported(tab) == "A-200 A-201 A-210"
+  expect rows(tab).size == 20 and supported(tab) == last_three
 }

@@ -1,5 +1,5 @@
 import test_tabs { css }
-import ./helpers { first_seven, open_screen, refusal, rename, supported }
+import ./helpers { first_four, first_seven, last_three, open_screen, refusal, rename, supported }
 
 with test_tabs
 
@@ -16,7 +16,7 @@ test "a new power supply's cost in models and retests shows before it's saved" {
   expect tab.texts(css(".outcome p"))
     == ["This takes off the declaration: A-100, A-101, A-110, A-111"]
   tab.click("Save")
-  expect supported(tab) == "A-200 A-201 A-210"
+  expect supported(tab) == last_three
 }
 
 test "a new finish costs nothing" {
@@ -43,5 +43,5 @@ test "a part that another tab has renamed isn't replaced, and Save says so" {
 
   first.type("Old part", "DB-200")
   first.click("Save")
-  expect first.count(css("dialog")) == 0 and supported(second) == "A-100 A-101 A-110 A-111"
+  expect first.count(css("dialog")) == 0 and supported(second) == first_four
 }

@@ -1,6 +1,9 @@
 import test_tabs { BrowserTab, css, role }
 import ../rules/family_file
-import ./helpers { first_seven, give_result, open_screen, open_with_sources, question, supported }
+import ./helpers {
+  first_four, first_seven, give_result, open_screen, open_with_sources, question, refusal,
+  saved_work, supported,
+}
 
 with test_tabs
 
@@ -131,11 +134,11 @@ test "a pass whose date was overlooked isn't saved as today's" {
   tab.type("Report number", "N1")
   expect tab.count(css(".outcome p")) == 0
   tab.click("Save")
-  expect tab.texts(css("form [role=alert]")) == ["Give the report's result and issue date."]
+  expect refusal(tab) == "Give the report's result and issue date."
 
   tab.type("Result", "Passed")
   tab.click("Save")
-  expect tab.texts(css("form [role=alert]")) == ["Give the report's issue date."]
+  expect refusal(tab) == "Give the report's issue date."
 
   (issued, declared) = each(("2020-02-02", first_seven), ("2027-03-01", "{first_seven} A-220"))
   tab.type("Issued on", issued)
@@ -168,12 +171,12 @@ test "however a report is begun, it counts only once she has given its result an
   tab.type("Model tested", "A-220")
   tab.press("tab")
   tab.click("Save")
-  expect tab.texts(css("form [role=alert]")) == [second.2]
-  expect tab.count(css(".outcome p")) == 0 and tab.stored(:unsent, "family") is none
+  expect refusal(tab) == second.2
+  expect tab.count(css(".outcome p")) == 0 and saved_work(tab) is none
 
   tab.type(second.0, second.1)
   tab.click("Save")
-  saved = family_file.read(tab.stored(:unsent, "family") else "").reports.last()
+  saved = family_file.read(saved_work(tab) else "").reports.last()
   expect saved is some(report) and report.outcome == :passed and "{report.issued}" == date.1
 }
 
@@ -184,7 +187,7 @@ test "a saved report keeps its result and its date, and can't be saved without t
   tab.type("Result", "Choose…")
   tab.type("Issued on", "")
   tab.click("Save")
-  expect tab.texts(css("form [role=alert]")) == ["Give the report's result and issue date."]
+  expect refusal(tab) == "Give the report's result and issue date."
 }
 
 test "a failure on a mistyped supply is asked about, and can then be corrected" {
@@ -198,7 +201,7 @@ test "a failure on a mistyped supply is asked about, and can then be corrected" 
   expect question(tab).starts_with("Power supply is “PS-81” in the report, but “PS-18” in A-200.")
 
   tab.click("Keep editing")
-  expect tab.stored(:unsent, "family") is none
+  expect saved_work(tab) is none
   expect ["Report number", "Result", "Issued on", "Model tested", "Power supply"].map(
     label => tab.value(role(:field, label))
   ) == ["N1", "failed", "2027-03-01", "A-200", "PS-81"]
@@ -207,7 +210,7 @@ test "a failure on a mistyped supply is asked about, and can then be corrected" 
   tab.type(role(:field, "Finish"), "Red")
   tab.press("tab")
   tab.click("Save")
-  expect tab.count(css("dialog")) == 0 and supported(tab) == "A-100 A-101 A-110 A-111"
+  expect tab.count(css("dialog")) == 0 and supported(tab) == first_four
 }
 
 test "a saved report is asked about when its model is changed, but not its laboratory" {
@@ -227,7 +230,7 @@ test "a saved report is asked about when its model is changed, but not its labor
   tab.type("Laboratory", "Other lab")
   tab.click("Save")
   expect tab.count(css("dialog")) == 0
-  expect (tab.stored(:unsent, "family") else "").contains("Other lab")
+  expect (saved_work(tab) else "").contains("Other lab")
 }
 
 // SAF-103 has the supply that A-300 had before, so any edit of it leaves that part different.
@@ -254,7 +257,7 @@ test "an edit of a report's test, model or parts asks about just the relevant pa
   tab.click("Save")
   components = ["Power supply", "LED module", "Control board", "Diffuser", "Housing", "Finish"]
   expect components.filter(name => question(tab).contains("{name} is “")).join(", ") == chosen.asked
-  expect (tab.stored(:unsent, "family") is none) == (chosen.asked != "")
+  expect (saved_work(tab) is none) == (chosen.asked != "")
 }
 
 test "a yes is only for the parts that were asked about, if another tab changes the model" {
@@ -266,12 +269,12 @@ test "a yes is only for the parts that were asked about, if another tab changes 
   second.click("Edit A-300")
   second.type(role(:field, "Housing"), "Brass")
   second.press("enter")
-  saved = second.stored(:unsent, "family")
+  saved = saved_work(second)
   first.click("Save as entered")
   expect question(first).contains("Housing is “Steel” in the report, but “Brass” in A-300.")
-  expect second.stored(:unsent, "family") == saved
+  expect saved_work(second) == saved
   first.click("Save as entered")
-  expect first.count(css("dialog")) == 0 and second.stored(:unsent, "family") != saved
+  expect first.count(css("dialog")) == 0 and saved_work(second) != saved
 }
 
 test "pressing Enter twice, or Escape, doesn't accept the question" {
@@ -281,7 +284,7 @@ test "pressing Enter twice, or Escape, doesn't accept the question" {
   expect question(tab) != ""
   tab.press(each("enter", "escape"))
   expect question(tab) == "" and optics(tab) == "5000 K/Frosted"
-  expect tab.stored(:unsent, "family") is none
+  expect saved_work(tab) is none
 }
 
 test "the form offers a model's several parts, and fills in none" {

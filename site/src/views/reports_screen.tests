@@ -1,5 +1,7 @@
 import test_tabs { css, open_tab, role }
-import ./helpers { first_seven, give_result, open_screen, open_with_sources, rows, supported }
+import ./helpers {
+  first_four, first_seven, give_result, open_screen, open_with_sources, rows, supported,
+}
 
 with test_tabs
 
@@ -89,7 +91,7 @@ test "a stray space doesn't hide a failure, and removing it removes no other rep
   tab.type("Report number", "F1")
   give_result(tab, "Failed")
   tab.click("Save")
-  expect supported(tab) == "A-100 A-101 A-110 A-111"
+  expect supported(tab) == first_four
 
   tab.click("Open F1")
   tab.click("Remove")
@@ -120,7 +122,7 @@ test "a failure that's entered on “ps-18” overturns the pass on “PS-18”"
   give_result(tab, "Failed")
   tab.click("Save")
   tab.click("Save as entered")
-  expect supported(tab) == "A-100 A-101 A-110 A-111"
+  expect supported(tab) == first_four
   expect tab.has_text(css(".ruling"), "F1 on A-200 failed on 2027-03-01.")
 }
 
@@ -132,7 +134,7 @@ test "a failure whose supply is “?” counts against every supply" {
   tab.type("Report number", "F1")
   give_result(tab, "Failed")
   tab.click("Save")
-  expect supported(tab) == "A-100 A-101 A-110 A-111"
+  expect supported(tab) == first_four
 }
 
 test "a report covers in part a model that has other builds, and its supply hasn't changed" {

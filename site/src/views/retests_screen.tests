@@ -1,5 +1,5 @@
 import test_tabs { css, open_tab }
-import ./helpers { open_with_sources, supported }
+import ./helpers { open_with_sources, six_without_a_100, supported }
 
 with test_tabs
 
@@ -44,7 +44,7 @@ test "each missing build has a retest that names its parts, though a gap is coun
 test "a second source that nobody knows yet gets no retest, and is asked for" {
   tab = open_with_sources("A-100", [("Diffuser", "TBD")])
   tab.click("Retests")
-  expect supported(tab) == "A-101 A-110 A-111 A-200 A-201 A-210"
+  expect supported(tab) == six_without_a_100
   expect tab.texts(css("h2")) == ["6 retests would close 12 gaps"]
   expect tab.texts(css(".blanks p"))
     == ["Eye safety: A build of A-100 has no part entered for Diffuser."]

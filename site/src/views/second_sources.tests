@@ -1,11 +1,10 @@
 // A second power supply, from its approval through its retests to a failure.
 import test_tabs { BrowserTab, css, role }
-import ./helpers { first_seven, open_screen, rows, supported }
+import ./helpers { first_seven, last_three, open_screen, rows, supported }
 
 with test_tabs
 
 const the_four = "A-100, A-101, A-110, A-111"
-const the_others = "A-200 A-201 A-210"
 
 fn propose_second_supply() -> BrowserTab {
   tab = open_screen("Models")
@@ -63,7 +62,7 @@ fn with_retests_passed() -> BrowserTab {
   tab = with_second_supply()
   tab.click("Retests")
   for i, test in ["Electrical safety", "Radio emissions", "Immunity"] {
-    expect supported(tab) == the_others
+    expect supported(tab) == last_three
     tab.click("Record result of {test} on A-100 with Power supply “PS-15”")
     expect tab.value(role(:field, "Power supply")) == "PS-15"
     save_report(tab, "N{i + 1}", "Passed", "2027-02-19")
@@ -104,14 +103,14 @@ test "a failure on one supply takes the four off, and a pass on the other brings
   set_time_limit(120s)
   tab = with_retests_passed()
   add_safety_report(tab, "PS-15", "F1", "Failed", "2027-02-24")
-  expect supported(tab) == the_others
+  expect supported(tab) == last_three
   tab.click("Retests")
   expect tab.texts(css(".covers")).filter(it => it.contains("A-1"))
     == ["Stands for A-100, A-101, A-110 and A-111"]
   add_safety_report(tab, "PS-12", "N4", "Passed", "2027-03-01")
-  expect supported(tab) == the_others
+  expect supported(tab) == last_three
   drop_second_supply(tab)
-  expect supported(tab) == "A-100 {the_others}"
+  expect supported(tab) == "A-100 {last_three}"
 }
 
 test "a failure whose supply is left blank counts against both" {
@@ -121,5 +120,5 @@ test "a failure whose supply is left blank counts against both" {
   tab.click("Coverage")
   expect tab.is_visible("A-100, Electrical safety: 0 of 2 builds, 2\u{a0}failed")
   drop_second_supply(tab)
-  expect supported(tab) == the_others
+  expect supported(tab) == last_three
 }

@@ -8,7 +8,7 @@ test "a new test is required of every model, and a half-filled one is refused" {
   tab.click("Add test")
   tab.type("Name", "Harmonics")
   tab.click("Save")
-  expect tab.texts(css("form [role=alert]")) == ["Give the standard for Harmonics."]
+  expect refusal(tab) == "Give the standard for Harmonics."
 
   tab.type("Standard and edition", "EN IEC 61000-3-2:2019")
   tab.click(role(:checkbox, "Power supply"))

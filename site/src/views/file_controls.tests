@@ -38,8 +38,7 @@ test "a family is built from nothing, up to its declaration" {
   tab.click("Motor affects Noise")
   tab.click("Coverage")
   tab.click("Record a result")
-  tab.type("Report number", "R1")
-  give_result(tab, "Passed")
+  give_result(tab, "R1", "Passed")
   tab.click("Save")
   tab.click("Declaration")
   expect tab.texts(css(".models b")) == ["F1"]

@@ -25,21 +25,43 @@ pub const last_three = "A-200 A-201 A-210"
 pub const first_seven = "{first_four} {last_three}"
 pub const six_without_a_100 = "A-101 A-110 A-111 {last_three}"
 
-// Gives the open report its result, and the day on which page tests run as its date.
-pub fn give_result(tab: BrowserTab, result: Str) {
+// The day on which page tests run.
+const today = "2027-03-01"
+
+// Gives the open report's form the three things that the page never fills in.
+pub fn give_result(tab: BrowserTab, number: Str, result: Str, issued: Str = today) {
+  tab.type("Report number", number)
   tab.type("Result", result)
-  tab.type("Issued on", "2027-03-01")
+  tab.type("Issued on", issued)
 }
 
-// Fills in a new report of Immunity, with the parts that the form gives it.
-pub fn enter_immunity(tab: BrowserTab, number: Str, result: Str, model: Str) {
+// Fills in a new report, with the parts that the form gives it, and doesn't save it.
+pub fn enter_report(
+  tab: BrowserTab,
+  number: Str,
+  result: Str,
+  test: Str,
+  model: Str,
+  issued: Str = today,
+) {
   tab.click(role(:tab, "Reports"))
   tab.click("Add report")
-  tab.type("Report number", number)
-  tab.type("Required test", "Immunity")
-  give_result(tab, result)
+  tab.type("Required test", test)
+  give_result(tab, number, result, issued)
   tab.type("Model tested", model)
   tab.press("tab")
+}
+
+// Tab closes the field's suggestions.
+pub fn type_part(tab: BrowserTab, component: Str, part: Str) {
+  tab.type(role(:field, component), part)
+  tab.press("tab")
+}
+
+// Saves the open form, and expects neither a refusal nor a question.
+pub fn save(tab: BrowserTab) {
+  tab.click("Save")
+  expect tab.count(css("dialog")) == 0
 }
 
 pub fn open_screen(title: Str) -> BrowserTab {
@@ -52,8 +74,7 @@ pub fn open_screen(title: Str) -> BrowserTab {
 pub fn add_sources(tab: BrowserTab, component: Str, parts: [Str]) {
   for i, part in parts {
     tab.click("Add a source for {component}")
-    tab.type(role(:field, "{component}, source {i + 2}"), part)
-    tab.press("tab")
+    type_part(tab, "{component}, source {i + 2}", part)
   }
 }
 
@@ -78,7 +99,6 @@ pub fn enter_rename(tab: BrowserTab, component: Str, part: Str, new_name: Str) {
 pub fn rename(tab: BrowserTab, component: Str, part: Str, new_name: Str) -> Text {
   enter_rename(tab, component, part, new_name)
   reach = tab.texts(css(".reach")).join("")
-  tab.click("Save")
-  expect tab.count(css("dialog")) == 0
+  save(tab)
   reach
 }

@@ -1,5 +1,5 @@
 import test_tabs { css, open_tab }
-import ./helpers { enter_immunity, open_with_sources }
+import ./helpers { enter_report, open_with_sources }
 
 with test_tabs
 
@@ -65,7 +65,7 @@ test "a pass isn't called overturned by a failure on another diffuser" {
 test "a failure overturns the pass on its own parts, and none of the test's others" {
   set_time_limit(120s)
   tab = open_tab("/")
-  enter_immunity(tab, "F1", "Failed", "A-200")
+  enter_report(tab, "F1", "Failed", "Immunity", "A-200")
   tab.click("Save")
   tab.click("Coverage")
   tab.click("A-200, Immunity: Failed")

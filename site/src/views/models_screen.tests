@@ -1,7 +1,7 @@
 import test_tabs { css, open_tab, role }
 import ./helpers {
   add_sources, first_seven, open_screen, question, refusal, rows, saved_work, six_without_a_100,
-  supported,
+  supported, type_part,
 }
 
 with test_tabs
@@ -138,8 +138,7 @@ test "a no-break space or hyphen in a part costs no retest, and is replaced with
 test "a missing space or another case still makes another part" {
   tab = open_screen("Models")
   tab.click("Edit A-101")
-  tab.type(role(:field, "LED module"), each("3000K", "3000 k"))
-  tab.press("tab")
+  type_part(tab, "LED module", each("3000K", "3000 k"))
   tab.click("Save")
   expect supported(tab) == "A-100 A-110 A-111 A-200 A-201 A-210"
 }
@@ -151,8 +150,7 @@ test "two diffusers that nobody knows yet aren't identical, though two that are 
   for (screen, name) in [("Models", "A-100"), ("Models", "A-101"), ("Reports", "EYE-401")] {
     tab.click(role(:tab, screen))
     tab.click("Edit {name}")
-    tab.type(role(:field, "Diffuser"), part)
-    tab.press("tab")
+    type_part(tab, "Diffuser", part)
     tab.click("Save")
     tab.click("Edit {name}")
     expect tab.value(role(:field, "Diffuser")) == part

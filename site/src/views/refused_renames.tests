@@ -1,8 +1,8 @@
 // Renames that would declare lamps which failed, or were never tested.
-import test_tabs { BrowserTab, css, role }
+import test_tabs { BrowserTab, css, open_tab }
 import ./helpers {
-  enter_immunity, enter_rename, first_four, first_seven, open_screen, refusal, rename, saved_work,
-  supported,
+  enter_rename, enter_report, first_four, first_seven, open_screen, refusal, rename, saved_work,
+  supported, type_part,
 }
 
 with test_tabs
@@ -20,15 +20,11 @@ fn refused(tab: BrowserTab, component: Str, part: Str, new_name: Str) -> Text {
   reason
 }
 
-// The supply isn't spelled as the model's is, so the page asks about it.
-fn with_failure(model: Str, supply: Str) -> BrowserTab {
-  tab = open_screen("Reports")
-  enter_immunity(tab, "F1", "Failed", model)
-  tab.type(role(:field, "Power supply"), supply)
-  tab.press("tab")
+// The open report's supply isn't spelled as its model's is, so the page asks about it.
+fn save_with_supply(tab: BrowserTab, supply: Str) {
+  type_part(tab, "Power supply", supply)
   tab.click("Save")
   tab.click("Save as entered")
-  tab
 }
 
 test "a part can't take another's name, and the refusal says where to mend a slip" {
@@ -47,7 +43,9 @@ test "a part can't take another's name, and the refusal says where to mend a sli
 
 test "a rename can't part a failure from the models, until its own form has their spelling" {
   set_time_limit(120s)
-  tab = with_failure("A-200", "ps 18")
+  tab = open_tab("/")
+  enter_report(tab, "F1", "Failed", "Immunity", "A-200")
+  save_with_supply(tab, "ps 18")
   for part in ["PS-18", "ps 18"] {
     expect refused(tab, "Power supply", part, "PS-18E").contains("F1")
     expect supported(tab) == first_four
@@ -55,8 +53,7 @@ test "a rename can't part a failure from the models, until its own form has thei
 
   tab.click("Reports")
   tab.click("Edit F1")
-  tab.type(role(:field, "Power supply"), "PS-18")
-  tab.press("tab")
+  type_part(tab, "Power supply", "PS-18")
   tab.click("Save")
   expect rename(tab, "Power supply", "PS-18", "PS-18E") == "It's in 4 models and 7 reports."
   expect supported(tab) == first_four
@@ -64,7 +61,9 @@ test "a rename can't part a failure from the models, until its own form has thei
 
 test "a rename can't part a failure from the pass that it overturned, after Replace a part" {
   set_time_limit(120s)
-  tab = with_failure("A-200", "ps 18")
+  tab = open_tab("/")
+  enter_report(tab, "F1", "Failed", "Immunity", "A-200")
+  save_with_supply(tab, "ps 18")
   tab.click("Models")
   tab.click("Replace a part")
   tab.type("Old part", "PS-18")
@@ -80,7 +79,9 @@ test "a rename can't part a failure from the pass that it overturned, after Repl
 
 test "a failure on parts that no model has holds up a rename until it's withdrawn" {
   set_time_limit(120s)
-  tab = with_failure("A-300", "PS-30 Rev A")
+  tab = open_tab("/")
+  enter_report(tab, "F1", "Failed", "Immunity", "A-300")
+  save_with_supply(tab, "PS-30 Rev A")
   expect refused(tab, "Power supply", "PS-30 rev A", "PS-30/1").contains("F1")
   expect supported(tab) == first_seven
 

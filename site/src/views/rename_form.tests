@@ -3,7 +3,7 @@ import ../rules/family_file
 import ../rules/fixtures { family_of, lamp, pass, safety }
 import ./helpers {
   enter_rename, first_seven, open_screen, open_with_sources, refusal, rename, rows, saved_work,
-  six_without_a_100, store_work, supported,
+  six_without_a_100, store_work, supported, type_part,
 }
 
 with test_tabs
@@ -74,8 +74,7 @@ test "one Undo takes back the whole rename, which outlasts Redo and a reload" {
 test "a failure is renamed too, but not another component's part of the same name" {
   tab = open_screen("Models")
   tab.click("Edit A-100")
-  tab.type(role(:field, "Finish"), "Clear")
-  tab.press("tab")
+  type_part(tab, "Finish", "Clear")
   tab.click("Save")
   expect rename(tab, "Diffuser", "Clear", "Lens C1") == "It's in 1 model and 1 report."
   expect tab.is_visible("Finish of A-100: Clear") and tab.is_visible("Diffuser of A-220: Lens C1")
@@ -98,8 +97,7 @@ test "a rename reaches a part beside a second source, another spelling and a wit
   set_time_limit(120s)
   tab = open_with_sources("A-100", [("Power supply", "PS-15")])
   tab.click("Edit A-101")
-  tab.type(role(:field, "Power supply"), "PS\u{2011}12")
-  tab.press("tab")
+  type_part(tab, "Power supply", "PS\u{2011}12")
   tab.click("Save")
   expect tab.is_visible("Power supply of A-101: PS\u{2011}12")
   tab.click("Reports")

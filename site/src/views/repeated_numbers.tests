@@ -6,7 +6,7 @@ import ../rules/family { Report, ReportId }
 import ../rules/family_file
 import ../rules/fixtures { january }
 import ./helpers {
-  add_sources, enter_immunity, first_seven, last_three, open_screen, refusal, rows, saved_work,
+  add_sources, enter_report, first_seven, last_three, open_screen, refusal, rows, save, saved_work,
   supported,
 }
 
@@ -21,18 +21,13 @@ fn with_three_supplies() -> BrowserTab {
   tab
 }
 
-fn enter_n1(tab: BrowserTab, supply: Str, number: Str = "N1") {
-  enter_immunity(tab, number, "Passed", "A-100")
-  if supply != "" { tab.click("Power supply was {supply}") }
-}
-
 test "one number is saved for each of two supplies, but not again for either or for a blank" {
   set_time_limit(120s)
   tab = with_three_supplies()
   for supply in ["PS-15", "PS-16"] {
-    enter_n1(tab, supply)
-    tab.click("Save")
-    expect tab.count(css("dialog")) == 0
+    enter_report(tab, "N1", "Passed", "Immunity", "A-100")
+    tab.click("Power supply was {supply}")
+    save(tab)
   }
 
   tab.click("Coverage")
@@ -43,7 +38,8 @@ test "one number is saved for each of two supplies, but not again for either or 
   saved = saved_work(tab)
   tab.click("Reports")
   for supply in ["PS-16", ""] {
-    enter_n1(tab, supply)
+    enter_report(tab, "N1", "Passed", "Immunity", "A-100")
+    if supply != "" { tab.click("Power supply was {supply}") }
     tab.click("Save")
     expect refusal(tab) == "N1 is already entered for this test and sample."
     tab.click("Cancel")
@@ -59,7 +55,8 @@ test "the annex prints the number for each build, and a warning of expiry names 
   for test in ["Electrical safety", "Radio emissions"] { tab.click("Power supply affects {test}") }
   tab.click("Reports")
   for supply in ["PS-15", "PS-16"] {
-    enter_n1(tab, supply)
+    enter_report(tab, "N1", "Passed", "Immunity", "A-100")
+    tab.click("Power supply was {supply}")
     tab.type("Valid until (optional)", "2027-03-31")
     tab.click("Save")
   }
@@ -80,7 +77,8 @@ test "a warning of expiry names a number once, whatever its case" {
   tab.click("Tests")
   for test in ["Electrical safety", "Radio emissions"] { tab.click("Power supply affects {test}") }
   for (supply, number) in [("PS-15", "N1"), ("PS-16", "n1")] {
-    enter_n1(tab, supply, number)
+    enter_report(tab, number, "Passed", "Immunity", "A-100")
+    tab.click("Power supply was {supply}")
     tab.type("Valid until (optional)", "2027-03-31")
     tab.click("Save")
   }
@@ -94,8 +92,7 @@ const copied_number = "IMM\u{2011}301"
 fn withdraw(tab: BrowserTab, number: Str) {
   tab.click("Edit {number}")
   tab.click("This report has been withdrawn")
-  tab.click("Save")
-  expect tab.count(css("dialog")) == 0
+  save(tab)
 }
 
 test "a report isn't saved again with another dash or an invisible character" {
@@ -106,7 +103,7 @@ test "a report isn't saved again with another dash or an invisible character" {
     ("IMM-301\u{200b}", "A-100"),
     ("IMM-301", "A\u{2013}100"),
   ] {
-    enter_immunity(tab, number, "Passed", model)
+    enter_report(tab, number, "Passed", "Immunity", model)
     tab.click("Save")
     expect refusal(tab).ends_with(" is already entered for this test and sample.")
     tab.click("Cancel")

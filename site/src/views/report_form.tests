@@ -1,8 +1,8 @@
 import test_tabs { BrowserTab, css, role }
 import ../rules/family_file
 import ./helpers {
-  first_four, first_seven, give_result, open_screen, open_with_sources, question, refusal,
-  saved_work, supported,
+  first_four, first_seven, give_result, open_screen, open_with_sources, question, refusal, save,
+  saved_work, supported, type_part,
 }
 
 with test_tabs
@@ -11,8 +11,7 @@ with test_tabs
 fn record_eye_safety() -> BrowserTab {
   tab = open_screen("Retests")
   tab.click("Record result of Eye safety on A-220")
-  tab.type("Report number", "N1")
-  give_result(tab, "Passed")
+  give_result(tab, "N1", "Passed")
   tab
 }
 
@@ -195,8 +194,7 @@ test "a failure on a mistyped supply is asked about, and can then be corrected" 
   tab.click("Add report")
   tab.type("Model tested", "A-200")
   tab.type(role(:field, "Power supply"), "PS-81")
-  tab.type("Report number", "N1")
-  give_result(tab, "Failed")
+  give_result(tab, "N1", "Failed")
   tab.click("Save")
   expect question(tab).starts_with("Power supply is “PS-81” in the report, but “PS-18” in A-200.")
 
@@ -207,8 +205,7 @@ test "a failure on a mistyped supply is asked about, and can then be corrected" 
   ) == ["N1", "failed", "2027-03-01", "A-200", "PS-81"]
 
   tab.type(role(:field, "Power supply"), "PS-18")
-  tab.type(role(:field, "Finish"), "Red")
-  tab.press("tab")
+  type_part(tab, "Finish", "Red")
   tab.click("Save")
   expect tab.count(css("dialog")) == 0 and supported(tab) == first_four
 }
@@ -228,8 +225,7 @@ test "a saved report is asked about when its model is changed, but not its labor
 
   tab.click("Edit SAF-103")
   tab.type("Laboratory", "Other lab")
-  tab.click("Save")
-  expect tab.count(css("dialog")) == 0
+  save(tab)
   expect (saved_work(tab) else "").contains("Other lab")
 }
 
@@ -263,8 +259,7 @@ test "an edit of a report's test, model or parts asks about just the relevant pa
 test "a yes is only for the parts that were asked about, if another tab changes the model" {
   (first, second) = (open_screen("Reports"), open_screen("Models"))
   first.click("Edit SAF-103")
-  first.type(role(:field, "Finish"), "Red")
-  first.press("tab")
+  type_part(first, "Finish", "Red")
   first.click("Save")
   second.click("Edit A-300")
   second.type(role(:field, "Housing"), "Brass")
@@ -299,8 +294,7 @@ test "the form offers a model's several parts, and fills in none" {
 
   tab.click("Power supply was PS-15")
   expect not tab.is_visible("Use the parts that A-100 has now")
-  tab.type(role(:field, "Finish"), "Red")
-  tab.press("tab")
+  type_part(tab, "Finish", "Red")
   tab.click("Use the parts that A-100 has now")
   expect ["Power supply", "Finish"].map(it => tab.value(role(:field, it))) == ["PS-15", "White"]
 }

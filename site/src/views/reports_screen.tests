@@ -22,8 +22,7 @@ test "passing the six retests supports the whole family, as the plan promised" {
   tab = open_screen("Retests")
   for i, promised in [8, 8, 9, 9, 9, 12] {
     tab.click(css(".plan li:first-child button"))
-    tab.type("Report number", "N{i}")
-    give_result(tab, "Passed")
+    give_result(tab, "N{i}", "Passed")
     tab.click("Save")
     expect tab.count(css(".lit")) == promised
   }
@@ -34,10 +33,9 @@ test "passing the six retests supports the whole family, as the plan promised" {
 test "a new failure takes off every model with those parts, until it's withdrawn" {
   tab = open_screen("Reports")
   tab.click("Add report")
-  tab.type("Report number", "F1")
   tab.type("Required test", "Flicker")
   expect tab.value("Standard it was tested to") == "IEC TR 61547-1:2020"
-  give_result(tab, "Failed")
+  give_result(tab, "F1", "Failed")
   tab.type("Model tested", "111")
   tab.click(role(:option, "A-111"))
   tab.click("Save")
@@ -68,7 +66,7 @@ test "picking a model never overwrites parts that were typed or saved" {
 test "a report with a mistake stays in its form, and one that's abandoned leaves nothing" {
   tab = open_tab("/")
   tab.click("Record a result")
-  give_result(tab, "Passed")
+  give_result(tab, "", "Passed")
   tab.click("Save")
   expect tab.is_visible("Give the report's number.")
   tab.type("Report number", "N1")
@@ -88,8 +86,7 @@ test "a stray space doesn't hide a failure, and removing it removes no other rep
   tab.click("A-200, Immunity: Tested")
   tab.click("Record a result")
   tab.type(role(:field, "Power supply"), "PS-18 ")
-  tab.type("Report number", "F1")
-  give_result(tab, "Failed")
+  give_result(tab, "F1", "Failed")
   tab.click("Save")
   expect supported(tab) == first_four
 
@@ -104,8 +101,7 @@ test "a stray space doesn't hide a failure, and removing it removes no other rep
 test "a report isn't saved if another tab has removed its test meanwhile" {
   (first, second) = (open_tab("/"), open_screen("Tests"))
   first.click("Record a result")
-  first.type("Report number", "N1")
-  give_result(first, "Passed")
+  give_result(first, "N1", "Passed")
   second.click("Edit Electrical safety")
   second.click("Remove")
   second.click("Yes, remove it")
@@ -118,8 +114,7 @@ test "a failure that's entered on “ps-18” overturns the pass on “PS-18”"
   tab.click("A-200, Immunity: Tested")
   tab.click("Record a result")
   tab.type(role(:field, "Power supply"), "ps-18")
-  tab.type("Report number", "F1")
-  give_result(tab, "Failed")
+  give_result(tab, "F1", "Failed")
   tab.click("Save")
   tab.click("Save as entered")
   expect supported(tab) == first_four
@@ -131,8 +126,7 @@ test "a failure whose supply is “?” counts against every supply" {
   tab.click("A-200, Electrical safety: Tested")
   tab.click("Record a result")
   tab.type(role(:field, "Power supply"), "?")
-  tab.type("Report number", "F1")
-  give_result(tab, "Failed")
+  give_result(tab, "F1", "Failed")
   tab.click("Save")
   expect supported(tab) == first_four
 }

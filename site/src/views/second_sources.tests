@@ -1,6 +1,8 @@
 // A second power supply, from its approval through its retests to a failure.
 import test_tabs { BrowserTab, css, role }
-import ./helpers { first_seven, last_three, open_screen, rows, supported }
+import ./helpers {
+  enter_report, first_seven, give_result, last_three, open_screen, rows, save, supported,
+}
 
 with test_tabs
 
@@ -50,14 +52,6 @@ test "a second supply's cost shows before it's saved, and then on each screen" {
   expect tab.is_visible("Power supply of A-100: PS-12, PS-16")
 }
 
-fn save_report(tab: BrowserTab, number: Str, result: Str, issued: Str) {
-  tab.type("Report number", number)
-  tab.type("Result", result)
-  tab.type("Issued on", issued)
-  tab.click("Save")
-  expect tab.count(css("dialog")) == 0
-}
-
 fn with_retests_passed() -> BrowserTab {
   tab = with_second_supply()
   tab.click("Retests")
@@ -65,7 +59,8 @@ fn with_retests_passed() -> BrowserTab {
     expect supported(tab) == last_three
     tab.click("Record result of {test} on A-100 with Power supply “PS-15”")
     expect tab.value(role(:field, "Power supply")) == "PS-15"
-    save_report(tab, "N{i + 1}", "Passed", "2027-02-19")
+    give_result(tab, "N{i + 1}", "Passed", issued: "2027-02-19")
+    save(tab)
   }
 
   tab
@@ -82,15 +77,6 @@ test "the four come back with the third retest, and the annex cites a report for
   ]
 }
 
-fn add_safety_report(tab: BrowserTab, supply: Str, number: Str, result: Str, issued: Str) {
-  tab.click("Reports")
-  tab.click("Add report")
-  tab.type("Model tested", "A-100")
-  tab.press("tab")
-  if supply != "" { tab.click("Power supply was {supply}") }
-  save_report(tab, number, result, issued)
-}
-
 fn drop_second_supply(tab: BrowserTab) {
   tab.click("Models")
   tab.click("Edit A-100")
@@ -102,12 +88,16 @@ fn drop_second_supply(tab: BrowserTab) {
 test "a failure on one supply takes the four off, and a pass on the other brings none back" {
   set_time_limit(120s)
   tab = with_retests_passed()
-  add_safety_report(tab, "PS-15", "F1", "Failed", "2027-02-24")
+  enter_report(tab, "F1", "Failed", "Electrical safety", "A-100", issued: "2027-02-24")
+  tab.click("Power supply was PS-15")
+  save(tab)
   expect supported(tab) == last_three
   tab.click("Retests")
   expect tab.texts(css(".covers")).filter(it => it.contains("A-1"))
     == ["Stands for A-100, A-101, A-110 and A-111"]
-  add_safety_report(tab, "PS-12", "N4", "Passed", "2027-03-01")
+  enter_report(tab, "N4", "Passed", "Electrical safety", "A-100")
+  tab.click("Power supply was PS-12")
+  save(tab)
   expect supported(tab) == last_three
   drop_second_supply(tab)
   expect supported(tab) == "A-100 {last_three}"
@@ -116,7 +106,8 @@ test "a failure on one supply takes the four off, and a pass on the other brings
 test "a failure whose supply is left blank counts against both" {
   set_time_limit(120s)
   tab = with_retests_passed()
-  add_safety_report(tab, "", "F1", "Failed", "2027-02-24")
+  enter_report(tab, "F1", "Failed", "Electrical safety", "A-100", issued: "2027-02-24")
+  save(tab)
   tab.click("Coverage")
   expect tab.is_visible("A-100, Electrical safety: 0 of 2 builds, 2\u{a0}failed")
   drop_second_supply(tab)

@@ -1,9 +1,9 @@
-import test_tabs { BrowserTab, css, role }
+import test_tabs { BrowserTab, css, open_tab, role }
 import ../rules/family_file
 import ../rules/fixtures { family_of, lamp, pass, safety }
 import ./helpers {
-  enter_rename, first_seven, open_screen, open_with_sources, refusal, rename, rows, saved_work,
-  six_without_a_100, store_work, supported, type_part,
+  enter_rename, enter_report, first_four, first_seven, open_screen, open_with_sources, refusal,
+  rename, rows, saved_work, six_without_a_100, store_work, supported, type_part,
 }
 
 with test_tabs
@@ -116,20 +116,6 @@ test "a rename reaches a part beside a second source, another spelling and a wit
   expect supported(tab) == six_without_a_100 and plan(tab) == "10 retests would close 16 gaps"
 }
 
-test "a blank and “tbd” are refused, but a change of case is saved" {
-  tab = open_screen("Models")
-  for new_name in ["", "tbd"] {
-    enter_rename(tab, "Diffuser", "Opal", new_name)
-    tab.click("Save")
-    expect refusal(tab) == "Give the part's new name. A blank, “TBD” or the like isn't one."
-    tab.click("Cancel")
-    expect tab.is_disabled("Undo") and saved_work(tab) is none
-  }
-
-  expect rename(tab, "Diffuser", "Opal", "OPAL") == "It's in 11 models and 19 reports."
-  expect times_saved(tab, "OPAL") == 30 and supported(tab) == first_seven
-}
-
 test "the form says when to replace a part instead, and that still leaves the reports alone" {
   tab = open_screen("Models")
   tab.click("Rename a part")
@@ -146,24 +132,6 @@ test "the form says when to replace a part instead, and that still leaves the re
   expect tab.texts(css(".cost")) == ["11 retests would be needed, against 6 now."]
   tab.click("Save")
   expect part_in_report(tab, "SAF-102", "Control board") == "Dimmer D2"
-}
-
-test "the failed lens can't take a good one's name, even as of a day when nothing is declared" {
-  tab = open_screen("Models")
-  tab.type("As of", each("2027-03-01", "2020-01-01"))
-  tab.press("enter")
-  enter_rename(tab, "Diffuser", "Clear", "opal")
-  tab.click("Save")
-  expect refusal(tab).contains("take A-110, A-111 and A-210 off the declaration")
-  expect saved_work(tab) is none
-}
-
-test "a model's part can't take the name of its second source" {
-  tab = open_with_sources("A-200", [("Control board", "DB-200")])
-  enter_rename(tab, "Control board", "Dimmer D2", "DB-200")
-  tab.click("Save")
-  expect refusal(tab)
-    .starts_with("Another part is already named “DB-200”, in 1 model and 0 reports.")
 }
 
 test "a rename reaches what another tab has entered since its form was opened" {
@@ -194,4 +162,124 @@ test "a rename is offered once any model or report has a part" {
     tab.click("Rename a part")
     expect tab.texts(css("dialog option")) == ["LED", "12 W"]
   }
+}
+
+// The rest of this file is about the renames that are refused.
+
+// Returns the reason that the form gave.
+fn refused(tab: BrowserTab, component: Str, part: Str, new_name: Str) -> Text {
+  saved = saved_work(tab)
+  enter_rename(tab, component, part, new_name)
+  expect tab.count(css(".outcome p")) == 0
+  tab.click("Save")
+  reason = refusal(tab)
+  expect reason != "" and tab.count(css("dialog.confirm")) == 0
+  expect saved_work(tab) == saved
+  tab.click("Cancel")
+  reason
+}
+
+// The open report's supply isn't spelled as its model's is, so the page asks about it.
+fn save_with_supply(tab: BrowserTab, supply: Str) {
+  type_part(tab, "Power supply", supply)
+  tab.click("Save")
+  tab.click("Save as entered")
+}
+
+test "a blank and “tbd” are refused, but a change of case is saved" {
+  tab = open_screen("Models")
+  for new_name in ["", "tbd"] {
+    enter_rename(tab, "Diffuser", "Opal", new_name)
+    tab.click("Save")
+    expect refusal(tab) == "Give the part's new name. A blank, “TBD” or the like isn't one."
+    tab.click("Cancel")
+    expect tab.is_disabled("Undo") and saved_work(tab) is none
+  }
+
+  expect rename(tab, "Diffuser", "Opal", "OPAL") == "It's in 11 models and 19 reports."
+  expect times_saved(tab, "OPAL") == 30 and supported(tab) == first_seven
+}
+
+test "the failed lens can't take a good one's name, even as of a day when nothing is declared" {
+  tab = open_screen("Models")
+  tab.type("As of", each("2027-03-01", "2020-01-01"))
+  tab.press("enter")
+  enter_rename(tab, "Diffuser", "Clear", "opal")
+  tab.click("Save")
+  expect refusal(tab).contains("take A-110, A-111 and A-210 off the declaration")
+  expect saved_work(tab) is none
+}
+
+test "a model's part can't take the name of its second source" {
+  tab = open_with_sources("A-200", [("Control board", "DB-200")])
+  enter_rename(tab, "Control board", "Dimmer D2", "DB-200")
+  tab.click("Save")
+  expect refusal(tab)
+    .starts_with("Another part is already named “DB-200”, in 1 model and 0 reports.")
+}
+
+test "a part can't take another's name, and the refusal says where to mend a slip" {
+  set_time_limit(120s)
+  tab = open_screen("Models")
+  for (component, part, new_name) in [
+    ("Power supply", "PS-30 rev A", "PS-30 rev B"),
+    ("Power supply", "PS-30 rev B", "PS-30 rev A"),
+    ("Control board", "Sensor M1", "Switch S1"),
+  ] {
+    expect refused(tab, component, part, new_name).contains("that model's or report's own form")
+  }
+
+  expect supported(tab) == first_seven
+}
+
+test "a rename can't part a failure from the models, until its own form has their spelling" {
+  set_time_limit(120s)
+  tab = open_tab("/")
+  enter_report(tab, "F1", "Failed", "Immunity", "A-200")
+  save_with_supply(tab, "ps 18")
+  for part in ["PS-18", "ps 18"] {
+    expect refused(tab, "Power supply", part, "PS-18E").contains("F1")
+    expect supported(tab) == first_four
+  }
+
+  tab.click("Reports")
+  tab.click("Edit F1")
+  type_part(tab, "Power supply", "PS-18")
+  tab.click("Save")
+  expect rename(tab, "Power supply", "PS-18", "PS-18E") == "It's in 4 models and 7 reports."
+  expect supported(tab) == first_four
+}
+
+test "a rename can't part a failure from the pass that it overturned, after Replace a part" {
+  set_time_limit(120s)
+  tab = open_tab("/")
+  enter_report(tab, "F1", "Failed", "Immunity", "A-200")
+  save_with_supply(tab, "ps 18")
+  tab.click("Models")
+  tab.click("Replace a part")
+  tab.type("Old part", "PS-18")
+  tab.type("New part", "PS-18E")
+  tab.press("tab")
+  tab.click("Save")
+  for new_name in ["PS-18E", "PS-18X"] {
+    expect refused(tab, "Power supply", "PS-18", new_name).contains("F1")
+  }
+
+  expect supported(tab) == first_four
+}
+
+test "a failure on parts that no model has holds up a rename until it's withdrawn" {
+  set_time_limit(120s)
+  tab = open_tab("/")
+  enter_report(tab, "F1", "Failed", "Immunity", "A-300")
+  save_with_supply(tab, "PS-30 Rev A")
+  expect refused(tab, "Power supply", "PS-30 rev A", "PS-30/1").contains("F1")
+  expect supported(tab) == first_seven
+
+  tab.click("Reports")
+  tab.click("Edit F1")
+  tab.click("This report has been withdrawn")
+  tab.click("Save")
+  expect rename(tab, "Power supply", "PS-30 rev A", "PS-30/1") == "It's in 0 models and 3 reports."
+  expect supported(tab) == first_seven
 }

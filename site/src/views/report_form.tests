@@ -1,8 +1,8 @@
-import test_tabs { BrowserTab, css, role }
+import test_tabs { BrowserTab, css, open_tab, role }
 import ../rules/family_file
 import ./helpers {
-  first_four, first_seven, give_result, open_screen, open_with_sources, question, refusal, save,
-  saved_work, supported, type_part,
+  first_four, first_seven, give_result, open_screen, open_with_sources, question, refusal, rows,
+  save, saved_work, supported, type_part,
 }
 
 with test_tabs
@@ -45,6 +45,22 @@ test "typing one part doesn't hold the others back" {
   expect optics(tab) == "3000 K/Opal" and tab.value(role(:field, "Finish")) == "Unpainted"
   tab.click("Save")
   expect tab.is_enabled("Undo") and supported(tab) == first_seven
+}
+
+test "picking a model never overwrites parts that were typed or saved" {
+  tab = open_screen("Reports")
+  if each(true, false) {
+    tab.click("Edit SAF-103")
+  } else {
+    tab.click("Add report")
+    tab.type(role(:field, "Power supply"), "PS-30 rev A")
+  }
+
+  tab.type("Model tested", "301")
+  tab.click(role(:option, "A-301"))
+  expect tab.value(role(:field, "Power supply")) == "PS-30 rev A"
+  tab.click("Use the parts that A-301 has now")
+  expect tab.value(role(:field, "Power supply")) == "PS-30 rev B"
 }
 
 test "the parts that the button filled in follow the name too" {
@@ -189,9 +205,95 @@ test "a saved report keeps its result and its date, and can't be saved without t
   expect refusal(tab) == "Give the report's result and issue date."
 }
 
+test "a report with a mistake stays in its form, and one that's abandoned leaves nothing" {
+  tab = open_tab("/")
+  tab.click("Record a result")
+  give_result(tab, "", "Passed")
+  tab.click("Save")
+  expect tab.is_visible("Give the report's number.")
+  tab.type("Report number", "N1")
+  tab.type("Valid until (optional)", "2027-02-28")
+  tab.click("Save")
+  expect tab.is_visible("N1 can't expire before it's issued.")
+
+  tab.press("escape")
+  tab.click("Discard it")
+  expect tab.is_disabled("Undo")
+  tab.click("Record a result")
+  expect tab.value("Report number") == "" and tab.value("Model tested") == "A-300"
+}
+
+test "a report isn't saved if another tab has removed its test meanwhile" {
+  (first, second) = (open_tab("/"), open_screen("Tests"))
+  first.click("Record a result")
+  give_result(first, "N1", "Passed")
+  second.click("Edit Electrical safety")
+  second.click("Remove")
+  second.click("Yes, remove it")
+  first.click("Save")
+  expect first.is_visible("N1 is for a test that no longer exists.")
+}
+
+test "a new failure takes off every model with those parts, until it's withdrawn" {
+  tab = open_screen("Reports")
+  tab.click("Add report")
+  tab.type("Required test", "Flicker")
+  expect tab.value("Standard it was tested to") == "IEC TR 61547-1:2020"
+  give_result(tab, "F1", "Failed")
+  tab.type("Model tested", "111")
+  tab.click(role(:option, "A-111"))
+  tab.click("Save")
+  expect supported(tab) == "A-100 A-101 A-200 A-201 A-210"
+
+  tab.click("Edit F1")
+  tab.click("This report has been withdrawn")
+  tab.click("Save")
+  expect supported(tab) == first_seven
+}
+
+test "a stray space doesn't hide a failure, and removing it removes no other report" {
+  tab = open_tab("/")
+  tab.click("A-200, Immunity: Tested")
+  tab.click("Record a result")
+  tab.type(role(:field, "Power supply"), "PS-18 ")
+  give_result(tab, "F1", "Failed")
+  tab.click("Save")
+  expect supported(tab) == first_four
+
+  tab.click("Open F1")
+  tab.click("Remove")
+  tab.click("Yes, remove it")
+  expect supported(tab) == first_seven
+  tab.click("Reports")
+  expect rows(tab).size == 20
+}
+
+test "a failure that's entered on “ps-18” overturns the pass on “PS-18”" {
+  tab = open_tab("/")
+  tab.click("A-200, Immunity: Tested")
+  tab.click("Record a result")
+  tab.type(role(:field, "Power supply"), "ps-18")
+  give_result(tab, "F1", "Failed")
+  tab.click("Save")
+  tab.click("Save as entered")
+  expect supported(tab) == first_four
+  expect tab.has_text(css(".ruling"), "F1 on A-200 failed on 2027-03-01.")
+}
+
+test "a failure whose supply is “?” counts against every supply" {
+  tab = open_tab("/")
+  tab.click("A-200, Electrical safety: Tested")
+  tab.click("Record a result")
+  tab.type(role(:field, "Power supply"), "?")
+  give_result(tab, "F1", "Failed")
+  tab.click("Save")
+  expect supported(tab) == first_four
+}
+
 test "a failure on a mistyped supply is asked about, and can then be corrected" {
   tab = open_screen("Reports")
   tab.click("Add report")
+  expect tab.value("Required test") == "Electrical safety"
   tab.type("Model tested", "A-200")
   tab.type(role(:field, "Power supply"), "PS-81")
   give_result(tab, "N1", "Failed")

@@ -1,5 +1,5 @@
 import test_tabs { css, open_tab }
-import ./helpers { open_with_sources, six_without_a_100, supported }
+import ./helpers { give_result, open_screen, open_with_sources, six_without_a_100, supported }
 
 with test_tabs
 
@@ -61,4 +61,17 @@ test "second sources that have passed cost no retest, but rest on reports that m
   expect tab.texts(css("h2")) == ["6 retests would close 12 gaps"]
   expect tab.texts(css(".deadline"))[0]
     == "Renew FLK-504 by 2027-03-31. After that, A-200 and A-210 can't be declared."
+}
+
+test "passing the six retests supports the whole family, as the plan promised" {
+  set_time_limit(120s)
+  tab = open_screen("Retests")
+  for i, promised in [8, 8, 9, 9, 9, 12] {
+    tab.click(css(".plan li:first-child button"))
+    give_result(tab, "N{i}", "Passed")
+    tab.click("Save")
+    expect tab.count(css(".lit")) == promised
+  }
+
+  expect tab.is_visible("No retests to propose")
 }

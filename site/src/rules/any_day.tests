@@ -1,7 +1,5 @@
 import ./declaration
-import ./fixtures {
-  ReportSketch, Sources, family_of, glare, january, lamp, pass, safety, sketched_with,
-}
+import ./fixtures { ReportSketch, Sources, family_of, glare, january, lamp, pass, safety, sketched }
 
 const a = lamp("A", "P1", "P1")
 
@@ -39,8 +37,8 @@ test "a loss is found just when trying each day finds one" (
   dropped: List<ReportSketch>,
   added: List<ReportSketch>,
 ) {
-  before = sketched_with([sources], shared + dropped, false)
-  after = sketched_with([sources], shared + added, false)
+  before = sketched([sources], shared + dropped)
+  after = sketched([sources], shared + added)
   model = before.models[0]
   expect is_ever_lost(before, model, after, model) == january(12).through(january(18)).any(day => {
     declaration.is_supported(before, model, day) and not declaration.is_supported(after, model, day)

@@ -1,7 +1,7 @@
 import ./family_file
 import ./fixtures {
   Part, ReportSketch, Sources, family_of, glare, january, lamp, lamp_with, led, numbered, pass,
-  safety, sketched_with, supply,
+  safety, sketched, supply,
 }
 import ./report_draft { draft_of }
 
@@ -55,7 +55,7 @@ test "a second source that's entered in a model's form never declares it" (
   sketches: List<ReportSketch>,
   is_coupled: Bool,
 ) {
-  family = sketched_with([sources], sketches, is_coupled)
+  family = sketched([sources], sketches, is_coupled)
   var model = copy family.models[0]
   if model.sources(supply).is_empty() { return }
   model.parts[supply].insert(0, added.text)

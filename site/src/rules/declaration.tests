@@ -1,6 +1,6 @@
 import ./fixtures {
   Part, ReportSketch, Sources, build_of, family_of, glare, january, lamp, lamp_with, led, pass,
-  safety, sketched_with, supply,
+  safety, sketched, supply,
 }
 
 const a = lamp("A", "12 W", "warm")
@@ -51,7 +51,7 @@ test "a model lacks a test just if some lamp made from its parts would, as a mod
   sketches: List<ReportSketch>,
   is_coupled: Bool,
 ) {
-  family = sketched_with([sources], sketches, is_coupled)
+  family = sketched([sources], sketches, is_coupled)
   lamps = filled(sources.0).flat_map(one => filled(sources.1).map(other => lamp("L", one, other)))
   expect lacking_tests(family, family.models[0], january(15)) == family.tests.filter(test => {
     lamps.any(it => not coverage.is_covered(family, test, build_of(it), january(15)))

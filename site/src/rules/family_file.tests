@@ -1,8 +1,8 @@
 import ./declaration
 import ./family { Component, Model, Report, Test }
 import ./fixtures {
-  Part, ReportSketch, failure, family_of, glare, january, lamp, lamp_with, numbered, pass, safety,
-  sketched,
+  Part, ReportSketch, Sources, failure, family_of, glare, january, lamp, lamp_with, numbered, pass,
+  safety, sketched,
 }
 
 // Whether a lamp with this supply is declared, once its family has been through a file.
@@ -51,11 +51,8 @@ test "a file in which two entries share an id is refused" {
   expect read(write(family)) fails Problem { message: "Two entries have the same id." }
 }
 
-test "a family reads back as it was written" (
-  builds: List<(Part, Part)>,
-  sketches: List<ReportSketch>,
-) {
-  family = sketched(builds, sketches)
+test "a family reads back as it was written" (models: List<Sources>, sketches: List<ReportSketch>) {
+  family = sketched(models, sketches)
   expect read(write(family)) == family
 }
 

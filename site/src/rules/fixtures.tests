@@ -85,9 +85,18 @@ pub type Day = Int where 13 <= it <= 16
 pub type Kind = good | failed | withdrawn | expiring | superseded
 pub data ReportSketch { is_safety: Bool, parts: (Part, Part), issued: Day, kind: Kind }
 
-pub fn sketched(builds: [(Part, Part)], sketches: [ReportSketch]) -> Family {
+pub type Parts = List<Part> where it.size <= 3
+pub type Sources = (Parts, Parts)
+
+// Each model has up to three supplies and three LEDs. If `is_coupled`, Glare depends on both.
+pub fn sketched(models: [Sources], sketches: [ReportSketch], is_coupled: Bool = false) -> Family {
   var family = family_of([], [])
-  for i, parts in builds { family.models.push(lamp("M{i}", parts.0.text, parts.1.text)) }
+  for i, (supplies, leds) in models {
+    family.models.push(
+      lamp_with("M{i}", supplies.map(it => Text(it.text)), leds.map(it => Text(it.text)))
+    )
+  }
+
   for i, sketch in sketches {
     sample = lamp("M0", sketch.parts.0.text, sketch.parts.1.text)
     report = pass("R{i}", if sketch.is_safety { safety } else { glare }, sample, sketch.issued)
@@ -98,21 +107,6 @@ pub fn sketched(builds: [(Part, Part)], sketches: [ReportSketch]) -> Family {
       :expiring => Report { ..report, valid_until: report.issued }
       :superseded => Report { ..report, standard: "Old" }
     })
-  }
-
-  family
-}
-
-pub type Parts = List<Part> where it.size <= 3
-pub type Sources = (Parts, Parts)
-
-// The same with second sources. If `is_coupled`, Glare depends on both components.
-pub fn sketched_with(models: [Sources], sketches: [ReportSketch], is_coupled: Bool) -> Family {
-  var family = sketched([], sketches)
-  for i, (supplies, leds) in models {
-    family.models.push(
-      lamp_with("M{i}", supplies.map(it => Text(it.text)), leds.map(it => Text(it.text)))
-    )
   }
 
   if is_coupled { family.tests[1].relevant.push(supply) }

@@ -2,7 +2,7 @@ import ./declaration
 import ./family { Build }
 import ./fixtures {
   ReportSketch, Sources, build_of, failure, family_of, january, lamp, lamp_with, led, pass, safety,
-  sketched_with, supply,
+  sketched, supply,
 }
 
 const model = lamp("A", "12 W", "warm")
@@ -71,7 +71,7 @@ test "every gap has a reason, and is called a failure only if the build has one"
   models: List<Sources>,
   sketches: List<ReportSketch>,
 ) {
-  family = sketched_with(models, sketches, false)
+  family = sketched(models, sketches)
   for entry in declaration.draft(family, january(15)).left_out {
     for test in entry.lacks {
       missing = declaration.missing_builds(family, test, entry.model, january(15))
@@ -113,7 +113,7 @@ test "no reason calls a report overturned if it would be evidence for a lamp wit
   sketches: List<ReportSketch>,
   is_coupled: Bool,
 ) {
-  family = sketched_with(models, sketches, is_coupled)
+  family = sketched(models, sketches, is_coupled)
   for lamp_model in family.models {
     for test in family.tests {
       for build in builds.of(lamp_model, test) {

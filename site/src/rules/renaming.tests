@@ -3,7 +3,7 @@ import ./declaration
 import ./family { ReportId }
 import ./fixtures {
   ReportSketch, Sources, failure, family_of, glare, january, lamp, lamp_with, led, pass, safety,
-  sketched_with, supply,
+  sketched, supply,
 }
 
 fn renamed(family: Family, part: Str, new_name: Str) -> Family {
@@ -64,14 +64,6 @@ test "a failure on a name like the new one is no reason to refuse, if no model i
   expect refusal(family_of([own], reports), "12 W", "18 w") == ""
 }
 
-test "a rename is refused if it would make two entries of one number alike" {
-  twin = Report { ..pass("N1", safety, lamp("A", "18 W", "warm")), id: ReportId("twin") }
-  family = family_of([own], [pass("N1", safety, own), twin])
-  expect refusal(family, "12 W", "9 W") == ""
-  expect refusal(family, "12 W", "18 W")
-    == "Another part is already named “18 W”, in 0 models and 1 report. {advice}"
-}
-
 const advice = "To mend a slip, correct the part in that model's or report's own form."
 
 test "a rename is refused if another part of the component has the new name, wherever that is" {
@@ -87,6 +79,18 @@ test "a rename is refused if another part of the component has the new name, whe
   ] {
     expect refusal(family, "12 W", new_name).cut('.').0 == expected
   }
+}
+
+test "two entries of one number stay apart, since only another part's name would make them alike" {
+  twin = Report { ..pass("N1", safety, lamp("A", "18 W", "warm")), id: ReportId("twin") }
+  family = family_of([own], [pass("N1", safety, own), twin])
+  for new_name in ["9 W", "18 w"] {
+    expect renamed(family, "12 W", new_name).reports.map(report => report.build.parts[supply])
+      == [new_name, "18 W"]
+  }
+
+  expect refusal(family, "12 W", "18 W")
+    == "Another part is already named “18 W”, in 0 models and 1 report. {advice}"
 }
 
 const near_failure = failure("F", safety, lamp("A", "12w", "warm"))
@@ -135,7 +139,7 @@ test "a name that's like no other part's is accepted, and leaves the declaration
   is_of_led: Bool,
   is_respelling: Bool,
 ) {
-  family = sketched_with(models, sketches, is_coupled)
+  family = sketched(models, sketches, is_coupled)
   after = changes.applied(family, :rename_part(Rename {
     component: if is_of_led { led } else { supply },
     part: "P2",

@@ -1,6 +1,6 @@
 import ./family { Report }
 import ./fixtures {
-  ReportSketch, Sources, family_of, glare, january, lamp, lamp_with, pass, safety, sketched_with,
+  ReportSketch, Sources, family_of, glare, january, lamp, lamp_with, pass, safety, sketched,
 }
 
 fn names(models: [Model]) -> Text { models.map(model => model.name).sorted().join(" ") }
@@ -59,7 +59,7 @@ test "passing the retests in turn gives just the totals that were promised" (
   sketches: List<ReportSketch>,
   is_coupled: Bool,
 ) {
-  var family = sketched_with(models, sketches, is_coupled)
+  var family = sketched(models, sketches, is_coupled)
   (plan, gaps_before) = (steps(family, january(20)), gap_count(family))
   for step in plan {
     before = declaration.draft(family, january(20)).declared.map(it => it.model)
@@ -78,7 +78,7 @@ test "no retest can be left out" (
   sketches: List<ReportSketch>,
   is_coupled: Bool,
 ) {
-  family = sketched_with(models, sketches, is_coupled)
+  family = sketched(models, sketches, is_coupled)
   retests = propose(family, january(20))
   for skipped in 0..retests.size {
     expect open_builds(after_passing(family, retests[..skipped] + retests[skipped + 1..])) > 0

@@ -90,3 +90,19 @@ test "a model that's left out is listed with each missing build, and no covered 
     "Immunity, {other_way}",
   ]
 }
+
+test "with no required test, every model is left out for that reason" {
+  set_time_limit(120s)
+  tab = open_screen("Tests")
+  for test in ["Electrical safety", "Radio emissions", "Immunity", "Eye safety", "Flicker"] {
+    tab.click("Edit {test}")
+    tab.click("Remove")
+    tab.click("Yes, remove it")
+  }
+
+  tab.click("Declaration")
+  expect tab.texts(css("h1")) == ["0 of 12 models can be declared"]
+  expect tab.texts(css("aside .card p"))
+    == List.filled(12, Text("No tests are required yet, so it has no evidence."))
+  expect tab.is_disabled("Print or save as PDF")
+}

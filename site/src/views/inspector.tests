@@ -1,5 +1,5 @@
 import test_tabs { css, open_tab }
-import ./helpers { enter_report, open_with_sources }
+import ./helpers { enter_report, open_screen, open_with_sources, rows, save, type_part }
 
 with test_tabs
 
@@ -72,4 +72,56 @@ test "a failure overturns the pass on its own parts, and none of the test's othe
   tab.click("4 other reports for this test")
   expect tab.texts(css(".others li")).filter(line => line.contains("overturned"))
     == ["IMM-302 on A-200 is overturned by the failure in F1."]
+}
+
+test "two changed parts are counted in the cell, and each is named in the reason" {
+  tab = open_screen("Models")
+  tab.click("Edit A-100")
+  type_part(tab, "Power supply", "PS-15")
+  type_part(tab, "Control board", "Switch S2")
+  save(tab)
+  tab.click("Coverage")
+  expect rows(tab)[0]
+    == "A-100 Basic, warm, white | {"2 parts changed | ".repeat(3)}Tested | Control board changed"
+  tab.click("A-100, Immunity: 2 parts changed")
+  expect tab.has_text(
+    css(".ruling"),
+    "IMM-301 on A-100 was tested with Power supply “PS-12” (not “PS-15”) and Control board “Switch S1” (not “Switch S2”).",
+  )
+}
+
+test "a sibling's newer pass is cited in place of a model's own, which covers it too" {
+  set_time_limit(120s)
+  tab = open_tab("/")
+  enter_report(tab, "N1", "Passed", "Immunity", "A-101")
+  save(tab)
+  tab.click("Coverage")
+  tab.click("A-100, Immunity: via A-101")
+  expect tab.texts(css(".ruling strong")) == ["Covered by N1"]
+  tab.click("4 other reports for this test")
+  expect tab.texts(css(".others li"))[0] == "IMM-301 on A-100 covers it too."
+  tab.click("Declaration")
+  expect rows(tab).has("Immunity | N1 | 2027-03-01 | A-101 | A-100, A-101, A-110, A-111")
+  expect not tab.has_text(css(".annex"), "IMM-301")
+}
+
+test "a pass on a part that nobody knows doesn't hide a build's failure" {
+  set_time_limit(120s)
+  tab = open_with_sources("A-210", [("Diffuser", "Clear")])
+  enter_report(tab, "N1", "Passed", "Eye safety", "A-220")
+  type_part(tab, "Diffuser", "TBD")
+  save(tab)
+  tab.click("Coverage")
+  tab.click("A-210, Eye safety: 1 of 2 builds, 1\u{a0}failed")
+  expect tab.texts(css(".build:last-child :is(h4, .ruling strong, .danger)")) == [
+    "Diffuser “Clear”",
+    "Part not recorded",
+    "This build has also failed, and no pass on its parts has followed.",
+  ]
+  tab.click("Retests")
+  expect tab.texts(css("h2")) == ["6 retests would close 13 gaps"]
+  expect tab.has_text(
+    css(".screen-header"),
+    "Send the lab A-210, A-300 and A-400. Fit the parts that each retest names.",
+  )
 }

@@ -1,6 +1,7 @@
 import test_tabs { css, role }
 import ./helpers {
-  add_sources, first_seven, open_screen, open_with_sources, refusal, saved_work, supported,
+  add_sources, first_seven, open_screen, open_with_sources, refusal, rows, save, saved_work,
+  six_without_a_100, supported,
 }
 
 with test_tabs
@@ -66,4 +67,23 @@ test "32 builds are saved, but neither a part nor a tick that would make more" {
   tab.click("Finish affects Immunity")
   expect tab.is_visible("A-100 would have more than 32 builds for Immunity, which is the limit.")
   expect not tab.is_checked("Finish affects Immunity") and saved_work(tab) == saved
+}
+
+test "a renamed model's reports keep its old name, and cover what they did" {
+  set_time_limit(120s)
+  tab = open_screen("Models")
+  for (name, new_name) in [("A-300", "A-305"), ("A-100", "A-105")] {
+    tab.click("Edit {name}")
+    tab.type("Name", new_name)
+    save(tab)
+  }
+
+  tab.click("Reports")
+  expect rows(tab)
+    .has("SAF-103 | Electrical safety | A-300 | 2026-05-05 |  | Covers no model |  | ")
+  tab.click("Coverage")
+  expect rows(tab)[8]
+    == "A-305 USB-C, warm, silver | {"Power supply differs | ".repeat(3)}via A-100 | via A-200"
+  expect rows(tab)[0] == "A-105 Basic, warm, white{" | via A-100".repeat(5)}"
+  expect supported(tab) == "A-105 {six_without_a_100}"
 }

@@ -94,6 +94,24 @@ test "models can be pasted from a spreadsheet" {
   expect tab.texts(css("h1")) == ["8 of 13 models can be declared"]
 }
 
+test "a paste with a short row, a row with no name, or no row at all is refused" {
+  (cells, reason) = each(
+    (
+      "Model,Power supply,Housing\nA-100,PS-15,ABS\nA-101,PS-15",
+      "The row for A-101 doesn't have one cell for each heading.",
+    ),
+    ("Model,Power supply\n,PS-15", "Give the model a name."),
+    ("Model,Power supply", "Paste a row of headings and at least one model."),
+  )
+  tab = open_screen("Models")
+  tab.click("Paste from a spreadsheet")
+  tab.paste("Cells", cells)
+  tab.click("Save")
+  expect refusal(tab) == reason
+  tab.click("Cancel")
+  expect saved_work(tab) is none and supported(tab) == first_seven
+}
+
 test "a pasted power supply is taken even if another column has commas in it" {
   tab = open_screen("Models")
   tab.click("Paste from a spreadsheet")

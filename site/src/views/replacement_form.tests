@@ -1,5 +1,7 @@
 import test_tabs { css }
-import ./helpers { first_four, first_seven, last_three, open_screen, refusal, rename, supported }
+import ./helpers {
+  first_four, first_seven, last_three, open_screen, refusal, rename, save, supported, type_part,
+}
 
 with test_tabs
 
@@ -44,4 +46,27 @@ test "a part that another tab has renamed isn't replaced, and Save says so" {
   first.type("Old part", "DB-200")
   first.click("Save")
   expect first.count(css("dialog")) == 0 and supported(second) == first_four
+}
+
+test "going back to the tested supply adds three models, until Undo or the example replaces it" {
+  set_time_limit(120s)
+  tab = open_screen("Models")
+  tab.click("Replace a part")
+  tab.type("Old part", "PS-30 rev B")
+  type_part(tab, "New part", "PS-30 rev A")
+  save(tab)
+  expect tab.has_text(css(".toast"), "Now supported: A-300, A-301, A-310")
+  expect tab.texts(css("h1")) == ["10 of 12 models can be declared"]
+  for (keys, count) in [("ctrl+z", 7), ("ctrl+shift+z", 10)] {
+    tab.press(keys)
+    expect tab.texts(css("h1")) == ["{count} of 12 models can be declared"]
+  }
+
+  tab.click("Retests")
+  expect tab.texts(css("h2")) == ["3 retests would close 3 gaps"]
+  tab.click("New")
+  tab.click("Desk lamp example")
+  expect tab.is_visible("Replace the family that's open?")
+  tab.click("Replace it")
+  expect supported(tab) == first_seven
 }

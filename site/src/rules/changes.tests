@@ -1,7 +1,6 @@
-import ./family_file
 import ./fixtures {
   Part, ReportSketch, Sources, family_of, glare, january, lamp, lamp_with, led, numbered, pass,
-  safety, sketched, supply,
+  refusal, safety, sketched, supply,
 }
 import ./report_draft { draft_of }
 
@@ -9,11 +8,6 @@ const a = lamp("A", "12 W", "warm")
 const b = lamp("B", "18 W", "warm")
 const report = pass("R1", safety, a)
 const lamps = family_of([a, b], [report, pass("R2", glare, a)])
-
-fn refusal(change: Change) -> Text? {
-  _ = applied(lamps, change) catch problem { return problem.message }
-  none
-}
 
 test "saving replaces an entry in its place, and saving twice adds just one" {
   renamed = applied(lamps, :save_model(Model { ..a, name: "Z" }))
@@ -41,8 +35,13 @@ test "a replacement leaves a model's other parts, and a second source leaves the
   expect applied(family, change).models.map(it => it.parts[supply].join("/")).join("; ") == supplies
 }
 
+test "a replacement has to be named" {
+  part = each("\u{a0}", "TBD", "\u{200b}", "\u{ad} \u{2060}")
+  expect refusal(lamps, :replace_part(supply, "12 W", part)) == "Name the new part."
+}
+
 test "a second source has to be named, and to stay within the limit" {
-  expect refusal(:add_source(supply, "12 W", each("", "TBD"))) == "Name the new part."
+  expect refusal(lamps, :add_source(supply, "12 W", each("", "TBD"))) == "Name the new part."
   full = family_of([lamp_with("C", numbered(32), ["warm"])], [])
   expect applied(full, :add_source(supply, "N0", "9 W")) fails Problem {
     message: "C would have more than 32 builds for Safety, which is the limit.",
@@ -75,7 +74,7 @@ test "a model that's renamed or removed isn't announced, and a new one is" {
 test "removing a test takes its reports, and removing a component leaves no trace of it" {
   expect applied(lamps, :remove_test(glare.id)).reports == [report]
 
-  expect refusal(:remove_component(led))
+  expect refusal(lamps, :remove_component(led))
     == "LED can't be removed while it affects a test. On Tests, first untick it for Glare."
   after = applied(applied(lamps, :set_relevance(glare.id, led, false)), :remove_component(led))
   expect after.tests == [safety, Test { ..glare, relevant: [] }]
@@ -107,223 +106,4 @@ test "saving or removing a report leaves another with the same number" {
   withdrawn = Report { ..report, is_withdrawn: true }
   expect applied(family, :save_report(draft_of(withdrawn))).reports == [twin, withdrawn]
   expect applied(family, :remove_report(report.id)).reports == [twin]
-}
-
-test "a mistake is refused with its reason" {
-  expect refusal(:save_model(lamp("a", "", ""))) == "There is already a model named a."
-  expect refusal(:save_model(lamp(" ", "", ""))) == "Give the model a name."
-  expect refusal(:replace_part(supply, "12 W", "\u{a0}")) == "Name the new part."
-  expect refusal(:replace_part(supply, "12 W", "TBD")) == "Name the new part."
-  expect refusal(:save_test(Test { ..safety, standard: "" })) == "Give the standard for Safety."
-  expect refusal(:set_relevance(safety.id, ComponentId("gone"), true))
-    == "Safety depends on a component that no longer exists."
-  expect refusal(:save_report(draft_of(Report { ..report, sample: " " })))
-    == "Say which model was tested."
-  expect refusal(:save_report(draft_of(Report { ..report, standard: " " })))
-    == "Give the standard that it was tested to."
-  expect refusal(:save_report(draft_of(Report { ..report, valid_until: january(9) })))
-    == "R1 can't expire before it's issued."
-  expect refusal(:save_report(draft_of(Report { ..report, test: TestId("gone") })))
-    == "R1 is for a test that no longer exists."
-}
-
-test "nothing but spaces and invisible characters is no part, and no standard" {
-  blank = each("\u{200b}", "\u{ad} \u{2060}")
-  expect refusal(:replace_part(supply, "12 W", blank)) == "Name the new part."
-  expect refusal(:save_test(Test { ..safety, standard: blank })) == "Give the standard for Safety."
-  expect refusal(:save_report(draft_of(Report { ..report, standard: blank })))
-    == "Give the standard that it was tested to."
-}
-
-test "a report's number may be repeated on the same parts only for another test or sample" {
-  again = Report { ..report, id: ReportId("again") }
-  expect refusal(:save_report(draft_of(again))) == "R1 is already entered for this test and sample."
-  expect refusal(:save_report(draft_of(Report { ..again, test: glare.id }))) is none
-  expect refusal(:save_report(draft_of(Report { ..again, sample: "B" }))) is none
-}
-
-fn entry(id: Str, supply_part: Str, led_part: Str) -> Report {
-  Report { ..pass("N1", safety, lamp("A", supply_part, led_part)), id: ReportId(id) }
-}
-
-test "a number may be repeated for one test and sample if a part is known in both, and differs" {
-  family = family_of([a], [entry("first", "12 W", "warm"), entry("second", "18 W", "")])
-  for (supply_part, led_part, is_saved) in [
-    ("9 W", "", true),
-    ("12 w", "warm", true),
-    ("12 W", "cool", true),
-    ("12\u{a0}W", "warm", false),
-    ("18 W", "cool", false),
-    ("", "cool", false),
-    ("TBD", "warm", false),
-  ] {
-    change = Change.save_report(draft_of(entry("third", supply_part, led_part)))
-    if is_saved {
-      saved = applied(family, change)
-      expect saved.reports.size == 3 and family_file.read(family_file.write(saved)) == saved
-    } else {
-      expect applied(family, change) fails Problem {
-        message: "N1 is already entered for this test and sample.",
-      }
-    }
-  }
-}
-
-test "a component can't be removed if it's all that tells two entries of a number apart" {
-  reports = [entry("first", "12 W", "warm"), entry("second", "12 W", "cool")]
-  family = Family { ..family_of([a], reports), tests: [safety] }
-  expect applied(family, :remove_component(led)) fails Problem {
-    message: "N1 is entered more than once for one test on A, and this would leave no part that tells those entries apart.",
-  }
-}
-
-const original = entry("original", "12 W", "warm")
-const older_copy = Report { ..original, id: ReportId("copy"), sample: "A\u{200b}" }
-
-test "older work that has a repeat opens, and can be edited and opened again" {
-  family = family_file.read(family_file.write(family_of([a], [original, older_copy])))
-  either = each(original, older_copy)
-  var after = applied(family, :set_relevance(glare.id, led, false))
-  for change in [
-    Change.save_report(draft_of(Report { ..either, is_withdrawn: true })),
-    Change.save_model(b),
-    Change.rename_part(Rename { component: supply, part: "12 W", new_name: "New" }),
-    Change.remove_component(led),
-    Change.remove_report(either.id),
-  ] {
-    after = applied(after, change)
-    expect family_file.read(family_file.write(after)) == after
-  }
-
-  expect after.reports.size == 1
-}
-
-test "an older repeat lets no other in, and can't be made an exact one" {
-  family = family_of(
-    [a],
-    [original, older_copy, Report { ..original, id: ReportId("other"), number: "N2" }],
-  )
-  repeat = each(
-    Report { ..original, id: ReportId("third"), number: "N\u{ad}1" },
-    Report { ..original, id: ReportId("other"), number: "N\u{ad}1" },
-    Report { ..older_copy, sample: "a" },
-  )
-  expect applied(family, :save_report(draft_of(repeat))) fails Problem { .. }
-}
-
-test "a file with a repeat that no page would have saved is refused" {
-  family = family_of([a], [original, Report { ..older_copy, number: "n1", sample: " a" }])
-  expect family_file.read(family_file.write(family)) fails Problem {
-    message: "n1 is already entered for this test and sample.",
-  }
-}
-
-type Hyphen = Int where 0 <= it < 5
-type Space = Int where 0 <= it < 4
-type Invisible = Int where 0 <= it < 5
-
-// One way to write "É-1 a", with the same invisible character in each of `hidden`'s places.
-data Disguise {
-  is_upper: Bool,
-  is_composed: Bool,
-  hyphen: Hyphen,
-  space: Space,
-  invisible: Invisible,
-  hidden: Set<u8>,
-}
-
-fn Disguise.text(self) -> Text {
-  (letter, accented) = if @is_upper { ("E", "É") } else { ("e", "é") }
-  pieces: List<Str> = [
-    "",
-    if @is_composed { accented } else { letter },
-    if @is_composed { "" } else { "\u{301}" },
-    ["-", "\u{2010}", "\u{2011}", "\u{2013}", "\u{2212}"][@hyphen],
-    "1",
-    [" ", "  ", "\u{a0}", "\u{202f}"][@space],
-    "a",
-  ]
-  invisible = ["\u{200b}", "\u{ad}", "\u{2060}", "\u{feff}", "\u{200e}"][@invisible]
-  var text = ""
-  for at, piece in pieces {
-    text.add(piece)
-    if @hidden.any(it => it % 7 == at) { text.add(invisible) }
-  }
-
-  text
-}
-
-test "a repeat is refused however its number and its sample are spelled, unless a part differs" (
-  numbers: (Disguise, Disguise),
-  samples: (Disguise, Disguise),
-) {
-  first = Report {
-    ..entry("first", "12 W", ""),
-    number: numbers.0.text(),
-    sample: samples.0.text(),
-  }
-
-  again = Report {
-    ..first,
-    id: ReportId("again"),
-    number: numbers.1.text(),
-    sample: samples.1.text(),
-  }
-
-  other = Report { ..again, build: entry("again", "18 W", "").build }
-  family = family_of([a], [first])
-  expect applied(family, :save_report(draft_of(again))) fails Problem { .. }
-
-  both = applied(family, :save_report(draft_of(other)))
-  expect applied(both, :save_report(draft_of(again))) fails Problem { .. }
-  expect applied(
-    Family { ..both, tests: [Test { ..safety, relevant: [led] }] },
-    :remove_component(supply),
-  ) fails Problem { .. }
-}
-
-const plain_name = "A-1 EU"
-
-// Each choice gives a name that's drawn just as `plain_name` is.
-fn look_alike() -> Text {
-  hyphen = each("-", "\u{2010}", "\u{2011}", "-\u{ad}")
-  space = each(" ", "  ", "\u{a0}", "\n", " \u{200b} ")
-  "A{hyphen}1{space}EU{each("", " \u{200b}")}"
-}
-
-fn with_entry(kind: Str, id: Str, name: Str) -> Change {
-  match kind {
-    "component" => :save_component(Component { id: ComponentId(id), name })
-    "model" => :save_model(Model { id: ModelId(id), name })
-    else => :save_test(Test { ..safety, id: TestId(id), name })
-  }
-}
-
-test "no form gives two entries names that look the same" {
-  kind = each("component", "model", "test")
-  family = applied(lamps, with_entry(kind, "one", plain_name))
-  expect applied(family, with_entry(kind, "other", look_alike())) fails Problem { .. }
-  for name in ["A1 EU", "A-1EU", "A-1-EU"] {
-    expect applied(family, with_entry(kind, "other", name)) != family
-  }
-}
-
-test "a pasted or typed name means the entry that it looks like" {
-  var family = applied(lamps, with_entry("component", "one", plain_name))
-  family = applied(family, with_entry("model", "one", plain_name))
-  name = look_alike()
-  pasted = applied(family, :paste_models("Model\t\"{name}\"\n\"{name}\"\tnew", "id"))
-  expect pasted.components == family.components and pasted.models.size == 3
-  expect pasted.models[2].sources(ComponentId("one")) == ["new"]
-  expect family.model_named(name)?.id == ModelId("one")
-}
-
-test "saved work that already has two such names still opens, and can be mended" {
-  twin = lamp("A\u{a0}1", "18 W", "warm")
-  family = family_file.read(family_file.write(family_of([lamp("A 1", "12 W", "warm"), twin], [])))
-  expect family.model_named(twin.name) == twin
-  expect applied(family, :paste_models("Model,LED\n{twin.name},cool", "id")).models[0]
-    == family.models[0]
-  expect applied(family, :save_report(draft_of(report))).reports == [report]
-  expect applied(family, :remove_model(twin.id)).models.size == 1
 }

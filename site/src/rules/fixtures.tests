@@ -1,5 +1,6 @@
 // Small families for the rules' tests.
 import time { Date }
+import ./changes { Change }
 import ./family {
   Build, Component, ComponentId, Family, Model, ModelId, Report, ReportId, Test, TestId,
 }
@@ -115,3 +116,9 @@ pub fn sketched(models: [Sources], sketches: [ReportSketch], is_coupled: Bool = 
 
 // Different parts, as many as are asked for.
 pub fn numbered(count: Int) -> List<Text> { List.filled_by(count, i => "N{i}") }
+
+// Why the edit isn't saved, if it isn't.
+pub fn refusal(family: Family, change: Change) -> Text? {
+  _ = changes.applied(family, change) catch problem { return problem.message }
+  none
+}

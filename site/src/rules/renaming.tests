@@ -2,17 +2,16 @@ import ./changes
 import ./declaration
 import ./family { ReportId }
 import ./fixtures {
-  ReportSketch, Sources, failure, family_of, glare, january, lamp, lamp_with, led, pass, safety,
-  sketched, supply,
+  ReportSketch, Sources, failure, family_of, glare, january, lamp, lamp_with, led, pass, refusal,
+  safety, sketched, supply,
 }
 
 fn renamed(family: Family, part: Str, new_name: Str) -> Family {
   changes.applied(family, :rename_part(Rename { component: supply, part, new_name }))
 }
 
-fn refusal(family: Family, part: Str, new_name: Str) -> Text {
-  _ = renamed(family, part, new_name) catch problem { return problem.message }
-  ""
+fn why_not(family: Family, part: Str, new_name: Str) -> Text {
+  refusal(family, :rename_part(Rename { component: supply, part, new_name })) else ""
 }
 
 // `one` and `other` are the supply in two spellings. The LED has the same name.
@@ -37,7 +36,7 @@ test "a rename reaches each identical spelling in every model and report, and no
 }
 
 test "a new name that's blank, or that says nobody knows, is refused" {
-  expect refusal(
+  expect why_not(
     family_with("12 W", "12 W"),
     "12 W",
     each("", " \u{200b}", "tbd", "? ?", "Unknown"),
@@ -51,7 +50,7 @@ test "a rename is refused if a failure would then take a model off, even on a da
   (part, new_name) = each(("12 W", "18 w"), ("12 W", "18w"), ("18 W", "12-W"), ("18 W", "-"))
   var family = family_of([own], [pass("S", safety, own), pass("G", glare, own), failed])
   if each(false, true) { family.reports.push(pass("Later", safety, own, issued: 14)) }
-  expect refusal(family, part, new_name)
+  expect why_not(family, part, new_name)
     == "That name can't be told from another part's, so a failure would take A off the declaration, today or on another day. Choose another name, or use Replace a part."
 }
 
@@ -61,7 +60,7 @@ test "a failure on a name like the new one is no reason to refuse, if no model i
     else => [pass("S", safety, own), failure("G", glare, own), failed]
   }
 
-  expect refusal(family_of([own], reports), "12 W", "18 w") == ""
+  expect why_not(family_of([own], reports), "12 W", "18 w") == ""
 }
 
 const advice = "To mend a slip, correct the part in that model's or report's own form."
@@ -77,7 +76,7 @@ test "a rename is refused if another part of the component has the new name, whe
     ("12\u{a0}W", ""),
     ("warm", ""),
   ] {
-    expect refusal(family, "12 W", new_name).cut('.').0 == expected
+    expect why_not(family, "12 W", new_name).cut('.').0 == expected
   }
 }
 
@@ -89,7 +88,7 @@ test "two entries of one number stay apart, since only another part's name would
       == [new_name, "18 W"]
   }
 
-  expect refusal(family, "12 W", "18 W")
+  expect why_not(family, "12 W", "18 W")
     == "Another part is already named “18 W”, in 0 models and 1 report. {advice}"
 }
 
@@ -99,9 +98,9 @@ test "a rename is refused if a failure on a near spelling would stop counting, w
   models = [own, lamp("B", "9 W", "warm"), lamp_with("C", ["9 W", "12 W"], [])]
   family = family_of(models, [near_failure])
   escape = "F failed with “12w”, and would stop counting against the parts of A and C. {advice}"
-  expect refusal(family, each("12 W", "12w"), "New") == escape
-  expect refusal(family, "12 W", "12-W") == ""
-  expect refusal(family, "12 W", "9 W")
+  expect why_not(family, each("12 W", "12w"), "New") == escape
+  expect why_not(family, "12 W", "12-W") == ""
+  expect why_not(family, "12 W", "9 W")
     == "Another part is already named “9 W”, in 2 models and 0 reports. {escape}"
 }
 
@@ -109,13 +108,13 @@ test "the same goes for the parts of any pass of its test, though no model has t
   passed = pass("P", safety, own, issued: each(9, 10, 11))
   report =
     each(passed, Report { ..passed, is_withdrawn: true }, Report { ..passed, standard: "Old" })
-  expect refusal(family_of([], [report, near_failure]), each("12 W", "12w"), "New")
+  expect why_not(family_of([], [report, near_failure]), each("12 W", "12w"), "New")
     == "F failed with “12w”, and would stop counting against the parts of P. {advice}"
 }
 
 test "a pass of another test, or another failure, is nothing for a failure to count against" {
   report = each(pass("P", glare, own), failure("F2", safety, own))
-  expect refusal(family_of([], [report, near_failure]), "12 W", "New") == ""
+  expect why_not(family_of([], [report, near_failure]), "12 W", "New") == ""
 }
 
 test "a failure that would count just as it does is no reason to refuse" {
@@ -125,7 +124,7 @@ test "a failure that would count just as it does is no reason to refuse" {
     Report { ..near_failure, test: glare.id },
     Report { ..near_failure, is_withdrawn: true },
   )
-  expect refusal(family_of([own], [pass("P", safety, own), report]), "12 W", "New") == ""
+  expect why_not(family_of([own], [pass("P", safety, own), report]), "12 W", "New") == ""
 }
 
 fn declared(family: Family, day: Int) -> List<Text> {

@@ -10,6 +10,8 @@ import ./rules/declaration
 import ./rules/example
 import ./rules/family { Family }
 import ./rules/family_file
+import ./rules/other_tabs
+import ./rules/preview
 import ./rules/questions { Question }
 import ./rules/validity { Problem }
 
@@ -62,7 +64,7 @@ pub type Obstacle = refusal(Text) | question(Question)
 // counts only for the question that was `accepted`, since another tab may have changed it since.
 pub fn try_change(change: Change, seen: Family, accepted: Question? = none) -> Obstacle? {
   before = @saved.change(newest => {
-    if changes.is_stale(change, seen, newest) {
+    if other_tabs.is_stale(change, seen, newest) {
       fail Problem {
         message: "Another tab has changed or removed this. Cancel, and start again from what's there now.",
       }
@@ -101,7 +103,7 @@ pub fn replace_family(next: Family) {
 }
 
 fn announce_impact(before: Family) {
-  impact = changes.impact(before, @family, @day)
+  impact = preview.impact(before, @family, @day)
   if not impact.lost.is_empty() {
     toasts.show("No longer supported: {impact.lost.join(", ")}", kind: :warning)
   }

@@ -365,23 +365,6 @@ proof fn renaming_declares_no_more(rename: Rename, before: Family, after: Family
   }
 }
 
-// A form saves its whole entry, as that was in `seen`, and so would erase any change to it since.
-// One for a part that has gone would close without changing anything.
-pub fn is_stale(change: Change, seen: Family, now: Family) -> Bool {
-  match change {
-    :save_details(_) => seen.details != now.details
-    :save_component(it) => seen.component(it.id) != now.component(it.id)
-    :save_model(it) => seen.model(it.id) != now.model(it.id)
-    :save_test(it) => seen.test(it.id) != now.test(it.id)
-    :save_report(it) => seen.report(it.id) != now.report(it.id)
-    :remove_component(_) | :remove_model(_) | :remove_test(_) | :remove_report(_) => false
-    :replace_part(id, part, _) | :add_source(id, part, _) =>
-      renaming.reach_of(now, id, part).models == 0
-    :rename_part(it) => renaming.reach_of(now, it.component, it.part).is_empty()
-    :set_relevance(_, _, _) | :paste_models(_, _) => false
-  }
-}
-
 fn refuse_twin_name(family: Family, change: Change) {
   match change {
     :save_component(saved) => {
@@ -504,37 +487,4 @@ fn second_sourced(take model: Model, component: ComponentId, beside: Str, added:
 
 fn refuse_unknown(part: Str) {
   if spelling.known_part(part) is none { fail Problem { message: "Name the new part." } }
-}
-
-// The names of the models that a change takes off the declaration, and of those that it adds.
-// A model that the change removes from the family is in neither list.
-pub data Impact { lost: List<Text>, gained: List<Text> }
-
-spec fn is_declared(family: Family, id: ModelId, day: Date) -> Bool {
-  any model in family.models { model.id == id and policy.is_supported(family, model, day) }
-}
-
-// The names of those of `models` that one family declares and the other doesn't.
-spec fn declared_only_by(one: Family, other: Family, models: [Model], day: Date) -> [Text] {
-  models
-    .filter(model => is_declared(one, model.id, day) and not is_declared(other, model.id, day))
-    .map(model => model.name)
-}
-
-pub fn impact(before: Family, after: Family, day: Date) -> Impact {
-  claim if validity.is_unambiguous(before) and validity.is_unambiguous(after) {
-    result.lost == declared_only_by(before, after, after.models, day)
-      and result.gained == declared_only_by(after, before, after.models, day)
-  }
-
-  var found = Impact { lost: [], gained: [] }
-  for model in after.models {
-    was_supported =
-      before.model(model.id) is some(earlier) and declaration.is_supported(before, earlier, day)
-    is_supported = declaration.is_supported(after, model, day)
-    if was_supported and not is_supported { found.lost.push(model.name) }
-    if is_supported and not was_supported { found.gained.push(model.name) }
-  }
-
-  found
 }

@@ -2,6 +2,7 @@ import ./fixtures {
   Part, ReportSketch, Sources, family_of, glare, january, lamp, lamp_with, led, numbered, pass,
   refusal, safety, sketched, supply,
 }
+import ./preview { impact }
 import ./report_draft { draft_of }
 
 const a = lamp("A", "12 W", "warm")
@@ -20,8 +21,6 @@ test "saving replaces an entry in its place, and saving twice adds just one" {
 test "replacing a part changes just the models that have it" {
   after = applied(lamps, :replace_part(supply, "12 W", "15 W"))
   expect after.models == [lamp("A", "15 W", "warm"), b]
-  expect impact(lamps, after, january(15)) == Impact { lost: ["A"], gained: [] }
-  expect impact(after, lamps, january(15)) == Impact { lost: [], gained: ["A"] }
 }
 
 test "a replacement leaves a model's other parts, and a second source leaves them all" {
@@ -59,16 +58,6 @@ test "a second source that's entered in a model's form never declares it" (
   if model.sources(supply).is_empty() { return }
   model.parts[supply].insert(0, added.text)
   expect impact(family, applied(family, :save_model(model.tidied())), january(15)).gained.is_empty()
-}
-
-test "a model that's renamed or removed isn't announced, and a new one is" {
-  nothing = Impact { lost: [], gained: [] }
-  for change in [Change.save_model(Model { ..a, name: "Z" }), Change.remove_model(a.id)] {
-    expect impact(lamps, applied(lamps, change), january(15)) == nothing
-  }
-
-  pasted = applied(lamps, :paste_models("Model,Power supply,LED\nA,9 W,warm\nC,12 W,warm", "new"))
-  expect impact(lamps, pasted, january(15)) == Impact { lost: ["A"], gained: ["C"] }
 }
 
 test "removing a test takes its reports, and removing a component leaves no trace of it" {

@@ -1,7 +1,8 @@
 // The dialog around every form. It shows what saving would do to the declaration, and saves.
 import router
 import widgets/dialog
-import ../rules/changes { Change, Impact }
+import ../rules/changes { Change }
+import ../rules/preview { Impact }
 import ../rules/questions { Question }
 import ../workspace
 import ./editors
@@ -15,7 +16,7 @@ fn impact_of(change: Change) -> Impact {
     return Impact { lost: [], gained: [] }
   }
 
-  changes.impact(workspace.family, after, workspace.day)
+  preview.impact(workspace.family, after, workspace.day)
 }
 
 // As it's marked destructive, a second press of Enter declines.

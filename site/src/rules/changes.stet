@@ -1,9 +1,10 @@
-// Every way in which a family can be edited.
-import time { Date }
-import ./declaration
-import ./family {
-  Build, Component, ComponentId, Details, Family, Model, ModelId, Report, ReportId, Test, TestId,
+// Every way in which a family can be edited. change_policy.stet says what each has to do.
+import ./change_policy {
+  is_refitted, is_reticked, is_second_sourced, keeps_the_record, updates_the_models,
+  updates_the_tests,
 }
+import ./change_proofs
+import ./family { Component, ComponentId, Details, Family, Model, ModelId, ReportId, Test, TestId }
 import ./gaps
 import ./policy
 import ./rename_policy
@@ -38,16 +39,17 @@ pub fn applied(take family: Family, change: Change) -> Family {
   }
 
   claim if succeeds { validity.has_no_new_repeat(result, old family) }
-  claim if succeeds and change is :remove_component(_) { declares_no_more(old family, result) }
-  claim if succeeds and change is :add_source(_, _, _) { declares_no_more(old family, result) }
-  claim if succeeds and change is :rename_part(rename) {
-    rename_policy.is_renamed(rename, old family, result)
-      and rename_policy.takes_none_off(old family, result)
+
+  // Forgetting what was in the lamps is no evidence for any of them, and nor is allowing them
+  // another part, or giving one a new name.
+  claim if succeeds and change is :remove_component(_) | :add_source(_, _, _) | :rename_part(_) {
+    policy.declares_no_more(old family, result)
   }
 
-  claim if succeeds and change is :rename_part(_) { declares_no_more(old family, result) }
-  claim if succeeds and change is :rename_part(_) {
-    rename_policy.revives_no_pass(old family, result)
+  claim if succeeds and change is :rename_part(rename) {
+    rename_policy.is_renamed(rename, old family, result)
+      and policy.takes_none_off(old family, result)
+      and rename_policy.revives_no_pass(old family, result)
   }
 
   refuse_twin_name(family, change)
@@ -76,293 +78,20 @@ pub fn applied(take family: Family, change: Change) -> Family {
   if change is :remove_component(_) { refuse_merged_entries(family, older) }
   validity.validate(family, older)
   refuse_invisible_standard(change)
-  proof if change is :remove_component(id) { removal_declares_no_more(id, old family, family) }
-  proof if change is :add_source(id, beside, added) {
-    sourcing_declares_no_more(id, beside, added, old family, family)
-  }
-
-  proof if change is :rename_part(rename) {
-    renaming_declares_no_more(rename, old family, family)
-    rename_policy.passes_stay_overturned(rename, old family, family)
+  proof {
+    match change {
+      :remove_component(id) => change_proofs.removal_declares_no_more(id, old family, family)
+      :add_source(id, beside, added) =>
+        change_proofs.sourcing_declares_no_more(id, beside, added, old family, family)
+      :rename_part(rename) => {
+        change_proofs.renaming_declares_no_more(rename, old family, family)
+        rename_policy.passes_stay_overturned(rename, old family, family)
+      }
+      else => {}
+    }
   }
 
   family
-}
-
-// If a report followed its model or its test, a new part or edition would pass for one that had
-// been tested. So an edit changes no report, except as listed here, and that goes for any new kind
-// too.
-spec fn keeps_the_record(change: Change, before: [Report], after: [Report]) -> Bool {
-  match change {
-    :save_report(saved) => is_saved_alone(saved, before, after)
-    :remove_report(id) => identical(after, before.filter(report => report.id != id))
-    :remove_test(id) => identical(after, before.filter(report => report.test != id))
-    :remove_component(id) => after.size == before.size
-      and every i, report in after { lost_just(id, before[i], report) }
-    :rename_part(rename) => rename_policy.renames_the_reports(rename, before, after)
-    else => identical(after, before)
-  }
-}
-
-// The report takes the place of its earlier version, or else is added at the end.
-spec fn is_saved_alone(saved: ReportDraft, before: [Report], after: [Report]) -> Bool {
-  at = before.find_where(report => report.id == saved.id) else before.size
-  after.size == max(before.size, at + 1) and every i, report in after {
-    if i == at { saved.is_exactly(report) } else { identical(report, before[i]) }
-  }
-}
-
-spec fn lost_just(component: ComponentId, before: Report, after: Report) -> Bool {
-  identical(after, Report { ..before, build: after.build }) and every id: ComponentId {
-    after.build.parts.get(id) == if id == component { none } else { before.build.parts.get(id) }
-  }
-}
-
-// A model that kept its old part would stay declared, on reports that no longer stand for it.
-spec fn updates_the_models(change: Change, before: [Model], after: [Model]) -> Bool {
-  match change {
-    :save_model(saved) => after.has(saved)
-      and (every model in before { model.id == saved.id or after.has(model) })
-      and every model in after { model == saved or before.has(model) }
-    :remove_model(id) => identical(after, before.filter(model => model.id != id))
-    :remove_component(id) => after.size == before.size
-      and every i, model in after { has_lost(id, before[i], model) }
-    :replace_part(id, old_part, new_part) => after.size == before.size
-      and every i, model in after { is_refitted(id, old_part, new_part, before[i], model) }
-    :add_source(id, old_part, new_part) => after.size == before.size
-      and every i, model in after { is_second_sourced(id, old_part, new_part, before[i], model) }
-    :rename_part(rename) => rename_policy.renames_the_models(rename, before, after)
-    :paste_models(_, _) => true  // What a spreadsheet's cells mean is only tested.
-    else => identical(after, before)
-  }
-}
-
-spec fn is_refitted(
-  id: ComponentId,
-  old_part: Str,
-  new_part: Str,
-  before: Model,
-  after: Model,
-) -> Bool {
-  opaque
-  if not lists(before, id, old_part) { return identical(after, before) }
-  differs_just_in(id, before, after)
-    and is_listed(new_part, entered(after, id))
-    and (every part in entered(before, id) {
-      spelling.plain(part) == ""
-        or spelling.plain(part) == spelling.plain(old_part)
-        or is_listed(part, entered(after, id))
-    })
-    and every part in entered(after, id) {
-      part == new_part
-        or (entered(before, id).has(part) and spelling.plain(part) != spelling.plain(old_part))
-    }
-}
-
-spec fn is_second_sourced(
-  id: ComponentId,
-  old_part: Str,
-  new_part: Str,
-  before: Model,
-  after: Model,
-) -> Bool {
-  opaque
-  if not lists(before, id, old_part) or lists(before, id, new_part) {
-    return identical(after, before)
-  }
-
-  differs_just_in(id, before, after) and entered(after, id) == entered(before, id) + [new_part]
-}
-
-spec fn entered(model: Model, component: ComponentId) -> [Text] {
-  model.parts.get(component) else []
-}
-
-spec fn lists(model: Model, component: ComponentId, part: Str) -> Bool {
-  policy.allows(model, component, some(spelling.plain(part)))
-}
-
-spec fn is_listed(part: Str, parts: [Text]) -> Bool {
-  any listed in parts { spelling.plain(listed) == spelling.plain(part) }
-}
-
-spec fn has_lost(component: ComponentId, before: Model, after: Model) -> Bool {
-  differs_just_in(component, before, after) and after.parts.get(component) is none
-}
-
-spec fn differs_just_in(component: ComponentId, before: Model, after: Model) -> Bool {
-  identical(after, Model { ..before, parts: after.parts }) and every id: ComponentId {
-    id == component or after.parts.get(id) == before.parts.get(id)
-  }
-}
-
-// A test that lost a tick or a new edition would let reports carry over where they shouldn't.
-spec fn updates_the_tests(change: Change, before: [Test], after: [Test]) -> Bool {
-  match change {
-    :save_test(saved) => after.has(saved)
-      and (every test in before { test.id == saved.id or after.has(test) })
-      and every test in after { test == saved or before.has(test) }
-    :remove_test(id) => identical(after, before.filter(test => test.id != id))
-    :remove_component(id) => identical(after, before)
-      and every test in before { not test.relevant.has(id) }
-    :set_relevance(id, component, is_relevant) => after.size == before.size
-      and every i, test in after { is_reticked(id, component, is_relevant, before[i], test) }
-    else => identical(after, before)
-  }
-}
-
-spec fn is_reticked(
-  id: TestId,
-  component: ComponentId,
-  is_ticked: Bool,
-  before: Test,
-  after: Test,
-) -> Bool {
-  if before.id != id { return identical(after, before) }
-  has_new_tick(component, is_ticked, before, after)
-}
-
-spec fn has_new_tick(component: ComponentId, is_ticked: Bool, before: Test, after: Test) -> Bool {
-  identical(after, Test { ..before, relevant: after.relevant }) and every id: ComponentId {
-    after.relevant.has(id) == if id == component { is_ticked } else { before.relevant.has(id) }
-  }
-}
-
-// Forgetting what was in the lamps is no evidence for any of them, on any day, and nor is allowing
-// them another part, or giving one a new name.
-spec fn declares_no_more(before: Family, after: Family) -> Bool {
-  after.models.size == before.models.size and every day: Date {
-    every i, model in after.models {
-      if policy.is_supported(after, model, day) {
-        policy.is_supported(before, before.models[i], day)
-      }
-    }
-  }
-}
-
-proof fn removal_declares_no_more(id: ComponentId, before: Family, after: Family) {
-  require keeps_the_record(:remove_component(id), before.reports, after.reports)
-  require updates_the_models(:remove_component(id), before.models, after.models)
-  require updates_the_tests(:remove_component(id), before.tests, after.tests)
-  claim declares_no_more(before, after)
-
-  prove every day: Date {
-    every i, model in after.models {
-      every test in after.tests {
-        if policy.is_model_covered(after, test, model, day) {
-          policy.is_model_covered(before, test, before.models[i], day)
-        }
-      }
-    }
-  } by {
-    prove every build: Build {
-      if policy.is_covered(after, test, build, day) { policy.is_covered(before, test, build, day) }
-    } by {
-      was_covered_before(id, before, after, build, test, day)
-    }
-  }
-}
-
-// The test never looked at the component, so each report says for it just what it said before.
-proof fn was_covered_before(
-  id: ComponentId,
-  before: Family,
-  after: Family,
-  build: Build,
-  test: Test,
-  day: Date,
-) {
-  require keeps_the_record(:remove_component(id), before.reports, after.reports)
-  require not test.relevant.has(id)
-  claim if policy.is_covered(after, test, build, day) {
-    policy.is_covered(before, test, build, day)
-  }
-
-  prove every i, report in after.reports {
-    policy.stands_for(test, report.build, build)
-      == policy.stands_for(test, before.reports[i].build, build)
-  }
-
-  prove every i, report in after.reports {
-    policy.is_failure_of(report, test, build)
-      == policy.is_failure_of(before.reports[i], test, build)
-  }
-}
-
-// The model may still be built with each part that it had, and perhaps with more. A component that
-// had no part still has none, since that would be a first source.
-spec fn keeps_its_parts(earlier: Model, model: Model) -> Bool {
-  every id: ComponentId {
-    every part: Text? {
-      if policy.allows(earlier, id, part) { policy.allows(model, id, part) }
-    }
-  }
-}
-
-// This goes for any way of giving a model second sources, including its form and a paste.
-pub proof fn second_sources_declare_no_more(
-  before: Family,
-  after: Family,
-  earlier: Model,
-  model: Model,
-  day: Date,
-) {
-  require identical(after.tests, before.tests) and identical(after.reports, before.reports)
-  require keeps_its_parts(earlier, model)
-  claim if policy.is_supported(after, model, day) { policy.is_supported(before, earlier, day) }
-}
-
-proof fn sourcing_declares_no_more(
-  id: ComponentId,
-  beside: Text,
-  added: Text,
-  before: Family,
-  after: Family,
-) {
-  require identical(after.tests, before.tests) and identical(after.reports, before.reports)
-  require updates_the_models(:add_source(id, beside, added), before.models, after.models)
-  claim declares_no_more(before, after)
-
-  prove every day: Date {
-    every i, model in after.models {
-      if policy.is_supported(after, model, day) {
-        policy.is_supported(before, before.models[i], day)
-      }
-    }
-  } by {
-    // A second source takes none of the model's parts away.
-    sourcing_keeps_its_parts(id, beside, added, before.models[i], model)
-
-    // So each build that the model had still needs its report.
-    second_sources_declare_no_more(before, after, before.models[i], model, day)
-  }
-}
-
-proof fn sourcing_keeps_its_parts(
-  id: ComponentId,
-  beside: Text,
-  added: Text,
-  earlier: Model,
-  model: Model,
-) {
-  require is_second_sourced(id, beside, added, earlier, model)
-  claim keeps_its_parts(earlier, model)
-}
-
-proof fn renaming_declares_no_more(rename: Rename, before: Family, after: Family) {
-  require rename_policy.is_renamed(rename, before, after)
-  require not rename_policy.is_doubtful(rename, before)
-  claim declares_no_more(before, after)
-
-  prove every day: Date {
-    every i, model in after.models {
-      if policy.is_supported(after, model, day) {
-        policy.is_supported(before, before.models[i], day)
-      }
-    }
-  } by {
-    rename_policy.adds_no_model(rename, before, after, i, day)
-  }
 }
 
 fn refuse_twin_name(family: Family, change: Change) {

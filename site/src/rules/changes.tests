@@ -1,3 +1,4 @@
+import ./family { Report }
 import ./fixtures {
   Part, ReportSketch, Sources, family_of, glare, january, lamp, lamp_with, led, numbered, pass,
   refusal, safety, sketched, supply,

@@ -147,6 +147,24 @@ pub spec fn is_supported(family: Family, model: Model, day: Date) -> Bool {
     and every test in family.tests { is_model_covered(family, test, model, day) }
 }
 
+// On no day does `after` declare a model that `before` doesn't. Both have them in the same order.
+pub spec fn declares_no_more(before: Family, after: Family) -> Bool {
+  after.models.size == before.models.size and every day: Date {
+    every i, model in after.models {
+      if is_supported(after, model, day) { is_supported(before, before.models[i], day) }
+    }
+  }
+}
+
+// And the other way around.
+pub spec fn takes_none_off(before: Family, after: Family) -> Bool {
+  after.models.size == before.models.size and every day: Date {
+    every i, model in after.models {
+      if is_supported(before, before.models[i], day) { is_supported(after, model, day) }
+    }
+  }
+}
+
 // No rule can tell apart two builds that agree on a test's components.
 pub proof fn agreeing_builds_fare_alike(family: Family, test: Test, a: Build, b: Build, day: Date) {
   require agree_on(test.relevant, a, b)

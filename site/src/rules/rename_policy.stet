@@ -49,16 +49,6 @@ spec fn written_after(rename: Rename, component: ComponentId, written: Text) -> 
   if is_the_part { rename.new_name } else { written }
 }
 
-pub spec fn takes_none_off(before: Family, after: Family) -> Bool {
-  after.models.size == before.models.size and every day: Date {
-    every i, model in after.models {
-      if policy.is_supported(before, before.models[i], day) {
-        policy.is_supported(after, model, day)
-      }
-    }
-  }
-}
-
 // A pass that was overturned is evidence for no lamp afterward, even one that's entered later.
 pub spec fn revives_no_pass(before: Family, after: Family) -> Bool {
   after.reports.size == before.reports.size and every test in before.tests {

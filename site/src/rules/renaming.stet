@@ -19,7 +19,7 @@ pub fn Rename.applied_to(self, family: Family) -> Family {
   }
 
   claim if succeeds {
-    spelling.known_part(@new_name) is not none and rename_policy.takes_none_off(family, result)
+    spelling.known_part(@new_name) is not none and policy.takes_none_off(family, result)
   }
 
   claim if succeeds { not rename_policy.is_doubtful(self, family) }
@@ -155,7 +155,7 @@ fn Rename.in_build(self, take build: Build) -> Build {
 // Each pass still has the parts that it had, so only a failure can take a model off.
 fn refuse_loss(before: Family, after: Family) {
   require after.models.size == before.models.size
-  claim succeeds == rename_policy.takes_none_off(before, after)
+  claim succeeds == policy.takes_none_off(before, after)
 
   var lost = List<Text>()
   for i, model in after.models {

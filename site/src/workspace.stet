@@ -12,8 +12,8 @@ import ./rules/family { Family }
 import ./rules/family_file
 import ./rules/other_tabs
 import ./rules/preview
+import ./rules/problem { Problem }
 import ./rules/questions { Question }
-import ./rules/validity { Problem }
 
 fn local_today() -> Date { locale.local_date(Clock.now()) else time.date(Clock.now()) }
 

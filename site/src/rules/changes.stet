@@ -7,12 +7,13 @@ import ./change_proofs
 import ./family { Component, ComponentId, Details, Family, Model, ModelId, ReportId, Test, TestId }
 import ./gaps
 import ./policy
+import ./problem { Problem }
 import ./rename_policy
 import ./renaming { Rename }
 import ./report_draft { ReportDraft }
 import ./spelling
 import ./spreadsheet
-import ./validity { Problem }
+import ./validity
 
 pub type Change =
   | save_details(Details)
@@ -52,7 +53,6 @@ pub fn applied(take family: Family, change: Change) -> Family {
       and rename_policy.revives_no_pass(old family, result)
   }
 
-  refuse_twin_name(family, change)
   older = copy family
   match change {
     :save_details(details) => family.details = details
@@ -75,9 +75,7 @@ pub fn applied(take family: Family, change: Change) -> Family {
     :paste_models(cells, id_prefix) => spreadsheet.merge(edit family, cells, id_prefix)
   }
 
-  if change is :remove_component(_) { refuse_merged_entries(family, older) }
-  validity.validate(family, older)
-  refuse_invisible_standard(change)
+  validity.validate_edit(change, older, family)
   proof {
     match change {
       :remove_component(id) => change_proofs.removal_declares_no_more(id, old family, family)
@@ -92,41 +90,6 @@ pub fn applied(take family: Family, change: Change) -> Family {
   }
 
   family
-}
-
-fn refuse_twin_name(family: Family, change: Change) {
-  match change {
-    :save_component(saved) => {
-      others = family.components.filter(it => it.id != saved.id)
-      validity.refuse_twin(saved.name, others.map(it => it.name), "component")
-    }
-    :save_model(saved) => {
-      others = family.models.filter(it => it.id != saved.id)
-      validity.refuse_twin(saved.name, others.map(it => it.name), "model")
-    }
-    :save_test(saved) => {
-      others = family.tests.filter(it => it.id != saved.id)
-      validity.refuse_twin(saved.name, others.map(it => it.name), "test")
-    }
-    else => {}
-  }
-}
-
-// This is asked only of edits, so that saved work which already has such a standard still opens.
-fn refuse_invisible_standard(change: Change) {
-  match change {
-    :save_test(test) if spelling.plain(test.standard) == "" => fail validity.no_standard_for(test)
-    :save_report(draft) if spelling.plain(draft.standard) == "" => fail validity.no_standard_tested
-    else => {}
-  }
-}
-
-// `validate` would refuse this too, but in words that are meant for a report's form.
-fn refuse_merged_entries(family: Family, older: Family) {
-  report = validity.first_repeat(family, older) else return
-  fail Problem {
-    message: "{report.number} is entered more than once for one test on {report.sample}, and this would leave no part that tells those entries apart.",
-  }
 }
 
 // Replaces the item's earlier version, or adds it if it's new.

@@ -41,7 +41,7 @@ pub fn of(family: Family, declared: [Assessment], day: Date) -> List<Citation> {
   rows
 }
 
-// `validity.validate` claims the first half, and `declaration.draft` the second.
+// validity.stet claims the first half, and `declaration.draft` the second.
 spec fn is_from_draft(declared: [Assessment], family: Family, day: Date) -> Bool {
   validity.is_unambiguous(family) and declaration.are_the_supported(declared, family, day)
 }

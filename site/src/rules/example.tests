@@ -5,7 +5,12 @@ import ./retests
 import ./standing
 import ./validity
 
-expect validity.validate(desk_lamps(january(8)), Family.empty()) succeeds
+// The example would pass even if all of it were new, so it has no repeat in any spelling.
+expect validity.validate_edit(
+  :save_details(details),
+  Family.empty(),
+  desk_lamps(january(8)),
+) succeeds
 
 test "the example tells the same story whenever it's opened" {
   today = shifted(january(8), each(0, 5000))

@@ -1,7 +1,8 @@
 // A family as text, for the browser's storage and for a file.
 import json
 import ./family { Family }
-import ./validity { Problem }
+import ./problem { Problem }
+import ./validity
 
 pub fn write(family: Family) -> Text { json.encode(family) }
 
@@ -10,13 +11,13 @@ pub fn read(text: Str) -> Family {
     validity.is_unambiguous(result) and validity.is_within_limit(result)
   }
 
-  claim if succeeds { validity.has_no_new_repeat(result, result) }
+  claim if succeeds { validity.has_no_exact_repeat(result) }
 
   family = json.decode<Family>(text) catch _ {
     fail Problem { message: "It isn't a product family saved from this page." }
   }
 
-  validity.validate(family, family)
+  validity.validate_saved_work(family)
   family
 }
 

@@ -5,9 +5,9 @@ import ./coverage
 import ./family { Build, ComponentId, Family, Model, Report, Test }
 import ./gaps
 import ./policy
+import ./problem { Problem }
 import ./rename_policy
 import ./spelling
-import ./validity { Problem }
 
 pub data Rename { component: ComponentId, part: Text, new_name: Text }
 

@@ -2,7 +2,7 @@
 // engineer gives them, and until she has there's no Report to count.
 import time { Date }
 import ./family { Build, Outcome, Report, ReportId, TestId }
-import ./validity { Problem }
+import ./problem { Problem }
 
 pub data ReportDraft {
   id: ReportId,

@@ -3,8 +3,8 @@
 import csv
 import unicode
 import ./family { Component, ComponentId, Family, Model, ModelId }
+import ./problem { Problem }
 import ./spelling { find_name, name_key }
-import ./validity { Problem }
 
 type Column = description | component(ComponentId)
 

@@ -1,13 +1,61 @@
-// What makes a family fit to keep. Every change is held to this, and so is every file that's read.
+// What makes a family fit to keep. There are two levels, since the rules have grown stricter, and
+// work that an older page saved must still open so that it can be mended.
+//
+// - *Saved work*, from a file or the browser's storage, has to pass `validate_saved_work`. There,
+//   names are one if they differ only in case and the spaces around them. A blank is all spaces.
+// - A *new edit* has to pass `validate_edit`. That holds the whole family to the first level, and
+//   also goes by how a text looks, whatever its kind of dash or space, or any invisible characters.
+//   So it refuses three things more: a name that looks like another, an invisible standard, and a
+//   repeat in another spelling. It looks for the first two only in the entry that's being saved,
+//   and lets such a repeat stay if the family had it already.
 import unicode
 import ./builds
-import ./coverage
-import ./family { Family, Report, Test, TestId }
-import ./policy
+import ./changes { Change }
+import ./family { Family, Report, Test }
+import ./problem { Problem }
+import ./repeats { first_repeat, is_repeat }
 import ./spelling
 
-// A sentence for the person who made the mistake.
-pub data Problem { message: Text }
+type Level = saved_work | new_edit
+
+// Two names, or two report numbers, are one if they have the same key.
+fn Level.key(self, name: Str) -> Text {
+  match self {
+    :saved_work => unicode.name_key(name)
+    :new_edit => spelling.name_key(name)
+  }
+}
+
+fn Level.is_blank(self, text: Str) -> Bool {
+  match self {
+    :saved_work => unicode.trim(text).is_empty()
+    :new_edit => spelling.plain(text) == ""
+  }
+}
+
+pub fn validate_saved_work(family: Family) {
+  claim if succeeds { is_unambiguous(family) and is_within_limit(family) }
+  claim if succeeds { has_no_exact_repeat(family) }
+
+  validate_entries(family)
+  if first_repeat(family, (a, b) => are_spelled_apart(a, b)) is some(report) {
+    fail already_entered(report)
+  }
+}
+
+// `after` is what the change makes of `before`.
+pub fn validate_edit(change: Change, before: Family, after: Family) {
+  claim if succeeds { is_unambiguous(after) and is_within_limit(after) }
+  claim if succeeds { has_no_new_repeat(after, before) }
+
+  refuse_twin_name(change, before)
+  validate_entries(after)
+  if first_repeat(after, (a, b) => were_let_in(a, b, before)) is some(report) {
+    fail if change is :remove_component(_) { left_alike(report) } else { already_entered(report) }
+  }
+
+  refuse_invisible_standard(change)
+}
 
 // What the other proofs rely on: an id means one entry, and a name on the paper means one model.
 pub spec fn is_unambiguous(family: Family) -> Bool {
@@ -23,28 +71,22 @@ pub spec fn is_within_limit(family: Family) -> Bool {
   }
 }
 
-// Two entries of one number, test and sample, however those are spelled, with no part that's known
-// in both and differs.
-spec fn is_repeat(a: Report, b: Report, family: Family) -> Bool {
-  spelling.name_key(a.number) == spelling.name_key(b.number)
-    and a.test == b.test
-    and spelling.name_key(a.sample) == spelling.name_key(b.sample)
-    and every it in family.components { not policy.is_other_part(a.build, b.build, it.id) }
+// An older page took these for two results, if only for a dash, a space or an invisible character.
+spec fn is_respelled(a: Report, b: Report) -> Bool {
+  unicode.name_key(a.number) != unicode.name_key(b.number)
+    or unicode.name_key(a.sample) != unicode.name_key(b.sample)
 }
 
-// An older page saved a repeat that differed in a dash, a space or an invisible character. Such a
-// pair may stay, if `older` has it already, so that the work opens and can be mended.
-spec fn is_inherited(a: Report, b: Report, older: Family) -> Bool {
-  opaque
-  (unicode.name_key(a.number) != unicode.name_key(b.number)
-      or unicode.name_key(a.sample) != unicode.name_key(b.sample))
-    and older.report(a.id) is some(old_a)
-    and older.report(b.id) is some(old_b)
-    and is_repeat(old_a, old_b, older)
+pub spec fn has_no_exact_repeat(family: Family) -> Bool {
+  every later in 0..family.reports.size {
+    every earlier in 0..later {
+      not is_exact_repeat(family.reports[earlier], family.reports[later], family)
+    }
+  }
 }
 
-spec fn is_new_repeat(a: Report, b: Report, family: Family, older: Family) -> Bool {
-  is_repeat(a, b, family) and not is_inherited(a, b, older)
+spec fn is_exact_repeat(a: Report, b: Report, family: Family) -> Bool {
+  is_repeat(a, b, family) and not is_respelled(a, b)
 }
 
 pub spec fn has_no_new_repeat(family: Family, older: Family) -> Bool {
@@ -55,10 +97,39 @@ pub spec fn has_no_new_repeat(family: Family, older: Family) -> Bool {
   }
 }
 
-// `older` is the family before an edit, or the same one if it has just been read.
-pub fn validate(family: Family, older: Family) {
+spec fn is_new_repeat(a: Report, b: Report, family: Family, older: Family) -> Bool {
+  is_repeat(a, b, family) and not is_inherited(a, b, older)
+}
+
+spec fn is_inherited(a: Report, b: Report, older: Family) -> Bool {
+  opaque
+  is_respelled(a, b)
+    and older.report(a.id) is some(old_a)
+    and older.report(b.id) is some(old_b)
+    and is_repeat(old_a, old_b, older)
+}
+
+// Whether saved work may have both entries, though they're a repeat.
+fn are_spelled_apart(a: Report, b: Report) -> Bool {
+  claim result == is_respelled(a, b)
+
+  Level.saved_work.key(a.number) != Level.saved_work.key(b.number)
+    or Level.saved_work.key(a.sample) != Level.saved_work.key(b.sample)
+}
+
+// Whether an edit may leave both, since they came in that way.
+fn were_let_in(a: Report, b: Report, before: Family) -> Bool {
+  claim result == is_inherited(a, b, before)
+
+  are_spelled_apart(a, b)
+    and before.report(a.id) is some(old_a)
+    and before.report(b.id) is some(old_b)
+    and repeats.are_repeats(old_a, old_b, before)
+}
+
+// All that both levels ask of the whole family, apart from its repeats.
+fn validate_entries(family: Family) {
   claim if succeeds { is_unambiguous(family) and is_within_limit(family) }
-  claim if succeeds { has_no_new_repeat(family, older) }
 
   validate_names(family.components.map(it => it.name), "component")
   validate_names(family.models.map(it => it.name), "model")
@@ -66,7 +137,7 @@ pub fn validate(family: Family, older: Family) {
   validate_ids(family)
 
   for test in family.tests {
-    if is_blank(test.standard) { fail no_standard_for(test) }
+    if Level.saved_work.is_blank(test.standard) { fail no_standard_for(test) }
     if not test.relevant.all(id => family.components.any(it => it.id == id)) {
       fail Problem { message: "{test.name} depends on a component that no longer exists." }
     }
@@ -75,73 +146,28 @@ pub fn validate(family: Family, older: Family) {
   validate_builds(family)
 
   for report in family.reports { validate_report(family, report) }
-  if first_repeat(family, older) is some(report) {
-    fail Problem { message: "{report.number} is already entered for this test and sample." }
+}
+
+fn validate_names(names: [Text], kind: Str) {
+  claim if succeeds { names.all_distinct(name => name) }
+
+  var seen = Set<Text>()
+  for name in names {
+    if Level.saved_work.is_blank(name) { fail Problem { message: "Give the {kind} a name." } }
+    if not seen.add(Level.saved_work.key(name)) { fail name_taken(name, kind) }
   }
 }
 
-// One lab report often has results for several tests, samples or builds, so a number may come
-// again. Returns the first entry that nothing tells from an earlier one, apart from pairs that an
-// older page let in.
-pub fn first_repeat(family: Family, older: Family) -> Report? {
-  claim (result is none) == has_no_new_repeat(family, older)
-
-  reports = family.reports
-  headings = reports.map(report => heading_of(report))
-  var entered = Map<Heading, List<Size>>()
-  for at, report in reports {
-    // The map lists the reports that are done, each under its heading.
-    invariant every done in 0..at {
-      entered.get(headings[done]) is some(positions) and positions.has(done)
-    }
-
-    invariant every heading, positions in entered {
-      every done in positions { done < at and headings[done] == heading }
-    }
-
-    invariant every later in 0..at {
-      every done in 0..later {
-        not is_new_repeat(reports[done], reports[later], family, older)
-      }
-    }
-
-    edit earlier = entered.get_or_insert(headings[at], [])
-    is_allowed = earlier.all(done => {
-      are_told_apart(reports[done], report, family) or were_let_in(reports[done], report, older)
-    })
-
-    if not is_allowed { return report }
-    earlier.push(at)
+fn validate_ids(family: Family) {
+  lists = [
+    family.components.map(it => Text(it.id)),
+    family.models.map(it => Text(it.id)),
+    family.tests.map(it => Text(it.id)),
+    family.reports.map(it => Text(it.id)),
+  ]
+  if lists.any(ids => Set.of(ids).size < ids.size) {
+    fail Problem { message: "Two entries have the same id." }
   }
-
-  none
-}
-
-data Heading { number: Text, test: TestId, sample: Text }
-
-fn heading_of(report: Report) -> Heading {
-  Heading {
-    number: spelling.name_key(report.number),
-    test: report.test,
-    sample: spelling.name_key(report.sample),
-  }
-}
-
-fn are_told_apart(a: Report, b: Report, family: Family) -> Bool {
-  family.components.any(component => coverage.link(a.build, b.build, component.id) == :different)
-}
-
-fn were_let_in(a: Report, b: Report, older: Family) -> Bool {
-  claim result == is_inherited(a, b, older)
-
-  if unicode.name_key(a.number) == unicode.name_key(b.number)
-      and unicode.name_key(a.sample) == unicode.name_key(b.sample) {
-    return false
-  }
-
-  old_a = older.report(a.id) else return false
-  old_b = older.report(b.id) else return false
-  heading_of(old_a) == heading_of(old_b) and not are_told_apart(old_a, old_b, older)
 }
 
 fn validate_builds(family: Family) {
@@ -156,47 +182,11 @@ fn validate_builds(family: Family) {
   }
 }
 
-fn validate_names(names: [Text], kind: Str) {
-  claim if succeeds { names.all_distinct(name => name) }
-
-  var seen = Set<Text>()
-  for name in names {
-    if is_blank(name) { fail Problem { message: "Give the {kind} a name." } }
-    if not seen.add(unicode.name_key(name)) { fail name_taken(name, kind) }
-  }
-}
-
-// This is asked only of edits, so that saved work which already has such twins still opens.
-pub fn refuse_twin(name: Str, others: [Text], kind: Str) {
-  if spelling.find_name(others, name) is not none { fail name_taken(name, kind) }
-}
-
-fn name_taken(name: Str, kind: Str) -> Problem {
-  Problem { message: "There is already a {kind} named {name}." }
-}
-
-pub fn no_standard_for(test: Test) -> Problem {
-  Problem { message: "Give the standard for {test.name}." }
-}
-
-pub const no_standard_tested = Problem { message: "Give the standard that it was tested to." }
-
-fn validate_ids(family: Family) {
-  lists = [
-    family.components.map(it => Text(it.id)),
-    family.models.map(it => Text(it.id)),
-    family.tests.map(it => Text(it.id)),
-    family.reports.map(it => Text(it.id)),
-  ]
-  if lists.any(ids => Set.of(ids).size < ids.size) {
-    fail Problem { message: "Two entries have the same id." }
-  }
-}
-
 fn validate_report(family: Family, report: Report) {
-  if is_blank(report.number) { fail Problem { message: "Give the report's number." } }
-  if is_blank(report.sample) { fail Problem { message: "Say which model was tested." } }
-  if is_blank(report.standard) { fail no_standard_tested }
+  level = Level.saved_work
+  if level.is_blank(report.number) { fail Problem { message: "Give the report's number." } }
+  if level.is_blank(report.sample) { fail Problem { message: "Say which model was tested." } }
+  if level.is_blank(report.standard) { fail no_standard_tested }
   if family.test(report.test) is none {
     fail Problem { message: "{report.number} is for a test that no longer exists." }
   }
@@ -206,4 +196,53 @@ fn validate_report(family: Family, report: Report) {
   }
 }
 
-fn is_blank(text: Str) -> Bool { unicode.trim(text).is_empty() }
+fn refuse_twin_name(change: Change, family: Family) {
+  match change {
+    :save_component(saved) => {
+      others = family.components.filter(it => it.id != saved.id)
+      refuse_twin(saved.name, others.map(it => it.name), "component")
+    }
+    :save_model(saved) => {
+      others = family.models.filter(it => it.id != saved.id)
+      refuse_twin(saved.name, others.map(it => it.name), "model")
+    }
+    :save_test(saved) => {
+      others = family.tests.filter(it => it.id != saved.id)
+      refuse_twin(saved.name, others.map(it => it.name), "test")
+    }
+    else => {}
+  }
+}
+
+fn refuse_twin(name: Str, others: [Text], kind: Str) {
+  wanted = Level.new_edit.key(name)
+  if others.any(other => Level.new_edit.key(other) == wanted) { fail name_taken(name, kind) }
+}
+
+fn refuse_invisible_standard(change: Change) {
+  match change {
+    :save_test(test) if Level.new_edit.is_blank(test.standard) => fail no_standard_for(test)
+    :save_report(draft) if Level.new_edit.is_blank(draft.standard) => fail no_standard_tested
+    else => {}
+  }
+}
+
+fn name_taken(name: Str, kind: Str) -> Problem {
+  Problem { message: "There is already a {kind} named {name}." }
+}
+
+fn no_standard_for(test: Test) -> Problem {
+  Problem { message: "Give the standard for {test.name}." }
+}
+
+const no_standard_tested = Problem { message: "Give the standard that it was tested to." }
+
+fn already_entered(report: Report) -> Problem {
+  Problem { message: "{report.number} is already entered for this test and sample." }
+}
+
+fn left_alike(report: Report) -> Problem {
+  Problem {
+    message: "{report.number} is entered more than once for one test on {report.sample}, and this would leave no part that tells those entries apart.",
+  }
+}

@@ -1,5 +1,5 @@
 import ./changes { Change, applied }
-import ./family { Component, ComponentId, Model, ModelId, ReportId }
+import ./family { Component, ComponentId, Model, ModelId, ReportId, TestId }
 import ./family_file
 import ./fixtures { family_of, glare, january, lamp, led, pass, refusal, safety, supply }
 import ./renaming { Rename }

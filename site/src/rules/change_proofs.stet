@@ -120,7 +120,7 @@ proof fn sourcing_keeps_its_parts(
 
 pub proof fn renaming_declares_no_more(rename: Rename, before: Family, after: Family) {
   require rename_policy.is_renamed(rename, before, after)
-  require not rename_policy.is_doubtful(rename, before)
+  require not rename_policy.joins_or_frees(rename, before)
   claim policy.declares_no_more(before, after)
 
   prove every day: Date {

@@ -19,7 +19,7 @@ pub fn of(family: Family, declared: [Assessment], day: Date) -> List<Citation> {
     every test in family.tests { has_each_model(result, test, family, day) }
   }
 
-  claim if is_ready { has_no_repeats(result) }
+  claim if is_ready { cites_nothing_twice(result) }
 
   var rows = List<Citation>()
   for position in 0..family.tests.size {
@@ -28,7 +28,7 @@ pub fn of(family: Family, declared: [Assessment], day: Date) -> List<Citation> {
       every done in 0..position { has_each_model(rows, family.tests[done], family, day) }
     }
 
-    // The tests still to come have no rows yet, so theirs can't repeat any.
+    // The tests still to come have no rows yet, so theirs can't cite anything twice.
     invariant every row in rows {
       every later in position..family.tests.size {
         row.test.id != family.tests[later].id or not is_ready
@@ -96,7 +96,7 @@ spec fn has_each_build(
 }
 
 // No report has two rows, and no model is in two rows for one build of one test.
-spec fn has_no_repeats(rows: [Citation]) -> Bool {
+spec fn cites_nothing_twice(rows: [Citation]) -> Bool {
   every later in 0..rows.size {
     every earlier in 0..later { are_apart(rows[earlier], rows[later]) }
   }
@@ -118,7 +118,7 @@ fn rows_for(family: Family, position: Int, declared: [Assessment], day: Date) ->
   }
 
   claim if is_ready { has_each_model(result, family.tests[position], family, day) }
-  claim if is_ready { has_no_repeats(result) }
+  claim if is_ready { cites_nothing_twice(result) }
 
   test = family.tests[position]
   var mentions = List<Mention>()
@@ -286,7 +286,7 @@ proof fn gathering_keeps_the_truth(
   require are_gathered(rows, mentions, test) and are_sound(mentions, test, family, day)
   require validity.is_unambiguous(family) and family.tests.has(test)
   claim every row in rows { is_true(row, family, day) }
-  claim has_no_repeats(rows)
+  claim cites_nothing_twice(rows)
   claim every model in family.models {
     if mention_each_build(mentions, test, model, family, day) {
       has_each_build(rows, test, model, family, day)

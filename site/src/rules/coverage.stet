@@ -65,8 +65,14 @@ fn may_share_part(tested: Build, build: Build, component: ComponentId) -> Bool {
   one == other or one == "" or other == ""
 }
 
-pub fn overturns(failure: Report, pass: Report, test: Test, build: Build) -> Bool {
-  pass.issued <= failure.issued and counts_against(failure, test, build)
+// Whether the failure is of the pass's own parts, and no earlier than it.
+pub fn overturns(failure: Report, pass: Report, test: Test) -> Bool {
+  claim result == policy.overturns(failure, pass, test)
+
+  pass.outcome == :passed
+    and pass.issued <= failure.issued
+    and counts_against(failure, test, pass.build)
+    and pass.test == test.id
 }
 
 pub fn supports(family: Family, report: Report, test: Test, build: Build, day: Date) -> Bool {
@@ -75,7 +81,9 @@ pub fn supports(family: Family, report: Report, test: Test, build: Build, day: D
   if report.test != test.id or report.outcome != :passed { return false }
   if lapse(report, test, day) is not none { return false }
   if not are_alike(test, report.build, build) { return false }
-  not family.reports.any(other => overturns(other, report, test, build))
+  not family.reports.any(
+    other => report.issued <= other.issued and counts_against(other, test, build)
+  )
 }
 
 pub fn is_covered(family: Family, test: Test, build: Build, day: Date) -> Bool {

@@ -168,17 +168,15 @@ pub fn Report.is_on(self, model: Model) -> Bool {
 
 // The different parts that the models have for a component, in the order that they first come.
 pub fn Family.parts_in_use(self, component: ComponentId) -> List<Text> {
-  without_repeats(@models.flat_map(model => model.known_parts(component)))
+  each_once(@models.flat_map(model => model.known_parts(component)))
 }
 
 // The same, followed by those that are only in reports.
 pub fn Family.known_parts(self, component: ComponentId) -> List<Text> {
-  without_repeats(
-    @parts_in_use(component) + @reports.filter_map(report => report.build.part(component))
-  )
+  each_once(@parts_in_use(component) + @reports.filter_map(report => report.build.part(component)))
 }
 
-fn without_repeats(parts: [Text]) -> List<Text> {
+fn each_once(parts: [Text]) -> List<Text> {
   var kept = List<Text>()
   for part in Set.of(parts) { kept.push(part) }
   kept

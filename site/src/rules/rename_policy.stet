@@ -75,36 +75,36 @@ pub spec fn joins_two_parts(rename: Rename, family: Family) -> Bool {
       or any report in family.reports { policy.part_in(report.build, rename.component) == name })
 }
 
-// The report is a failure that would stop counting against some model's build.
-pub spec fn frees_a_model(rename: Rename, report: Report, family: Family) -> Bool {
+// The failure would stop counting against some model's build.
+pub spec fn frees_a_model(rename: Rename, failure: Report, family: Family) -> Bool {
   any model in family.models {
-    any test in family.tests { frees(rename, model, report, test) }
+    any test in family.tests { frees(rename, model, failure, test) }
   }
 }
 
 // The same for the parts of a pass of its test, which no model need have, and whatever its date or
 // its status.
-pub spec fn frees_a_pass(rename: Rename, report: Report, family: Family) -> Bool {
+pub spec fn frees_a_pass(rename: Rename, failure: Report, family: Family) -> Bool {
   any pass in family.reports {
     any test in family.tests {
       pass.test == test.id
         and pass.outcome == :passed
-        and frees_build(rename, pass.build, report, test)
+        and frees_build(rename, pass.build, failure, test)
     }
   }
 }
 
-pub spec fn frees(rename: Rename, model: Model, report: Report, test: Test) -> Bool {
+pub spec fn frees(rename: Rename, model: Model, failure: Report, test: Test) -> Bool {
   opaque
   any build: Build {
-    policy.is_build_of(build, model, test) and frees_build(rename, build, report, test)
+    policy.is_build_of(build, model, test) and frees_build(rename, build, failure, test)
   }
 }
 
-pub spec fn frees_build(rename: Rename, build: Build, report: Report, test: Test) -> Bool {
-  policy.is_failure_of(report, test, build) and any id in test.relevant {
+pub spec fn frees_build(rename: Rename, build: Build, failure: Report, test: Test) -> Bool {
+  policy.is_failure_of(failure, test, build) and any id in test.relevant {
     policy.is_surely_other_part(
-      renamed_build(rename, report.build),
+      renamed_build(rename, failure.build),
       renamed_build(rename, build),
       id,
     )
@@ -161,24 +161,24 @@ proof fn part_follows(rename: Rename, before: Build, after: Build, id: Component
 // However the renamed builds are made, they tell whether the failure still counts.
 pub proof fn renamed_builds_decide(
   rename: Rename,
-  report: Report,
+  failure: Report,
   test: Test,
   build: Build,
-  new_report: Report,
+  new_failure: Report,
   new_build: Build,
 ) {
-  require identical(new_report, Report { ..report, build: new_report.build })
-  require is_renamed_build(rename, report.build, new_report.build)
+  require identical(new_failure, Report { ..failure, build: new_failure.build })
+  require is_renamed_build(rename, failure.build, new_failure.build)
   require is_renamed_build(rename, build, new_build)
-  claim frees_build(rename, build, report, test)
-    == (policy.is_failure_of(report, test, build)
-      and not policy.is_failure_of(new_report, test, new_build))
+  claim frees_build(rename, build, failure, test)
+    == (policy.is_failure_of(failure, test, build)
+      and not policy.is_failure_of(new_failure, test, new_build))
 
-  parts_follow(rename, report.build, new_report.build)
+  parts_follow(rename, failure.build, new_failure.build)
   agreeing_builds_differ_alike(
     test,
-    new_report.build,
-    renamed_build(rename, report.build),
+    new_failure.build,
+    renamed_build(rename, failure.build),
     new_build,
     renamed_build(rename, build),
   )
@@ -201,23 +201,23 @@ pub proof fn listed_builds_decide(
   listed: [Build],
   rename: Rename,
   model: Model,
-  report: Report,
+  failure: Report,
   test: Test,
 ) {
   require builds.are_all(listed, model, test.relevant)
-  claim frees(rename, model, report, test)
-    == any build in listed { frees_build(rename, build, report, test) }
+  claim frees(rename, model, failure, test)
+    == any build in listed { frees_build(rename, build, failure, test) }
 
   prove every build in listed {
     every other: Build {
       if policy.agree_on(test.relevant, build, other) {
-        frees_build(rename, build, report, test) == frees_build(rename, other, report, test)
+        frees_build(rename, build, failure, test) == frees_build(rename, other, failure, test)
       }
     }
   } by {
     policy.agreeing_builds_compare_alike(test, build, other)
     parts_follow(rename, build, renamed_build(rename, build))
-    tested = renamed_build(rename, report.build)
+    tested = renamed_build(rename, failure.build)
     agreeing_builds_differ_alike(
       test,
       tested,
@@ -236,16 +236,17 @@ pub spec fn is_renamed(rename: Rename, before: Family, after: Family) -> Bool {
     and renames_the_reports(rename, before.reports, after.reports)
 }
 
-pub spec fn is_doubtful(rename: Rename, family: Family) -> Bool {
-  joins_two_parts(rename, family) or any report in family.reports {
-    frees_a_model(rename, report, family) or frees_a_pass(rename, report, family)
+// A rename that joins two parts, or frees a model or a pass from a failure, is refused.
+pub spec fn joins_or_frees(rename: Rename, family: Family) -> Bool {
+  joins_two_parts(rename, family) or any failure in family.reports {
+    frees_a_model(rename, failure, family) or frees_a_pass(rename, failure, family)
   }
 }
 
 // Each failure still counts against the parts of the pass that it overturned, and a pass can be
 // evidence only for its own parts.
 pub proof fn passes_stay_overturned(rename: Rename, before: Family, after: Family) {
-  require is_renamed(rename, before, after) and not is_doubtful(rename, before)
+  require is_renamed(rename, before, after) and not joins_or_frees(rename, before)
   claim revives_no_pass(before, after)
 
   prove every test in before.tests {
@@ -271,7 +272,7 @@ pub proof fn passes_stay_overturned(rename: Rename, before: Family, after: Famil
 
 // The harm to rule out is a model that's declared on a new name alone, with no new evidence.
 pub proof fn adds_no_model(rename: Rename, before: Family, after: Family, at: Int, day: Date) {
-  require is_renamed(rename, before, after) and not is_doubtful(rename, before)
+  require is_renamed(rename, before, after) and not joins_or_frees(rename, before)
   require 0 <= at < before.models.size
   claim if policy.is_supported(after, after.models[at], day) {
     policy.is_supported(before, before.models[at], day)

@@ -22,13 +22,13 @@ pub fn Rename.applied_to(self, family: Family) -> Family {
     spelling.known_part(@new_name) is not none and policy.takes_none_off(family, result)
   }
 
-  claim if succeeds { not rename_policy.is_doubtful(self, family) }
+  claim if succeeds { not rename_policy.joins_or_frees(self, family) }
 
   if spelling.known_part(@new_name) is none {
     fail Problem { message: "Give the part's new name. A blank, “TBD” or the like isn't one." }
   }
 
-  @refuse_doubt(family)
+  @refuse_joining_or_freeing(family)
   renamed = Family {
     ..copy family,
     models: family.models.map(model => @in_model(model)),
@@ -61,20 +61,21 @@ pub fn Reach.in_words(self) -> Text {
 
 // The page can't know whether two parts are really one, so a rename may neither join two nor part a
 // failure from what it counts against.
-fn Rename.refuse_doubt(self, family: Family) {
-  claim fails == rename_policy.is_doubtful(self, family)
+fn Rename.refuse_joining_or_freeing(self, family: Family) {
+  claim fails == rename_policy.joins_or_frees(self, family)
 
   var reasons = List<Text>()
   if @namesake(family) is some(reach) {
     reasons.push("Another part is already named “{@new_name}”, in {reach.in_words()}.")
   }
 
-  for report in family.reports {
-    freed = @freed_from(report, family)
+  for failure in family.reports {
+    if failure.outcome != :failed { continue }
+    freed = @freed_from(failure, family)
     if freed.is_empty() { continue }
-    part = report.build.written_part(@component) else ""
+    part = failure.build.written_part(@component) else ""
     reasons.push(
-      "{report.number} failed with “{part}”, and would stop counting against the parts of {gaps.join_with_and(freed)}."
+      "{failure.number} failed with “{part}”, and would stop counting against the parts of {gaps.join_with_and(freed)}."
     )
   }
 
@@ -93,40 +94,39 @@ fn Rename.namesake(self, family: Family) -> Reach? {
   if found.is_empty() { none } else { found }
 }
 
-// Names the models and the passes whose parts the report counts against now, but wouldn't after the
-// rename. A failure counts against a part that's spelled nearly like its own, but isn't renamed
-// with it.
-fn Rename.freed_from(self, report: Report, family: Family) -> List<Text> {
+// Names the models and the passes whose parts the failure counts against now, but wouldn't after
+// the rename. It counts against a part that's spelled nearly like its own, but isn't renamed with
+// it.
+fn Rename.freed_from(self, failure: Report, family: Family) -> List<Text> {
   claim result.is_empty()
-    == not (rename_policy.frees_a_model(self, report, family)
-      or rename_policy.frees_a_pass(self, report, family))
+    == not (rename_policy.frees_a_model(self, failure, family)
+      or rename_policy.frees_a_pass(self, failure, family))
 
-  if report.outcome != :failed { return [] }
-  models = family.models.filter(model => family.tests.any(test => @frees(model, report, test)))
-  passes = family.reports.filter(pass => family.tests.any(test => @frees_pass(pass, report, test)))
+  models = family.models.filter(model => family.tests.any(test => @frees(model, failure, test)))
+  passes = family.reports.filter(pass => family.tests.any(test => @frees_pass(pass, failure, test)))
   models.map(model => model.name) + passes.map(pass => pass.number)
 }
 
-fn Rename.frees_pass(self, pass: Report, report: Report, test: Test) -> Bool {
-  pass.test == test.id and pass.outcome == :passed and @frees_build(pass.build, report, test)
+fn Rename.frees_pass(self, pass: Report, failure: Report, test: Test) -> Bool {
+  pass.test == test.id and pass.outcome == :passed and @frees_build(pass.build, failure, test)
 }
 
-fn Rename.frees(self, model: Model, report: Report, test: Test) -> Bool {
-  claim result == rename_policy.frees(self, model, report, test)
+fn Rename.frees(self, model: Model, failure: Report, test: Test) -> Bool {
+  claim result == rename_policy.frees(self, model, failure, test)
 
-  if test.id != report.test { return false }
+  if test.id != failure.test { return false }
   listed = builds.of(model, test)
-  proof rename_policy.listed_builds_decide(listed, self, model, report, test)
-  listed.any(build => @frees_build(build, report, test))
+  proof rename_policy.listed_builds_decide(listed, self, model, failure, test)
+  listed.any(build => @frees_build(build, failure, test))
 }
 
-fn Rename.frees_build(self, build: Build, report: Report, test: Test) -> Bool {
-  claim result == rename_policy.frees_build(self, build, report, test)
+fn Rename.frees_build(self, build: Build, failure: Report, test: Test) -> Bool {
+  claim result == rename_policy.frees_build(self, build, failure, test)
 
-  if not coverage.counts_against(report, test, build) { return false }
-  (new_report, new_build) = (@in_report(report), @in_build(build))
-  proof rename_policy.renamed_builds_decide(self, report, test, build, new_report, new_build)
-  not coverage.counts_against(new_report, test, new_build)
+  if not coverage.counts_against(failure, test, build) { return false }
+  (new_failure, new_build) = (@in_report(failure), @in_build(build))
+  proof rename_policy.renamed_builds_decide(self, failure, test, build, new_failure, new_build)
+  not coverage.counts_against(new_failure, test, new_build)
 }
 
 fn Rename.is_part(self, written: Str) -> Bool {

@@ -75,7 +75,7 @@ fn retests_of(family: Family, test: Test, models: [Model], day: Date) -> List<Re
   for sample in models {
     missing = declaration.missing_builds(family, test, sample, day)
     for next, build in missing {
-      invariant every retest in retests { is_fair(retest, family, test, models, day) }
+      invariant every retest in retests { is_warranted(retest, family, test, models, day) }
 
       // A build that already has a retest gets no second one.
       invariant has_no_spare(retests)
@@ -102,7 +102,13 @@ fn retests_of(family: Family, test: Test, models: [Model], day: Date) -> List<Re
   retests
 }
 
-spec fn is_fair(retest: Retest, family: Family, test: Test, models: [Model], day: Date) -> Bool {
+spec fn is_warranted(
+  retest: Retest,
+  family: Family,
+  test: Test,
+  models: [Model],
+  day: Date,
+) -> Bool {
   identical(retest.test, test)
     and needs_retest(family, test, retest.sample, retest.build, day)
     and lists_its_models(retest, models)

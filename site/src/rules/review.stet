@@ -13,7 +13,12 @@ pub type Objection =
   | unassessed
 
 // A pass is called overturned only by a failure that counts against its own parts.
-spec fn is_fair(objection: Objection, family: Family, report: Report, test: Test) -> Bool {
+spec fn blames_the_right_failure(
+  objection: Objection,
+  family: Family,
+  report: Report,
+  test: Test,
+) -> Bool {
   if objection is :overturned(number) {
     any failure in family.reports {
       failure.number == number and policy.overturns(failure, report, test)
@@ -34,16 +39,15 @@ fn objections(
   }
 
   claim if report.test == test.id {
-    every objection in result { is_fair(objection, family, report, test) }
+    every objection in result { blames_the_right_failure(objection, family, report, test) }
   }
 
   different = test.relevant.filter(id => coverage.link(report.build, build, id) == :different)
   unknown = test.relevant.filter(id => coverage.link(report.build, build, id) == :unknown)
 
-  // A failure of this build leaves a pass on other parts as good as it was.
+  // A failure that overturns the pass is an objection here only if this build may share it too.
   failure = family.reports.first_where(other => {
-    coverage.overturns(other, report, test, build)
-      and coverage.counts_against(other, test, report.build)
+    coverage.overturns(other, report, test) and coverage.counts_against(other, test, build)
   })?.number
 
   // A failure that counts against this build isn't another build's, however its parts are spelled.
@@ -51,7 +55,7 @@ fn objections(
   var found = List<Objection>()
   if not different.is_empty() and not is_shared_failure { found.push(:differs(different)) }
   if report.outcome == :failed { found.push(:failed) }
-  if report.outcome == :passed and failure is some(number) { found.push(:overturned(number)) }
+  if failure is some(number) { found.push(:overturned(number)) }
   if not unknown.is_empty() { found.push(:unknown(unknown)) }
   if coverage.lapse(report, test, day) is some(lapse) { found.push(:lapsed(lapse)) }
   if test.relevant.is_empty() { found.push(:unassessed) }

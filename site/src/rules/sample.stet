@@ -62,7 +62,7 @@ pub fn Sample.type_part(edit self, component: ComponentId, part: Str) {
   @typed[component] = part
 }
 
-pub fn Sample.rename(edit self, name: Str, family: Family) {
+pub fn Sample.set_model_tested(edit self, name: Str, family: Family) {
   claim @name == name
   claim every id: ComponentId { @is_vouched_for(id) == (old self).is_vouched_for(id) }
 

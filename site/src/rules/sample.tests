@@ -7,11 +7,11 @@ const lamps = family_of([a, b], [])
 test "a name that's typed a letter at a time ends with its own model's parts" {
   var sample = Sample("A", build_of(a), is_saved: false)
   for name in ["", "B"] {
-    sample.rename(name, lamps)
+    sample.set_model_tested(name, lamps)
     expect sample.build == Build {}
   }
 
-  sample.rename("B1", lamps)
+  sample.set_model_tested("B1", lamps)
   expect sample.build == build_of(b)
 }
 
@@ -19,21 +19,21 @@ test "a typed part stays, even if it's blank or is what the page had filled in" 
   part = each("9 W", "12 W", "")
   var sample = Sample("A", build_of(a), is_saved: false)
   sample.type_part(supply, part)
-  sample.rename("B1", lamps)
+  sample.set_model_tested("B1", lamps)
   expect sample.build == build_of(lamp("B1", part, "cool"))
 }
 
 test "a part that a saved report left blank isn't filled in" {
   var sample = Sample("A", Build {}, is_saved: true)
-  sample.rename("B1", lamps)
+  sample.set_model_tested("B1", lamps)
   expect sample.name == "B1" and sample.build.part(led) is none
 }
 
 test "a choice among a model's parts is never made by the page, nor passed on to another model" {
   (c, d) = (lamp_with("C", ["12 W", "18 W"], ["warm"]), lamp_with("D", ["12 W", "18 W"], ["cool"]))
   var sample = Sample("C", filled_in(c, build_of(b)), is_saved: false)
-  sample.rename("c", family_of([c, d], []))
+  sample.set_model_tested("c", family_of([c, d], []))
   expect sample.build == build_of(lamp("C", "18 W", "warm"))
-  sample.rename("D", family_of([c, d], []))
+  sample.set_model_tested("D", family_of([c, d], []))
   expect sample.build.part(supply) is none and sample.build.part(led) == "cool"
 }

@@ -16,8 +16,8 @@ pub fn merge(edit family: Family, text: Str, id_prefix: Str) {
     columns.push(column_for(edit family.components, heading, "{id_prefix}-{i}"))
   }
 
-  refuse_repeated_headings(rows[0], columns)
-  refuse_repeats(rows[1..].map(row => row[0]))
+  refuse_duplicate_headings(rows[0], columns)
+  refuse_duplicates(rows[1..].map(row => row[0]))
   for i, row in rows[1..] {
     at = find_name(family.models.map(it => it.name), row[0]) else family.models.size
     if at == family.models.size {
@@ -92,17 +92,17 @@ fn split_cells(text: Str) -> List<List<Text>> {
 }
 
 // A component's heading may come again, but not the models' or the description's.
-fn refuse_repeated_headings(headings: [Text], columns: [Column]) {
-  for heading in headings[1..] { refuse_repeats([headings[0], heading]) }
+fn refuse_duplicate_headings(headings: [Text], columns: [Column]) {
+  for heading in headings[1..] { refuse_duplicates([headings[0], heading]) }
   var descriptions = List<Text>()
   for i, column in columns {
     if column == :description { descriptions.push(headings[i + 1]) }
   }
 
-  refuse_repeats(descriptions)
+  refuse_duplicates(descriptions)
 }
 
-fn refuse_repeats(names: [Text]) {
+fn refuse_duplicates(names: [Text]) {
   var seen = Set<Text>()
   for name in names {
     if not seen.add(name_key(name)) { fail Problem { message: "“{name}” comes twice." } }

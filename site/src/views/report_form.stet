@@ -103,8 +103,8 @@ view SampleFields(edit sample: Sample) {
         label="Model tested"
         text={@sample.name}
         known={workspace.family.models.map(model => model.name)}
-        on.input={@sample.rename(value, workspace.family)}
-        on.pick={@sample.rename(value, workspace.family)}
+        on.input={@sample.set_model_tested(value, workspace.family)}
+        on.pick={@sample.set_model_tested(value, workspace.family)}
       />
       <small class="muted">
         "Enter the parts as they were on the day of the test, which may not be what the model has now."

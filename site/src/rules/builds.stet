@@ -171,6 +171,14 @@ pub fn may_have(model: Model, build: Build, component: ComponentId) -> Bool {
   choices(model, component).any(choice => spelling.known_part(choice) == part)
 }
 
+// No report can cover a build until the test's components and the build's parts have been entered.
+pub fn can_be_tested(test: Test, build: Build) -> Bool {
+  claim result == policy.is_testable(test, build)
+  claim result == policy.stands_for(test, build, build)
+
+  not test.relevant.is_empty() and test.relevant.all(id => build.part(id) is not none)
+}
+
 pub fn has_several(model: Model, test: Test) -> Bool {
   test.relevant.any(component => model.has_several(component))
 }

@@ -5,7 +5,6 @@ import ./change_policy {
 }
 import ./change_proofs
 import ./family { Component, ComponentId, Details, Family, Model, ModelId, ReportId, Test, TestId }
-import ./gaps
 import ./policy
 import ./problem { Problem }
 import ./rename_policy
@@ -14,6 +13,7 @@ import ./report_draft { ReportDraft }
 import ./spelling
 import ./spreadsheet
 import ./validity
+import ./wording
 
 pub type Change =
   | save_details(Details)
@@ -103,7 +103,7 @@ fn remove_component(edit family: Family, id: ComponentId) {
   ticked = family.tests.filter(test => test.relevant.has(id)).map(test => test.name)
   if not ticked.is_empty() {
     fail Problem {
-      message: "{family.component_name(id)} can't be removed while it affects a test. On Tests, first untick it for {gaps.join_with_and(ticked)}.",
+      message: "{family.component_name(id)} can't be removed while it affects a test. On Tests, first untick it for {wording.join_with_and(ticked)}.",
     }
   }
 

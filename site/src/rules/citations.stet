@@ -2,9 +2,9 @@
 import time { Date }
 import ./declaration { Assessment, Finding }
 import ./family { Build, Family, Model, Report, Test }
-import ./gaps
 import ./policy
 import ./validity
+import ./wording
 
 pub data Citation { test: Test, report: Report, models: List<Text> }
 
@@ -311,5 +311,5 @@ proof fn gathering_keeps_the_truth(
 pub fn Citation.models_by_build(self, family: Family) -> Map<Text, List<Model>> {
   family.models
     .filter(model => @models.has(model.name))
-    .group_by(model => gaps.telling_parts(family, @test, model, @report.build))
+    .group_by(model => wording.telling_parts(family, @test, model, @report.build))
 }

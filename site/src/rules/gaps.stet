@@ -2,9 +2,10 @@
 import time { Date }
 import ./builds
 import ./coverage { Lapse }
+import ./failures
 import ./family { Build, ComponentId, Family, Model, Report, Test }
-import ./policy
 import ./review { Objection, Review }
+import ./wording { join_with_and, sample_parts }
 
 pub data Gap {
   headline: Text,  // A few words, such as "Power supply differs".
@@ -51,54 +52,8 @@ pub fn describe(family: Family, test: Test, model: Model, build: Build, day: Dat
 
 fn needed_report(family: Family, test: Test, build: Build) -> Text {
   if test.relevant.is_empty() { return "A current pass to {test.standard}." }
-  since = last_failure(family, test, build).map(day => ", issued after {day}") else ""
+  since = failures.last_failure(family, test, build).map(day => ", issued after {day}") else ""
   "A current pass to {test.standard} on a sample with {sample_parts(family, test, build)}{since}."
-}
-
-// A pass counts only if it's issued after this day.
-pub fn last_failure(family: Family, test: Test, build: Build) -> Date? {
-  claim every report in family.reports {
-    if policy.is_failure_of(report, test, build) { result is some(last) and report.issued <= last }
-  }
-
-  claim if result is some(last) {
-    any report in family.reports {
-      policy.is_failure_of(report, test, build) and report.issued == last
-    }
-  }
-
-  family.reports
-    .filter(report => coverage.counts_against(report, test, build))
-    .map(report => report.issued)
-    .max()
-}
-
-// Whether a failure stands in the way of a build that could be tested, since no pass has followed
-// it.
-pub fn is_blocked(family: Family, test: Test, build: Build) -> Bool {
-  failed_on = last_failure(family, test, build) else return false
-  coverage.are_alike(test, build, build) and not family.reports.any(report => {
-    report.test == test.id
-      and not report.is_withdrawn
-      and report.issued > failed_on
-      and coverage.are_alike(test, report.build, build)
-  })
-}
-
-// The build's parts that matter to the test, as in "Power supply PS-18 and Housing ABS".
-pub fn sample_parts(family: Family, test: Test, build: Build) -> Text {
-  parts_for(family, test.relevant, build)
-}
-
-// The parts that tell one of the model's builds from its others, or "" if it has no other.
-pub fn telling_parts(family: Family, test: Test, model: Model, build: Build) -> Text {
-  parts_for(family, test.relevant.filter(id => model.has_several(id)), build)
-}
-
-fn parts_for(family: Family, ids: [ComponentId], build: Build) -> Text {
-  join_with_and(ids.map(id => {
-    "{family.component_name(id)} {build.written_part(id).map(part => "“{part}”") else "(not entered)"}"
-  }))
 }
 
 fn headline(family: Family, objection: Objection, report: Report, model: Model) -> Text {
@@ -147,9 +102,4 @@ fn clause(family: Family, objection: Objection, report: Report, build: Build) ->
 
 fn names(family: Family, ids: [ComponentId]) -> Text {
   join_with_and(ids.map(id => family.component_name(id)))
-}
-
-pub fn join_with_and(items: [Text]) -> Text {
-  if items.size < 2 { return items.join("") }
-  "{items[..items.size - 1].join(", ")} and {items[items.size - 1]}"
 }

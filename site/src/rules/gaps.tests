@@ -63,8 +63,8 @@ test "what hasn't been entered is asked for" {
 }
 
 test "after a failure, the pass that's needed has to be later than the last one" {
-  failures = [failure("F2", safety, model, issued: 15), failure("F1", safety, model)]
-  expect gap(failures).needed.ends_with("“12 W”, issued after 2027-01-15.")
+  failed = [failure("F2", safety, model, issued: 15), failure("F1", safety, model)]
+  expect gap(failed).needed.ends_with("“12 W”, issued after 2027-01-15.")
 }
 
 test "every gap has a reason, and is called a failure only if the build has one" (
@@ -79,8 +79,8 @@ test "every gap has a reason, and is called a failure only if the build has one"
       for build in missing {
         found = describe(family, test, entry.model, build, january(15))
         expect found.reason != "" and found.is_failure == (found.headline == "Failed")
-        expect not found.is_failure or last_failure(family, test, build) is not none
-        expect not found.is_failure or is_blocked(family, test, build)
+        expect not found.is_failure or failures.last_failure(family, test, build) is not none
+        expect not found.is_failure or failures.is_blocked(family, test, build)
       }
     }
   }
@@ -91,21 +91,6 @@ test "a part that's still one of the model's hasn't changed" {
   other = build_of(lamp("A", "18 W", "warm"))
   expect describe(family_of([both], [report]), safety, both, other, january(15)).headline
     == "Power supply differs"
-}
-
-test "a failure blocks a build until a pass on the same parts follows it" {
-  failed = failure("F", safety, model)
-  later = pass("R2", safety, model, issued: 11)
-  for (other, blocks) in [
-    (report, true),
-    (Report { ..later, build: Build {} }, true),
-    (Report { ..later, is_withdrawn: true }, true),
-    (Report { ..later, valid_until: january(12) }, false),
-  ] {
-    expect is_blocked(family_of([model], [failed, other]), safety, build_of(model)) == blocks
-  }
-
-  expect not is_blocked(family_of([model], [failed]), safety, Build {})
 }
 
 test "no reason calls a report overturned if it would be evidence for a lamp with its own parts" (
@@ -134,8 +119,8 @@ test "no reason calls a report overturned if it would be evidence for a lamp wit
 }
 
 test "a pass is overturned by the failure on its own parts, though another comes first" {
-  failures = [failure("F1", safety, lamp("B", "18 W", "warm")), failure("F2", safety, model)]
-  family = family_of([model], failures + [report])
+  failed = [failure("F1", safety, lamp("B", "18 W", "warm")), failure("F2", safety, model)]
+  family = family_of([model], failed + [report])
   reasons = review.reviews(family, safety, model, Build {}, january(15))
     .map(found => reason(family, found, Build {}))
   expect reasons.any(it => it.starts_with("R1 on A is overturned by the failure in F2;"))

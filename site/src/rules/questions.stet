@@ -2,10 +2,10 @@
 import unicode
 import ./changes { Change }
 import ./family { ComponentId, Family, Model, Report }
-import ./gaps
 import ./policy
 import ./spelling
 import ./standing
+import ./wording
 
 // What the engineer has to accept before an edit is saved.
 pub data Question { title: Text, detail: Text }
@@ -99,7 +99,7 @@ fn about_sources(before: Family, after: Family) -> Question? {
     for component in before.components {
       parts = dropped_sources(model, pasted, component.id).map(part => "“{unicode.trim(part)}”")
       if parts.is_empty() { continue }
-      losses.push("{model.name} would lose {component.name} {gaps.join_with_and(parts)}.")
+      losses.push("{model.name} would lose {component.name} {wording.join_with_and(parts)}.")
     }
   }
 
@@ -123,7 +123,7 @@ fn dropped_sources(model: Model, pasted: Model, component: ComponentId) -> List<
 fn about_components(before: Family, after: Family) -> Question? {
   added = after.components.filter(it => before.component(it.id) is none)
   if before.components.is_empty() or added.is_empty() { return none }
-  names = gaps.join_with_and(added.map(it => "“{it.name}”"))
+  names = wording.join_with_and(added.map(it => "“{it.name}”"))
   Question {
     title: "Add {added.size.with_noun("new component", "new components")}?",
     detail: "The family doesn't have {names} yet. If a column is for a component that it does have, give it that heading, or the models will keep their old parts.",

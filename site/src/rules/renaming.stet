@@ -3,11 +3,11 @@ import ./any_day
 import ./builds
 import ./coverage
 import ./family { Build, ComponentId, Family, Model, Report, Test }
-import ./gaps
 import ./policy
 import ./problem { Problem }
 import ./rename_policy
 import ./spelling
+import ./wording
 
 pub data Rename { component: ComponentId, part: Text, new_name: Text }
 
@@ -75,7 +75,7 @@ fn Rename.refuse_joining_or_freeing(self, family: Family) {
     if freed.is_empty() { continue }
     part = failure.build.written_part(@component) else ""
     reasons.push(
-      "{failure.number} failed with “{part}”, and would stop counting against the parts of {gaps.join_with_and(freed)}."
+      "{failure.number} failed with “{part}”, and would stop counting against the parts of {wording.join_with_and(freed)}."
     )
   }
 
@@ -164,6 +164,6 @@ fn refuse_loss(before: Family, after: Family) {
 
   if lost.is_empty() { return }
   fail Problem {
-    message: "That name can't be told from another part's, so a failure would take {gaps.join_with_and(lost)} off the declaration, today or on another day. Choose another name, or use Replace a part.",
+    message: "That name can't be told from another part's, so a failure would take {wording.join_with_and(lost)} off the declaration, today or on another day. Choose another name, or use Replace a part.",
   }
 }

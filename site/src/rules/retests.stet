@@ -54,14 +54,6 @@ spec fn are_twins(a: Retest, b: Retest) -> Bool {
   a.test == b.test and policy.stands_for(a.test, a.build, b.build)
 }
 
-// No report can cover a build until the test's components and the build's parts have been entered.
-pub fn can_be_tested(test: Test, build: Build) -> Bool {
-  claim result == policy.is_testable(test, build)
-  claim result == policy.stands_for(test, build, build)
-
-  are_alike(test, build, build)
-}
-
 // There's one for each distinct build. No report can stand for two of those, so there's no shorter
 // list. Where several models could be the sample, the one that comes first in `models` is chosen.
 fn retests_of(family: Family, test: Test, models: [Model], day: Date) -> List<Retest> {
@@ -83,7 +75,7 @@ fn retests_of(family: Family, test: Test, models: [Model], day: Date) -> List<Re
         if policy.is_testable(test, done) { has_retest(retests, test, done) }
       }
 
-      if not can_be_tested(test, build) { continue }
+      if not builds.can_be_tested(test, build) { continue }
       if retests.any(retest => are_alike(test, retest.build, build)) { continue }
       retests.push(retest_on(sample, build, test, models))
     }
@@ -222,17 +214,14 @@ pub fn steps(family: Family, day: Date) -> List<Step> {
 
 // A gap is one model in one test. It stays open if one of its builds can't be tested yet.
 pub fn gaps_closed(plan: [Step]) -> Int {
-  var closed = Set<(TestId, ModelId)>()
+  var seen = Set<(TestId, ModelId)>(), closed = 0
   for step in plan {
     test = step.retest.test
     for model in step.retest.covers {
-      if not has_unknown_part(model, test) { _ = closed.add((test.id, model.id)) }
+      if not seen.add((test.id, model.id)) { continue }
+      if builds.of(model, test).all(build => builds.can_be_tested(test, build)) { closed += 1 }
     }
   }
 
-  closed.size
-}
-
-fn has_unknown_part(model: Model, test: Test) -> Bool {
-  test.relevant.any(id => model.known_parts(id).size < builds.choices(model, id).size)
+  closed
 }

@@ -45,7 +45,7 @@ fn open_builds(family: Family) -> Int {
   family.models.sum(model => {
     family.tests.sum(test => {
       declaration.missing_builds(family, test, model, january(20))
-        .count(it => can_be_tested(test, it))
+        .count(it => builds.can_be_tested(test, it))
     })
   })
 }

@@ -2,6 +2,7 @@
 import icons { Icon }
 import ../rules/declaration { LeftOut }
 import ../rules/gaps
+import ../rules/wording
 import ../workspace
 import ./editors
 import ./paper { Paper }
@@ -56,7 +57,7 @@ view Shortfall(entry: LeftOut) {
       for i, build in declaration.missing_builds(workspace.family, test, entry.model, workspace.day)
           key i {
         gap = gaps.describe(workspace.family, test, entry.model, build, workspace.day)
-        parts = gaps.telling_parts(workspace.family, test, entry.model, build)
+        parts = wording.telling_parts(workspace.family, test, entry.model, build)
         <div class="lack" class.is-gap={not gap.is_failure} class.is-failed={gap.is_failure}>
           <b>
             {test.name}

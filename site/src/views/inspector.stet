@@ -2,10 +2,12 @@
 import icons { Icon }
 import ../rules/coverage
 import ../rules/declaration { Cover }
+import ../rules/failures
 import ../rules/family { Build, ComponentId, Model, Report, Test }
 import ../rules/gaps
 import ../rules/report_draft { draft_of }
 import ../rules/review { Review }
+import ../rules/wording
 import ../workspace
 import ./editors
 import ./report_form { new_report_on }
@@ -25,7 +27,7 @@ pub view Inspector(model: Model, test: Test) {
         "It's covered in {@covers.count(cover => cover.report is not none)} of {@covers.size} builds, and needs them all."
       </p>
       for i, cover in @covers key i {
-        parts = gaps.telling_parts(workspace.family, test, model, cover.build)
+        parts = wording.telling_parts(workspace.family, test, model, cover.build)
         <section class="build stack" aria-label={parts}>
           <h4>{parts}</h4>
           <Reasoning model={model} test={test} cover={cover} is_brief={true}/>
@@ -52,7 +54,9 @@ view Reasoning(model: Model, test: Test, cover: Cover, is_brief: Bool = false) {
       <strong>{gap.headline}</strong>
       {gap.reason}
     </p>
-    if is_brief and not gap.is_failure and gaps.is_blocked(workspace.family, test, cover.build) {
+    if is_brief
+        and not gap.is_failure
+        and failures.is_blocked(workspace.family, test, cover.build) {
       <p class="danger">"This build has also failed, and no pass on its parts has followed."</p>
     }
     <p class="needed"><b>"Needs: "</b>{gap.needed}</p>
@@ -104,7 +108,7 @@ view Chain(report: Report, model: Model, build: Build, test: Test) {
     }
     if not @harmless.is_empty() {
       <small class="harmless">
-        "Different, but not marked as affecting this test: {gaps.join_with_and(@harmless.map(it => it.name))}."
+        "Different, but not marked as affecting this test: {wording.join_with_and(@harmless.map(it => it.name))}."
       </small>
     }
   </div>

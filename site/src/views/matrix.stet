@@ -3,6 +3,7 @@ import fields
 import icons { Icon }
 import extra/data_table
 import ../rules/declaration { Finding }
+import ../rules/failures
 import ../rules/family { Model, ModelId, Test, TestId }
 import ../rules/gaps
 import ../workspace
@@ -84,7 +85,7 @@ fn tally(model: Model, finding: Finding) -> Verdict {
   reports = finding.covers.filter_map(cover => cover.report)
   words = "{reports.size} of {finding.covers.size} builds"
   blocked = finding.covers.count(cover => {
-    cover.report is none and gaps.is_blocked(workspace.family, finding.test, cover.build)
+    cover.report is none and failures.is_blocked(workspace.family, finding.test, cover.build)
   })
 
   if blocked > 0 {

@@ -1,16 +1,18 @@
 // What to ask of the lab, and what each result would gain.
 import icons { Icon }
 import ../rules/builds
+import ../rules/failures
 import ../rules/family { Model }
 import ../rules/gaps
 import ../rules/outlook
 import ../rules/retests { Step }
 import ../rules/spelling
+import ../rules/wording
 import ../workspace
 import ./editors
 import ./report_form { new_report_on }
 
-fn names(models: [Model]) -> Text { gaps.join_with_and(models.map(model => model.name)) }
+fn names(models: [Model]) -> Text { wording.join_with_and(models.map(model => model.name)) }
 
 pub view RetestsScreen() {
   live steps = retests.steps(workspace.family, workspace.day)
@@ -49,16 +51,16 @@ view PlanStep(number: Int, step: Step) {
   live test = step.retest.test
   live sample = step.retest.sample
   live build = step.retest.build
-  live fitted = gaps.telling_parts(workspace.family, @test, @sample, @build)
+  live fitted = wording.telling_parts(workspace.family, @test, @sample, @build)
   live title = "{@test.name} on {@sample.name}{if @fitted == "" { "" } else { " with {@fitted}" }}"
-  live last_failure = gaps.last_failure(workspace.family, @test, @build)
+  live last_failure = failures.last_failure(workspace.family, @test, @build)
 
   <li class="card">
     <span class="ordinal" aria-hidden="true">"{number}"</span>
     <div>
       <h3>{@title}</h3>
       <p class="muted">
-        "{@test.standard}, with {gaps.sample_parts(workspace.family, @test, @build)}"
+        "{@test.standard}, with {wording.sample_parts(workspace.family, @test, @build)}"
       </p>
       <p class="covers">"Stands for {names(step.retest.covers)}"</p>
       if @last_failure is some(day) {
@@ -100,7 +102,7 @@ view Blanks() {
   live reasons = Set.of(workspace.drafted.left_out.flat_map(entry => {
     entry.lacks.flat_map(test => {
       builds.of(entry.model, test)
-        .filter(build => not retests.can_be_tested(test, build))
+        .filter(build => not builds.can_be_tested(test, build))
         .map(build => {
           "{test.name}: {gaps.describe(workspace.family, test, entry.model, build, workspace.day).reason}"
         })
@@ -122,7 +124,7 @@ view Deadlines() {
   for deadline in outlook.deadlines(workspace.family, workspace.day)
       key deadline.last_day.day_number() {
     numbers =
-      gaps.join_with_and(spelling.distinct_names(deadline.reports.map(report => report.number)))
+      wording.join_with_and(spelling.distinct_names(deadline.reports.map(report => report.number)))
     <p class="note is-gap deadline">
       <Icon name={icons.calendar_clock}/>
       <span>

@@ -6,15 +6,15 @@ import ../rules/family { ComponentId }
 import ../rules/retests
 import ../workspace
 import ./editor { Editor }
+import ./part_chooser { Offer, PartChooser }
 import ./part_fields { SuggestingField }
 
-fn first_part(component: ComponentId) -> Text {
-  workspace.family.parts_in_use(component).first() else ""
-}
+// A replacement changes just the models, so it offers only their parts.
+const offer = Offer.in_models
 
 pub view ReplacementForm(start: ComponentId) {
   var component = start
-  var before = first_part(start)
+  var before = offer.first_part(start)
   var after = ""
   var keeps_old = false
   live change: Change = if @keeps_old {
@@ -25,26 +25,15 @@ pub view ReplacementForm(start: ComponentId) {
 
   live users = workspace.family.models.filter(model => model.has_part(@component, @before))
 
-  fn choose_component(id: ComponentId) { (@component, @before, @after) = (id, first_part(id), "") }
-
   <Editor title="Replace a part everywhere" change={@change}>
     <div class="fields">
-      <label>
-        "Component"
-        <select value={Text(@component)} on.change={choose_component(ComponentId(value))}>
-          for choice in workspace.family.components if first_part(choice.id) != "" {
-            <option value={Text(choice.id)}>{choice.name}</option>
-          }
-        </select>
-      </label>
-      <label>
-        "Old part"
-        <select value={edit @before}>
-          for part in workspace.family.parts_in_use(@component) {
-            <option value={part}>{part}</option>
-          }
-        </select>
-      </label>
+      <PartChooser
+        part_label="Old part"
+        offer={offer}
+        component={edit @component}
+        part={edit @before}
+        on.other_component={@after = ""}
+      />
       <SuggestingField
         label="New part"
         text={@after}

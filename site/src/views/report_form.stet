@@ -21,6 +21,9 @@ pub fn new_report_on(test: Test, model: Model, build: Build) -> ReportDraft {
   ReportDraft { ..new_report(test), sample: model.name, build: filled_in(model, build) }
 }
 
+// A report can't be saved without a number, so a form that starts with none is for a new one.
+fn is_new(start: ReportDraft) -> Bool { start.number == "" }
+
 fn removal(id: ReportId) -> Removal? {
   report = try workspace.family.report(id)
   Removal {
@@ -43,10 +46,10 @@ fn entered(report: ReportDraft, sample: Sample) -> ReportDraft {
 
 pub view ReportForm(start: ReportDraft) {
   var draft = start
-  var sample = Sample(start.sample, start.build, is_saved: start.number != "")
+  var sample = Sample(start.sample, start.build, is_saved: not is_new(start))
 
   // As with the parts, only a standard that the page filled in follows the choice of test.
-  var is_standard_vouched_for = start.number != ""
+  var is_standard_vouched_for = not is_new(start)
 
   fn choose_test(id: Str) {
     test = workspace.family.test(TestId(id)) else return
@@ -55,7 +58,7 @@ pub view ReportForm(start: ReportDraft) {
   }
 
   <Editor
-    title={if start.number == "" { "Add a report" } else { "Edit {start.number}" }}
+    title={if is_new(start) { "Add a report" } else { "Edit {start.number}" }}
     change={:save_report(entered(@draft, @sample))}
     removal={removal(start.id)}
   >

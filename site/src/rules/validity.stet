@@ -13,7 +13,7 @@ import ./builds
 import ./changes { Change }
 import ./family { Family, Report, Test }
 import ./problem { Problem }
-import ./repeats { first_repeat, is_repeat }
+import ./repeats { is_repeat }
 import ./spelling
 
 type Level = saved_work | new_edit
@@ -38,9 +38,7 @@ pub fn validate_saved_work(family: Family) {
   claim if succeeds { has_no_exact_repeat(family) }
 
   validate_entries(family)
-  if first_repeat(family, (a, b) => are_spelled_apart(a, b)) is some(report) {
-    fail already_entered(report)
-  }
+  if first_exact_repeat(family) is some(report) { fail already_entered(report) }
 }
 
 // `after` is what the change makes of `before`.
@@ -50,7 +48,7 @@ pub fn validate_edit(change: Change, before: Family, after: Family) {
 
   refuse_twin_name(change, before)
   validate_entries(after)
-  if first_repeat(after, (a, b) => were_let_in(a, b, before)) is some(report) {
+  if first_new_repeat(after, before) is some(report) {
     fail if change is :remove_component(_) { left_alike(report) } else { already_entered(report) }
   }
 
@@ -107,6 +105,18 @@ spec fn is_inherited(a: Report, b: Report, older: Family) -> Bool {
     and older.report(a.id) is some(old_a)
     and older.report(b.id) is some(old_b)
     and is_repeat(old_a, old_b, older)
+}
+
+fn first_exact_repeat(family: Family) -> Report? {
+  claim (result is none) == has_no_exact_repeat(family)
+
+  repeats.first_repeat(family, (a, b) => are_spelled_apart(a, b))
+}
+
+fn first_new_repeat(after: Family, before: Family) -> Report? {
+  claim (result is none) == has_no_new_repeat(after, before)
+
+  repeats.first_repeat(after, (a, b) => were_let_in(a, b, before))
 }
 
 // Whether saved work may have both entries, though they're a repeat.

@@ -14,12 +14,21 @@ pub spec fn is_repeat(a: Report, b: Report, family: Family) -> Bool {
     and every it in family.components { not policy.is_other_part(a.build, b.build, it.id) }
 }
 
-// Returns the first entry that repeats an earlier one, passing over each pair that `is_excused`.
-pub fn first_repeat(family: Family, is_excused: fn(Report, Report) -> Bool) -> Report? {
-  claim (result is none) == every later in 0..family.reports.size {
-    every earlier in 0..later {
-      if is_repeat(family.reports[earlier], family.reports[later], family) {
-        is_excused(family.reports[earlier], family.reports[later])
+// Two positions in the family's reports.
+pub data Repeat { earlier: Size, later: Size }
+
+// Finds the first entry that repeats an earlier one, passing over each pair that `is_excused`.
+pub fn first_repeat(family: Family, is_excused: fn(Report, Report) -> Bool) -> Repeat? {
+  claim if result is some(found) {
+    found.earlier < found.later < family.reports.size
+      and is_repeat(family.reports[found.earlier], family.reports[found.later], family)
+      and not is_excused(family.reports[found.earlier], family.reports[found.later])
+  } else {
+    every later in 0..family.reports.size {
+      every earlier in 0..later {
+        if is_repeat(family.reports[earlier], family.reports[later], family) {
+          is_excused(family.reports[earlier], family.reports[later])
+        }
       }
     }
   }
@@ -46,11 +55,11 @@ pub fn first_repeat(family: Family, is_excused: fn(Report, Report) -> Bool) -> R
     }
 
     edit earlier = entered.get_or_insert(headings[at], [])
-    is_allowed = earlier.all(done => {
-      are_told_apart(reports[done], report, family) or is_excused(reports[done], report)
+    repeated = earlier.first_where(done => {
+      not are_told_apart(reports[done], report, family) and not is_excused(reports[done], report)
     })
 
-    if not is_allowed { return report }
+    if repeated is some(done) { return Repeat { earlier: done, later: at } }
     earlier.push(at)
   }
 

@@ -110,13 +110,15 @@ spec fn is_inherited(a: Report, b: Report, older: Family) -> Bool {
 fn first_exact_repeat(family: Family) -> Report? {
   claim (result is none) == has_no_exact_repeat(family)
 
-  repeats.first_repeat(family, (a, b) => are_spelled_apart(a, b))
+  found = try repeats.first_repeat(family, (a, b) => are_spelled_apart(a, b))
+  family.reports[found.later]
 }
 
 fn first_new_repeat(after: Family, before: Family) -> Report? {
   claim (result is none) == has_no_new_repeat(after, before)
 
-  repeats.first_repeat(after, (a, b) => were_let_in(a, b, before))
+  found = try repeats.first_repeat(after, (a, b) => were_let_in(a, b, before))
+  after.reports[found.later]
 }
 
 // Whether saved work may have both entries, though they're a repeat.
